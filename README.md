@@ -1,0 +1,3 @@
+# photos
+
+A storage engine that ties picture files to their records. SPEC.md says what it is for.

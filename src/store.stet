@@ -1,0 +1,51 @@
+// A store's folder, and the lock and the catalog file in it.
+import bytes
+import file_trees
+import io
+import ./catalog { Catalog }
+import ./problems { Damage, Refusal }
+import ./seal
+
+const catalog_path: Str = "catalog"
+
+// One command's turn at a store. Commands that write wait until it's dropped.
+pub type Store { pub readonly folder: io.Folder, pub readonly catalog: Catalog, lock: io.Lock }
+
+// Makes an empty store, unless the folder is one already.
+pub fn create(path: Path) {
+  folder = io.Folder.open_or_create(path)
+  _lock = folder.lock()
+  if folder.exists(catalog_path) { return folder.sync() }
+  if not folder.list_names().all(name => file_trees.is_unfinished(name)) {
+    fail Refusal.folder_not_empty
+  }
+
+  write_catalog(folder, Catalog.new())
+}
+
+pub fn open_to_read(path: Path) -> Store {
+  folder = io.Folder.open_to_read(path) catch io.Error { reason: :missing, .. } {
+    fail Refusal.not_a_store
+  }
+
+  lock = folder.lock(shared: true)
+  catalog = read_catalog(folder)
+  Store { folder, catalog, lock }
+}
+
+fn read_catalog(folder: io.Folder) -> Catalog {
+  file = folder.read(catalog_path) catch io.Error { reason: :missing, .. } {
+    fail Refusal.not_a_store
+  }
+
+  // Its writer may have been killed before the sync. Nothing may be shown or deleted on the word of
+  // a catalog that a power cut could still take back.
+  folder.sync()
+
+  contents = seal.unseal(file) else fail Damage.changed(catalog_path)
+  bytes.try_decode<Catalog>(contents) else fail Damage.changed(catalog_path)
+}
+
+fn write_catalog(folder: io.Folder, catalog: Catalog) {
+  folder.save(catalog_path, seal.seal(bytes.encode(catalog)))
+}

@@ -1,0 +1,34 @@
+// Helpers for the tests that run the real command on a simulated machine. Its store is `studio`.
+import server/scenarios { CommandResult, run_command }
+import ./main
+
+// Runs a scene on a machine that has a few pictures on a card, and no store yet.
+pub fn with_machine(scene: fn()) {
+  files: [(Str, [u8])] = [
+    ("card/a.jpg", "first a"),
+    ("card/b.jpg", "first b"),
+    ("card/ann.jpg", "Ann's a"),
+    ("card/bob.jpg", "Bob's a"),
+  ]
+  scenarios.run(main.main, autostart: false, files: files, scene)
+}
+
+pub fn with_empty_store(scene: fn()) {
+  with_machine(() => {
+    ok("init")
+    scene()
+  })
+}
+
+pub fn photos(command: Str) -> CommandResult { run_command("studio {command}") }
+
+// Runs a command that has to succeed with no warning, and returns what it printed.
+pub fn ok(command: Str) -> ignorable Text {
+  outcome = photos(command)
+  expect (command, outcome.exit_code, outcome.stderr[..]) == (command, 0, "")
+  outcome.stdout
+}
+
+pub fn failure(exit_code: Int, message: Str) -> CommandResult {
+  CommandResult { exit_code, stderr: "photos: {message}\n" }
+}
