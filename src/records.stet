@@ -1,0 +1,80 @@
+// Records, the changes that a session makes to them, and when those conflict.
+import ./names { Address, Name }
+
+pub data Record { fields: Map<Name, Text> = Map() }
+
+pub type Records = Map<Address, Record>
+
+// `before` is the record in the session's snapshot. None means that there's no such record.
+pub data Change { before: Record?, after: Record? }
+
+pub type Changes = Map<Address, Change>
+
+// What's at an address once the changes are made.
+pub spec fn changed(records: Records, changes: Changes, address: Address) -> Record? {
+  if changes.get(address) is some(change) { change.after } else { records.get(address) }
+}
+
+pub fn apply(take records: Records, changes: Changes) -> Records {
+  claim every address: Address {
+    identical(result.get(address), changed(old records, changes, address))
+  }
+
+  for address, change in changes {
+    if change.after is some(record) {
+      records[address] = record
+    } else {
+      records.swap_remove(address)
+    }
+  }
+
+  records
+}
+
+// Another session committed first, and changed this record.
+pub data Conflict { address: Address }
+
+pub Conflict is Shown {
+  fn text(self) -> Text { "another session changed {@address} and committed first" }
+}
+
+// Returns the records as a commit of `changes` leaves them. `latest` has the committed records of
+// every album that the changes are in.
+pub fn merge(latest: Records, changes: Changes) -> Records {
+  spec is_current = every address, change in changes { latest.get(address) == change.before }
+  spec has_albums = every address: Address {
+    changed(latest, changes, address) is none
+      or changed(latest, changes, Address { album: address.album }) is not none
+  }
+
+  claim succeeds == (is_current and has_albums)
+  claim if succeeds {
+    every address: Address {
+      identical(result.get(address), changed(latest, changes, address))
+    }
+  }
+
+  for address, change in changes {
+    if latest.get(address) != change.before { fail Conflict { address } }
+  }
+
+  // One session may have removed an album while another added a picture to it.
+  merged = apply(latest, changes)
+  for address, _ in merged {
+    if not merged.has(address.owner()) { fail Conflict { address: address.owner() } }
+  }
+
+  merged
+}
+
+// Two sessions saw the same record, and both changed it. They don't both commit.
+pub fn only_first_commits(latest: Records, first: Changes, second: Changes, at: Address) -> Bool {
+  require first.has(at), second.has(at)
+  proved require identical(first[at].before, second[at].before)
+  require first[at].after != first[at].before
+  claim result
+
+  after_first = merge(latest, first) catch Conflict(_) { return true }
+  _ = merge(after_first, second) catch Conflict(_) { return true }
+  false
+}
