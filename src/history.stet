@@ -1,0 +1,73 @@
+// Which version of each album a snapshot sees, and how long an old version is kept.
+import bytes { Bytes }
+import ./names { Name }
+
+// Commits are numbered from 1. A snapshot is named by the last commit that it includes.
+pub type Commit = Int where it >= 0
+
+pub type Digest = [u8; 32]
+
+// A file that holds one version of an album's records. It's never changed once it's committed, so
+// a command only has to read and write the albums that it's about.
+pub data Page { id: Int, digest: Digest }
+
+// The snapshots from `since` up to, but not including, `until`.
+pub data Lifetime { since: Commit, until: Commit }
+
+pub fn Lifetime.covers(self, snapshot: Commit) -> Bool { @since <= snapshot < @until }
+
+pub data CurrentPage { page: Page, since: Commit }
+pub data OldPage { album: Name, page: Page, lifetime: Lifetime }
+
+pub type History {
+  pub readonly head: Commit = 0,
+  pub readonly albums: Map<Name, CurrentPage> = Map(),
+  pub readonly old_pages: List<OldPage> = [],
+}
+
+pub History is Bytes
+
+pub fn History.new() -> History { History {} }
+
+// Returns none if the snapshot has no such album.
+pub fn History.page_at(self, album: Name, snapshot: Commit) -> Page? {
+  if @albums.get(album) is some(current) and current.since <= snapshot { return current.page }
+  @old_pages.last_where(kept => kept.album == album and kept.lifetime.covers(snapshot))?.page
+}
+
+pub fn History.albums_at(self, snapshot: Commit) -> Set<Name> {
+  var names = Set<Name>()
+  for album, current in @albums {
+    if current.since <= snapshot { names.add(album) }
+  }
+
+  for kept in @old_pages {
+    if kept.lifetime.covers(snapshot) { names.add(kept.album) }
+  }
+
+  names
+}
+
+// Adds a commit that gives each of these albums a new page, or with none removes it.
+pub fn History.commit(edit self, pages: Map<Name, Page?>) {
+  @head += 1
+  for album, replacement in pages {
+    if @albums.swap_remove(album) is some(current) {
+      lifetime = Lifetime { since: current.since, until: @head }
+      @old_pages.push(OldPage { album, page: current.page, lifetime })
+    }
+
+    if replacement is some(page) { @albums[album] = CurrentPage { page, since: @head } }
+  }
+}
+
+fn Lifetime.covers_any(self, snapshots: [Commit]) -> Bool {
+  snapshots.any(snapshot => @covers(snapshot))
+}
+
+// Forgets the old pages that none of these snapshots sees, and returns them to be deleted.
+pub fn History.release_pages(edit self, snapshots: [Commit]) -> List<OldPage> {
+  released = @old_pages.filter(kept => not kept.lifetime.covers_any(snapshots))
+  @old_pages.retain(kept => kept.lifetime.covers_any(snapshots))
+  released
+}
