@@ -2,6 +2,9 @@
 import cli
 import io
 import system
+import ./display
+import ./engine
+import ./names { Name }
 import ./problems { Damage, Refusal }
 import ./store
 
@@ -9,8 +12,10 @@ import ./store
 data Options { store: cli.File, command: Command }
 
 type Command =
-  | init    // make an empty store
-  | status  // show the last commit
+  | init                  // make an empty store
+  | begin(session: Name)  // open a session, which sees the store as it is now
+  | abort(session: Name)  // end a session, and discard its changes
+  | status                // show the last commit and the open sessions
 
 Options is cli.Cli { store as "STORE", command as "COMMAND" }
 
@@ -25,14 +30,19 @@ table Exit  | code: u8 {
 fn run(path: Path, command: Command) -> Exit {
   match command {
     :init => store.create(path)
+    :begin(session) => print("began at commit {engine.begin(path, session)}\n")
+    :abort(session) => engine.abort(path, session)
     :status => {
-      head = store.open_to_read(path).catalog.head
-      Console.print("last commit: {head}")
+      text = display.status(store.open_to_read(path).catalog)
+      print(text)
     }
   }
 
   :done
 }
+
+// Call this only once the store is unlocked, so that a slow reader holds nobody up.
+fn print(text: Str) { io.with_stdout(add => add(text)) }
 
 fn complain(exit: Exit, message: Str) -> Exit {
   Log.line("photos: {system.unquoted_line(message)}")

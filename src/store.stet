@@ -33,6 +33,25 @@ pub fn open_to_read(path: Path) -> Store {
   Store { folder, catalog, lock }
 }
 
+pub fn open_to_write(path: Path) -> Store {
+  folder = io.Folder.open_to_edit(path) catch io.Error { reason: :missing, .. } {
+    fail Refusal.not_a_store
+  }
+
+  lock = folder.lock()
+  catalog = read_catalog(folder)
+  Store { folder, catalog, lock }
+}
+
+// Changes the catalog, durably. `@catalog` is only ever one that's on the disk, so it's safe to act
+// on what it says.
+pub fn Store.change<E>(edit self, make_change: fn(edit Catalog) fails E) {
+  var next = copy @catalog
+  make_change(edit next)
+  write_catalog(@folder, next)
+  @catalog = next
+}
+
 fn read_catalog(folder: io.Folder) -> Catalog {
   file = folder.read(catalog_path) catch io.Error { reason: :missing, .. } {
     fail Refusal.not_a_store
