@@ -1,22 +1,29 @@
 // The root of a store's state. Replacing the saved catalog is the one step that changes a store.
 import bytes { Bytes }
-import ./history { Commit, History }
-import ./names { Name }
+import ./history { Commit, History, Page }
+import ./names { Address, Name }
 import ./problems { Refusal }
+import ./records { Change, Changes, Record }
 
 // How many finished sessions are remembered, so that a script that was cut off can ask again.
 const endings_kept = 1000
 
 // One transaction, which may span many commands.
-pub data Session { snapshot: Commit }
+pub data Session { snapshot: Commit, changes: Changes = Map() }
 
-pub type Outcome = aborted
+// A session holds the name of each record that it adds, until it ends or removes that record.
+pub fn Session.reserves(self, address: Address) -> Bool {
+  @changes.get(address) is some(change) and change.before is none
+}
+
+pub type Outcome = committed(Commit) | conflicted(Address) | aborted
 
 data Ending { session: Name, outcome: Outcome }
 
 pub type Catalog {
   pub readonly history: History = History.new(),
   pub readonly sessions: Map<Name, Session> = Map(),
+  pub readonly next_page: Int = 1,
   endings: List<Ending> = [],
 }
 
@@ -39,9 +46,37 @@ pub fn Catalog.begin(edit self, name: Name) {
   @sessions[name] = Session { snapshot: @history.head }
 }
 
-pub fn Catalog.abort(edit self, name: Name) {
+// Fails if a session other than `name` has reserved the address.
+pub fn Catalog.check_unreserved(self, name: Name, address: Address) {
+  for holder, session in @sessions {
+    if holder != name and session.reserves(address) { fail Refusal.reserved(address, holder) }
+  }
+}
+
+// Changes a record for one session, which until now has seen it as `seen`.
+pub fn Catalog.write(edit self, name: Name, address: Address, seen: Record?, take after: Record?) {
+  before = if @session(name).changes.get(address) is some(earlier) { earlier.before } else { seen }
+  if before is none { @check_unreserved(name, address) }
+
+  edit changes = @sessions[name].changes
+  if before is none and after is none {
+    changes.swap_remove(address)
+  } else {
+    changes[address] = Change { before, after }
+  }
+}
+
+// Ends the session with a commit. `pages` has the new version of each album that it changed.
+pub fn Catalog.commit(edit self, name: Name, pages: Map<Name, Page?>) {
+  if not pages.is_empty() { @history.commit(pages) }
+  @next_page += pages.size
+  @end(name, :committed(@history.head))
+}
+
+// Ends the session and discards its changes. `conflict` is the record that kept it from committing.
+pub fn Catalog.abort(edit self, name: Name, conflict: Address? = none) {
   _ = @session(name)
-  @end(name, :aborted)
+  @end(name, if conflict is some(address) { :conflicted(address) } else { :aborted })
 }
 
 fn Catalog.end(edit self, name: Name, take outcome: Outcome) {

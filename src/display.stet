@@ -1,5 +1,8 @@
 // The text that commands print.
+import json { Json }
 import ./catalog { Catalog }
+import ./names { Name }
+import ./records { Records }
 
 pub fn status(catalog: Catalog) -> Text {
   var text = "last commit: {catalog.history.head}\n"
@@ -8,4 +11,17 @@ pub fn status(catalog: Catalog) -> Text {
   }
 
   text
+}
+
+data RecordLine is Json { record: Text, fields: Map<Name, Text> }
+
+// One line of JSON for each record, in order of their names.
+pub fn json_lines(records: Records) -> Text {
+  var lines = records.map((address, record) => {
+    fields = record.fields.entry_list().sorted_by(entry => entry.key[..])
+    RecordLine { record: "{address}", fields: Map.of(fields, entry => (entry.key, entry.value)) }
+  })
+
+  lines.sort_by(line => line.record[..])
+  lines.map(line => "{json.encode(line)}\n").join("")
 }

@@ -1,5 +1,5 @@
 import server/scenarios
-import ./studio { failure, ok, photos, with_empty_store }
+import ./studio { all_ok, failure, ok, photos, with_empty_store }
 
 with scenarios
 
@@ -20,5 +20,62 @@ test "an abort can be repeated, but needs a session that was begun" {
     ok("begin ann")
     ok("abort ann")
     ok("abort ann")
+  })
+}
+
+fn with_album(scene: fn()) {
+  with_empty_store(() => {
+    all_ok(["begin s", "create s smith", "set s smith title Old", "commit s"])
+    scene()
+  })
+}
+
+fn titled(title: Str) -> Text {
+  `{"record":"smith","fields":{"title":"` + title + `"}}` + "\n"
+}
+
+test "a session sees its snapshot and its own changes, and nobody else's" {
+  with_album(() => {
+    all_ok(["begin reader", "begin ann", "set ann smith title New"])
+    expect ok("show smith -s ann") == titled("New")
+    expect ok("show smith") == titled("Old")
+    expect ok("commit ann") == "committed 2\n"
+    expect ok("show smith") == titled("New")
+    all_ok(["begin bob", "remove bob smith", "commit bob"])
+    expect photos("show smith") == failure(1, "there's no record smith")
+    expect ok("show smith -s reader") == titled("Old")
+  })
+}
+
+test "a field can hold any text, and can be removed" {
+  with_album(() => {
+    all_ok(["begin ann", `set ann smith note '-"two"'`, "unset ann smith title", "commit ann"])
+    expect ok("show smith") == `{"record":"smith","fields":{"note":"-\"two\""}}` + "\n"
+  })
+}
+
+test "the second commit of a record fails, and asking again gets the same answers" {
+  with_album(() => {
+    all_ok(["begin ann", "begin bob", "set bob smith title Bob", "set ann smith title Ann"])
+    for _ in 0..2 {
+      expect ok("commit ann") == "committed 2\n"
+      expect photos("commit bob")
+        == failure(3, "another session changed smith and committed first; this session is aborted")
+    }
+
+    expect photos("abort ann") == failure(1, "session ann has already committed")
+    expect ok("show smith") == titled("Ann")
+    expect ok("status") == "last commit: 2\n"
+  })
+}
+
+test "a new album's name is reserved until its session ends" {
+  with_album(() => {
+    all_ok(["begin ann", "begin bob", "begin cy", "create ann jones"])
+    expect photos("create bob smith") == failure(1, "smith already exists")
+    expect photos("create bob jones") == failure(1, "the name jones is reserved by session ann")
+    all_ok(["abort ann", "create bob jones", "commit bob"])
+    expect photos("create cy jones")
+      == failure(1, "another session has added jones since this one began")
   })
 }

@@ -1,8 +1,17 @@
 // The ways that a command can fail, apart from an error of the disk.
-import ./names { Name }
+import ./names { Address, Name }
 
 // A request that can't be granted. Nothing was changed.
-pub type Refusal = not_a_store | folder_not_empty | session_is_open(Name) | no_session(Name)
+pub type Refusal =
+  | not_a_store
+  | folder_not_empty
+  | session_is_open(Name)
+  | no_session(Name)
+  | already_committed(Name)
+  | no_record(Address)
+  | record_exists(Address)
+  | taken_since_snapshot(Address)
+  | reserved(Address, holder: Name)
 
 pub Refusal is Shown {
   fn text(self) -> Text {
@@ -11,6 +20,11 @@ pub Refusal is Shown {
       :folder_not_empty => "a new store needs an empty folder"
       :session_is_open(name) => "session {name} is already open"
       :no_session(name) => "no session named {name} is open"
+      :already_committed(name) => "session {name} has already committed"
+      :no_record(address) => "there's no record {address}"
+      :record_exists(address) => "{address} already exists"
+      :taken_since_snapshot(address) => "another session has added {address} since this one began"
+      :reserved(address, holder) => "the name {address} is reserved by session {holder}"
     }
   }
 }

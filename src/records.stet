@@ -1,7 +1,10 @@
 // Records, the changes that a session makes to them, and when those conflict.
+import bytes { Bytes }
 import ./names { Address, Name }
 
 pub data Record { fields: Map<Name, Text> = Map() }
+
+pub Record is Bytes
 
 pub type Records = Map<Address, Record>
 

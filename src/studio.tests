@@ -32,3 +32,8 @@ pub fn ok(command: Str) -> ignorable Text {
 pub fn failure(exit_code: Int, message: Str) -> CommandResult {
   CommandResult { exit_code, stderr: "photos: {message}\n" }
 }
+
+// Runs each command, all of which have to succeed.
+pub fn all_ok(commands: [Str]) {
+  for command in commands { ok(command) }
+}

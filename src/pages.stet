@@ -1,0 +1,74 @@
+// The files in records/, each of which holds one version of an album's records.
+import bytes { Bytes }
+import io
+import sha256
+import ./history { Commit, Page }
+import ./names { Address, Name }
+import ./problems { Damage, Refusal }
+import ./records { Record, Records }
+import ./store { Store }
+
+pub const folder: Str = "records"
+
+data Contents { records: Records }
+
+Contents is Bytes { is_saved = true }
+
+pub fn path_of(id: Int) -> Text { "{folder}/{id}" }
+
+pub fn read(turn: Store, page: Page) -> Records {
+  path = path_of(page.id)
+  file = turn.folder.read(path) catch io.Error { reason: :missing, .. } {
+    fail Damage.missing(path)
+  }
+
+  if sha256.sha256(file) != page.digest { fail Damage.changed(path) }
+  contents = bytes.try_decode<Contents>(file) else fail Damage.changed(path)
+  contents.records
+}
+
+// Saves a new page for each of these albums that has records. Nothing refers to the pages until the
+// catalog is saved. If that never happens, the next commit reuses their numbers.
+pub fn write(turn: Store, albums: [Name], records: Records) -> Map<Name, Page?> {
+  var by_album = Map<Name, Contents>()
+  for address, record in records {
+    by_album.get_or_insert(address.album, Contents { records: Map() }).records[address] = record
+  }
+
+  turn.folder.make_folders(folder)
+  var pages = Map<Name, Page?>(), id = turn.catalog.next_page
+  for album in albums {
+    pages[album] = none
+    file = bytes.encode(by_album.get(album) else continue)
+    turn.folder.save(path_of(id), file)
+    pages[album] = Page { id, digest: sha256.sha256(file) }
+    id += 1
+  }
+
+  pages
+}
+
+fn read_at(turn: Store, album: Name, snapshot: Commit) -> Records {
+  page = turn.catalog.history.page_at(album, snapshot) else return Map()
+  read(turn, page)
+}
+
+// An album's records as a session sees them, or with no session as of the last commit.
+pub fn view(turn: Store, viewer: Name?, album: Name) -> Records {
+  name = viewer else return read_at(turn, album, turn.catalog.history.head)
+  session = turn.catalog.session(name)
+  changes = session.changes.filter((address, _) => address.album == album)
+  records.apply(read_at(turn, album, session.snapshot), changes)
+}
+
+pub fn record(turn: Store, viewer: Name?, address: Address) -> Record {
+  view(turn, viewer, address.album).get(address) else fail Refusal.no_record(address)
+}
+
+// The record at this address, and if it's an album's, those of its pictures too.
+pub fn select(turn: Store, viewer: Name?, address: Address) -> Records {
+  var selected = view(turn, viewer, address.album)
+  if not selected.has(address) { fail Refusal.no_record(address) }
+  selected.retain((at, _) => at == address or at.owner() == address)
+  selected
+}
