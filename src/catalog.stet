@@ -20,9 +20,13 @@ pub type Outcome = committed(Commit) | conflicted(Address) | aborted
 
 data Ending { session: Name, outcome: Outcome }
 
+// A file that nobody needs any more, by its number.
+pub type Deletion = page(Int)
+
 pub type Catalog {
   pub readonly history: History = History.new(),
   pub readonly sessions: Map<Name, Session> = Map(),
+  pub readonly deletions: List<Deletion> = [],
   pub readonly next_page: Int = 1,
   endings: List<Ending> = [],
 }
@@ -83,6 +87,13 @@ fn Catalog.end(edit self, name: Name, take outcome: Outcome) {
   @sessions.swap_remove(name)
   @endings.push(Ending { session: name, outcome })
   if @endings.size > endings_kept { _ = @endings.remove(0) }
+
+  snapshots = @sessions.map((_, session) => session.snapshot)
+  for released in @history.release_pages(snapshots) { @deletions.push(:page(released.page.id)) }
+}
+
+pub fn Catalog.finish_deletions(edit self, done: Set<Deletion>) {
+  @deletions.retain(deletion => not done.has(deletion))
 }
 
 test "the last thousand endings are remembered" {

@@ -1,8 +1,12 @@
 // The text that commands print.
 import json { Json }
+import system
 import ./catalog { Catalog }
 import ./names { Name }
 import ./records { Records }
+
+// Prints one line on standard error.
+pub fn complain(message: Str) { Log.line("photos: {system.unquoted_line(message)}") }
 
 pub fn status(catalog: Catalog) -> Text {
   var text = "last commit: {catalog.history.head}\n"
@@ -10,6 +14,7 @@ pub fn status(catalog: Catalog) -> Text {
     text.add("session {name}: snapshot {catalog.sessions[name].snapshot}\n")
   }
 
+  if not catalog.deletions.is_empty() { text.add("pending actions: {catalog.deletions.size}\n") }
   text
 }
 

@@ -1,20 +1,38 @@
-// The commands that change a store. Each takes one turn at it.
+// The commands that change a store.
+import ./catalog { Outcome }
+import ./display
+import ./findings { Finding }
 import ./history { Commit }
 import ./names { Address, Name }
 import ./pages
+import ./pending
 import ./problems { Refusal }
-import ./records { Conflict, Record, Records }
+import ./records { Record, Records }
 import ./store { Store }
 
-// Returns the session's snapshot.
-pub fn begin(path: Path, session: Name) -> Commit {
+// Locks the store for `work`. It first does what earlier commands left pending, and afterward what
+// `work` has left.
+pub fn take_turn<T: Owned, E>(path: Path, work: fn(edit Store) -> T fails E) -> T {
   var turn = store.open_to_write(path)
+  _ = pending.settle(edit turn)
+  answer = work(edit turn)
+  warn(pending.settle(edit turn))
+  answer
+}
+
+fn warn(findings: [Finding]) {
+  for finding in findings {
+    if finding.severity() is not :routine { display.complain("{finding}") }
+  }
+}
+
+// Returns the session's snapshot.
+pub fn begin(edit turn: Store, session: Name) -> Commit {
   turn.change(catalog => catalog.begin(session))
   turn.catalog.history.head
 }
 
-pub fn create_album(path: Path, session: Name, album: Name) {
-  var turn = store.open_to_write(path)
+pub fn create_album(edit turn: Store, session: Name, album: Name) {
   address = Address { album }
   check_names_are_free(turn, session, album, [address])
   turn.change(catalog => catalog.write(session, address, none, Record {}))
@@ -35,8 +53,7 @@ pub fn check_names_are_free(turn: Store, session: Name, album: Name, addresses: 
 }
 
 // With no value, removes the field.
-pub fn set_field(path: Path, session: Name, address: Address, field: Name, value: Text?) {
-  var turn = store.open_to_write(path)
+pub fn set_field(edit turn: Store, session: Name, address: Address, field: Name, value: Text?) {
   seen = pages.record(turn, session, address)
   var record = copy seen
   if value is some(text) { record.fields[field] = text } else { record.fields.swap_remove(field) }
@@ -44,20 +61,14 @@ pub fn set_field(path: Path, session: Name, address: Address, field: Name, value
 }
 
 // Removes a picture, or an album with all of its pictures.
-pub fn remove(path: Path, session: Name, address: Address) {
-  var turn = store.open_to_write(path)
+pub fn remove(edit turn: Store, session: Name, address: Address) {
   removed = pages.select(turn, session, address)
   turn.change(catalog => for at, record in removed { catalog.write(session, at, record, none) })
 }
 
-// Returns the commit's number. If the session has already ended, this answers as it did then.
-pub fn commit(path: Path, session: Name) -> Commit {
-  var turn = store.open_to_write(path)
-  match turn.catalog.outcome(session) {
-    some(:committed(number)) => return number
-    some(:conflicted(address)) => fail Conflict { address }
-    some(:aborted) | none => {}
-  }
+// If the session has already ended, this says how, so a commit that was cut off can be repeated.
+pub fn commit(edit turn: Store, session: Name) -> Outcome {
+  if turn.catalog.outcome(session) is some(outcome) { return outcome }
 
   changes = copy turn.catalog.session(session).changes
   albums = Set.of(changes.map((address, _) => address.album)).keys()
@@ -68,16 +79,15 @@ pub fn commit(path: Path, session: Name) -> Commit {
 
   merged = records.merge(latest, changes) catch conflict {
     turn.change(catalog => catalog.abort(session, conflict.address))
-    fail conflict
+    return :conflicted(conflict.address)
   }
 
   written = pages.write(turn, albums, merged)
   turn.change(catalog => catalog.commit(session, written))
-  turn.catalog.history.head
+  :committed(turn.catalog.history.head)
 }
 
-pub fn abort(path: Path, session: Name) {
-  var turn = store.open_to_write(path)
+pub fn abort(edit turn: Store, session: Name) {
   match turn.catalog.outcome(session) {
     some(:committed(_)) => fail Refusal.already_committed(session)
     some(:conflicted(_) | :aborted) => {}

@@ -1,13 +1,11 @@
 // photos STORE COMMAND: reads the command line, runs the command, and prints how it went.
 import cli
 import io
-import system
 import ./display
-import ./engine
+import ./engine { take_turn }
 import ./names { Address, Name }
 import ./pages
 import ./problems { Damage, Refusal }
-import ./records { Conflict }
 import ./store
 
 // Keeps album records and their picture files together, in transactions.
@@ -44,14 +42,19 @@ table Exit  | code: u8 {
 fn run(path: Path, command: Command) -> Exit {
   match command {
     :init => store.create(path)
-    :begin(session) => print("began at commit {engine.begin(path, session)}\n")
-    :create(session, album) => engine.create_album(path, session, album)
+    :begin(session) => {
+      snapshot = take_turn(path, turn => engine.begin(edit turn, session))
+      print("began at commit {snapshot}\n")
+    }
+    :create(session, album) =>
+      take_turn(path, turn => engine.create_album(edit turn, session, album))
     :set(session, address, field, value) =>
-      engine.set_field(path, session, address, field, value.text())
-    :unset(session, address, field) => engine.set_field(path, session, address, field, none)
-    :remove(session, address) => engine.remove(path, session, address)
-    :commit(session) => print("committed {engine.commit(path, session)}\n")
-    :abort(session) => engine.abort(path, session)
+      take_turn(path, turn => engine.set_field(edit turn, session, address, field, value.text()))
+    :unset(session, address, field) =>
+      take_turn(path, turn => engine.set_field(edit turn, session, address, field, none))
+    :remove(session, address) => take_turn(path, turn => engine.remove(edit turn, session, address))
+    :commit(session) => return commit(path, session)
+    :abort(session) => take_turn(path, turn => engine.abort(edit turn, session))
     :show(address, viewer) => {
       shown = pages.select(store.open_to_read(path), viewer.session, address)
       print(display.json_lines(shown))
@@ -65,11 +68,25 @@ fn run(path: Path, command: Command) -> Exit {
   :done
 }
 
+fn commit(path: Path, session: Name) -> Exit {
+  match take_turn(path, turn => engine.commit(edit turn, session)) {
+    :committed(number) => {
+      print("committed {number}\n")
+      :done
+    }
+    :conflicted(address) => complain(
+      :conflict,
+      "another session changed {address} and committed first; this session is aborted",
+    )
+    :aborted => complain(:refused, "session {session} was aborted")
+  }
+}
+
 // Call this only once the store is unlocked, so that a slow reader holds nobody up.
 fn print(text: Str) { io.with_stdout(add => add(text)) }
 
 fn complain(exit: Exit, message: Str) -> Exit {
-  Log.line("photos: {system.unquoted_line(message)}")
+  display.complain(message)
   exit
 }
 
@@ -78,7 +95,6 @@ pub fn main() -> u8 {
   exit = run(options.store.path(), options.command) catch e {
     match e {
       Refusal(refusal) => complain(:refused, "{refusal}")
-      Conflict(conflict) => complain(:conflict, "{conflict}; this session is aborted")
       Damage(damage) => complain(:tampering, "{damage}")
       io.Error(error) => complain(:disk, error.unquoted())
     }

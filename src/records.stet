@@ -37,10 +37,6 @@ pub fn apply(take records: Records, changes: Changes) -> Records {
 // Another session committed first, and changed this record.
 pub data Conflict { address: Address }
 
-pub Conflict is Shown {
-  fn text(self) -> Text { "another session changed {@address} and committed first" }
-}
-
 // Returns the records as a commit of `changes` leaves them. `latest` has the committed records of
 // every album that the changes are in.
 pub fn merge(latest: Records, changes: Changes) -> Records {

@@ -1,5 +1,5 @@
 // Helpers for the tests that run the real command on a simulated machine. Its store is `studio`.
-import server/scenarios { CommandResult, run_command }
+import server/scenarios { CommandResult, main_host, run_command }
 import ./main
 
 // Runs a scene on a machine that has a few pictures on a card, and no store yet.
@@ -36,4 +36,10 @@ pub fn failure(exit_code: Int, message: Str) -> CommandResult {
 // Runs each command, all of which have to succeed.
 pub fn all_ok(commands: [Str]) {
   for command in commands { ok(command) }
+}
+
+// The paths of all the files below a folder, relative to it, in order.
+pub fn files_in(folder: Str) -> List<Text> {
+  paths = main_host().edit_disk(disk => disk.files.keys())
+  paths.filter_map(path => path.strip_prefix("{folder}/").map(below => Text(below))).sorted()
 }
