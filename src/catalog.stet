@@ -8,12 +8,16 @@ import ./records { Change, Changes, Record }
 // How many finished sessions are remembered, so that a script that was cut off can ask again.
 const endings_kept = 1000
 
+// Files that a command is copying into the vault, as the `count` ids from `first_id` on.
+pub data Transfer { first_id: Int, count: Int, new_names: Set<Address> }
+
 // One transaction, which may span many commands.
-pub data Session { snapshot: Commit, changes: Changes = Map() }
+pub data Session { snapshot: Commit, changes: Changes = Map(), transfers: List<Transfer> = [] }
 
 // A session holds the name of each record that it adds, until it ends or removes that record.
 pub fn Session.reserves(self, address: Address) -> Bool {
-  @changes.get(address) is some(change) and change.before is none
+  (@changes.get(address) is some(change) and change.before is none)
+    or @transfers.any(transfer => transfer.new_names.has(address))
 }
 
 pub type Outcome = committed(Commit) | conflicted(Address) | aborted
@@ -28,6 +32,7 @@ pub type Catalog {
   pub readonly sessions: Map<Name, Session> = Map(),
   pub readonly deletions: List<Deletion> = [],
   pub readonly next_page: Int = 1,
+  pub readonly next_file: Int = 1,
   endings: List<Ending> = [],
 }
 
@@ -55,6 +60,20 @@ pub fn Catalog.check_unreserved(self, name: Name, address: Address) {
   for holder, session in @sessions {
     if holder != name and session.reserves(address) { fail Refusal.reserved(address, holder) }
   }
+}
+
+// Sets aside an id for each of these addresses, and reserves the names that are new.
+pub fn Catalog.start_transfer(edit self, name: Name, first_id: Int, addresses: [Address]) {
+  require first_id >= @next_file
+
+  new_names = Set.of(addresses.filter(address => not @session(name).changes.has(address)))
+  for address in new_names { @check_unreserved(name, address) }
+  @sessions[name].transfers.push(Transfer { first_id, count: addresses.size, new_names })
+  @next_file = first_id + addresses.size
+}
+
+pub fn Catalog.end_transfer(edit self, name: Name, first_id: Int) {
+  @sessions[name].transfers.retain(transfer => transfer.first_id != first_id)
 }
 
 // Changes a record for one session, which until now has seen it as `seen`.

@@ -1,4 +1,5 @@
 // The text that commands print.
+import codec
 import json { Json }
 import system
 import ./catalog { Catalog }
@@ -18,13 +19,18 @@ pub fn status(catalog: Catalog) -> Text {
   text
 }
 
-data RecordLine is Json { record: Text, fields: Map<Name, Text> }
+data RecordLine is Json { record: Text, fields: Map<Name, Text>, size: Int?, sha256: Text? }
 
 // One line of JSON for each record, in order of their names.
 pub fn json_lines(records: Records) -> Text {
   var lines = records.map((address, record) => {
     fields = record.fields.entry_list().sorted_by(entry => entry.key[..])
-    RecordLine { record: "{address}", fields: Map.of(fields, entry => (entry.key, entry.value)) }
+    RecordLine {
+      record: "{address}",
+      fields: Map.of(fields, entry => (entry.key, entry.value)),
+      size: record.file?.size,
+      sha256: record.file.map(file => codec.hex(file.digest)),
+    }
   })
 
   lines.sort_by(line => line.record[..])

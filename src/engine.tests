@@ -23,7 +23,7 @@ test "an abort can be repeated, but needs a session that was begun" {
   })
 }
 
-fn with_album(scene: fn()) {
+fn with_titled_album(scene: fn()) {
   with_empty_store(() => {
     all_ok(["begin s", "create s smith", "set s smith title Old", "commit s"])
     scene()
@@ -35,7 +35,7 @@ fn titled(title: Str) -> Text {
 }
 
 test "a session sees its snapshot and its own changes, and nobody else's" {
-  with_album(() => {
+  with_titled_album(() => {
     all_ok(["begin reader", "begin ann", "set ann smith title New"])
     expect ok("show smith -s ann") == titled("New")
     expect ok("show smith") == titled("Old")
@@ -48,14 +48,14 @@ test "a session sees its snapshot and its own changes, and nobody else's" {
 }
 
 test "a field can hold any text, and can be removed" {
-  with_album(() => {
+  with_titled_album(() => {
     all_ok(["begin ann", `set ann smith note '-"two"'`, "unset ann smith title", "commit ann"])
     expect ok("show smith") == `{"record":"smith","fields":{"note":"-\"two\""}}` + "\n"
   })
 }
 
 test "the second commit of a record fails, and asking again gets the same answers" {
-  with_album(() => {
+  with_titled_album(() => {
     all_ok(["begin ann", "begin bob", "set bob smith title Bob", "set ann smith title Ann"])
     for _ in 0..2 {
       expect ok("commit ann") == "committed 2\n"
@@ -70,7 +70,7 @@ test "the second commit of a record fails, and asking again gets the same answer
 }
 
 test "a new album's name is reserved until its session ends" {
-  with_album(() => {
+  with_titled_album(() => {
     all_ok(["begin ann", "begin bob", "begin cy", "create ann jones"])
     expect photos("create bob smith") == failure(1, "smith already exists")
     expect photos("create bob jones") == failure(1, "the name jones is reserved by session ann")

@@ -6,6 +6,8 @@ import ./engine { take_turn }
 import ./names { Address, Name }
 import ./pages
 import ./problems { Damage, Refusal }
+import ./reading
+import ./staging { Incoming }
 import ./store
 
 // Keeps album records and their picture files together, in transactions.
@@ -15,25 +17,40 @@ type Command =
   | init  // make an empty store
   | begin(session: Name)  // open a session, which sees the store as it is now
   | create(session: Name, album: Name)  // add an album
+  | attach(session: Name, album: Name, files: Files, Naming)  // add pictures to an album
   | set(session: Name, record: Address, field: Name, value: cli.AnyText)  // set a record's field
   | unset(session: Name, record: Address, field: Name)  // remove a record's field
   | remove(session: Name, record: Address)  // remove a picture, or an album and its pictures
   | commit(session: Name)  // end a session, and make its changes
   | abort(session: Name)  // end a session, and discard its changes
   | show(record: Address, Viewer)  // print a picture's record, or all of an album's, as JSON
+  | get(picture: Address, Download)  // copy a picture out of the store
   | status  // show the last commit and the open sessions
+
+type Files = List<cli.File> where it.size > 0
+
+data Naming {
+  name: Name?,  // the picture's name, in place of its file's
+}
+
+data Download {
+  session: Name?,  // read what this session sees, and not the last commit
+  out: cli.File,   // where to save it
+}
 
 data Viewer {
   session: Name?,  // read what this session sees, and not the last commit
 }
 
+Naming is cli.Cli { name as "--as NAME" }
+Download is cli.Cli { session as "-s --session NAME", out as "-o --out FILE" }
 Viewer is cli.Cli { session as "-s --session NAME" }
 Options is cli.Cli { store as "STORE", command as "COMMAND" }
 
-// 2 is for a wrong command line.
 table Exit  | code: u8 {
   done      | 0
   refused   | 1
+  usage     | 2
   conflict  | 3
   tampering | 4
   disk      | 5
@@ -48,6 +65,13 @@ fn run(path: Path, command: Command) -> Exit {
     }
     :create(session, album) =>
       take_turn(path, turn => engine.create_album(edit turn, session, album))
+    :attach(session, album, files, naming) => {
+      if naming.name is not none and files.size > 1 {
+        return complain(:usage, "--as names one file, and not several")
+      }
+
+      staging.attach(path, session, album, files.map(file => incoming(file, naming.name)))
+    }
     :set(session, address, field, value) =>
       take_turn(path, turn => engine.set_field(edit turn, session, address, field, value.text()))
     :unset(session, address, field) =>
@@ -59,6 +83,7 @@ fn run(path: Path, command: Command) -> Exit {
       shown = pages.select(store.open_to_read(path), viewer.session, address)
       print(display.json_lines(shown))
     }
+    :get(address, download) => reading.get(path, download.session, address, download.out.path())
     :status => {
       text = display.status(store.open_to_read(path).catalog)
       print(text)
@@ -66,6 +91,12 @@ fn run(path: Path, command: Command) -> Exit {
   }
 
   :done
+}
+
+fn incoming(file: cli.File, name: Name?) -> Incoming {
+  (whole, after_slash) = file.text().cut_last('/')
+  picture = name else Name.of(after_slash else whole) else fail Refusal.bad_name(file.text())
+  Incoming { picture, source: file.path() }
 }
 
 fn commit(path: Path, session: Name) -> Exit {

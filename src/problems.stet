@@ -12,6 +12,10 @@ pub type Refusal =
   | record_exists(Address)
   | taken_since_snapshot(Address)
   | reserved(Address, holder: Name)
+  | named_twice(Address)
+  | bad_name(Text)
+  | not_a_picture(Address)
+  | output_in_store
 
 pub Refusal is Shown {
   fn text(self) -> Text {
@@ -25,6 +29,10 @@ pub Refusal is Shown {
       :record_exists(address) => "{address} already exists"
       :taken_since_snapshot(address) => "another session has added {address} since this one began"
       :reserved(address, holder) => "the name {address} is reserved by session {holder}"
+      :named_twice(address) => "two of the files would be named {address}"
+      :bad_name(text) => "{text} can't be a picture's name"
+      :not_a_picture(address) => "{address} is an album, and not a picture"
+      :output_in_store => "the output can't be inside the store"
     }
   }
 }

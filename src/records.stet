@@ -1,8 +1,14 @@
 // Records, the changes that a session makes to them, and when those conflict.
 import bytes { Bytes }
+import system { FileTime }
+import ./history { Digest }
 import ./names { Address, Name }
 
-pub data Record { fields: Map<Name, Text> = Map() }
+// One version of a picture. No two versions have the same id, even if they have the same bytes.
+pub data StoredFile { id: Int, size: Int, digest: Digest, modified: FileTime }
+
+// A picture's record has a file, and an album's doesn't.
+pub data Record { fields: Map<Name, Text> = Map(), file: StoredFile? = none }
 
 pub Record is Bytes
 

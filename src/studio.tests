@@ -1,5 +1,5 @@
 // Helpers for the tests that run the real command on a simulated machine. Its store is `studio`.
-import server/scenarios { CommandResult, main_host, run_command }
+import server/scenarios { CommandResult, main_host, read_file, run_command }
 import ./main
 
 // Runs a scene on a machine that has a few pictures on a card, and no store yet.
@@ -20,6 +20,14 @@ pub fn with_empty_store(scene: fn()) {
   })
 }
 
+// Commit 1 of this store adds the album smith, with a.jpg and b.jpg in the vault as 1 and 2.
+pub fn with_album(scene: fn()) {
+  with_empty_store(() => {
+    all_ok(["begin s", "create s smith", "attach s smith card/a.jpg card/b.jpg", "commit s"])
+    scene()
+  })
+}
+
 pub fn photos(command: Str) -> CommandResult { run_command("studio {command}") }
 
 // Runs a command that has to succeed with no warning, and returns what it printed.
@@ -36,6 +44,12 @@ pub fn failure(exit_code: Int, message: Str) -> CommandResult {
 // Runs each command, all of which have to succeed.
 pub fn all_ok(commands: [Str]) {
   for command in commands { ok(command) }
+}
+
+// What `get` saves when it's given these arguments.
+pub fn picture(arguments: Str) -> Text? {
+  ok("get {arguments} -o got")
+  read_file("got")
 }
 
 // The paths of all the files below a folder, relative to it, in order.

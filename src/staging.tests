@@ -1,0 +1,58 @@
+import server/scenarios { read_file, write_file }
+import ./studio { all_ok, failure, files_in, ok, photos, picture, with_album }
+
+with scenarios
+
+test "an attached picture is the session's own until it commits" {
+  with_album(() => {
+    all_ok(["begin ann", "attach ann smith card/ann.jpg --as cake.jpg"])
+    write_file("card/ann.jpg", "edited after it was staged")
+    expect picture("smith/cake.jpg -s ann") == "Ann's a"
+    expect photos("get smith/cake.jpg -o got") == failure(1, "there's no record smith/cake.jpg")
+    ok("commit ann")
+    expect picture("smith/cake.jpg") == "Ann's a"
+  })
+}
+
+test "a record gives its picture's size and digest" {
+  with_album(() => {
+    write_file("abc", "abc")
+    all_ok(["begin ann", "attach ann smith abc"])
+    digest = "ba7816bf8f01cfea414140de5dae2223b00361a396177a9cb410ff61f20015ad"
+    expect ok("show smith/abc -s ann")
+      == `{"record":"smith/abc","fields":{},"size":3,"sha256":"` + digest + "\"}\n"
+  })
+}
+
+test "a new picture's name is reserved for the session that attached it" {
+  with_album(() => {
+    all_ok(["begin ann", "begin bob", "attach ann smith card/ann.jpg"])
+    expect photos("attach bob smith card/bob.jpg card/ann.jpg")
+      == failure(1, "the name smith/ann.jpg is reserved by session ann")
+    expect photos("show smith/bob.jpg -s bob").exit_code == 1
+    all_ok(["remove ann smith/ann.jpg", "attach bob smith card/ann.jpg"])
+    all_ok(["commit ann", "commit bob"])
+  })
+}
+
+test "attach needs an album, and a free name for each file" {
+  with_album(() => {
+    ok("begin ann")
+    expect photos("attach ann jones card/a.jpg") == failure(1, "there's no record jones")
+    expect photos("attach ann smith card/a.jpg") == failure(1, "smith/a.jpg already exists")
+    expect photos("attach ann smith card/ann.jpg ./card/ann.jpg")
+      == failure(1, "two of the files would be named smith/ann.jpg")
+    expect photos("attach ann smith card/ann.jpg card/bob.jpg --as x").exit_code == 2
+    expect photos("attach ann smith card/..") == failure(1, "card/.. can't be a picture's name")
+    expect files_in("studio/vault") == ["1", "2"]
+  })
+}
+
+test "a file in the vault that the catalog doesn't know of isn't overwritten" {
+  with_album(() => {
+    write_file("studio/vault/4", "from a newer backup")
+    all_ok(["begin ann", "attach ann smith card/ann.jpg card/bob.jpg"])
+    expect read_file("studio/vault/4") == "from a newer backup"
+    expect picture("smith/bob.jpg -s ann") == "Bob's a"
+  })
+}

@@ -1,0 +1,53 @@
+// The files in vault/, each of which holds one version of a picture. A file is written once, and
+// keeps its name until it's deleted, so a commit never moves it from under a reader.
+import file_details
+import io
+import sha256 { Sha256 }
+import ./problems { Damage }
+import ./records { StoredFile }
+
+pub const folder: Str = "vault"
+
+const read_only_mode = 0o444
+
+pub fn path_of(id: Int) -> Text { "{folder}/{id}" }
+
+pub fn create(top: io.Folder, id: Int) -> io.File {
+  top.create_new(path_of(id), replacing: none, mode: read_only_mode)
+}
+
+// Copies `source` into a file that `create` made, and makes its contents durable.
+pub fn fill(target: io.File, id: Int, source: Path) -> StoredFile {
+  original = file_details.open_regular_file(source)
+  var hash = Sha256.new()
+  original.fail_if_changed(() => original.read_with(chunk => {
+    target.write_at(hash.size(), chunk)
+    hash.add(chunk)
+  }))
+
+  target.sync()
+  StoredFile { id, size: hash.size(), digest: hash.digest(), modified: target.stat().modified }
+}
+
+pub fn open(top: io.Folder, file: StoredFile) -> io.File {
+  path = path_of(file.id)
+  top.open(path) catch e {
+    match e.reason {
+      :missing => fail Damage.missing(path)
+      :is_folder | :not_folder | :not_file | :link => fail Damage.changed(path)
+      else => fail e
+    }
+  }
+}
+
+// Passes on the bytes of a file that `open` returned. Only the last of them shows whether they're
+// the committed ones, so the caller has to discard them all if this fails.
+pub fn read(opened: io.File, file: StoredFile, add: fn([u8]) fails io.Error) {
+  var hash = Sha256.new()
+  opened.read_with(chunk => {
+    hash.add(chunk)
+    add(chunk)
+  })
+
+  if hash.digest() != file.digest { fail Damage.changed(path_of(file.id)) }
+}
