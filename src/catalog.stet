@@ -25,7 +25,7 @@ pub type Outcome = committed(Commit) | conflicted(Address) | aborted
 data Ending { session: Name, outcome: Outcome }
 
 // A file that nobody needs any more, by its number.
-pub type Deletion = page(Int)
+pub type Deletion = page(Int) | file(Int)
 
 pub type Catalog {
   pub readonly history: History = History.new(),
@@ -62,14 +62,13 @@ pub fn Catalog.check_unreserved(self, name: Name, address: Address) {
   }
 }
 
-// Sets aside an id for each of these addresses, and reserves the names that are new.
-pub fn Catalog.start_transfer(edit self, name: Name, first_id: Int, addresses: [Address]) {
-  require first_id >= @next_file
+// Sets aside the ids of the files that are about to be copied, and reserves their new names.
+pub fn Catalog.start_transfer(edit self, name: Name, take transfer: Transfer) {
+  require transfer.first_id >= @next_file
 
-  new_names = Set.of(addresses.filter(address => not @session(name).changes.has(address)))
-  for address in new_names { @check_unreserved(name, address) }
-  @sessions[name].transfers.push(Transfer { first_id, count: addresses.size, new_names })
-  @next_file = first_id + addresses.size
+  for address in transfer.new_names { @check_unreserved(name, address) }
+  @next_file = transfer.first_id + transfer.count
+  @sessions[name].transfers.push(transfer)
 }
 
 pub fn Catalog.end_transfer(edit self, name: Name, first_id: Int) {
@@ -82,6 +81,10 @@ pub fn Catalog.write(edit self, name: Name, address: Address, seen: Record?, tak
   if before is none { @check_unreserved(name, address) }
 
   edit changes = @sessions[name].changes
+  if changes.get(address)?.staged_file() is some(file) and after?.file?.id != file.id {
+    @deletions.push(:file(file.id))
+  }
+
   if before is none and after is none {
     changes.swap_remove(address)
   } else {
@@ -91,14 +94,18 @@ pub fn Catalog.write(edit self, name: Name, address: Address, seen: Record?, tak
 
 // Ends the session with a commit. `pages` has the new version of each album that it changed.
 pub fn Catalog.commit(edit self, name: Name, pages: Map<Name, Page?>) {
-  if not pages.is_empty() { @history.commit(pages) }
+  unlinked = @session(name).changes
+    .filter_map((address, change) => { some((address, try change.unlinked_file())) })
+
+  if not pages.is_empty() { @history.commit(pages, unlinked) }
   @next_page += pages.size
   @end(name, :committed(@history.head))
 }
 
 // Ends the session and discards its changes. `conflict` is the record that kept it from committing.
 pub fn Catalog.abort(edit self, name: Name, conflict: Address? = none) {
-  _ = @session(name)
+  staged = @session(name).changes.filter_map((_, change) => change.staged_file())
+  for file in staged { @deletions.push(:file(file.id)) }
   @end(name, if conflict is some(address) { :conflicted(address) } else { :aborted })
 }
 
@@ -109,6 +116,7 @@ fn Catalog.end(edit self, name: Name, take outcome: Outcome) {
 
   snapshots = @sessions.map((_, session) => session.snapshot)
   for released in @history.release_pages(snapshots) { @deletions.push(:page(released.page.id)) }
+  for released in @history.release_files(snapshots) { @deletions.push(:file(released.file.id)) }
 }
 
 pub fn Catalog.finish_deletions(edit self, done: Set<Deletion>) {

@@ -77,11 +77,12 @@ pub fn commit(edit turn: Store, session: Name) -> Outcome {
     for address, record in pages.view(turn, none, album) { latest[address] = record }
   }
 
-  merged = records.merge(latest, changes) catch conflict {
+  var merged = records.merge(latest, changes) catch conflict {
     turn.change(catalog => catalog.abort(session, conflict.address))
     return :conflicted(conflict.address)
   }
 
+  records.link_staged_files(edit merged, turn.catalog.history.head + 1)
   written = pages.write(turn, albums, merged)
   turn.change(catalog => catalog.commit(session, written))
   :committed(turn.catalog.history.head)

@@ -1,6 +1,7 @@
-// Which version of each album a snapshot sees, and how long an old version is kept.
+// Which version of each album a snapshot sees, and how long an old page or picture is kept.
 import bytes { Bytes }
-import ./names { Name }
+import ./names { Address, Name }
+import ./records { StoredFile }
 
 // Commits are numbered from 1. A snapshot is named by the last commit that it includes.
 pub type Commit = Int where it >= 0
@@ -18,11 +19,13 @@ pub fn Lifetime.covers(self, snapshot: Commit) -> Bool { @since <= snapshot < @u
 
 pub data CurrentPage { page: Page, since: Commit }
 pub data OldPage { album: Name, page: Page, lifetime: Lifetime }
+pub data OldFile { address: Address, file: StoredFile, lifetime: Lifetime }
 
 pub type History {
   pub readonly head: Commit = 0,
   pub readonly albums: Map<Name, CurrentPage> = Map(),
   pub readonly old_pages: List<OldPage> = [],
+  pub readonly old_files: List<OldFile> = [],
 }
 
 pub History is Bytes
@@ -49,8 +52,14 @@ pub fn History.albums_at(self, snapshot: Commit) -> Set<Name> {
 }
 
 // Adds a commit that gives each of these albums a new page, or with none removes it.
-pub fn History.commit(edit self, pages: Map<Name, Page?>) {
+// `unlinked` has the pictures that it replaces or removes.
+pub fn History.commit(edit self, pages: Map<Name, Page?>, unlinked: [(Address, StoredFile)] = []) {
   @head += 1
+  for (address, file) in unlinked {
+    since = file.since else panic("only a committed file can be unlinked")
+    @old_files.push(OldFile { address, file, lifetime: Lifetime { since, until: @head } })
+  }
+
   for album, replacement in pages {
     if @albums.swap_remove(album) is some(current) {
       lifetime = Lifetime { since: current.since, until: @head }
@@ -69,5 +78,12 @@ fn Lifetime.covers_any(self, snapshots: [Commit]) -> Bool {
 pub fn History.release_pages(edit self, snapshots: [Commit]) -> List<OldPage> {
   released = @old_pages.filter(kept => not kept.lifetime.covers_any(snapshots))
   @old_pages.retain(kept => kept.lifetime.covers_any(snapshots))
+  released
+}
+
+// The same, for old pictures.
+pub fn History.release_files(edit self, snapshots: [Commit]) -> List<OldFile> {
+  released = @old_files.filter(kept => not kept.lifetime.covers_any(snapshots))
+  @old_files.retain(kept => kept.lifetime.covers_any(snapshots))
   released
 }

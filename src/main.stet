@@ -7,7 +7,7 @@ import ./names { Address, Name }
 import ./pages
 import ./problems { Damage, Refusal }
 import ./reading
-import ./staging { Incoming }
+import ./staging { Incoming, Purpose }
 import ./store
 
 // Keeps album records and their picture files together, in transactions.
@@ -18,6 +18,7 @@ type Command =
   | begin(session: Name)  // open a session, which sees the store as it is now
   | create(session: Name, album: Name)  // add an album
   | attach(session: Name, album: Name, files: Files, Naming)  // add pictures to an album
+  | replace(session: Name, album: Name, files: Files, Naming)  // give pictures new bytes
   | set(session: Name, record: Address, field: Name, value: cli.AnyText)  // set a record's field
   | unset(session: Name, record: Address, field: Name)  // remove a record's field
   | remove(session: Name, record: Address)  // remove a picture, or an album and its pictures
@@ -65,13 +66,10 @@ fn run(path: Path, command: Command) -> Exit {
     }
     :create(session, album) =>
       take_turn(path, turn => engine.create_album(edit turn, session, album))
-    :attach(session, album, files, naming) => {
-      if naming.name is not none and files.size > 1 {
-        return complain(:usage, "--as names one file, and not several")
-      }
-
-      staging.attach(path, session, album, files.map(file => incoming(file, naming.name)))
-    }
+    :attach(session, album, files, naming) =>
+      return stage(path, session, :attach, album, files, naming.name)
+    :replace(session, album, files, naming) =>
+      return stage(path, session, :replace, album, files, naming.name)
     :set(session, address, field, value) =>
       take_turn(path, turn => engine.set_field(edit turn, session, address, field, value.text()))
     :unset(session, address, field) =>
@@ -90,6 +88,22 @@ fn run(path: Path, command: Command) -> Exit {
     }
   }
 
+  :done
+}
+
+fn stage(
+  path: Path,
+  session: Name,
+  purpose: Purpose,
+  album: Name,
+  files: Files,
+  name: Name?,
+) -> Exit {
+  if name is not none and files.size > 1 {
+    return complain(:usage, "--as names one file, and not several")
+  }
+
+  staging.stage(path, session, purpose, album, files.map(file => incoming(file, name)))
   :done
 }
 

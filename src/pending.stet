@@ -5,6 +5,7 @@ import ./catalog { Deletion }
 import ./findings { Finding }
 import ./pages
 import ./store { Store }
+import ./vault
 
 // Does every action that it can. One that fails stays on the list, and doesn't hold up the others.
 pub fn settle(edit turn: Store) -> List<Finding> {
@@ -18,6 +19,7 @@ pub fn settle(edit turn: Store) -> List<Finding> {
 fn path_of(deletion: Deletion) -> Text {
   match deletion {
     :page(id) => pages.path_of(id)
+    :file(id) => vault.path_of(id)
   }
 }
 
@@ -34,7 +36,7 @@ fn delete_all(turn: Store, edit findings: List<Finding>) -> Set<Deletion> {
   }
 
   if deleted.is_empty() { return deleted }
-  turn.folder.sync(pages.folder) catch e {
+  turn.folder.sync_all([pages.folder, vault.folder]) catch e {
     findings.push(:stuck(e))
     return Set()
   }

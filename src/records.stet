@@ -1,11 +1,17 @@
 // Records, the changes that a session makes to them, and when those conflict.
 import bytes { Bytes }
 import system { FileTime }
-import ./history { Digest }
+import ./history { Commit, Digest }
 import ./names { Address, Name }
 
 // One version of a picture. No two versions have the same id, even if they have the same bytes.
-pub data StoredFile { id: Int, size: Int, digest: Digest, modified: FileTime }
+pub data StoredFile {
+  id: Int,
+  size: Int,
+  digest: Digest,
+  modified: FileTime,
+  since: Commit? = none,  // the commit that linked it, or none while it's only staged
+}
 
 // A picture's record has a file, and an album's doesn't.
 pub data Record { fields: Map<Name, Text> = Map(), file: StoredFile? = none }
@@ -16,6 +22,18 @@ pub type Records = Map<Address, Record>
 
 // `before` is the record in the session's snapshot. None means that there's no such record.
 pub data Change { before: Record?, after: Record? }
+
+// The file that this change brings in, which no commit has linked yet.
+pub fn Change.staged_file(self) -> StoredFile? {
+  file = try @after?.file
+  if file.since is none { file } else { none }
+}
+
+// The committed file that this change replaces or removes.
+pub fn Change.unlinked_file(self) -> StoredFile? {
+  file = try @before?.file
+  if @after?.file?.id == file.id { none } else { file }
+}
 
 pub type Changes = Map<Address, Change>
 
@@ -70,6 +88,13 @@ pub fn merge(latest: Records, changes: Changes) -> Records {
   }
 
   merged
+}
+
+// Notes the commit that links each staged file.
+pub fn link_staged_files(edit records: Records, commit: Commit) {
+  for _, edit record in records {
+    if edit record.file is some(file) and file.since is none { file.since = commit }
+  }
 }
 
 // Two sessions saw the same record, and both changed it. They don't both commit.

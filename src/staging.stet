@@ -1,25 +1,36 @@
 // Brings outside files into a session. The store is unlocked during the copy, so that large
 // pictures hold nobody up.
 import io
+import ./catalog { Transfer }
 import ./engine { take_turn }
 import ./names { Address, Name }
 import ./pages
 import ./problems { Refusal }
-import ./records { Record, StoredFile }
+import ./records { Record, Records, StoredFile }
 import ./store { Store }
 import ./vault
 
 pub data Incoming { picture: Name, source: Path }
 
-// Adds all of these files to an album, or none of them.
-pub fn attach(path: Path, session: Name, album: Name, incoming: [Incoming]) {
+pub type Purpose = attach | replace
+
+// Stages all of these files as pictures of the album, or none of them.
+pub fn stage(path: Path, session: Name, purpose: Purpose, album: Name, incoming: [Incoming]) {
   addresses = incoming.map(file => Address { album, picture: file.picture })
   first_id = take_turn(path, turn => {
-    check(turn, session, album, addresses)
+    seen = check(turn, session, purpose, album, addresses)
+    changes = turn.catalog.session(session).changes
+    new_names =
+      Set.of(addresses.filter(address => not seen.has(address) and not changes.has(address)))
+    transfer = Transfer {
+      first_id: first_free_id(turn, incoming.size),
+      count: incoming.size,
+      new_names,
+    }
+
     turn.folder.make_folders(vault.folder)
-    id = first_free_id(turn, incoming.size)
-    turn.change(catalog => catalog.start_transfer(session, id, addresses))
-    id
+    turn.change(catalog => catalog.start_transfer(session, transfer))
+    transfer.first_id
   })
 
   top = io.Folder.open_to_edit(path)
@@ -32,24 +43,34 @@ pub fn attach(path: Path, session: Name, album: Name, incoming: [Incoming]) {
   top.sync(vault.folder)
   take_turn(path, turn => {
     // Another command may have changed this session during the copy.
-    check(turn, session, album, addresses)
+    seen = check(turn, session, purpose, album, addresses)
     turn.change(catalog => {
       catalog.end_transfer(session, first_id)
       for index, address in addresses {
-        catalog.write(session, address, none, Record { file: files[index] })
+        fields = seen.get(address)?.fields else Map()
+        catalog.write(session, address, seen.get(address), Record { fields, file: files[index] })
       }
     })
   })
 }
 
-fn check(turn: Store, session: Name, album: Name, addresses: [Address]) {
-  _ = pages.record(turn, session, Address { album })
+// Fails unless the session may stage files at these addresses. Returns its view of the album.
+fn check(
+  turn: Store,
+  session: Name,
+  purpose: Purpose,
+  album: Name,
+  addresses: [Address],
+) -> Records {
+  seen = pages.select(turn, session, Address { album })
   var earlier = Set<Address>()
   for address in addresses {
     if not earlier.add(address) { fail Refusal.named_twice(address) }
+    if purpose is :replace and not seen.has(address) { fail Refusal.no_record(address) }
   }
 
-  engine.check_names_are_free(turn, session, album, addresses)
+  if purpose is :attach { engine.check_names_are_free(turn, session, album, addresses) }
+  seen
 }
 
 // Passes over any file that the catalog doesn't know of, as after it's restored from a backup.

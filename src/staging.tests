@@ -56,3 +56,35 @@ test "a file in the vault that the catalog doesn't know of isn't overwritten" {
     expect picture("smith/bob.jpg -s ann") == "Bob's a"
   })
 }
+
+test "when two sessions replace a picture, only the first to commit succeeds" {
+  with_album(() => {
+    all_ok(["begin ann", "begin bob"])
+    ok("replace ann smith card/ann.jpg --as a.jpg")
+    ok("replace bob smith card/bob.jpg --as a.jpg")
+    (first, second, expected) = each(("ann", "bob", "Ann's a"), ("bob", "ann", "Bob's a"))
+    ok("commit {first}")
+    expect photos("commit {second}").exit_code == 3
+    expect picture("smith/a.jpg") == expected
+    expect files_in("studio/vault").size == 2
+  })
+}
+
+test "replace needs the picture to be there, and keeps its fields" {
+  with_album(() => {
+    all_ok(["begin ann", "set ann smith/a.jpg caption Vows"])
+    expect photos("replace ann smith card/ann.jpg") == failure(1, "there's no record smith/ann.jpg")
+    ok("replace ann smith card/ann.jpg --as a.jpg")
+    expect ok("show smith/a.jpg -s ann").contains(`{"caption":"Vows"}`)
+  })
+}
+
+test "an abort discards the staged copies, and leaves the originals" {
+  with_album(() => {
+    all_ok(["begin ann", "attach ann smith card/ann.jpg", "remove ann smith/b.jpg"])
+    all_ok(["replace ann smith card/bob.jpg --as a.jpg", "abort ann"])
+    expect files_in("studio/vault") == ["1", "2"]
+    expect picture("smith/a.jpg") == "first a" and picture("smith/b.jpg") == "first b"
+    expect read_file("card/ann.jpg") == "Ann's a" and read_file("card/bob.jpg") == "Bob's a"
+  })
+}
