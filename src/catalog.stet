@@ -44,6 +44,13 @@ pub fn Catalog.session(self, name: Name) -> read Session {
   @sessions.get(name) else fail Refusal.no_session(name)
 }
 
+// A session can't end during a transfer, or a commit would quietly leave those files out.
+pub fn Catalog.session_to_end(self, name: Name) -> read Session {
+  session = @session(name)
+  if not session.transfers.is_empty() { fail Refusal.still_copying(name) }
+  session
+}
+
 // How the last session of this name ended. None if it's open, or isn't remembered.
 pub fn Catalog.outcome(self, name: Name) -> Outcome? {
   @endings.first_where(ending => ending.session == name)?.outcome
@@ -71,8 +78,12 @@ pub fn Catalog.start_transfer(edit self, name: Name, take transfer: Transfer) {
   @sessions[name].transfers.push(transfer)
 }
 
-pub fn Catalog.end_transfer(edit self, name: Name, first_id: Int) {
-  @sessions[name].transfers.retain(transfer => transfer.first_id != first_id)
+// Forgets a transfer that's complete or canceled. Returns false if there's no such transfer.
+pub fn Catalog.end_transfer(edit self, name: Name, first_id: Int) -> ignorable Bool {
+  edit session = @sessions.get(name) else return false
+  index = session.transfers.find_where(transfer => transfer.first_id == first_id) else return false
+  _ = session.transfers.remove(index)
+  true
 }
 
 // Changes a record for one session, which until now has seen it as `seen`.
@@ -94,7 +105,7 @@ pub fn Catalog.write(edit self, name: Name, address: Address, seen: Record?, tak
 
 // Ends the session with a commit. `pages` has the new version of each album that it changed.
 pub fn Catalog.commit(edit self, name: Name, pages: Map<Name, Page?>) {
-  unlinked = @session(name).changes
+  unlinked = @session_to_end(name).changes
     .filter_map((address, change) => { some((address, try change.unlinked_file())) })
 
   if not pages.is_empty() { @history.commit(pages, unlinked) }
@@ -104,7 +115,7 @@ pub fn Catalog.commit(edit self, name: Name, pages: Map<Name, Page?>) {
 
 // Ends the session and discards its changes. `conflict` is the record that kept it from committing.
 pub fn Catalog.abort(edit self, name: Name, conflict: Address? = none) {
-  staged = @session(name).changes.filter_map((_, change) => change.staged_file())
+  staged = @session_to_end(name).changes.filter_map((_, change) => change.staged_file())
   for file in staged { @deletions.push(:file(file.id)) }
   @end(name, if conflict is some(address) { :conflicted(address) } else { :aborted })
 }

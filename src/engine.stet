@@ -70,7 +70,7 @@ pub fn remove(edit turn: Store, session: Name, address: Address) {
 pub fn commit(edit turn: Store, session: Name) -> Outcome {
   if turn.catalog.outcome(session) is some(outcome) { return outcome }
 
-  changes = copy turn.catalog.session(session).changes
+  changes = copy turn.catalog.session_to_end(session).changes
   albums = Set.of(changes.map((address, _) => address.album)).keys()
   var latest: Records = Map()
   for album in albums {

@@ -103,7 +103,14 @@ fn stage(
     return complain(:usage, "--as names one file, and not several")
   }
 
-  staging.stage(path, session, purpose, album, files.map(file => incoming(file, name)))
+  request = staging.Request {
+    session,
+    purpose,
+    album,
+    files: files.map(file => incoming(file, name)),
+  }
+
+  staging.stage(path, request)
   :done
 }
 

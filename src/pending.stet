@@ -1,8 +1,9 @@
 // Carries out the catalog's list of pending actions. Each can be repeated, and leaves the list only
 // once its effect is durable, so a crash at any point just leaves work for the next command.
 import io
-import ./catalog { Deletion }
+import ./catalog { Deletion, Transfer }
 import ./findings { Finding }
+import ./names { Name }
 import ./pages
 import ./store { Store }
 import ./vault
@@ -10,10 +11,48 @@ import ./vault
 // Does every action that it can. One that fails stays on the list, and doesn't hold up the others.
 pub fn settle(edit turn: Store) -> List<Finding> {
   var findings = List<Finding>()
+  canceled = cancel_dead_transfers(turn, edit findings)
   deleted = delete_all(turn, edit findings)
-  if deleted.is_empty() { return findings }
-  turn.change(catalog => catalog.finish_deletions(deleted)) catch e { findings.push(:stuck(e)) }
+  if canceled.is_empty() and deleted.is_empty() { return findings }
+  turn.change(catalog => {
+    for (session, first_id) in canceled { catalog.end_transfer(session, first_id) }
+    catalog.finish_deletions(deleted)
+  }) catch e {
+    findings.push(:stuck(e))
+  }
+
   findings
+}
+
+// Returns the session and the first id of each transfer whose files are now gone.
+fn cancel_dead_transfers(turn: Store, edit findings: List<Finding>) -> List<(Name, Int)> {
+  var canceled = List<(Name, Int)>()
+  for name, session in turn.catalog.sessions {
+    for transfer in session.transfers {
+      is_canceled = cancel_if_dead(turn.folder, transfer) catch e {
+        findings.push(:stuck(e))
+        continue
+      }
+
+      if is_canceled {
+        canceled.push((name, transfer.first_id))
+        findings.push(:canceled(name))
+      }
+    }
+  }
+
+  canceled
+}
+
+// The files go before the catalog is saved, since they may be what has filled the disk.
+fn cancel_if_dead(top: io.Folder, transfer: Transfer) -> Bool {
+  if vault.is_locked(top, transfer.first_id) { return false }
+  for index in 0..transfer.count {
+    remove_if_there(top, vault.path_of(transfer.first_id + index))
+  }
+
+  top.sync(vault.folder)
+  true
 }
 
 fn path_of(deletion: Deletion) -> Text {

@@ -7,6 +7,7 @@ pub type Refusal =
   | folder_not_empty
   | session_is_open(Name)
   | no_session(Name)
+  | still_copying(Name)
   | already_committed(Name)
   | no_record(Address)
   | record_exists(Address)
@@ -24,6 +25,7 @@ pub Refusal is Shown {
       :folder_not_empty => "a new store needs an empty folder"
       :session_is_open(name) => "session {name} is already open"
       :no_session(name) => "no session named {name} is open"
+      :still_copying(name) => "another command is still copying files for session {name}"
       :already_committed(name) => "session {name} has already committed"
       :no_record(address) => "there's no record {address}"
       :record_exists(address) => "{address} already exists"

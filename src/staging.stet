@@ -2,10 +2,11 @@
 // pictures hold nobody up.
 import io
 import ./catalog { Transfer }
+import ./display
 import ./engine { take_turn }
 import ./names { Address, Name }
 import ./pages
-import ./problems { Refusal }
+import ./problems { Damage, Refusal }
 import ./records { Record, Records, StoredFile }
 import ./store { Store }
 import ./vault
@@ -14,62 +15,87 @@ pub data Incoming { picture: Name, source: Path }
 
 pub type Purpose = attach | replace
 
-// Stages all of these files as pictures of the album, or none of them.
-pub fn stage(path: Path, session: Name, purpose: Purpose, album: Name, incoming: [Incoming]) {
-  addresses = incoming.map(file => Address { album, picture: file.picture })
-  first_id = take_turn(path, turn => {
-    seen = check(turn, session, purpose, album, addresses)
-    changes = turn.catalog.session(session).changes
-    new_names =
-      Set.of(addresses.filter(address => not seen.has(address) and not changes.has(address)))
-    transfer = Transfer {
-      first_id: first_free_id(turn, incoming.size),
-      count: incoming.size,
-      new_names,
-    }
+pub data Request { session: Name, purpose: Purpose, album: Name, files: List<Incoming> }
 
-    turn.folder.make_folders(vault.folder)
-    turn.change(catalog => catalog.start_transfer(session, transfer))
-    transfer.first_id
-  })
+fn Request.addresses(self) -> List<Address> {
+  @files.map(file => Address { album: @album, picture: file.picture })
+}
 
+// A transfer that's on the catalog's list. The lock on its first file shows other commands that
+// it's alive, and whichever finds that file unlocked cancels it.
+type Started { first_id: Int, first_file: io.File }
+
+// Stages all of the files as pictures of the album, or none of them.
+pub fn stage(path: Path, request: Request) {
+  started = take_turn(path, turn => start(edit turn, request))
+  copy_and_finish(path, request, started) catch failure {
+    // Any turn cancels the transfer. If this one can't, the first failure is still the one to tell.
+    take_turn(path, _ => {}) catch e { display.complain("still pending: {e}") }
+    fail failure
+  }
+}
+
+fn start(edit turn: Store, request: Request) -> Started {
+  seen = check(turn, request)
+  changes = turn.catalog.session(request.session).changes
+  new_names =
+    request.addresses().filter(address => not seen.has(address) and not changes.has(address))
+  count = request.files.size
+  first_id = first_free_id(turn, count)
+  transfer = Transfer { first_id, count, new_names: Set.of(new_names) }
+
+  turn.folder.make_folders(vault.folder)
+  turn.change(catalog => catalog.start_transfer(request.session, transfer))
+  first_file = vault.create(turn.folder, first_id)
+  first_file.lock()
+  Started { first_id, first_file }
+}
+
+fn copy_and_finish(path: Path, request: Request, take started: Started) {
   top = io.Folder.open_to_edit(path)
   var files = List<StoredFile>()
-  for index, file in incoming {
-    id = first_id + index
-    files.push(vault.fill(vault.create(top, id), id, file.source))
+  for index, file in request.files {
+    id = started.first_id + index
+    if index == 0 {
+      files.push(vault.fill(started.first_file, id, file.source))
+    } else {
+      files.push(vault.fill(vault.create(top, id), id, file.source))
+    }
   }
 
   top.sync(vault.folder)
-  take_turn(path, turn => {
-    // Another command may have changed this session during the copy.
-    seen = check(turn, session, purpose, album, addresses)
-    turn.change(catalog => {
-      catalog.end_transfer(session, first_id)
-      for index, address in addresses {
-        fields = seen.get(address)?.fields else Map()
-        catalog.write(session, address, seen.get(address), Record { fields, file: files[index] })
-      }
-    })
+  take_turn(path, turn => finish(edit turn, request, started.first_id, files))
+}
+
+fn finish(edit turn: Store, request: Request, first_id: Int, files: [StoredFile]) {
+  // Another command may have changed this session during the copy.
+  seen = check(turn, request)
+  turn.change(catalog => {
+    if not catalog.end_transfer(request.session, first_id) {
+      fail Damage.missing(vault.path_of(first_id))
+    }
+
+    for index, address in request.addresses() {
+      record = Record { fields: seen.get(address)?.fields else Map(), file: files[index] }
+      catalog.write(request.session, address, seen.get(address), record)
+    }
   })
 }
 
-// Fails unless the session may stage files at these addresses. Returns its view of the album.
-fn check(
-  turn: Store,
-  session: Name,
-  purpose: Purpose,
-  album: Name,
-  addresses: [Address],
-) -> Records {
-  seen = pages.select(turn, session, Address { album })
+// Fails unless the session may stage these files. Returns its view of the album.
+fn check(turn: Store, request: Request) -> Records {
+  seen = pages.select(turn, request.session, Address { album: request.album })
+  addresses = request.addresses()
   var earlier = Set<Address>()
   for address in addresses {
     if not earlier.add(address) { fail Refusal.named_twice(address) }
-    if purpose is :replace and not seen.has(address) { fail Refusal.no_record(address) }
+    if request.purpose is :replace and not seen.has(address) { fail Refusal.no_record(address) }
   }
 
-  if purpose is :attach { engine.check_names_are_free(turn, session, album, addresses) }
+  if request.purpose is :attach {
+    engine.check_names_are_free(turn, request.session, request.album, addresses)
+  }
+
   seen
 }
 

@@ -1,4 +1,4 @@
-import server/scenarios { read_file, write_file }
+import server/scenarios { main_host, read_file, start_command, write_file }
 import ./studio { all_ok, failure, files_in, ok, photos, picture, with_album }
 
 with scenarios
@@ -86,5 +86,49 @@ test "an abort discards the staged copies, and leaves the originals" {
     expect files_in("studio/vault") == ["1", "2"]
     expect picture("smith/a.jpg") == "first a" and picture("smith/b.jpg") == "first b"
     expect read_file("card/ann.jpg") == "Ann's a" and read_file("card/bob.jpg") == "Bob's a"
+  })
+}
+
+test "a copy that fails leaves no file, and gives up its names" {
+  with_album(() => {
+    all_ok(["begin ann", "begin bob"])
+    expect photos("attach ann smith card/ann.jpg card/gone.jpg")
+      == failure(5, "card/gone.jpg: no such file or folder")
+    expect files_in("studio/vault") == ["1", "2"]
+    ok("attach bob smith card/ann.jpg")
+  })
+}
+
+test "a copy that fills the disk gives the space back" {
+  with_album(() => {
+    write_file("card/large.jpg", List.filled(50_000, u8(7)))
+    ok("begin ann")
+    main_host().edit_disk(disk => disk.free_bytes = 20_000)
+    expect photos("attach ann smith card/large.jpg").exit_code == 5
+    expect files_in("studio/vault") == ["1", "2"]
+    all_ok(["attach ann smith card/ann.jpg", "commit ann"])
+  })
+}
+
+test "during a copy, other sessions carry on, its name is reserved, and its session can't end" {
+  with_album(() => {
+    all_ok(["begin ann", "begin bob"])
+    main_host().set_disk_fault(:stalled("card"))
+    copier = start_command("studio attach ann smith card/ann.jpg")
+    expect copier.wait_for_exit(10s) is none
+
+    write_file("ann.jpg", "another")
+    expect photos("attach bob smith ann.jpg")
+      == failure(1, "the name smith/ann.jpg is reserved by session ann")
+    all_ok(["replace bob smith ann.jpg --as a.jpg", "commit bob"])
+    expect photos(each("commit ann", "abort ann"))
+      == failure(1, "another command is still copying files for session ann")
+
+    is_killed = each(false, true)
+    if is_killed { copier.signal(:kill) }
+    main_host().set_disk_fault(:ok)
+    expect copier.wait_for_exit(10s) == if is_killed { 137 } else { 0 }
+    ok("commit ann")
+    expect files_in("studio/vault").join(" ") == if is_killed { "2 4" } else { "2 3 4" }
   })
 }

@@ -16,6 +16,13 @@ pub fn create(top: io.Folder, id: Int) -> io.File {
   top.create_new(path_of(id), replacing: none, mode: read_only_mode)
 }
 
+// Whether a living command holds this file's lock, as one does on the first file of its transfer.
+pub fn is_locked(top: io.Folder, id: Int) -> Bool {
+  file = top.open(path_of(id)) catch io.Error { reason: :missing, .. } { return false }
+  file.lock(0s, shared: true) catch io.Error { reason: :busy, .. } { return true }
+  false
+}
+
 // Copies `source` into a file that `create` made, and makes its contents durable.
 pub fn fill(target: io.File, id: Int, source: Path) -> StoredFile {
   original = file_details.open_regular_file(source)
