@@ -3,7 +3,7 @@ import bytes { Bytes }
 import ./history { Commit, History, Page }
 import ./names { Address, Name }
 import ./problems { Refusal }
-import ./records { Change, Changes, Record }
+import ./records { Change, Changes, Record, StoredFile }
 
 // How many finished sessions are remembered, so that a script that was cut off can ask again.
 const endings_kept = 1000
@@ -27,9 +27,14 @@ data Ending { session: Name, outcome: Outcome }
 // A file that nobody needs any more, by its number.
 pub type Deletion = page(Int) | file(Int)
 
+// A name in pictures/ that has to be given this file, or with none be removed. `replaces` has each
+// version that may still be there, since several commits can pass before that's done.
+pub data Publication { file: StoredFile? = none, replaces: List<StoredFile> = [] }
+
 pub type Catalog {
   pub readonly history: History = History.new(),
   pub readonly sessions: Map<Name, Session> = Map(),
+  pub readonly publications: Map<Address, Publication> = Map(),
   pub readonly deletions: List<Deletion> = [],
   pub readonly next_page: Int = 1,
   pub readonly next_file: Int = 1,
@@ -105,8 +110,16 @@ pub fn Catalog.write(edit self, name: Name, address: Address, seen: Record?, tak
 
 // Ends the session with a commit. `pages` has the new version of each album that it changed.
 pub fn Catalog.commit(edit self, name: Name, pages: Map<Name, Page?>) {
-  unlinked = @session_to_end(name).changes
-    .filter_map((address, change) => { some((address, try change.unlinked_file())) })
+  var unlinked = List<(Address, StoredFile)>()
+  for address, change in copy @session_to_end(name).changes {
+    if change.before?.file?.id == change.after?.file?.id { continue }
+    edit publication = @publications.get_or_insert(address, Publication {})
+    publication.file = change.after?.file
+    if change.before?.file is some(file) {
+      publication.replaces.push(file)
+      unlinked.push((address, file))
+    }
+  }
 
   if not pages.is_empty() { @history.commit(pages, unlinked) }
   @next_page += pages.size
@@ -130,8 +143,10 @@ fn Catalog.end(edit self, name: Name, take outcome: Outcome) {
   for released in @history.release_files(snapshots) { @deletions.push(:file(released.file.id)) }
 }
 
-pub fn Catalog.finish_deletions(edit self, done: Set<Deletion>) {
-  @deletions.retain(deletion => not done.has(deletion))
+// Takes the actions that are done off the list.
+pub fn Catalog.finish(edit self, published: Set<Address>, deleted: Set<Deletion>) {
+  @publications.retain((address, _) => not published.has(address))
+  @deletions.retain(deletion => not deleted.has(deletion))
 }
 
 test "the last thousand endings are remembered" {

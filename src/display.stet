@@ -15,7 +15,8 @@ pub fn status(catalog: Catalog) -> Text {
     text.add("session {name}: snapshot {catalog.sessions[name].snapshot}\n")
   }
 
-  if not catalog.deletions.is_empty() { text.add("pending actions: {catalog.deletions.size}\n") }
+  pending = catalog.publications.size + catalog.deletions.size
+  if pending > 0 { text.add("pending actions: {pending}\n") }
   text
 }
 

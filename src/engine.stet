@@ -14,7 +14,9 @@ import ./store { Store }
 // `work` has left.
 pub fn take_turn<T: Owned, E>(path: Path, work: fn(edit Store) -> T fails E) -> T {
   var turn = store.open_to_write(path)
-  _ = pending.settle(edit turn)
+
+  // An action that's stuck is tried again below, and is reported then.
+  warn(pending.settle(edit turn).filter(finding => finding.severity() is :tampering))
   answer = work(edit turn)
   warn(pending.settle(edit turn))
   answer

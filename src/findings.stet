@@ -1,26 +1,38 @@
 // What the engine has to tell of its work on a store's files. Paths are relative to the store.
 import io
+import ./gallery
+import ./names { Address }
+import ./vault
 
 pub type Finding =
+  | published(Address)
   | deleted(path: Text)
   | canceled(session: Text)  // The command that was copying files for it has died.
   | stuck(io.Error)          // An action failed, and is still pending.
+  | set_aside(path: Text, destination: Text)
+  | lost(Address, id: Int)
 
-pub type Severity = routine | unfinished
+pub type Severity = routine | unfinished | tampering
 
 pub fn Finding.severity(self) -> Severity {
   match self {
-    :deleted(_) | :canceled(_) => :routine
+    :published(_) | :deleted(_) | :canceled(_) => :routine
     :stuck(_) => :unfinished
+    :set_aside(_, _) | :lost(_, _) => :tampering
   }
 }
 
 pub Finding is Shown {
   fn text(self) -> Text {
     match self {
+      :published(address) => "finished: updated {gallery.path_of(address)}"
       :deleted(path) => "finished: deleted {path}"
       :canceled(session) => "canceled: an interrupted copy for session {session}"
       :stuck(error) => "still pending: {error.unquoted()}"
+      :set_aside(path, destination) =>
+        "tampering: {path} wasn't the engine's; moved it to {destination}"
+      :lost(address, id) =>
+        "tampering: {vault.path_of(id)}, a version of {address}, was changed or removed"
     }
   }
 }

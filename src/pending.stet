@@ -3,7 +3,8 @@
 import io
 import ./catalog { Deletion, Transfer }
 import ./findings { Finding }
-import ./names { Name }
+import ./gallery
+import ./names { Address, Name }
 import ./pages
 import ./store { Store }
 import ./vault
@@ -12,11 +13,12 @@ import ./vault
 pub fn settle(edit turn: Store) -> List<Finding> {
   var findings = List<Finding>()
   canceled = cancel_dead_transfers(turn, edit findings)
+  published = publish_all(turn, edit findings)
   deleted = delete_all(turn, edit findings)
-  if canceled.is_empty() and deleted.is_empty() { return findings }
+  if canceled.is_empty() and published.is_empty() and deleted.is_empty() { return findings }
   turn.change(catalog => {
     for (session, first_id) in canceled { catalog.end_transfer(session, first_id) }
-    catalog.finish_deletions(deleted)
+    catalog.finish(published, deleted)
   }) catch e {
     findings.push(:stuck(e))
   }
@@ -53,6 +55,28 @@ fn cancel_if_dead(top: io.Folder, transfer: Transfer) -> Bool {
 
   top.sync(vault.folder)
   true
+}
+
+// Returns the addresses that are done.
+fn publish_all(turn: Store, edit findings: List<Finding>) -> Set<Address> {
+  var published = Set<Address>()
+  for address, publication in turn.catalog.publications {
+    gallery.publish(turn.folder, address, publication, edit findings) catch e {
+      findings.push(:stuck(e))
+      continue
+    }
+
+    published.add(address)
+  }
+
+  if published.is_empty() { return published }
+  gallery.sync(turn.folder, published) catch e {
+    findings.push(:stuck(e))
+    return Set()
+  }
+
+  for address in published { findings.push(:published(address)) }
+  published
 }
 
 fn path_of(deletion: Deletion) -> Text {

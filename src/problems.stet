@@ -13,6 +13,7 @@ pub type Refusal =
   | record_exists(Address)
   | taken_since_snapshot(Address)
   | reserved(Address, holder: Name)
+  | outside_file(path: Text)
   | named_twice(Address)
   | bad_name(Text)
   | not_a_picture(Address)
@@ -31,6 +32,7 @@ pub Refusal is Shown {
       :record_exists(address) => "{address} already exists"
       :taken_since_snapshot(address) => "another session has added {address} since this one began"
       :reserved(address, holder) => "the name {address} is reserved by session {holder}"
+      :outside_file(path) => "an outside file is at {path}; move it away first"
       :named_twice(address) => "two of the files would be named {address}"
       :bad_name(text) => "{text} can't be a picture's name"
       :not_a_picture(address) => "{address} is an album, and not a picture"

@@ -1,13 +1,13 @@
-import server/scenarios { read_file, remove_file, write_file }
-import ./studio { failure, photos, with_album }
+import server/scenarios { read_file, write_file }
+import ./studio { delete, edit_in_place, failure, photos, with_album }
 
 with scenarios
 
 test "a picture that was tampered with is never handed out" {
   with_album(() => {
     write_file("got", "what was here")
-    write_file("studio/vault/1", each("first A", "", "first a, and more"))
-    remove_file("studio/vault/2")
+    edit_in_place("studio/vault/1", each("first A", "", "first a, and more"))
+    delete("studio/vault/2")
     expect photos("get smith/a.jpg -o got") == failure(4, "vault/1 was changed outside the engine")
     expect photos("get smith/b.jpg -o got") == failure(4, "vault/2 was removed outside the engine")
     expect read_file("got") == "what was here"

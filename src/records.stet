@@ -29,12 +29,6 @@ pub fn Change.staged_file(self) -> StoredFile? {
   if file.since is none { file } else { none }
 }
 
-// The committed file that this change replaces or removes.
-pub fn Change.unlinked_file(self) -> StoredFile? {
-  file = try @before?.file
-  if @after?.file?.id == file.id { none } else { file }
-}
-
 pub type Changes = Map<Address, Change>
 
 // What's at an address once the changes are made.

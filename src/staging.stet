@@ -4,6 +4,7 @@ import io
 import ./catalog { Transfer }
 import ./display
 import ./engine { take_turn }
+import ./gallery
 import ./names { Address, Name }
 import ./pages
 import ./problems { Damage, Refusal }
@@ -40,6 +41,13 @@ fn start(edit turn: Store, request: Request) -> Started {
   changes = turn.catalog.session(request.session).changes
   new_names =
     request.addresses().filter(address => not seen.has(address) and not changes.has(address))
+  for address in new_names {
+    path = gallery.path_of(address)
+    if vault.look(turn.folder, path) is not none and not turn.catalog.publications.has(address) {
+      fail Refusal.outside_file(path)
+    }
+  }
+
   count = request.files.size
   first_id = first_free_id(turn, count)
   transfer = Transfer { first_id, count, new_names: Set.of(new_names) }

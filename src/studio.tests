@@ -1,5 +1,8 @@
 // Helpers for the tests that run the real command on a simulated machine. Its store is `studio`.
-import server/scenarios { CommandResult, main_host, read_file, run_command }
+import file_details
+import io
+import system { any_path }
+import server/scenarios { CommandResult, main_host, read_file, run_command, wait }
 import ./main
 
 // Runs a scene on a machine that has a few pictures on a card, and no store yet.
@@ -52,8 +55,41 @@ pub fn picture(arguments: Str) -> Text? {
   read_file("got")
 }
 
+// The helpers below go through the file system, as another program would. A scene's own
+// `read_file` and `write_file` know a hard-linked file by only one of its names.
+fn outsider<R: Owned>(act: fn() -> R fails io.Error) -> R {
+  main_host().run_function(() => act() catch e { panic("{e}") })
+}
+
 // The paths of all the files below a folder, relative to it, in order.
 pub fn files_in(folder: Str) -> List<Text> {
-  paths = main_host().edit_disk(disk => disk.files.keys())
-  paths.filter_map(path => path.strip_prefix("{folder}/").map(below => Text(below))).sorted()
+  outsider(() => {
+    if not io.exists(any_path(folder)) { return [] }
+    entries = io.walk(any_path(folder), _ => true)
+    entries.filter(entry => entry.stat.kind is not :folder).map(entry => entry.name).sorted()
+  })
+}
+
+pub fn contents_of(path: Str) -> Text? {
+  outsider(() => if io.exists(any_path(path)) { some(io.read_text(any_path(path))) } else { none })
+}
+
+pub fn delete(path: Str) { outsider(() => io.remove_tree(any_path(path))) }
+
+// Puts a new file at the name, as most editors do.
+pub fn save_over(path: Str, text: Str) {
+  delete(path)
+  outsider(() => io.save(any_path(path), text))
+}
+
+// Writes into the file itself, a second after whatever came before.
+pub fn edit_in_place(path: Str, text: Str) {
+  wait(1s)
+  outsider(() => {
+    file_details.chmod(any_path(path), 0o644)
+    file = io.open_to_write(any_path(path))
+    file.resize(0)
+    file.add(text)
+    file.sync()
+  })
 }

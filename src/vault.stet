@@ -3,6 +3,7 @@
 import file_details
 import io
 import sha256 { Sha256 }
+import system { Stat }
 import ./problems { Damage }
 import ./records { StoredFile }
 
@@ -57,4 +58,31 @@ pub fn read(opened: io.File, file: StoredFile, add: fn([u8]) fails io.Error) {
   })
 
   if hash.digest() != file.digest { fail Damage.changed(path_of(file.id)) }
+}
+
+// `:quick` trusts a vault file that still has its size and modification time.
+pub type Scrutiny = quick | full
+
+// Whether `path` is a regular file with this version's bytes.
+pub fn has_bytes_of(top: io.Folder, path: Str, file: StoredFile, scrutiny: Scrutiny) -> Bool {
+  stat = look(top, path) else return false
+  if stat.kind is not :file or stat.size != file.size { return false }
+  if scrutiny is :quick and stat.modified == file.modified and is_linked_at(top, path, file) {
+    return true
+  }
+
+  var hash = Sha256.new()
+  top.open(path).read_with(chunk => hash.add(chunk))
+  hash.digest() == file.digest
+}
+
+// Whether `path` is a name of this version's file in the vault.
+pub fn is_linked_at(top: io.Folder, path: Str, file: StoredFile) -> Bool {
+  stat = look(top, path) else return false
+  look(top, path_of(file.id)) is some(stored) and stored.is_same_file(stat)
+}
+
+// Returns none if nothing is at `path`. What's behind a symbolic link isn't part of the store.
+pub fn look(top: io.Folder, path: Str) -> Stat? {
+  top.stat(path) catch io.Error { reason: :link, .. } { none }
 }

@@ -1,0 +1,104 @@
+// pictures/ALBUM/NAME, where the last commit's pictures are ordinary files for other programs to
+// read. Each is a hard link to its file in the vault, so it takes no more space, and someone who
+// deletes it or saves a new file over it takes nothing from a session.
+import file_details
+import io
+import ./catalog { Publication }
+import ./findings { Finding }
+import ./names { Address }
+import ./records { StoredFile }
+import ./vault
+
+pub const folder: Str = "pictures"
+
+// Where files go that someone else has put in the engine's way.
+pub const found_folder: Str = "found"
+
+// A new link is made here, and is then renamed into place. Only the holder of the lock uses it.
+pub const draft_path: Str = "vault/link"
+
+pub fn path_of(address: Address) -> Text { "{folder}/{address}" }
+
+// Makes the address's name lead to the publication's file, or to nothing. It can be repeated, and
+// it's durable once `sync` has returned.
+pub fn publish(
+  top: io.Folder,
+  address: Address,
+  publication: Publication,
+  edit findings: List<Finding>,
+) {
+  album_path = path_of(address.owner())
+  for above in [folder, album_path[..]] {
+    if top.stat(above) is some(stat) and stat.kind is not :folder {
+      set_aside(top, above, edit findings)
+    }
+  }
+
+  path = path_of(address)
+  if publication.file is some(file) and vault.is_linked_at(top, path, file) { return }
+
+  was_ours = is_ours(top, path, publication)
+  if not was_ours and top.exists(path) { set_aside(top, path, edit findings) }
+
+  if publication.file is some(file) {
+    if not top.exists(vault.path_of(file.id)) { return findings.push(:lost(address, file.id)) }
+    top.make_folders(album_path, durable: false)
+    place(top, file, path, replacing: was_ours)
+  } else {
+    if was_ours { top.remove(path, durable: false) }
+    if top.exists(album_path) { _ = top.remove_folder_if_empty(album_path, durable: false) }
+  }
+}
+
+// Only a file that has a committed version's bytes may be overwritten or deleted.
+fn is_ours(top: io.Folder, path: Str, publication: Publication) -> Bool {
+  publication.replaces.any(file => vault.has_bytes_of(top, path, file, :quick))
+    or (publication.file is some(file) and vault.has_bytes_of(top, path, file, :quick))
+}
+
+fn place(top: io.Folder, file: StoredFile, path: Str, replacing: Bool) {
+  link_or_copy(top, vault.path_of(file.id), draft_path)
+  if replacing {
+    top.rename(draft_path, path, durable: false)
+  } else {
+    top.rename_new(draft_path, path, durable: false)
+  }
+}
+
+// Some disks, such as exFAT, have no hard links.
+fn link_or_copy(top: io.Folder, from: Str, to: Str) {
+  top.remove(to, durable: false)
+  file_details.make_hard_link_in(top, from, to) catch io.Error { reason: :unsupported, .. } {
+    top.copy_file(from, to)
+  }
+}
+
+// Makes what `publish` did at these addresses durable, and clears up after one that was cut off.
+pub fn sync(top: io.Folder, addresses: Set<Address>) {
+  if top.exists(draft_path) { top.remove(draft_path, durable: false) }
+  albums = Set.of(addresses.map(address => path_of(address.owner())))
+  top.sync_all(albums.keys() + [folder, "", vault.folder])
+}
+
+// Moves what's at `path` to found/N/PATH, for the lowest N at which that's free.
+pub fn set_aside(top: io.Folder, path: Str, edit findings: List<Finding>) {
+  var number = 1
+  while is_blocked(top, "{found_folder}/{number}", path) { number += 1 }
+
+  destination = "{found_folder}/{number}/{path}"
+  top.make_folders(destination.cut_last('/').0)
+  top.rename_new(path, destination)
+  findings.push(:set_aside(path, destination))
+}
+
+// Whether `path` is taken below `base`, or something that isn't a folder is on the way to it.
+fn is_blocked(top: io.Folder, base: Str, path: Str) -> Bool {
+  var at = Text(base)
+  for name in path.split('/') {
+    stat = top.stat(at) else return false
+    if stat.kind is not :folder { return true }
+    at.add("/{name}")
+  }
+
+  top.exists(at)
+}

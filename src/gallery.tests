@@ -1,0 +1,78 @@
+import server/scenarios { main_host, write_file }
+import ./studio {
+  all_ok, contents_of, edit_in_place, failure, files_in, ok, photos, picture, save_over, with_album,
+}
+
+with scenarios
+
+const cover: Str = "studio/pictures/smith/a.jpg"
+
+test "pictures/ has the last commit's files, with or without hard links" {
+  with_album(() => {
+    has_links = each(true, false)
+    main_host().edit_disk(disk => disk.supports_links = has_links)
+    all_ok(["begin s", "replace s smith card/ann.jpg --as a.jpg", "remove s smith/b.jpg"])
+    ok("attach s smith card/bob.jpg")
+    expect files_in("studio/pictures") == ["smith/a.jpg", "smith/b.jpg"]
+    expect contents_of(cover) == "first a"
+
+    ok("commit s")
+    expect files_in("studio/pictures") == ["smith/a.jpg", "smith/bob.jpg"]
+    expect contents_of(cover) == "Ann's a"
+
+    all_ok(["begin s", "remove s smith", "commit s"])
+    expect files_in("studio") == ["catalog"]
+    expect not main_host().edit_disk(disk => disk.is_folder("studio/pictures/smith"))
+  })
+}
+
+test "a name that an outside file has can't be attached" {
+  with_album(() => {
+    write_file("studio/pictures/smith/ann.jpg", "dropped in")
+    ok("begin s")
+    expect photos("attach s smith card/ann.jpg")
+      == failure(1, "an outside file is at pictures/smith/ann.jpg; move it away first")
+  })
+}
+
+test "a commit sets aside an outside file that it would have destroyed" {
+  with_album(() => {
+    ok("begin s")
+    ok(each("replace s smith card/ann.jpg --as a.jpg", "remove s smith/a.jpg"))
+    if each(true, false) { save_over(cover, "first A") } else { edit_in_place(cover, "first A") }
+    write_file("studio/found/1/pictures/smith/a.jpg", "an earlier find")
+
+    outcome = photos("commit s")
+    expect outcome.exit_code == 0
+    expect outcome.stderr
+      == "photos: tampering: pictures/smith/a.jpg wasn't the engine's; moved it to "
+        + "found/2/pictures/smith/a.jpg\n"
+    expect contents_of("studio/found/2/pictures/smith/a.jpg") == "first A"
+  })
+}
+
+test "a file in place of an album's folder is set aside" {
+  with_album(() => {
+    all_ok(["begin s", "create s jones", "attach s jones card/a.jpg"])
+    write_file("studio/pictures/jones", "in the way")
+    expect photos("commit s").exit_code == 0
+    expect contents_of("studio/found/1/pictures/jones") == "in the way"
+    expect contents_of("studio/pictures/jones/a.jpg") == "first a"
+  })
+}
+
+test "a name that can't be changed for now catches up with the last commit later" {
+  with_album(() => {
+    main_host().edit_disk(disk => disk.denied = [cover])
+    for source in ["card/ann.jpg", "card/bob.jpg"] {
+      for command in ["begin s", "replace s smith {source} --as a.jpg", "commit s"] {
+        expect photos(command).exit_code == 0
+      }
+    }
+
+    main_host().edit_disk(disk => disk.denied = [])
+    expect picture("smith/a.jpg") == "Bob's a" and contents_of(cover) == "first a"
+    ok("begin s")
+    expect contents_of(cover) == "Bob's a"
+  })
+}
