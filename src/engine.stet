@@ -6,9 +6,10 @@ import ./history { Commit }
 import ./names { Address, Name }
 import ./pages
 import ./pending
-import ./problems { Refusal }
+import ./problems { Damage, Refusal }
 import ./records { Record, Records }
 import ./store { Store }
+import ./vault
 
 // Locks the store for `work`. It first does what earlier commands left pending, and afterward what
 // `work` has left.
@@ -82,6 +83,14 @@ pub fn commit(edit turn: Store, session: Name) -> Outcome {
   var merged = records.merge(latest, changes) catch conflict {
     turn.change(catalog => catalog.abort(session, conflict.address))
     return :conflicted(conflict.address)
+  }
+
+  // A staged file that has been damaged mustn't take the place of a good picture.
+  for _, change in changes {
+    file = change.staged_file() else continue
+    if not vault.is_intact(turn.folder, file, :quick) {
+      fail Damage.changed(vault.path_of(file.id))
+    }
   }
 
   records.link_staged_files(edit merged, turn.catalog.history.head + 1)

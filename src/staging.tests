@@ -1,5 +1,5 @@
 import server/scenarios { main_host, read_file, start_command, write_file }
-import ./studio { all_ok, failure, files_in, ok, photos, picture, with_album }
+import ./studio { all_ok, edit_in_place, failure, files_in, ok, photos, picture, with_album }
 
 with scenarios
 
@@ -130,5 +130,16 @@ test "during a copy, other sessions carry on, its name is reserved, and its sess
     expect copier.wait_for_exit(10s) == if is_killed { 137 } else { 0 }
     ok("commit ann")
     expect files_in("studio/vault").join(" ") == if is_killed { "2 4" } else { "2 3 4" }
+  })
+}
+
+test "a staged file that was tampered with isn't committed, and can be staged again" {
+  with_album(() => {
+    all_ok(["begin ann", "replace ann smith card/ann.jpg --as a.jpg"])
+    edit_in_place("studio/vault/3", "Ann's A")
+    expect photos("commit ann") == failure(4, "vault/3 was changed outside the engine")
+    expect picture("smith/a.jpg") == "first a"
+    all_ok(["replace ann smith card/ann.jpg --as a.jpg", "commit ann"])
+    expect picture("smith/a.jpg") == "Ann's a"
   })
 }

@@ -63,6 +63,10 @@ pub fn read(opened: io.File, file: StoredFile, add: fn([u8]) fails io.Error) {
 // `:quick` trusts a vault file that still has its size and modification time.
 pub type Scrutiny = quick | full
 
+pub fn is_intact(top: io.Folder, file: StoredFile, scrutiny: Scrutiny) -> Bool {
+  has_bytes_of(top, path_of(file.id), file, scrutiny)
+}
+
 // Whether `path` is a regular file with this version's bytes.
 pub fn has_bytes_of(top: io.Folder, path: Str, file: StoredFile, scrutiny: Scrutiny) -> Bool {
   stat = look(top, path) else return false
