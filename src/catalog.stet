@@ -56,6 +56,19 @@ pub fn Catalog.session_to_end(self, name: Name) -> read Session {
   session
 }
 
+// The albums that a session sees, or with no session those of the last commit, in order.
+pub fn Catalog.albums(self, viewer: Name?) -> List<Name> {
+  name = viewer else return @history.albums.keys().sorted()
+  session = @session(name)
+  var albums = @history.albums_at(session.snapshot)
+  for address, change in session.changes {
+    if address.picture is not none { continue }
+    if change.after is none { albums.swap_remove(address.album) } else { albums.add(address.album) }
+  }
+
+  albums.keys().sorted()
+}
+
 // How the last session of this name ended. None if it's open, or isn't remembered.
 pub fn Catalog.outcome(self, name: Name) -> Outcome? {
   @endings.first_where(ending => ending.session == name)?.outcome

@@ -79,3 +79,14 @@ test "a new album's name is reserved until its session ends" {
       == failure(1, "another session has added jones since this one began")
   })
 }
+
+test "list has the albums that a session sees" {
+  with_titled_album(() => {
+    all_ok([
+      "begin reader", "begin ann", "create ann young", "create ann jones", "remove ann smith",
+    ])
+    expect ok("list") == "smith\n" and ok("list -s ann") == "jones\nyoung\n"
+    ok("commit ann")
+    expect ok("list") == "jones\nyoung\n" and ok("list -s reader") == "smith\n"
+  })
+}

@@ -1,5 +1,6 @@
 // photos STORE COMMAND: reads the command line, runs the command, and prints how it went.
 import cli
+import error
 import io
 import ./display
 import ./engine { take_turn }
@@ -24,8 +25,10 @@ type Command =
   | remove(session: Name, record: Address)  // remove a picture, or an album and its pictures
   | commit(session: Name)  // end a session, and make its changes
   | abort(session: Name)  // end a session, and discard its changes
+  | list(Viewer)  // print the names of the albums
   | show(record: Address, Viewer)  // print a picture's record, or all of an album's, as JSON
   | get(picture: Address, Download)  // copy a picture out of the store
+  | export(session: Name, album: Name, Export)  // copy an album out of the store
   | status  // show the last commit and the open sessions
 
 type Files = List<cli.File> where it.size > 0
@@ -39,12 +42,17 @@ data Download {
   out: cli.File,   // where to save it
 }
 
+data Export {
+  out: cli.File,  // the folder to make
+}
+
 data Viewer {
   session: Name?,  // read what this session sees, and not the last commit
 }
 
 Naming is cli.Cli { name as "--as NAME" }
 Download is cli.Cli { session as "-s --session NAME", out as "-o --out FILE" }
+Export is cli.Cli { out as "-o --out FOLDER" }
 Viewer is cli.Cli { session as "-s --session NAME" }
 Options is cli.Cli { store as "STORE", command as "COMMAND" }
 
@@ -77,11 +85,16 @@ fn run(path: Path, command: Command) -> Exit {
     :remove(session, address) => take_turn(path, turn => engine.remove(edit turn, session, address))
     :commit(session) => return commit(path, session)
     :abort(session) => take_turn(path, turn => engine.abort(edit turn, session))
+    :list(viewer) => {
+      albums = store.open_to_read(path).catalog.albums(viewer.session)
+      print(albums.map(album => "{album}\n").join(""))
+    }
     :show(address, viewer) => {
       shown = pages.select(store.open_to_read(path), viewer.session, address)
       print(display.json_lines(shown))
     }
     :get(address, download) => reading.get(path, download.session, address, download.out.path())
+    :export(session, album, export) => reading.export(path, session, album, export.out.path())
     :status => {
       text = display.status(store.open_to_read(path).catalog)
       print(text)
@@ -148,7 +161,8 @@ pub fn main() -> u8 {
     match e {
       Refusal(refusal) => complain(:refused, "{refusal}")
       Damage(damage) => complain(:tampering, "{damage}")
-      io.Error(error) => complain(:disk, error.unquoted())
+      io.Error(cause) => complain(:disk, cause.unquoted())
+      error.Error(cause) => complain(:disk, "{cause}")
     }
   }
 

@@ -1,5 +1,8 @@
-import server/scenarios { read_file, write_file }
-import ./studio { delete, edit_in_place, failure, photos, with_album }
+import sim
+import server/scenarios { main_host, read_file, start_command, write_file }
+import ./studio {
+  all_ok, contents_of, delete, edit_in_place, failure, files_in, ok, photos, with_album,
+}
 
 with scenarios
 
@@ -19,5 +22,53 @@ test "get needs a picture, and won't write into the store" {
     expect photos("get smith -o got") == failure(1, "smith is an album, and not a picture")
     expect photos("get smith/a.jpg -o studio/catalog")
       == failure(1, "the output can't be inside the store")
+  })
+}
+
+test "an export has its snapshot's pictures, whenever a commit comes during it" {
+  with_album(() => {
+    all_ok(["begin reader", "begin ann", "replace ann smith card/ann.jpg --as a.jpg"])
+    all_ok(["remove ann smith/b.jpg", "attach ann smith card/bob.jpg"])
+    records = ok("show smith")
+    operation = each(1..=200)
+    (_, committed) = sim.pause_at_file_operation(
+      operation,
+      1s,
+      () => ok("export reader smith -o album"),
+      _ => ok("commit ann"),
+    )
+
+    if operation == 200 { expect committed is none }  // So the pauses reached the export's end.
+    expect files_in("album") == ["pictures/a.jpg", "pictures/b.jpg", "records.jsonl"]
+    expect contents_of("album/pictures/a.jpg") == "first a"
+    expect contents_of("album/pictures/b.jpg") == "first b"
+    expect contents_of("album/records.jsonl") == records
+  })
+}
+
+test "an export whose session is aborted under it doesn't report tampering" {
+  with_album(() => {
+    all_ok(["begin reader", "begin ann", "remove ann smith", "commit ann"])
+    main_host().set_disk_fault(:stalled("studio/vault/1"))
+    exporter = start_command("studio export reader smith -o album")
+    expect exporter.wait_for_exit(10s) is none
+    ok("abort reader")
+    main_host().set_disk_fault(:ok)
+    expect exporter.wait_for_exit(10s) == 1
+    expect exporter.stderr() == "photos: no session named reader is open\n"
+  })
+}
+
+test "an export leaves nothing if a picture is damaged, and overwrites nothing" {
+  with_album(() => {
+    ok("begin reader")
+    expect photos("export reader smith -o card")
+      == failure(1, "an export needs a folder that doesn't exist yet")
+    expect photos("export reader smith -o studio/album")
+      == failure(1, "the output can't be inside the store")
+    edit_in_place("studio/pictures/smith/b.jpg", "first B")
+    expect photos("export reader smith -o album")
+      == failure(4, "vault/2 was changed outside the engine")
+    expect files_in("album") == []
   })
 }

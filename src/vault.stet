@@ -50,7 +50,7 @@ pub fn open(top: io.Folder, file: StoredFile) -> io.File {
 
 // Passes on the bytes of a file that `open` returned. Only the last of them shows whether they're
 // the committed ones, so the caller has to discard them all if this fails.
-pub fn read(opened: io.File, file: StoredFile, add: fn([u8]) fails io.Error) {
+pub fn read<E>(opened: io.File, file: StoredFile, add: fn([u8]) fails E) {
   var hash = Sha256.new()
   opened.read_with(chunk => {
     hash.add(chunk)
