@@ -135,7 +135,7 @@ pub fn Catalog.commit(edit self, name: Name, pages: Map<Name, Page?>) {
   }
 
   if not pages.is_empty() { @history.commit(pages, unlinked) }
-  @next_page += pages.size
+  @next_page += pages.count((_, page) => page is not none)
   @end(name, :committed(@history.head))
 }
 

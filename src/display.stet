@@ -1,8 +1,10 @@
 // The text that commands print.
 import codec
 import json { Json }
+import printf
 import system
 import ./catalog { Catalog }
+import ./findings { Finding }
 import ./names { Name }
 import ./records { Records }
 
@@ -18,6 +20,11 @@ pub fn status(catalog: Catalog) -> Text {
   pending = catalog.publications.size + catalog.deletions.size
   if pending > 0 { text.add("pending actions: {pending}\n") }
   text
+}
+
+// An outside file's name can have any character in it.
+pub fn report(findings: [Finding]) -> Text {
+  findings.map(finding => "{printf.replace_control_chars("{finding}")}\n").join("")
 }
 
 data RecordLine is Json { record: Text, fields: Map<Name, Text>, size: Int?, sha256: Text? }

@@ -2,23 +2,29 @@
 import io
 import ./gallery
 import ./names { Address }
+import ./problems { Damage }
 import ./vault
 
 pub type Finding =
   | published(Address)
   | deleted(path: Text)
   | canceled(session: Text)  // The command that was copying files for it has died.
-  | stuck(io.Error)          // An action failed, and is still pending.
+  | discarded(path: Text)
+  | aborted(session: Text)
+  | stuck(io.Error)  // An action failed, and is still pending.
   | set_aside(path: Text, destination: Text)
   | lost(Address, id: Int)
+  | in_found(path: Text)
+  | stray(path: Text)
+  | damaged(Damage)
 
 pub type Severity = routine | unfinished | tampering
 
 pub fn Finding.severity(self) -> Severity {
   match self {
-    :published(_) | :deleted(_) | :canceled(_) => :routine
+    :published(_) | :deleted(_) | :canceled(_) | :discarded(_) | :aborted(_) => :routine
     :stuck(_) => :unfinished
-    :set_aside(_, _) | :lost(_, _) => :tampering
+    :set_aside(_, _) | :lost(_, _) | :in_found(_) | :stray(_) | :damaged(_) => :tampering
   }
 }
 
@@ -28,11 +34,16 @@ pub Finding is Shown {
       :published(address) => "finished: updated {gallery.path_of(address)}"
       :deleted(path) => "finished: deleted {path}"
       :canceled(session) => "canceled: an interrupted copy for session {session}"
+      :discarded(path) => "canceled: the unfinished file {path}"
+      :aborted(session) => "canceled: session {session}"
       :stuck(error) => "still pending: {error.unquoted()}"
       :set_aside(path, destination) =>
         "tampering: {path} wasn't the engine's; moved it to {destination}"
       :lost(address, id) =>
         "tampering: {vault.path_of(id)}, a version of {address}, was changed or removed"
+      :in_found(path) => "tampering: {path} was set aside earlier; move or delete it"
+      :stray(path) => "tampering: {path} isn't the engine's; left it there"
+      :damaged(damage) => "tampering: {damage}"
     }
   }
 }

@@ -8,6 +8,7 @@ import ./names { Address, Name }
 import ./pages
 import ./problems { Damage, Refusal }
 import ./reading
+import ./recovery
 import ./staging { Incoming, Purpose }
 import ./store
 
@@ -30,6 +31,7 @@ type Command =
   | get(picture: Address, Download)  // copy a picture out of the store
   | export(session: Name, album: Name, Export)  // copy an album out of the store
   | status  // show the last commit and the open sessions
+  | recover(Recovery)  // finish or cancel pending actions, and report tampering
 
 type Files = List<cli.File> where it.size > 0
 
@@ -44,6 +46,10 @@ data Download {
 
 data Export {
   out: cli.File,  // the folder to make
+}
+
+data Recovery {
+  abort_sessions: Bool,  // also abort the open sessions
 }
 
 data Viewer {
@@ -95,6 +101,7 @@ fn run(path: Path, command: Command) -> Exit {
     }
     :get(address, download) => reading.get(path, download.session, address, download.out.path())
     :export(session, album, export) => reading.export(path, session, album, export.out.path())
+    :recover(options) => return recover(path, options)
     :status => {
       text = display.status(store.open_to_read(path).catalog)
       print(text)
@@ -145,6 +152,13 @@ fn commit(path: Path, session: Name) -> Exit {
     )
     :aborted => complain(:refused, "session {session} was aborted")
   }
+}
+
+fn recover(path: Path, options: Recovery) -> Exit {
+  findings = recovery.recover(path, options.abort_sessions)
+  print(display.report(findings))
+  if findings.any(finding => finding.severity() is :tampering) { return :tampering }
+  if findings.any(finding => finding.severity() is :unfinished) { :disk } else { :done }
 }
 
 // Call this only once the store is unlocked, so that a slow reader holds nobody up.

@@ -79,7 +79,7 @@ fn publish_all(turn: Store, edit findings: List<Finding>) -> Set<Address> {
   published
 }
 
-fn path_of(deletion: Deletion) -> Text {
+pub fn path_of(deletion: Deletion) -> Text {
   match deletion {
     :page(id) => pages.path_of(id)
     :file(id) => vault.path_of(id)

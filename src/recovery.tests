@@ -1,0 +1,76 @@
+import server/scenarios { CommandResult, main_host, write_file }
+import ./studio { all_ok, contents_of, delete, edit_in_place, files_in, ok, photos, with_album }
+
+with scenarios
+
+fn tampering(lines: [Str]) -> CommandResult {
+  CommandResult { exit_code: 4, stdout: lines.map(line => "tampering: {line}\n").join("") }
+}
+
+test "open sessions and the files that are kept for them aren't tampering" {
+  with_album(() => {
+    all_ok(["begin reader", "begin ann", "remove ann smith/a.jpg", "commit ann"])
+    all_ok(["begin bob", "attach bob smith card/bob.jpg"])
+    expect ok("recover") == ""
+    expect ok("recover --abort-sessions") == """
+      canceled: session bob
+      canceled: session reader
+      finished: deleted vault/3
+      finished: deleted records/1
+      finished: deleted vault/1
+
+      """
+    expect files_in("studio/vault") == ["2"]
+  })
+}
+
+test "recovery finishes the actions that a commit left, and says so while it can't" {
+  with_album(() => {
+    all_ok(["begin ann", "replace ann smith card/ann.jpg --as a.jpg"])
+    main_host().edit_disk(disk => disk.denied = ["studio/pictures/smith/a.jpg"])
+    expect photos("commit ann").exit_code == 0
+    expect photos("recover") == CommandResult {
+      exit_code: 5,
+      stdout: "still pending: studio/pictures/smith/a.jpg: access is denied\n",
+    }
+
+    main_host().edit_disk(disk => disk.denied = [])
+    expect ok("recover") == "finished: updated pictures/smith/a.jpg\n"
+    expect contents_of("studio/pictures/smith/a.jpg") == "Ann's a"
+  })
+}
+
+test "recovery discards the pages of a commit that never happened" {
+  with_album(() => {
+    write_file("studio/records/2", "one album")
+    write_file("studio/records/3", "another")
+    all_ok(["begin s", "remove s smith", "commit s"])
+    expect ok("recover")
+      == "canceled: the unfinished file records/3\ncanceled: the unfinished file records/2\n"
+  })
+}
+
+test "files that the engine didn't make are reported, and left where they are" {
+  with_album(() => {
+    strays = ["pictures/jones/x.jpg", "pictures/smith/x.jpg", "records/x", "vault/9"]
+    for path in strays { write_file("studio/{path}", "mine") }
+    expect photos("recover") == tampering([
+      "pictures/jones isn't the engine's; left it there",
+      "pictures/smith/x.jpg isn't the engine's; left it there",
+      "records/x isn't the engine's; left it there",
+      "vault/9 isn't the engine's; left it there",
+    ])
+    for path in strays { expect contents_of("studio/{path}") == "mine" }
+  })
+}
+
+test "a damaged page is reported, and other albums still work" {
+  with_album(() => {
+    is_removed = each(true, false)
+    if is_removed { delete("studio/records/1") } else { edit_in_place("studio/records/1", "x") }
+    damage = "records/1 was {if is_removed { "removed" } else { "changed" }} outside the engine"
+    expect photos("recover") == tampering([damage])
+    expect photos("show smith").exit_code == 4
+    all_ok(["begin s", "create s jones", "commit s"])
+  })
+}
