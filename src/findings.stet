@@ -12,6 +12,8 @@ pub type Finding =
   | discarded(path: Text)
   | aborted(session: Text)
   | stuck(io.Error)  // An action failed, and is still pending.
+  | unchecked(io.Error)
+  | restored(path: Text)
   | set_aside(path: Text, destination: Text)
   | lost(Address, id: Int)
   | in_found(path: Text)
@@ -23,8 +25,9 @@ pub type Severity = routine | unfinished | tampering
 pub fn Finding.severity(self) -> Severity {
   match self {
     :published(_) | :deleted(_) | :canceled(_) | :discarded(_) | :aborted(_) => :routine
-    :stuck(_) => :unfinished
-    :set_aside(_, _) | :lost(_, _) | :in_found(_) | :stray(_) | :damaged(_) => :tampering
+    :stuck(_) | :unchecked(_) => :unfinished
+    :restored(_) | :set_aside(_, _) | :lost(_, _) | :in_found(_) | :stray(_) | :damaged(_) =>
+      :tampering
   }
 }
 
@@ -37,6 +40,8 @@ pub Finding is Shown {
       :discarded(path) => "canceled: the unfinished file {path}"
       :aborted(session) => "canceled: session {session}"
       :stuck(error) => "still pending: {error.unquoted()}"
+      :unchecked(error) => "not checked: {error.unquoted()}"
+      :restored(path) => "tampering: {path} was changed or removed; restored it"
       :set_aside(path, destination) =>
         "tampering: {path} wasn't the engine's; moved it to {destination}"
       :lost(address, id) =>

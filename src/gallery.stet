@@ -65,6 +65,15 @@ fn place(top: io.Folder, file: StoredFile, path: Str, replacing: Bool) {
   }
 }
 
+// Restores a version's file in the vault from the one in pictures/, which has to have its bytes.
+pub fn copy_back(top: io.Folder, address: Address, file: StoredFile, edit findings: List<Finding>) {
+  stored = vault.path_of(file.id)
+  if top.exists(stored) { set_aside(top, stored, edit findings) }
+  top.make_folders(vault.folder)
+  link_or_copy(top, path_of(address), draft_path)
+  top.rename_new(draft_path, stored)
+}
+
 // Some disks, such as exFAT, have no hard links.
 fn link_or_copy(top: io.Folder, from: Str, to: Str) {
   top.remove(to, durable: false)
@@ -81,7 +90,7 @@ pub fn sync(top: io.Folder, addresses: Set<Address>) {
 }
 
 // Moves what's at `path` to found/N/PATH, for the lowest N at which that's free.
-pub fn set_aside(top: io.Folder, path: Str, edit findings: List<Finding>) {
+fn set_aside(top: io.Folder, path: Str, edit findings: List<Finding>) {
   var number = 1
   while is_blocked(top, "{found_folder}/{number}", path) { number += 1 }
 

@@ -50,6 +50,7 @@ data Export {
 
 data Recovery {
   abort_sessions: Bool,  // also abort the open sessions
+  quick: Bool,           // trust a picture that still has its size and modification time
 }
 
 data Viewer {
@@ -155,7 +156,8 @@ fn commit(path: Path, session: Name) -> Exit {
 }
 
 fn recover(path: Path, options: Recovery) -> Exit {
-  findings = recovery.recover(path, options.abort_sessions)
+  findings =
+    recovery.recover(path, options.abort_sessions, if options.quick { :quick } else { :full })
   print(display.report(findings))
   if findings.any(finding => finding.severity() is :tampering) { return :tampering }
   if findings.any(finding => finding.severity() is :unfinished) { :disk } else { :done }

@@ -3,15 +3,32 @@ import file_trees
 import io
 import ./findings { Finding }
 import ./gallery
-import ./inventory
+import ./catalog { Publication }
+import ./inventory { Version }
 import ./pages
 import ./pending
 import ./store { Store }
-import ./vault
+import ./vault { Scrutiny }
 
-pub fn recover(path: Path, aborts_sessions: Bool) -> List<Finding> {
+pub fn recover(path: Path, aborts_sessions: Bool, scrutiny: Scrutiny) -> List<Finding> {
+  var findings = List<Finding>()
+  versions = tidy_up(path, aborts_sessions, edit findings)
+
+  // Reading every picture can take hours, so it's done without the lock. Commits go on meanwhile,
+  // and a version that looks wrong here only counts if it still does under the lock.
+  top = io.Folder.open_to_read(path)
+  suspects = versions.filter(version => not looks_sound(top, version, scrutiny))
+  if not suspects.is_empty() {
+    examine_all(path, Set.of(suspects.map(version => version.file.id)), edit findings)
+  }
+
+  findings
+}
+
+// Returns the versions that the store should have.
+fn tidy_up(path: Path, aborts_sessions: Bool, edit findings: List<Finding>) -> List<Version> {
   var turn = store.open_to_write(path)
-  var findings = earlier_finds(turn.folder)
+  findings.append(earlier_finds(turn.folder))
   findings.append(pending.settle(edit turn))
   if aborts_sessions { abort_sessions(edit turn, edit findings) }
   remove_drafts(turn, edit findings)
@@ -19,7 +36,7 @@ pub fn recover(path: Path, aborts_sessions: Bool) -> List<Finding> {
   stock = inventory.take_stock(turn)
   for damage in stock.damaged_pages { findings.push(:damaged(damage)) }
   for stray in stock.strays(turn) { findings.push(:stray(stray)) }
-  findings
+  stock.versions
 }
 
 // found/ is the lasting report of what was set aside, even if the command that did it then died.
@@ -58,5 +75,43 @@ fn remove_drafts(turn: Store, edit findings: List<Finding>) {
   for draft in drafts {
     turn.folder.remove(draft)
     findings.push(:discarded(draft))
+  }
+}
+
+fn looks_sound(top: io.Folder, version: Version, scrutiny: Scrutiny) -> Bool {
+  // `examine` reads it again, and reports an error that lasts.
+  (vault.is_intact(top, version.file, scrutiny)
+      and (not version.is_published or is_in_gallery(top, version))) catch io.Error(_) {
+    false
+  }
+}
+
+// For a version whose file in the vault is intact, which saves reading it again by another name.
+fn is_in_gallery(top: io.Folder, version: Version) -> Bool {
+  path = gallery.path_of(version.address)
+  vault.is_linked_at(top, path, version.file) or vault.has_bytes_of(top, path, version.file, :full)
+}
+
+fn examine_all(path: Path, suspects: Set<Int>, edit findings: List<Finding>) {
+  turn = store.open_to_write(path)
+  for version in inventory.take_stock(turn).versions {
+    if not suspects.has(version.file.id) { continue }
+    examine(turn.folder, version, edit findings) catch e { findings.push(:unchecked(e)) }
+  }
+}
+
+// A published version has two names, and one that's intact can restore the other.
+fn examine(top: io.Folder, version: Version, edit findings: List<Finding>) {
+  (address, file) = (version.address, version.file)
+  if vault.is_intact(top, file, :full) {
+    if not version.is_published or is_in_gallery(top, version) { return }
+    gallery.publish(top, address, Publication { file }, edit findings)
+    gallery.sync(top, Set.of([address]))
+    findings.push(:restored(gallery.path_of(address)))
+  } else if vault.has_bytes_of(top, gallery.path_of(address), file, :full) {
+    gallery.copy_back(top, address, file, edit findings)
+    findings.push(:restored(vault.path_of(file.id)))
+  } else {
+    findings.push(:lost(address, file.id))
   }
 }

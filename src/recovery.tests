@@ -1,5 +1,8 @@
+import sim
 import server/scenarios { CommandResult, main_host, write_file }
-import ./studio { all_ok, contents_of, delete, edit_in_place, files_in, ok, photos, with_album }
+import ./studio {
+  all_ok, contents_of, delete, edit_in_place, files_in, ok, photos, picture, save_over, with_album,
+}
 
 with scenarios
 
@@ -72,5 +75,80 @@ test "a damaged page is reported, and other albums still work" {
     expect photos("recover") == tampering([damage])
     expect photos("show smith").exit_code == 4
     all_ok(["begin s", "create s jones", "commit s"])
+  })
+}
+
+const cover: Str = "studio/pictures/smith/a.jpg"
+
+test "pictures that were deleted outside are reported and put back" {
+  with_album(() => {
+    delete(each("studio/pictures", "studio/pictures/smith"))
+    expect picture("smith/a.jpg") == "first a"
+    expect photos(each("recover", "recover --quick")) == tampering([
+      "pictures/smith/a.jpg was changed or removed; restored it",
+      "pictures/smith/b.jpg was changed or removed; restored it",
+    ])
+    expect contents_of(cover) == "first a" and ok("recover") == ""
+  })
+}
+
+test "a file that was saved over a picture is kept, and reported until someone deals with it" {
+  with_album(() => {
+    save_over(cover, "first A")
+    found = "found/1/pictures/smith/a.jpg"
+    expect photos(each("recover", "recover --quick")) == tampering([
+      "pictures/smith/a.jpg wasn't the engine's; moved it to {found}",
+      "pictures/smith/a.jpg was changed or removed; restored it",
+    ])
+    expect contents_of(cover) == "first a" and contents_of("studio/{found}") == "first A"
+    expect photos("recover") == tampering(["{found} was set aside earlier; move or delete it"])
+    delete("studio/found")
+    ok("recover")
+  })
+}
+
+test "a file that's gone from the vault is restored from pictures/" {
+  with_album(() => {
+    if each(true, false) { delete("studio/vault") } else { save_over("studio/vault/1", "other") }
+    expect photos("recover").stdout.contains("vault/1 was changed or removed; restored it")
+    expect picture("smith/a.jpg") == "first a" and picture("smith/b.jpg") == "first b"
+  })
+}
+
+test "a picture that was edited in place is reported, and replacing it adopts the edit" {
+  with_album(() => {
+    edit_in_place(cover, "first A")
+    expect photos(each("recover", "recover --quick"))
+      == tampering(["vault/1, a version of smith/a.jpg, was changed or removed"])
+    all_ok(["begin s", "replace s smith {cover}", "commit s"])
+    expect picture("smith/a.jpg") == "first A" and ok("recover") == ""
+  })
+}
+
+test "old and staged versions are checked too" {
+  with_album(() => {
+    all_ok(["begin reader", "begin ann", "remove ann smith/a.jpg", "commit ann"])
+    all_ok(["begin bob", "attach bob smith card/bob.jpg"])
+    delete("studio/vault/1")
+    edit_in_place("studio/vault/3", "Bob's A")
+    expect photos("recover") == tampering([
+      "vault/1, a version of smith/a.jpg, was changed or removed",
+      "vault/3, a version of smith/bob.jpg, was changed or removed",
+    ])
+  })
+}
+
+test "a commit during a recovery isn't taken for tampering" {
+  with_album(() => {
+    all_ok(["begin ann", "replace ann smith card/ann.jpg --as a.jpg", "remove ann smith/b.jpg"])
+    operation = each(1..=250)
+    (_, committed) = sim.pause_at_file_operation(
+      operation,
+      1s,
+      () => { expect ok("recover") == "" },
+      _ => ok("commit ann"),
+    )
+
+    if operation == 250 { expect committed is none }  // So the pauses reached the recovery's end.
   })
 }
