@@ -38,6 +38,7 @@ pub type Catalog {
   pub readonly deletions: List<Deletion> = [],
   pub readonly next_page: Int = 1,
   pub readonly next_file: Int = 1,
+  next_revision: Int = 1,
   endings: List<Ending> = [],
 }
 
@@ -117,7 +118,9 @@ pub fn Catalog.write(edit self, name: Name, address: Address, seen: Record?, tak
   if before is none and after is none {
     changes.swap_remove(address)
   } else {
-    changes[address] = Change { before, after }
+    revision = @next_revision
+    changes[address] = Change { before, after: after.map(record => Record { ..record, revision }) }
+    @next_revision += 1
   }
 }
 

@@ -90,3 +90,11 @@ test "list has the albums that a session sees" {
     expect ok("list") == "jones\nyoung\n" and ok("list -s reader") == "smith\n"
   })
 }
+
+test "a change that was committed and then undone still conflicts" {
+  with_titled_album(() => {
+    all_ok(["begin bob", "set bob smith title Bob"])
+    for title in ["New", "Old"] { all_ok(["begin s", "set s smith title {title}", "commit s"]) }
+    expect photos("commit bob").exit_code == 3
+  })
+}

@@ -13,8 +13,9 @@ pub data StoredFile {
   since: Commit? = none,  // the commit that linked it, or none while it's only staged
 }
 
-// A picture's record has a file, and an album's doesn't.
-pub data Record { fields: Map<Name, Text> = Map(), file: StoredFile? = none }
+// A picture's record has a file, and an album's doesn't. Each write gives a record a new revision,
+// so a commit notices another's change even if that has left the same contents.
+pub data Record { fields: Map<Name, Text> = Map(), file: StoredFile? = none, revision: Int = 0 }
 
 pub Record is Bytes
 
