@@ -86,7 +86,8 @@ fn link_or_copy(top: io.Folder, from: Str, to: Str) {
 pub fn sync(top: io.Folder, addresses: Set<Address>) {
   if top.exists(draft_path) { top.remove(draft_path, durable: false) }
   albums = Set.of(addresses.map(address => path_of(address.owner())))
-  top.sync_all(albums.keys() + [folder, "", vault.folder])
+  paths = albums.keys() + [folder, "", vault.folder]
+  top.sync_all(paths.filter(path => vault.is_folder(top, path)))
 }
 
 // Moves what's at `path` to found/N/PATH, for the lowest N at which that's free.

@@ -53,7 +53,7 @@ pub fn Inventory.strays(self, turn: Store) -> List<Text> {
   known = @known_paths(turn)
   var strays = List<Text>(), folders: List<Text> = [vault.folder, pages.folder, gallery.folder]
   while folders.pop() is some(folder) {
-    if turn.folder.stat(folder)?.kind != :folder { continue }
+    if not vault.is_folder(turn.folder, folder) { continue }
     for name in turn.folder.list_names(folder) {
       path = "{folder}/{name}"
       if not known.has(path) {

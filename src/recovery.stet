@@ -36,12 +36,21 @@ fn tidy_up(path: Path, aborts_sessions: Bool, edit findings: List<Finding>) -> L
   stock = inventory.take_stock(turn)
   for damage in stock.damaged_pages { findings.push(:damaged(damage)) }
   for stray in stock.strays(turn) { findings.push(:stray(stray)) }
+
+  // An earlier recovery may have died between a repair and its sync.
+  gallery.sync(
+    turn.folder,
+    Set.of(stock.versions.map(version => version.address.owner())),
+  ) catch e {
+    findings.push(:unchecked(e))
+  }
+
   stock.versions
 }
 
 // found/ is the lasting report of what was set aside, even if the command that did it then died.
 fn earlier_finds(top: io.Folder) -> List<Finding> {
-  if top.stat(gallery.found_folder)?.kind != :folder { return [] }
+  if not vault.is_folder(top, gallery.found_folder) { return [] }
   entries = top.walk(gallery.found_folder, _ => true)
   files = entries.filter(entry => entry.stat.kind is not :folder)
   files.map(entry => Finding.in_found("{gallery.found_folder}/{entry.name}"))
@@ -61,7 +70,7 @@ fn remove_drafts(turn: Store, edit findings: List<Finding>) {
   var drafts = List<Text>()
   if vault.look(turn.folder, gallery.draft_path) is not none { drafts.push(gallery.draft_path) }
   for folder in ["", pages.folder, vault.folder] {
-    if turn.folder.stat(folder)?.kind != :folder { continue }
+    if not vault.is_folder(turn.folder, folder) { continue }
     for name in turn.folder.list_names(folder) {
       if file_trees.is_unfinished(name) { drafts.push("{folder}/{name}".trim_prefix("/")) }
     }

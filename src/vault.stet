@@ -90,3 +90,5 @@ pub fn is_linked_at(top: io.Folder, path: Str, file: StoredFile) -> Bool {
 pub fn look(top: io.Folder, path: Str) -> Stat? {
   top.stat(path) catch io.Error { reason: :link, .. } { none }
 }
+
+pub fn is_folder(top: io.Folder, path: Str) -> Bool { look(top, path)?.kind == :folder }
