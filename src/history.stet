@@ -27,6 +27,8 @@ pub type History {
   pub readonly old_pages: List<OldPage> = [],
   pub readonly old_files: List<OldFile> = [],
 }
+  claim every _, current in @albums { current.since <= @head }
+  claim every kept in @old_pages { kept.lifetime.until <= @head }
 
 pub History is Bytes
 
@@ -54,6 +56,20 @@ pub fn History.albums_at(self, snapshot: Commit) -> Set<Name> {
 // Adds a commit that gives each of these albums a new page, or with none removes it.
 // `unlinked` has the pictures that it replaces or removes.
 pub fn History.commit(edit self, pages: Map<Name, Page?>, unlinked: [(Address, StoredFile)] = []) {
+  // No earlier snapshot notices the commit.
+  claim every album: Name, snapshot: Commit {
+    if snapshot <= old @head {
+      @page_at(album, snapshot) == (old self).page_at(album, snapshot)
+    }
+  }
+
+  // The new snapshot has the new pages, and every other album as it was.
+  claim @head == old @head + 1
+  claim every album: Name {
+    @page_at(album, @head)
+      == if pages.has(album) { pages[album] } else { (old self).page_at(album, old @head) }
+  }
+
   @head += 1
   for (address, file) in unlinked {
     since = file.since else panic("only a committed file can be unlinked")
@@ -76,6 +92,12 @@ fn Lifetime.covers_any(self, snapshots: [Commit]) -> Bool {
 
 // Forgets the old pages that none of these snapshots sees, and returns them to be deleted.
 pub fn History.release_pages(edit self, snapshots: [Commit]) -> List<OldPage> {
+  claim every snapshot in snapshots {
+    every album: Name {
+      @page_at(album, snapshot) == (old self).page_at(album, snapshot)
+    }
+  }
+
   released = @old_pages.filter(kept => not kept.lifetime.covers_any(snapshots))
   @old_pages.retain(kept => kept.lifetime.covers_any(snapshots))
   released
@@ -83,6 +105,13 @@ pub fn History.release_pages(edit self, snapshots: [Commit]) -> List<OldPage> {
 
 // The same, for old pictures.
 pub fn History.release_files(edit self, snapshots: [Commit]) -> List<OldFile> {
+  claim every kept in old @old_files {
+    is_seen = any snapshot in snapshots { kept.lifetime.since <= snapshot < kept.lifetime.until }
+    @old_files.has(kept) == is_seen and result.has(kept) == not is_seen
+  }
+
+  claim every released in result { (old @old_files).has(released) }
+
   released = @old_files.filter(kept => not kept.lifetime.covers_any(snapshots))
   @old_files.retain(kept => kept.lifetime.covers_any(snapshots))
   released
