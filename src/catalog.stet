@@ -41,6 +41,34 @@ pub type Catalog {
   next_revision: Int = 1,
   endings: List<Ending> = [],
 }
+  claim every _, session in @sessions { session.snapshot <= @history.head }
+
+  // No change leaves a name reserved for two sessions at once.
+  claim every method {
+    if has_no_shared_name(old @sessions) { has_no_shared_name(@sessions) }
+  }
+
+  // Whatever anyone does, a session that stays open keeps its snapshot of every album.
+  claim every method { keeps_snapshots(old self, self) }
+
+spec fn has_no_shared_name(sessions: Map<Name, Session>) -> Bool {
+  every first, one in sessions {
+    every second, other in sessions {
+      first == second
+        or every address: Address { not (one.reserves(address) and other.reserves(address)) }
+    }
+  }
+}
+
+spec fn keeps_snapshots(was: Catalog, now: Catalog) -> Bool {
+  every name, session in was.sessions {
+    if now.sessions.has(name) {
+      now.sessions[name].snapshot == session.snapshot and every album: Name {
+        now.history.page_at(album, session.snapshot) == was.history.page_at(album, session.snapshot)
+      }
+    }
+  }
+}
 
 pub Catalog is Bytes { is_saved = true }
 
@@ -83,6 +111,9 @@ pub fn Catalog.begin(edit self, name: Name) {
 
 // Fails if a session other than `name` has reserved the address.
 pub fn Catalog.check_unreserved(self, name: Name, address: Address) {
+  claim succeeds
+    == every holder, session in @sessions { holder == name or not session.reserves(address) }
+
   for holder, session in @sessions {
     if holder != name and session.reserves(address) { fail Refusal.reserved(address, holder) }
   }
@@ -94,7 +125,13 @@ pub fn Catalog.start_transfer(edit self, name: Name, take transfer: Transfer) {
 
   for address in transfer.new_names { @check_unreserved(name, address) }
   @next_file = transfer.first_id + transfer.count
+  spec new_names = transfer.new_names
   @sessions[name].transfers.push(transfer)
+  prove every address: Address {
+    if @sessions[name].reserves(address) {
+      (old @sessions)[name].reserves(address) or new_names.has(address)
+    }
+  }
 }
 
 // Forgets a transfer that's complete or canceled. Returns false if there's no such transfer.
@@ -108,19 +145,26 @@ pub fn Catalog.end_transfer(edit self, name: Name, first_id: Int) -> ignorable B
 // Changes a record for one session, which until now has seen it as `seen`.
 pub fn Catalog.write(edit self, name: Name, address: Address, seen: Record?, take after: Record?) {
   before = if @session(name).changes.get(address) is some(earlier) { earlier.before } else { seen }
-  if before is none { @check_unreserved(name, address) }
+  is_new_name = before is none
+  if is_new_name { @check_unreserved(name, address) }
 
   edit changes = @sessions[name].changes
   if changes.get(address)?.staged_file() is some(file) and after?.file?.id != file.id {
     @deletions.push(:file(file.id))
   }
 
-  if before is none and after is none {
+  if is_new_name and after is none {
     changes.swap_remove(address)
   } else {
     revision = @next_revision
     changes[address] = Change { before, after: after.map(record => Record { ..record, revision }) }
     @next_revision += 1
+  }
+
+  prove every other: Address {
+    if @sessions[name].reserves(other) {
+      (old @sessions)[name].reserves(other) or (other == address and is_new_name)
+    }
   }
 }
 
@@ -144,12 +188,37 @@ pub fn Catalog.commit(edit self, name: Name, pages: Map<Name, Page?>) {
 
 // Ends the session and discards its changes. `conflict` is the record that kept it from committing.
 pub fn Catalog.abort(edit self, name: Name, conflict: Address? = none) {
+  // An abort changes no committed album, no name in pictures/ and no other session.
+  claim @history.head == old @history.head and identical(@history.albums, old @history.albums)
+  claim identical(@publications, old @publications)
+  claim every other: Name {
+    other == name or identical(@sessions.get(other), (old @sessions).get(other))
+  }
+
+  claim if succeeds { not @sessions.has(name) }
+
   staged = @session_to_end(name).changes.filter_map((_, change) => change.staged_file())
   for file in staged { @deletions.push(:file(file.id)) }
   @end(name, if conflict is some(address) { :conflicted(address) } else { :aborted })
 }
 
 fn Catalog.end(edit self, name: Name, take outcome: Outcome) {
+  // An old picture is kept if an open session's snapshot has it, and is otherwise to be deleted.
+  claim every kept in old @history.old_files {
+    is_seen = any _, session in @sessions {
+      kept.lifetime.since <= session.snapshot < kept.lifetime.until
+    }
+
+    if is_seen { @history.old_files.has(kept) } else { @deletions.has(:file(kept.file.id)) }
+  }
+
+  // No other picture is added to the deletions.
+  claim every id: Int {
+    if @deletions.has(:file(id)) and not (old @deletions).has(:file(id)) {
+      any kept in old @history.old_files { kept.file.id == id and not @history.old_files.has(kept) }
+    }
+  }
+
   @sessions.swap_remove(name)
   @endings.push(Ending { session: name, outcome })
   if @endings.size > endings_kept { _ = @endings.remove(0) }

@@ -1,5 +1,5 @@
 // The commands that change a store.
-import ./catalog { Outcome }
+import ./catalog { Catalog, Outcome }
 import ./display
 import ./findings { Finding }
 import ./history { Commit }
@@ -71,6 +71,9 @@ pub fn remove(edit turn: Store, session: Name, address: Address) {
 
 // If the session has already ended, this says how, so a commit that was cut off can be repeated.
 pub fn commit(edit turn: Store, session: Name) -> Outcome {
+  // Nothing is committed until the check for conflicts has passed and the pages are saved.
+  claim before Catalog.commit { records.merge returned _ and pages.write returned _ }
+
   if turn.catalog.outcome(session) is some(outcome) { return outcome }
 
   changes = copy turn.catalog.session_to_end(session).changes

@@ -27,6 +27,10 @@ pub fn publish(
   publication: Publication,
   edit findings: List<Finding>,
 ) {
+  // The name is only removed or overwritten once it's been found to have a committed version.
+  claim before io.Folder.remove(_, removed, _) { removed == draft_path or is_ours returned true }
+  claim before io.Folder.rename { is_ours returned true }
+
   album_path = path_of(address.owner())
   for above in [folder, album_path[..]] {
     if top.stat(above) is some(stat) and stat.kind is not :folder {
