@@ -178,7 +178,7 @@ pub fn main() -> u8 {
       Refusal(refusal) => complain(:refused, "{refusal}")
       Damage(damage) => complain(:tampering, "{damage}")
       io.Error(cause) => complain(:disk, cause.unquoted())
-      error.Error(cause) => complain(:disk, "{cause}")
+      error.Error(cause) => complain(:disk, "the export's folder couldn't be saved: {cause}")
     }
   }
 

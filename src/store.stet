@@ -3,8 +3,10 @@ import bytes
 import file_trees
 import io
 import ./catalog { Catalog }
+import ./pages
 import ./problems { Damage, Refusal }
 import ./seal
+import ./vault
 
 const catalog_path: Str = "catalog"
 
@@ -54,6 +56,10 @@ pub fn Store.change<E>(edit self, make_change: fn(edit Catalog) fails E) {
 
 fn read_catalog(folder: io.Folder) -> Catalog {
   file = folder.read(catalog_path) catch io.Error { reason: :missing, .. } {
+    if folder.exists(pages.folder) and folder.exists(vault.folder) {
+      fail Damage.missing(catalog_path)
+    }
+
     fail Refusal.not_a_store
   }
 

@@ -1,5 +1,5 @@
 import server/scenarios { check_all_or_nothing, read_file, write_file }
-import ./studio { failure, ok, photos, with_empty_store, with_machine }
+import ./studio { delete, failure, ok, photos, with_album, with_empty_store, with_machine }
 
 with scenarios
 
@@ -29,4 +29,12 @@ test "a damaged catalog is reported, and isn't overwritten" {
 
 test "whatever fails, init makes a whole store or none" {
   with_machine(() => check_all_or_nothing("studio init", reads: ["studio status"]))
+}
+
+test "a store that has lost its catalog is reported, and isn't started afresh" {
+  with_album(() => {
+    delete("studio/catalog")
+    expect photos("recover") == failure(4, "catalog was removed outside the engine")
+    expect photos("init") == failure(1, "a new store needs an empty folder")
+  })
 }
