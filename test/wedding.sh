@@ -1,0 +1,46 @@
+#!/bin/sh
+# Takes a whole wedding through the built program: 3,000 pictures, and a film of 64 MB.
+set -eu
+
+photos() { "$PROGRAM" studio "$@"; }
+
+mkdir card retouched
+(cd card && head -c 3000000 /dev/urandom | split -b 1000 -a 4 - picture)
+(cd retouched && head -c 3000000 /dev/urandom | split -b 1000 -a 4 - picture)
+head -c 64000000 /dev/urandom > card/film
+: > card/empty
+echo latin > "card/$(printf 'not UTF-8 \351')"
+
+photos init
+photos begin import
+photos create import smith
+photos attach import smith card/*
+photos commit import
+diff -r card studio/pictures/smith
+
+photos begin export
+photos begin ann
+photos replace ann smith retouched/*
+photos remove ann smith/film
+photos commit ann
+cmp retouched/pictureaaaa studio/pictures/smith/pictureaaaa
+test ! -e studio/pictures/smith/film
+
+photos export export smith -o album
+diff -r card album/pictures
+test "$(photos show smith -s export | sha256sum)" = "$(sha256sum < album/records.jsonl)"
+grep -qF "$(sha256sum < card/film | cut -d ' ' -f 1)" album/records.jsonl
+photos abort export
+test "$(ls studio/vault | wc -l)" -eq 3002
+photos recover
+
+# An edit that keeps the size and the time is still caught.
+picture=studio/pictures/smith/pictureaaaa
+touch -r "$picture" stamp
+chmod u+w "$picture"
+cat card/pictureaaaa > "$picture"
+touch -r stamp "$picture"
+code=0
+photos recover > report || code=$?
+test "$code" -eq 4
+grep -qF 'a version of smith/pictureaaaa, was changed or removed' report
