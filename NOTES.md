@@ -6,8 +6,9 @@
 - **Does a crash end a session?** Here it doesn't. A session is stored, so that a script can span
   many commands and an export can go on after a restart. A session that's forgotten keeps its
   snapshot's files and its reserved names until someone aborts it.
-- **What should a session get when someone outside has overwritten a picture's only copy?** Here it
-  gets an error, and never other bytes. A second copy of everything would double the disk space.
+- **What should a session get when someone outside has edited a picture in place?** A file in
+  pictures/ shares its bytes with the vault, so that destroys the only copy. Here the session gets an
+  error, and never other bytes. A second copy of everything would double the disk space.
 
 ## Rules that must always hold
 1. A picture that I open has exactly the bytes that were committed with the record I see.
@@ -18,4 +19,31 @@
 5. A name that I've been given for a new picture isn't given to anyone else.
 6. After a crash, a transaction is all there or not there at all, and one that was reported as
    committed is there. Recovery brings the files into line with the records.
-7. A change that someone makes behind the engine's back is reported, and their file isn't destroyed.
+7. Recovery reports a change that someone made behind the engine's back, and a file that they put in
+   pictures/ isn't destroyed.
+
+## Other rules
+- Conflicts are by record. Setting a picture's caption conflicts with replacing it, but changes to
+  different pictures of an album don't conflict.
+- Removing an album conflicts with adding a picture to it. If the album has been made again by the
+  time of the second commit, the picture goes into the new one.
+- A conflict aborts the session. A commit that's refused for a damaged staged file leaves it open.
+- A new name is refused at once if another session has reserved or committed it, or if an outside
+  file has it in pictures/. An outside file that arrives later is moved to found/ by the commit.
+- A name is 1 to 255 bytes, has no slash or control character, and isn't `.` or `..`.
+- A session can't end while a command is copying files for it, and `recover --abort-sessions` leaves
+  such a session open.
+- A repeated commit or abort is answered as before for the last 1,000 sessions that ended, until the
+  name is begun again.
+- A commit exits with 0 once it's durable. If a rename or a deletion then fails, it warns, and the
+  action stays pending. Sessions read the right bytes meanwhile.
+- An abort has to save the catalog, so on a full disk it needs a little space first.
+- A commit trusts a picture that still has its size and modification time, as `recover --quick` does.
+  So it can remove an edit that kept both. It also can't notice a save in the instant between its
+  check of a name and its rename.
+- A version that nobody needs is deleted from the vault without being checked.
+- `recover` reports each file in found/ until someone moves or deletes it. It leaves alone any file
+  that it doesn't know and that isn't in the way.
+- A damaged page makes its album unusable, and a damaged catalog the whole store, until that file is
+  restored from a backup.
+- `get` replaces a file at `--out`. Neither it nor `export` writes inside the store.

@@ -1,3 +1,96 @@
 # photos
 
-A storage engine that ties picture files to their records. SPEC.md says what it is for.
+A storage engine that keeps album records and their picture files together. Attaching, replacing
+and removing a picture are part of a transaction, each session reads a fixed snapshot, and an old
+picture is kept for just as long as a session can see it.
+
+Build it with `stet build`, which writes tmp/main, and put that on your PATH as `photos`.
+
+## An example
+```sh
+echo original > vows.jpg; echo "Ann's" > ann.jpg; echo "Bob's" > bob.jpg
+
+photos studio init
+photos studio begin import
+photos studio create import smith
+photos studio set import smith title "The Smiths' wedding"
+photos studio attach import smith vows.jpg
+photos studio commit import
+
+photos studio begin print
+photos studio begin ann
+photos studio begin bob
+photos studio replace ann smith ann.jpg --as vows.jpg
+photos studio replace bob smith bob.jpg --as vows.jpg
+photos studio commit ann
+photos studio commit bob                   # exits with 3, since Ann was first
+
+cat studio/pictures/smith/vows.jpg         # Ann's
+photos studio export print smith -o album
+cat album/pictures/vows.jpg                # original
+photos studio abort print                  # which lets the old picture go
+photos studio recover
+```
+
+## Commands
+Each is `photos STORE COMMAND`, and any number may run at once. A RECORD is `ALBUM` or
+`ALBUM/PICTURE`. Both kinds have text fields, and a picture's has a file.
+
+| Command | What it does |
+|-|-|
+| `init` | Makes a store in a new or empty folder |
+| `begin SESSION` | Opens a session, under a name that you choose. It lasts until it's committed or aborted |
+| `create SESSION ALBUM` | Adds an album |
+| `attach SESSION ALBUM FILE... [--as NAME]` | Copies files in as new pictures, all or none, and reserves their names |
+| `replace SESSION ALBUM FILE... [--as NAME]` | The same, for pictures that are there. They keep their fields |
+| `set SESSION RECORD FIELD VALUE`, `unset SESSION RECORD FIELD` | Changes a field |
+| `remove SESSION RECORD` | Removes a picture, or an album with its pictures |
+| `commit SESSION`, `abort SESSION` | Ends a session. If either is cut off, run it again |
+| `list`, `show RECORD`, `get ALBUM/PICTURE -o FILE` | Reads the albums' names, records as lines of JSON, or a picture. They read the last commit, or with `-s SESSION` what that session sees |
+| `export SESSION ALBUM -o FOLDER` | Makes a new folder with an album's pictures and records, whole or not at all |
+| `status` | Shows the last commit, the open sessions and how many actions are pending |
+| `recover [--quick] [--abort-sessions]` | Finishes or cancels what's pending, checks every file, and restores what it can. `--quick` trusts a picture's size and modification time |
+
+The exit code is 0 for success, 1 for a refusal, 2 for a wrong command line, 3 for a conflict, 4 for
+tampering, and 5 if a file couldn't be read or written.
+
+## How it works
+| In the store | What it holds |
+|-|-|
+| `catalog` | The sessions and their changes, each album's page, what's kept for snapshots, and the list of pending actions. Replacing this file is what commits |
+| `records/N` | A page, which is one version of one album's records |
+| `vault/N` | One version of one picture, whether it's staged, current or old. Sessions read these |
+| `pictures/ALBUM/NAME` | The last commit's pictures, for other programs to read. They're read-only hard links into the vault, or copies on a disk without links |
+| `found/` | Outside files that were in the engine's way |
+
+A copy goes on the pending list before it starts, and a commit puts its renames and deletions there.
+Every command that writes works through that list, so a store carries on after a crash without
+`recover`. The store isn't locked while pictures are copied in or out.
+
+A command reads only the catalog and the albums that it's about. With 200,000 pictures stored, a
+`get` of a small one took under 10 ms. The catalog grows with the work that's open, so with all
+200,000 staged in one session, a command took 0.2 s and the commit 16 s.
+
+## What's proved, and what's tested
+These are proved of the rules, as they work on values in memory:
+- A commit's merge succeeds exactly when each record that it changes is as its session saw it, and
+  no picture is left without its album. It then makes those changes and no others. So of two
+  sessions that change the same version of a record, the second fails.
+- No change to the catalog alters which page an open session reads for any album.
+- When a session ends, a replaced or removed picture stays if an open session's snapshot falls in
+  its lifetime, and is listed for deletion if none does. Giving it the right lifetime is only tested.
+- No change to the catalog leaves a name reserved for two sessions.
+- An abort changes no committed album or other session, and schedules no change to pictures/.
+
+Two things are proved about the order of calls. A commit is only recorded after its merge has
+succeeded and its pages are saved. A name in pictures/ is only removed or overwritten after the check
+that it has a committed version has passed, though that check itself is only tested.
+
+These are checked as the program runs. Each picture that `get` or `export` hands out, each page and
+the catalog are compared with a SHA-256 digest. The limits in package.stet deny any write outside
+the store and `--out`, which protects your originals.
+
+Everything else is only tested, including that the commands apply those rules to the right files,
+crash safety, and finding tampering. The tests run random sessions against a plain model, try a
+kill, a power cut and disk errors at the file operations of attach, commit, abort and recover, race
+commands against each other, and kill real processes at random.
