@@ -75,7 +75,8 @@ A command reads only the catalog and the albums that it's about. With 200,000 pi
 These are proved of the rules, as they work on values in memory:
 - A commit's merge succeeds exactly when each record that it changes is as its session saw it, and
   no picture is left without its album. It then makes those changes and no others. So of two
-  sessions that change the same version of a record, the second fails.
+  sessions that change the same version of a record, the second fails. That every write makes a new
+  version is only tested.
 - No change to the catalog alters which page an open session reads for any album.
 - When a session ends, a replaced or removed picture stays if an open session's snapshot falls in
   its lifetime, and is listed for deletion if none does. Giving it the right lifetime is only tested.
@@ -83,7 +84,7 @@ These are proved of the rules, as they work on values in memory:
 - An abort changes no committed album or other session, and schedules no change to pictures/.
 
 Two things are proved about the order of calls. A commit is only recorded after its merge has
-succeeded and its pages are saved. A name in pictures/ is only removed or overwritten after the check
+succeeded and its pages are saved. A name in pictures/ is only deleted or overwritten after the check
 that it has a committed version has passed, though that check itself is only tested.
 
 These are checked as the program runs. Each picture that `get` or `export` hands out, each page and

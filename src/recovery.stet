@@ -1,9 +1,9 @@
 // The recover command: finishes or cancels what's pending, and looks for tampering.
 import file_trees
 import io
+import ./catalog { Publication }
 import ./findings { Finding }
 import ./gallery
-import ./catalog { Publication }
 import ./inventory { Version }
 import ./pages
 import ./pending
@@ -38,13 +38,8 @@ fn tidy_up(path: Path, aborts_sessions: Bool, edit findings: List<Finding>) -> L
   for stray in stock.strays(turn) { findings.push(:stray(stray)) }
 
   // An earlier recovery may have died between a repair and its sync.
-  gallery.sync(
-    turn.folder,
-    Set.of(stock.versions.map(version => version.address.owner())),
-  ) catch e {
-    findings.push(:unchecked(e))
-  }
-
+  albums = Set.of(stock.versions.map(version => version.address.owner()))
+  gallery.sync(turn.folder, albums) catch e { findings.push(:unchecked(e)) }
   stock.versions
 }
 
@@ -89,8 +84,10 @@ fn remove_drafts(turn: Store, edit findings: List<Finding>) {
 
 fn looks_sound(top: io.Folder, version: Version, scrutiny: Scrutiny) -> Bool {
   // `examine` reads it again, and reports an error that lasts.
-  (vault.is_intact(top, version.file, scrutiny)
-      and (not version.is_published or is_in_gallery(top, version))) catch io.Error(_) {
+  {
+    vault.is_intact(top, version.file, scrutiny)
+      and (not version.is_published or is_in_gallery(top, version))
+  } catch io.Error(_) {
     false
   }
 }
