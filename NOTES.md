@@ -41,6 +41,9 @@
 - A commit trusts a picture that still has its size and modification time, as `recover --quick` does.
   So it can remove an edit that kept both. It also can't notice a save in the instant between its
   check of a name and its rename.
+- If an old version that a session sees has been changed in the vault, the commit that replaces or
+  removes it first restores it from pictures/, and warns. `recover` doesn't report that again, though
+  it does report a file that was set aside.
 - A version that nobody needs is deleted from the vault without being checked.
 - `recover` reports each file in found/ until someone moves or deletes it. It leaves alone any file
   that it doesn't know and that isn't in the way.

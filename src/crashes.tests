@@ -108,6 +108,19 @@ test "whatever fails in a recovery, the next one mends the pictures and keeps th
   })
 }
 
+test "whatever fails in a commit, the last good copy of a picture that a session sees survives" {
+  set_time_limit(120s)
+  with_album(() => {
+    all_ok(["begin reader", "begin ann", "replace ann smith card/ann.jpg --as a.jpg"])
+    save_over("studio/vault/1", "outside")
+    _ = simulate(() => photos("commit ann"))
+    expect photos("recover").exit_code == 4
+    power_loss()
+    expect picture("smith/a.jpg -s reader") == "first a"
+    expect contents_of("studio/found/1/vault/1") == "outside"
+  })
+}
+
 // The commands that show all of the records, for each viewer.
 fn reads() -> List<Text> {
   viewers = ["", "-s ann", "-s bob"]

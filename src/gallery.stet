@@ -69,6 +69,25 @@ fn place(top: io.Folder, file: StoredFile, path: Str, replacing: Bool) {
   }
 }
 
+// If someone has changed a version's file in the vault, its name in pictures/ may have the last
+// good copy. This restores the vault from that, for each of `kept` that the publication is to
+// replace.
+pub fn rescue(
+  top: io.Folder,
+  address: Address,
+  publication: Publication,
+  kept: Set<Int>,
+  edit findings: List<Finding>,
+) {
+  path = path_of(address)
+  for file in publication.replaces {
+    if not kept.has(file.id) or vault.is_linked_at(top, path, file) { continue }
+    if not vault.is_intact(top, file, :full) and vault.has_bytes_of(top, path, file, :full) {
+      copy_back(top, address, file, edit findings)
+    }
+  }
+}
+
 // Restores a version's file in the vault from the one in pictures/, which has to have its bytes.
 pub fn copy_back(top: io.Folder, address: Address, file: StoredFile, edit findings: List<Finding>) {
   stored = vault.path_of(file.id)
@@ -76,6 +95,7 @@ pub fn copy_back(top: io.Folder, address: Address, file: StoredFile, edit findin
   top.make_folders(vault.folder)
   link_or_copy(top, path_of(address), draft_path)
   top.rename_new(draft_path, stored)
+  findings.push(:restored(stored))
 }
 
 // Some disks, such as exFAT, have no hard links.

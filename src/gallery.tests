@@ -1,6 +1,7 @@
 import server/scenarios { main_host, write_file }
 import ./studio {
-  all_ok, contents_of, edit_in_place, failure, files_in, ok, photos, picture, save_over, with_album,
+  all_ok, contents_of, delete, edit_in_place, failure, files_in, ok, photos, picture, save_over,
+  with_album,
 }
 
 with scenarios
@@ -74,5 +75,40 @@ test "a name that can't be changed for now catches up with the last commit later
     expect picture("smith/a.jpg") == "Bob's a" and contents_of(cover) == "first a"
     ok("begin s")
     expect contents_of(cover) == "Bob's a"
+  })
+}
+
+test "a commit doesn't destroy the last good copy of a picture that an older session sees" {
+  with_album(() => {
+    main_host().edit_disk(disk => disk.supports_links = each(true, false))
+    all_ok(["begin reader", "begin ann"])
+    ok(
+      each(
+        "replace ann smith card/ann.jpg --as a.jpg",
+        "remove ann smith/a.jpg",
+        "remove ann smith",
+      )
+    )
+    is_saved_over = each(false, true)
+    if is_saved_over { save_over("studio/vault/1", "first A") } else { delete("studio/vault/1") }
+
+    committed = photos("commit ann")
+    recovered = photos("recover")
+    expect picture("smith/a.jpg -s reader") == "first a"
+    expect committed.exit_code == 0
+    expect committed.stderr.ends_with("tampering: vault/1 was changed or removed; restored it\n")
+    expect recovered.exit_code == if is_saved_over { 4 } else { 0 }
+    if is_saved_over { expect contents_of("studio/found/1/vault/1") == "first A" }
+  })
+}
+
+test "a commit rescues what an older session sees when the whole vault is gone" {
+  with_album(() => {
+    all_ok(["begin reader", "begin ann", "remove ann smith"])
+    delete("studio/vault")
+    expect photos("commit ann").exit_code == 0
+    expect ok("recover") == "" and files_in("studio/pictures") == []
+    expect picture("smith/a.jpg -s reader") == "first a"
+    expect picture("smith/b.jpg -s reader") == "first b"
   })
 }

@@ -59,9 +59,26 @@ fn cancel_if_dead(top: io.Folder, transfer: Transfer) -> Bool {
 
 // Returns the addresses that are done.
 fn publish_all(turn: Store, edit findings: List<Finding>) -> Set<Address> {
+  // A name in pictures/ isn't changed until the old versions behind it have had their rescue.
+  claim before gallery.publish(_, changed, _, _) { gallery.rescue(address: changed) returned _ }
+
+  if turn.catalog.publications.is_empty() { return Set() }
+  kept = Set.of(turn.catalog.history.old_files.map(old_file => old_file.file.id))
+
+  // An earlier command may have died between a rescue and its sync.
+  if not kept.is_empty() {
+    turn.folder.sync_all([vault.folder]) catch e {
+      findings.push(:stuck(e))
+      return Set()
+    }
+  }
+
   var published = Set<Address>()
   for address, publication in turn.catalog.publications {
-    gallery.publish(turn.folder, address, publication, edit findings) catch e {
+    {
+      gallery.rescue(turn.folder, address, publication, kept, edit findings)
+      gallery.publish(turn.folder, address, publication, edit findings)
+    } catch e {
       findings.push(:stuck(e))
       continue
     }

@@ -116,7 +116,6 @@ fn examine(top: io.Folder, version: Version, edit findings: List<Finding>) {
     findings.push(:restored(gallery.path_of(address)))
   } else if vault.has_bytes_of(top, gallery.path_of(address), file, :full) {
     gallery.copy_back(top, address, file, edit findings)
-    findings.push(:restored(vault.path_of(file.id)))
   } else {
     findings.push(:lost(address, file.id))
   }
