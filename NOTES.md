@@ -37,6 +37,8 @@
   name is begun again.
 - A commit exits with 0 once it's durable. If a rename or a deletion then fails, it warns, and the
   action stays pending. Sessions read the right bytes meanwhile.
+- If a picture is changed in the vault while its rename is pending, it's reported and isn't put in
+  pictures/, which keeps the version before it.
 - An abort has to save the catalog, so on a full disk it needs a little space first.
 - A commit trusts a picture that still has its size and modification time, as `recover --quick` does.
   So it can remove an edit that kept both. It also can't notice a save in the instant between its

@@ -45,7 +45,15 @@ pub fn publish(
   if not was_ours and top.exists(path) { set_aside(top, path, edit findings) }
 
   if publication.file is some(file) {
-    if not top.exists(vault.path_of(file.id)) { return findings.push(:lost(address, file.id)) }
+    // The name may have the good copy already, if an earlier run was cut off.
+    if not vault.is_intact(top, file, :quick) {
+      if vault.has_bytes_of(top, path, file, :full) {
+        return copy_back(top, address, file, edit findings)
+      }
+
+      return findings.push(:lost(address, file.id))
+    }
+
     top.make_folders(album_path, durable: false)
     place(top, file, path, replacing: was_ours)
   } else {

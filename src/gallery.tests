@@ -112,3 +112,45 @@ test "a commit rescues what an older session sees when the whole vault is gone" 
     expect picture("smith/b.jpg -s reader") == "first b"
   })
 }
+
+// Ann has committed a new cover, which is vault/3, but its rename is still pending.
+fn with_pending_cover(scene: fn()) {
+  with_album(() => {
+    all_ok(["begin ann", "replace ann smith card/ann.jpg --as a.jpg"])
+    main_host().edit_disk(disk => disk.denied = [cover])
+    expect photos("commit ann").exit_code == 0
+    main_host().edit_disk(disk => disk.denied = [])
+    scene()
+  })
+}
+
+test "a pending rename doesn't publish a file that was changed in the vault" {
+  with_pending_cover(() => {
+    if each(true, false) {
+      save_over("studio/vault/3", "Ann's A")
+    } else {
+      delete("studio/vault/3")
+    }
+
+    expect photos("begin s").stderr
+      == "photos: tampering: vault/3, a version of smith/a.jpg, was changed or removed\n"
+    expect contents_of(cover) == "first a"
+    expect photos("recover").exit_code == 4
+  })
+}
+
+test "a rename that's repeated doesn't put a changed file over the last good copy" {
+  with_pending_cover(() => {
+    // This is how a crash leaves it, if the rename is done but is still on the list.
+    save_over(cover, "Ann's a")
+    if each(true, false) {
+      save_over("studio/vault/3", "Ann's A")
+    } else {
+      delete("studio/vault/3")
+    }
+
+    recovered = photos("recover")
+    expect contents_of(cover) == "Ann's a" and picture("smith/a.jpg") == "Ann's a"
+    expect recovered.stdout.contains("tampering: vault/3 was changed or removed; restored it\n")
+  })
+}

@@ -71,8 +71,8 @@ pub fn is_intact(top: io.Folder, file: StoredFile, scrutiny: Scrutiny) -> Bool {
 pub fn has_bytes_of(top: io.Folder, path: Str, file: StoredFile, scrutiny: Scrutiny) -> Bool {
   stat = look(top, path) else return false
   if stat.kind is not :file or stat.size != file.size { return false }
-  if scrutiny is :quick and stat.modified == file.modified and is_linked_at(top, path, file) {
-    return true
+  if scrutiny is :quick and stat.modified == file.modified {
+    if path == path_of(file.id) or is_linked_at(top, path, file) { return true }
   }
 
   var hash = Sha256.new()
