@@ -9,6 +9,10 @@
 - **What should a session get when someone outside has edited a picture in place?** A file in
   pictures/ shares its bytes with the vault, so that destroys the only copy. Here the session gets an
   error, and never other bytes. A second copy of everything would double the disk space.
+- **What should recovery do with a catalog that's older than the rest of the store?** Here it reports
+  that, and goes on from the older catalog, since that may be the only one there is. It keeps the
+  later commits' pages and pictures, so a newer catalog can still be put back, but it doesn't rebuild
+  their records. Until `recover` has run, other commands exit with 4.
 
 ## Rules that must always hold
 1. A picture that I open has exactly the bytes that were committed with the record I see.
@@ -50,5 +54,9 @@
 - `recover` reports each file in found/ until someone moves or deletes it. It leaves alone any file
   that it doesn't know and that isn't in the way.
 - A damaged page makes its album unusable, and a damaged catalog the whole store, until that file is
-  restored from a backup.
+  restored from a backup. With an older catalog, restore the files in records/ and vault/ that
+  `recover` then reports as removed, too.
+- An older catalog is noticed if it lacks a commit that has been marked. A commit marks itself before
+  it exits, or if it's cut off or warns, the next command that writes does. A catalog that only lacks
+  the work of open sessions isn't reported, though the files that they staged are.
 - `get` replaces a file at `--out`. Neither it nor `export` writes inside the store.

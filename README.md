@@ -58,6 +58,7 @@ tampering, and 5 if a file couldn't be read or written.
 | In the store | What it holds |
 |-|-|
 | `catalog` | The sessions and their changes, each album's page, what's kept for snapshots, and the list of pending actions. Replacing this file is what commits |
+| `last-commit-N` | Nothing. Its name shows if the catalog has been replaced by an older one |
 | `records/N` | A page, which is one version of one album's records |
 | `vault/N` | One version of one picture, whether it's staged, current or old. Sessions read these |
 | `pictures/ALBUM/NAME` | The last commit's pictures, for other programs to read. They're read-only hard links into the vault, or copies on a disk without links |

@@ -228,6 +228,9 @@ fn Catalog.end(edit self, name: Name, take outcome: Outcome) {
   for released in @history.release_files(snapshots) { @deletions.push(:file(released.file.id)) }
 }
 
+// Keeps later commits from using this page's number, or any below it.
+pub fn Catalog.pass_over_page(edit self, id: Size) { @next_page = max(@next_page, id + 1) }
+
 // Takes the actions that are done off the list.
 pub fn Catalog.finish(edit self, published: Set<Address>, deleted: Set<Deletion>) {
   @publications.retain((address, _) => not published.has(address))

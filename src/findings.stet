@@ -1,6 +1,7 @@
 // What the engine has to tell of its work on a store's files. Paths are relative to the store.
 import io
 import ./gallery
+import ./history { Commit }
 import ./names { Address }
 import ./problems { Damage }
 import ./vault
@@ -19,6 +20,7 @@ pub type Finding =
   | in_found(path: Text)
   | stray(path: Text)
   | damaged(Damage)
+  | went_back(head: Commit, reached: Commit)
 
 pub type Severity = routine | unfinished | tampering
 
@@ -28,6 +30,7 @@ pub fn Finding.severity(self) -> Severity {
     :stuck(_) | :unchecked(_) => :unfinished
     :restored(_) | :set_aside(_, _) | :lost(_, _) | :in_found(_) | :stray(_) | :damaged(_) =>
       :tampering
+    :went_back(_, _) => :tampering
   }
 }
 
@@ -49,6 +52,8 @@ pub Finding is Shown {
       :in_found(path) => "tampering: {path} was set aside earlier; move or delete it"
       :stray(path) => "tampering: {path} isn't the engine's; left it there"
       :damaged(damage) => "tampering: {damage}"
+      :went_back(head, reached) =>
+        "tampering: catalog is older than the store; went back from commit {reached} to {head}"
     }
   }
 }

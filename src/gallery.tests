@@ -22,7 +22,7 @@ test "pictures/ has the last commit's files, with or without hard links" {
     expect contents_of(cover) == "Ann's a"
 
     all_ok(["begin s", "remove s smith", "commit s"])
-    expect files_in("studio") == ["catalog"]
+    expect files_in("studio") == ["catalog", "last-commit-3"]
     expect not main_host().edit_disk(disk => disk.is_folder("studio/pictures/smith"))
   })
 }

@@ -7,6 +7,7 @@ import ./names { Address, Name }
 import ./problems { Damage, Refusal }
 import ./records { Record, Records }
 import ./store { Store }
+import ./vault
 
 pub const folder: Str = "records"
 
@@ -15,6 +16,12 @@ data Contents { records: Records }
 Contents is Bytes { is_saved = true }
 
 pub fn path_of(id: Int) -> Text { "{folder}/{id}" }
+
+// The highest number that a file in the folder has, whether or not the catalog knows of it.
+pub fn highest_id(turn: Store) -> Size? {
+  if not vault.is_folder(turn.folder, folder) { return none }
+  turn.folder.list_names(folder).filter_map(name => Size.of(try name.to_int())).max()
+}
 
 pub fn read(turn: Store, page: Page) -> Records {
   path = path_of(page.id)

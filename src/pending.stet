@@ -12,6 +12,7 @@ import ./vault
 // Does every action that it can. One that fails stays on the list, and doesn't hold up the others.
 pub fn settle(edit turn: Store) -> List<Finding> {
   var findings = List<Finding>()
+  turn.mark_last_commit() catch e { findings.push(:stuck(e)) }
   canceled = cancel_dead_transfers(turn, edit findings)
   published = publish_all(turn, edit findings)
   deleted = delete_all(turn, edit findings)

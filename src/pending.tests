@@ -42,7 +42,7 @@ test "a replaced or removed picture is kept for just the sessions that see it" {
     ok("abort newer")
     expect files_in("studio/vault") == ["1", "2"]
     ok("abort oldest")
-    expect files_in("studio") == ["catalog"]
+    expect files_in("studio") == ["catalog", "last-commit-4"]
   })
 }
 

@@ -1,4 +1,5 @@
 // The ways that a command can fail, apart from an error of the disk.
+import ./history { Commit }
 import ./names { Address, Name }
 
 // A request that can't be granted. Nothing was changed.
@@ -46,13 +47,19 @@ pub Refusal is Shown {
 }
 
 // One of the engine's files isn't as the engine left it. The path is relative to the store.
-pub type Damage = missing(path: Text) | changed(path: Text)
+pub type Damage =
+  | missing(path: Text)
+  | changed(path: Text)
+  | older_catalog(head: Commit, reached: Commit)
 
 pub Damage is Shown {
   fn text(self) -> Text {
     match self {
       :missing(path) => "{path} was removed outside the engine"
       :changed(path) => "{path} was changed outside the engine"
+      :older_catalog(head, reached) =>
+        "catalog ends at commit {head}, but the store had reached commit {reached}; "
+          + "restore a newer one, or run recover to go on from this one"
     }
   }
 }

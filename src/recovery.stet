@@ -27,7 +27,8 @@ pub fn recover(path: Path, aborts_sessions: Bool, scrutiny: Scrutiny) -> List<Fi
 
 // Returns the versions that the store should have.
 fn tidy_up(path: Path, aborts_sessions: Bool, edit findings: List<Finding>) -> List<Version> {
-  var turn = store.open_to_write(path)
+  var turn = store.open_to_recover(path)
+  if turn.has_older_catalog() { adopt_older_catalog(edit turn, edit findings) }
   findings.append(earlier_finds(turn.folder))
   findings.append(pending.settle(edit turn))
   if aborts_sessions { abort_sessions(edit turn, edit findings) }
@@ -41,6 +42,14 @@ fn tidy_up(path: Path, aborts_sessions: Bool, edit findings: List<Finding>) -> L
   albums = Set.of(stock.versions.map(version => version.address.owner()))
   gallery.sync(turn.folder, albums) catch e { findings.push(:unchecked(e)) }
   stock.versions
+}
+
+// The pages of the later commits are the only copy of their records, and look just like those of a
+// commit that never happened. Passing over them keeps them from being discarded or overwritten.
+fn adopt_older_catalog(edit turn: Store, edit findings: List<Finding>) {
+  findings.push(:went_back(turn.catalog.history.head, turn.marked))
+  if pages.highest_id(turn) is some(id) { turn.change(catalog => catalog.pass_over_page(id)) }
+  turn.mark_last_commit()
 }
 
 // found/ is the lasting report of what was set aside, even if the command that did it then died.

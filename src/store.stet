@@ -3,6 +3,8 @@ import bytes
 import file_trees
 import io
 import ./catalog { Catalog }
+import ./history { Commit }
+import ./marker
 import ./pages
 import ./problems { Damage, Refusal }
 import ./seal
@@ -11,7 +13,12 @@ import ./vault
 const catalog_path: Str = "catalog"
 
 // One command's turn at a store. Commands that write wait until it's dropped.
-pub type Store { pub readonly folder: io.Folder, pub readonly catalog: Catalog, lock: io.Lock }
+pub type Store {
+  pub readonly folder: io.Folder,
+  pub readonly catalog: Catalog,
+  pub readonly marked: Commit,
+  lock: io.Lock,
+}
 
 // Makes an empty store, unless the folder is one already.
 pub fn create(path: Path) {
@@ -31,18 +38,44 @@ pub fn open_to_read(path: Path) -> Store {
   }
 
   lock = folder.lock(shared: true)
-  catalog = read_catalog(folder)
-  Store { folder, catalog, lock }
+  refuse_older_catalog(load(folder, lock))
 }
 
-pub fn open_to_write(path: Path) -> Store {
+pub fn open_to_write(path: Path) -> Store { refuse_older_catalog(open_to_recover(path)) }
+
+// Opens the store to write, even if it has an older catalog.
+pub fn open_to_recover(path: Path) -> Store {
   folder = io.Folder.open_to_edit(path) catch io.Error { reason: :missing, .. } {
     fail Refusal.not_a_store
   }
 
   lock = folder.lock()
+  load(folder, lock)
+}
+
+fn load(take folder: io.Folder, take lock: io.Lock) -> Store {
+  marked = marker.read(folder)
   catalog = read_catalog(folder)
-  Store { folder, catalog, lock }
+  Store { folder, catalog, marked, lock }
+}
+
+// Whether the catalog lacks commits that the store has had, as when it's restored from a backup.
+pub fn Store.has_older_catalog(self) -> Bool { @catalog.history.head < @marked }
+
+// Such a catalog would hide those commits, and the next one would overwrite their pages.
+fn refuse_older_catalog(take turn: Store) -> Store {
+  if turn.has_older_catalog() {
+    fail Damage.older_catalog(turn.catalog.history.head, turn.marked)
+  }
+
+  turn
+}
+
+// Makes the marker agree with the catalog.
+pub fn Store.mark_last_commit(edit self) {
+  if @marked == @catalog.history.head { return }
+  marker.write(@folder, @catalog.history.head)
+  @marked = @catalog.history.head
 }
 
 // Changes the catalog, durably. `@catalog` is only ever one that's on the disk, so it's safe to act

@@ -1,0 +1,110 @@
+// A catalog that has been restored from a backup, and so is older than the rest of the store.
+import server/scenarios { CommandResult, power_loss, read_file_bytes, write_file }
+import ./studio { all_ok, contents_of, delete, failure, files_in, ok, photos, picture, with_album }
+
+with scenarios
+
+fn back_up(path: Str) -> List<u8> { read_file_bytes("studio/{path}") else panic("no {path}") }
+
+fn restore(path: Str, backup: [u8]) { write_file("studio/{path}", backup) }
+
+test "recovery with an older catalog destroys nothing, so the right one can still be put back" {
+  with_album(() => {
+    all_ok(["begin reader", "begin ann", "replace ann smith card/ann.jpg --as a.jpg"])
+    older = back_up("catalog")
+    all_ok(["attach ann smith card/bob.jpg", "commit ann"])
+    all_ok(["begin s", "set s smith title Vows", "create s jones", "commit s"])
+    ok(each("status", "abort reader"))
+    (newer, records) = (back_up("catalog"), ok("show smith") + ok("show jones"))
+
+    restore("catalog", older)
+    expect photos(each("recover", "recover --quick", "recover --abort-sessions")).exit_code == 4
+    expect photos("recover").exit_code == 4
+
+    restore("catalog", newer)
+    _ = photos("recover")
+    expect ok("show smith") + ok("show jones") == records
+    expect picture("smith/b.jpg") == "first b" and picture("smith/bob.jpg") == "Bob's a"
+    expect files_in("studio")
+      .any(path => path.ends_with("/a.jpg") and contents_of("studio/{path}") == "Ann's a")
+  })
+}
+
+test "a commit that an older catalog lacks isn't taken for an unfinished one" {
+  with_album(() => {
+    older = back_up("catalog")
+    all_ok(["begin s", "create s jones", "commit s"])
+    restore("catalog", older)
+    expect photos("recover") == CommandResult {
+      exit_code: 4,
+      stdout: """
+        tampering: catalog is older than the store; went back from commit 2 to 1
+        tampering: records/2 isn't the engine's; left it there
+
+        """,
+    }
+  })
+}
+
+// Commit 2 adds the album jones with a picture, and the catalog is then put back to commit 1.
+fn with_older_catalog(scene: fn()) {
+  with_album(() => {
+    ok("begin ann")
+    older = back_up("catalog")
+    all_ok(["create ann jones", "attach ann jones card/ann.jpg", "commit ann"])
+    restore("catalog", older)
+    scene()
+  })
+}
+
+const refusal: Str = "catalog ends at commit 1, but the store had reached commit 2; "
+  + "restore a newer one, or run recover to go on from this one"
+
+test "no command but recover acts on an older catalog, even if the older marker came with it" {
+  with_older_catalog(() => {
+    if each(false, true) { restore("last-commit-1", "") }
+    command = each("status", "list", "get smith/a.jpg -o got", "begin s", "commit ann", "abort ann")
+    expect photos(command) == failure(4, refusal)
+  })
+}
+
+test "whatever fails in that recovery, the store then goes on, and keeps the newer files" {
+  set_time_limit(120s)
+  with_older_catalog(() => {
+    page = back_up("records/2")
+    _ = simulate(() => photos("recover"))
+    expect photos("recover").exit_code == 4
+    power_loss()
+    all_ok(["replace ann smith card/bob.jpg --as a.jpg", "commit ann"])
+    expect picture("smith/a.jpg") == "Bob's a" and ok("list") == "smith\n"
+    expect back_up("records/2") == page and contents_of("studio/vault/3") == "Ann's a"
+    expect photos("recover").stdout == """
+      tampering: pictures/jones isn't the engine's; left it there
+      tampering: records/2 isn't the engine's; left it there
+      tampering: vault/3 isn't the engine's; left it there
+
+      """
+  })
+}
+
+test "an older catalog is usable again once the files that it names are restored too" {
+  with_album(() => {
+    backups = ["catalog", "records/1", "vault/1"].map(path => (path, back_up(path)))
+    all_ok(["begin s", "replace s smith card/ann.jpg --as a.jpg", "commit s"])
+    restore("catalog", backups[0].1)
+    expect photos("recover").stdout.ends_with("records/1 was removed outside the engine\n")
+
+    for (path, backup) in backups { restore(path, backup) }
+    expect photos("recover").exit_code == 4
+    expect picture("smith/a.jpg") == "first a"
+    expect contents_of("studio/pictures/smith/a.jpg") == "first a"
+    expect contents_of("studio/found/1/pictures/smith/a.jpg") == "Ann's a"
+  })
+}
+
+test "a store that has no marker yet gets one from the next command that writes" {
+  with_album(() => {
+    delete("studio/last-commit-1")
+    expect ok("recover") == "" and contents_of("studio/last-commit-1") == ""
+  })
+}
