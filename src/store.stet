@@ -89,7 +89,7 @@ pub fn Store.change<E>(edit self, make_change: fn(edit Catalog) fails E) {
 
 fn read_catalog(folder: io.Folder) -> Catalog {
   file = folder.read(catalog_path) catch io.Error { reason: :missing, .. } {
-    if folder.exists(pages.folder) and folder.exists(vault.folder) {
+    if marker.read(folder) > 0 or (folder.exists(pages.folder) and folder.exists(vault.folder)) {
       fail Damage.missing(catalog_path)
     }
 

@@ -1,5 +1,5 @@
 import server/scenarios { check_all_or_nothing, read_file, write_file }
-import ./studio { delete, failure, ok, photos, with_album, with_empty_store, with_machine }
+import ./studio { all_ok, delete, failure, ok, photos, with_album, with_empty_store, with_machine }
 
 with scenarios
 
@@ -36,5 +36,20 @@ test "a store that has lost its catalog is reported, and isn't started afresh" {
     delete("studio/catalog")
     expect photos("recover") == failure(4, "catalog was removed outside the engine")
     expect photos("init") == failure(1, "a new store needs an empty folder")
+  })
+}
+
+test "a lost catalog is reported even if the store never had a picture" {
+  with_empty_store(() => {
+    all_ok(["begin s", "create s smith", "commit s"])
+    delete("studio/catalog")
+    expect photos("recover") == failure(4, "catalog was removed outside the engine")
+  })
+}
+
+test "a folder of other files isn't taken for a damaged store" {
+  with_machine(() => {
+    write_file("studio/records/notes.txt", "mine")
+    expect photos("recover") == failure(1, "that folder isn't a store; make one with init")
   })
 }
