@@ -1,5 +1,6 @@
 // Runs random commands from three sessions on the real program and on a plain model of the spec, in
 // which each session has a whole copy of the store. The model calls nothing of the program's.
+import random { Rng }
 import server/scenarios { write_file }
 import ./studio { contents_of, files_in, ok, photos, picture, with_album }
 
@@ -163,10 +164,7 @@ fn Model.play(edit self, who: Str, action: Action, fresh: Text) {
   @expect_files()
 }
 
-type Steps = List<Step> where it.size <= 16
-
-test "the program agrees with a model in which every session has its own copy" (steps: Steps) {
-  set_time_limit(120s)
+fn expect_agreement(steps: [Step]) {
   with_album(() => {
     var model = Model {
       rows: Map.of_pairs([
@@ -181,10 +179,52 @@ test "the program agrees with a model in which every session has its own copy" (
       if step.then_commits and model.workspaces.has(step.who.name) {
         model.play(step.who.name, :commit, "")
       }
+
+      if index % 20 == 19 { model.expect_views() }
     }
 
-    expect_view(model.rows, "")
-    for who, mine in model.workspaces { expect_view(mine.rows, "-s {who}") }
+    model.expect_views()
     expect ok("recover") == ""
   })
+}
+
+fn Model.expect_views(self) {
+  expect_view(@rows, "")
+  for who, mine in @workspaces { expect_view(mine.rows, "-s {who}") }
+}
+
+type Steps = List<Step> where it.size <= 16
+
+test "the program agrees with a model in which every session has its own copy" (steps: Steps) {
+  set_time_limit(120s)
+  expect_agreement(steps)
+}
+
+fn pick<T: Copy>(edit rng: Rng, choices: [T]) -> T { rng.choice(choices) else panic("no choice") }
+
+// Most steps add or change something, so that a long run doesn't spend its time on an empty store.
+// Cy seldom ends a session, and so holds a snapshot across many commits.
+fn random_step(edit rng: Rng) -> Step {
+  who = pick(edit rng, [Who.ann, :ann, :bob, :bob, :cy])
+  (album, it) = (pick(edit rng, Album.all), pick(edit rng, Picture.all))
+  action: Action = match rng.below(20) {
+    0..=1 => :create(album)
+    2 => :retitle(album)
+    3 => :remove_album(album)
+    4..=8 => :attach(it)
+    9..=13 => :replace(it)
+    14..=15 => :caption(it)
+    16..=17 => :remove(it)
+    18 => :commit
+    else => :abort
+  }
+
+  Step { who, action, then_commits: who is not :cy and rng.chance(0.5) }
+}
+
+test "the program agrees with that model over a long run" (seed: u64) {
+  set_time_limit(120s)
+  var rng = random.new(seed), steps = List<Step>()
+  for _ in 0..120 { steps.push(random_step(edit rng)) }
+  expect_agreement(steps)
 }
