@@ -1,8 +1,11 @@
 // Runs random commands from three sessions on the real program and on a plain model of the spec, in
 // which each session has a whole copy of the store. The model calls nothing of the program's.
+// Some runs also have an outsider, who changes files in vault/ and pictures/.
 import random { Rng }
 import server/scenarios { write_file }
-import ./studio { contents_of, files_in, ok, photos, picture, with_album }
+import ./studio {
+  contents_of, delete, edit_in_place, files_in, ok, photos, picture, save_over, with_album,
+}
 
 with scenarios
 
@@ -29,7 +32,15 @@ type Action =
 
 data Step { who: Who, action: Action, then_commits: Bool }
 
-// No two pictures in a run have the same contents.
+type Meddling = delete | save_over | edit_in_place
+
+type Event =
+  | step(Step)
+  | in_vault(viewer: Who, Picture, Meddling)  // The outsider changes the version that they see.
+  | in_pictures(Picture, Meddling)
+  | recover
+
+// No two pictures in a run have the same contents, so the contents name a version.
 data Row { note: Text? = none, contents: Text? = none }
 
 type Rows = Map<Text, Row>
@@ -41,11 +52,16 @@ data Model {
   commits: Int = 0,
   last_written: Map<Text, Int> = Map(),
   workspaces: Map<Text, Workspace> = Map(),
+  shown: Map<Text, Text>,             // the contents of each file in pictures/
+  spoiled: Map<Text, Text?> = Map(),  // what the vault has in place of a version, if anything
+  found: List<Text> = [],             // the contents of each file in found/
+  reports: Int = 0,                   // how many lines about tampering this command prints
 }
 
 const done = 0
 const refused = 1
 const conflict = 3
+const tampering = 4
 
 fn Model.write(edit self, who: Str, key: Str, take row: Row?) -> ignorable Int {
   edit mine = @workspaces[who]
@@ -58,6 +74,7 @@ fn Model.write(edit self, who: Str, key: Str, take row: Row?) -> ignorable Int {
 fn Model.add(edit self, who: Str, key: Str, take row: Row) -> Int {
   if @workspaces[who].rows.has(key) { return refused }
   is_taken = @rows.has(key)
+    or @shown.has(key)
     or @workspaces.any((_, other) => other.rows.has(key) and not other.snapshot.has(key))
   if is_taken and not @workspaces[who].snapshot.has(key) { return refused }
   @write(who, key, row)
@@ -87,10 +104,71 @@ fn Model.commit(edit self, who: Str) -> Int {
   }
 
   if next.any((key, _) => not next.has(key.cut('/').0)) { return conflict }
-  @rows = next
+  changed = mine.written.keys().filter(key => next.get(key)?.contents != @rows.get(key)?.contents)
+  if changed.any(key => next.get(key)?.contents is some(staged) and @spoiled.has(staged)) {
+    @workspaces[who] = mine
+    return tampering
+  }
+
+  earlier = replace(edit @rows, next)
   @commits += 1
   for key in mine.written { @last_written[key] = @commits }
+  for key in changed { @publish(key, earlier.get(key)?.contents) }
   done
+}
+
+// Gives a name in pictures/ its committed version. That destroys no outside file, and no last copy
+// of a version that someone sees.
+fn Model.publish(edit self, key: Str, replaced: Text?) {
+  if @shown.swap_remove(key) is some(there) {
+    if replaced != there {
+      @set_aside(there)
+    } else if @needed().has(there) and @spoiled.has(there) {
+      @restore(there)
+    }
+  }
+
+  if @rows.get(key)?.contents is some(contents) { @shown[key] = contents }
+}
+
+fn Model.set_aside(edit self, contents: Text) {
+  @found.push(contents)
+  @reports += 1
+}
+
+fn Model.restore(edit self, version: Text) {
+  if @spoiled.swap_remove(version) is some(some(outside)) { @set_aside(outside) }
+  @reports += 1
+}
+
+// Each version that someone can see, with its record's key.
+fn Model.needed(self) -> Map<Text, Text> {
+  var needed = Map<Text, Text>()
+  for rows in [@rows] + @workspaces.values().flat_map(mine => [mine.snapshot, mine.rows]) {
+    for key, row in rows { needed[row.contents else continue] = key }
+  }
+
+  needed
+}
+
+// Recovery reports each file that's wrong, and restores each version that has a good copy left.
+fn Model.recover(edit self) {
+  @reports = @found.size
+  strays = @shown.keys().filter(key => not @rows.has(key))
+  @reports += Set.of(strays.map(key => {
+    album = key.cut('/').0
+    if @rows.has(album) { Text(key) } else { Text(album) }
+  })).size
+
+  for version, key in @needed() {
+    is_shown = @shown.get(key) == version
+    if @spoiled.has(version) {
+      if is_shown { @restore(version) } else { @reports += 1 }
+    } else if @rows.get(key)?.contents == version and not is_shown {
+      @publish(key, none)
+      @reports += 1
+    }
+  }
 }
 
 // Takes the step in the model. Returns its command, and the exit code that it should have.
@@ -120,7 +198,7 @@ fn Model.step(edit self, who: Str, action: Action, fresh: Text) -> (Text, Int) {
 fn Picture.key(self) -> Text { "{@album}/{@file}" }
 
 // `viewer` is the option that names the session, if there is one.
-fn expect_view(rows: Rows, viewer: Str) {
+fn Model.expect_view(self, rows: Rows, viewer: Str) {
   albums = rows.keys().filter(key => not key.has('/')).sorted()
   expect ok("list {viewer}").lines() == albums.map(album => album[..])
   lines = albums.flat_map(album => ok("show {album} {viewer}").lines().map(line => Text(line)))
@@ -128,26 +206,27 @@ fn expect_view(rows: Rows, viewer: Str) {
   for key, row in rows {
     fields = if row.note is some(note) { "\"note\":\"{note}\"" } else { "" }
     expect lines.any(line => line.starts_with("\{\"record\":\"{key}\",\"fields\":\{{fields}}"))
-    if row.contents is some(contents) { expect picture("{key} {viewer}") == contents }
+    contents = row.contents else continue
+    if @spoiled.has(contents) {
+      expect photos("get {key} {viewer} -o got").exit_code == tampering
+    } else {
+      expect picture("{key} {viewer}") == contents
+    }
   }
 }
 
+fn contents_below(folder: Str) -> List<Text> {
+  files_in(folder).filter_map(name => contents_of("{folder}/{name}")).sorted()
+}
+
 // The vault has each picture that someone can see, and no other. pictures/ has the committed ones.
+// Both differ from that only by what the outsider did.
 fn Model.expect_files(self) {
-  var needed = Set.of(@rows.filter_map((_, row) => row.contents))
-  for _, mine in @workspaces {
-    needed.extend(mine.snapshot.filter_map((_, row) => row.contents))
-    needed.extend(mine.rows.filter_map((_, row) => row.contents))
-  }
-
-  stored = files_in("studio/vault").filter_map(name => contents_of("studio/vault/{name}"))
-  expect stored.sorted() == needed.keys().sorted()
-
-  published = @rows.keys().filter(key => key.has('/')).sorted()
-  expect files_in("studio/pictures") == published
-  for key in published {
-    expect contents_of("studio/pictures/{key}") == @rows[key].contents
-  }
+  stored = @needed().keys().filter_map(version => @spoiled.get(version) else some(version))
+  expect contents_below("studio/vault") == stored.sorted()
+  expect contents_below("studio/found") == @found.sorted()
+  expect files_in("studio/pictures") == @shown.keys().sorted()
+  for key, contents in @shown { expect contents_of("studio/pictures/{key}") == contents }
 }
 
 fn Model.play(edit self, who: Str, action: Action, fresh: Text) {
@@ -157,14 +236,61 @@ fn Model.play(edit self, who: Str, action: Action, fresh: Text) {
   }
 
   write_file("card/new", fresh)
+  @reports = 0
   (command, exit_code) = @step(who, action, fresh)
   outcome = photos(command)
   expect (command, outcome.exit_code) == (command, exit_code)
-  expect outcome.stderr.is_empty() == (exit_code == done)
+  expect outcome.stderr.lines().size == if exit_code == done { @reports } else { 1 }
   @expect_files()
 }
 
-fn expect_agreement(steps: [Step]) {
+// Returns what the path now has.
+fn meddle(path: Str, meddling: Meddling, fresh: Text) -> Text? {
+  match meddling {
+    :delete => delete(path)
+    :save_over => save_over(path, fresh)
+    :edit_in_place => edit_in_place(path, fresh)
+  }
+
+  if meddling is :delete { none } else { fresh }
+}
+
+fn Model.meddle_in_vault(edit self, viewer: Str, key: Str, meddling: Meddling, fresh: Text) {
+  rows = @workspaces.get(viewer)?.rows else @rows
+  version = rows.get(key)?.contents else return
+  if @spoiled.has(version) { return }
+  paths = files_in("studio/vault").map(name => "studio/vault/{name}")
+  path = paths.first_where(it => contents_of(it) == version) else panic("the vault has it")
+  @spoiled[version] = meddle(path, meddling, fresh)
+  if meddling is :edit_in_place and @shown.get(key) == version { @shown[key] = fresh }
+}
+
+fn Model.meddle_in_pictures(edit self, key: Str, meddling: Meddling, fresh: Text) {
+  path = "studio/pictures/{key}"
+  there = copy @shown.get(key) else {
+    if meddling is not :save_over { return }
+    write_file(path, fresh)
+    @shown[key] = fresh
+    return
+  }
+
+  if @rows.get(key)?.contents != there { return }
+  if meddle(path, meddling, fresh) is none { @shown.swap_remove(key) } else { @shown[key] = fresh }
+  if meddling is :edit_in_place and not @spoiled.has(there) { @spoiled[there] = fresh }
+}
+
+fn Model.play_recovery(edit self) {
+  @recover()
+  outcome = photos("recover")
+  expect (outcome.exit_code, outcome.stderr[..])
+    == (if @reports > 0 { tampering } else { done }, "")
+  expect outcome.stdout.lines().size == @reports
+  @expect_files()
+  delete("studio/found")
+  @found.clear()
+}
+
+fn expect_agreement(events: [Event]) {
   with_album(() => {
     var model = Model {
       rows: Map.of_pairs([
@@ -172,32 +298,43 @@ fn expect_agreement(steps: [Step]) {
         ("smith/a.jpg", Row { contents: "first a" }),
         ("smith/b.jpg", Row { contents: "first b" }),
       ]),
+      shown: Map.of_pairs([("smith/a.jpg", "first a"), ("smith/b.jpg", "first b")]),
     }
 
-    for index, step in steps {
-      model.play(step.who.name, step.action, "v{index}")
-      if step.then_commits and model.workspaces.has(step.who.name) {
-        model.play(step.who.name, :commit, "")
+    for index, event in events {
+      // Most of these are the same size, so that a size doesn't give a change away.
+      fresh = "v{index}"
+      match event {
+        :step(step) => {
+          model.play(step.who.name, step.action, fresh)
+          if step.then_commits and model.workspaces.has(step.who.name) {
+            model.play(step.who.name, :commit, "")
+          }
+        }
+        :in_vault(viewer, it, how) => model.meddle_in_vault(viewer.name, it.key(), how, fresh)
+        :in_pictures(it, how) => model.meddle_in_pictures(it.key(), how, fresh)
+        :recover => model.play_recovery()
       }
 
       if index % 20 == 19 { model.expect_views() }
     }
 
     model.expect_views()
-    expect ok("recover") == ""
+    model.play_recovery()
+    model.expect_views()
   })
 }
 
 fn Model.expect_views(self) {
-  expect_view(@rows, "")
-  for who, mine in @workspaces { expect_view(mine.rows, "-s {who}") }
+  @expect_view(@rows, "")
+  for who, mine in @workspaces { @expect_view(mine.rows, "-s {who}") }
 }
 
 type Steps = List<Step> where it.size <= 16
 
 test "the program agrees with a model in which every session has its own copy" (steps: Steps) {
   set_time_limit(120s)
-  expect_agreement(steps)
+  expect_agreement(steps.map(step => Event.step(step)))
 }
 
 fn pick<T: Copy>(edit rng: Rng, choices: [T]) -> T { rng.choice(choices) else panic("no choice") }
@@ -226,5 +363,21 @@ test "the program agrees with that model over a long run" (seed: u64) {
   set_time_limit(120s)
   var rng = random.new(seed), steps = List<Step>()
   for _ in 0..120 { steps.push(random_step(edit rng)) }
-  expect_agreement(steps)
+  expect_agreement(steps.map(step => Event.step(step)))
+}
+
+test "the program agrees with that model while an outsider changes its files" (seed: u64) {
+  set_time_limit(120s)
+  var rng = random.new(seed), events = List<Event>()
+  for _ in 0..120 {
+    (it, meddling) = (pick(edit rng, Picture.all), pick(edit rng, Meddling.all))
+    events.push(match rng.below(20) {
+      0..=2 => :in_vault(pick(edit rng, Who.all), it, meddling)
+      3..=4 => :in_pictures(it, meddling)
+      5 => :recover
+      else => :step(random_step(edit rng))
+    })
+  }
+
+  expect_agreement(events)
 }
