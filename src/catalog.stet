@@ -1,6 +1,6 @@
 // The root of a store's state. Replacing the saved catalog is the one step that changes a store.
 import bytes { Bytes }
-import ./history { Commit, History, Page }
+import ./history { Commit, History, Lifetime, OldFile, Page }
 import ./names { Address, Name }
 import ./problems { Refusal }
 import ./records { Change, Changes, Record, StoredFile }
@@ -170,10 +170,99 @@ pub fn Catalog.write(edit self, name: Name, address: Address, seen: Record?, tak
 
 // Ends the session with a commit. `pages` has the new version of each album that it changed.
 pub fn Catalog.commit(edit self, name: Name, pages: Map<Name, Page?>) {
+  // It ends that session and no other, and is only refused while files are being copied.
+  claim succeeds == ((old @sessions).get(name) is some(session) and session.transfers.is_empty())
+  claim if succeeds { not @sessions.has(name) }
+  claim every other: Name {
+    other == name or identical(@sessions.get(other), (old @sessions).get(other))
+  }
+
+  // The last commit then has the new pages, and every other album as it was.
+  claim every album: Name {
+    if succeeds {
+      @history.page_at(album, @history.head)
+        == if pages.has(album) {
+          pages[album]
+        } else {
+          (old @history).page_at(album, old @history.head)
+        }
+    }
+  }
+
+  claim if succeeds {
+    every address, change in (old @sessions)[name].changes {
+      is_planned(@publications, address, change)
+    }
+  }
+
+  // A picture that it replaces or removes is kept if a session that's still open began after that
+  // picture was linked, and is otherwise to be deleted.
+  claim every address: Address, file: StoredFile, since: Commit {
+    if succeeds and not pages.is_empty() and file.since == since {
+      if unlinks((old @sessions)[name].changes, address, file) {
+        kept = OldFile { address, file, lifetime: Lifetime { since, until: @history.head } }
+        is_seen = any _, session in @sessions { since <= session.snapshot }
+        if is_seen { @history.old_files.has(kept) } else { @deletions.has(:file(file.id)) }
+      }
+    }
+  }
+
+  changes = copy @session_to_end(name).changes
+  unlinked = plan_publications(edit @publications, changes)
+  if not pages.is_empty() { @history.commit(pages, unlinked) }
+  @next_page += pages.count((_, page) => page is not none)
+  @sessions.swap_remove(name)
+  prove every address: Address, file: StoredFile, since: Commit {
+    if not pages.is_empty() and file.since == since and unlinks(changes, address, file) {
+      @history.old_files.has(OldFile {
+        address,
+        file,
+        lifetime: Lifetime { since, until: @history.head },
+      })
+    }
+  }
+
+  @end(name, :committed(@history.head))
+}
+
+// Whether the changes replace or remove this picture.
+spec fn unlinks(changes: Changes, address: Address, file: StoredFile) -> Bool {
+  changes.get(address) is some(change)
+    and change.before?.file == file
+    and change.after?.file?.id != file.id
+}
+
+// If the change gives a name another file or none, that's what pictures/ is to have there.
+spec fn is_planned(
+  publications: Map<Address, Publication>,
+  address: Address,
+  change: Change,
+) -> Bool {
+  change.before?.file?.id == change.after?.file?.id
+    or (publications.get(address) is some(publication) and publication.file == change.after?.file)
+}
+
+// Returns the pictures that the changes replace or remove.
+fn plan_publications(
+  edit publications: Map<Address, Publication>,
+  changes: Changes,
+) -> List<(Address, StoredFile)> {
+  claim every address: Address, file: StoredFile {
+    result.has((address, file)) == unlinks(changes, address, file)
+  }
+
+  claim every address, change in changes { is_planned(publications, address, change) }
+
   var unlinked = List<(Address, StoredFile)>()
-  for address, change in copy @session_to_end(name).changes {
+  for address, change in changes {
+    invariant every at: Address, file: StoredFile {
+      unlinked.has((at, file)) == (not _rest.has(at) and unlinks(changes, at, file))
+    }
+
+    invariant every at, done in changes { _rest.has(at) or is_planned(publications, at, done) }
+
     if change.before?.file?.id == change.after?.file?.id { continue }
-    edit publication = @publications.get_or_insert(address, Publication {})
+    edit publication = publications.get_or_insert(address, Publication {})
     publication.file = change.after?.file
     if change.before?.file is some(file) {
       publication.replaces.push(file)
@@ -181,9 +270,7 @@ pub fn Catalog.commit(edit self, name: Name, pages: Map<Name, Page?>) {
     }
   }
 
-  if not pages.is_empty() { @history.commit(pages, unlinked) }
-  @next_page += pages.count((_, page) => page is not none)
-  @end(name, :committed(@history.head))
+  unlinked
 }
 
 // Ends the session and discards its changes. `conflict` is the record that kept it from committing.
@@ -195,13 +282,16 @@ pub fn Catalog.abort(edit self, name: Name, conflict: Address? = none) {
     other == name or identical(@sessions.get(other), (old @sessions).get(other))
   }
 
+  claim succeeds == ((old @sessions).get(name) is some(session) and session.transfers.is_empty())
   claim if succeeds { not @sessions.has(name) }
 
   staged = @session_to_end(name).changes.filter_map((_, change) => change.staged_file())
   for file in staged { @deletions.push(:file(file.id)) }
+  @sessions.swap_remove(name)
   @end(name, if conflict is some(address) { :conflicted(address) } else { :aborted })
 }
 
+// Notes how a session ended, once it has been removed, and lets go of what only it saw.
 fn Catalog.end(edit self, name: Name, take outcome: Outcome) {
   // An old picture is kept if an open session's snapshot has it, and is otherwise to be deleted.
   claim every kept in old @history.old_files {
@@ -219,7 +309,6 @@ fn Catalog.end(edit self, name: Name, take outcome: Outcome) {
     }
   }
 
-  @sessions.swap_remove(name)
   @endings.push(Ending { session: name, outcome })
   if @endings.size > endings_kept { _ = @endings.remove(0) }
 

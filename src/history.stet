@@ -70,6 +70,16 @@ pub fn History.commit(edit self, pages: Map<Name, Page?>, unlinked: [(Address, S
       == if pages.has(album) { pages[album] } else { (old self).page_at(album, old @head) }
   }
 
+  // Each of those pictures is kept from the commit that linked it until this one, and that's all
+  // that happens to the old pictures.
+  claim every kept: OldFile {
+    @old_files.has(kept)
+      == ((old @old_files).has(kept)
+        or (unlinked.has((kept.address, kept.file))
+          and kept.file.since == kept.lifetime.since
+          and kept.lifetime.until == @head))
+  }
+
   @head += 1
   for (address, file) in unlinked {
     since = file.since else panic("only a committed file can be unlinked")
