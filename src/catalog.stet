@@ -1,9 +1,11 @@
 // The root of a store's state. Replacing the saved catalog is the one step that changes a store.
 import bytes { Bytes }
 import ./history { Commit, History, Lifetime, OldFile, Page }
+import ./keeping { keeps_files }
 import ./names { Address, Name }
 import ./problems { Refusal }
 import ./records { Change, Changes, Record, StoredFile }
+import ./shelf { Shelf }
 
 // How many finished sessions are remembered, so that a script that was cut off can ask again.
 const endings_kept = 1000
@@ -51,6 +53,13 @@ pub type Catalog {
   // Whatever anyone does, a session that stays open keeps its snapshot of every album.
   claim every method { keeps_snapshots(old self, self) }
 
+  // A file that a visible record has is never on the list of deletions.
+  claim every method except [write, commit] {
+    every shelf: Shelf {
+      if keeps_files(old self, shelf) { keeps_files(self, shelf) }
+    }
+  }
+
 spec fn has_no_shared_name(sessions: Map<Name, Session>) -> Bool {
   every first, one in sessions {
     every second, other in sessions {
@@ -72,7 +81,11 @@ spec fn keeps_snapshots(was: Catalog, now: Catalog) -> Bool {
 
 pub Catalog is Bytes { is_saved = true }
 
-pub fn Catalog.new() -> Catalog { Catalog {} }
+pub fn Catalog.new() -> Catalog {
+  claim every shelf: Shelf { keeps_files(result, shelf) }
+
+  Catalog {}
+}
 
 pub fn Catalog.session(self, name: Name) -> read Session {
   @sessions.get(name) else fail Refusal.no_session(name)
@@ -121,15 +134,16 @@ pub fn Catalog.check_unreserved(self, name: Name, address: Address) {
 
 // Sets aside the ids of the files that are about to be copied, and reserves their new names.
 pub fn Catalog.start_transfer(edit self, name: Name, take transfer: Transfer) {
-  require transfer.first_id >= @next_file
+  require transfer.first_id >= @next_file, transfer.count >= 0
 
   for address in transfer.new_names { @check_unreserved(name, address) }
   @next_file = transfer.first_id + transfer.count
-  spec new_names = transfer.new_names
+  spec started = transfer
   @sessions[name].transfers.push(transfer)
+  proof keeping.after_start_transfer(old self, self, name, started)
   prove every address: Address {
     if @sessions[name].reserves(address) {
-      (old @sessions)[name].reserves(address) or new_names.has(address)
+      (old @sessions)[name].reserves(address) or started.new_names.has(address)
     }
   }
 }
@@ -288,6 +302,7 @@ pub fn Catalog.abort(edit self, name: Name, conflict: Address? = none) {
   staged = @session_to_end(name).changes.filter_map((_, change) => change.staged_file())
   for file in staged { @deletions.push(:file(file.id)) }
   @sessions.swap_remove(name)
+  proof keeping.after_abort(old self, self, name)
   @end(name, if conflict is some(address) { :conflicted(address) } else { :aborted })
 }
 
@@ -315,6 +330,7 @@ fn Catalog.end(edit self, name: Name, take outcome: Outcome) {
   snapshots = @sessions.map((_, session) => session.snapshot)
   for released in @history.release_pages(snapshots) { @deletions.push(:page(released.page.id)) }
   for released in @history.release_files(snapshots) { @deletions.push(:file(released.file.id)) }
+  proof keeping.after_release(old self, self)
 }
 
 // Keeps later commits from using this page's number, or any below it.

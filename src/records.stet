@@ -85,8 +85,26 @@ pub fn merge(latest: Records, changes: Changes) -> Records {
   merged
 }
 
+// Whether `saved` is the same version as `merged`, with the commit noted on a staged file.
+pub spec fn is_linked(merged: Record?, saved: Record?, commit: Int) -> Bool {
+  saved?.revision == merged?.revision
+    and if merged?.file is some(staged) and staged.since is none {
+      saved?.file is some(file)
+        and file.id == staged.id
+        and file.digest == staged.digest
+        and file.since is some(since)
+        and since == commit
+    } else {
+      saved?.file == merged?.file
+    }
+}
+
 // Notes the commit that links each staged file.
 pub fn link_staged_files(edit records: Records, commit: Commit) {
+  claim every address: Address {
+    is_linked((old records).get(address), records.get(address), commit)
+  }
+
   for _, edit record in records {
     if edit record.file is some(file) and file.since is none { file.since = commit }
   }

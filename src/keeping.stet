@@ -1,0 +1,116 @@
+// The rule that keeps a picture's file for as long as a record that someone sees has it.
+part proofs/keeping
+
+import ./catalog { Catalog, Session, Transfer }
+import ./history { Commit, History, OldFile }
+import ./names { Address, Name }
+import ./records { Change, StoredFile }
+import ./shelf { Shelf, file_at }
+
+// What a file in the vault can be for.
+pub type Use =
+  | copying(session: Name, first_id: Int)
+  | staged(session: Name, Address)
+  | current(Address)
+  | kept(OldFile)
+  | deleted
+
+pub spec fn is_used(catalog: Catalog, shelf: Shelf, id: Int, use: Use) -> Bool {
+  match use {
+    :copying(name, first_id) => catalog.sessions.get(name) is some(session)
+      and any transfer in session.transfers {
+        transfer.first_id == first_id and first_id <= id < first_id + transfer.count
+      }
+    :staged(name, address) => catalog.sessions.get(name) is some(session)
+      and session.changes.get(address) is some(change)
+      and change.after?.file is some(file)
+      and file.since is none
+      and file.id == id
+    :current(address) => file_at(catalog.history, shelf, catalog.history.head, address)?.id == id
+    :kept(kept) => catalog.history.old_files.has(kept) and kept.file.id == id
+    :deleted => catalog.deletions.has(:file(id))
+  }
+}
+
+// No file has two uses, and an id that hasn't been given out has none.
+pub spec fn has_single_uses(catalog: Catalog, shelf: Shelf) -> Bool {
+  every id: Int, one: Use, other: Use {
+    if is_used(catalog, shelf, id, one) and is_used(catalog, shelf, id, other) {
+      one == other and id < catalog.next_file
+    }
+  }
+}
+
+// Each of a snapshot's files was linked by then, and is still current or is kept for it.
+pub spec fn has_files(history: History, shelf: Shelf, snapshot: Commit) -> Bool {
+  every address: Address {
+    if file_at(history, shelf, snapshot, address) is some(file) {
+      file.since is some(since)
+        and since <= snapshot
+        and (file_at(history, shelf, history.head, address) == file
+          or any kept in history.old_files {
+            kept.file == file and kept.lifetime.since <= snapshot < kept.lifetime.until
+          })
+    }
+  }
+}
+
+// Each change starts from the snapshot's file, and keeps it, drops it or stages a new one.
+pub spec fn starts_from_snapshot(history: History, shelf: Shelf, session: Session) -> Bool {
+  every address, change in session.changes {
+    change.before?.file == file_at(history, shelf, session.snapshot, address)
+      and (change.after?.file?.since is none or change.after?.file == change.before?.file)
+  }
+}
+
+// A new catalog meets this, and each change to it keeps it. The lemma below says what it's for.
+pub spec fn keeps_files(catalog: Catalog, shelf: Shelf) -> Bool {
+  opaque
+  has_single_uses(catalog, shelf)
+    and has_files(catalog.history, shelf, catalog.history.head)
+    and every _, session in catalog.sessions {
+      has_files(catalog.history, shelf, session.snapshot)
+        and starts_from_snapshot(catalog.history, shelf, session)
+    }
+}
+
+// The file that a session sees at an address, or with no session that of the last commit.
+pub spec fn file_seen(
+  catalog: Catalog,
+  shelf: Shelf,
+  viewer: Name?,
+  address: Address,
+) -> StoredFile? {
+  name = viewer else return file_at(catalog.history, shelf, catalog.history.head, address)
+  session = catalog.sessions.get(name) else return none
+  if session.changes.get(address) is some(change) { return change.after?.file }
+  file_at(catalog.history, shelf, session.snapshot, address)
+}
+
+// A file that any session or the last commit has is not on the list of deletions, and is not among
+// those that canceling a copy would delete.
+pub proof fn no_visible_file_is_deleted(
+  catalog: Catalog,
+  shelf: Shelf,
+  viewer: Name?,
+  address: Address,
+  file: StoredFile,
+) {
+  require keeps_files(catalog, shelf), file_seen(catalog, shelf, viewer, address) == file
+  claim not catalog.deletions.has(:file(file.id))
+  claim every _, session in catalog.sessions {
+    every transfer in session.transfers {
+      not (transfer.first_id <= file.id < transfer.first_id + transfer.count)
+    }
+  }
+
+  prove is_used(catalog, shelf, file.id, :current(address))
+    or (viewer is some(name) and is_used(catalog, shelf, file.id, :staged(name, address)))
+    or any kept in catalog.history.old_files { is_used(catalog, shelf, file.id, :kept(kept)) }
+  prove not is_used(catalog, shelf, file.id, :deleted)
+  prove every name, session in catalog.sessions {
+    every transfer in session.transfers {
+      not is_used(catalog, shelf, file.id, :copying(name, transfer.first_id))
+    }
+  }
+}
