@@ -1,11 +1,11 @@
 // The root of a store's state. Replacing the saved catalog is the one step that changes a store.
 import bytes { Bytes }
 import ./history { Commit, History, Lifetime, OldFile, Page }
-import ./keeping { keeps_files }
+import ./keeping { is_fair_write, is_free, is_used, keeps_files }
 import ./names { Address, Name }
 import ./problems { Refusal }
 import ./records { Change, Changes, Record, StoredFile }
-import ./shelf { Shelf }
+import ./shelf { Shelf, are_merged }
 
 // How many finished sessions are remembered, so that a script that was cut off can ask again.
 const endings_kept = 1000
@@ -53,7 +53,8 @@ pub type Catalog {
   // Whatever anyone does, a session that stays open keeps its snapshot of every album.
   claim every method { keeps_snapshots(old self, self) }
 
-  // A file that a visible record has is never on the list of deletions.
+  // A file that a visible record has is never on the list of deletions. `write` and `commit` keep
+  // this too, if they're given the right records, as their own claims say.
   claim every method except [write, commit] {
     every shelf: Shelf {
       if keeps_files(old self, shelf) { keeps_files(self, shelf) }
@@ -150,14 +151,32 @@ pub fn Catalog.start_transfer(edit self, name: Name, take transfer: Transfer) {
 
 // Forgets a transfer that's complete or canceled. Returns false if there's no such transfer.
 pub fn Catalog.end_transfer(edit self, name: Name, first_id: Int) -> ignorable Bool {
+  // Its files are then free to be written into records.
+  claim every shelf: Shelf, id: Int {
+    if keeps_files(old self, shelf) and is_used(old self, shelf, id, :copying(name, first_id)) {
+      result and is_free(self, shelf, id)
+    }
+  }
+
   edit session = @sessions.get(name) else return false
-  index = session.transfers.find_where(transfer => transfer.first_id == first_id) else return false
-  _ = session.transfers.remove(index)
+  if not session.transfers.any(transfer => transfer.first_id == first_id) { return false }
+  session.transfers.retain(transfer => transfer.first_id != first_id)
+  proof keeping.after_end_transfer(old self, self, name, first_id)
   true
 }
 
 // Changes a record for one session, which until now has seen it as `seen`.
 pub fn Catalog.write(edit self, name: Name, address: Address, seen: Record?, take after: Record?) {
+  spec new_file = old after?.file
+  claim every shelf: Shelf {
+    if keeps_files(old self, shelf)
+        and is_fair_write(old self, shelf, name, address, seen?.file, new_file) {
+      keeps_files(self, shelf) and every id: Int {
+        if is_free(old self, shelf, id) and new_file?.id != id { is_free(self, shelf, id) }
+      }
+    }
+  }
+
   before = if @session(name).changes.get(address) is some(earlier) { earlier.before } else { seen }
   is_new_name = before is none
   if is_new_name { @check_unreserved(name, address) }
@@ -175,6 +194,7 @@ pub fn Catalog.write(edit self, name: Name, address: Address, seen: Record?, tak
     @next_revision += 1
   }
 
+  proof keeping.after_write(old self, self, name, address, seen?.file, new_file)
   prove every other: Address {
     if @sessions[name].reserves(other) {
       (old @sessions)[name].reserves(other) or (other == address and is_new_name)
@@ -221,6 +241,15 @@ pub fn Catalog.commit(edit self, name: Name, pages: Map<Name, Page?>) {
     }
   }
 
+  // Given the merged records, it lists no file for deletion that a visible record has.
+  claim every shelf: Shelf {
+    if succeeds and keeps_files(old self, shelf) {
+      if are_merged(old @history, shelf, (old @sessions)[name].changes, pages) {
+        keeps_files(self, shelf)
+      }
+    }
+  }
+
   changes = copy @session_to_end(name).changes
   unlinked = plan_publications(edit @publications, changes)
   if not pages.is_empty() { @history.commit(pages, unlinked) }
@@ -236,11 +265,17 @@ pub fn Catalog.commit(edit self, name: Name, pages: Map<Name, Page?>) {
     }
   }
 
+  proof if pages.is_empty() {
+    keeping.after_abort(old self, self, name)
+  } else {
+    keeping.after_commit(old self, self, name, pages)
+  }
+
   @end(name, :committed(@history.head))
 }
 
 // Whether the changes replace or remove this picture.
-spec fn unlinks(changes: Changes, address: Address, file: StoredFile) -> Bool {
+pub spec fn unlinks(changes: Changes, address: Address, file: StoredFile) -> Bool {
   changes.get(address) is some(change)
     and change.before?.file == file
     and change.after?.file?.id != file.id

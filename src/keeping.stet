@@ -1,11 +1,11 @@
 // The rule that keeps a picture's file for as long as a record that someone sees has it.
 part proofs/keeping
 
-import ./catalog { Catalog, Session, Transfer }
-import ./history { Commit, History, OldFile }
+import ./catalog { Catalog, Session, Transfer, unlinks }
+import ./history { Commit, History, Lifetime, OldFile, Page }
 import ./names { Address, Name }
-import ./records { Change, StoredFile }
-import ./shelf { Shelf, file_at }
+import ./records { StoredFile, is_linked }
+import ./shelf { Shelf, are_merged, file_at, record_at }
 
 // What a file in the vault can be for.
 pub type Use =
@@ -113,4 +113,25 @@ pub proof fn no_visible_file_is_deleted(
       not is_used(catalog, shelf, file.id, :copying(name, transfer.first_id))
     }
   }
+}
+
+// Whether this id has been given out, and has no use yet.
+pub spec fn is_free(catalog: Catalog, shelf: Shelf, id: Int) -> Bool {
+  id < catalog.next_file and every use: Use { not is_used(catalog, shelf, id, use) }
+}
+
+// Whether a write is told the file that its session sees, and keeps it, drops it or stages a new
+// one.
+pub spec fn is_fair_write(
+  catalog: Catalog,
+  shelf: Shelf,
+  name: Name,
+  address: Address,
+  seen: StoredFile?,
+  after: StoredFile?,
+) -> Bool {
+  seen == file_seen(catalog, shelf, name, address)
+    and if after is some(file) {
+      file == seen or (file.since is none and is_free(catalog, shelf, file.id))
+    }
 }
