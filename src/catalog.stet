@@ -1,5 +1,6 @@
 // The root of a store's state. Replacing the saved catalog is the one step that changes a store.
 import bytes { Bytes }
+import ./conflicts { has_new_revisions, overtakes_others, revision_seen, stays_overtaken }
 import ./history { Commit, History, Lifetime, OldFile, Page }
 import ./keeping { is_fair_write, is_free, is_used, keeps_files }
 import ./names { Address, Name }
@@ -40,7 +41,7 @@ pub type Catalog {
   pub readonly deletions: List<Deletion> = [],
   pub readonly next_page: Int = 1,
   pub readonly next_file: Int = 1,
-  next_revision: Int = 1,
+  pub readonly next_revision: Int = 1,
   endings: List<Ending> = [],
 }
   claim every _, session in @sessions { session.snapshot <= @history.head }
@@ -61,6 +62,16 @@ pub type Catalog {
     }
   }
 
+  // Every write makes a version of its own, so once a record has been changed since a session's
+  // snapshot, nothing makes it look unchanged again. The same goes for `write` and `commit`.
+  claim every method except [write, commit] {
+    every shelf: Shelf {
+      if has_new_revisions(old self, shelf) {
+        has_new_revisions(self, shelf) and stays_overtaken(old self, self, shelf)
+      }
+    }
+  }
+
 spec fn has_no_shared_name(sessions: Map<Name, Session>) -> Bool {
   every first, one in sessions {
     every second, other in sessions {
@@ -68,6 +79,18 @@ spec fn has_no_shared_name(sessions: Map<Name, Session>) -> Bool {
         or every address: Address { not (one.reserves(address) and other.reserves(address)) }
     }
   }
+}
+
+proof fn only_takes_free_names(was: Map<Name, Session>, now: Map<Name, Session>, name: Name) {
+  require was.has(name), now.has(name)
+  require every other: Name { other == name or identical(now.get(other), was.get(other)) }
+  require every address: Address {
+    if now[name].reserves(address) and not was[name].reserves(address) {
+      every holder, session in was { holder == name or not session.reserves(address) }
+    }
+  }
+
+  claim if has_no_shared_name(was) { has_no_shared_name(now) }
 }
 
 spec fn keeps_snapshots(was: Catalog, now: Catalog) -> Bool {
@@ -83,7 +106,9 @@ spec fn keeps_snapshots(was: Catalog, now: Catalog) -> Bool {
 pub Catalog is Bytes { is_saved = true }
 
 pub fn Catalog.new() -> Catalog {
-  claim every shelf: Shelf { keeps_files(result, shelf) }
+  claim every shelf: Shelf {
+    keeps_files(result, shelf) and has_new_revisions(result, shelf)
+  }
 
   Catalog {}
 }
@@ -141,12 +166,15 @@ pub fn Catalog.start_transfer(edit self, name: Name, take transfer: Transfer) {
   @next_file = transfer.first_id + transfer.count
   spec started = transfer
   @sessions[name].transfers.push(transfer)
-  proof keeping.after_start_transfer(old self, self, name, started)
   prove every address: Address {
     if @sessions[name].reserves(address) {
       (old @sessions)[name].reserves(address) or started.new_names.has(address)
     }
   }
+
+  proof only_takes_free_names(old @sessions, @sessions, name)
+  proof keeping.after_start_transfer(old self, self, name, started)
+  proof conflicts.after_no_write(old self, self)
 }
 
 // Forgets a transfer that's complete or canceled. Returns false if there's no such transfer.
@@ -162,6 +190,7 @@ pub fn Catalog.end_transfer(edit self, name: Name, first_id: Int) -> ignorable B
   if not session.transfers.any(transfer => transfer.first_id == first_id) { return false }
   session.transfers.retain(transfer => transfer.first_id != first_id)
   proof keeping.after_end_transfer(old self, self, name, first_id)
+  proof conflicts.after_no_write(old self, self)
   true
 }
 
@@ -174,6 +203,13 @@ pub fn Catalog.write(edit self, name: Name, address: Address, seen: Record?, tak
       keeps_files(self, shelf) and every id: Int {
         if is_free(old self, shelf, id) and new_file?.id != id { is_free(self, shelf, id) }
       }
+    }
+  }
+
+  claim every shelf: Shelf {
+    if has_new_revisions(old self, shelf)
+        and seen?.revision == revision_seen(old self, shelf, name, address) {
+      has_new_revisions(self, shelf) and stays_overtaken(old self, self, shelf)
     }
   }
 
@@ -195,6 +231,7 @@ pub fn Catalog.write(edit self, name: Name, address: Address, seen: Record?, tak
   }
 
   proof keeping.after_write(old self, self, name, address, seen?.file, new_file)
+  proof conflicts.after_write(old self, self, name, address, seen?.revision)
   prove every other: Address {
     if @sessions[name].reserves(other) {
       (old @sessions)[name].reserves(other) or (other == address and is_new_name)
@@ -250,6 +287,17 @@ pub fn Catalog.commit(edit self, name: Name, pages: Map<Name, Page?>) {
     }
   }
 
+  // And every other session that began with one of those records is now bound to conflict on it.
+  claim every shelf: Shelf {
+    if succeeds and has_new_revisions(old self, shelf) {
+      if are_merged(old @history, shelf, (old @sessions)[name].changes, pages) {
+        has_new_revisions(self, shelf)
+          and stays_overtaken(old self, self, shelf)
+          and overtakes_others(old self, self, shelf, name)
+      }
+    }
+  }
+
   changes = copy @session_to_end(name).changes
   unlinked = plan_publications(edit @publications, changes)
   if not pages.is_empty() { @history.commit(pages, unlinked) }
@@ -267,8 +315,10 @@ pub fn Catalog.commit(edit self, name: Name, pages: Map<Name, Page?>) {
 
   proof if pages.is_empty() {
     keeping.after_abort(old self, self, name)
+    conflicts.after_no_write(old self, self)
   } else {
     keeping.after_commit(old self, self, name, pages)
+    conflicts.after_commit(old self, self, name, pages)
   }
 
   @end(name, :committed(@history.head))
@@ -338,6 +388,7 @@ pub fn Catalog.abort(edit self, name: Name, conflict: Address? = none) {
   for file in staged { @deletions.push(:file(file.id)) }
   @sessions.swap_remove(name)
   proof keeping.after_abort(old self, self, name)
+  proof conflicts.after_no_write(old self, self)
   @end(name, if conflict is some(address) { :conflicted(address) } else { :aborted })
 }
 
@@ -366,6 +417,7 @@ fn Catalog.end(edit self, name: Name, take outcome: Outcome) {
   for released in @history.release_pages(snapshots) { @deletions.push(:page(released.page.id)) }
   for released in @history.release_files(snapshots) { @deletions.push(:file(released.file.id)) }
   proof keeping.after_release(old self, self)
+  proof conflicts.after_no_write(old self, self)
 }
 
 // Keeps later commits from using this page's number, or any below it.

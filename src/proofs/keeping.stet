@@ -19,7 +19,7 @@ proof fn discarding_keeps_single_uses(was: Catalog, now: Catalog, shelf: Shelf) 
   claim has_single_uses(now, shelf)
 }
 
-spec fn has_same_pages(was: History, now: History, snapshot: Commit) -> Bool {
+pub spec fn has_same_pages(was: History, now: History, snapshot: Commit) -> Bool {
   every album: Name { now.page_at(album, snapshot) == was.page_at(album, snapshot) }
 }
 
