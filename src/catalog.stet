@@ -81,16 +81,27 @@ spec fn has_no_shared_name(sessions: Map<Name, Session>) -> Bool {
   }
 }
 
+spec fn is_unreserved(sessions: Map<Name, Session>, name: Name, address: Address) -> Bool {
+  every holder, session in sessions { holder == name or not session.reserves(address) }
+}
+
 proof fn only_takes_free_names(was: Map<Name, Session>, now: Map<Name, Session>, name: Name) {
   require was.has(name), now.has(name)
   require every other: Name { other == name or identical(now.get(other), was.get(other)) }
   require every address: Address {
     if now[name].reserves(address) and not was[name].reserves(address) {
-      every holder, session in was { holder == name or not session.reserves(address) }
+      is_unreserved(was, name, address)
     }
   }
 
   claim if has_no_shared_name(was) { has_no_shared_name(now) }
+}
+
+// Every session but this one is exactly as it was.
+pub spec fn has_same_others(was: Catalog, now: Catalog, name: Name) -> Bool {
+  every other: Name {
+    other == name or identical(now.sessions.get(other), was.sessions.get(other))
+  }
 }
 
 spec fn keeps_snapshots(was: Catalog, now: Catalog) -> Bool {
@@ -109,6 +120,8 @@ pub fn Catalog.new() -> Catalog {
   claim every shelf: Shelf {
     keeps_files(result, shelf) and has_new_revisions(result, shelf)
   }
+
+  claim has_no_shared_name(result.sessions)
 
   Catalog {}
 }
@@ -143,6 +156,13 @@ pub fn Catalog.outcome(self, name: Name) -> Outcome? {
 }
 
 pub fn Catalog.begin(edit self, name: Name) {
+  claim succeeds == not (old @sessions).has(name)
+  claim if succeeds {
+    @sessions[name].snapshot == @history.head and @sessions[name].changes.is_empty()
+  }
+
+  claim has_same_others(old self, self, name)
+
   if @sessions.has(name) { fail Refusal.session_is_open(name) }
   @endings.retain(ending => ending.session != name)
   @sessions[name] = Session { snapshot: @history.head }
@@ -150,8 +170,7 @@ pub fn Catalog.begin(edit self, name: Name) {
 
 // Fails if a session other than `name` has reserved the address.
 pub fn Catalog.check_unreserved(self, name: Name, address: Address) {
-  claim succeeds
-    == every holder, session in @sessions { holder == name or not session.reserves(address) }
+  claim succeeds == is_unreserved(@sessions, name, address)
 
   for holder, session in @sessions {
     if holder != name and session.reserves(address) { fail Refusal.reserved(address, holder) }
@@ -161,6 +180,15 @@ pub fn Catalog.check_unreserved(self, name: Name, address: Address) {
 // Sets aside the ids of the files that are about to be copied, and reserves their new names.
 pub fn Catalog.start_transfer(edit self, name: Name, take transfer: Transfer) {
   require transfer.first_id >= @next_file, transfer.count >= 0
+
+  // It gets all of its names, unless another session has one of them. No other session loses any.
+  claim succeeds
+    == every address in old transfer.new_names { is_unreserved(old @sessions, name, address) }
+  claim if succeeds {
+    every address in old transfer.new_names { @sessions[name].reserves(address) }
+  }
+
+  claim has_same_others(old self, self, name)
 
   for address in transfer.new_names { @check_unreserved(name, address) }
   @next_file = transfer.first_id + transfer.count
@@ -179,6 +207,8 @@ pub fn Catalog.start_transfer(edit self, name: Name, take transfer: Transfer) {
 
 // Forgets a transfer that's complete or canceled. Returns false if there's no such transfer.
 pub fn Catalog.end_transfer(edit self, name: Name, first_id: Int) -> ignorable Bool {
+  claim has_same_others(old self, self, name)
+
   // Its files are then free to be written into records.
   claim every shelf: Shelf, id: Int {
     if keeps_files(old self, shelf) and is_used(old self, shelf, id, :copying(name, first_id)) {
@@ -197,6 +227,45 @@ pub fn Catalog.end_transfer(edit self, name: Name, first_id: Int) -> ignorable B
 // Changes a record for one session, which until now has seen it as `seen`.
 pub fn Catalog.write(edit self, name: Name, address: Address, seen: Record?, take after: Record?) {
   spec new_file = old after?.file
+  spec is_addition = if (old @sessions).get(name)?.changes.get(address) is some(earlier) {
+    earlier.before is none
+  } else {
+    seen is none
+  }
+
+  // An open session's write is only refused if it's to a new name that another session has
+  // reserved.
+  claim succeeds
+    == ((old @sessions).has(name)
+      and (not is_addition or is_unreserved(old @sessions, name, address)))
+
+  // The session then has that record, and if it's a new one, holds its name. Its other changes
+  // and the other sessions stay as they were.
+  claim if succeeds and old after is some(given) {
+    @sessions[name].changes.get(address) is some(change)
+      and change.after is some(record)
+      and identical(record.fields, given.fields)
+      and record.file == given.file
+      and (change.before is none) == is_addition
+  }
+
+  claim if succeeds and old after is none {
+    if is_addition {
+      not @sessions[name].changes.has(address)
+    } else {
+      @sessions[name].changes.get(address) is some(change) and change.after is none
+    }
+  }
+
+  claim has_same_others(old self, self, name)
+  claim if succeeds {
+    every other: Address {
+      other == address
+        or identical(@sessions[name].changes.get(other), (old @sessions)[name].changes.get(other))
+    }
+  }
+
+  // It keeps the rules on files and revisions, if it's told the record that the session sees.
   claim every shelf: Shelf {
     if keeps_files(old self, shelf)
         and is_fair_write(old self, shelf, name, address, seen?.file, new_file) {
@@ -244,9 +313,7 @@ pub fn Catalog.commit(edit self, name: Name, pages: Map<Name, Page?>) {
   // It ends that session and no other, and is only refused while files are being copied.
   claim succeeds == ((old @sessions).get(name) is some(session) and session.transfers.is_empty())
   claim if succeeds { not @sessions.has(name) }
-  claim every other: Name {
-    other == name or identical(@sessions.get(other), (old @sessions).get(other))
-  }
+  claim has_same_others(old self, self, name)
 
   // The last commit then has the new pages, and every other album as it was.
   claim every album: Name {
@@ -377,9 +444,7 @@ pub fn Catalog.abort(edit self, name: Name, conflict: Address? = none) {
   // An abort changes no committed album, no name in pictures/ and no other session.
   claim @history.head == old @history.head and identical(@history.albums, old @history.albums)
   claim identical(@publications, old @publications)
-  claim every other: Name {
-    other == name or identical(@sessions.get(other), (old @sessions).get(other))
-  }
+  claim has_same_others(old self, self, name)
 
   claim succeeds == ((old @sessions).get(name) is some(session) and session.transfers.is_empty())
   claim if succeeds { not @sessions.has(name) }

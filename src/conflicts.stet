@@ -1,9 +1,9 @@
 // The rule that lets a commit notice that another has changed a record first.
 part proofs/conflicts
 
-import ./catalog { Catalog }
+import ./catalog { Catalog, has_same_others }
 import ./history { Commit, History, Page }
-import ./keeping { has_same_others, has_same_pages, is_after_commit }
+import ./keeping { has_same_pages, is_after_commit }
 import ./names { Address, Name }
 import ./records { Records, merge }
 import ./shelf { Shelf, are_merged, record_at }

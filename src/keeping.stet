@@ -1,7 +1,7 @@
 // The rule that keeps a picture's file for as long as a record that someone sees has it.
 part proofs/keeping
 
-import ./catalog { Catalog, Session, Transfer, unlinks }
+import ./catalog { Catalog, Session, Transfer, has_same_others, unlinks }
 import ./history { Commit, History, Lifetime, OldFile, Page }
 import ./names { Address, Name }
 import ./records { StoredFile, is_linked }

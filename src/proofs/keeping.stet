@@ -23,12 +23,6 @@ pub spec fn has_same_pages(was: History, now: History, snapshot: Commit) -> Bool
   every album: Name { now.page_at(album, snapshot) == was.page_at(album, snapshot) }
 }
 
-pub spec fn has_same_others(was: Catalog, now: Catalog, name: Name) -> Bool {
-  every other: Name {
-    other == name or identical(now.sessions.get(other), was.sessions.get(other))
-  }
-}
-
 pub proof fn after_start_transfer(was: Catalog, now: Catalog, name: Name, transfer: Transfer) {
   require identical(now.history, was.history), now.deletions == was.deletions
   require was.sessions.has(name), now.sessions.has(name), has_same_others(was, now, name)
