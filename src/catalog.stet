@@ -4,6 +4,7 @@ import ./conflicts { has_new_revisions, overtakes_others, revision_seen, stays_o
 import ./history { Commit, History, Lifetime, OldFile, Page }
 import ./keeping { is_fair_write, is_free, is_used, keeps_files }
 import ./names { Address, Name }
+import ./paging { are_new, keeps_pages }
 import ./problems { Refusal }
 import ./records { Change, Changes, Record, StoredFile }
 import ./shelf { Shelf, are_merged }
@@ -60,6 +61,11 @@ pub type Catalog {
     every shelf: Shelf {
       if keeps_files(old self, shelf) { keeps_files(self, shelf) }
     }
+  }
+
+  // Nor is a page that a snapshot reads.
+  claim every method except [commit] {
+    if keeps_pages(old self) { keeps_pages(self) }
   }
 
   // Every write makes a version of its own, so once a record has been changed since a session's
@@ -121,7 +127,7 @@ pub fn Catalog.new() -> Catalog {
     keeps_files(result, shelf) and has_new_revisions(result, shelf)
   }
 
-  claim has_no_shared_name(result.sessions)
+  claim has_no_shared_name(result.sessions) and keeps_pages(result)
 
   Catalog {}
 }
@@ -354,6 +360,8 @@ pub fn Catalog.commit(edit self, name: Name, pages: Map<Name, Page?>) {
     }
   }
 
+  claim if keeps_pages(old self) and are_new(old self, pages) { keeps_pages(self) }
+
   // And every other session that began with one of those records is now bound to conflict on it.
   claim every shelf: Shelf {
     if succeeds and has_new_revisions(old self, shelf) {
@@ -386,6 +394,7 @@ pub fn Catalog.commit(edit self, name: Name, pages: Map<Name, Page?>) {
   } else {
     keeping.after_commit(old self, self, name, pages)
     conflicts.after_commit(old self, self, name, pages)
+    paging.after_commit(old self, self, pages)
   }
 
   @end(name, :committed(@history.head))
@@ -453,6 +462,7 @@ pub fn Catalog.abort(edit self, name: Name, conflict: Address? = none) {
   for file in staged { @deletions.push(:file(file.id)) }
   @sessions.swap_remove(name)
   proof keeping.after_abort(old self, self, name)
+  proof paging.after_no_commit(old self, self)
   proof conflicts.after_no_write(old self, self)
   @end(name, if conflict is some(address) { :conflicted(address) } else { :aborted })
 }
@@ -482,6 +492,7 @@ fn Catalog.end(edit self, name: Name, take outcome: Outcome) {
   for released in @history.release_pages(snapshots) { @deletions.push(:page(released.page.id)) }
   for released in @history.release_files(snapshots) { @deletions.push(:file(released.file.id)) }
   proof keeping.after_release(old self, self)
+  proof paging.after_no_commit(old self, self)
   proof conflicts.after_no_write(old self, self)
 }
 

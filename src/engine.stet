@@ -5,6 +5,7 @@ import ./findings { Finding }
 import ./history { Commit }
 import ./names { Address, Name }
 import ./pages
+import ./paging
 import ./pending
 import ./problems { Damage, Refusal }
 import ./records { Record, Records }
@@ -73,6 +74,7 @@ pub fn remove(edit turn: Store, session: Name, address: Address) {
 pub fn commit(edit turn: Store, session: Name) -> Outcome {
   // Nothing is committed until the check for conflicts has passed and the pages are saved.
   claim before Catalog.commit { records.merge returned _ and pages.write returned _ }
+  claim before Catalog.commit(catalog, _, written) { paging.are_new(catalog, written) }
 
   if turn.catalog.outcome(session) is some(outcome) { return outcome }
 

@@ -53,6 +53,15 @@ pub fn History.albums_at(self, snapshot: Commit) -> Set<Name> {
   names
 }
 
+// Whether `kept` is a current page that the next commit replaces or removes, with its lifetime.
+pub spec fn History.is_retired(self, kept: OldPage, pages: Map<Name, Page?>) -> Bool {
+  pages.has(kept.album)
+    and @albums.get(kept.album) is some(current)
+    and current.page == kept.page
+    and kept.lifetime.since == current.since
+    and kept.lifetime.until == @head + 1
+}
+
 // Adds a commit that gives each of these albums a new page, or with none removes it.
 // `unlinked` has the pictures that it replaces or removes.
 pub fn History.commit(edit self, pages: Map<Name, Page?>, unlinked: [(Address, StoredFile)] = []) {
@@ -80,6 +89,10 @@ pub fn History.commit(edit self, pages: Map<Name, Page?>, unlinked: [(Address, S
           and kept.lifetime.until == @head))
   }
 
+  claim every kept in @old_pages {
+    (old @old_pages).has(kept) or (old self).is_retired(kept, pages)
+  }
+
   @head += 1
   for (address, file) in unlinked {
     since = file.since else panic("only a committed file can be unlinked")
@@ -87,6 +100,14 @@ pub fn History.commit(edit self, pages: Map<Name, Page?>, unlinked: [(Address, S
   }
 
   for album, replacement in pages {
+    invariant every other: Name {
+      if _rest.has(other) { @albums.get(other) == (old @albums).get(other) }
+    }
+
+    invariant every kept in @old_pages {
+      (old @old_pages).has(kept) or (old self).is_retired(kept, pages)
+    }
+
     if @albums.swap_remove(album) is some(current) {
       lifetime = Lifetime { since: current.since, until: @head }
       @old_pages.push(OldPage { album, page: current.page, lifetime })
@@ -107,6 +128,13 @@ pub fn History.release_pages(edit self, snapshots: [Commit]) -> List<OldPage> {
       @page_at(album, snapshot) == (old self).page_at(album, snapshot)
     }
   }
+
+  claim every kept in old @old_pages {
+    is_seen = any snapshot in snapshots { kept.lifetime.since <= snapshot < kept.lifetime.until }
+    @old_pages.has(kept) == is_seen and result.has(kept) == not is_seen
+  }
+
+  claim every released in result { (old @old_pages).has(released) }
 
   released = @old_pages.filter(kept => not kept.lifetime.covers_any(snapshots))
   @old_pages.retain(kept => kept.lifetime.covers_any(snapshots))

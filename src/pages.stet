@@ -4,6 +4,7 @@ import io
 import sha256
 import ./history { Commit, Page }
 import ./names { Address, Name }
+import ./paging { are_new }
 import ./problems { Damage, Refusal }
 import ./records { Record, Records }
 import ./store { Store }
@@ -37,6 +38,12 @@ pub fn read(turn: Store, page: Page) -> Records {
 // Saves a new page for each of these albums that has records. Nothing refers to the pages until the
 // catalog is saved. If that never happens, the next commit reuses their numbers.
 pub fn write(turn: Store, albums: [Name], records: Records) -> Map<Name, Page?> {
+  proved require every j in 0..albums.size {
+    every i in 0..j { albums[i] != albums[j] }
+  }
+
+  claim if succeeds { are_new(turn.catalog, result) }
+
   var by_album = Map<Name, Contents>()
   for address, record in records {
     by_album.get_or_insert(address.album, Contents { records: Map() }).records[address] = record
@@ -44,7 +51,11 @@ pub fn write(turn: Store, albums: [Name], records: Records) -> Map<Name, Page?> 
 
   turn.folder.make_folders(folder)
   var pages = Map<Name, Page?>(), id = turn.catalog.next_page
-  for album in albums {
+  for index, album in albums {
+    invariant every done, _ in pages { albums[..index].has(done) }
+    invariant id == turn.catalog.next_page + pages.count((_, page) => page is not none)
+    invariant are_new(turn.catalog, pages)
+
     pages[album] = none
     file = bytes.encode(by_album.get(album) else continue)
     turn.folder.save(path_of(id), file)
