@@ -2,7 +2,7 @@
 import bytes { Bytes }
 import ./conflicts { has_new_revisions, overtakes_others, revision_seen, stays_overtaken }
 import ./history { Commit, History, Lifetime, OldFile, Page }
-import ./keeping { is_fair_write, is_free, is_used, keeps_files }
+import ./keeping { has_no_unseen_file, is_fair_write, is_free, is_used, keeps_files }
 import ./names { Address, Name }
 import ./paging { are_new, keeps_pages }
 import ./problems { Refusal }
@@ -63,7 +63,12 @@ pub type Catalog {
     }
   }
 
-  // Nor is a page that a snapshot reads.
+  // No old picture stays once the last snapshot in its lifetime has gone.
+  claim every method {
+    if has_no_unseen_file(old self) { has_no_unseen_file(self) }
+  }
+
+  // A page that a snapshot reads is never on the list of deletions.
   claim every method except [commit] {
     if keeps_pages(old self) { keeps_pages(self) }
   }
@@ -127,7 +132,7 @@ pub fn Catalog.new() -> Catalog {
     keeps_files(result, shelf) and has_new_revisions(result, shelf)
   }
 
-  claim has_no_shared_name(result.sessions) and keeps_pages(result)
+  claim has_no_shared_name(result.sessions) and keeps_pages(result) and has_no_unseen_file(result)
 
   Catalog {}
 }
@@ -458,6 +463,13 @@ pub fn Catalog.abort(edit self, name: Name, conflict: Address? = none) {
   claim succeeds == ((old @sessions).get(name) is some(session) and session.transfers.is_empty())
   claim if succeeds { not @sessions.has(name) }
 
+  // Each file that it had staged is to be deleted.
+  claim if succeeds {
+    every _, change in (old @sessions)[name].changes {
+      if change.staged_file() is some(file) { @deletions.has(:file(file.id)) }
+    }
+  }
+
   staged = @session_to_end(name).changes.filter_map((_, change) => change.staged_file())
   for file in staged { @deletions.push(:file(file.id)) }
   @sessions.swap_remove(name)
@@ -477,6 +489,8 @@ fn Catalog.end(edit self, name: Name, take outcome: Outcome) {
 
     if is_seen { @history.old_files.has(kept) } else { @deletions.has(:file(kept.file.id)) }
   }
+
+  claim has_no_unseen_file(self)
 
   // No other picture is added to the deletions.
   claim every id: Int {

@@ -55,6 +55,21 @@ pub spec fn has_files(history: History, shelf: Shelf, snapshot: Commit) -> Bool 
   }
 }
 
+// No lifetime is too long: a snapshot that falls in a file's lifetime has that file.
+pub spec fn has_exact_lifetimes(history: History, shelf: Shelf, snapshot: Commit) -> Bool {
+  every address: Address {
+    if file_at(history, shelf, history.head, address) is some(file) and file.since is some(since) {
+      snapshot < since or file_at(history, shelf, snapshot, address) == file
+    }
+  }
+    and every kept in history.old_files {
+      kept.lifetime.until <= history.head
+        and if kept.lifetime.since <= snapshot < kept.lifetime.until {
+          file_at(history, shelf, snapshot, kept.address) == kept.file
+        }
+    }
+}
+
 // Each change starts from the snapshot's file, and keeps it, drops it or stages a new one.
 pub spec fn starts_from_snapshot(history: History, shelf: Shelf, session: Session) -> Bool {
   every address, change in session.changes {
@@ -68,8 +83,10 @@ pub spec fn keeps_files(catalog: Catalog, shelf: Shelf) -> Bool {
   opaque
   has_single_uses(catalog, shelf)
     and has_files(catalog.history, shelf, catalog.history.head)
+    and has_exact_lifetimes(catalog.history, shelf, catalog.history.head)
     and every _, session in catalog.sessions {
       has_files(catalog.history, shelf, session.snapshot)
+        and has_exact_lifetimes(catalog.history, shelf, session.snapshot)
         and starts_from_snapshot(catalog.history, shelf, session)
     }
 }
@@ -111,6 +128,24 @@ pub proof fn no_visible_file_is_deleted(
   prove every name, session in catalog.sessions {
     every transfer in session.transfers {
       not is_used(catalog, shelf, file.id, :copying(name, transfer.first_id))
+    }
+  }
+}
+
+pub spec fn has_no_unseen_file(catalog: Catalog) -> Bool {
+  every kept in catalog.history.old_files {
+    any _, session in catalog.sessions {
+      kept.lifetime.since <= session.snapshot < kept.lifetime.until
+    }
+  }
+}
+
+// An old picture is only kept while a record in an open session's snapshot has it.
+pub proof fn every_old_file_is_seen(catalog: Catalog, shelf: Shelf) {
+  require keeps_files(catalog, shelf), has_no_unseen_file(catalog)
+  claim every kept in catalog.history.old_files {
+    any _, session in catalog.sessions {
+      file_at(catalog.history, shelf, session.snapshot, kept.address) == kept.file
     }
   }
 }

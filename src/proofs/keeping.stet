@@ -103,6 +103,11 @@ pub proof fn after_release(was: Catalog, now: Catalog) {
     discarding_keeps_single_uses(was, now, shelf)
     prove has_files(now.history, shelf, now.history.head)
     prove every _, session in now.sessions { has_files(now.history, shelf, session.snapshot) }
+    prove has_exact_lifetimes(now.history, shelf, now.history.head)
+    prove every _, session in now.sessions {
+      has_exact_lifetimes(now.history, shelf, session.snapshot)
+    }
+
     prove every _, session in now.sessions { starts_from_snapshot(now.history, shelf, session) }
   }
 }
@@ -327,6 +332,26 @@ proof fn commit_keeps_snapshot(
   }
 }
 
+proof fn commit_keeps_lifetimes(
+  was: Catalog,
+  now: Catalog,
+  shelf: Shelf,
+  name: Name,
+  pages: Map<Name, Page?>,
+  snapshot: Commit,
+) {
+  require is_after_commit(was, now, name, pages),
+    are_merged(was.history, shelf, was.sessions[name].changes, pages)
+  require keeps_files(was, shelf),
+    snapshot <= was.history.head,
+    has_exact_lifetimes(was.history, shelf, snapshot)
+  claim has_exact_lifetimes(now.history, shelf, snapshot)
+
+  commit_links_records(was, now, shelf, name, pages)
+  prove starts_from_snapshot(was.history, shelf, was.sessions[name])
+  prove has_same_pages(was.history, now.history, snapshot)
+}
+
 pub proof fn after_commit(was: Catalog, now: Catalog, name: Name, pages: Map<Name, Page?>) {
   require is_after_commit(was, now, name, pages)
   claim every shelf: Shelf {
@@ -339,13 +364,16 @@ pub proof fn after_commit(was: Catalog, now: Catalog, name: Name, pages: Map<Nam
     commit_keeps_single_uses(was, now, shelf, name, pages)
     prove starts_from_snapshot(was.history, shelf, was.sessions[name])
     prove has_files(now.history, shelf, now.history.head)
+    prove has_exact_lifetimes(now.history, shelf, now.history.head)
     prove every other, session in now.sessions {
       has_files(now.history, shelf, session.snapshot)
+        and has_exact_lifetimes(now.history, shelf, session.snapshot)
         and starts_from_snapshot(now.history, shelf, session)
     } by {
       prove was.sessions.has(other) and identical(was.sessions[other], session)
       prove has_same_pages(was.history, now.history, session.snapshot)
       commit_keeps_snapshot(was, now, shelf, name, pages, session.snapshot)
+      commit_keeps_lifetimes(was, now, shelf, name, pages, session.snapshot)
     }
   }
 }
