@@ -76,6 +76,22 @@ pub fn commit(edit turn: Store, session: Name) -> Outcome {
   claim before Catalog.commit { records.merge returned _ and pages.write returned _ }
   claim before Catalog.commit(catalog, _, written) { paging.are_new(catalog, written) }
 
+  // What it saves is the merge of this session's changes, with each staged file linked by this
+  // commit.
+  claim before pages.write(store, _, saved) {
+    any records.merge(committed, merged_changes) returned _ {
+      store.catalog.sessions.get(session) is some(open)
+        and identical(merged_changes, open.changes)
+        and every address: Address {
+          records.is_linked(
+            records.changed(committed, merged_changes, address),
+            saved.get(address),
+            store.catalog.history.head + 1,
+          )
+        }
+    }
+  }
+
   if turn.catalog.outcome(session) is some(outcome) { return outcome }
 
   changes = copy turn.catalog.session_to_end(session).changes

@@ -2,7 +2,7 @@
 // so a claim about records is made for every shelf, which is whatever those pages hold.
 import ./history { Commit, History, Page }
 import ./names { Address, Name }
-import ./records { Changes, Record, Records, StoredFile, is_linked }
+import ./records { Changes, Record, Records, StoredFile, changed, is_linked, merge }
 
 pub type Shelf = Map<Page, Records>
 
@@ -52,4 +52,30 @@ pub spec fn are_merged(
         is_linked(merged, record_on(shelf, pages[address.album], address), history.head + 1)
       }
     }
+}
+
+// `engine.commit` is proved to merge and link its records like this. So its pages are merged ones,
+// provided that it reads and saves the records of each album that has a change.
+pub proof fn commit_saves_merged_pages(
+  history: History,
+  shelf: Shelf,
+  changes: Changes,
+  pages: Map<Name, Page?>,
+  latest: Records,
+  saved: Records,
+) {
+  require merge(latest, changes) returns _
+  require every address: Address {
+    is_linked(changed(latest, changes, address), saved.get(address), history.head + 1)
+  }
+
+  require every address, _ in changes { pages.has(address.album) }
+  require every address: Address {
+    if pages.has(address.album) {
+      identical(latest.get(address), record_at(history, shelf, history.head, address))
+        and identical(saved.get(address), record_on(shelf, pages[address.album], address))
+    }
+  }
+
+  claim are_merged(history, shelf, changes, pages)
 }
