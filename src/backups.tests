@@ -1,5 +1,7 @@
 // A catalog that has been restored from a backup, and so is older than the rest of the store.
-import server/scenarios { CommandResult, power_loss, read_file_bytes, write_file }
+import server/scenarios {
+  CommandResult, main_host, power_loss, read_file_bytes, start_command, write_file,
+}
 import ./studio { all_ok, contents_of, delete, failure, files_in, ok, photos, picture, with_album }
 
 with scenarios
@@ -106,5 +108,25 @@ test "a store that has no marker yet gets one from the next command that writes"
   with_album(() => {
     delete("studio/last-commit-1")
     expect ok("recover") == "" and contents_of("studio/last-commit-1") == ""
+  })
+}
+
+test "a catalog that was backed up during a copy doesn't cost the picture that was then committed" {
+  with_album(() => {
+    ok("begin ann")
+    main_host().set_disk_fault(:stalled("card"))
+    copier = start_command("studio attach ann smith card/ann.jpg")
+    expect copier.wait_for_exit(10s) is none
+    older = back_up("catalog")
+    main_host().set_disk_fault(:ok)
+    expect copier.wait_for_exit(10s) == 0
+    ok("commit ann")
+    newer = back_up("catalog")
+
+    restore("catalog", older)
+    expect photos("recover").exit_code == 4
+    restore("catalog", newer)
+    expect photos("recover").stdout == "tampering: vault/3 was changed or removed; restored it\n"
+    expect picture("smith/ann.jpg") == "Ann's a"
   })
 }

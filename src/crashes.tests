@@ -121,6 +121,21 @@ test "whatever fails in a commit, the last good copy of a picture that a session
   })
 }
 
+test "whatever fails in an export, its folder is whole or isn't there" {
+  set_time_limit(120s)
+  with_anns_changes(() => {
+    outcome = simulate(() => photos("export ann smith -o album"))
+    power_loss()
+    is_there = files_in("album") != []
+    expect is_there or outcome.exit_code != 0
+    if is_there {
+      expect files_in("album") == ["pictures/a.jpg", "records.jsonl"]
+      expect contents_of("album/pictures/a.jpg") == "Ann's a"
+      expect contents_of("album/records.jsonl") == ok("show smith -s ann")
+    }
+  })
+}
+
 // The commands that show all of the records, for each viewer.
 fn reads() -> List<Text> {
   viewers = ["", "-s ann", "-s bob"]

@@ -69,6 +69,14 @@ test "the second commit of a record fails, and asking again gets the same answer
   })
 }
 
+test "a session that was aborted can't then be committed" {
+  with_titled_album(() => {
+    all_ok(["begin ann", "set ann smith title Ann", "abort ann"])
+    expect photos("commit ann") == failure(1, "session ann was aborted")
+    expect ok("show smith") == titled("Old")
+  })
+}
+
 test "a new album's name is reserved until its session ends" {
   with_titled_album(() => {
     all_ok(["begin ann", "begin bob", "begin cy", "create ann jones"])

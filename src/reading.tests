@@ -74,3 +74,17 @@ test "an export leaves nothing if a picture is damaged, and overwrites nothing" 
     expect files_in("album") == []
   })
 }
+
+test "an export whose session replaces a staged picture under it doesn't report tampering" {
+  with_album(() => {
+    all_ok(["begin ann", "attach ann smith card/ann.jpg"])
+    main_host().set_disk_fault(:stalled("studio/vault/1"))
+    exporter = start_command("studio export ann smith -o album")
+    expect exporter.wait_for_exit(10s) is none
+    ok("replace ann smith card/bob.jpg --as ann.jpg")
+    main_host().set_disk_fault(:ok)
+    expect exporter.wait_for_exit(10s) == 1
+    expect exporter.stderr() == "photos: this session changed smith/ann.jpg during the export\n"
+    expect files_in("album") == []
+  })
+}

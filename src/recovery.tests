@@ -1,7 +1,8 @@
 import sim
-import server/scenarios { CommandResult, main_host, write_file }
+import server/scenarios { CommandResult, main_host, start_command, write_file }
 import ./studio {
-  all_ok, contents_of, delete, edit_in_place, files_in, ok, photos, picture, save_over, with_album,
+  all_ok, contents_of, delete, edit_in_place, files_in, move_behind_link, ok, photos, picture,
+  save_over, with_album,
 }
 
 with scenarios
@@ -150,5 +151,65 @@ test "a commit during a recovery isn't taken for tampering" {
     )
 
     if operation == 250 { expect committed is none }  // So the pauses reached the recovery's end.
+  })
+}
+
+test "recovery leaves a living copy and its session alone, and cancels one that has died" {
+  with_album(() => {
+    ok("begin ann")
+    main_host().set_disk_fault(:stalled("card"))
+    copier = start_command("studio attach ann smith card/ann.jpg card/bob.jpg")
+    expect copier.wait_for_exit(10s) is none
+    expect ok("recover --abort-sessions") == ""
+
+    is_killed = each(false, true)
+    if is_killed { copier.signal(:kill) }
+    main_host().set_disk_fault(:ok)
+    expect copier.wait_for_exit(10s) == if is_killed { 137 } else { 0 }
+    expect ok("recover")
+      == if is_killed { "canceled: an interrupted copy for session ann\n" } else { "" }
+    expect files_in("studio/vault").join(" ") == if is_killed { "1 2" } else { "1 2 3 4" }
+  })
+}
+
+test "a link in place of a folder of pictures is set aside, and what it leads to isn't touched" {
+  with_album(() => {
+    all_ok(["begin ann", "replace ann smith card/ann.jpg --as a.jpg"])
+    move_behind_link("studio/pictures/smith", "mine", "../../mine")
+    commits = each(false, true)
+    if commits { expect photos("commit ann").exit_code == 0 }
+
+    expect photos("recover").exit_code == 4
+    expect contents_of(cover) == if commits { "Ann's a" } else { "first a" }
+    expect files_in("studio/pictures") == ["smith/a.jpg", "smith/b.jpg"]
+    expect files_in("mine") == ["a.jpg", "b.jpg"] and contents_of("mine/a.jpg") == "first a"
+  })
+}
+
+test "a link or a folder in place of a file in the vault isn't read, and the file is restored" {
+  with_album(() => {
+    if each(false, true) {
+      move_behind_link("studio/vault/1", "mine", "../../mine")
+    } else {
+      delete("studio/vault/1")
+      write_file("studio/vault/1/mine", "mine")
+    }
+
+    expect photos("get smith/a.jpg -o got").exit_code == 4
+    expect photos("recover") == tampering([
+      "vault/1 wasn't the engine's; moved it to found/1/vault/1",
+      "vault/1 was changed or removed; restored it",
+    ])
+    expect picture("smith/a.jpg") == "first a"
+  })
+}
+
+test "an outside file where found/ needs a folder is passed over" {
+  with_album(() => {
+    write_file("studio/found/1/pictures", "an earlier find")
+    save_over(cover, "outside")
+    expect photos("recover").exit_code == 4
+    expect contents_of("studio/found/1/pictures") == "an earlier find"
+    expect contents_of("studio/found/2/pictures/smith/a.jpg") == "outside"
   })
 }

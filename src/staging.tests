@@ -1,5 +1,7 @@
 import server/scenarios { main_host, read_file, start_command, write_file }
-import ./studio { all_ok, edit_in_place, failure, files_in, ok, photos, picture, with_album }
+import ./studio {
+  all_ok, delete, edit_in_place, failure, files_in, ok, photos, picture, with_album,
+}
 
 with scenarios
 
@@ -141,5 +143,26 @@ test "a staged file that was tampered with isn't committed, and can be staged ag
     expect picture("smith/a.jpg") == "first a"
     all_ok(["replace ann smith card/ann.jpg --as a.jpg", "commit ann"])
     expect picture("smith/a.jpg") == "Ann's a"
+  })
+}
+
+test "a copy whose first file is deleted while it reads the second stages nothing" {
+  with_album(() => {
+    ok("begin ann")
+    main_host().set_disk_fault(:stalled("card/bob.jpg"))
+    copier = start_command("studio attach ann smith card/ann.jpg card/bob.jpg")
+    expect copier.wait_for_exit(10s) is none
+    delete("studio/vault/3")
+
+    // Another command would cancel the copy and delete the second file too. The simulated disk then
+    // fails that file's sync, before the copier has found out why.
+    is_canceled = each(false, true)
+    if is_canceled { ok("begin bob") }
+    main_host().set_disk_fault(:ok)
+    expect copier.wait_for_exit(10s) == if is_canceled { 5 } else { 4 }
+
+    ok("commit ann")
+    expect files_in("studio/pictures") == ["smith/a.jpg", "smith/b.jpg"]
+    expect files_in("studio/vault") == ["1", "2"] and ok("recover") == ""
   })
 }

@@ -82,6 +82,14 @@ pub fn save_over(path: Str, text: Str) {
   outsider(() => io.save(any_path(path), text))
 }
 
+// Moves what's at a path to `moved`, and leaves a symbolic link to it. `target` is the link's text.
+pub fn move_behind_link(path: Str, moved: Str, target: Str) {
+  outsider(() => {
+    io.rename(any_path(path), any_path(moved))
+    file_details.make_symlink(any_path(target), any_path(path))
+  })
+}
+
 // Writes into the file itself, a second after whatever came before.
 pub fn edit_in_place(path: Str, text: Str) {
   wait(1s)
