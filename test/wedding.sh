@@ -34,6 +34,33 @@ photos abort export
 test "$(ls studio/vault | wc -l)" -eq 3002
 photos recover
 
+# A commit rescues a picture that an older session sees, if its file in the vault has gone.
+photos begin export
+rm "$(find studio/vault -samefile studio/pictures/smith/pictureaaab)"
+photos begin ann
+photos remove ann smith/pictureaaab
+photos commit ann 2> report
+grep -qF 'was changed or removed; restored it' report
+photos recover
+photos get smith/pictureaaab -s export -o got
+cmp retouched/pictureaaab got
+photos abort export
+
+# An older catalog is reported, and the right one can be put back afterward.
+cp studio/catalog older
+photos begin ann
+photos create ann jones
+photos commit ann
+cp studio/catalog newer
+cp older studio/catalog
+code=0
+photos recover > report || code=$?
+test "$code" -eq 4
+grep -qF 'catalog is older than the store' report
+cp newer studio/catalog
+photos recover
+photos show jones
+
 # An edit that keeps the size and the time is still caught.
 picture=studio/pictures/smith/pictureaaaa
 touch -r "$picture" stamp
