@@ -131,12 +131,6 @@ pub proof fn after_end_transfer(was: Catalog, now: Catalog, name: Name, first_id
       }
     }
   } by {
-    prove every id: Int, use: Use {
-      if is_used(now, shelf, id, use) {
-        is_used(was, shelf, id, use) and use != :copying(name, first_id)
-      }
-    }
-
     prove has_single_uses(now, shelf)
   }
 }
@@ -268,7 +262,6 @@ proof fn commit_keeps_single_uses(
   claim has_single_uses(now, shelf)
 
   commit_links_records(was, now, shelf, name, pages)
-  prove starts_from_snapshot(was.history, shelf, was.sessions[name])
 
   // A staged file becomes current, and the file that it replaces becomes an old one.
   prove every id: Int, address: Address {
@@ -314,8 +307,6 @@ proof fn commit_keeps_snapshot(
     has_files(was.history, shelf, snapshot)
   claim has_files(now.history, shelf, snapshot)
 
-  commit_links_records(was, now, shelf, name, pages)
-  prove starts_from_snapshot(was.history, shelf, was.sessions[name])
   prove has_same_pages(was.history, now.history, snapshot)
   prove every address: Address, file: StoredFile, since: Commit {
     if file_at(was.history, shelf, was.history.head, address) == file and file.since == since {
@@ -362,7 +353,6 @@ pub proof fn after_commit(was: Catalog, now: Catalog, name: Name, pages: Map<Nam
   } by {
     commit_links_records(was, now, shelf, name, pages)
     commit_keeps_single_uses(was, now, shelf, name, pages)
-    prove starts_from_snapshot(was.history, shelf, was.sessions[name])
     prove has_files(now.history, shelf, now.history.head)
     prove has_exact_lifetimes(now.history, shelf, now.history.head)
     prove every other, session in now.sessions {
@@ -371,7 +361,6 @@ pub proof fn after_commit(was: Catalog, now: Catalog, name: Name, pages: Map<Nam
         and starts_from_snapshot(now.history, shelf, session)
     } by {
       prove was.sessions.has(other) and identical(was.sessions[other], session)
-      prove has_same_pages(was.history, now.history, session.snapshot)
       commit_keeps_snapshot(was, now, shelf, name, pages, session.snapshot)
       commit_keeps_lifetimes(was, now, shelf, name, pages, session.snapshot)
     }

@@ -15,6 +15,8 @@ pub proof fn after_no_commit(was: Catalog, now: Catalog) {
 
   claim if keeps_pages(was) { keeps_pages(now) } by {
     prove every kept in was.history.old_pages { is_used(was, kept.page.id, :kept(kept)) }
+
+    // The only new use that a page can get is to be deleted, and it has then lost its other one.
     prove every id: Int, use: PageUse {
       if is_used(now, id, use) and not is_used(was, id, use) {
         use is :deleted
@@ -47,10 +49,6 @@ pub proof fn after_commit(was: Catalog, now: Catalog, pages: Map<Name, Page?>) {
           :deleted => false
         }
       }
-    }
-
-    prove every id: Int, album: Name {
-      if pages.has(album) and is_used(now, id, :current(album)) { was.next_page <= id }
     }
   }
 }
