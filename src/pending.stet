@@ -106,6 +106,10 @@ pub fn path_of(deletion: Deletion) -> Text {
 
 // Returns the deletions that are done.
 fn delete_all(turn: Store, edit findings: List<Finding>) -> Set<Deletion> {
+  claim before remove_if_there(_, path) {
+    any listed in turn.catalog.deletions { path == path_of(listed) }
+  }
+
   var deleted = Set<Deletion>()
   for deletion in turn.catalog.deletions {
     remove_if_there(turn.folder, path_of(deletion)) catch e {

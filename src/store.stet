@@ -81,6 +81,11 @@ pub fn Store.mark_last_commit(edit self) {
 // Changes the catalog, durably. `@catalog` is only ever one that's on the disk, so it's safe to act
 // on what it says.
 pub fn Store.change<E>(edit self, make_change: fn(edit Catalog) fails E) {
+  claim if fails { identical(@catalog, old @catalog) }
+  claim if succeeds {
+    any write_catalog(_, saved) returned _ { identical(saved, @catalog) }
+  }
+
   var next = copy @catalog
   make_change(edit next)
   write_catalog(@folder, next)
