@@ -12,7 +12,7 @@
 - **What should recovery do with a catalog that's older than the rest of the store?** Here it reports
   that, and goes on from the older catalog, since that may be the only one there is. It keeps the
   later commits' pages and pictures, so a newer catalog can still be put back, but it doesn't rebuild
-  their records. Until `recover` has run, other commands exit with 4.
+  their records. Until `recover` has run, the other commands that read the catalog exit with 4.
 
 ## Rules that must always hold
 1. A picture that I open has exactly the bytes that were committed with the record I see.

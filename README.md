@@ -75,24 +75,45 @@ A command reads only the catalog and the albums that it's about. With 200,000 pi
 ## What's proved, and what's tested
 These are proved of the rules, as they work on values in memory:
 - A commit's merge succeeds exactly when each record that it changes is as its session saw it, and
-  no picture is left without its album. It then makes those changes and no others. So of two
-  sessions that change the same version of a record, the second fails. That every write makes a new
-  version is only tested.
-- No change to the catalog alters which page an open session reads for any album.
-- When a session ends, a replaced or removed picture stays if an open session's snapshot falls in
-  its lifetime, and is listed for deletion if none does. Giving it the right lifetime is only tested.
-- No change to the catalog leaves a name reserved for two sessions.
-- An abort changes no committed album or other session, and schedules no change to pictures/.
+  no picture is left without its album. It then makes those changes and no others.
+- No change to the catalog alters which page an open session reads for any album. A page that a
+  snapshot reads is never listed for deletion, and a later commit never gives its number to another.
+- No change to the catalog leaves a name reserved for two sessions. The catalog grants and holds any
+  name that no other session has reserved. Refusing a name that's committed, or that an outside file
+  has, is only tested.
+- An abort lists its staged files for deletion. It changes no committed album or other session, and
+  schedules no change to pictures/. A commit schedules one for each name whose file it changes.
 
-Two things are proved about the order of calls. A commit is only recorded after its merge has
-succeeded and its pages are saved. A name in pictures/ is only deleted or overwritten after the check
-that it has a committed version has passed, though that check itself is only tested.
+These are proved too, of a new catalog and each change to it, whatever the pages hold:
+- A picture that a session or the last commit sees is never on the list of deletions, or among the
+  files that canceling a copy would delete (src/keeping.stet).
+- A replaced or removed picture is kept only while an open session's snapshot has it, and is then
+  listed for deletion.
+- Every write makes a new version. Once a commit has changed a record that's in another session's
+  snapshot, that session's merge fails if it changes the record too, whatever is committed in
+  between (src/conflicts.stet).
+
+Those three suppose that a command hands the catalog the right things: the record that its session
+sees, a newly copied file for a new picture, and pages that hold the merged records. The commit
+command is proved to pass the merge of its session's changes to be saved. The rest of that is only
+tested, including that the right records are read from pages and written to them. No proof covers a
+catalog that was put back from a backup, beside files that are newer.
+
+These are proved about the order of calls. A commit is only recorded after its merge has succeeded
+and its pages are saved. A command only takes up a changed catalog once it's saved, and the step that
+works through the deletions removes only the files that are listed. A pending rename or removal in
+pictures/ comes after the attempt to rescue old versions from that name, and only deletes or
+overwrites it after the check that it has a committed version has passed. That rescue and that check
+are themselves only tested.
 
 These are checked as the program runs. Each picture that `get` or `export` hands out, each page and
 the catalog are compared with a SHA-256 digest. The limits in package.stet deny any write outside
 the store and `--out`, which protects your originals.
 
-Everything else is only tested, including that the commands apply those rules to the right files,
-crash safety, and finding tampering. The tests run random sessions against a plain model, try a
-kill, a power cut and disk errors at the file operations of attach, commit, abort and recover, race
-commands against each other, and kill real processes at random.
+Everything else is only tested, including crash safety, finding and repairing tampering, and
+recovery with an older catalog. The tests:
+- run random sessions of up to 120 steps against a plain model, with and without an outsider who
+  deletes, saves over and edits files in vault/ and pictures/;
+- try a kill, a power cut and disk errors at the file operations of init, attach, commit, abort,
+  export and recover;
+- race commands against each other, and kill real processes at random.
