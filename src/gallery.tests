@@ -1,7 +1,7 @@
 import server/scenarios { main_host, write_file }
 import ./studio {
-  all_ok, contents_of, delete, edit_in_place, failure, files_in, ok, photos, picture, save_over,
-  with_album,
+  all_ok, contents_of, delete, edit_in_place, edit_keeping_time, failure, files_in, ok, photos,
+  picture, save_over, with_album,
 }
 
 with scenarios
@@ -152,5 +152,15 @@ test "a rename that's repeated doesn't put a changed file over the last good cop
     recovered = photos("recover")
     expect contents_of(cover) == "Ann's a" and picture("smith/a.jpg") == "Ann's a"
     expect recovered.stdout.contains("tampering: vault/3 was changed or removed; restored it\n")
+  })
+}
+
+test "a commit doesn't destroy an outside edit that kept the picture's size and time" {
+  with_album(() => {
+    all_ok(["begin ann", "replace ann smith card/ann.jpg --as a.jpg"])
+    edit_keeping_time(cover, "first A")
+    expect photos("commit ann").exit_code == 0
+    expect contents_of("studio/found/1/pictures/smith/a.jpg") == "first A"
+    expect photos("recover").exit_code == 4
   })
 }

@@ -1,6 +1,7 @@
 import server/scenarios { main_host, read_file, start_command, write_file }
 import ./studio {
-  all_ok, delete, edit_in_place, failure, files_in, ok, photos, picture, with_album,
+  all_ok, delete, edit_in_place, edit_keeping_time, failure, files_in, ok, photos, picture,
+  with_album,
 }
 
 with scenarios
@@ -164,5 +165,14 @@ test "a copy whose first file is deleted while it reads the second stages nothin
     ok("commit ann")
     expect files_in("studio/pictures") == ["smith/a.jpg", "smith/b.jpg"]
     expect files_in("studio/vault") == ["1", "2"] and ok("recover") == ""
+  })
+}
+
+test "a staged file that was edited and kept its size and time doesn't replace a good picture" {
+  with_album(() => {
+    all_ok(["begin ann", "replace ann smith card/ann.jpg --as a.jpg"])
+    edit_keeping_time("studio/vault/3", "Ann's A")
+    expect photos("commit ann") == failure(4, "vault/3 was changed outside the engine")
+    expect picture("smith/a.jpg") == "first a"
   })
 }

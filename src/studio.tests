@@ -101,3 +101,10 @@ pub fn edit_in_place(path: Str, text: Str) {
     file.sync()
   })
 }
+
+// The same, and then puts the modification time back, as a tool that fixes a picture's tags may.
+pub fn edit_keeping_time(path: Str, text: Str) {
+  before = outsider(() => io.stat(any_path(path))) else panic("no {path}")
+  edit_in_place(path, text)
+  outsider(() => file_details.set_times(any_path(path), before.modified, before.modified))
+}
