@@ -4,7 +4,8 @@
 import random { Rng }
 import server/scenarios { write_file }
 import ./studio {
-  contents_of, delete, edit_in_place, files_in, ok, photos, picture, save_over, with_album,
+  contents_of, delete, edit_in_place, edit_keeping_time, files_in, ok, photos, picture, save_over,
+  with_album,
 }
 
 with scenarios
@@ -32,7 +33,10 @@ type Action =
 
 data Step { who: Who, action: Action, then_commits: Bool }
 
-type Meddling = delete | save_over | edit_in_place
+type Meddling = delete | save_over | edit_in_place | edit_keeping_time
+
+// Such an edit shows under both of a picture's names.
+fn Meddling.is_in_place(self) -> Bool { self is :edit_in_place | :edit_keeping_time }
 
 type Event =
   | step(Step)
@@ -250,6 +254,7 @@ fn meddle(path: Str, meddling: Meddling, fresh: Text) -> Text? {
     :delete => delete(path)
     :save_over => save_over(path, fresh)
     :edit_in_place => edit_in_place(path, fresh)
+    :edit_keeping_time => edit_keeping_time(path, fresh)
   }
 
   if meddling is :delete { none } else { fresh }
@@ -262,7 +267,7 @@ fn Model.meddle_in_vault(edit self, viewer: Str, key: Str, meddling: Meddling, f
   paths = files_in("studio/vault").map(name => "studio/vault/{name}")
   path = paths.first_where(it => contents_of(it) == version) else panic("the vault has it")
   @spoiled[version] = meddle(path, meddling, fresh)
-  if meddling is :edit_in_place and @shown.get(key) == version { @shown[key] = fresh }
+  if meddling.is_in_place() and @shown.get(key) == version { @shown[key] = fresh }
 }
 
 fn Model.meddle_in_pictures(edit self, key: Str, meddling: Meddling, fresh: Text) {
@@ -276,7 +281,7 @@ fn Model.meddle_in_pictures(edit self, key: Str, meddling: Meddling, fresh: Text
 
   if @rows.get(key)?.contents != there { return }
   if meddle(path, meddling, fresh) is none { @shown.swap_remove(key) } else { @shown[key] = fresh }
-  if meddling is :edit_in_place and not @spoiled.has(there) { @spoiled[there] = fresh }
+  if meddling.is_in_place() and not @spoiled.has(there) { @spoiled[there] = fresh }
 }
 
 fn Model.play_recovery(edit self) {
