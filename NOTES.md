@@ -44,9 +44,7 @@
 - If a picture is changed in the vault while its rename is pending, it's reported and isn't put in
   pictures/, which keeps the version before it.
 - An abort has to save the catalog, so on a full disk it needs a little space first.
-- A commit trusts a picture that still has its size and modification time, as `recover --quick` does.
-  So it can remove an edit that kept both. It also can't notice a save in the instant between its
-  check of a name and its rename.
+- A commit can't notice an outside save between its check of a name and its rename.
 - If an old version that a session sees has been changed in the vault, the commit that replaces or
   removes it first restores it from pictures/, and warns. `recover` doesn't report that again, though
   it does report a file that was set aside.

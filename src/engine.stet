@@ -1,4 +1,5 @@
 // The commands that change a store.
+import io
 import ./catalog { Catalog, Outcome }
 import ./display
 import ./findings { Finding }
@@ -8,19 +9,23 @@ import ./pages
 import ./paging
 import ./pending
 import ./problems { Damage, Refusal }
-import ./records { Record, Records }
+import ./records { Record, Records, StoredFile }
 import ./store { Store }
-import ./vault
+import ./vault { Verified }
 
 // Locks the store for `work`. It first does what earlier commands left pending, and afterward what
 // `work` has left.
-pub fn take_turn<T: Owned, E>(path: Path, work: fn(edit Store) -> T fails E) -> T {
+pub fn take_turn<T: Owned, E>(
+  path: Path,
+  verified: Verified = Verified(),
+  work: fn(edit Store) -> T fails E,
+) -> T {
   var turn = store.open_to_write(path)
 
   // An action that's stuck is tried again below, and is reported then.
   warn(pending.settle(edit turn).filter(finding => finding.severity() is :tampering))
   answer = work(edit turn)
-  warn(pending.settle(edit turn))
+  warn(pending.settle(edit turn, verified))
   answer
 }
 
@@ -70,8 +75,35 @@ pub fn remove(edit turn: Store, session: Name, address: Address) {
   turn.change(catalog => for at, record in removed { catalog.write(session, at, record, none) })
 }
 
+// Reads the pictures that the session's commit has to check, so that it needn't with the store
+// locked.
+pub fn verify_ahead(path: Path, session: Name) -> Verified {
+  files = files_changed(store.open_to_read(path).catalog, session)
+  top = io.Folder.open_to_read(path)
+  var verified = Verified()
+  for file in files {
+    // The commit reads it again, and reports an error that lasts.
+    verified.add_if_intact(top, file) catch io.Error(_) {}
+  }
+
+  verified
+}
+
+// The versions that a session brings in, replaces or removes.
+fn files_changed(catalog: Catalog, name: Name) -> List<StoredFile> {
+  session = catalog.sessions.get(name) else return []
+  var files = List<StoredFile>()
+  for _, change in session.changes {
+    if change.before?.file == change.after?.file { continue }
+    if change.before?.file is some(file) { files.push(file) }
+    if change.after?.file is some(file) { files.push(file) }
+  }
+
+  files
+}
+
 // If the session has already ended, this says how, so a commit that was cut off can be repeated.
-pub fn commit(edit turn: Store, session: Name) -> Outcome {
+pub fn commit(edit turn: Store, session: Name, verified: Verified) -> Outcome {
   // Nothing is committed until the check for conflicts has passed and the pages are saved.
   claim before Catalog.commit { records.merge returned _ and pages.write returned _ }
   claim before Catalog.commit(catalog, _, written) { paging.are_new(catalog, written) }
@@ -109,7 +141,7 @@ pub fn commit(edit turn: Store, session: Name) -> Outcome {
   // A staged file that has been damaged mustn't take the place of a good picture.
   for _, change in changes {
     file = change.staged_file() else continue
-    if not vault.is_intact(turn.folder, file, :quick) {
+    if not vault.is_intact(turn.folder, file, verified) {
       fail Damage.changed(vault.path_of(file.id))
     }
   }

@@ -7,7 +7,7 @@ import ./catalog { Publication }
 import ./findings { Finding }
 import ./names { Address }
 import ./records { StoredFile }
-import ./vault
+import ./vault { Verified }
 
 pub const folder: Str = "pictures"
 
@@ -25,6 +25,7 @@ pub fn publish(
   top: io.Folder,
   address: Address,
   publication: Publication,
+  verified: Verified,
   edit findings: List<Finding>,
 ) {
   // The name is only removed or overwritten once it's been found to have a committed version.
@@ -41,15 +42,13 @@ pub fn publish(
   path = path_of(address)
   if publication.file is some(file) and vault.is_linked_at(top, path, file) { return }
 
-  was_ours = is_ours(top, path, publication)
+  was_ours = is_ours(top, path, publication, verified)
   if not was_ours and top.exists(path) { set_aside(top, path, edit findings) }
 
   if publication.file is some(file) {
     // The name may have the good copy already, if an earlier run was cut off.
-    if not vault.is_intact(top, file, :quick) {
-      if vault.has_bytes_of(top, path, file, :full) {
-        return copy_back(top, address, file, edit findings)
-      }
+    if not vault.is_intact(top, file, verified) {
+      if vault.has_bytes_of(top, path, file) { return copy_back(top, address, file, edit findings) }
 
       return findings.push(:lost(address, file.id))
     }
@@ -63,9 +62,9 @@ pub fn publish(
 }
 
 // Only a file that has a committed version's bytes may be overwritten or deleted.
-fn is_ours(top: io.Folder, path: Str, publication: Publication) -> Bool {
-  publication.replaces.any(file => vault.has_bytes_of(top, path, file, :quick))
-    or (publication.file is some(file) and vault.has_bytes_of(top, path, file, :quick))
+fn is_ours(top: io.Folder, path: Str, publication: Publication, verified: Verified) -> Bool {
+  publication.replaces.any(file => vault.has_bytes_of(top, path, file, verified))
+    or (publication.file is some(file) and vault.has_bytes_of(top, path, file, verified))
 }
 
 fn place(top: io.Folder, file: StoredFile, path: Str, replacing: Bool) {
@@ -90,7 +89,7 @@ pub fn rescue(
   path = path_of(address)
   for file in publication.replaces {
     if not kept.has(file.id) or vault.is_linked_at(top, path, file) { continue }
-    if not vault.is_intact(top, file, :full) and vault.has_bytes_of(top, path, file, :full) {
+    if not vault.is_intact(top, file) and vault.has_bytes_of(top, path, file) {
       copy_back(top, address, file, edit findings)
     }
   }

@@ -126,10 +126,10 @@ fn with_pending_cover(scene: fn()) {
 
 test "a pending rename doesn't publish a file that was changed in the vault" {
   with_pending_cover(() => {
-    if each(true, false) {
-      save_over("studio/vault/3", "Ann's A")
-    } else {
-      delete("studio/vault/3")
+    match each(0..3) {
+      0 => save_over("studio/vault/3", "Ann's A")
+      1 => edit_keeping_time("studio/vault/3", "Ann's A")
+      else => delete("studio/vault/3")
     }
 
     expect photos("begin s").stderr

@@ -142,7 +142,8 @@ fn incoming(file: cli.File, name: Name?) -> Incoming {
 }
 
 fn commit(path: Path, session: Name) -> Exit {
-  match take_turn(path, turn => engine.commit(edit turn, session)) {
+  verified = engine.verify_ahead(path, session)
+  match take_turn(path, turn => engine.commit(edit turn, session, verified)) {
     :committed(number) => {
       print("committed {number}\n")
       :done

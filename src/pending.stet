@@ -7,14 +7,14 @@ import ./gallery
 import ./names { Address, Name }
 import ./pages
 import ./store { Store }
-import ./vault
+import ./vault { Verified }
 
 // Does every action that it can. One that fails stays on the list, and doesn't hold up the others.
-pub fn settle(edit turn: Store) -> List<Finding> {
+pub fn settle(edit turn: Store, verified: Verified = Verified()) -> List<Finding> {
   var findings = List<Finding>()
   turn.mark_last_commit() catch e { findings.push(:stuck(e)) }
   canceled = cancel_dead_transfers(turn, edit findings)
-  published = publish_all(turn, edit findings)
+  published = publish_all(turn, verified, edit findings)
   deleted = delete_all(turn, edit findings)
   if canceled.is_empty() and published.is_empty() and deleted.is_empty() { return findings }
   turn.change(catalog => {
@@ -59,9 +59,9 @@ fn cancel_if_dead(top: io.Folder, transfer: Transfer) -> Bool {
 }
 
 // Returns the addresses that are done.
-fn publish_all(turn: Store, edit findings: List<Finding>) -> Set<Address> {
+fn publish_all(turn: Store, verified: Verified, edit findings: List<Finding>) -> Set<Address> {
   // A name in pictures/ isn't changed until the old versions behind it have had their rescue.
-  claim before gallery.publish(_, changed, _, _) { gallery.rescue(address: changed) returned _ }
+  claim before gallery.publish(address: changed) { gallery.rescue(address: changed) returned _ }
 
   if turn.catalog.publications.is_empty() { return Set() }
   kept = Set.of(turn.catalog.history.old_files.map(old_file => old_file.file.id))
@@ -78,7 +78,7 @@ fn publish_all(turn: Store, edit findings: List<Finding>) -> Set<Address> {
   for address, publication in turn.catalog.publications {
     {
       gallery.rescue(turn.folder, address, publication, kept, edit findings)
-      gallery.publish(turn.folder, address, publication, edit findings)
+      gallery.publish(turn.folder, address, publication, verified, edit findings)
     } catch e {
       findings.push(:stuck(e))
       continue

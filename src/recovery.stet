@@ -7,8 +7,12 @@ import ./gallery
 import ./inventory { Version }
 import ./pages
 import ./pending
+import ./records { StoredFile }
 import ./store { Store }
-import ./vault { Scrutiny }
+import ./vault { Verified }
+
+// `:quick` passes over a file in the vault that still has its size and modification time.
+pub type Scrutiny = quick | full
 
 pub fn recover(path: Path, aborts_sessions: Bool, scrutiny: Scrutiny) -> List<Finding> {
   var findings = List<Finding>()
@@ -94,17 +98,27 @@ fn remove_drafts(turn: Store, edit findings: List<Finding>) {
 fn looks_sound(top: io.Folder, version: Version, scrutiny: Scrutiny) -> Bool {
   // `examine` reads it again, and reports an error that lasts.
   {
-    vault.is_intact(top, version.file, scrutiny)
+    looks_intact(top, version.file, scrutiny)
       and (not version.is_published or is_in_gallery(top, version))
   } catch io.Error(_) {
     false
   }
 }
 
+fn looks_intact(top: io.Folder, file: StoredFile, scrutiny: Scrutiny) -> Bool {
+  if scrutiny is :quick and vault.look(top, vault.path_of(file.id)) is some(stat) {
+    if stat.kind is :file and stat.size == file.size and stat.modified == file.modified {
+      return true
+    }
+  }
+
+  vault.is_intact(top, file)
+}
+
 // For a version whose file in the vault is intact, which saves reading it again by another name.
 fn is_in_gallery(top: io.Folder, version: Version) -> Bool {
   path = gallery.path_of(version.address)
-  vault.is_linked_at(top, path, version.file) or vault.has_bytes_of(top, path, version.file, :full)
+  vault.is_linked_at(top, path, version.file) or vault.has_bytes_of(top, path, version.file)
 }
 
 fn examine_all(path: Path, suspects: Set<Int>, edit findings: List<Finding>) {
@@ -118,12 +132,12 @@ fn examine_all(path: Path, suspects: Set<Int>, edit findings: List<Finding>) {
 // A published version has two names, and one that's intact can restore the other.
 fn examine(top: io.Folder, version: Version, edit findings: List<Finding>) {
   (address, file) = (version.address, version.file)
-  if vault.is_intact(top, file, :full) {
+  if vault.is_intact(top, file) {
     if not version.is_published or is_in_gallery(top, version) { return }
-    gallery.publish(top, address, Publication { file }, edit findings)
+    gallery.publish(top, address, Publication { file }, Verified(), edit findings)
     gallery.sync(top, Set.of([address]))
     findings.push(:restored(gallery.path_of(address)))
-  } else if vault.has_bytes_of(top, gallery.path_of(address), file, :full) {
+  } else if vault.has_bytes_of(top, gallery.path_of(address), file) {
     gallery.copy_back(top, address, file, edit findings)
   } else {
     findings.push(:lost(address, file.id))

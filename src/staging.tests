@@ -176,3 +176,18 @@ test "a staged file that was edited and kept its size and time doesn't replace a
     expect picture("smith/a.jpg") == "first a"
   })
 }
+
+test "a commit reads its pictures with the store unlocked, and notices an edit to one it has read" {
+  with_album(() => {
+    all_ok(["begin ann", "attach ann smith card/ann.jpg card/bob.jpg"])
+    main_host().set_disk_fault(:stalled("studio/vault/4"))
+    committer = start_command("studio commit ann")
+    expect committer.wait_for_exit(10s) is none
+    all_ok(["begin bob", "set bob smith title Vows", "commit bob"])
+
+    is_edited = each(false, true)
+    if is_edited { edit_keeping_time("studio/vault/3", "Ann's A") }
+    main_host().set_disk_fault(:ok)
+    expect committer.wait_for_exit(10s) == if is_edited { 4 } else { 0 }
+  })
+}

@@ -3,7 +3,7 @@
 import file_details
 import io
 import sha256 { Sha256 }
-import system { Stat }
+import system { FileTime, Stat }
 import ./problems { Damage }
 import ./records { StoredFile }
 
@@ -60,20 +60,39 @@ pub fn read<E>(opened: io.File, file: StoredFile, add: fn([u8]) fails E) {
   if hash.digest() != file.digest { fail Damage.changed(path_of(file.id)) }
 }
 
-// `:quick` trusts a vault file that still has its size and modification time.
-pub type Scrutiny = quick | full
+// A file at one moment. Unlike its modification time, `changed` can't be put back after an edit.
+data Stamp { device: Int, inode: Int, modified: FileTime, changed: FileTime }
 
-pub fn is_intact(top: io.Folder, file: StoredFile, scrutiny: Scrutiny) -> Bool {
-  has_bytes_of(top, path_of(file.id), file, scrutiny)
+fn stamp_of(top: io.Folder, path: Str) -> Stamp? {
+  it = try file_details.metadata_in(top, path)
+  Stamp { device: it.device, inode: it.inode, modified: it.modified, changed: it.changed }
+}
+
+// The files that this command has found to have the right bytes, by their versions' ids. They
+// needn't be read again while their stamps are the same.
+pub type Verified { stamps: Map<Int, Stamp> }
+
+pub fn Verified.new() -> Verified { Verified { stamps: Map() } }
+
+pub fn Verified.add_if_intact(edit self, top: io.Folder, file: StoredFile) {
+  stamp = stamp_of(top, path_of(file.id)) else return
+  if is_intact(top, file) { @stamps[file.id] = stamp }
+}
+
+pub fn is_intact(top: io.Folder, file: StoredFile, verified: Verified = Verified()) -> Bool {
+  has_bytes_of(top, path_of(file.id), file, verified)
 }
 
 // Whether `path` is a regular file with this version's bytes.
-pub fn has_bytes_of(top: io.Folder, path: Str, file: StoredFile, scrutiny: Scrutiny) -> Bool {
+pub fn has_bytes_of(
+  top: io.Folder,
+  path: Str,
+  file: StoredFile,
+  verified: Verified = Verified(),
+) -> Bool {
   stat = look(top, path) else return false
   if stat.kind is not :file or stat.size != file.size { return false }
-  if scrutiny is :quick and stat.modified == file.modified {
-    if path == path_of(file.id) or is_linked_at(top, path, file) { return true }
-  }
+  if verified.stamps.get(file.id) is some(stamp) and stamp_of(top, path) == stamp { return true }
 
   var hash = Sha256.new()
   top.open(path).read_with(chunk => hash.add(chunk))
