@@ -130,3 +130,14 @@ test "a catalog that was backed up during a copy doesn't cost the picture that w
     expect picture("smith/ann.jpg") == "Ann's a"
   })
 }
+
+test "aborting an older catalog's session doesn't destroy a picture that it went on to commit" {
+  with_album(() => {
+    all_ok(["begin ann", "replace ann smith card/ann.jpg --as a.jpg"])
+    older = back_up("catalog")
+    all_ok(["commit ann", "begin reader", "begin s", "remove s smith/a.jpg", "commit s"])
+    restore("catalog", older)
+    expect photos("recover --abort-sessions").exit_code == 4
+    expect contents_of("studio/found/1/vault/3") == "Ann's a"
+  })
+}
