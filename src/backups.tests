@@ -141,3 +141,36 @@ test "aborting an older catalog's session doesn't destroy a picture that it went
     expect contents_of("studio/found/1/vault/3") == "Ann's a"
   })
 }
+
+test "whenever the catalog was backed up, going on from it destroys no later commit's picture" {
+  set_time_limit(120s)
+  with_album(() => {
+    ok("begin ann")
+    main_host().set_disk_fault(:stalled("card"))
+    copier = start_command("studio replace ann smith card/ann.jpg --as a.jpg")
+    expect copier.wait_for_exit(10s) is none
+    var backups: List<List<u8>> = [back_up("catalog")]
+    main_host().set_disk_fault(:ok)
+    expect copier.wait_for_exit(10s) == 0
+    for command in [
+      "attach ann smith card/bob.jpg",
+      "commit ann",
+      "begin reader",
+      "begin s",
+      "remove s smith",
+      "commit s",
+    ] {
+      backups.push(back_up("catalog"))
+      ok(command)
+    }
+
+    moment = each(0..backups.size)
+    restore("catalog", backups[moment])
+    if moment == 0 { _ = simulate(() => photos("recover")) }
+    expect photos("recover --abort-sessions").exit_code == 4
+    power_loss()
+    paths = files_in("studio").filter(path => path.contains("vault/"))
+    kept = paths.filter_map(path => contents_of("studio/{path}"))
+    expect kept.has("Ann's a") and kept.has("Bob's a")
+  })
+}
