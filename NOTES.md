@@ -54,6 +54,8 @@
 - A damaged page makes its album unusable, and a damaged catalog the whole store, until that file is
   restored from a backup. With an older catalog, restore the files in records/ and vault/ that
   `recover` then reports as removed, too.
+- A file that an older catalog has as staged or being copied may be a later commit's. `recover` keeps
+  a copy of it in found/, to be moved back to vault/ if the newer catalog turns up.
 - An older catalog is noticed if it lacks a commit that has been marked. A commit marks itself before
   it exits, or if it's cut off or warns, the next command that writes does. A catalog that only lacks
   the work of open sessions isn't reported, though the files that they staged are.

@@ -126,7 +126,11 @@ test "a catalog that was backed up during a copy doesn't cost the picture that w
     restore("catalog", older)
     expect photos("recover").exit_code == 4
     restore("catalog", newer)
-    expect photos("recover").stdout == "tampering: vault/3 was changed or removed; restored it\n"
+    expect photos("recover").stdout == """
+      tampering: found/1/vault/3 was set aside earlier; move or delete it
+      tampering: vault/3 was changed or removed; restored it
+
+      """
     expect picture("smith/ann.jpg") == "Ann's a"
   })
 }

@@ -21,6 +21,7 @@ pub type Finding =
   | stray(path: Text)
   | damaged(Damage)
   | went_back(head: Commit, reached: Commit)
+  | copied_aside(path: Text, destination: Text)
 
 pub type Severity = routine | unfinished | tampering
 
@@ -30,7 +31,7 @@ pub fn Finding.severity(self) -> Severity {
     :stuck(_) | :unchecked(_) => :unfinished
     :restored(_) | :set_aside(_, _) | :lost(_, _) | :in_found(_) | :stray(_) | :damaged(_) =>
       :tampering
-    :went_back(_, _) => :tampering
+    :went_back(_, _) | :copied_aside(_, _) => :tampering
   }
 }
 
@@ -54,6 +55,8 @@ pub Finding is Shown {
       :damaged(damage) => "tampering: {damage}"
       :went_back(head, reached) =>
         "tampering: catalog is older than the store; went back from commit {reached} to {head}"
+      :copied_aside(path, destination) =>
+        "tampering: {path} may be a later commit's; kept a copy as {destination}"
     }
   }
 }

@@ -121,15 +121,29 @@ pub fn sync(top: io.Folder, addresses: Set<Address>) {
   top.sync_all(paths.filter(path => vault.is_folder(top, path)))
 }
 
-// Moves what's at `path` to found/N/PATH, for the lowest N at which that's free.
+// Moves what's at `path` to found/.
 fn set_aside(top: io.Folder, path: Str, edit findings: List<Finding>) {
+  destination = make_room_in_found(top, path)
+  top.rename_new(path, destination)
+  findings.push(:set_aside(path, destination))
+}
+
+// Gives a file in the vault another name in found/, and returns that.
+pub fn copy_aside(top: io.Folder, path: Str) -> Text {
+  destination = make_room_in_found(top, path)
+  link_or_copy(top, path, draft_path)
+  top.rename_new(draft_path, destination)
+  destination
+}
+
+// Returns found/N/PATH, for the lowest N at which that's free, and makes its folder.
+fn make_room_in_found(top: io.Folder, path: Str) -> Text {
   var number = 1
   while is_blocked(top, "{found_folder}/{number}", path) { number += 1 }
 
   destination = "{found_folder}/{number}/{path}"
   top.make_folders(destination.cut_last('/').0)
-  top.rename_new(path, destination)
-  findings.push(:set_aside(path, destination))
+  destination
 }
 
 // Whether `path` is taken below `base`, or something that isn't a folder is on the way to it.

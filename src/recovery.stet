@@ -1,7 +1,7 @@
 // The recover command: finishes or cancels what's pending, and looks for tampering.
 import file_trees
 import io
-import ./catalog { Publication }
+import ./catalog { Catalog, Publication }
 import ./findings { Finding }
 import ./gallery
 import ./inventory { Version }
@@ -53,7 +53,28 @@ fn tidy_up(path: Path, aborts_sessions: Bool, edit findings: List<Finding>) -> L
 fn adopt_older_catalog(edit turn: Store, edit findings: List<Finding>) {
   findings.push(:went_back(turn.catalog.history.head, turn.marked))
   if pages.highest_id(turn) is some(id) { turn.change(catalog => catalog.pass_over_page(id)) }
+
+  // Those commits may have linked files that this catalog would delete as uncommitted.
+  for id in uncommitted_ids(turn.catalog) {
+    path = vault.path_of(id)
+    if vault.look(turn.folder, path)?.kind != :file { continue }
+    findings.push(:copied_aside(path, gallery.copy_aside(turn.folder, path)))
+  }
+
   turn.mark_last_commit()
+}
+
+// The files that are staged, or are being copied.
+fn uncommitted_ids(catalog: Catalog) -> List<Int> {
+  var ids = List<Int>()
+  for _, session in catalog.sessions {
+    ids.append(session.changes.filter_map((_, change) => change.staged_file()?.id))
+    for transfer in session.transfers {
+      for index in 0..transfer.count { ids.push(transfer.first_id + index) }
+    }
+  }
+
+  ids
 }
 
 // found/ is the lasting report of what was set aside, even if the command that did it then died.
