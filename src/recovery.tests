@@ -213,3 +213,20 @@ test "an outside file where found/ needs a folder is passed over" {
     expect contents_of("studio/found/2/pictures/smith/a.jpg") == "outside"
   })
 }
+
+test "a page that can't be read doesn't stop a recovery, or cost its report" {
+  with_album(() => {
+    all_ok(["begin s", "create s jones", "commit s", "begin ann"])
+    delete(cover)
+    main_host().edit_disk(disk => disk.denied = ["studio/records/2"])
+    expect photos("recover --abort-sessions") == CommandResult {
+      exit_code: 4,
+      stdout: """
+        canceled: session ann
+        not checked: studio/records/2: access is denied
+        tampering: pictures/smith/a.jpg was changed or removed; restored it
+
+        """,
+    }
+  })
+}
