@@ -178,3 +178,17 @@ test "whenever the catalog was backed up, going on from it destroys no later com
     expect kept.has("Ann's a") and kept.has("Bob's a")
   })
 }
+
+test "whatever fails in a recovery that isn't killed, no tampering is mended without a report" {
+  set_time_limit(120s)
+  with_older_catalog(() => {
+    delete("studio/pictures/smith/a.jpg")
+    delete("studio/vault/2")
+    first = simulate(() => photos("recover"))
+    if first.exit_code == 137 { return }
+    reports = first.stdout + photos("recover").stdout
+    for start in ["catalog is older", "pictures/smith/a.jpg was ", "vault/2 was "] {
+      expect reports.contains("tampering: {start}")
+    }
+  })
+}
