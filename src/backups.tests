@@ -186,7 +186,7 @@ test "whatever fails in a recovery that isn't killed, no tampering is mended wit
     delete("studio/vault/2")
     first = simulate(() => photos("recover"))
     if first.exit_code == 137 { return }
-    reports = first.stdout + photos("recover").stdout
+    reports = first.stdout + first.stderr + photos("recover").stdout
     for start in ["catalog is older", "pictures/smith/a.jpg was ", "vault/2 was "] {
       expect reports.contains("tampering: {start}")
     }

@@ -15,6 +15,7 @@ pub type Finding =
   | stuck(io.Error)  // An action failed, and is still pending.
   | unchecked(io.Error)
   | restored(path: Text)
+  | unrestored(path: Text, io.Error)
   | set_aside(path: Text, destination: Text)
   | lost(Address, id: Int)
   | in_found(path: Text)
@@ -31,7 +32,7 @@ pub fn Finding.severity(self) -> Severity {
     :stuck(_) | :unchecked(_) => :unfinished
     :restored(_) | :set_aside(_, _) | :lost(_, _) | :in_found(_) | :stray(_) | :damaged(_) =>
       :tampering
-    :went_back(_, _) | :copied_aside(_, _) => :tampering
+    :unrestored(_, _) | :went_back(_, _) | :copied_aside(_, _) => :tampering
   }
 }
 
@@ -46,6 +47,8 @@ pub Finding is Shown {
       :stuck(error) => "still pending: {error.unquoted()}"
       :unchecked(error) => "not checked: {error.unquoted()}"
       :restored(path) => "tampering: {path} was changed or removed; restored it"
+      :unrestored(path, error) =>
+        "tampering: {path} was changed or removed; couldn't restore it: {error.unquoted()}"
       :set_aside(path, destination) =>
         "tampering: {path} wasn't the engine's; moved it to {destination}"
       :lost(address, id) =>

@@ -1,4 +1,6 @@
 // Lists every file that a store should have, and finds those that it shouldn't.
+import io
+import ./findings { Finding }
 import ./gallery
 import ./history { Page }
 import ./names { Address }
@@ -12,8 +14,8 @@ import ./vault
 // `is_published` if pictures/ should have this version by now.
 pub data Version { address: Address, file: StoredFile, is_published: Bool = false }
 
-// Every version that the last commit or a session has, apart from those on a damaged page.
-pub data Inventory { versions: List<Version> = [], damaged_pages: List<Damage> = [] }
+// Every version that the last commit or a session has, apart from those on an unread page.
+pub data Inventory { versions: List<Version> = [], unread_pages: List<Finding> = [] }
 
 pub fn take_stock(turn: Store) -> Inventory {
   var inventory = Inventory {}
@@ -40,15 +42,19 @@ pub fn take_stock(turn: Store) -> Inventory {
 }
 
 fn Inventory.read_page(edit self, turn: Store, page: Page) -> Records {
-  pages.read(turn, page) catch Damage(damage) {
-    @damaged_pages.push(damage)
+  pages.read(turn, page) catch e {
+    match e {
+      Damage(damage) => @unread_pages.push(:damaged(damage))
+      io.Error(cause) => @unread_pages.push(:unchecked(cause))
+    }
+
     Map()
   }
 }
 
-// The paths in the engine's folders that it didn't make. With a damaged page, there's no telling.
+// The paths in the engine's folders that it didn't make. With an unread page, there's no telling.
 pub fn Inventory.strays(self, turn: Store) -> List<Text> {
-  if not @damaged_pages.is_empty() { return [] }
+  if not @unread_pages.is_empty() { return [] }
 
   known = @known_paths(turn)
   var strays = List<Text>(), folders: List<Text> = [vault.folder, pages.folder, gallery.folder]

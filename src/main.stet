@@ -159,13 +159,21 @@ fn commit(path: Path, session: Name) -> Exit {
 fn recover(path: Path, options: Recovery) -> Exit {
   findings =
     recovery.recover(path, options.abort_sessions, if options.quick { :quick } else { :full })
-  print(display.report(findings))
+  announce(display.report(findings))
   if findings.any(finding => finding.severity() is :tampering) { return :tampering }
   if findings.any(finding => finding.severity() is :unfinished) { :disk } else { :done }
 }
 
 // Call this only once the store is unlocked, so that a slow reader holds nobody up.
 fn print(text: Str) { io.with_stdout(add => add(text)) }
+
+// Tells of work that's done, which the exit code has to show even if the output is lost.
+fn announce(text: Str) {
+  print(text) catch e {
+    display.complain(e.unquoted())
+    for line in text.lines() { display.complain(line) }
+  }
+}
 
 fn complain(exit: Exit, message: Str) -> Exit {
   display.complain(message)

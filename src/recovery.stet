@@ -7,6 +7,7 @@ import ./gallery
 import ./inventory { Version }
 import ./pages
 import ./pending
+import ./problems { Damage, Refusal }
 import ./records { StoredFile }
 import ./store { Store }
 import ./vault { Verified }
@@ -16,6 +17,25 @@ pub type Scrutiny = quick | full
 
 pub fn recover(path: Path, aborts_sessions: Bool, scrutiny: Scrutiny) -> List<Finding> {
   var findings = List<Finding>()
+  check_and_mend(path, aborts_sessions, scrutiny, edit findings) catch e {
+    // What has been mended by now won't be found again, so it still has to be reported.
+    if findings.is_empty() { fail e }
+    match e {
+      io.Error(cause) => findings.push(:unchecked(cause))
+      Damage(damage) => findings.push(:damaged(damage))
+      Refusal(refusal) => fail refusal
+    }
+  }
+
+  findings
+}
+
+fn check_and_mend(
+  path: Path,
+  aborts_sessions: Bool,
+  scrutiny: Scrutiny,
+  edit findings: List<Finding>,
+) {
   versions = tidy_up(path, aborts_sessions, edit findings)
 
   // Reading every picture can take hours, so it's done without the lock. Commits go on meanwhile,
@@ -25,8 +45,6 @@ pub fn recover(path: Path, aborts_sessions: Bool, scrutiny: Scrutiny) -> List<Fi
   if not suspects.is_empty() {
     examine_all(path, Set.of(suspects.map(version => version.file.id)), edit findings)
   }
-
-  findings
 }
 
 // Returns the versions that the store should have.
@@ -39,7 +57,7 @@ fn tidy_up(path: Path, aborts_sessions: Bool, edit findings: List<Finding>) -> L
   remove_drafts(turn, edit findings)
 
   stock = inventory.take_stock(turn)
-  for damage in stock.damaged_pages { findings.push(:damaged(damage)) }
+  findings.extend(stock.unread_pages)
   for stray in stock.strays(turn) { findings.push(:stray(stray)) }
 
   // An earlier recovery may have died between a repair and its sync.
@@ -144,7 +162,9 @@ fn is_in_gallery(top: io.Folder, version: Version) -> Bool {
 
 fn examine_all(path: Path, suspects: Set<Int>, edit findings: List<Finding>) {
   turn = store.open_to_write(path)
-  for version in inventory.take_stock(turn).versions {
+  stock = inventory.take_stock(turn)
+  for finding in stock.unread_pages { findings.push_unique(finding) }
+  for version in stock.versions {
     if not suspects.has(version.file.id) { continue }
     examine(turn.folder, version, edit findings) catch e { findings.push(:unchecked(e)) }
   }
@@ -155,11 +175,18 @@ fn examine(top: io.Folder, version: Version, edit findings: List<Finding>) {
   (address, file) = (version.address, version.file)
   if vault.is_intact(top, file) {
     if not version.is_published or is_in_gallery(top, version) { return }
-    gallery.publish(top, address, Publication { file }, Verified(), edit findings)
-    gallery.sync(top, Set.of([address]))
+    {
+      gallery.publish(top, address, Publication { file }, Verified(), edit findings)
+      gallery.sync(top, Set.of([address]))
+    } catch e {
+      return findings.push(:unrestored(gallery.path_of(address), e))
+    }
+
     findings.push(:restored(gallery.path_of(address)))
   } else if vault.has_bytes_of(top, gallery.path_of(address), file) {
-    gallery.copy_back(top, address, file, edit findings)
+    gallery.copy_back(top, address, file, edit findings) catch e {
+      findings.push(:unrestored(vault.path_of(file.id), e))
+    }
   } else {
     findings.push(:lost(address, file.id))
   }
