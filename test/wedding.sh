@@ -61,6 +61,12 @@ cp newer studio/catalog
 photos recover
 photos show jones
 
+# A commit that has happened exits with 0, even if it can't say so.
+photos begin ann
+photos set ann jones title Vows
+photos commit ann > /dev/full 2> report
+grep -qF committed report
+
 # An edit that keeps the size and the time is still caught.
 picture=studio/pictures/smith/pictureaaaa
 touch -r "$picture" stamp
