@@ -136,6 +136,15 @@ test "whatever fails in an export, its folder is whole or isn't there" {
   })
 }
 
+test "a command that has changed the store doesn't fail for lost output" {
+  with_anns_changes(() => {
+    command = each("begin bob", "commit ann", "recover --abort-sessions")
+    outcome = simulate(replay: "error(output, 1)", () => photos(command))
+    expect (command, outcome.exit_code) == (command, 0)
+    expect outcome.stderr.starts_with("photos: standard output: ")
+  })
+}
+
 // The commands that show all of the records, for each viewer.
 fn reads() -> List<Text> {
   viewers = ["", "-s ann", "-s bob"]
