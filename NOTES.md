@@ -41,6 +41,7 @@
   name is begun again.
 - A commit exits with 0 once it's durable. If a rename or a deletion then fails, it warns, and the
   action stays pending. Sessions read the right bytes meanwhile.
+- If `begin`, `commit` or `recover` can't print, it uses standard error, and keeps its exit code.
 - If a picture is changed in the vault while its rename is pending, it's reported and isn't put in
   pictures/, which keeps the version before it.
 - An abort has to save the catalog, so on a full disk it needs a little space first.

@@ -1,6 +1,6 @@
 // Kills, power cuts and disk errors at each file operation of each command, and commands that race.
 import tasks
-import server/scenarios { check_concurrent, power_loss, read_file }
+import server/scenarios { check_concurrent, power_loss, read_file, start_command }
 import ./studio {
   all_ok, contents_of, delete, files_in, ok, photos, picture, save_over, with_album,
 }
@@ -139,9 +139,10 @@ test "whatever fails in an export, its folder is whole or isn't there" {
 test "a command that has changed the store doesn't fail for lost output" {
   with_anns_changes(() => {
     command = each("begin bob", "commit ann", "recover --abort-sessions")
-    outcome = simulate(replay: "error(output, 1)", () => photos(command))
-    expect (command, outcome.exit_code) == (command, 0)
-    expect outcome.stderr.starts_with("photos: standard output: ")
+    process = start_command("studio {command}")
+    process.close_output()
+    expect process.wait_for_exit(10s) == 0
+    expect process.stderr().starts_with("photos: standard output: ")
   })
 }
 

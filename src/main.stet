@@ -77,7 +77,7 @@ fn run(path: Path, command: Command) -> Exit {
     :init => store.create(path)
     :begin(session) => {
       snapshot = take_turn(path, turn => engine.begin(edit turn, session))
-      print("began at commit {snapshot}\n")
+      announce("began at commit {snapshot}\n")
     }
     :create(session, album) =>
       take_turn(path, turn => engine.create_album(edit turn, session, album))
@@ -145,7 +145,7 @@ fn commit(path: Path, session: Name) -> Exit {
   verified = engine.verify_ahead(path, session)
   match take_turn(path, turn => engine.commit(edit turn, session, verified)) {
     :committed(number) => {
-      print("committed {number}\n")
+      announce("committed {number}\n")
       :done
     }
     :conflicted(address) => complain(
@@ -169,7 +169,7 @@ fn print(text: Str) { io.with_stdout(add => add(text)) }
 
 // Tells of work that's done, which the exit code has to show even if the output is lost.
 fn announce(text: Str) {
-  print(text) catch e {
+  io.write_stdout(text) catch e {
     display.complain(e.unquoted())
     for line in text.lines() { display.complain(line) }
   }
