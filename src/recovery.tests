@@ -230,3 +230,12 @@ test "a page that can't be read doesn't stop a recovery, or cost its report" {
     }
   })
 }
+
+test "a folder where the next page goes is set aside, so that commits can go on" {
+  with_album(() => {
+    write_file("studio/records/2/mine", "mine")
+    expect photos("recover")
+      == tampering(["records/2 wasn't the engine's; moved it to found/1/records/2"])
+    all_ok(["begin s", "create s jones", "commit s"])
+  })
+}
