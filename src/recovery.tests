@@ -1,8 +1,8 @@
 import sim
 import server/scenarios { CommandResult, main_host, start_command, write_file }
 import ./studio {
-  all_ok, contents_of, delete, edit_in_place, files_in, move_behind_link, ok, photos, picture,
-  save_over, with_album,
+  all_ok, contents_of, delete, edit_in_place, files_in, make_link, move_behind_link, ok, photos,
+  picture, save_over, with_album,
 }
 
 with scenarios
@@ -237,5 +237,41 @@ test "a folder where the next page goes is set aside, so that commits can go on"
     expect photos("recover")
       == tampering(["records/2 wasn't the engine's; moved it to found/1/records/2"])
     all_ok(["begin s", "create s jones", "commit s"])
+  })
+}
+
+// Each kind of name that a store uses. Without one that's vital, the album smith can't be used.
+table Place   | path: Str              | is_folder: Bool | is_vital: Bool {
+  catalog     | "catalog"              | false           | true
+  draft       | ".partial-tree-of-x"   | false           | false
+  records     | "records"              | true            | true
+  page        | "records/1"            | false           | true
+  next_page   | "records/3"            | false           | false
+  vault       | "vault"                | true            | false
+  current     | "vault/1"              | false           | false
+  staged      | "vault/3"              | false           | false
+  draft_link  | "vault/link"           | false           | false
+  pictures    | "pictures"             | true            | false
+  album       | "pictures/smith"       | true            | false
+  empty_album | "pictures/jones"       | true            | false
+  picture     | "pictures/smith/a.jpg" | false           | false
+  found       | "found"                | true            | false
+}
+
+test "the wrong kind of thing at any of a store's names is reported, kept and got past" {
+  with_album(() => {
+    all_ok(["begin s", "create s jones", "commit s", "begin ann", "attach ann smith card/ann.jpg"])
+    (place, is_link) = (each(Place.all), each(false, true))
+    path = "studio/{place.path}"
+    planted = if is_link or place.is_folder { Text(place.path) } else { "{place.path}/mine" }
+    delete(path)
+    if is_link { make_link(path, "/here/card") } else { write_file("studio/{planted}", "mine") }
+
+    expect photos("recover --abort-sessions").exit_code == 4
+    expect files_in("studio").has(planted) or files_in("studio").has("found/1/{planted}")
+    if place.is_vital { return }
+    all_ok(["begin s", "replace s smith card/bob.jpg --as b.jpg", "commit s"])
+    expect picture("smith/a.jpg") == "first a" and contents_of(cover) == "first a"
+    expect contents_of("studio/pictures/smith/b.jpg") == "Bob's a"
   })
 }

@@ -90,6 +90,10 @@ pub fn move_behind_link(path: Str, moved: Str, target: Str) {
   })
 }
 
+pub fn make_link(path: Str, target: Str) {
+  outsider(() => file_details.make_symlink(any_path(target), any_path(path)))
+}
+
 // Writes into the file itself, a second after whatever came before.
 pub fn edit_in_place(path: Str, text: Str) {
   wait(1s)
