@@ -33,11 +33,7 @@ pub fn publish(
   claim before io.Folder.rename { is_ours returned true }
 
   album_path = path_of(address.owner())
-  for above in [folder, album_path[..]] {
-    if top.stat(above) is some(stat) and stat.kind is not :folder {
-      set_aside(top, above, edit findings)
-    }
-  }
+  for above in [folder, album_path[..]] { make_way_for_folder(top, above, edit findings) }
 
   path = path_of(address)
   if publication.file is some(file) and vault.is_linked_at(top, path, file) { return }
@@ -119,6 +115,25 @@ pub fn sync(top: io.Folder, addresses: Set<Address>) {
   albums = Set.of(addresses.map(address => path_of(address.owner())))
   paths = albums.keys() + [folder, "", vault.folder]
   top.sync_all(paths.filter(path => vault.is_folder(top, path)))
+}
+
+pub fn make_way_for_folder(top: io.Folder, path: Str, edit findings: List<Finding>) {
+  if top.stat(path) is some(stat) and stat.kind is not :folder {
+    set_aside(top, path, edit findings)
+  }
+}
+
+// Removes one of the engine's files, which is durable once its folder is synced. It makes only
+// regular ones, so anything else is set aside. Returns whether it removed a file.
+pub fn discard(top: io.Folder, path: Str, edit findings: List<Finding>) -> ignorable Bool {
+  stat = vault.look(top, path) else return false
+  if stat.kind is not :file {
+    set_aside(top, path, edit findings)
+    return false
+  }
+
+  top.remove(path, durable: false)
+  true
 }
 
 // Moves what's at `path` to found/.

@@ -1,6 +1,5 @@
 // The files in records/, each of which holds one version of an album's records.
 import bytes { Bytes }
-import io
 import sha256
 import ./history { Commit, Page }
 import ./names { Address, Name }
@@ -26,8 +25,9 @@ pub fn highest_id(turn: Store) -> Size? {
 
 pub fn read(turn: Store, page: Page) -> Records {
   path = path_of(page.id)
-  file = turn.folder.read(path) catch io.Error { reason: :missing, .. } {
-    fail Damage.missing(path)
+  file = turn.folder.read(path) catch e {
+    damage = problems.damage_shown(path, e) else fail e
+    fail damage
   }
 
   if sha256.sha256(file) != page.digest { fail Damage.changed(path) }

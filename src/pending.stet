@@ -32,7 +32,7 @@ fn cancel_dead_transfers(turn: Store, edit findings: List<Finding>) -> List<(Nam
   var canceled = List<(Name, Int)>()
   for name, session in turn.catalog.sessions {
     for transfer in session.transfers {
-      is_canceled = cancel_if_dead(turn.folder, transfer) catch e {
+      is_canceled = cancel_if_dead(turn.folder, transfer, edit findings) catch e {
         findings.push(:stuck(e))
         continue
       }
@@ -48,10 +48,10 @@ fn cancel_dead_transfers(turn: Store, edit findings: List<Finding>) -> List<(Nam
 }
 
 // The files go before the catalog is saved, since they may be what has filled the disk.
-fn cancel_if_dead(top: io.Folder, transfer: Transfer) -> Bool {
+fn cancel_if_dead(top: io.Folder, transfer: Transfer, edit findings: List<Finding>) -> Bool {
   if vault.is_locked(top, transfer.first_id) { return false }
   for index in 0..transfer.count {
-    remove_if_there(top, vault.path_of(transfer.first_id + index))
+    gallery.discard(top, vault.path_of(transfer.first_id + index), edit findings)
   }
 
   top.sync(vault.folder)
@@ -106,13 +106,13 @@ pub fn path_of(deletion: Deletion) -> Text {
 
 // Returns the deletions that are done.
 fn delete_all(turn: Store, edit findings: List<Finding>) -> Set<Deletion> {
-  claim before remove_if_there(_, path) {
+  claim before gallery.discard(_, path, _) {
     any listed in turn.catalog.deletions { path == path_of(listed) }
   }
 
   var deleted = Set<Deletion>()
   for deletion in turn.catalog.deletions {
-    remove_if_there(turn.folder, path_of(deletion)) catch e {
+    gallery.discard(turn.folder, path_of(deletion), edit findings) catch e {
       findings.push(:stuck(e))
       continue
     }
@@ -128,8 +128,4 @@ fn delete_all(turn: Store, edit findings: List<Finding>) -> Set<Deletion> {
 
   for deletion in deleted { findings.push(:deleted(path_of(deletion))) }
   deleted
-}
-
-fn remove_if_there(folder: io.Folder, path: Str) {
-  folder.remove(path, durable: false) catch io.Error { reason: :missing, .. } {}
 }

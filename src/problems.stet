@@ -1,4 +1,5 @@
 // The ways that a command can fail, apart from an error of the disk.
+import io
 import ./history { Commit }
 import ./names { Address, Name }
 
@@ -51,6 +52,15 @@ pub type Damage =
   | missing(path: Text)
   | changed(path: Text)
   | older_catalog(head: Commit, reached: Commit)
+
+// What a failure to read the engine's file at `path` shows, unless it's an error of the disk.
+pub fn damage_shown(path: Str, error: io.Error) -> Damage? {
+  match error.reason {
+    :missing => :missing(path)
+    :is_folder | :not_folder | :not_file | :link => :changed(path)
+    else => none
+  }
+}
 
 pub Damage is Shown {
   fn text(self) -> Text {

@@ -5,6 +5,7 @@ import ./catalog { Catalog, Publication }
 import ./findings { Finding }
 import ./gallery
 import ./inventory { Version }
+import ./names { Address }
 import ./pages
 import ./pending
 import ./problems { Damage, Refusal }
@@ -50,11 +51,12 @@ fn check_and_mend(
 // Returns the versions that the store should have.
 fn tidy_up(path: Path, aborts_sessions: Bool, edit findings: List<Finding>) -> List<Version> {
   var turn = store.open_to_recover(path)
-  if turn.has_older_catalog() { adopt_older_catalog(edit turn, edit findings) }
   findings.append(earlier_finds(turn.folder))
+  make_way_for_folders(turn, edit findings)
+  if turn.has_older_catalog() { adopt_older_catalog(edit turn, edit findings) }
   findings.append(pending.settle(edit turn))
   if aborts_sessions { abort_sessions(edit turn, edit findings) }
-  remove_drafts(turn, edit findings)
+  remove_drafts(turn, edit findings) catch e { findings.push(:stuck(e)) }
 
   stock = inventory.take_stock(turn)
   findings.extend(stock.unread_pages)
@@ -66,6 +68,16 @@ fn tidy_up(path: Path, aborts_sessions: Bool, edit findings: List<Finding>) -> L
   stock.versions
 }
 
+fn make_way_for_folders(turn: Store, edit findings: List<Finding>) {
+  var paths: List<Text> = [vault.folder, pages.folder, gallery.folder]
+  for album, _ in turn.catalog.history.albums { paths.push(gallery.path_of(Address { album })) }
+  for path in paths {
+    gallery.make_way_for_folder(turn.folder, path, edit findings) catch e {
+      findings.push(:unchecked(e))
+    }
+  }
+}
+
 // The pages of the later commits are the only copy of their records, and look just like those of a
 // commit that never happened. Passing over them keeps them from being discarded or overwritten.
 fn adopt_older_catalog(edit turn: Store, edit findings: List<Finding>) {
@@ -75,7 +87,7 @@ fn adopt_older_catalog(edit turn: Store, edit findings: List<Finding>) {
   // Those commits may have linked files that this catalog would delete as uncommitted.
   for id in uncommitted_ids(turn.catalog) {
     path = vault.path_of(id)
-    if vault.look(turn.folder, path)?.kind != :file { continue }
+    if not vault.is_file(turn.folder, path) { continue }
     findings.push(:copied_aside(path, gallery.copy_aside(turn.folder, path)))
   }
 
@@ -97,7 +109,8 @@ fn uncommitted_ids(catalog: Catalog) -> List<Int> {
 
 // found/ is the lasting report of what was set aside, even if the command that did it then died.
 fn earlier_finds(top: io.Folder) -> List<Finding> {
-  if not vault.is_folder(top, gallery.found_folder) { return [] }
+  stat = top.stat(gallery.found_folder) else return []
+  if stat.kind is not :folder { return [:stray(gallery.found_folder)] }
   entries = top.walk(gallery.found_folder, _ => true)
   files = entries.filter(entry => entry.stat.kind is not :folder)
   files.map(entry => Finding.in_found("{gallery.found_folder}/{entry.name}"))
@@ -116,7 +129,8 @@ fn abort_sessions(edit turn: Store, edit findings: List<Finding>) {
 fn remove_drafts(turn: Store, edit findings: List<Finding>) {
   var drafts = List<Text>()
   if vault.look(turn.folder, gallery.draft_path) is not none { drafts.push(gallery.draft_path) }
-  for folder in ["", pages.folder, vault.folder] {
+  folders: List<Text> = ["", pages.folder, vault.folder]
+  for folder in folders {
     if not vault.is_folder(turn.folder, folder) { continue }
     for name in turn.folder.list_names(folder) {
       if file_trees.is_unfinished(name) { drafts.push("{folder}/{name}".trim_prefix("/")) }
@@ -129,8 +143,9 @@ fn remove_drafts(turn: Store, edit findings: List<Finding>) {
   for id in reverse turn.catalog.next_page..end { drafts.push(pages.path_of(id)) }
 
   for draft in drafts {
-    turn.folder.remove(draft)
+    if not gallery.discard(turn.folder, draft, edit findings) { continue }
     findings.push(:discarded(draft))
+    turn.folder.sync_all(folders)
   }
 }
 

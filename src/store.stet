@@ -93,9 +93,10 @@ pub fn Store.change<E>(edit self, make_change: fn(edit Catalog) fails E) {
 }
 
 fn read_catalog(folder: io.Folder) -> Catalog {
-  file = folder.read(catalog_path) catch io.Error { reason: :missing, .. } {
+  file = folder.read(catalog_path) catch e {
+    damage = problems.damage_shown(catalog_path, e) else fail e
     if marker.read(folder) > 0 or (folder.exists(pages.folder) and folder.exists(vault.folder)) {
-      fail Damage.missing(catalog_path)
+      fail damage
     }
 
     fail Refusal.not_a_store

@@ -19,7 +19,8 @@ pub fn create(top: io.Folder, id: Int) -> io.File {
 
 // Whether a living command holds this file's lock, as one does on the first file of its transfer.
 pub fn is_locked(top: io.Folder, id: Int) -> Bool {
-  file = top.open(path_of(id)) catch io.Error { reason: :missing, .. } { return false }
+  if not is_file(top, path_of(id)) { return false }
+  file = top.open(path_of(id))
   file.lock(0s, shared: true) catch io.Error { reason: :busy, .. } { return true }
   false
 }
@@ -40,11 +41,8 @@ pub fn fill(target: io.File, id: Int, source: Path) -> StoredFile {
 pub fn open(top: io.Folder, file: StoredFile) -> io.File {
   path = path_of(file.id)
   top.open(path) catch e {
-    match e.reason {
-      :missing => fail Damage.missing(path)
-      :is_folder | :not_folder | :not_file | :link => fail Damage.changed(path)
-      else => fail e
-    }
+    damage = problems.damage_shown(path, e) else fail e
+    fail damage
   }
 }
 
@@ -111,3 +109,5 @@ pub fn look(top: io.Folder, path: Str) -> Stat? {
 }
 
 pub fn is_folder(top: io.Folder, path: Str) -> Bool { look(top, path)?.kind == :folder }
+
+pub fn is_file(top: io.Folder, path: Str) -> Bool { look(top, path)?.kind == :file }
