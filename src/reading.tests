@@ -88,3 +88,11 @@ test "an export whose session replaces a staged picture under it doesn't report 
     expect files_in("album") == []
   })
 }
+
+test "a picture whose name was garbled on its way here doesn't keep its album from an export" {
+  with_album(() => {
+    name = "Annâ\u{80}\u{99}s.jpg"
+    all_ok(["begin ann", "attach ann smith card/ann.jpg --as {name}", "export ann smith -o album"])
+    expect contents_of("album/pictures/{name}") == "Ann's a"
+  })
+}
