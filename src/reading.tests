@@ -1,5 +1,7 @@
+import shlex
 import sim
 import server/scenarios { main_host, read_file, start_command, write_file }
+import ./names { Name }
 import ./studio {
   all_ok, contents_of, delete, edit_in_place, failure, files_in, ok, photos, with_album,
 }
@@ -94,5 +96,23 @@ test "a picture whose name was garbled on its way here doesn't keep its album fr
     name = "Annâ\u{80}\u{99}s.jpg"
     all_ok(["begin ann", "attach ann smith card/ann.jpg --as {name}", "export ann smith -o album"])
     expect contents_of("album/pictures/{name}") == "Ann's a"
+  })
+}
+
+test "every name that attach takes can be published and exported" (ending: Name) {
+  set_time_limit(120s)
+  start = each("", ".git", "\u{85}", ".partial-tree-of-", ".PARTIAL-TREE-OF-")
+  name = "{start}{ending}".first_bytes(255)
+  with_album(() => {
+    all_ok(["begin ann", "create ann jones"])
+    attached = photos(shlex.join(["attach", "ann", "jones", "card/ann.jpg", "--as={name}"]))
+    if name.lower_ascii().starts_with(".partial-tree-of-") {
+      expect attached.exit_code == 1
+      return
+    }
+
+    all_ok(["export ann jones -o album", "commit ann", "recover"])
+    expect files_in("album/pictures").size == 1
+    expect files_in("album/pictures") == files_in("studio/pictures/jones")
   })
 }
