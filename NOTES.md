@@ -34,7 +34,8 @@
 - A conflict aborts the session. A commit that's refused for a damaged staged file leaves it open.
 - A new name is refused at once if another session has reserved or committed it, or if an outside
   file has it in pictures/. An outside file that arrives later is moved to found/ by the commit.
-- A name is 1 to 255 bytes, has no slash or control character, and isn't `.` or `..`.
+- A name is 1 to 255 bytes, has no slash or ASCII control character, and isn't `.` or `..`. A new
+  picture can't be named like an unfinished save, such as `.partial-tree-of-album`.
 - A session can't end while a command is copying files for it, and `recover --abort-sessions` leaves
   such a session open.
 - A repeated commit or abort is answered as before for the last 1,000 sessions that ended, until the

@@ -34,6 +34,7 @@ pub fn export(path: Path, session: Name, album: Name, out: Path) {
   options = TreeOptions {
     max_total_bytes: Size.largest(),
     max_entries: Size.largest(),
+    allow_control_chars: true,  // A name may have those outside ASCII.
     mode: 0o666,
   }
 

@@ -1,5 +1,6 @@
 // Brings outside files into a session. The store is unlocked during the copy, so that large
 // pictures hold nobody up.
+import file_trees
 import io
 import ./catalog { Transfer }
 import ./display
@@ -101,6 +102,11 @@ fn check(turn: Store, request: Request) -> Records {
   }
 
   if request.purpose is :attach {
+    for file in request.files {
+      // An export couldn't write such a name.
+      if file_trees.is_unfinished(file.picture) { fail Refusal.bad_name(file.picture) }
+    }
+
     engine.check_names_are_free(turn, request.session, request.album, addresses)
   }
 
