@@ -67,6 +67,16 @@ photos set ann jones title Vows
 photos commit ann > /dev/full 2> report
 grep -qF committed report
 
+# A name that isn't UTF-8 may have 255 bytes too, and is listed as it was given.
+latin=$(printf '\351%.0s' $(seq 255))
+photos begin ann
+photos create ann "$latin"
+test "$(photos list -s ann | tail -n 1)" = "$latin"
+photos attach ann "$latin" card/empty --as "$latin"
+photos export ann "$latin" -o latin
+photos commit ann
+cmp "latin/pictures/$latin" "studio/pictures/$latin/$latin"
+
 # An edit that keeps the size and the time is still caught.
 picture=studio/pictures/smith/pictureaaaa
 touch -r "$picture" stamp
