@@ -36,6 +36,8 @@
   file has it in pictures/. An outside file that arrives later is moved to found/ by the commit.
 - A name is 1 to 255 bytes, has no slash or ASCII control character, and isn't `.` or `..`. A new
   picture can't be named like an unfinished save, such as `.partial-tree-of-album`.
+- A name or a value needn't be UTF-8. `list` and `status` print names as they were given. JSON has
+  each byte B that isn't UTF-8 as the character U+10FE00 + B.
 - A session can't end while a command is copying files for it, and `recover --abort-sessions` leaves
   such a session open.
 - A repeated commit or abort is answered as before for the last 1,000 sessions that ended, until the

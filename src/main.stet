@@ -2,6 +2,7 @@
 import cli
 import error
 import io
+import system
 import ./display
 import ./engine { take_turn }
 import ./names { Address, Name }
@@ -94,7 +95,7 @@ fn run(path: Path, command: Command) -> Exit {
     :abort(session) => take_turn(path, turn => engine.abort(edit turn, session))
     :list(viewer) => {
       albums = store.open_to_read(path).catalog.albums(viewer.session)
-      print(albums.map(album => "{album}\n").join(""))
+      print(system.raw_name_bytes(albums.map(album => "{album}\n").join("")))
     }
     :show(address, viewer) => {
       shown = pages.select(store.open_to_read(path), viewer.session, address)
@@ -105,7 +106,7 @@ fn run(path: Path, command: Command) -> Exit {
     :recover(options) => return recover(path, options)
     :status => {
       text = display.status(store.open_to_read(path).catalog)
-      print(text)
+      print(system.raw_name_bytes(text))
     }
   }
 
@@ -165,7 +166,7 @@ fn recover(path: Path, options: Recovery) -> Exit {
 }
 
 // Call this only once the store is unlocked, so that a slow reader holds nobody up.
-fn print(text: Str) { io.with_stdout(add => add(text)) }
+fn print(text: [u8]) { io.with_stdout(add => add(text)) }
 
 // Tells of work that's done, which the exit code has to show even if the output is lost.
 fn announce(text: Str) {

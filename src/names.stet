@@ -1,5 +1,6 @@
 // The names of albums, pictures, fields and sessions.
 import bytes { Bytes }
+import system
 
 // An album's name is a folder's and a picture's is a file's, so the file system sets these limits.
 const max_name_bytes = 255
@@ -9,7 +10,7 @@ pub type Name = Text
   where is_name(it), "must be 1 to 255 bytes with no slash or control character, and not . or .."
 
 fn is_name(text: Str) -> Bool {
-  1 <= text.size <= max_name_bytes
+  1 <= system.raw_name_bytes(text).size <= max_name_bytes
     and text != "."
     and text != ".."
     and text.bytes.all(byte => byte != '/' and byte >= ' ' and byte != 0x7f)
