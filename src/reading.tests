@@ -3,7 +3,7 @@ import sim
 import server/scenarios { main_host, read_file, start_command, write_file }
 import ./names { Name }
 import ./studio {
-  all_ok, contents_of, delete, edit_in_place, failure, files_in, ok, photos, with_album,
+  all_ok, contents_of, delete, edit_in_place, failure, files_in, make_link, ok, photos, with_album,
 }
 
 with scenarios
@@ -114,5 +114,13 @@ test "every name that attach takes can be published and exported" (ending: Name)
     all_ok(["export ann jones -o album", "commit ann", "recover"])
     expect files_in("album/pictures").size == 1
     expect files_in("album/pictures") == files_in("studio/pictures/jones")
+  })
+}
+
+test "get doesn't write into the store through a link to a file that isn't there" {
+  with_album(() => {
+    make_link("latest", "studio/pictures/smith/gone.jpg")
+    expect photos("get smith/a.jpg -o latest").exit_code == 1
+    expect ok("recover") == ""
   })
 }
