@@ -124,3 +124,22 @@ test "get doesn't write into the store through a link to a file that isn't there
     expect ok("recover") == ""
   })
 }
+
+test "no link leads an output into the store" {
+  with_album(() => {
+    ok("begin reader")
+    before = files_in("studio")
+    (target, out) = each(
+      ("studio/catalog", "link"),
+      ("studio/new", "link"),
+      ("studio/new", "chain"),
+      ("studio", "link/new"),
+      ("studio/vault", "chain/../new"),
+    )
+
+    make_link("link", target)
+    make_link("chain", "link")
+    expect photos("{each("get smith/a.jpg", "export reader smith")} -o {out}").exit_code == 1
+    expect files_in("studio") == before and ok("recover") == ""
+  })
+}
