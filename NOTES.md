@@ -63,4 +63,5 @@
 - An older catalog is noticed if it lacks a commit that has been marked. A commit marks itself before
   it exits, or if it's cut off or warns, the next command that writes does. A catalog that only lacks
   the work of open sessions isn't reported, though the files that they staged are.
-- `get` replaces a file at `--out`. Neither it nor `export` writes inside the store.
+- `get` replaces a file at `--out`, but refuses a link that leads to nothing. Neither it nor
+  `export` writes inside the store.

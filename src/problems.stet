@@ -20,6 +20,7 @@ pub type Refusal =
   | bad_name(Text)
   | not_a_picture(Address)
   | output_in_store
+  | output_dangles
   | output_exists
   | changed_during_export(Address)
 
@@ -41,6 +42,7 @@ pub Refusal is Shown {
       :bad_name(text) => "{text} can't be a picture's name"
       :not_a_picture(address) => "{address} is an album, and not a picture"
       :output_in_store => "the output can't be inside the store"
+      :output_dangles => "the output is a link to a file that isn't there"
       :output_exists => "an export needs a folder that doesn't exist yet"
       :changed_during_export(address) => "this session changed {address} during the export"
     }

@@ -13,6 +13,9 @@ import ./vault
 // Saves one picture at `out`, which is left as it was unless the bytes are the committed ones.
 pub fn get(path: Path, viewer: Name?, address: Address, out: Path) {
   if io.is_within(out, path) { fail Refusal.output_in_store }
+
+  // A save would follow such a link, and `is_within` doesn't.
+  if io.exists(out) and io.stat(out) is none { fail Refusal.output_dangles }
   (opened, file) = open_picture(path, viewer, address)
   io.save_with(out, add => vault.read(opened, file, add))
 }
