@@ -164,3 +164,10 @@ test "a commit doesn't destroy an outside edit that kept the picture's size and 
     expect photos("recover").exit_code == 4
   })
 }
+
+test "recovery doesn't say that it finished a rename whose file was lost" {
+  with_pending_cover(() => {
+    delete("studio/vault/3")
+    expect not photos("recover").stdout.contains("finished: updated")
+  })
+}
