@@ -171,3 +171,19 @@ test "recovery doesn't say that it finished a rename whose file was lost" {
     expect not photos("recover").stdout.contains("finished: updated")
   })
 }
+
+test "recovery says that it updated a name just when that has the committed picture" {
+  with_pending_cover(() => {
+    for path in ["studio/vault/3", cover] {
+      match each(0..4) {
+        0 => delete(path)
+        1 => save_over(path, "outside")
+        2 => save_over(path, "Ann's a")
+        else => {}
+      }
+    }
+
+    is_reported = photos("recover").stdout.contains("finished: updated pictures/smith/a.jpg")
+    expect is_reported == (contents_of(cover) == "Ann's a")
+  })
+}
