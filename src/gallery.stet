@@ -20,14 +20,14 @@ pub const draft_path: Str = "vault/link"
 pub fn path_of(address: Address) -> Text { "{folder}/{address}" }
 
 // Makes the address's name lead to the publication's file, or to nothing. It can be repeated, and
-// it's durable once `sync` has returned.
+// it's durable once `sync` has returned. Returns false if the file is lost.
 pub fn publish(
   top: io.Folder,
   address: Address,
   publication: Publication,
   verified: Verified,
   edit findings: List<Finding>,
-) {
+) -> Bool {
   // The name is only removed or overwritten once it's been found to have a committed version.
   claim before io.Folder.remove(_, removed, _) { removed == draft_path or is_ours returned true }
   claim before io.Folder.rename { is_ours returned true }
@@ -36,7 +36,7 @@ pub fn publish(
   for above in [folder, album_path[..]] { make_way_for_folder(top, above, edit findings) }
 
   path = path_of(address)
-  if publication.file is some(file) and vault.is_linked_at(top, path, file) { return }
+  if publication.file is some(file) and vault.is_linked_at(top, path, file) { return true }
 
   was_ours = is_ours(top, path, publication, verified)
   if not was_ours and top.exists(path) { set_aside(top, path, edit findings) }
@@ -44,9 +44,13 @@ pub fn publish(
   if publication.file is some(file) {
     // The name may have the good copy already, if an earlier run was cut off.
     if not vault.is_intact(top, file, verified) {
-      if vault.has_bytes_of(top, path, file) { return copy_back(top, address, file, edit findings) }
+      if vault.has_bytes_of(top, path, file) {
+        copy_back(top, address, file, edit findings)
+        return true
+      }
 
-      return findings.push(:lost(address, file.id))
+      findings.push(:lost(address, file.id))
+      return false
     }
 
     top.make_folders(album_path, durable: false)
@@ -55,6 +59,8 @@ pub fn publish(
     if was_ours { top.remove(path, durable: false) }
     if top.exists(album_path) { _ = top.remove_folder_if_empty(album_path, durable: false) }
   }
+
+  true
 }
 
 // Only a file that has a committed version's bytes may be overwritten or deleted.

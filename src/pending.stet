@@ -58,7 +58,7 @@ fn cancel_if_dead(top: io.Folder, transfer: Transfer, edit findings: List<Findin
   true
 }
 
-// Returns the addresses that are done.
+// Returns the addresses that are done, or never can be.
 fn publish_all(turn: Store, verified: Verified, edit findings: List<Finding>) -> Set<Address> {
   // A name in pictures/ isn't changed until the old versions behind it have had their rescue.
   claim before gallery.publish(address: changed) { gallery.rescue(address: changed) returned _ }
@@ -74,9 +74,9 @@ fn publish_all(turn: Store, verified: Verified, edit findings: List<Finding>) ->
     }
   }
 
-  var published = Set<Address>()
+  var published = Set<Address>(), updated = List<Address>()
   for address, publication in turn.catalog.publications {
-    {
+    is_updated = {
       gallery.rescue(turn.folder, address, publication, kept, edit findings)
       gallery.publish(turn.folder, address, publication, verified, edit findings)
     } catch e {
@@ -85,6 +85,7 @@ fn publish_all(turn: Store, verified: Verified, edit findings: List<Finding>) ->
     }
 
     published.add(address)
+    if is_updated { updated.push(address) }
   }
 
   if published.is_empty() { return published }
@@ -93,7 +94,7 @@ fn publish_all(turn: Store, verified: Verified, edit findings: List<Finding>) ->
     return Set()
   }
 
-  for address in published { findings.push(:published(address)) }
+  for address in updated { findings.push(:published(address)) }
   published
 }
 

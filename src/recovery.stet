@@ -191,7 +191,10 @@ fn examine(top: io.Folder, version: Version, edit findings: List<Finding>) {
   if vault.is_intact(top, file) {
     if not version.is_published or is_in_gallery(top, version) { return }
     {
-      gallery.publish(top, address, Publication { file }, Verified(), edit findings)
+      if not gallery.publish(top, address, Publication { file }, Verified(), edit findings) {
+        return
+      }
+
       gallery.sync(top, Set.of([address]))
     } catch e {
       return findings.push(:unrestored(gallery.path_of(address), e))
