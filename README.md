@@ -85,6 +85,8 @@ These are proved of the rules, as they work on values in memory:
   has, is only tested.
 - An abort lists its staged files for deletion. It changes no committed album or other session, and
   schedules no change to pictures/. A commit schedules one for each name whose file it changes.
+- The catalog keeps a deletion, or a name that's to be updated, on its list until it's told that this
+  is done. That it's only told so afterward is only tested.
 
 These are proved too, of a new catalog and each change to it, whatever the pages hold:
 - A picture that a session or the last commit sees is never on the list of deletions, or among the
@@ -105,8 +107,8 @@ These are proved about the order of calls. A commit is only recorded after its m
 and its pages are saved. A command only takes up a changed catalog once it's saved, and the step that
 works through the deletions removes only the files that are listed. A pending rename or removal in
 pictures/ comes after the attempt to rescue old versions from that name, and only deletes or
-overwrites it after the check that it has a committed version has passed. That rescue and that check
-are themselves only tested.
+overwrites it after the check that this name has a committed version has passed. A file is only put
+there after a check of its bytes has passed. That rescue and those checks are themselves only tested.
 
 These are checked as the program runs. Each picture that `get` or `export` hands out, each page and
 the catalog are compared with a SHA-256 digest. The limits in package.stet deny any write outside

@@ -63,6 +63,12 @@ pub type Catalog {
     }
   }
 
+  // A pending action stays on the list until `finish` is told that it's done.
+  claim every method except [finish] {
+    (every deletion in old @deletions { @deletions.has(deletion) })
+      and every address, _ in old @publications { @publications.has(address) }
+  }
+
   // No old picture stays once the last snapshot in its lifetime has gone.
   claim every method {
     if has_no_unseen_file(old self) { has_no_unseen_file(self) }
@@ -432,6 +438,7 @@ fn plan_publications(
   }
 
   claim every address, change in changes { is_planned(publications, address, change) }
+  claim every address, _ in old publications { publications.has(address) }
 
   var unlinked = List<(Address, StoredFile)>()
   for address, change in changes {
@@ -515,6 +522,11 @@ pub fn Catalog.pass_over_page(edit self, id: Size) { @next_page = max(@next_page
 
 // Takes the actions that are done off the list.
 pub fn Catalog.finish(edit self, published: Set<Address>, deleted: Set<Deletion>) {
+  claim every deletion in old @deletions { @deletions.has(deletion) == not deleted.has(deletion) }
+  claim every address, _ in old @publications {
+    @publications.has(address) == not published.has(address)
+  }
+
   @publications.retain((address, _) => not published.has(address))
   @deletions.retain(deletion => not deleted.has(deletion))
 }

@@ -108,6 +108,11 @@ pub fn commit(edit turn: Store, session: Name, verified: Verified) -> Outcome {
   claim before Catalog.commit { records.merge returned _ and pages.write returned _ }
   claim before Catalog.commit(catalog, _, written) { paging.are_new(catalog, written) }
 
+  // It commits this session, with the very pages that it saved.
+  claim before Catalog.commit(_, name, written) {
+    name == session and any pages.write returned saved { identical(saved, written) }
+  }
+
   // What it saves is the merge of this session's changes, with each staged file linked by this
   // commit.
   claim before pages.write(store, _, saved) {

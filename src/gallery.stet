@@ -29,8 +29,14 @@ pub fn publish(
   edit findings: List<Finding>,
 ) -> Bool {
   // The name is only removed or overwritten once it's been found to have a committed version.
-  claim before io.Folder.remove(_, removed, _) { removed == draft_path or is_ours returned true }
-  claim before io.Folder.rename { is_ours returned true }
+  claim before io.Folder.remove(_, removed, _) {
+    removed == draft_path or is_ours(path: removed) returned true
+  }
+
+  claim before io.Folder.rename(to: replaced) { is_ours(path: replaced) returned true }
+
+  // A file is only published once it has been checked.
+  claim before place(file: placed) { vault.is_intact(file: placed) returned true }
 
   album_path = path_of(address.owner())
   for above in [folder, album_path[..]] { make_way_for_folder(top, above, edit findings) }
@@ -132,6 +138,8 @@ pub fn make_way_for_folder(top: io.Folder, path: Str, edit findings: List<Findin
 // Removes one of the engine's files, which is durable once its folder is synced. It makes only
 // regular ones, so anything else is set aside. Returns whether it removed a file.
 pub fn discard(top: io.Folder, path: Str, edit findings: List<Finding>) -> ignorable Bool {
+  claim before io.Folder.remove(_, removed, _) { removed == path }
+
   stat = vault.look(top, path) else return false
   if stat.kind is not :file {
     set_aside(top, path, edit findings)

@@ -111,6 +111,8 @@ fn delete_all(turn: Store, edit findings: List<Finding>) -> Set<Deletion> {
     any listed in turn.catalog.deletions { path == path_of(listed) }
   }
 
+  claim never uses files except [gallery.discard, io.Folder.sync_all]
+
   var deleted = Set<Deletion>()
   for deletion in turn.catalog.deletions {
     gallery.discard(turn.folder, path_of(deletion), edit findings) catch e {
