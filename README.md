@@ -68,7 +68,9 @@ A copy goes on the pending list before it starts, and a commit puts its renames 
 Every command that writes works through that list, so a store carries on after a crash without
 `recover`. The store isn't locked while pictures are copied in or out. A commit reads each picture
 that it adds, replaces or removes, to check its digest. It does that before it takes the lock, and
-only reads under the lock a file that has changed since, or a separate copy in pictures/.
+only reads under the lock a file that has changed since, or a separate copy in pictures/. That took
+1.4 s for each GB. A rename that's left to a later command is checked under the lock, each time it's
+tried.
 
 A command reads only the catalog and the albums that it's about. With 200,000 pictures stored, a
 `get` of a small one took under 10 ms. The catalog grows with the work that's open, so with all

@@ -44,12 +44,14 @@ pub fn publish(
   path = path_of(address)
   if publication.file is some(file) and vault.is_linked_at(top, path, file) { return true }
 
+  // This may take a while, so it comes before the name is checked.
+  is_sound = publication.file is some(file) and vault.is_intact(top, file, verified)
   was_ours = is_ours(top, path, publication, verified)
   if not was_ours and top.exists(path) { set_aside(top, path, edit findings) }
 
   if publication.file is some(file) {
     // The name may have the good copy already, if an earlier run was cut off.
-    if not vault.is_intact(top, file, verified) {
+    if not is_sound {
       if vault.has_bytes_of(top, path, file) {
         copy_back(top, address, file, edit findings)
         return true
