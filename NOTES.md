@@ -13,6 +13,15 @@
   that, and goes on from the older catalog, since that may be the only one there is. It keeps the
   later commits' pages and pictures, so a newer catalog can still be put back, but it doesn't rebuild
   their records. Until `recover` has run, the other commands that read the catalog exit with 4.
+- **Should `recover` report tampering that no longer matters?** Here it reports what it finds, and
+  what's in found/. So a repair by a commit, or by a recovery that's then killed, isn't reported
+  again. And a version that nobody needs is deleted from the vault unread, even if someone has saved
+  over it. The alternative is a lasting log that someone has to clear, and a read before each deletion.
+- **Will a store be on a disk that ignores case, as a Mac's does?** Here `x.jpg` and `X.JPG` are two
+  names. On such a disk sessions read both rightly, but pictures/ has room for just one, and the clash
+  is reported as tampering. The alternative is to refuse the second name on every disk.
+- **Should an abort work on a full disk?** Here it has to save the catalog first, so it fails until
+  there's a little space. The alternative is to hold back a file as large as the catalog.
 
 ## Rules that must always hold
 1. A picture that I open has exactly the bytes that were committed with the record I see.
@@ -47,14 +56,13 @@
 - If `begin`, `commit` or `recover` can't print, it uses standard error, and keeps its exit code.
 - If a picture is changed in the vault while its rename is pending, it's reported and isn't put in
   pictures/, which keeps the version before it.
-- An abort has to save the catalog, so on a full disk it needs a little space first.
 - A commit can't notice an outside save between its check of a name and its rename.
 - If an old version that a session sees has been changed in the vault, the commit that replaces or
-  removes it first restores it from pictures/, and warns. `recover` doesn't report that again, though
-  it does report a file that was set aside.
-- A version that nobody needs is deleted from the vault without being checked.
+  removes it first restores it from pictures/, and warns.
 - `recover` reports each file in found/ until someone moves or deletes it. It leaves alone any file
   that it doesn't know and that isn't in the way.
+- No symbolic link in a store is followed. `recover` moves one that's in place of a folder to found/,
+  as it does a folder or a link that's where the engine has to write or delete a file.
 - A damaged page makes its album unusable, and a damaged catalog the whole store, until that file is
   restored from a backup. With an older catalog, restore the files in records/ and vault/ that
   `recover` then reports as removed, too.

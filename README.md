@@ -120,6 +120,7 @@ Everything else is only tested, including crash safety, finding and repairing ta
 recovery with an older catalog. The tests:
 - run random sessions of up to 120 steps against a plain model, with and without an outsider who
   deletes, saves over and edits files in vault/ and pictures/;
+- put a link, a file or a folder in the wrong place, at each kind of name that a store uses;
 - try a kill, a power cut and disk errors at the file operations of init, attach, commit, abort,
   export and recover;
 - race commands against each other, and kill real processes at random.
