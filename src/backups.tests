@@ -185,7 +185,7 @@ test "whatever fails in a recovery that isn't killed, no tampering is mended wit
     delete("studio/pictures/smith/a.jpg")
     delete("studio/vault/2")
     first = simulate(() => photos("recover"))
-    if first.exit_code == 137 { return }
+    if first.exit_code is 137 | 143 { return }  // SIGKILL or SIGTERM
     reports = first.stdout + first.stderr + photos("recover").stdout
     for start in ["catalog is older", "pictures/smith/a.jpg was ", "vault/2 was "] {
       expect reports.contains("tampering: {start}")
