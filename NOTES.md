@@ -1,27 +1,12 @@
 # Notes
 
 ## Open questions about the spec
-- **Does a commit consume the incoming file?** The spec only says that an abort leaves it alone.
-  Here it's copied, and is never moved or changed, whatever happens to the transaction.
-- **Does a crash end a session?** Here it doesn't. A session is stored, so that a script can span
-  many commands and an export can go on after a restart. A session that's forgotten keeps its
-  snapshot's files and its reserved names until someone aborts it.
 - **What should a session get when someone outside has edited a picture in place?** A file in
   pictures/ shares its bytes with the vault, so that destroys the only copy. Here the session gets an
   error, and never other bytes. A second copy of everything would double the disk space.
-- **What should recovery do with a catalog that's older than the rest of the store?** Here it reports
-  that, and goes on from the older catalog, since that may be the only one there is. It keeps the
-  later commits' pages and pictures, so a newer catalog can still be put back, but it doesn't rebuild
-  their records. Until `recover` has run, the other commands that read the catalog exit with 4.
-- **Should `recover` report tampering that no longer matters?** Here it reports what it finds, and
-  what's in found/. So a repair by a commit, or by a recovery that's then killed, isn't reported
-  again. And a version that nobody needs is deleted from the vault unread, even if someone has saved
-  over it. The alternative is a lasting log that someone has to clear, and a read before each deletion.
 - **Will a store be on a disk that ignores case, as a Mac's does?** Here `x.jpg` and `X.JPG` are two
   names. On such a disk sessions read both rightly, but pictures/ has room for just one, and the clash
   is reported as tampering. The alternative is to refuse the second name on every disk.
-- **Should an abort work on a full disk?** Here it has to save the catalog first, so it fails until
-  there's a little space. The alternative is to hold back a file as large as the catalog.
 
 ## Rules that must always hold
 1. A picture that I open has exactly the bytes that were committed with the record I see.
@@ -36,6 +21,10 @@
    pictures/ isn't destroyed.
 
 ## Other rules
+- An incoming file is copied, and is never moved or changed, whatever happens to the transaction.
+- A session outlives a crash. One that's forgotten keeps its snapshot's files and its reserved names
+  until someone aborts it.
+- An abort has to save the catalog first, so it needs a little free space.
 - Conflicts are by record. Setting a picture's caption conflicts with replacing it, but changes to
   different pictures of an album don't conflict.
 - Removing an album conflicts with adding a picture to it. If the album has been made again by the
@@ -61,11 +50,16 @@
   removes it first restores it from pictures/, and warns.
 - `recover` reports each file in found/ until someone moves or deletes it. It leaves alone any file
   that it doesn't know and that isn't in the way.
+- `recover` doesn't report a past repair again, whether a commit made it or a recovery that was then
+  killed. A version that nobody needs is deleted from the vault unread, even if it was saved over.
 - No symbolic link in a store is followed. `recover` moves one that's in place of a folder to found/,
   as it does a folder or a link that's where the engine has to write or delete a file.
 - A damaged page makes its album unusable, and a damaged catalog the whole store, until that file is
   restored from a backup. With an older catalog, restore the files in records/ and vault/ that
   `recover` then reports as removed, too.
+- `recover` reports a catalog that's older than the rest of the store, and goes on from it. It keeps
+  the later commits' pages and pictures, so a newer catalog can still be put back, but it doesn't
+  rebuild their records. Until it has run, the other commands that read the catalog exit with 4.
 - A file that an older catalog has as staged or being copied may be a later commit's. `recover` keeps
   a copy of it in found/, to be moved back to vault/ if the newer catalog turns up.
 - An older catalog is noticed if it lacks a commit that has been marked. A commit marks itself before
