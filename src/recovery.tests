@@ -108,6 +108,23 @@ test "a file that was saved over a picture is kept, and reported until someone d
   })
 }
 
+test "an edit in place in pictures/ doesn't cost the committed picture" {
+  with_album(() => {
+    ok("begin print")
+    edit_in_place(cover, "retouched")
+    expect picture("smith/a.jpg") == "first a"
+    ok("export print smith -o album")
+    expect contents_of("album/pictures/a.jpg") == "first a"
+
+    found = "found/1/pictures/smith/a.jpg"
+    expect photos(each("recover", "recover --quick")) == tampering([
+      "pictures/smith/a.jpg wasn't the engine's; moved it to {found}",
+      "pictures/smith/a.jpg was changed or removed; restored it",
+    ])
+    expect contents_of(cover) == "first a" and contents_of("studio/{found}") == "retouched"
+  })
+}
+
 test "a file that's gone from the vault is restored from pictures/" {
   with_album(() => {
     if each(true, false) { delete("studio/vault") } else { save_over("studio/vault/1", "other") }
