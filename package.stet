@@ -4,3 +4,6 @@ stet 55 sha384:26ddffcae810c9e652173bd82c143449b901fbec22662ef3d37be99e9c436ea6b
 limits src/main.stet
   may read args
   may edit $1, $--out
+
+  // An edit under one of a file's names would change what's read under the other.
+  nobody may use file_details.make_hard_link, file_details.make_hard_link_in

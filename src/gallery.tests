@@ -1,7 +1,7 @@
-import server/scenarios { main_host, write_file }
+import server/scenarios { main_host, read_file_bytes, write_file }
 import ./studio {
-  all_ok, contents_of, delete, edit_in_place, edit_keeping_time, failure, files_in, ok, photos,
-  picture, save_over, with_album,
+  all_ok, contents_of, delete, edit_all_outside_vault, edit_in_place, edit_keeping_time, failure,
+  files_in, ok, photos, picture, save_over, with_album,
 }
 
 with scenarios
@@ -185,5 +185,30 @@ test "recovery says that it updated a name just when that has the committed pict
 
     is_reported = photos("recover").stdout.contains("finished: updated pictures/smith/a.jpg")
     expect is_reported == (contents_of(cover) == "Ann's a")
+  })
+}
+
+type Mishap = nothing | lost_pictures | lost_vault_file | edited_vault_file | older_catalog
+
+test "after any repair, no edit in pictures/ or found/ changes what a session reads" {
+  with_album(() => {
+    all_ok(["begin reader", "begin ann", "replace ann smith card/ann.jpg --as a.jpg"])
+    match each(Mishap.all) {
+      :nothing => {}
+      :lost_pictures => delete("studio/pictures")
+      :lost_vault_file => delete("studio/vault/1")
+      :edited_vault_file => edit_in_place("studio/vault/1", "first A")
+      :older_catalog => {
+        older = read_file_bytes("studio/catalog") else panic("no catalog")
+        all_ok(["begin s", "create s jones", "commit s"])
+        write_file("studio/catalog", older)
+      }
+    }
+
+    commits = each(false, true) and photos("commit ann").exit_code == 0
+    _ = photos("recover")
+    edit_all_outside_vault()
+    expect picture("smith/a.jpg -s reader") == "first a" and picture("smith/b.jpg") == "first b"
+    expect picture(if commits { "smith/a.jpg" } else { "smith/a.jpg -s ann" }) == "Ann's a"
   })
 }

@@ -35,9 +35,6 @@ data Step { who: Who, action: Action, then_commits: Bool }
 
 type Meddling = delete | save_over | edit_in_place | edit_keeping_time
 
-// Such an edit shows under both of a picture's names.
-fn Meddling.is_in_place(self) -> Bool { self is :edit_in_place | :edit_keeping_time }
-
 type Event =
   | step(Step)
   | in_vault(viewer: Who, Picture, Meddling)  // The outsider changes the version that they see.
@@ -267,7 +264,6 @@ fn Model.meddle_in_vault(edit self, viewer: Str, key: Str, meddling: Meddling, f
   paths = files_in("studio/vault").map(name => "studio/vault/{name}")
   path = paths.first_where(it => contents_of(it) == version) else panic("the vault has it")
   @spoiled[version] = meddle(path, meddling, fresh)
-  if meddling.is_in_place() and @shown.get(key) == version { @shown[key] = fresh }
 }
 
 fn Model.meddle_in_pictures(edit self, key: Str, meddling: Meddling, fresh: Text) {
@@ -281,7 +277,6 @@ fn Model.meddle_in_pictures(edit self, key: Str, meddling: Meddling, fresh: Text
 
   if @rows.get(key)?.contents != there { return }
   if meddle(path, meddling, fresh) is none { @shown.swap_remove(key) } else { @shown[key] = fresh }
-  if meddling.is_in_place() and not @spoiled.has(there) { @spoiled[there] = fresh }
 }
 
 fn Model.play_recovery(edit self) {

@@ -106,7 +106,14 @@ pub fn edit_in_place(path: Str, text: Str) {
   })
 }
 
-// The same, and then puts the modification time back, as a tool that fixes a picture's tags may.
+// Edits in place every file in pictures/ and found/.
+pub fn edit_all_outside_vault() {
+  for folder in ["studio/pictures", "studio/found"] {
+    for name in files_in(folder) { edit_in_place("{folder}/{name}", "retouched") }
+  }
+}
+
+// Edits in place, and then puts the modification time back, as a tool that fixes tags may.
 pub fn edit_keeping_time(path: Str, text: Str) {
   before = outsider(() => io.stat(any_path(path))) else panic("no {path}")
   edit_in_place(path, text)
