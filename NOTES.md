@@ -1,15 +1,13 @@
 # Notes
 
 ## Open questions about the spec
-- **What should a session get when someone outside has edited a picture in place?** A file in
-  pictures/ shares its bytes with the vault, so that destroys the only copy. Here the session gets an
-  error, and never other bytes. A second copy of everything would double the disk space.
 - **Will a store be on a disk that ignores case, as a Mac's does?** Here `x.jpg` and `X.JPG` are two
   names. On such a disk sessions read both rightly, but pictures/ has room for just one, and the clash
   is reported as tampering. The alternative is to refuse the second name on every disk.
 
 ## Rules that must always hold
-1. A picture that I open has exactly the bytes that were committed with the record I see.
+1. A picture that I open has exactly the bytes that were committed with the record I see, whatever
+   anyone does to the files in pictures/ or found/.
 2. What my session sees doesn't change while others commit. A file is kept for as long as any
    session can see it, and no longer.
 3. An aborted transaction leaves no trace, and my original files are never touched.
@@ -17,8 +15,9 @@
 5. A name that I've been given for a new picture isn't given to anyone else.
 6. After a crash, a transaction is all there or not there at all, and one that was reported as
    committed is there. Recovery brings the files into line with the records.
-7. Recovery reports a change that someone made behind the engine's back, and a file that they put in
-   pictures/ isn't destroyed.
+7. Recovery reports a change that someone made behind the engine's back, and what they saved in
+   pictures/, in place or as a new file, isn't destroyed.
+8. Neither a crash nor a full disk leaves part of a picture in pictures/.
 
 ## Other rules
 - An incoming file is copied, and is never moved or changed, whatever happens to the transaction.
@@ -40,8 +39,9 @@
   such a session open.
 - A repeated commit or abort is answered as before for the last 1,000 sessions that ended, until the
   name is begun again.
-- A commit exits with 0 once it's durable. If a rename or a deletion then fails, it warns, and the
-  action stays pending. Sessions read the right bytes meanwhile.
+- A commit exits with 0 once it's durable. If a deletion or an update of pictures/ fails, as when
+  there's no room for the copy, it warns, and the action stays pending. The failed copy's space is
+  given back, and sessions read the right bytes meanwhile.
 - If `begin`, `commit` or `recover` can't print, it uses standard error, and keeps its exit code.
 - If a picture is changed in the vault while its rename is pending, it's reported and isn't put in
   pictures/, which keeps the version before it.

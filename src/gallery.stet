@@ -1,7 +1,5 @@
 // pictures/ALBUM/NAME, where the last commit's pictures are ordinary files for other programs to
-// read. Each is a hard link to its file in the vault, so it takes no more space, and someone who
-// deletes it or saves a new file over it takes nothing from a session.
-import file_details
+// read. Each is a copy of its file in the vault, so nothing that's done to it reaches a session.
 import io
 import ./catalog { Publication }
 import ./findings { Finding }
@@ -14,7 +12,8 @@ pub const folder: Str = "pictures"
 // Where files go that someone else has put in the engine's way.
 pub const found_folder: Str = "found"
 
-// A new link is made here, and is then renamed into place. Only the holder of the lock uses it.
+// A new copy is made here, and is then renamed into place. Only the holder of the lock uses it.
+// Older stores may have a file left at this name, so it stays.
 pub const draft_path: Str = "vault/link"
 
 pub fn path_of(address: Address) -> Text { "{folder}/{address}" }
@@ -42,33 +41,43 @@ pub fn publish(
   for above in [folder, album_path[..]] { make_way_for_folder(top, above, edit findings) }
 
   path = path_of(address)
-  if publication.file is some(file) and vault.is_linked_at(top, path, file) { return true }
-
-  // This may take a while, so it comes before the name is checked.
-  is_sound = publication.file is some(file) and vault.is_intact(top, file, verified)
-  was_ours = is_ours(top, path, publication, verified)
-  if not was_ours and top.exists(path) { set_aside(top, path, edit findings) }
-
-  if publication.file is some(file) {
-    // The name may have the good copy already, if an earlier run was cut off.
-    if not is_sound {
-      if vault.has_bytes_of(top, path, file) {
-        copy_back(top, address, file, edit findings)
-        return true
-      }
-
-      findings.push(:lost(address, file.id))
-      return false
+  file = publication.file else {
+    if make_way(top, path, publication, verified, edit findings) {
+      top.remove(path, durable: false)
     }
 
-    top.make_folders(album_path, durable: false)
-    place(top, file, path, replacing: was_ours)
-  } else {
-    if was_ours { top.remove(path, durable: false) }
     if top.exists(album_path) { _ = top.remove_folder_if_empty(album_path, durable: false) }
+    return true
+  }
+
+  // If an earlier run was cut off, the name may have its copy already, and that may be the last
+  // good one.
+  if vault.is_intact(top, file, verified) {
+    if not is_placed(top, path, file) {
+      place(top, address, file, publication, verified, edit findings)
+    }
+  } else if vault.has_bytes_of(top, path, file) {
+    copy_back(top, address, file, edit findings)
+  } else {
+    _ = make_way(top, path, publication, verified, edit findings)
+    findings.push(:lost(address, file.id))
+    return false
   }
 
   true
+}
+
+// Sets aside an outside file at `path`. Returns whether a committed version is there instead.
+fn make_way(
+  top: io.Folder,
+  path: Str,
+  publication: Publication,
+  verified: Verified,
+  edit findings: List<Finding>,
+) -> Bool {
+  if is_ours(top, path, publication, verified) { return true }
+  if top.exists(path) { set_aside(top, path, edit findings) }
+  false
 }
 
 // Only a file that has a committed version's bytes may be overwritten or deleted.
@@ -77,12 +86,49 @@ fn is_ours(top: io.Folder, path: Str, publication: Publication, verified: Verifi
     or (publication.file is some(file) and vault.has_bytes_of(top, path, file, verified))
 }
 
-fn place(top: io.Folder, file: StoredFile, path: Str, replacing: Bool) {
-  link_or_copy(top, vault.path_of(file.id), draft_path)
-  if replacing {
-    top.rename(draft_path, path, durable: false)
-  } else {
-    top.rename_new(draft_path, path, durable: false)
+// Whether `path` is as `place` leaves it.
+fn is_placed(top: io.Folder, path: Str, file: StoredFile) -> Bool {
+  vault.resembles(top, path, file)
+    and not vault.has_other_name(top, path)
+    and vault.has_bytes_of(top, path, file)
+}
+
+fn place(
+  top: io.Folder,
+  address: Address,
+  file: StoredFile,
+  publication: Publication,
+  verified: Verified,
+  edit findings: List<Finding>,
+) {
+  path = path_of(address)
+
+  // The copy may take a while, so it comes before the name is checked.
+  with_copy(top, file, vault.path_of(file.id), () => {
+    top.make_folders(path_of(address.owner()), durable: false)
+    if make_way(top, path, publication, verified, edit findings) {
+      top.rename(draft_path, path, durable: false)
+    } else {
+      top.rename_new(draft_path, path, durable: false)
+    }
+  })
+}
+
+// Makes a durable copy at `draft_path` of the version at `from`, for `put_in_place` to rename.
+fn with_copy(top: io.Folder, file: StoredFile, from: Str, put_in_place: fn() fails io.Error) {
+  with_draft(top, () => {
+    vault.duplicate(top, file, from, draft_path)
+    top.sync(draft_path)
+    put_in_place()
+  })
+}
+
+// Frees `draft_path` for `work`, and gives its space back if that fails.
+fn with_draft(top: io.Folder, work: fn() fails io.Error) {
+  top.remove(draft_path, durable: false)
+  work() catch failure {
+    top.remove(draft_path, durable: false)
+    fail failure
   }
 }
 
@@ -98,7 +144,7 @@ pub fn rescue(
 ) {
   path = path_of(address)
   for file in publication.replaces {
-    if not kept.has(file.id) or vault.is_linked_at(top, path, file) { continue }
+    if not kept.has(file.id) { continue }
     if not vault.is_intact(top, file) and vault.has_bytes_of(top, path, file) {
       copy_back(top, address, file, edit findings)
     }
@@ -110,17 +156,8 @@ pub fn copy_back(top: io.Folder, address: Address, file: StoredFile, edit findin
   stored = vault.path_of(file.id)
   if top.exists(stored) { set_aside(top, stored, edit findings) }
   top.make_folders(vault.folder)
-  link_or_copy(top, path_of(address), draft_path)
-  top.rename_new(draft_path, stored)
+  with_copy(top, file, path_of(address), () => top.rename_new(draft_path, stored))
   findings.push(:restored(stored))
-}
-
-// Some disks, such as exFAT, have no hard links.
-fn link_or_copy(top: io.Folder, from: Str, to: Str) {
-  top.remove(to, durable: false)
-  file_details.make_hard_link_in(top, from, to) catch io.Error { reason: :unsupported, .. } {
-    top.copy_file(from, to)
-  }
 }
 
 // Makes what `publish` did at these addresses durable, and clears up after one that was cut off.
@@ -159,11 +196,14 @@ fn set_aside(top: io.Folder, path: Str, edit findings: List<Finding>) {
   findings.push(:set_aside(path, destination))
 }
 
-// Gives a file in the vault another name in found/, and returns that.
+// Copies a file in the vault to found/, and returns the copy's path.
 pub fn copy_aside(top: io.Folder, path: Str) -> Text {
   destination = make_room_in_found(top, path)
-  link_or_copy(top, path, draft_path)
-  top.rename_new(draft_path, destination)
+  with_draft(top, () => {
+    top.copy_file(path, draft_path)
+    top.rename_new(draft_path, destination)
+  })
+
   destination
 }
 

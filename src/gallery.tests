@@ -212,3 +212,23 @@ test "after any repair, no edit in pictures/ or found/ changes what a session re
     expect picture(if commits { "smith/a.jpg" } else { "smith/a.jpg -s ann" }) == "Ann's a"
   })
 }
+
+test "a full disk leaves no part of a picture in pictures/, and gets its space back" {
+  with_album(() => {
+    large = "x".repeat(50_000)
+    write_file("card/large.jpg", large)
+    all_ok(["begin ann", "replace ann smith card/large.jpg --as a.jpg"])
+    main_host().edit_disk(disk => disk.free_bytes = 20_000)
+    committed = photos("commit ann")
+    expect committed.exit_code == 0 and committed.stderr.starts_with("photos: still pending: ")
+    expect files_in("studio").join(" ")
+      == "catalog last-commit-2 pictures/smith/a.jpg pictures/smith/b.jpg records/2 vault/2 vault/3"
+    expect photos("recover").exit_code == 5 and files_in("studio/vault") == ["2", "3"]
+    expect contents_of(cover) == "first a"
+
+    main_host().edit_disk(disk => disk.free_bytes = 200_000)
+    expect picture("smith/a.jpg") == large
+    expect ok("recover") == "finished: updated pictures/smith/a.jpg\n"
+    expect contents_of(cover) == large
+  })
+}

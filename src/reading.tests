@@ -70,7 +70,7 @@ test "an export leaves nothing if a picture is damaged, and overwrites nothing" 
       == failure(1, "the output can't be inside the store")
     expect photos("export reader smith -o nowhere/album")
       == failure(5, "the export's folder couldn't be saved: no such file or folder")
-    edit_in_place("studio/pictures/smith/b.jpg", "first B")
+    edit_in_place("studio/vault/2", "first B")
     expect photos("export reader smith -o album")
       == failure(4, "vault/2 was changed outside the engine")
     expect files_in("album") == []

@@ -13,7 +13,7 @@ import ./records { StoredFile }
 import ./store { Store }
 import ./vault { Verified }
 
-// `:quick` passes over a file in the vault that still has its size and modification time.
+// `:quick` passes over a picture that still has its size and modification time.
 pub type Scrutiny = quick | full
 
 pub fn recover(path: Path, aborts_sessions: Bool, scrutiny: Scrutiny) -> List<Finding> {
@@ -152,27 +152,16 @@ fn remove_drafts(turn: Store, edit findings: List<Finding>) {
 fn looks_sound(top: io.Folder, version: Version, scrutiny: Scrutiny) -> Bool {
   // `examine` reads it again, and reports an error that lasts.
   {
-    looks_intact(top, version.file, scrutiny)
-      and (not version.is_published or is_in_gallery(top, version))
+    looks_intact(top, vault.path_of(version.file.id), version.file, scrutiny)
+      and (not version.is_published
+        or looks_intact(top, gallery.path_of(version.address), version.file, scrutiny))
   } catch io.Error(_) {
     false
   }
 }
 
-fn looks_intact(top: io.Folder, file: StoredFile, scrutiny: Scrutiny) -> Bool {
-  if scrutiny is :quick and vault.look(top, vault.path_of(file.id)) is some(stat) {
-    if stat.kind is :file and stat.size == file.size and stat.modified == file.modified {
-      return true
-    }
-  }
-
-  vault.is_intact(top, file)
-}
-
-// For a version whose file in the vault is intact, which saves reading it again by another name.
-fn is_in_gallery(top: io.Folder, version: Version) -> Bool {
-  path = gallery.path_of(version.address)
-  vault.is_linked_at(top, path, version.file) or vault.has_bytes_of(top, path, version.file)
+fn looks_intact(top: io.Folder, path: Str, file: StoredFile, scrutiny: Scrutiny) -> Bool {
+  (scrutiny is :quick and vault.resembles(top, path, file)) or vault.has_bytes_of(top, path, file)
 }
 
 fn examine_all(path: Path, suspects: Set<Int>, edit findings: List<Finding>) {
@@ -185,11 +174,14 @@ fn examine_all(path: Path, suspects: Set<Int>, edit findings: List<Finding>) {
   }
 }
 
-// A published version has two names, and one that's intact can restore the other.
+// A published version has two copies, and one that's intact can restore the other.
 fn examine(top: io.Folder, version: Version, edit findings: List<Finding>) {
   (address, file) = (version.address, version.file)
   if vault.is_intact(top, file) {
-    if not version.is_published or is_in_gallery(top, version) { return }
+    if not version.is_published or vault.has_bytes_of(top, gallery.path_of(address), file) {
+      return
+    }
+
     {
       if not gallery.publish(top, address, Publication { file }, Verified(), edit findings) {
         return

@@ -1,8 +1,8 @@
 import sim
 import server/scenarios { CommandResult, main_host, start_command, write_file }
 import ./studio {
-  all_ok, contents_of, delete, edit_in_place, files_in, make_link, move_behind_link, ok, photos,
-  picture, save_over, with_album,
+  all_ok, contents_of, delete, edit_in_place, edit_keeping_time, files_in, is_read_only, make_link,
+  move_behind_link, ok, photos, picture, save_over, with_album,
 }
 
 with scenarios
@@ -133,9 +133,33 @@ test "a file that's gone from the vault is restored from pictures/" {
   })
 }
 
-test "a picture that was edited in place is reported, and replacing it adopts the edit" {
+test "a picture that was edited in place in the vault is restored from pictures/" {
   with_album(() => {
-    edit_in_place(cover, "first A")
+    edit_in_place("studio/vault/1", "first A")
+    expect photos(each("recover", "recover --quick")) == tampering([
+      "vault/1 wasn't the engine's; moved it to found/1/vault/1",
+      "vault/1 was changed or removed; restored it",
+    ])
+    expect picture("smith/a.jpg") == "first a" and is_read_only("studio/vault/1")
+  })
+}
+
+test "a quick recovery trusts the size and time of either copy, even a restored one" {
+  with_album(() => {
+    path = each(cover, "studio/vault/1")
+    for _ in 0..2 {
+      expect is_read_only(path)
+      edit_keeping_time(path, "first A")
+      expect ok("recover --quick") == ""
+      expect photos("recover").exit_code == 4 and contents_of(path) == "first a"
+      delete("studio/found")
+    }
+  })
+}
+
+test "a picture with both copies edited is reported, and replacing it adopts the edit" {
+  with_album(() => {
+    for path in [cover, "studio/vault/1"] { edit_in_place(path, "first A") }
     expect photos(each("recover", "recover --quick"))
       == tampering(["vault/1, a version of smith/a.jpg, was changed or removed"])
     all_ok(["begin s", "replace s smith {cover}", "commit s"])

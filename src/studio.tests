@@ -74,6 +74,10 @@ pub fn contents_of(path: Str) -> Text? {
   outsider(() => if io.exists(any_path(path)) { some(io.read_text(any_path(path))) } else { none })
 }
 
+pub fn is_read_only(path: Str) -> Bool {
+  outsider(() => file_details.metadata(any_path(path), follow: false))?.mode == 0o444
+}
+
 pub fn delete(path: Str) { outsider(() => io.remove_tree(any_path(path))) }
 
 // Puts a new file at the name, as most editors do.

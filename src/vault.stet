@@ -58,6 +58,20 @@ pub fn read<E>(opened: io.File, file: StoredFile, add: fn([u8]) fails E) {
   if hash.digest() != file.digest { fail Damage.changed(path_of(file.id)) }
 }
 
+// Makes `to` a new, read-only copy of the version at `from`, and fails unless that had the right
+// bytes. The caller has to sync the copy, or to remove it if this fails.
+pub fn duplicate(top: io.Folder, file: StoredFile, from: Str, to: Str) {
+  source = top.open(from)
+  mode = file_details.metadata_of(source).mode & read_only_mode
+  target = top.create_new(to, replacing: none, mode: mode)
+  read(source, file, chunk => target.add(chunk)) catch Damage(_) { fail source.error(:changed) }
+
+  // On a disk that doesn't let us set the time, `recover --quick` just has to read the copy.
+  file_details.set_metadata(target, modified: file.modified) catch e {
+    if e.reason is not :denied | :unsupported { fail e }
+  }
+}
+
 // A file at one moment. Unlike its modification time, `changed` can't be put back after an edit.
 data Stamp { device: Int, inode: Int, modified: FileTime, changed: FileTime }
 
@@ -97,10 +111,15 @@ pub fn has_bytes_of(
   hash.digest() == file.digest
 }
 
-// Whether `path` is a name of this version's file in the vault.
-pub fn is_linked_at(top: io.Folder, path: Str, file: StoredFile) -> Bool {
+// Whether `path` is a regular file with this version's size and modification time.
+pub fn resembles(top: io.Folder, path: Str, file: StoredFile) -> Bool {
   stat = look(top, path) else return false
-  look(top, path_of(file.id)) is some(stored) and stored.is_same_file(stat)
+  stat.kind is :file and stat.size == file.size and stat.modified == file.modified
+}
+
+// Whether the file at `path` has a hard link, through which it could be edited.
+pub fn has_other_name(top: io.Folder, path: Str) -> Bool {
+  file_details.metadata_in(top, path) is some(it) and it.links > 1
 }
 
 // Returns none if nothing is at `path`. What's behind a symbolic link isn't part of the store.

@@ -36,7 +36,8 @@ photos recover
 
 # A commit rescues a picture that an older session sees, if its file in the vault has gone.
 photos begin export
-rm "$(find studio/vault -samefile studio/pictures/smith/pictureaaab)"
+digest=$(sha256sum < retouched/pictureaaab | cut -d ' ' -f 1)
+rm "$(sha256sum studio/vault/* | grep "^$digest" | cut -d ' ' -f 3)"
 photos begin ann
 photos remove ann smith/pictureaaab
 photos commit ann 2> report
@@ -77,7 +78,7 @@ photos export ann "$latin" -o latin
 photos commit ann
 cmp "latin/pictures/$latin" "studio/pictures/$latin/$latin"
 
-# An edit that keeps the size and the time is still caught.
+# An edit that keeps the size and the time is still caught, and costs neither version.
 picture=studio/pictures/smith/pictureaaaa
 touch -r "$picture" stamp
 chmod u+w "$picture"
@@ -86,4 +87,6 @@ touch -r stamp "$picture"
 code=0
 photos recover > report || code=$?
 test "$code" -eq 4
-grep -qF 'a version of smith/pictureaaaa, was changed or removed' report
+grep -qF 'pictures/smith/pictureaaaa was changed or removed; restored it' report
+cmp retouched/pictureaaaa "$picture"
+cmp card/pictureaaaa studio/found/1/pictures/smith/pictureaaaa
