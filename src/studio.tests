@@ -78,6 +78,8 @@ pub fn is_read_only(path: Str) -> Bool {
   outsider(() => file_details.metadata(any_path(path), follow: false))?.mode == 0o444
 }
 
+pub fn chmod(path: Str, mode: u16) { outsider(() => file_details.chmod(any_path(path), mode)) }
+
 pub fn delete(path: Str) { outsider(() => io.remove_tree(any_path(path))) }
 
 // Puts a new file at the name, as most editors do.
