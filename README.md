@@ -62,6 +62,7 @@ tampering, and 5 if a file couldn't be read or written.
 | `records/N` | A page, which is one version of one album's records |
 | `vault/N` | One version of one picture, whether it's staged, current or old. Sessions read these |
 | `pictures/ALBUM/NAME` | The last commit's pictures, for other programs to read. They're read-only copies, so no edit to one reaches a session |
+| `.drafts-N/` | The copies that a running commit has made for pictures/ |
 | `found/` | Outside files that were in the engine's way |
 
 A copy goes on the pending list before it starts, and a commit puts its renames and deletions there.

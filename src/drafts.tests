@@ -1,6 +1,10 @@
 // A commit's work on its pictures, which mustn't hold up other commands.
-import server/scenarios { main_host, start_command }
-import ./studio { all_ok, chmod, contents_of, files_in, with_album }
+import unix { SignalKind }
+import server/scenarios { main_host, start_command, write_file }
+import ./studio {
+  all_ok, chmod, contents_of, edit_in_place, edit_keeping_time, files_in, ok, photos, picture,
+  save_over, with_album,
+}
 
 with scenarios
 
@@ -26,5 +30,102 @@ test "a commit opens no picture while it has the store locked" {
     main_host().edit_disk(disk => disk.ignores_modes = true)
     expect files_in("studio/pictures") == ["smith/a.jpg", "smith/bob.jpg"]
     expect contents_of("studio/pictures/smith/a.jpg") == "Ann's a"
+  })
+}
+
+const cover: Str = "studio/pictures/smith/a.jpg"
+
+// Stops Ann's commit between two of its copies, runs `meanwhile`, and sends the commit the signal
+// that this returns. Returns its exit code.
+fn commit_with_pause(meanwhile: fn() -> SignalKind) -> Int? {
+  all_ok(["begin ann", "replace ann smith card/ann.jpg --as a.jpg"])
+  ok("attach ann smith card/ann.jpg card/bob.jpg")
+  main_host().set_disk_fault(:stalled("studio/vault/5"))
+  committer = start_command("studio commit ann")
+  expect committer.wait_for_exit(10s) is none
+  expect contents_of("studio/.drafts-1/3") == "Ann's a"
+  committer.signal(:stop)
+  main_host().set_disk_fault(:ok)
+  committer.signal(meanwhile())
+  committer.wait_for_exit(10s)
+}
+
+fn has_drafts() -> Bool {
+  main_host().edit_disk(disk => disk.is_folder("studio/.drafts-1"))
+}
+
+test "others go on while a commit copies, and however it ends, it leaves no copy behind" {
+  with_album(() => {
+    (commands, exit_code, shown) = each(
+      ("recover", 0, "Ann's a"),
+      ("abort ann", 1, "first a"),
+      ("begin bob, replace bob smith card/bob.jpg --as a.jpg, commit bob", 3, "Bob's a"),
+    )
+
+    expect commit_with_pause(() => {
+      for command in commands.split(',') { ok(command) }
+      :cont
+    }) == exit_code
+
+    expect contents_of(cover) == shown and not has_drafts()
+    expect ok("recover") == ""
+  })
+}
+
+test "the next command that writes removes a killed commit's copies" {
+  with_album(() => {
+    expect commit_with_pause(() => :kill) == 137
+    ok(each("begin bob", "commit ann", "abort ann", "recover"))
+    expect not has_drafts() and ok("recover") == ""
+  })
+}
+
+test "a copy that's changed before its commit ends isn't published" {
+  with_album(() => {
+    expect commit_with_pause(() => {
+      edit_keeping_time("studio/.drafts-1/3", "Ann's A")
+      :cont
+    }) == 0
+
+    expect contents_of(cover) == "Ann's a"
+  })
+}
+
+test "a commit keeps what's saved over a picture after it has read that" {
+  with_album(() => {
+    ok("begin ann")
+    ok(each("replace ann smith card/ann.jpg --as a.jpg", "remove ann smith/a.jpg"))
+    main_host().set_disk_fault(:stalled("studio/records/1"))
+    committer = start_command("studio commit ann")
+    expect committer.wait_for_exit(10s) is none
+    if each(false, true) {
+      save_over(cover, "first A")
+    } else {
+      edit_keeping_time(cover, "first A")
+    }
+
+    main_host().set_disk_fault(:ok)
+    expect committer.wait_for_exit(10s) == 0
+    expect contents_of("studio/found/1/pictures/smith/a.jpg") == "first A"
+  })
+}
+
+test "with any amount of room, a commit leaves whole pictures and no copy behind" {
+  with_album(() => {
+    large = "x".repeat(3000)
+    write_file("card/large.jpg", large)
+    all_ok(["begin ann", "replace ann smith card/large.jpg --as a.jpg"])
+    ok("attach ann smith card/large.jpg")
+    room = each(0..=16) * 500
+    main_host().edit_disk(disk => disk.free_bytes = room)
+    is_committed = photos("commit ann").exit_code == 0
+    main_host().edit_disk(disk => disk.free_bytes = 100_000)
+
+    expect picture("smith/a.jpg") == if is_committed { large } else { "first a" }
+    expect contents_of(cover) == "first a" or (is_committed and contents_of(cover) == large)
+    expect (contents_of("studio/pictures/smith/large.jpg") else large) == large
+    expect not has_drafts() and not files_in("studio/vault").has("link")
+    ok("commit ann")
+    expect contents_of(cover) == large and ok("recover") == ""
   })
 }

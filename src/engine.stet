@@ -2,14 +2,16 @@
 import io
 import ./catalog { Catalog, Outcome }
 import ./display
+import ./drafts { Drafts }
 import ./findings { Finding }
+import ./gallery
 import ./history { Commit }
 import ./names { Address, Name }
 import ./pages
 import ./paging
 import ./pending
 import ./problems { Damage, Refusal }
-import ./records { Record, Records, StoredFile }
+import ./records { Changes, Record, Records }
 import ./store { Store }
 import ./vault { Verified }
 
@@ -75,35 +77,65 @@ pub fn remove(edit turn: Store, session: Name, address: Address) {
   turn.change(catalog => for at, record in removed { catalog.write(session, at, record, none) })
 }
 
-// Reads the pictures that the session's commit has to check, so that it needn't with the store
-// locked.
-pub fn verify_ahead(path: Path, session: Name) -> Verified {
-  files = files_changed(store.open_to_read(path).catalog, session)
-  top = io.Folder.open_to_read(path)
+// Reads and copies the session's pictures with the store unlocked, and then commits it.
+pub fn prepare_and_commit(path: Path, session: Name) -> Outcome {
+  (changes, copies) = start_commit(path, session)
+  outcome = finish_commit(path, session, changes, copies) catch failure {
+    discard(path, copies)
+    fail failure
+  }
+
+  discard(path, copies)
+  outcome
+}
+
+// Returns the session's changes to files, and a folder for copies if they bring any in.
+fn start_commit(path: Path, name: Name) -> (Changes, Drafts?) {
+  turn = store.open_to_write(path)
+  session = turn.catalog.sessions.get(name) else return (Map(), none)
+  changes = session.changes.filter((_, change) => change.before?.file != change.after?.file)
+  if changes.all((_, change) => change.staged_file() is none) { return (changes, none) }
+
+  // An earlier try's copies may be taking the room. The commit's turn reports any that stay.
+  var findings = List<Finding>()
+  drafts.sweep(turn, edit findings)
+  (changes, drafts.open(turn))
+}
+
+fn finish_commit(path: Path, session: Name, changes: Changes, copies: Drafts?) -> Outcome {
+  verified = prepare(io.Folder.open_to_edit(path), changes, copies)
+  take_turn(path, verified, turn => commit(edit turn, session, verified))
+}
+
+// Whatever fails here is tried again in the commit's turn, which reports an error that lasts.
+fn prepare(top: io.Folder, changes: Changes, copies: Drafts?) -> Verified {
   var verified = Verified()
-  for file in files {
-    // The commit reads it again, and reports an error that lasts.
-    verified.add_if_intact(top, file) catch io.Error(_) {}
+  if copies is some(folder) {
+    staged = changes.filter_map((_, change) => change.staged_file())
+    verified.add_copies(top, staged, folder.path) catch io.Error(_) {}
+  }
+
+  for address, change in changes {
+    if change.after?.file is some(file) {
+      verified.add_if_intact(top, vault.path_of(file.id), file) catch io.Error(_) {}
+    }
+
+    file = change.before?.file else continue
+    for at in [vault.path_of(file.id), gallery.path_of(address)] {
+      verified.add_if_intact(top, at, file) catch io.Error(_) {}
+    }
   }
 
   verified
 }
 
-// The versions that a session brings in, replaces or removes.
-fn files_changed(catalog: Catalog, name: Name) -> List<StoredFile> {
-  session = catalog.sessions.get(name) else return []
-  var files = List<StoredFile>()
-  for _, change in session.changes {
-    if change.before?.file == change.after?.file { continue }
-    if change.before?.file is some(file) { files.push(file) }
-    if change.after?.file is some(file) { files.push(file) }
-  }
-
-  files
+fn discard(path: Path, copies: Drafts?) {
+  folder = copies else return
+  io.Folder.open_to_edit(path).remove_tree(folder.path) catch e { warn([:stuck(e)]) }
 }
 
 // If the session has already ended, this says how, so a commit that was cut off can be repeated.
-pub fn commit(edit turn: Store, session: Name, verified: Verified) -> Outcome {
+fn commit(edit turn: Store, session: Name, verified: Verified) -> Outcome {
   // Nothing is committed until the check for conflicts has passed and the pages are saved.
   claim before Catalog.commit { records.merge returned _ and pages.write returned _ }
   claim before Catalog.commit(catalog, _, written) { paging.are_new(catalog, written) }

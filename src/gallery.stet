@@ -12,8 +12,7 @@ pub const folder: Str = "pictures"
 // Where files go that someone else has put in the engine's way.
 pub const found_folder: Str = "found"
 
-// A new copy is made here, and is then renamed into place. Only the holder of the lock uses it.
-// Older stores may have a file left at this name, so it stays.
+// The holder of the store's lock makes a copy here, and then renames it into place.
 pub const draft_path: Str = "vault/link"
 
 pub fn path_of(address: Address) -> Text { "{folder}/{address}" }
@@ -35,7 +34,9 @@ pub fn publish(
   claim before io.Folder.rename(to: replaced) { is_ours(path: replaced) returned true }
 
   // A file is only published once it has been checked.
-  claim before place(file: placed) { vault.is_intact(file: placed) returned true }
+  claim before place {
+    any vault.is_intact(file: checked) returned true { publication.file == checked }
+  }
 
   album_path = path_of(address.owner())
   for above in [folder, album_path[..]] { make_way_for_folder(top, above, edit findings) }
@@ -53,8 +54,15 @@ pub fn publish(
   // If an earlier run was cut off, the name may have its copy already, and that may be the last
   // good one.
   if vault.is_intact(top, file, verified) {
-    if not is_placed(top, path, file) {
-      place(top, address, file, publication, verified, edit findings)
+    if is_placed(top, path, file, verified) { return true }
+
+    // A copy may take a while, so it comes before the name is checked.
+    if verified.copy_of(top, file) is some(draft) {
+      place(top, draft, address, publication, verified, edit findings)
+    } else {
+      with_copy(top, file, vault.path_of(file.id), () => {
+        place(top, draft_path, address, publication, verified, edit findings)
+      })
     }
   } else if vault.has_bytes_of(top, path, file) {
     copy_back(top, address, file, edit findings)
@@ -87,31 +95,27 @@ fn is_ours(top: io.Folder, path: Str, publication: Publication, verified: Verifi
 }
 
 // Whether `path` is as `place` leaves it.
-fn is_placed(top: io.Folder, path: Str, file: StoredFile) -> Bool {
+fn is_placed(top: io.Folder, path: Str, file: StoredFile, verified: Verified) -> Bool {
   vault.resembles(top, path, file)
     and not vault.has_other_name(top, path)
-    and vault.has_bytes_of(top, path, file)
+    and vault.has_bytes_of(top, path, file, verified)
 }
 
 fn place(
   top: io.Folder,
+  draft: Str,
   address: Address,
-  file: StoredFile,
   publication: Publication,
   verified: Verified,
   edit findings: List<Finding>,
 ) {
   path = path_of(address)
-
-  // The copy may take a while, so it comes before the name is checked.
-  with_copy(top, file, vault.path_of(file.id), () => {
-    top.make_folders(path_of(address.owner()), durable: false)
-    if make_way(top, path, publication, verified, edit findings) {
-      top.rename(draft_path, path, durable: false)
-    } else {
-      top.rename_new(draft_path, path, durable: false)
-    }
-  })
+  top.make_folders(path_of(address.owner()), durable: false)
+  if make_way(top, path, publication, verified, edit findings) {
+    top.rename(draft, path, durable: false)
+  } else {
+    top.rename_new(draft, path, durable: false)
+  }
 }
 
 // Makes a durable copy at `draft_path` of the version at `from`, for `put_in_place` to rename.
@@ -140,12 +144,13 @@ pub fn rescue(
   address: Address,
   publication: Publication,
   kept: Set<Int>,
+  verified: Verified,
   edit findings: List<Finding>,
 ) {
   path = path_of(address)
   for file in publication.replaces {
     if not kept.has(file.id) { continue }
-    if not vault.is_intact(top, file) and vault.has_bytes_of(top, path, file) {
+    if not vault.is_intact(top, file, verified) and vault.has_bytes_of(top, path, file, verified) {
       copy_back(top, address, file, edit findings)
     }
   }

@@ -143,8 +143,7 @@ fn incoming(file: cli.File, name: Name?) -> Incoming {
 }
 
 fn commit(path: Path, session: Name) -> Exit {
-  verified = engine.verify_ahead(path, session)
-  match take_turn(path, turn => engine.commit(edit turn, session, verified)) {
+  match engine.prepare_and_commit(path, session) {
     :committed(number) => {
       announce("committed {number}\n")
       :done

@@ -2,6 +2,7 @@
 // once its effect is durable, so a crash at any point just leaves work for the next command.
 import io
 import ./catalog { Deletion, Transfer }
+import ./drafts
 import ./findings { Finding }
 import ./gallery
 import ./names { Address, Name }
@@ -12,6 +13,7 @@ import ./vault { Verified }
 // Does every action that it can. One that fails stays on the list, and doesn't hold up the others.
 pub fn settle(edit turn: Store, verified: Verified = Verified()) -> List<Finding> {
   var findings = List<Finding>()
+  drafts.sweep(turn, edit findings)
   turn.mark_last_commit() catch e { findings.push(:stuck(e)) }
   canceled = cancel_dead_transfers(turn, edit findings)
   published = publish_all(turn, verified, edit findings)
@@ -77,7 +79,7 @@ fn publish_all(turn: Store, verified: Verified, edit findings: List<Finding>) ->
   var published = Set<Address>(), updated = List<Address>()
   for address, publication in turn.catalog.publications {
     is_updated = {
-      gallery.rescue(turn.folder, address, publication, kept, edit findings)
+      gallery.rescue(turn.folder, address, publication, kept, verified, edit findings)
       gallery.publish(turn.folder, address, publication, verified, edit findings)
     } catch e {
       findings.push(:stuck(e))

@@ -81,14 +81,44 @@ fn stamp_of(top: io.Folder, path: Str) -> Stamp? {
 }
 
 // The files that this command has found to have the right bytes, by their versions' ids. They
-// needn't be read again while their stamps are the same.
-pub type Verified { stamps: Map<Int, Stamp> }
+// needn't be read again while their stamps are the same. `copies` has the paths of those that it
+// has made for pictures/, which are durable.
+pub type Verified { stamps: Set<(Int, Stamp)>, copies: Map<Int, Text> }
 
-pub fn Verified.new() -> Verified { Verified { stamps: Map() } }
+pub fn Verified.new() -> Verified { Verified { stamps: Set(), copies: Map() } }
 
-pub fn Verified.add_if_intact(edit self, top: io.Folder, file: StoredFile) {
-  stamp = stamp_of(top, path_of(file.id)) else return
-  if is_intact(top, file) { @stamps[file.id] = stamp }
+pub fn Verified.add_if_intact(edit self, top: io.Folder, path: Str, file: StoredFile) {
+  stamp = stamp_of(top, path) else return
+  if has_bytes_of(top, path, file, self) { @stamps.add((file.id, stamp)) }
+}
+
+// Copies each of these versions that it can from the vault to the folder `into`.
+pub fn Verified.add_copies(edit self, top: io.Folder, files: [StoredFile], into: Str) {
+  var copies = Map<Int, Text>()
+  for file in files {
+    path = "{into}/{file.id}"
+    @add_copy(top, file, path) catch io.Error(_) {
+      top.remove(path, durable: false)
+      continue
+    }
+
+    copies[file.id] = path
+  }
+
+  top.sync_all(copies.values())
+  for id, path in copies { @copies[id] = path }
+}
+
+fn Verified.add_copy(edit self, top: io.Folder, file: StoredFile, path: Str) {
+  original = stamp_of(top, path_of(file.id))
+  duplicate(top, file, path_of(file.id), path)
+  for stamp in [original, stamp_of(top, path)] { @stamps.add((file.id, stamp else continue)) }
+}
+
+// The path of the copy that `add_copies` made, if that still has the version's bytes.
+pub fn Verified.copy_of(self, top: io.Folder, file: StoredFile) -> Text? {
+  path = try @copies.get(file.id)
+  if has_bytes_of(top, path, file, self) { path } else { none }
 }
 
 pub fn is_intact(top: io.Folder, file: StoredFile, verified: Verified = Verified()) -> Bool {
@@ -104,7 +134,9 @@ pub fn has_bytes_of(
 ) -> Bool {
   stat = look(top, path) else return false
   if stat.kind is not :file or stat.size != file.size { return false }
-  if verified.stamps.get(file.id) is some(stamp) and stamp_of(top, path) == stamp { return true }
+  if not verified.stamps.is_empty() and stamp_of(top, path) is some(stamp) {
+    if verified.stamps.has((file.id, stamp)) { return true }
+  }
 
   var hash = Sha256.new()
   top.open(path).read_with(chunk => hash.add(chunk))
