@@ -55,6 +55,9 @@
   that it doesn't know and that isn't in the way.
 - `recover` doesn't report a past repair again, whether a commit made it or a recovery that was then
   killed. A version that nobody needs is deleted from the vault unread, even if it was saved over.
+- `recover` replaces an intact file in the vault with a copy if it has any hard link, even one outside
+  the store. It only prints a line if the link was the picture's name in pictures/. With no room for
+  the copy it exits with 5, and the next run tries again.
 - No symbolic link in a store is followed. `recover` moves one that's in place of a folder to found/,
   as it does a folder or a link that's where the engine has to write or delete a file.
 - A damaged page makes its album unusable, and a damaged catalog the whole store, until that file is
@@ -64,7 +67,8 @@
   the later commits' pages and pictures, so a newer catalog can still be put back, but it doesn't
   rebuild their records. Until it has run, the other commands that read the catalog exit with 4.
 - A file that an older catalog has as staged or being copied may be a later commit's. `recover` keeps
-  a copy of it in found/, to be moved back to vault/ if the newer catalog turns up.
+  a copy of it in found/, to be moved back to vault/ if the newer catalog turns up. It doesn't go
+  on until there's room for those copies.
 - An older catalog is noticed if it lacks a commit that has been marked. A commit marks itself before
   it exits, or if it's cut off or warns, the next command that writes does. A catalog that only lacks
   the work of open sessions isn't reported, though the files that they staged are.

@@ -165,6 +165,13 @@ pub fn copy_back(top: io.Folder, address: Address, file: StoredFile, edit findin
   findings.push(:restored(stored))
 }
 
+// Older builds put hard links to the vault in pictures/ and found/. This gives the vault a new file
+// for the version, which cuts off every such link, wherever someone has moved it since.
+pub fn unshare(top: io.Folder, file: StoredFile) {
+  stored = vault.path_of(file.id)
+  with_copy(top, file, stored, () => top.rename(draft_path, stored))
+}
+
 // Makes what `publish` did at these addresses durable, and clears up after one that was cut off.
 pub fn sync(top: io.Folder, addresses: Set<Address>) {
   if top.exists(draft_path) { top.remove(draft_path, durable: false) }

@@ -152,7 +152,9 @@ fn remove_drafts(turn: Store, edit findings: List<Finding>) {
 fn looks_sound(top: io.Folder, version: Version, scrutiny: Scrutiny) -> Bool {
   // `examine` reads it again, and reports an error that lasts.
   {
-    looks_intact(top, vault.path_of(version.file.id), version.file, scrutiny)
+    stored = vault.path_of(version.file.id)
+    not vault.has_other_name(top, stored)
+      and looks_intact(top, stored, version.file, scrutiny)
       and (not version.is_published
         or looks_intact(top, gallery.path_of(version.address), version.file, scrutiny))
   } catch io.Error(_) {
@@ -178,6 +180,7 @@ fn examine_all(path: Path, suspects: Set<Int>, edit findings: List<Finding>) {
 fn examine(top: io.Folder, version: Version, edit findings: List<Finding>) {
   (address, file) = (version.address, version.file)
   if vault.is_intact(top, file) {
+    protect(top, version, edit findings) catch e { findings.push(:stuck(e)) }
     if not version.is_published or vault.has_bytes_of(top, gallery.path_of(address), file) {
       return
     }
@@ -199,5 +202,17 @@ fn examine(top: io.Folder, version: Version, edit findings: List<Finding>) {
     }
   } else {
     findings.push(:lost(address, file.id))
+  }
+}
+
+// Keeps outside edits from reaching an intact version that an older build stored.
+fn protect(top: io.Folder, version: Version, edit findings: List<Finding>) {
+  (stored, shown) = (vault.path_of(version.file.id), gallery.path_of(version.address))
+  if not vault.has_other_name(top, stored) { return }
+  is_shown = version.is_published and vault.is_same_file(top, stored, shown)
+  gallery.unshare(top, version.file)
+  if is_shown {
+    findings.push(:published(version.address))
+    vault.make_read_only(top, shown)
   }
 }

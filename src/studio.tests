@@ -100,6 +100,16 @@ pub fn make_link(path: Str, target: Str) {
   outsider(() => file_details.make_symlink(any_path(target), any_path(path)))
 }
 
+// Makes `path` another name of the file `original`.
+pub fn make_hard_link(path: Str, original: Str) {
+  delete(path)
+  outsider(() => {
+    io.make_folders(any_path(path.cut_last('/').0))
+    file_details.make_hard_link(any_path(original), any_path(path))
+    io.sync_parent(any_path(path))
+  })
+}
+
 // Writes into the file itself, a second after whatever came before.
 pub fn edit_in_place(path: Str, text: Str) {
   wait(1s)

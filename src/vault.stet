@@ -154,6 +154,16 @@ pub fn has_other_name(top: io.Folder, path: Str) -> Bool {
   file_details.metadata_in(top, path) is some(it) and it.links > 1
 }
 
+pub fn is_same_file(top: io.Folder, path: Str, other: Str) -> Bool {
+  look(top, path) is some(one) and look(top, other) is some(two) and one.is_same_file(two)
+}
+
+pub fn make_read_only(top: io.Folder, path: Str) {
+  mode = file_details.metadata_in(top, path)?.mode else return
+  wanted = mode & read_only_mode
+  if mode != wanted { file_details.set_metadata(top, path, mode: wanted) }
+}
+
 // Returns none if nothing is at `path`. What's behind a symbolic link isn't part of the store.
 pub fn look(top: io.Folder, path: Str) -> Stat? {
   top.stat(path) catch io.Error { reason: :link, .. } { none }
