@@ -1,3 +1,4 @@
+import sim
 import server/scenarios { main_host, read_file_bytes, write_file }
 import ./studio {
   all_ok, contents_of, delete, edit_all_outside_vault, edit_in_place, edit_keeping_time, failure,
@@ -231,4 +232,36 @@ test "a full disk leaves no part of a picture in pictures/, and gets its space b
     expect ok("recover") == "finished: updated pictures/smith/a.jpg\n"
     expect contents_of(cover) == large
   })
+}
+
+// At how many of the file operations of a pending removal an outside save is lost.
+fn unguarded_moments(size: Size) -> Int {
+  var lost = 0, operation = 1
+  write_file("card/large.jpg", "x".repeat(size))
+  loop {
+    all_ok(["begin s", "replace s smith card/large.jpg --as a.jpg", "commit s"])
+    all_ok(["begin s", "remove s smith/a.jpg"])
+    main_host().edit_disk(disk => disk.denied = [cover])
+    expect photos("commit s").exit_code == 0
+    main_host().edit_disk(disk => disk.denied = [])
+
+    (_, saved) = sim.pause_at_file_operation(
+      operation,
+      1s,
+      () => photos("begin s"),
+      _ => save_over(cover, "outside"),
+    )
+
+    is_kept = contents_of(cover) == "outside" or files_in("studio/found") != []
+    for path in [cover, "studio/found"] { delete(path) }
+    all_ok(["attach s smith card/a.jpg", "commit s"])
+    if saved is none { return lost }
+    if not is_kept { lost += 1 }
+    operation += 1
+  }
+}
+
+test "a save isn't lost for coming while a picture is read, however long that takes" {
+  set_time_limit(120s)
+  with_album(() => { expect unguarded_moments(300_000) == unguarded_moments(1) })
 }
