@@ -90,8 +90,10 @@ fn make_way(
 
 // Only a file that has a committed version's bytes may be overwritten or deleted.
 fn is_ours(top: io.Folder, path: Str, publication: Publication, verified: Verified) -> Bool {
-  publication.replaces.any(file => vault.has_bytes_of(top, path, file, verified))
-    or (publication.file is some(file) and vault.has_bytes_of(top, path, file, verified))
+  vault.passes_unchanged(top, path, () => {
+    publication.replaces.any(file => vault.has_bytes_of(top, path, file, verified))
+      or (publication.file is some(file) and vault.has_bytes_of(top, path, file, verified))
+  })
 }
 
 // Whether `path` is as `place` leaves it.

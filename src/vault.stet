@@ -80,6 +80,12 @@ fn stamp_of(top: io.Folder, path: Str) -> Stamp? {
   Stamp { device: it.device, inode: it.inode, modified: it.modified, changed: it.changed }
 }
 
+// Whether `check` passes, and nobody has changed or replaced the file at `path` meanwhile.
+pub fn passes_unchanged(top: io.Folder, path: Str, check: fn() -> Bool fails io.Error) -> Bool {
+  before = stamp_of(top, path) else return false
+  check() and stamp_of(top, path) == before
+}
+
 // The files that this command has found to have the right bytes, by their versions' ids. They
 // needn't be read again while their stamps are the same. `copies` has the paths of those that it
 // has made for pictures/, which are durable.
