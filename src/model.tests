@@ -12,12 +12,29 @@ with scenarios
 
 type Who = ann | bob | cy
 
-type Album = smith | jones
+table Album     | key: Str {
+  smith         | "smith"
+  jones         | "jones"
+  capital_smith | "SMITH"
+}
 
-table Picture | album: Str | file: Str {
-  smith_a     | "smith"    | "a.jpg"
-  smith_c     | "smith"    | "c.jpg"
-  jones_a     | "jones"    | "a.jpg"
+table Picture     | album: Str | file: Str {
+  smith_a         | "smith"    | "a.jpg"
+  smith_c         | "smith"    | "c.jpg"
+  jones_a         | "jones"    | "a.jpg"
+  smith_capital_a | "smith"    | "A.JPG"
+  smith_mixed_a   | "smith"    | "a.JPG"
+  capital_smith_a | "SMITH"    | "a.jpg"
+}
+
+// The records that a long run is about.
+data Cast { albums: List<Album>, pictures: List<Picture> }
+
+const distinct = Cast { albums: [:smith, :jones], pictures: [:smith_a, :smith_c, :jones_a] }
+
+const alike = Cast {
+  albums: [:smith, :capital_smith],
+  pictures: [:smith_a, :smith_capital_a, :smith_mixed_a, :capital_smith_a],
 }
 
 type Action =
@@ -72,12 +89,21 @@ fn Model.write(edit self, who: Str, key: Str, take row: Row?) -> ignorable Int {
   done
 }
 
+// Whether two albums, or two pictures of one album, have the same name apart from case.
+fn are_alike(key: Str, other: Str) -> Bool {
+  key.equals_no_case_ascii(other) and (not key.has('/') or key.cut('/').0 == other.cut('/').0)
+}
+
 fn Model.add(edit self, who: Str, key: Str, take row: Row) -> Int {
-  if @workspaces[who].rows.has(key) { return refused }
-  is_taken = @rows.has(key)
+  mine = @workspaces[who]
+  if mine.rows.any((name, _) => are_alike(key, name)) { return refused }
+  is_taken = @rows.any((name, _) => are_alike(key, name) and not mine.snapshot.has(name))
     or @shown.has(key)
-    or @workspaces.any((_, other) => other.rows.has(key) and not other.snapshot.has(key))
-  if is_taken and not @workspaces[who].snapshot.has(key) { return refused }
+    or @workspaces.any((_, other) => {
+      other.rows.any((name, _) => are_alike(key, name) and not other.snapshot.has(name))
+    })
+
+  if is_taken and not mine.snapshot.has(key) { return refused }
   @write(who, key, row)
 }
 
@@ -175,10 +201,9 @@ fn Model.recover(edit self) {
 // Takes the step in the model. Returns its command, and the exit code that it should have.
 fn Model.step(edit self, who: Str, action: Action, fresh: Text) -> (Text, Int) {
   match action {
-    :create(album) => ("create {who} {album.name}", @add(who, album.name, Row {}))
-    :retitle(album) =>
-      ("set {who} {album.name} note {fresh}", @change(who, album.name, fresh, none))
-    :remove_album(album) => ("remove {who} {album.name}", @remove(who, album.name))
+    :create(album) => ("create {who} {album.key}", @add(who, album.key, Row {}))
+    :retitle(album) => ("set {who} {album.key} note {fresh}", @change(who, album.key, fresh, none))
+    :remove_album(album) => ("remove {who} {album.key}", @remove(who, album.key))
     :attach(it) => {
       has_album = @workspaces[who].rows.has(it.album)
       code = if has_album { @add(who, it.key(), Row { contents: fresh }) } else { refused }
@@ -227,6 +252,7 @@ fn Model.expect_files(self) {
   expect contents_below("studio/vault") == stored.sorted()
   expect contents_below("studio/found") == @found.sorted()
   expect files_in("studio/pictures") == @shown.keys().sorted()
+  expect Set.of(@rows.map((key, _) => key.lower_ascii())).size == @rows.size
   for key, contents in @shown { expect contents_of("studio/pictures/{key}") == contents }
 }
 
@@ -341,9 +367,9 @@ fn pick<T: Copy>(edit rng: Rng, choices: [T]) -> T { rng.choice(choices) else pa
 
 // Most steps add or change something, so that a long run doesn't spend its time on an empty store.
 // Cy seldom ends a session, and so holds a snapshot across many commits.
-fn random_step(edit rng: Rng) -> Step {
+fn random_step(edit rng: Rng, cast: Cast) -> Step {
   who = pick(edit rng, [Who.ann, :ann, :bob, :bob, :cy])
-  (album, it) = (pick(edit rng, Album.all), pick(edit rng, Picture.all))
+  (album, it) = (pick(edit rng, cast.albums), pick(edit rng, cast.pictures))
   action: Action = match rng.below(20) {
     0..=1 => :create(album)
     2 => :retitle(album)
@@ -362,7 +388,14 @@ fn random_step(edit rng: Rng) -> Step {
 test "the program agrees with that model over a long run" (seed: u64) {
   set_time_limit(120s)
   var rng = random.new(seed), steps = List<Step>()
-  for _ in 0..120 { steps.push(random_step(edit rng)) }
+  for _ in 0..120 { steps.push(random_step(edit rng, distinct)) }
+  expect_agreement(steps.map(step => Event.step(step)))
+}
+
+test "the program agrees with that model on names that differ in case" (seed: u64) {
+  set_time_limit(120s)
+  var rng = random.new(seed), steps = List<Step>()
+  for _ in 0..120 { steps.push(random_step(edit rng, alike)) }
   expect_agreement(steps.map(step => Event.step(step)))
 }
 
@@ -370,12 +403,12 @@ test "the program agrees with that model while an outsider changes its files" (s
   set_time_limit(120s)
   var rng = random.new(seed), events = List<Event>()
   for _ in 0..120 {
-    (it, meddling) = (pick(edit rng, Picture.all), pick(edit rng, Meddling.all))
+    (it, meddling) = (pick(edit rng, distinct.pictures), pick(edit rng, Meddling.all))
     events.push(match rng.below(20) {
       0..=2 => :in_vault(pick(edit rng, Who.all), it, meddling)
       3..=4 => :in_pictures(it, meddling)
       5 => :recover
-      else => :step(random_step(edit rng))
+      else => :step(random_step(edit rng, distinct))
     })
   }
 
