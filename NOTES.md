@@ -18,6 +18,8 @@
 7. Recovery reports a change that someone made behind the engine's back, and what they saved in
    pictures/, in place or as a new file, isn't destroyed.
 8. Neither a crash nor a full disk leaves part of a picture in pictures/.
+9. However sessions overlap, no commit makes a new pair of names that differ only in the case of A
+   to Z.
 
 ## Other rules
 - An incoming file is copied, and is never moved or changed, whatever happens to the transaction.

@@ -24,6 +24,15 @@ pub fn Session.reserves(self, address: Address) -> Bool {
     or @transfers.any(transfer => transfer.new_names.has(address))
 }
 
+pub fn Session.reserved_names(self) -> List<Address> {
+  var names = @transfers.flat_map(transfer => transfer.new_names.keys())
+  for address, change in @changes {
+    if change.before is none { names.push(address) }
+  }
+
+  names
+}
+
 pub type Outcome = committed(Commit) | conflicted(Address) | aborted
 
 data Ending { session: Name, outcome: Outcome }

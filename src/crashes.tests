@@ -153,14 +153,15 @@ fn reads() -> List<Text> {
   commands + ["studio status"]
 }
 
-table Racer  | command: Str {
-  commit_ann | "studio commit ann"
-  commit_bob | "studio commit bob"
-  abort_ann  | "studio abort ann"
-  attach_ann | "studio attach ann smith card/a.jpg --as c.jpg"
-  attach_bob | "studio attach bob smith card/b.jpg --as c.jpg"
-  remove_ann | "studio remove ann smith"
-  show       | "studio show smith"
+table Racer   | command: Str {
+  commit_ann  | "studio commit ann"
+  commit_bob  | "studio commit bob"
+  abort_ann   | "studio abort ann"
+  attach_ann  | "studio attach ann smith card/a.jpg --as c.jpg"
+  attach_bob  | "studio attach bob smith card/b.jpg --as c.jpg"
+  attach_twin | "studio attach bob smith card/b.jpg --as C.JPG"
+  remove_ann  | "studio remove ann smith"
+  show        | "studio show smith"
 }
 
 test "two commands at once act as if one ran after the other" (first: Racer, second: Racer) {

@@ -12,6 +12,7 @@ import ./paging
 import ./pending
 import ./problems { Damage, Refusal }
 import ./records { Changes, Record, Records }
+import ./spelling
 import ./store { Store }
 import ./vault { Verified }
 
@@ -61,6 +62,22 @@ pub fn check_names_are_free(turn: Store, session: Name, album: Name, addresses: 
     if latest.has(address) { fail Refusal.taken_since_snapshot(address) }
     turn.catalog.check_unreserved(session, address)
   }
+
+  // A name that's put back may have a twin from an older build, but not one that took its place.
+  open = turn.catalog.session(session)
+  put_back = addresses.filter(address => open.changes.has(address))
+  added = addresses.filter(address => not open.changes.has(address))
+  spelling.check_no_twins(put_back, open.reserved_names())
+
+  // A name that the session has removed is no longer in the way.
+  var present = seen.keys() + latest.keys() + albums_of(turn, session) + albums_of(turn, none)
+  present.retain(address => not records.removes(open.changes, address))
+  reserved = turn.catalog.sessions.map((_, holder) => holder.reserved_names()).join([])
+  spelling.check_no_twins(added, present + reserved + addresses)
+}
+
+fn albums_of(turn: Store, viewer: Name?) -> List<Address> {
+  turn.catalog.albums(viewer).map(album => Address { album })
 }
 
 // With no value, removes the field.

@@ -15,6 +15,7 @@ pub type Refusal =
   | record_exists(Address)
   | taken_since_snapshot(Address)
   | reserved(Address, holder: Name)
+  | differs_in_case(Address, other: Address)
   | outside_file(path: Text)
   | named_twice(Address)
   | bad_name(Text)
@@ -37,6 +38,7 @@ pub Refusal is Shown {
       :record_exists(address) => "{address} already exists"
       :taken_since_snapshot(address) => "another session has added {address} since this one began"
       :reserved(address, holder) => "the name {address} is reserved by session {holder}"
+      :differs_in_case(address, other) => "{address} differs only in case from {other}"
       :outside_file(path) => "an outside file is at {path}; move it away first"
       :named_twice(address) => "two of the files would be named {address}"
       :bad_name(text) => "{text} can't be a picture's name"

@@ -32,6 +32,10 @@ pub fn Change.staged_file(self) -> StoredFile? {
 
 pub type Changes = Map<Address, Change>
 
+pub fn removes(changes: Changes, address: Address) -> Bool {
+  changes.get(address) is some(change) and change.after is none
+}
+
 // What's at an address once the changes are made.
 pub spec fn changed(records: Records, changes: Changes, address: Address) -> Record? {
   if changes.get(address) is some(change) { change.after } else { records.get(address) }

@@ -1,0 +1,46 @@
+// Twins are names that differ only in the case of A to Z. A disk that ignores case has room for
+// just one of them, so no new pair is allowed on any disk.
+import ./names { Address }
+import ./problems { Refusal }
+
+// Albums are compared with albums, and pictures with those of their own album.
+spec fn are_twins(one: Address, other: Address) -> Bool {
+  one != other and match (one.picture, other.picture) {
+    (none, none) => one.album.lower_ascii() == other.album.lower_ascii()
+    (some(first), some(second)) =>
+      one.album == other.album and first.lower_ascii() == second.lower_ascii()
+    else => false
+  }
+}
+
+// What twins have in common.
+data Folded { album: Text, picture: Text? }
+
+fn fold(address: Address) -> Folded {
+  picture = address.picture else return Folded { album: address.album.lower_ascii(), picture: none }
+  Folded { album: address.album, picture: picture.lower_ascii() }
+}
+
+// Fails if one of `added` has a twin in `others`.
+pub fn check_no_twins(added: [Address], others: [Address]) {
+  claim succeeds == every one in added {
+    every other in others { not are_twins(one, other) }
+  }
+
+  var spellings = Map<Folded, List<Address>>()
+  for at, address in added {
+    invariant every key: Folded, one: Address {
+      (spellings.get(key) is some(alike) and alike.has(one))
+        == (added[..at].has(one) and fold(one) == key)
+    }
+
+    spellings.get_or_insert(fold(address), []).push(address)
+  }
+
+  for other in others {
+    alike = spellings.get(fold(other)) else continue
+    for address in alike {
+      if address != other { fail Refusal.differs_in_case(address, other) }
+    }
+  }
+}
