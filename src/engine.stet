@@ -157,6 +157,13 @@ fn commit(edit turn: Store, session: Name, verified: Verified) -> Outcome {
   claim before Catalog.commit { records.merge returned _ and pages.write returned _ }
   claim before Catalog.commit(catalog, _, written) { paging.are_new(catalog, written) }
 
+  // Nor until its changes have been found to make no new pair of twins.
+  claim before Catalog.commit(catalog, _, _) {
+    any spelling.check_no_new_twins(_, checked) returned _ {
+      catalog.sessions.get(session) is some(open) and identical(checked, open.changes)
+    }
+  }
+
   // It commits this session, with the very pages that it saved.
   claim before Catalog.commit(_, name, written) {
     name == session and any pages.write returned saved { identical(saved, written) }
@@ -191,6 +198,9 @@ fn commit(edit turn: Store, session: Name, verified: Verified) -> Outcome {
     turn.change(catalog => catalog.abort(session, conflict.address))
     return :conflicted(conflict.address)
   }
+
+  // An older build may have let this session add a name that's now refused.
+  spelling.check_no_new_twins(Set.of(latest.keys() + albums_of(turn, none)), changes)
 
   // A staged file that has been damaged mustn't take the place of a good picture.
   for _, change in changes {

@@ -2,6 +2,7 @@
 // just one of them, so no new pair is allowed on any disk.
 import ./names { Address }
 import ./problems { Refusal }
+import ./records { Changes }
 
 // Albums are compared with albums, and pictures with those of their own album.
 spec fn are_twins(one: Address, other: Address) -> Bool {
@@ -43,4 +44,30 @@ pub fn check_no_twins(added: [Address], others: [Address]) {
       if address != other { fail Refusal.differs_in_case(address, other) }
     }
   }
+}
+
+spec fn is_left(committed: Set<Address>, changes: Changes, address: Address) -> Bool {
+  if changes.get(address) is some(change) {
+    change.after is not none
+  } else {
+    committed.has(address)
+  }
+}
+
+// Fails if a commit of the changes would make a pair of twins that isn't committed already.
+pub fn check_no_new_twins(committed: Set<Address>, changes: Changes) {
+  claim succeeds == every one: Address, other: Address {
+    if are_twins(one, other)
+        and is_left(committed, changes, one)
+        and is_left(committed, changes, other) {
+      committed.has(one) and committed.has(other)
+    }
+  }
+
+  var left = copy committed
+  for address, change in changes {
+    if change.after is none { left.swap_remove(address) } else { left.add(address) }
+  }
+
+  check_no_twins(left.difference(committed).keys(), left.keys())
 }
