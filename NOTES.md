@@ -1,9 +1,9 @@
 # Notes
 
 ## Open questions about the spec
-- **Will a store be on a disk that ignores case, as a Mac's does?** Here `x.jpg` and `X.JPG` are two
-  names. On such a disk sessions read both rightly, but pictures/ has room for just one, and the clash
-  is reported as tampering. The alternative is to refuse the second name on every disk.
+- **Is a moment's gap in rule 7 acceptable?** The engine looks at a name in pictures/ just before it
+  replaces or removes it. A save between those two steps is lost, and so is one made afterward by a
+  program that still has the old file open. Only keeping every replaced file would cover both.
 
 ## Rules that must always hold
 1. A picture that I open has exactly the bytes that were committed with the record I see, whatever
@@ -33,6 +33,12 @@
 - A conflict aborts the session. A commit that's refused for a damaged staged file leaves it open.
 - A new name is refused at once if another session has reserved or committed it, or if an outside
   file has it in pictures/. An outside file that arrives later is moved to found/ by the commit.
+- A name that a session removes and puts back isn't a new one, so that works for either name of an
+  older pair that differs only in case. It's refused if the session has added another spelling.
+- If an older build let a session add such a name, its commit exits with 1 when it would make the
+  pair. The session stays open, so that one of the names can be removed.
+- A new spelling only appears in pictures/ once the old one has been removed. On a disk that ignores
+  case, an album's folder takes the new spelling along with any outside files that are in it.
 - A name is 1 to 255 bytes, has no slash or ASCII control character, and isn't `.` or `..`. A new
   picture can't be named like an unfinished save, such as `.partial-tree-of-album`.
 - A name or a value needn't be UTF-8. `list` and `status` print names as they were given. JSON has
@@ -50,7 +56,6 @@
 - If `begin`, `commit` or `recover` can't print, it uses standard error, and keeps its exit code.
 - If a picture is changed in the vault while its rename is pending, it's reported and isn't put in
   pictures/, which keeps the version before it.
-- A commit can't notice an outside save between its check of a name and its rename.
 - If an old version that a session sees has been changed in the vault, the commit that replaces or
   removes it first restores it from pictures/, and warns.
 - `recover` reports each file in found/ until someone moves or deletes it. It leaves alone any file

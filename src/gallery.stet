@@ -3,8 +3,10 @@
 import io
 import ./catalog { Publication }
 import ./findings { Finding }
-import ./names { Address }
+import ./history { History }
+import ./names { Address, Name }
 import ./records { StoredFile }
+import ./spelling { Spellings }
 import ./vault { Verified }
 
 pub const folder: Str = "pictures"
@@ -16,6 +18,12 @@ pub const found_folder: Str = "found"
 pub const draft_path: Str = "vault/link"
 
 pub fn path_of(address: Address) -> Text { "{folder}/{address}" }
+
+// The other spellings by which this disk finds the file at the address's name.
+pub fn aliases(top: io.Folder, address: Address, spellings: Spellings) -> List<Address> {
+  spellings.others(address)
+    .filter(other => vault.is_same_file(top, path_of(other), path_of(address)))
+}
 
 // Makes the address's name lead to the publication's file, or to nothing. It can be repeated, and
 // it's durable once `sync` has returned. Returns false if the file is lost.
@@ -180,6 +188,21 @@ pub fn sync(top: io.Folder, addresses: Set<Address>) {
   albums = Set.of(addresses.map(address => path_of(address.owner())))
   paths = albums.keys() + [folder, "", vault.folder]
   top.sync_all(paths.filter(path => vault.is_folder(top, path)))
+}
+
+// An outside file keeps a removed album's folder in place, and a disk that ignores case then uses
+// that for another spelling. This gives such a folder the name of the album that's in it.
+pub fn respell_folders(top: io.Folder, updated: [Address], history: History) {
+  if updated.is_empty() or not vault.is_folder(top, folder) { return }
+  albums = Set.of(updated.map(address => address.owner()))
+  spellings = Spellings.of(albums.keys().filter(address => history.albums.has(address.album)))
+  for name in top.list_names(folder) {
+    listed = Address { album: Name.of(name) else continue }
+    if history.albums.has(listed.album) { continue }
+    for album in aliases(top, listed, spellings) {
+      top.rename(path_of(listed), path_of(album), durable: false)
+    }
+  }
 }
 
 pub fn make_way_for_folder(top: io.Folder, path: Str, edit findings: List<Finding>) {

@@ -2,7 +2,7 @@
 // which each session has a whole copy of the store. The model calls nothing of the program's.
 // Some runs also have an outsider, who changes files in vault/ and pictures/.
 import random { Rng }
-import server/scenarios { write_file }
+import server/scenarios { main_host, write_file }
 import ./studio {
   contents_of, delete, edit_in_place, edit_keeping_time, files_in, ok, photos, picture, save_over,
   with_album,
@@ -316,8 +316,9 @@ fn Model.play_recovery(edit self) {
   @found.clear()
 }
 
-fn expect_agreement(events: [Event]) {
+fn expect_agreement(events: [Event], ignores_case: Bool = false) {
   with_album(() => {
+    main_host().edit_disk(disk => disk.ignores_case = ignores_case)
     var model = Model {
       rows: Map.of_pairs([
         ("smith", Row {}),
@@ -392,11 +393,14 @@ test "the program agrees with that model over a long run" (seed: u64) {
   expect_agreement(steps.map(step => Event.step(step)))
 }
 
-test "the program agrees with that model on names that differ in case" (seed: u64) {
+test "the program agrees with that model on names that differ in case, on either disk" (
+  seed: u64,
+  ignores_case: Bool,
+) {
   set_time_limit(120s)
   var rng = random.new(seed), steps = List<Step>()
   for _ in 0..120 { steps.push(random_step(edit rng, alike)) }
-  expect_agreement(steps.map(step => Event.step(step)))
+  expect_agreement(steps.map(step => Event.step(step)), ignores_case)
 }
 
 test "the program agrees with that model while an outsider changes its files" (seed: u64) {

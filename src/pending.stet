@@ -1,12 +1,13 @@
 // Carries out the catalog's list of pending actions. Each can be repeated, and leaves the list only
 // once its effect is durable, so a crash at any point just leaves work for the next command.
 import io
-import ./catalog { Deletion, Transfer }
+import ./catalog { Deletion, Publication, Transfer }
 import ./drafts
 import ./findings { Finding }
 import ./gallery
 import ./names { Address, Name }
 import ./pages
+import ./spelling { Spellings }
 import ./store { Store }
 import ./vault { Verified }
 
@@ -16,7 +17,8 @@ pub fn settle(edit turn: Store, verified: Verified = Verified()) -> List<Finding
   drafts.sweep(turn, edit findings)
   turn.mark_last_commit() catch e { findings.push(:stuck(e)) }
   canceled = cancel_dead_transfers(turn, edit findings)
-  published = publish_all(turn, verified, edit findings)
+  ready = remove_old_spellings(edit turn, verified, edit findings)
+  published = publish_all(turn, ready, verified, edit findings)
   deleted = delete_all(turn, edit findings)
   if canceled.is_empty() and published.is_empty() and deleted.is_empty() { return findings }
   turn.change(catalog => {
@@ -60,12 +62,52 @@ fn cancel_if_dead(top: io.Folder, transfer: Transfer, edit findings: List<Findin
   true
 }
 
+// On a disk that ignores case, the removal of x.jpg would take X.JPG for an outside file. So it has
+// to be done, and be off the list, before X.JPG is published. Returns the names that may go ahead.
+fn remove_old_spellings(
+  edit turn: Store,
+  verified: Verified,
+  edit findings: List<Finding>,
+) -> List<Address> {
+  listed = turn.catalog.publications.keys()
+  spellings = Spellings.of(listed)
+  removals = listed.filter(address => {
+    turn.catalog.publications[address].file is none and spellings.clashes_with(address)
+  })
+
+  if removals.is_empty() { return listed }
+  removed = publish_all(turn, removals, verified, edit findings, spellings)
+  if not removed.is_empty() {
+    turn.change(catalog => catalog.finish(removed, Set())) catch e { findings.push(:stuck(e)) }
+  }
+
+  stuck = Spellings.of(removals.filter(address => turn.catalog.publications.has(address)))
+  tried = Set.of(removals)
+  listed.filter(address => not tried.has(address) and not stuck.clashes_with(address))
+}
+
+// The address's publication, which also replaces any version that's there under another spelling.
+fn publication_at(turn: Store, address: Address, spellings: Spellings) -> Publication {
+  var publication = copy turn.catalog.publications[address]
+  for alias in gallery.aliases(turn.folder, address, spellings) {
+    publication.replaces.extend(turn.catalog.publications[alias].replaces)
+  }
+
+  publication
+}
+
 // Returns the addresses that are done, or never can be.
-fn publish_all(turn: Store, verified: Verified, edit findings: List<Finding>) -> Set<Address> {
+fn publish_all(
+  turn: Store,
+  addresses: [Address],
+  verified: Verified,
+  edit findings: List<Finding>,
+  spellings: Spellings = Spellings.of([]),
+) -> Set<Address> {
   // A name in pictures/ isn't changed until the old versions behind it have had their rescue.
   claim before gallery.publish(address: changed) { gallery.rescue(address: changed) returned _ }
 
-  if turn.catalog.publications.is_empty() { return Set() }
+  if addresses.is_empty() { return Set() }
   kept = Set.of(turn.catalog.history.old_files.map(old_file => old_file.file.id))
 
   // An earlier command may have died between a rescue and its sync.
@@ -77,8 +119,9 @@ fn publish_all(turn: Store, verified: Verified, edit findings: List<Finding>) ->
   }
 
   var published = Set<Address>(), updated = List<Address>()
-  for address, publication in turn.catalog.publications {
+  for address in addresses {
     is_updated = {
+      publication = publication_at(turn, address, spellings)
       gallery.rescue(turn.folder, address, publication, kept, verified, edit findings)
       gallery.publish(turn.folder, address, publication, verified, edit findings)
     } catch e {
@@ -91,7 +134,10 @@ fn publish_all(turn: Store, verified: Verified, edit findings: List<Finding>) ->
   }
 
   if published.is_empty() { return published }
-  gallery.sync(turn.folder, published) catch e {
+  {
+    gallery.respell_folders(turn.folder, updated, turn.catalog.history)
+    gallery.sync(turn.folder, published)
+  } catch e {
     findings.push(:stuck(e))
     return Set()
   }

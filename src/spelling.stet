@@ -71,3 +71,28 @@ pub fn check_no_new_twins(committed: Set<Address>, changes: Changes) {
 
   check_no_twins(left.difference(committed).keys(), left.keys())
 }
+
+// Some addresses and their albums', by the path that each has on a disk that ignores case.
+pub type Spellings { by_path: Map<Text, List<Address>> }
+
+pub fn Spellings.of(addresses: [Address]) -> Spellings {
+  var by_path = Map<Text, List<Address>>()
+  for address in addresses {
+    for at in [address, address.owner()] {
+      by_path.get_or_insert("{at}".lower_ascii(), []).push_unique(at)
+    }
+  }
+
+  Spellings { by_path }
+}
+
+// Those that would share this address's path.
+pub fn Spellings.others(self, address: Address) -> List<Address> {
+  alike = @by_path.get("{address}".lower_ascii()) else return []
+  alike.filter(other => other != address)
+}
+
+// Whether one of them spells this picture or its album in another way.
+pub fn Spellings.clashes_with(self, address: Address) -> Bool {
+  not (@others(address).is_empty() and @others(address.owner()).is_empty())
+}

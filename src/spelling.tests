@@ -1,10 +1,13 @@
 import io
-import server/scenarios { CommandResult, main_host, start_command, write_file }
+import server/scenarios { CommandResult, main_host, power_loss, start_command, write_file }
 import ./names { Name }
 import ./pages
 import ./problems { Damage }
 import ./store { Store }
-import ./studio { contents_of, all_ok, failure, files_in, ok, photos, with_album, with_empty_store }
+import ./studio {
+  all_ok, chmod, contents_of, edit_in_place, failure, files_in, ok, photos, picture, with_album,
+  with_empty_store,
+}
 
 with scenarios
 
@@ -143,5 +146,87 @@ test "the pairs that a store has already can be changed, removed and put back" {
     all_ok(["begin s", "remove s smith/a.jpg", "commit s", "begin s"])
     expect contents_of("studio/pictures/smith/A.JPG") == "Bob's a" and ok("recover") == ""
     expect photos("attach s smith card/a.jpg") == clash("smith/a.jpg", "smith/A.JPG")
+  })
+}
+
+// Ann has removed smith/a.jpg or its whole album, and added it under another spelling. The scene is
+// given the names that pictures/ should have once she commits, of which the new one is the first.
+fn with_respelling(scene: fn(List<Text>)) {
+  with_album(() => {
+    main_host().edit_disk(disk => disk.ignores_case = each(true, false))
+    all_ok(["begin reader", "begin ann"])
+    if each(true, false) {
+      all_ok(["remove ann smith/a.jpg", "attach ann smith card/ann.jpg --as A.JPG"])
+      scene(["smith/A.JPG", "smith/b.jpg"])
+    } else {
+      all_ok(["remove ann smith", "create ann SMITH", "attach ann SMITH card/ann.jpg --as a.jpg"])
+      scene(["SMITH/a.jpg"])
+    }
+  })
+}
+
+test "whatever fails in a commit, pictures/ ends with just the new spelling, and no tampering" {
+  set_time_limit(120s)
+  with_respelling(names => {
+    expect not simulate(() => photos("commit ann")).stderr.contains("tampering")
+    if each(false, true) { power_loss() }
+    ok("commit ann")
+    power_loss()
+    expect files_in("studio/pictures") == names and ok("recover") == ""
+    expect contents_of("studio/pictures/{names[0]}") == "Ann's a"
+    expect picture("smith/a.jpg -s reader") == "first a"
+  })
+}
+
+test "a new spelling doesn't destroy an edit under the old one" {
+  with_respelling(names => {
+    edit_in_place("studio/pictures/smith/a.jpg", "retouched")
+    expect photos("commit ann").exit_code == 0 and files_in("studio/pictures") == names
+    expect contents_of("studio/found/1/pictures/smith/a.jpg") == "retouched"
+  })
+}
+
+test "spellings that come and go while pictures/ can't be changed aren't tampering" {
+  with_album(() => {
+    main_host().edit_disk(disk => disk.ignores_case = each(true, false))
+    chmod("studio/pictures/smith", 0o555)
+    last = each("a.jpg", "a.JPG")
+    for change in [
+      "remove s smith/a.jpg",
+      "attach s smith card/ann.jpg --as A.JPG",
+      "remove s smith/A.JPG",
+      "attach s smith card/bob.jpg --as {last}",
+    ] {
+      for command in ["begin s", change, "commit s"] {
+        outcome = photos(command)
+        expect outcome.exit_code == 0 and not outcome.stderr.contains("tampering")
+      }
+    }
+
+    expect contents_of("studio/pictures/smith/a.jpg") == "first a"
+    chmod("studio/pictures/smith", 0o755)
+    ok("recover")
+    expect files_in("studio/pictures") == ["smith/{last}", "smith/b.jpg"]
+    expect contents_of("studio/pictures/smith/{last}") == "Bob's a"
+  })
+}
+
+test "an album gets its new spelling even if an outside file is in its folder" {
+  with_album(() => {
+    ignores_case = each(true, false)
+    main_host().edit_disk(disk => disk.ignores_case = ignores_case)
+    write_file("studio/pictures/smith/notes", "mine")
+    all_ok(["begin s", "remove s smith", "create s SMITH", "attach s SMITH card/a.jpg", "commit s"])
+    expect files_in("studio/pictures")
+      == ["SMITH/a.jpg", if ignores_case { "SMITH/notes" } else { "smith/notes" }]
+  })
+}
+
+test "an outside file at a new spelling is still in the way" {
+  with_album(() => {
+    write_file("studio/pictures/smith/A.JPG", "mine")
+    all_ok(["begin s", "remove s smith/a.jpg"])
+    expect photos("attach s smith card/a.jpg --as A.JPG")
+      == failure(1, "an outside file is at pictures/smith/A.JPG; move it away first")
   })
 }

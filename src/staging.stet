@@ -9,7 +9,8 @@ import ./gallery
 import ./names { Address, Name }
 import ./pages
 import ./problems { Damage, Refusal }
-import ./records { Record, Records, StoredFile }
+import ./records { Changes, Record, Records, StoredFile }
+import ./spelling { Spellings }
 import ./store { Store }
 import ./vault
 
@@ -42,12 +43,7 @@ fn start(edit turn: Store, request: Request) -> Started {
   changes = turn.catalog.session(request.session).changes
   new_names =
     request.addresses().filter(address => not seen.has(address) and not changes.has(address))
-  for address in new_names {
-    path = gallery.path_of(address)
-    if vault.look(turn.folder, path) is not none and not turn.catalog.publications.has(address) {
-      fail Refusal.outside_file(path)
-    }
-  }
+  check_no_outside_files(turn, new_names, changes)
 
   count = request.files.size
   first_id = first_free_id(turn, count)
@@ -58,6 +54,23 @@ fn start(edit turn: Store, request: Request) -> Started {
   first_file = vault.create(turn.folder, first_id)
   first_file.lock()
   Started { first_id, first_file }
+}
+
+// A file that's on its way out isn't an outside one, under any spelling that the disk finds it by.
+fn check_no_outside_files(turn: Store, new_names: [Address], changes: Changes) {
+  taken = new_names.filter(address => {
+    vault.look(turn.folder, gallery.path_of(address)) is not none
+      and not turn.catalog.publications.has(address)
+  })
+
+  if taken.is_empty() { return }
+  removed = changes.filter((_, change) => change.after is none).keys()
+  leaving = Spellings.of(removed + turn.catalog.publications.keys())
+  for address in taken {
+    if gallery.aliases(turn.folder, address, leaving).is_empty() {
+      fail Refusal.outside_file(gallery.path_of(address))
+    }
+  }
 }
 
 fn copy_and_finish(path: Path, request: Request, take started: Started) {
