@@ -69,7 +69,16 @@ pub fn check_no_new_twins(committed: Set<Address>, changes: Changes) {
     if change.after is none { left.swap_remove(address) } else { left.add(address) }
   }
 
-  check_no_twins(left.difference(committed).keys(), left.keys())
+  prove every address: Address { left.has(address) == is_left(committed, changes, address) }
+  prove every one: Address, other: Address { are_twins(one, other) == are_twins(other, one) }
+  names = left.keys()
+  added = names.filter(address => not committed.has(address))
+  prove every address: Address {
+    names.has(address) == left.has(address)
+      and added.has(address) == (left.has(address) and not committed.has(address))
+  }
+
+  check_no_twins(added, names)
 }
 
 // Some addresses and their albums', by the path that each has on a disk that ignores case.
