@@ -261,8 +261,6 @@ proof fn commit_keeps_single_uses(
   require keeps_files(was, shelf)
   claim has_single_uses(now, shelf)
 
-  commit_links_records(was, now, shelf, name, pages)
-
   // A staged file becomes current, and the file that it replaces becomes an old one.
   prove every id: Int, address: Address {
     if is_used(now, shelf, id, :current(address)) {
@@ -351,7 +349,6 @@ pub proof fn after_commit(was: Catalog, now: Catalog, name: Name, pages: Map<Nam
       keeps_files(now, shelf)
     }
   } by {
-    commit_links_records(was, now, shelf, name, pages)
     commit_keeps_single_uses(was, now, shelf, name, pages)
     prove has_files(now.history, shelf, now.history.head)
     prove has_exact_lifetimes(now.history, shelf, now.history.head)
