@@ -73,11 +73,19 @@ pub fn duplicate(top: io.Folder, file: StoredFile, from: Str, to: Str) {
 }
 
 // A file at one moment. Unlike its modification time, `changed` can't be put back after an edit.
-data Stamp { device: Int, inode: Int, modified: FileTime, changed: FileTime }
+data Stamp { device: Int, inode: Int, size: Int, modified: FileTime, changed: FileTime }
 
+// Returns none unless a regular file is at `path`.
 fn stamp_of(top: io.Folder, path: Str) -> Stamp? {
-  it = try file_details.metadata_in(top, path)
-  Stamp { device: it.device, inode: it.inode, modified: it.modified, changed: it.changed }
+  it = try (file_details.metadata_in(top, path) catch io.Error { reason: :link, .. } { none })
+  if it.kind is not :file { return none }
+  Stamp {
+    device: it.device,
+    inode: it.inode,
+    size: it.size,
+    modified: it.modified,
+    changed: it.changed,
+  }
 }
 
 // Whether `check` passes, and nobody has changed or replaced the file at `path` meanwhile.
@@ -138,11 +146,9 @@ pub fn has_bytes_of(
   file: StoredFile,
   verified: Verified = Verified(),
 ) -> Bool {
-  stat = look(top, path) else return false
-  if stat.kind is not :file or stat.size != file.size { return false }
-  if not verified.stamps.is_empty() and stamp_of(top, path) is some(stamp) {
-    if verified.stamps.has((file.id, stamp)) { return true }
-  }
+  stamp = stamp_of(top, path) else return false
+  if stamp.size != file.size { return false }
+  if verified.stamps.has((file.id, stamp)) { return true }
 
   var hash = Sha256.new()
   top.open(path).read_with(chunk => hash.add(chunk))
