@@ -4,6 +4,9 @@ set -eu
 
 photos() { "$PROGRAM" studio "$@"; }
 
+# Prints the path of the file in the vault that has the same bytes as this one.
+in_vault() { sha256sum studio/vault/* | grep "^$(sha256sum < "$1" | cut -c 1-64)" | cut -c 67-; }
+
 mkdir card retouched
 (cd card && head -c 3000000 /dev/urandom | split -b 1000 -a 4 - picture)
 (cd retouched && head -c 3000000 /dev/urandom | split -b 1000 -a 4 - picture)
@@ -36,8 +39,7 @@ photos recover
 
 # A commit rescues a picture that an older session sees, if its file in the vault has gone.
 photos begin export
-digest=$(sha256sum < retouched/pictureaaab | cut -d ' ' -f 1)
-rm "$(sha256sum studio/vault/* | grep "^$digest" | cut -d ' ' -f 3)"
+rm "$(in_vault retouched/pictureaaab)"
 photos begin ann
 photos remove ann smith/pictureaaab
 photos commit ann 2> report
@@ -90,3 +92,10 @@ test "$code" -eq 4
 grep -qF 'pictures/smith/pictureaaaa was changed or removed; restored it' report
 cmp retouched/pictureaaaa "$picture"
 cmp card/pictureaaaa studio/found/1/pictures/smith/pictureaaaa
+
+# Recovery cuts the hard links that an older build made.
+rm -r studio/found
+rm "$picture"
+ln "$(in_vault retouched/pictureaaaa)" "$picture"
+test "$(photos recover --quick)" = 'finished: updated pictures/smith/pictureaaaa'
+test -z "$(find studio -type f -links +1)"
