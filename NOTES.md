@@ -52,7 +52,7 @@
   given back, and sessions read the right bytes meanwhile.
 - A commit makes its copies first. If they leave no room to save the commit itself, it gives their
   space back, exits with 5 and leaves the session open. If it's killed, the next command that writes
-  removes them.
+  removes them, with whatever else is in their folder, .drafts-N.
 - If `begin`, `commit` or `recover` can't print, it uses standard error, and keeps its exit code.
 - If a picture is changed in the vault while its rename is pending, it's reported and isn't put in
   pictures/, which keeps the version before it.

@@ -54,6 +54,16 @@ Each is `photos STORE COMMAND`, and any number may run at once. A RECORD is `ALB
 The exit code is 0 for success, 1 for a refusal, 2 for a wrong command line, 3 for a conflict, 4 for
 tampering, and 5 if a file couldn't be read or written.
 
+Names are kept and looked up exactly as given. But `create` and `attach` refuse a new name that
+differs only in the case of A to Z from another album's, or from another picture's in its album. A
+session may remove `x.jpg` and attach `X.JPG` in its place, and likewise an album. Other letters
+aren't compared, so `é.jpg` and `É.jpg` are both accepted. A disk that ignores case has room for just
+one of those in pictures/. That clash is reported as tampering, though sessions read both rightly.
+
+**Run `recover` once on a store from a build that used hard links,** with or without `--quick`. Until
+then, an edit in place in pictures/ still destroys that picture. It copies each one, and prints
+`finished: updated pictures/ALBUM/NAME`. That takes about 3 s for each GB, with the store locked.
+
 ## How it works
 | In the store | What it holds |
 |-|-|
@@ -65,17 +75,30 @@ tampering, and 5 if a file couldn't be read or written.
 | `.drafts-N/` | The copies that a running commit has made for pictures/ |
 | `found/` | Outside files that were in the engine's way |
 
-A copy goes on the pending list before it starts, and a commit puts its renames and deletions there.
-Every command that writes works through that list, so a store carries on after a crash without
-`recover`. The store isn't locked while pictures are copied in or out. A commit reads each picture
-that it adds, replaces or removes, to check its digest. It does that before it takes the lock, and
-only reads under the lock a file that has changed since, or a separate copy in pictures/. That took
-1.4 s for each GB. A rename that's left to a later command is checked under the lock, each time it's
-tried.
+A copy into the vault goes on the pending list before it starts, and a commit puts its renames and
+deletions there. Every command that writes works through that list, so a store carries on after a
+crash without `recover`. The store isn't locked while pictures are copied in or out. A commit copies
+each new picture for pictures/, and checks the digests of all that it adds, replaces or removes,
+before it takes the lock. Under the lock it only reads a file that has been changed, and retries a
+copy that failed. A repair, or a rename that's left to a later command, reads and copies under the
+lock, each time it's tried.
+
+### Space and time
+Each current picture takes its space twice, in vault/ and in pictures/. A version that's staged, or
+is only kept for a snapshot, takes it once. A commit needs room for a second copy of all its new
+pictures before it frees any that they replace.
+
+| For each GB of pictures | Time | Of that, others waited |
+|-|-|-|
+| A commit that adds them | 1.7 s | under 0.1 s |
+| A commit that replaces them | 3.2 s | 0.2 s |
+| A commit that removes them | 1.5 s | 0.2 s |
+
+A full `recover` reads both copies, which took 1.3 s for each GB. `--quick` reads neither.
 
 A command reads only the catalog and the albums that it's about. With 200,000 pictures stored, a
 `get` of a small one took under 10 ms. The catalog grows with the work that's open, so with all
-200,000 staged in one session, a command took 0.2 s and the commit 16 s.
+200,000 staged in one session, a command took 0.2 s and the commit 10 s.
 
 ## What's proved, and what's tested
 These are proved of the rules, as they work on values in memory:
@@ -90,6 +113,9 @@ These are proved of the rules, as they work on values in memory:
   schedules no change to pictures/. A commit schedules one for each name whose file it changes.
 - The catalog keeps a deletion, or a name that's to be updated, on its list until it's told that this
   is done. That it's only told so afterward is only tested.
+- A commit's check of names passes exactly when its changes make no new pair that differs only in the
+  case of A to Z, among the committed names that it's given. The check for `create` and `attach`
+  likewise finds just such pairs. Gathering the names to compare is only tested.
 
 These are proved too, of a new catalog and each change to it, whatever the pages hold:
 - A picture that a session or the last commit sees is never on the list of deletions, or among the
@@ -106,21 +132,26 @@ command is proved to pass the merge of its session's changes to be saved. The re
 tested, including that the right records are read from pages and written to them. No proof covers a
 catalog that was put back from a backup, beside files that are newer.
 
-These are proved about the order of calls. A commit is only recorded after its merge has succeeded
-and its pages are saved. A command only takes up a changed catalog once it's saved, and the step that
-works through the deletions removes only the files that are listed. A pending rename or removal in
-pictures/ comes after the attempt to rescue old versions from that name, and only deletes or
-overwrites it after the check that this name has a committed version has passed. A file is only put
-there after a check of its bytes has passed. That rescue and those checks are themselves only tested.
+These are proved about the order of calls. A commit is only recorded after its merge and its check of
+names have succeeded, and its pages are saved. A command only takes up a changed catalog once it's
+saved, and the step that works through the deletions removes only the files that are listed. A
+pending rename or removal of a picture in pictures/ comes after the attempt to rescue old versions
+from that name, and only deletes or overwrites it after the check that this name has a committed
+version has passed. A copy is only put there after the check of that version's file in the vault has
+passed. That rescue and those checks are themselves only tested.
 
-These are checked as the program runs. Each picture that `get` or `export` hands out, each page and
-the catalog are compared with a SHA-256 digest. The limits in package.stet deny any write outside
-the store and `--out`, which protects your originals.
+These are checked as the program runs. Each picture that `get` or `export` hands out or that's copied
+between vault/ and pictures/, each page and the catalog are compared with a SHA-256 digest. The
+limits in package.stet deny any write outside the store and `--out`, which protects your originals.
+They also reject a build that calls the library's functions for making hard links.
 
-Everything else is only tested, including crash safety, finding and repairing tampering, and
-recovery with an older catalog. The tests:
+Everything else is only tested, including crash safety, finding and repairing tampering, that an
+edit in pictures/ or found/ reaches no session, and recovery with an older catalog or of an older
+build's store. The tests:
 - run random sessions of up to 120 steps against a plain model, with and without an outsider who
   deletes, saves over and edits files in vault/ and pictures/;
+- do so with names that differ in case, on disks that do and don't ignore it;
+- fill the disk under a commit, and make every picture unreadable once it has the lock;
 - put a link, a file or a folder in the wrong place, at each kind of name that a store uses;
 - try a kill, a power cut and disk errors at the file operations of init, attach, commit, abort,
   export and recover;
