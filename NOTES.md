@@ -1,25 +1,29 @@
 # Notes
 
 ## Open questions about the spec
-- **Is a moment's gap in rule 7 acceptable?** The engine looks at a name in pictures/ just before it
-  replaces or removes it. A save between those two steps is lost, and so is one made afterward by a
-  program that still has the old file open. Only keeping every replaced file would cover both.
+None.
 
 ## Rules that must always hold
-1. A picture that I open has exactly the bytes that were committed with the record I see, whatever
-   anyone does to the files in pictures/ or found/.
+1. A picture that I open, under whatever name, has exactly the bytes that were committed with the
+   record I see, whatever anyone does to the files in pictures/ or found/.
 2. What my session sees doesn't change while others commit. A file is kept for as long as any
-   session can see it, and no longer.
+   session can see it under any name, and no longer.
 3. An aborted transaction leaves no trace, and my original files are never touched.
 4. When two of us replace the same picture, only the first to commit succeeds.
 5. A name that I've been given for a new picture isn't given to anyone else.
 6. After a crash, a transaction is all there or not there at all, and one that was reported as
    committed is there. Recovery brings the files into line with the records.
 7. Recovery reports a change that someone made behind the engine's back, and what they saved in
-   pictures/, in place or as a new file, isn't destroyed.
+   pictures/, in place or as a new file, isn't destroyed. The one exception is a moment's gap: the
+   engine looks at a name just before it replaces or removes it, and a save between those two steps
+   is lost, as is a later write by a program that still has the old file open.
 8. Neither a crash nor a full disk leaves part of a picture in pictures/.
 9. However sessions overlap, no commit makes a new pair of names that differ only in the case of A
    to Z.
+10. However sessions overlap or crash, a move never loses a picture, doubles it, parts it from its
+    fields or costs it its last good copy. Nor does it let a picture land in the wrong album.
+11. A moved version is in vault/ once. `move` reads no picture, and a commit copies none that's only
+    moved, unless one of its two files has been changed or removed.
 
 ## Other rules
 - An incoming file is copied, and is never moved or changed, whatever happens to the transaction.
@@ -30,6 +34,17 @@
   different pictures of an album don't conflict.
 - Removing an album conflicts with adding a picture to it. If the album has been made again by the
   time of the second commit, the picture goes into the new one.
+- A move counts as removing FROM and adding TO, even if a later command moves the record back. Only
+  a pair with the same name twice is no change.
+- Moving an album conflicts with adding a picture under its old name, whatever has that name by the
+  second commit. The same goes for its new name, if a removed album had that. A picture that was
+  added and has gone again by the time the move commits doesn't stop it.
+- Moving an album makes a new name for each of its pictures. So it's refused if an outside file has
+  one of those, or if the album has an older pair that differs only in case.
+- `attach` or `replace` exits with 1 and stages nothing if its own session moves its album, or one of
+  its pictures, during the copy.
+- If a moved picture can't be taken from its old name in pictures/, its new name stays pending too.
+  Outside files stay in a moved album's old folder, unless the disk has one folder for both names.
 - A conflict aborts the session. A commit that's refused for a damaged staged file leaves it open.
 - A new name is refused at once if another session has reserved or committed it, or if an outside
   file has it in pictures/. An outside file that arrives later is moved to found/ by the commit.
@@ -57,7 +72,7 @@
 - If a picture is changed in the vault while its rename is pending, it's reported and isn't put in
   pictures/, which keeps the version before it.
 - If an old version that a session sees has been changed in the vault, the commit that replaces or
-  removes it first restores it from pictures/, and warns.
+  removes it first restores it from pictures/, and warns. So does one that moves a damaged picture.
 - `recover` reports each file in found/ until someone moves or deletes it. It leaves alone any file
   that it doesn't know and that isn't in the way.
 - `recover` doesn't report a past repair again, whether a commit made it or a recovery that was then
