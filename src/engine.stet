@@ -7,6 +7,7 @@ import ./findings { Finding }
 import ./gallery
 import ./history { Commit }
 import ./names { Address, Name }
+import ./naming
 import ./pages
 import ./paging
 import ./pending
@@ -46,38 +47,9 @@ pub fn begin(edit turn: Store, session: Name) -> Commit {
 
 pub fn create_album(edit turn: Store, session: Name, album: Name) {
   address = Address { album }
-  check_names_are_free(turn, session, album, [address])
+  (seen, latest) = (pages.view(turn, session, album), pages.view(turn, none, album))
+  naming.check_free(turn.catalog, session, seen, latest, [address])
   turn.change(catalog => catalog.write(session, address, none, Record {}))
-}
-
-// Fails unless the session may add records at these addresses, which are all in the album.
-pub fn check_names_are_free(turn: Store, session: Name, album: Name, addresses: [Address]) {
-  seen = pages.view(turn, session, album)
-  latest = pages.view(turn, none, album)
-  for address in addresses {
-    if seen.has(address) { fail Refusal.record_exists(address) }
-
-    // To remove a record and add it again is to replace it, and the commit decides who may.
-    if turn.catalog.session(session).changes.has(address) { continue }
-    if latest.has(address) { fail Refusal.taken_since_snapshot(address) }
-    turn.catalog.check_unreserved(session, address)
-  }
-
-  // A name that's put back may have a twin from an older build, but not one that took its place.
-  open = turn.catalog.session(session)
-  put_back = addresses.filter(address => open.changes.has(address))
-  added = addresses.filter(address => not open.changes.has(address))
-  spelling.check_no_twins(put_back, open.reserved_names())
-
-  // A name that the session has removed is no longer in the way.
-  var present = seen.keys() + latest.keys() + albums_of(turn, session) + albums_of(turn, none)
-  present.retain(address => not records.removes(open.changes, address))
-  reserved = turn.catalog.sessions.map((_, holder) => holder.reserved_names()).join([])
-  spelling.check_no_twins(added, present + reserved + addresses)
-}
-
-fn albums_of(turn: Store, viewer: Name?) -> List<Address> {
-  turn.catalog.albums(viewer).map(album => Address { album })
 }
 
 // With no value, removes the field.
@@ -200,7 +172,7 @@ fn commit(edit turn: Store, session: Name, verified: Verified) -> Outcome {
   }
 
   // An older build may have let this session add a name that's now refused.
-  spelling.check_no_new_twins(Set.of(latest.keys() + albums_of(turn, none)), changes)
+  spelling.check_no_new_twins(Set.of(latest.keys() + naming.albums_of(turn.catalog, none)), changes)
 
   // A staged file that has been damaged mustn't take the place of a good picture.
   for _, change in changes {

@@ -1,16 +1,14 @@
 // Brings outside files into a session. The store is unlocked during the copy, so that large
 // pictures hold nobody up.
-import file_trees
 import io
 import ./catalog { Transfer }
 import ./display
 import ./engine { take_turn }
-import ./gallery
 import ./names { Address, Name }
+import ./naming
 import ./pages
 import ./problems { Damage, Refusal }
-import ./records { Changes, Record, Records, StoredFile }
-import ./spelling { Spellings }
+import ./records { Record, Records, StoredFile }
 import ./store { Store }
 import ./vault
 
@@ -43,7 +41,7 @@ fn start(edit turn: Store, request: Request) -> Started {
   changes = turn.catalog.session(request.session).changes
   new_names =
     request.addresses().filter(address => not seen.has(address) and not changes.has(address))
-  check_no_outside_files(turn, new_names, changes)
+  naming.check_no_outside_files(turn.folder, turn.catalog, request.session, new_names)
 
   count = request.files.size
   first_id = first_free_id(turn, count)
@@ -54,23 +52,6 @@ fn start(edit turn: Store, request: Request) -> Started {
   first_file = vault.create(turn.folder, first_id)
   first_file.lock()
   Started { first_id, first_file }
-}
-
-// A file that's on its way out isn't an outside one, under any spelling that the disk finds it by.
-fn check_no_outside_files(turn: Store, new_names: [Address], changes: Changes) {
-  taken = new_names.filter(address => {
-    vault.look(turn.folder, gallery.path_of(address)) is not none
-      and not turn.catalog.publications.has(address)
-  })
-
-  if taken.is_empty() { return }
-  removed = changes.filter((_, change) => change.after is none).keys()
-  leaving = Spellings.of(removed + turn.catalog.publications.keys())
-  for address in taken {
-    if gallery.aliases(turn.folder, address, leaving).is_empty() {
-      fail Refusal.outside_file(gallery.path_of(address))
-    }
-  }
 }
 
 fn copy_and_finish(path: Path, request: Request, take started: Started) {
@@ -115,12 +96,8 @@ fn check(turn: Store, request: Request) -> Records {
   }
 
   if request.purpose is :attach {
-    for file in request.files {
-      // An export couldn't write such a name.
-      if file_trees.is_unfinished(file.picture) { fail Refusal.bad_name(file.picture) }
-    }
-
-    engine.check_names_are_free(turn, request.session, request.album, addresses)
+    latest = pages.view(turn, none, request.album)
+    naming.check_free(turn.catalog, request.session, seen, latest, addresses)
   }
 
   seen
