@@ -6,7 +6,7 @@ import ./keeping { has_no_unseen_file, is_fair_write, is_free, is_used, keeps_fi
 import ./names { Address, Name }
 import ./paging { are_new, keeps_pages }
 import ./problems { Refusal }
-import ./records { Change, Changes, Record, StoredFile }
+import ./records { Change, Changes, Move, Record, StoredFile }
 import ./shelf { Shelf, are_merged }
 
 // How many finished sessions are remembered, so that a script that was cut off can ask again.
@@ -334,6 +334,17 @@ pub fn Catalog.write(edit self, name: Name, address: Address, seen: Record?, tak
   }
 }
 
+// Gives records new names for one session.
+pub fn Catalog.move(edit self, name: Name, move: Move) {
+  changes = @session(name).changes
+  for to, _ in move.origins {
+    if move.before(changes, to) is none { @check_unreserved(name, to) }
+  }
+
+  @sessions[name].changes = move.added_to(changes, @next_revision)
+  @next_revision += 1
+}
+
 // Ends the session with a commit. `pages` has the new version of each album that it changed.
 pub fn Catalog.commit(edit self, name: Name, pages: Map<Name, Page?>) {
   // It ends that session and no other, and is only refused while files are being copied.
@@ -420,11 +431,11 @@ pub fn Catalog.commit(edit self, name: Name, pages: Map<Name, Page?>) {
   @end(name, :committed(@history.head))
 }
 
-// Whether the changes replace or remove this picture.
+// Whether the changes replace or remove this picture, and don't just give it another name.
 pub spec fn unlinks(changes: Changes, address: Address, file: StoredFile) -> Bool {
   changes.get(address) is some(change)
     and change.before?.file == file
-    and change.after?.file?.id != file.id
+    and every _, other in changes { other.after?.file?.id != file.id }
 }
 
 // If the change gives a name another file or none, that's what pictures/ is to have there.
@@ -449,6 +460,7 @@ fn plan_publications(
   claim every address, change in changes { is_planned(publications, address, change) }
   claim every address, _ in old publications { publications.has(address) }
 
+  linked = Set.of(changes.filter_map((_, change) => change.after?.file?.id))
   var unlinked = List<(Address, StoredFile)>()
   for address, change in changes {
     invariant every at: Address, file: StoredFile {
@@ -462,7 +474,7 @@ fn plan_publications(
     publication.file = change.after?.file
     if change.before?.file is some(file) {
       publication.replaces.push(file)
-      unlinked.push((address, file))
+      if not linked.has(file.id) { unlinked.push((address, file)) }
     }
   }
 

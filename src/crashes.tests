@@ -2,7 +2,7 @@
 import tasks
 import server/scenarios { check_concurrent, power_loss, read_file, start_command }
 import ./studio {
-  all_ok, contents_of, delete, files_in, ok, photos, picture, save_over, with_album,
+  all_ok, contents_of, delete, files_in, gallery, ok, photos, picture, save_over, with_album,
 }
 
 with scenarios
@@ -14,10 +14,6 @@ fn with_anns_changes(scene: fn()) {
     all_ok(["create ann jones", "attach ann jones card/bob.jpg"])
     scene()
   })
-}
-
-fn gallery() -> List<Text> {
-  files_in("studio/pictures").map(path => "{path}: {contents_of("studio/pictures/{path}") else ""}")
 }
 
 const gallery_before: List<Text> = ["smith/a.jpg: first a", "smith/b.jpg: first b"]

@@ -160,12 +160,8 @@ fn commit(edit turn: Store, session: Name, verified: Verified) -> Outcome {
   if turn.catalog.outcome(session) is some(outcome) { return outcome }
 
   changes = copy turn.catalog.session_to_end(session).changes
-  albums = Set.of(changes.map((address, _) => address.album)).keys()
-  var latest: Records = Map()
-  for album in albums {
-    for address, record in pages.view(turn, none, album) { latest[address] = record }
-  }
-
+  albums = Set.of(changes.map((address, _) => address.album))
+  latest = pages.view_all(turn, none, albums)
   var merged = records.merge(latest, changes) catch conflict {
     turn.change(catalog => catalog.abort(session, conflict.address))
     return :conflicted(conflict.address)
@@ -183,7 +179,7 @@ fn commit(edit turn: Store, session: Name, verified: Verified) -> Outcome {
   }
 
   records.link_staged_files(edit merged, turn.catalog.history.head + 1)
-  written = pages.write(turn, albums, merged)
+  written = pages.write(turn, albums.keys(), merged)
   turn.change(catalog => catalog.commit(session, written))
   :committed(turn.catalog.history.head)
 }

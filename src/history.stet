@@ -19,6 +19,8 @@ pub fn Lifetime.covers(self, snapshot: Commit) -> Bool { @since <= snapshot < @u
 
 pub data CurrentPage { page: Page, since: Commit }
 pub data OldPage { album: Name, page: Page, lifetime: Lifetime }
+
+// `address` is the picture's last name. An earlier snapshot may know it by another.
 pub data OldFile { address: Address, file: StoredFile, lifetime: Lifetime }
 
 pub type History {

@@ -5,6 +5,7 @@ import io
 import system
 import ./display
 import ./engine { take_turn }
+import ./moving { Pair }
 import ./names { Address, Name }
 import ./pages
 import ./problems { Damage, Refusal }
@@ -25,6 +26,7 @@ type Command =
   | set(session: Name, record: Address, field: Name, value: cli.AnyText)  // set a record's field
   | unset(session: Name, record: Address, field: Name)  // remove a record's field
   | remove(session: Name, record: Address)  // remove a picture, or an album and its pictures
+  | move(session: Name, names: Moves)  // rename pictures or albums, as FROM TO [FROM TO]...
   | commit(session: Name)  // end a session, and make its changes
   | abort(session: Name)  // end a session, and discard its changes
   | list(Viewer)  // print the names of the albums
@@ -35,6 +37,14 @@ type Command =
   | recover(Recovery)  // finish or cancel pending actions, and report tampering
 
 type Files = List<cli.File> where it.size > 0
+
+type Moves = List<Address>
+  where are_pairs(it), "must be pairs of FROM and TO, either all albums or all pictures"
+
+fn are_pairs(names: [Address]) -> Bool {
+  albums = names.count(address => address.picture is none)
+  names.size > 0 and names.size % 2 == 0 and (albums == 0 or albums == names.size)
+}
 
 data Naming {
   name: Name?,  // the picture's name, in place of its file's
@@ -91,6 +101,10 @@ fn run(path: Path, command: Command) -> Exit {
     :unset(session, address, field) =>
       take_turn(path, turn => engine.set_field(edit turn, session, address, field, none))
     :remove(session, address) => take_turn(path, turn => engine.remove(edit turn, session, address))
+    :move(session, names) => {
+      pairs = names.chunks(2).map(pair => Pair { from: pair[0], to: pair[1] })
+      take_turn(path, turn => moving.move(edit turn, session, pairs))
+    }
     :commit(session) => return commit(path, session)
     :abort(session) => take_turn(path, turn => engine.abort(edit turn, session))
     :list(viewer) => {

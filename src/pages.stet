@@ -66,17 +66,30 @@ pub fn write(turn: Store, albums: [Name], records: Records) -> Map<Name, Page?> 
   pages
 }
 
-fn read_at(turn: Store, album: Name, snapshot: Commit) -> Records {
-  page = turn.catalog.history.page_at(album, snapshot) else return Map()
-  read(turn, page)
+fn read_at(turn: Store, albums: Set<Name>, snapshot: Commit) -> Records {
+  var found: Records = Map()
+  for album in albums {
+    page = turn.catalog.history.page_at(album, snapshot) else continue
+    if found.is_empty() {
+      found = read(turn, page)
+    } else {
+      for address, record in take read(turn, page) { found[address] = record }
+    }
+  }
+
+  found
 }
 
-// An album's records as a session sees them, or with no session as of the last commit.
-pub fn view(turn: Store, viewer: Name?, album: Name) -> Records {
-  name = viewer else return read_at(turn, album, turn.catalog.history.head)
+// The albums' records as a session sees them, or with no session as of the last commit.
+pub fn view_all(turn: Store, viewer: Name?, albums: Set<Name>) -> Records {
+  name = viewer else return read_at(turn, albums, turn.catalog.history.head)
   session = turn.catalog.session(name)
-  changes = session.changes.filter((address, _) => address.album == album)
-  records.apply(read_at(turn, album, session.snapshot), changes)
+  changes = session.changes.filter((address, _) => albums.has(address.album))
+  records.apply(read_at(turn, albums, session.snapshot), changes)
+}
+
+pub fn view(turn: Store, viewer: Name?, album: Name) -> Records {
+  view_all(turn, viewer, Set.of([album]))
 }
 
 pub fn record(turn: Store, viewer: Name?, address: Address) -> Record {

@@ -18,6 +18,8 @@ pub type Refusal =
   | differs_in_case(Address, other: Address)
   | outside_file(path: Text)
   | named_twice(Address)
+  | moved_twice(Address)
+  | moved_to_twice(Address)
   | bad_name(Text)
   | not_a_picture(Address)
   | output_in_store
@@ -41,6 +43,8 @@ pub Refusal is Shown {
       :differs_in_case(address, other) => "{address} differs only in case from {other}"
       :outside_file(path) => "an outside file is at {path}; move it away first"
       :named_twice(address) => "two of the files would be named {address}"
+      :moved_twice(address) => "{address} would be moved twice"
+      :moved_to_twice(address) => "two records would be moved to {address}"
       :bad_name(text) => "{text} can't be a picture's name"
       :not_a_picture(address) => "{address} is an album, and not a picture"
       :output_in_store => "the output can't be inside the store"

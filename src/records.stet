@@ -57,6 +57,40 @@ pub fn apply(take records: Records, changes: Changes) -> Records {
   records
 }
 
+// Records that all take new names at once.
+pub data Move {
+  records: Records = Map(),                // as the session sees them, by their old names
+  origins: Map<Address, Address> = Map(),  // the old name for each new one
+}
+
+// What the snapshot has at one of the move's names. The session sees nothing at a new one, unless
+// that's an old name too.
+pub fn Move.before(self, changes: Changes, address: Address) -> Record? {
+  if changes.get(address) is some(change) { change.before } else { @records.get(address) }
+}
+
+// A session's changes once it has made the move, which gives each record this revision.
+pub fn Move.added_to(self, changes: Changes, revision: Int) -> Changes {
+  var moved = copy changes
+  for from, _ in @records {
+    before = @before(changes, from)
+    if before is none {
+      moved.swap_remove(from)
+    } else {
+      moved[from] = Change { before, after: none }
+    }
+  }
+
+  for to, from in @origins {
+    moved[to] = Change {
+      before: @before(changes, to),
+      after: Record { ..@records[from], revision },
+    }
+  }
+
+  moved
+}
+
 // Another session committed first, and changed this record.
 pub data Conflict { address: Address }
 

@@ -74,6 +74,11 @@ pub fn contents_of(path: Str) -> Text? {
   outsider(() => if io.exists(any_path(path)) { some(io.read_text(any_path(path))) } else { none })
 }
 
+// Each file in pictures/, with its contents.
+pub fn gallery() -> List<Text> {
+  files_in("studio/pictures").map(path => "{path}: {contents_of("studio/pictures/{path}") else ""}")
+}
+
 pub fn is_read_only(path: Str) -> Bool {
   outsider(() => file_details.metadata(any_path(path), follow: false))?.mode == 0o444
 }
