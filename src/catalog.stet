@@ -6,7 +6,7 @@ import ./keeping { has_no_unseen_file, is_fair_write, is_free, is_used, keeps_fi
 import ./names { Address, Name }
 import ./paging { are_new, keeps_pages }
 import ./problems { Refusal }
-import ./records { Change, Changes, Move, Record, StoredFile }
+import ./records { Change, Changes, Conflict, Move, Record, Records, StoredFile }
 import ./shelf { Shelf, are_merged }
 
 // How many finished sessions are remembered, so that a script that was cut off can ask again.
@@ -16,7 +16,18 @@ const endings_kept = 1000
 pub data Transfer { first_id: Int, count: Int, new_names: Set<Address> }
 
 // One transaction, which may span many commands.
-pub data Session { snapshot: Commit, changes: Changes = Map(), transfers: List<Transfer> = [] }
+pub data Session {
+  snapshot: Commit,
+  changes: Changes = Map(),
+  transfers: List<Transfer> = [],
+  moved: Map<Address, Int> = Map(),  // each FROM and TO of its moves, with the last one's revision
+}
+
+// The names that its commit would move an album from or to. One that was only used on the way isn't
+// among them.
+pub fn Session.moved_albums(self) -> List<Address> {
+  @moved.keys().filter(address => address.picture is none and @changes.has(address))
+}
 
 // A session holds the name of each record that it adds, until it ends or removes that record.
 pub fn Session.reserves(self, address: Address) -> Bool {
@@ -53,6 +64,9 @@ pub type Catalog {
   pub readonly next_file: Int = 1,
   pub readonly next_revision: Int = 1,
   endings: List<Ending> = [],
+
+  // The last commit that moved an album from or to each name, while an older session is open.
+  album_moves: Map<Name, Commit> = Map(),
 }
   claim every _, session in @sessions { session.snapshot <= @history.head }
 
@@ -174,6 +188,30 @@ pub fn Catalog.albums(self, viewer: Name?) -> List<Name> {
   }
 
   albums.keys().sorted()
+}
+
+// Whether a commit since an open session's snapshot has moved an album from or to this name.
+pub fn Catalog.has_moved_since(self, snapshot: Commit, album: Name) -> Bool {
+  @album_moves.get(album) is some(commit) and snapshot < commit
+}
+
+// Fails if this session has moved an album that another has since added a picture to, or the other
+// way around. A merge only notices that while no album has the name. `latest` is as for a merge.
+pub fn Catalog.check_album_moves(self, session: Session, latest: Records) {
+  moved = Set.of(session.moved_albums())
+  for address, _ in latest {
+    if moved.has(address.owner()) and not session.changes.has(address) {
+      fail Conflict { address: address.owner() }
+    }
+  }
+
+  // If the session has made or changed the album's own record, the merge checks that.
+  for address, _ in session.changes {
+    if @has_moved_since(session.snapshot, address.album)
+        and not session.changes.has(address.owner()) {
+      fail Conflict { address: address.owner() }
+    }
+  }
 }
 
 // How the last session of this name ended. None if it's open, or isn't remembered.
@@ -342,6 +380,7 @@ pub fn Catalog.move(edit self, name: Name, move: Move) {
   }
 
   @sessions[name].changes = move.added_to(changes, @next_revision)
+  for address in move.named { @sessions[name].moved[address] = @next_revision }
   @next_revision += 1
 }
 
@@ -407,6 +446,7 @@ pub fn Catalog.commit(edit self, name: Name, pages: Map<Name, Page?>) {
   changes = copy @session_to_end(name).changes
   unlinked = plan_publications(edit @publications, changes)
   if not pages.is_empty() { @history.commit(pages, unlinked) }
+  for address in @sessions[name].moved_albums() { @album_moves[address.album] = @history.head }
   @next_page += pages.count((_, page) => page is not none)
   @sessions.swap_remove(name)
   prove every address: Address, file: StoredFile, since: Commit {
@@ -531,6 +571,7 @@ fn Catalog.end(edit self, name: Name, take outcome: Outcome) {
   if @endings.size > endings_kept { _ = @endings.remove(0) }
 
   snapshots = @sessions.map((_, session) => session.snapshot)
+  @album_moves.retain((_, commit) => snapshots.any(snapshot => snapshot < commit))
   for released in @history.release_pages(snapshots) { @deletions.push(:page(released.page.id)) }
   for released in @history.release_files(snapshots) { @deletions.push(:file(released.file.id)) }
   proof keeping.after_release(old self, self)

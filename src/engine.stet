@@ -162,7 +162,10 @@ fn commit(edit turn: Store, session: Name, verified: Verified) -> Outcome {
   changes = copy turn.catalog.session_to_end(session).changes
   albums = Set.of(changes.map((address, _) => address.album))
   latest = pages.view_all(turn, none, albums)
-  var merged = records.merge(latest, changes) catch conflict {
+  var merged = {
+    turn.catalog.check_album_moves(turn.catalog.sessions[session], latest)
+    records.merge(latest, changes)
+  } catch conflict {
     turn.change(catalog => catalog.abort(session, conflict.address))
     return :conflicted(conflict.address)
   }

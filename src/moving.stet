@@ -36,7 +36,7 @@ fn check_pairs(seen: Records, pairs: [Pair]) {
 // An album takes its pictures along.
 fn plan(seen: Records, pairs: [Pair]) -> Move {
   targets = Map.of(pairs, pair => (pair.from, pair.to))
-  var planned = Move {}
+  var planned = Move { named: pairs.flat_map(pair => [pair.from, pair.to]) }
   for from, record in seen {
     target = targets.get(from) else targets.get(from.owner()) else continue
     planned.origins[Address { ..target, picture: target.picture else from.picture }] = from

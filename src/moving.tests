@@ -141,3 +141,54 @@ test "a move conflicts with any other change to its record, unless it's to the s
     expect commit_both() == exit_code
   })
 }
+
+// The album jones is committed too, with c.jpg, and Ann and Bob have begun.
+fn with_two_albums(scene: fn()) {
+  with_album(() => {
+    all_ok(["begin s", "create s jones", "attach s jones card/ann.jpg --as c.jpg", "commit s"])
+    all_ok(["begin ann", "begin bob"])
+    scene()
+  })
+}
+
+test "moving an album conflicts with adding to it, whatever has its name by then" {
+  with_two_albums(() => {
+    commands = each(
+      "move ann smith young",
+      "move ann smith young, create ann smith",
+      "move ann smith young, move ann young smith",
+      "move ann smith jones jones smith",
+      "remove ann smith, move ann jones smith",
+    )
+
+    for command in commands.split(',') { ok(command) }
+    all_ok(["create bob spare", "attach bob spare card/bob.jpg"])
+    ok(each("attach bob smith card/bob.jpg", "move bob spare/bob.jpg smith/bob.jpg"))
+    expect commit_both() == 3 and ok("recover") == ""
+  })
+}
+
+test "a picture doesn't go into an album that a later commit has made under a moved one's name" {
+  with_two_albums(() => {
+    (command, exit_code) = each(("move ann smith young", 3), ("remove ann smith", 0))
+    all_ok([command, "commit ann", "begin s", "create s smith", "commit s"])
+    all_ok(["begin s", "attach s smith card/ann.jpg", "commit s", "attach bob smith card/bob.jpg"])
+    expect photos("commit bob").exit_code == exit_code
+  })
+}
+
+test "a move doesn't conflict with adding to an album that it leaves in place" {
+  with_two_albums(() => {
+    all_ok(["move ann jones/c.jpg jones/d.jpg", "move ann smith spare", "move ann spare young"])
+    all_ok(["create bob spare", "attach bob spare card/bob.jpg", "attach bob jones card/bob.jpg"])
+    ok("move ann jones jones")
+    expect commit_both() == 0
+  })
+}
+
+test "an older session can make an album under a name that moves have since used and left" {
+  with_two_albums(() => {
+    all_ok(["move ann smith spare", "commit ann", "begin s", "move s spare young", "commit s"])
+    all_ok(["create bob spare", "attach bob spare card/bob.jpg", "commit bob"])
+  })
+}

@@ -59,7 +59,8 @@ pub fn apply(take records: Records, changes: Changes) -> Records {
 
 // Records that all take new names at once.
 pub data Move {
-  records: Records = Map(),                // as the session sees them, by their old names
+  named: List<Address>,  // each FROM and TO, without the pictures that an album takes along
+  records: Records = Map(),  // as the session sees them, by their old names
   origins: Map<Address, Address> = Map(),  // the old name for each new one
 }
 
