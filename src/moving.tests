@@ -1,4 +1,4 @@
-import server/scenarios { write_file }
+import server/scenarios { main_host, start_command, write_file }
 import ./studio {
   all_ok, chmod, failure, files_in, gallery, ok, photos, picture, with_album, with_empty_store,
 }
@@ -190,5 +190,29 @@ test "an older session can make an album under a name that moves have since used
   with_two_albums(() => {
     all_ok(["move ann smith spare", "commit ann", "begin s", "move s spare young", "commit s"])
     all_ok(["create bob spare", "attach bob spare card/bob.jpg", "commit bob"])
+  })
+}
+
+test "a file that's being copied doesn't go to another record that has taken its target's name" {
+  with_two_albums(() => {
+    (attach, retouch) =
+      ("attach ann smith card/ann.jpg", "replace ann smith card/ann.jpg --as a.jpg")
+    (command, names, moved) = each<(Str, Str, Str?)>(
+      (attach, "smith jones jones smith", some("smith")),
+      (retouch, "smith/a.jpg smith/b.jpg smith/b.jpg smith/a.jpg", some("smith/a.jpg")),
+      (retouch, "smith/b.jpg jones/c.jpg jones/c.jpg smith/b.jpg", none),
+    )
+
+    ok("move ann {names}")
+    main_host().set_disk_fault(:stalled("card"))
+    copier = start_command("studio {command}")
+    expect copier.wait_for_exit(10s) is none
+    ok("move ann {names}")
+    main_host().set_disk_fault(:ok)
+    expect copier.wait_for_exit(10s) == if moved is none { 0 } else { 1 }
+    if moved is some(name) {
+      expect copier.stderr() == "photos: this session moved {name} during the copy\n"
+      expect files_in("studio/vault") == ["1", "2", "3"]
+    }
   })
 }

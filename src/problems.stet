@@ -20,6 +20,7 @@ pub type Refusal =
   | named_twice(Address)
   | moved_twice(Address)
   | moved_to_twice(Address)
+  | moved_during_copy(Address)
   | bad_name(Text)
   | not_a_picture(Address)
   | output_in_store
@@ -45,6 +46,7 @@ pub Refusal is Shown {
       :named_twice(address) => "two of the files would be named {address}"
       :moved_twice(address) => "{address} would be moved twice"
       :moved_to_twice(address) => "two records would be moved to {address}"
+      :moved_during_copy(address) => "this session moved {address} during the copy"
       :bad_name(text) => "{text} can't be a picture's name"
       :not_a_picture(address) => "{address} is an album, and not a picture"
       :output_in_store => "the output can't be inside the store"

@@ -24,7 +24,11 @@ fn Request.addresses(self) -> List<Address> {
 
 // A transfer that's on the catalog's list. The lock on its first file shows other commands that
 // it's alive, and whichever finds that file unlocked cancels it.
-type Started { first_id: Int, first_file: io.File }
+type Started {
+  first_id: Int,
+  first_file: io.File,
+  revision: Int,  // the first that a change during the copy can have
+}
 
 // Stages all of the files as pictures of the album, or none of them.
 pub fn stage(path: Path, request: Request) {
@@ -51,7 +55,7 @@ fn start(edit turn: Store, request: Request) -> Started {
   turn.change(catalog => catalog.start_transfer(request.session, transfer))
   first_file = vault.create(turn.folder, first_id)
   first_file.lock()
-  Started { first_id, first_file }
+  Started { first_id, first_file, revision: turn.catalog.next_revision }
 }
 
 fn copy_and_finish(path: Path, request: Request, take started: Started) {
@@ -67,15 +71,24 @@ fn copy_and_finish(path: Path, request: Request, take started: Started) {
   }
 
   top.sync(vault.folder)
-  take_turn(path, turn => finish(edit turn, request, started.first_id, files))
+  take_turn(path, turn => finish(edit turn, request, started, files))
 }
 
-fn finish(edit turn: Store, request: Request, first_id: Int, files: [StoredFile]) {
+fn finish(edit turn: Store, request: Request, started: Started, files: [StoredFile]) {
   // Another command may have changed this session during the copy.
   seen = check(turn, request)
+
+  // After a move, a name may mean another album or picture than these files were meant for.
+  moved = turn.catalog.session(request.session).moved
+  for address in [Address { album: request.album }] + request.addresses() {
+    if moved.get(address) is some(revision) and revision >= started.revision {
+      fail Refusal.moved_during_copy(address)
+    }
+  }
+
   turn.change(catalog => {
-    if not catalog.end_transfer(request.session, first_id) {
-      fail Damage.missing(vault.path_of(first_id))
+    if not catalog.end_transfer(request.session, started.first_id) {
+      fail Damage.missing(vault.path_of(started.first_id))
     }
 
     for index, address in request.addresses() {
