@@ -55,6 +55,11 @@ pub type Deletion = page(Int) | file(Int)
 // version that may still be there, since several commits can pass before that's done.
 pub data Publication { file: StoredFile? = none, replaces: List<StoredFile> = [] }
 
+// Each version that may be at the name until then.
+pub fn Publication.versions(self) -> List<StoredFile> {
+  if @file is some(file) { @replaces + [file] } else { @replaces }
+}
+
 pub type Catalog {
   pub readonly history: History = History.new(),
   pub readonly sessions: Map<Name, Session> = Map(),

@@ -106,12 +106,12 @@ fn prepare(top: io.Folder, changes: Changes, copies: Drafts?) -> Verified {
 
   for address, change in changes {
     if change.after?.file is some(file) {
-      verified.add_if_intact(top, vault.path_of(file.id), file) catch io.Error(_) {}
+      _ = verified.check(top, vault.path_of(file.id), file) catch io.Error(_) {}
     }
 
     file = change.before?.file else continue
     for at in [vault.path_of(file.id), gallery.path_of(address)] {
-      verified.add_if_intact(top, at, file) catch io.Error(_) {}
+      _ = verified.check(top, at, file) catch io.Error(_) {}
     }
   }
 

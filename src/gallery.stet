@@ -7,6 +7,7 @@ import ./history { History }
 import ./names { Address, Name }
 import ./records { StoredFile }
 import ./spelling { Spellings }
+import ./transit
 import ./vault { Verified }
 
 pub const folder: Str = "pictures"
@@ -62,18 +63,19 @@ pub fn publish(
   // If an earlier run was cut off, the name may have its copy already, and that may be the last
   // good one.
   if vault.is_intact(top, file, verified) {
-    if is_placed(top, path, file, verified) { return true }
-
-    // A copy may take a while, so it comes before the name is checked.
     if verified.copy_of(top, file) is some(draft) {
       place(top, draft, address, publication, verified, edit findings)
-    } else {
+    } else if not is_placed(top, path, file, verified) {
+      // A copy may take a while, so it comes before the name is checked.
       with_copy(top, file, vault.path_of(file.id), () => {
         place(top, draft_path, address, publication, verified, edit findings)
       })
     }
+  } else if verified.copy_of(top, file) is not none {
+    // It has only just been damaged. If it's a moved one, the next try restores it from that copy.
+    fail top.error(vault.path_of(file.id), :changed)
   } else if vault.has_bytes_of(top, path, file) {
-    copy_back(top, address, file, edit findings)
+    copy_back(top, path, file, edit findings)
   } else {
     _ = make_way(top, path, publication, verified, edit findings)
     findings.push(:lost(address, file.id))
@@ -147,31 +149,30 @@ fn with_draft(top: io.Folder, work: fn() fails io.Error) {
 }
 
 // If someone has changed a version's file in the vault, its name in pictures/ may have the last
-// good copy. This restores the vault from that, for each of `kept` that the publication is to
-// replace.
+// good copy. This restores the vault from that, for each of `needed` that may be there.
 pub fn rescue(
   top: io.Folder,
   address: Address,
   publication: Publication,
-  kept: Set<Int>,
+  needed: Set<Int>,
   verified: Verified,
   edit findings: List<Finding>,
 ) {
   path = path_of(address)
-  for file in publication.replaces {
-    if not kept.has(file.id) { continue }
+  for file in publication.versions() {
+    if not needed.has(file.id) { continue }
     if not vault.is_intact(top, file, verified) and vault.has_bytes_of(top, path, file, verified) {
-      copy_back(top, address, file, edit findings)
+      copy_back(top, path, file, edit findings)
     }
   }
 }
 
-// Restores a version's file in the vault from the one in pictures/, which has to have its bytes.
-pub fn copy_back(top: io.Folder, address: Address, file: StoredFile, edit findings: List<Finding>) {
+// Restores a version's file in the vault from the copy at `from`, which has to have its bytes.
+pub fn copy_back(top: io.Folder, from: Str, file: StoredFile, edit findings: List<Finding>) {
   stored = vault.path_of(file.id)
   if top.exists(stored) { set_aside(top, stored, edit findings) }
   top.make_folders(vault.folder)
-  with_copy(top, file, path_of(address), () => top.rename_new(draft_path, stored))
+  with_copy(top, file, from, () => top.rename_new(draft_path, stored))
   findings.push(:restored(stored))
 }
 
@@ -186,8 +187,12 @@ pub fn unshare(top: io.Folder, file: StoredFile) {
 pub fn sync(top: io.Folder, addresses: Set<Address>) {
   if top.exists(draft_path) { top.remove(draft_path, durable: false) }
   albums = Set.of(addresses.map(address => path_of(address.owner())))
-  paths = albums.keys() + [folder, "", vault.folder]
-  top.sync_all(paths.filter(path => vault.is_folder(top, path)))
+  paths = albums.keys() + [folder, "", vault.folder, transit.folder]
+  folders = paths.filter(path => vault.is_folder(top, path))
+  top.sync_all(folders)
+  if folders.has(transit.folder) {
+    _ = top.remove_folder_if_empty(transit.folder, durable: false)
+  }
 }
 
 // An outside file keeps a removed album's folder in place, and a disk that ignores case then uses
@@ -227,7 +232,7 @@ pub fn discard(top: io.Folder, path: Str, edit findings: List<Finding>) -> ignor
 }
 
 // Moves what's at `path` to found/.
-fn set_aside(top: io.Folder, path: Str, edit findings: List<Finding>) {
+pub fn set_aside(top: io.Folder, path: Str, edit findings: List<Finding>) {
   destination = make_room_in_found(top, path)
   top.rename_new(path, destination)
   findings.push(:set_aside(path, destination))

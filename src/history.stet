@@ -55,6 +55,8 @@ pub fn History.albums_at(self, snapshot: Commit) -> Set<Name> {
   names
 }
 
+pub fn History.old_file_ids(self) -> Set<Int> { Set.of(@old_files.map(kept => kept.file.id)) }
+
 // Whether `kept` is a current page that the next commit replaces or removes, with its lifetime.
 pub spec fn History.is_retired(self, kept: OldPage, pages: Map<Name, Page?>) -> Bool {
   pages.has(kept.album)

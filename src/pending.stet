@@ -9,16 +9,18 @@ import ./names { Address, Name }
 import ./pages
 import ./spelling { Spellings }
 import ./store { Store }
+import ./transit
 import ./vault { Verified }
 
 // Does every action that it can. One that fails stays on the list, and doesn't hold up the others.
-pub fn settle(edit turn: Store, verified: Verified = Verified()) -> List<Finding> {
+pub fn settle(edit turn: Store, take verified: Verified = Verified()) -> List<Finding> {
   var findings = List<Finding>()
   drafts.sweep(turn, edit findings)
   turn.mark_last_commit() catch e { findings.push(:stuck(e)) }
   canceled = cancel_dead_transfers(turn, edit findings)
-  ready = remove_old_spellings(edit turn, verified, edit findings)
-  published = publish_all(turn, ready, verified, edit findings)
+  delayed = transit.gather(turn, edit verified, edit findings)
+  ready = remove_old_spellings(edit turn, delayed, verified, edit findings)
+  published = publish_all(turn, moved_first(turn, ready), delayed, verified, edit findings)
   deleted = delete_all(turn, edit findings)
   if canceled.is_empty() and published.is_empty() and deleted.is_empty() { return findings }
   turn.change(catalog => {
@@ -66,6 +68,7 @@ fn cancel_if_dead(top: io.Folder, transfer: Transfer, edit findings: List<Findin
 // to be done, and be off the list, before X.JPG is published. Returns the names that may go ahead.
 fn remove_old_spellings(
   edit turn: Store,
+  delayed: Set<Int>,
   verified: Verified,
   edit findings: List<Finding>,
 ) -> List<Address> {
@@ -76,7 +79,7 @@ fn remove_old_spellings(
   })
 
   if removals.is_empty() { return listed }
-  removed = publish_all(turn, removals, verified, edit findings, spellings)
+  removed = publish_all(turn, removals, delayed, verified, edit findings, spellings)
   if not removed.is_empty() {
     turn.change(catalog => catalog.finish(removed, Set())) catch e { findings.push(:stuck(e)) }
   }
@@ -84,6 +87,13 @@ fn remove_old_spellings(
   stuck = Spellings.of(removals.filter(address => turn.catalog.publications.has(address)))
   tried = Set.of(removals)
   listed.filter(address => not tried.has(address) and not stuck.clashes_with(address))
+}
+
+// Otherwise a renumbered album's folder could be found empty, and be removed and made again.
+fn moved_first(turn: Store, addresses: [Address]) -> List<Address> {
+  publications = turn.catalog.publications
+  leaving = Set.of(publications.map((_, it) => it.replaces.map(file => file.id)).join([]))
+  addresses.sorted_by(at => not (publications[at].file is some(file) and leaving.has(file.id)))
 }
 
 // The address's publication, which also replaces any version that's there under another spelling.
@@ -96,10 +106,12 @@ fn publication_at(turn: Store, address: Address, spellings: Spellings) -> Public
   publication
 }
 
-// Returns the addresses that are done, or never can be.
+// Returns the addresses that are done, or never can be. It passes over any that has, or is to get,
+// one of the `delayed` versions.
 fn publish_all(
   turn: Store,
   addresses: [Address],
+  delayed: Set<Int>,
   verified: Verified,
   edit findings: List<Finding>,
   spellings: Spellings = Spellings.of([]),
@@ -108,7 +120,7 @@ fn publish_all(
   claim before gallery.publish(address: changed) { gallery.rescue(address: changed) returned _ }
 
   if addresses.is_empty() { return Set() }
-  kept = Set.of(turn.catalog.history.old_files.map(old_file => old_file.file.id))
+  kept = turn.catalog.history.old_file_ids()
 
   // An earlier command may have died between a rescue and its sync.
   if not kept.is_empty() {
@@ -122,6 +134,7 @@ fn publish_all(
   for address in addresses {
     is_updated = {
       publication = publication_at(turn, address, spellings)
+      if publication.versions().any(file => delayed.has(file.id)) { continue }
       gallery.rescue(turn.folder, address, publication, kept, verified, edit findings)
       gallery.publish(turn.folder, address, publication, verified, edit findings)
     } catch e {

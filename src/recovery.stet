@@ -197,7 +197,7 @@ fn examine(top: io.Folder, version: Version, edit findings: List<Finding>) {
 
     findings.push(:restored(gallery.path_of(address)))
   } else if vault.has_bytes_of(top, gallery.path_of(address), file) {
-    gallery.copy_back(top, address, file, edit findings) catch e {
+    gallery.copy_back(top, gallery.path_of(address), file, edit findings) catch e {
       findings.push(:unrestored(vault.path_of(file.id), e))
     }
   } else {

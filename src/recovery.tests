@@ -296,6 +296,7 @@ table Place   | path: Str              | is_folder: Bool | is_vital: Bool {
   album       | "pictures/smith"       | true            | false
   empty_album | "pictures/jones"       | true            | false
   picture     | "pictures/smith/a.jpg" | false           | false
+  transit     | ".moving"              | true            | false
   found       | "found"                | true            | false
 }
 

@@ -94,16 +94,33 @@ pub fn passes_unchanged(top: io.Folder, path: Str, check: fn() -> Bool fails io.
   check() and stamp_of(top, path) == before
 }
 
-// The files that this command has found to have the right bytes, by their versions' ids. They
-// needn't be read again while their stamps are the same. `copies` has the paths of those that it
-// has made for pictures/, which are durable.
-pub type Verified { stamps: Set<(Int, Stamp)>, copies: Map<Int, Text> }
+// Whether each file that this command has read had a version's bytes, by that version's id. They
+// needn't be read again while their stamps are the same. `copies` has the paths of the durable
+// copies that are ready to be renamed into pictures/.
+pub type Verified { verdicts: Map<(Int, Stamp), Bool>, copies: Map<Int, Text> }
 
-pub fn Verified.new() -> Verified { Verified { stamps: Set(), copies: Map() } }
+pub fn Verified.new() -> Verified { Verified { verdicts: Map(), copies: Map() } }
 
-pub fn Verified.add_if_intact(edit self, top: io.Folder, path: Str, file: StoredFile) {
-  stamp = stamp_of(top, path) else return
-  if has_bytes_of(top, path, file, self) { @stamps.add((file.id, stamp)) }
+// Like `has_bytes_of`, and remembers the answer.
+pub fn Verified.check(edit self, top: io.Folder, path: Str, file: StoredFile) -> ignorable Bool {
+  stamp = stamp_of(top, path) else return false
+  if @verdicts.get((file.id, stamp)) is some(known) { return known }
+  verdict = has_bytes_of(top, path, file)
+  if stamp_of(top, path) == stamp { @verdicts[(file.id, stamp)] = verdict }
+  verdict
+}
+
+pub fn Verified.offer_copy(edit self, file: StoredFile, path: Str) { @copies[file.id] = path }
+
+// Renames a copy of the version to a free name, and offers it. A rename changes the stamp, which
+// mustn't cost another read.
+pub fn Verified.rename(edit self, top: io.Folder, file: StoredFile, from: Str, to: Str) {
+  earlier = stamp_of(top, from)
+  top.rename_new(from, to, durable: false)
+  @offer_copy(file, to)
+  (some(before), some(after)) = (earlier, stamp_of(top, to)) else return
+  if (Stamp { ..before, changed: after.changed }) != after { return }
+  @verdicts[(file.id, after)] = @verdicts.get((file.id, before)) else return
 }
 
 // Copies each of these versions that it can from the vault to the folder `into`.
@@ -126,10 +143,10 @@ pub fn Verified.add_copies(edit self, top: io.Folder, files: [StoredFile], into:
 fn Verified.add_copy(edit self, top: io.Folder, file: StoredFile, path: Str) {
   original = stamp_of(top, path_of(file.id))
   duplicate(top, file, path_of(file.id), path)
-  for stamp in [original, stamp_of(top, path)] { @stamps.add((file.id, stamp else continue)) }
+  for stamp in [original, stamp_of(top, path)] { @verdicts[(file.id, stamp else continue)] = true }
 }
 
-// The path of the copy that `add_copies` made, if that still has the version's bytes.
+// The path of the copy that's ready for pictures/, if that still has the version's bytes.
 pub fn Verified.copy_of(self, top: io.Folder, file: StoredFile) -> Text? {
   path = try @copies.get(file.id)
   if has_bytes_of(top, path, file, self) { path } else { none }
@@ -148,7 +165,7 @@ pub fn has_bytes_of(
 ) -> Bool {
   stamp = stamp_of(top, path) else return false
   if stamp.size != file.size { return false }
-  if verified.stamps.has((file.id, stamp)) { return true }
+  if verified.verdicts.get((file.id, stamp)) is some(known) { return known }
 
   var hash = Sha256.new()
   top.open(path).read_with(chunk => hash.add(chunk))
