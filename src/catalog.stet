@@ -505,7 +505,7 @@ fn plan_publications(
   claim every address, change in changes { is_planned(publications, address, change) }
   claim every address, _ in old publications { publications.has(address) }
 
-  linked = Set.of(changes.filter_map((_, change) => change.after?.file?.id))
+  linked = records.linked_ids(changes)
   var unlinked = List<(Address, StoredFile)>()
   for address, change in changes {
     invariant every at: Address, file: StoredFile {

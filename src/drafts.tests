@@ -2,34 +2,64 @@
 import unix { SignalKind }
 import server/scenarios { main_host, start_command, write_file }
 import ./studio {
-  all_ok, chmod, contents_of, edit_in_place, edit_keeping_time, files_in, ok, photos, picture,
-  save_over, with_album,
+  all_ok, chmod, contents_of, delete, edit_in_place, edit_keeping_time, files_in, gallery, ok,
+  photos, picture, save_over, with_album,
 }
 
 with scenarios
+
+// Commits Ann's session, which has to succeed without opening a picture once it has the lock.
+// Returns its warnings.
+fn commit_with_pictures_barred(page: Int) -> Text {
+  main_host().edit_disk(disk => disk.ignores_modes = true)
+  for folder in ["studio/vault", "studio/pictures"] {
+    for name in files_in(folder) { chmod("{folder}/{name}", 0) }
+  }
+
+  // It first reads this page once it has the lock. From then on, no picture can be opened.
+  main_host().set_disk_fault(:stalled("studio/records/{page}"))
+  committer = start_command("studio commit ann")
+  expect committer.wait_for_exit(10s) is none
+  main_host().edit_disk(disk => disk.ignores_modes = false)
+  main_host().set_disk_fault(:ok)
+  expect committer.wait_for_exit(10s) == 0
+  main_host().edit_disk(disk => disk.ignores_modes = true)
+  committer.stderr()
+}
 
 test "a commit opens no picture while it has the store locked" {
   with_album(() => {
     if each(false, true) { all_ok(["begin reader"]) }
     all_ok(["begin ann", "replace ann smith card/ann.jpg --as a.jpg", "remove ann smith/b.jpg"])
     all_ok(["attach ann smith card/bob.jpg"])
-    main_host().edit_disk(disk => disk.ignores_modes = true)
-    for folder in ["studio/vault", "studio/pictures"] {
-      for name in files_in(folder) { chmod("{folder}/{name}", 0) }
-    }
-
-    // It reads the album's page once it has the lock. From then on, no picture can be opened.
-    main_host().set_disk_fault(:stalled("studio/records/1"))
-    committer = start_command("studio commit ann")
-    expect committer.wait_for_exit(10s) is none
-    main_host().edit_disk(disk => disk.ignores_modes = false)
-    main_host().set_disk_fault(:ok)
-    expect committer.wait_for_exit(10s) == 0
-    expect committer.stderr() == ""
-
-    main_host().edit_disk(disk => disk.ignores_modes = true)
+    expect commit_with_pictures_barred(1) == ""
     expect files_in("studio/pictures") == ["smith/a.jpg", "smith/bob.jpg"]
     expect contents_of("studio/pictures/smith/a.jpg") == "Ann's a"
+  })
+}
+
+test "nor does one that moves pictures, even if it has to copy one that was edited or deleted" {
+  with_album(() => {
+    all_ok(["begin s", "create s jones", "commit s", "begin reader", "begin ann"])
+    all_ok(["move ann smith/a.jpg smith/b.jpg smith/b.jpg smith/c.jpg", "remove ann jones"])
+    (is_edited, is_deleted) = each((false, false), (true, false), (false, true))
+    if is_edited { edit_keeping_time(cover, "first A") }
+    if is_deleted { delete(cover) }
+    expect commit_with_pictures_barred(2).lines().size == if is_edited { 1 } else { 0 }
+    expect gallery() == ["smith/b.jpg: first a", "smith/c.jpg: first b"]
+  })
+}
+
+test "a commit doesn't copy an album for having been moved by another commit first" {
+  with_album(() => {
+    all_ok(["begin s", "create s spare", "commit s", "begin ann", "move ann smith jones"])
+    all_ok(["remove ann spare", "begin bob", "move bob smith young", "commit bob"])
+    main_host().set_disk_fault(:stalled("studio/records/2"))
+    committer = start_command("studio commit ann")
+    expect committer.wait_for_exit(10s) is none
+    expect has_drafts() and files_in("studio/.drafts-1") == []
+    main_host().set_disk_fault(:ok)
+    expect committer.wait_for_exit(10s) == 3
   })
 }
 

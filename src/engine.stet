@@ -12,7 +12,7 @@ import ./pages
 import ./paging
 import ./pending
 import ./problems { Damage, Refusal }
-import ./records { Changes, Record, Records }
+import ./records { Changes, Record, StoredFile }
 import ./spelling
 import ./store { Store }
 import ./vault { Verified }
@@ -78,12 +78,12 @@ pub fn prepare_and_commit(path: Path, session: Name) -> Outcome {
   outcome
 }
 
-// Returns the session's changes to files, and a folder for copies if they bring any in.
+// Returns the session's changes to files, and a folder for copies if they give any name a file.
 fn start_commit(path: Path, name: Name) -> (Changes, Drafts?) {
   turn = store.open_to_write(path)
   session = turn.catalog.sessions.get(name) else return (Map(), none)
   changes = session.changes.filter((_, change) => change.before?.file != change.after?.file)
-  if changes.all((_, change) => change.staged_file() is none) { return (changes, none) }
+  if changes.all((_, change) => change.after is none) { return (changes, none) }
 
   // An earlier try's copies may be taking the room. The commit's turn reports any that stay.
   var findings = List<Finding>()
@@ -92,30 +92,50 @@ fn start_commit(path: Path, name: Name) -> (Changes, Drafts?) {
 }
 
 fn finish_commit(path: Path, session: Name, changes: Changes, copies: Drafts?) -> Outcome {
-  verified = prepare(io.Folder.open_to_edit(path), changes, copies)
+  verified = prepare(path, changes, copies)
   take_turn(path, verified, turn => commit(edit turn, session, verified))
 }
 
 // Whatever fails here is tried again in the commit's turn, which reports an error that lasts.
-fn prepare(top: io.Folder, changes: Changes, copies: Drafts?) -> Verified {
+fn prepare(path: Path, changes: Changes, copies: Drafts?) -> Verified {
+  top = io.Folder.open_to_edit(path)
   var verified = Verified()
   if copies is some(folder) {
     staged = changes.filter_map((_, change) => change.staged_file())
     verified.add_copies(top, staged, folder.path) catch io.Error(_) {}
   }
 
+  linked = records.linked_ids(changes)
+  var missed = Map<Address, StoredFile>()
   for address, change in changes {
     if change.after?.file is some(file) {
       _ = verified.check(top, vault.path_of(file.id), file) catch io.Error(_) {}
     }
 
     file = change.before?.file else continue
-    for at in [vault.path_of(file.id), gallery.path_of(address)] {
-      _ = verified.check(top, at, file) catch io.Error(_) {}
-    }
+    _ = verified.check(top, vault.path_of(file.id), file) catch io.Error(_) {}
+    is_shown = verified.check(top, gallery.path_of(address), file) catch io.Error(_) { continue }
+    if linked.has(file.id) and not is_shown { missed[address] = file }
+  }
+
+  // A moved picture only needs a new copy if an outsider has spoiled the one at its old name.
+  if copies is some(folder) and not missed.is_empty() {
+    verified.add_copies(top, still_published(path, missed), folder.path) catch _ {}
   }
 
   verified
+}
+
+// Those of the files that pictures/ should have at these names. Another commit may have taken one
+// away, or have yet to put it there.
+fn still_published(path: Path, files: Map<Address, StoredFile>) -> List<StoredFile> {
+  turn = store.open_to_read(path)
+  latest = pages.view_all(turn, none, Set.of(files.map((address, _) => address.album)))
+  files
+    .filter((address, file) => {
+      latest.get(address)?.file == file and not turn.catalog.publications.has(address)
+    })
+    .values()
 }
 
 fn discard(path: Path, copies: Drafts?) {

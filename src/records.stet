@@ -36,6 +36,11 @@ pub fn removes(changes: Changes, address: Address) -> Bool {
   changes.get(address) is some(change) and change.after is none
 }
 
+// The ids of the files that the changed records are left with, under whatever names.
+pub fn linked_ids(changes: Changes) -> Set<Int> {
+  Set.of(changes.filter_map((_, change) => change.after?.file?.id))
+}
+
 // What's at an address once the changes are made.
 pub spec fn changed(records: Records, changes: Changes, address: Address) -> Record? {
   if changes.get(address) is some(change) { change.after } else { records.get(address) }
