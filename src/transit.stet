@@ -16,8 +16,8 @@ fn path_of(id: Int) -> Text { "{folder}/{id}" }
 
 // Versions, by their ids.
 data Demand {
-  awaited: Set<Int>,  // those that a name in pictures/ is to be given
-  needed: Set<Int>,   // those, and the ones that are kept for snapshots
+  awaited: Map<Int, Address>,  // those that a name in pictures/ is to be given
+  needed: Set<Int>,            // those, and the ones that are kept for snapshots
 }
 
 // Brings each moved picture here, and offers it in `verified` as the copy for its new name. Returns
@@ -25,11 +25,16 @@ data Demand {
 // delete a last good copy, or give it up for lost.
 pub fn gather(turn: Store, edit verified: Verified, edit findings: List<Finding>) -> Set<Int> {
   publications = turn.catalog.publications
-  awaited = Set.of(publications.filter_map((_, publication) => publication.file?.id))
+  var awaited = Map<Int, Address>()
+  for address, publication in publications { awaited[publication.file?.id else continue] = address }
   sources = publications.filter((_, it) => it.replaces.any(file => awaited.has(file.id)))
   {
     if sources.is_empty() and not turn.folder.exists(folder) { return Set() }
-    demand = Demand { awaited, needed: awaited.union(turn.catalog.history.old_file_ids()) }
+    demand = Demand {
+      awaited,
+      needed: Set.of(awaited.keys()).union(turn.catalog.history.old_file_ids()),
+    }
+
     var stuck = resume_all(turn, demand, edit verified, edit findings)
     var emptied = Set<Address>()
     for address, publication in sources {
@@ -121,9 +126,13 @@ fn resume(
     gallery.copy_back(top, path, file, edit findings)
   }
 
-  if demand.awaited.has(file.id) { return verified.offer_copy(file, path) }
+  // On some disks, a rename that's cut off leaves both names, and another would then do nothing.
+  if demand.awaited.get(file.id) is some(address)
+      and not vault.is_same_file(top, path, gallery.path_of(address)) {
+    return verified.offer_copy(file, path)
+  }
 
-  // A later commit has removed it. An earlier command may have died between a rescue and its sync.
+  // No name needs it. An earlier command may have died between a rescue and its sync.
   top.sync_all([vault.folder])
   top.remove(path, durable: false)
 }

@@ -58,6 +58,17 @@ test "whatever fails in a move's commit, a picture that's damaged before or afte
   })
 }
 
+test "a swap is finished on a disk where a kill can leave a renamed file under both names" {
+  set_time_limit(120s)
+  with_album(() => {
+    main_host().edit_disk(disk => disk.supports_new_renames = false)
+    all_ok(["begin reader", "begin ann", "move ann {Shape.swap.names}"])
+    _ = simulate(() => photos("commit ann"))
+    all_ok(["commit ann", "recover"])
+    Shape.swap.expect_done()
+  })
+}
+
 test "moving pictures needs no room for a copy, even if they have the same bytes" {
   with_album(() => {
     large = "x".repeat(50_000)
