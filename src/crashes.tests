@@ -184,3 +184,13 @@ test "when three retouchers replace a picture at once, just one of them commits"
     expect ok("recover") == "" and files_in("studio/vault").size == 2
   })
 }
+
+test "a move's commit and another command at once act as if one ran after the other" {
+  set_time_limit(120s)
+  with_album(() => {
+    all_ok(["begin ann", "move ann smith/a.jpg smith/b.jpg smith/b.jpg smith/c.jpg"])
+    all_ok(["begin bob", "move bob smith jones"])
+    other = each("commit bob", "commit ann", "move ann smith/c.jpg smith/a.jpg", "recover")
+    check_concurrent("studio commit ann", "studio {other}", reads: reads() + ["studio recover"])
+  })
+}

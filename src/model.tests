@@ -45,6 +45,8 @@ type Action =
   | replace(Picture)
   | caption(Picture)
   | remove(Picture)
+  | move(Picture, Picture, onward: Picture?)  // The second may move on in the same command.
+  | move_album(Album, Album, onward: Album?)
   | commit
   | abort
 
@@ -63,12 +65,20 @@ data Row { note: Text? = none, contents: Text? = none }
 
 type Rows = Map<Text, Row>
 
-data Workspace { began: Int, snapshot: Rows, rows: Rows, written: Set<Text> = Set() }
+data Workspace {
+  began: Int,
+  snapshot: Rows,
+  rows: Rows,
+  written: Set<Text> = Set(),
+  moved_albums: Set<Text> = Set(),     // the names that it has moved an album from or to
+  moved_by_others: Set<Text> = Set(),  // the same, of the commits since it began
+}
 
 data Model {
   rows: Rows,
   commits: Int = 0,
   last_written: Map<Text, Int> = Map(),
+  last_key: Map<Text, Text> = Map(),  // where each version was last committed
   workspaces: Map<Text, Workspace> = Map(),
   shown: Map<Text, Text>,             // the contents of each file in pictures/
   spoiled: Map<Text, Text?> = Map(),  // what the vault has in place of a version, if anything
@@ -121,6 +131,36 @@ fn Model.remove(edit self, who: Str, key: Str) -> Int {
   done
 }
 
+// Removes each FROM, and then adds each TO as `attach` or `create` would.
+fn Model.move(edit self, who: Str, pairs: [(Text, Text)]) -> Int {
+  rows = copy @workspaces[who].rows
+  for (from, to) in pairs {
+    if pairs.count(pair => pair.0 == from) > 1 or pairs.count(pair => pair.1 == to) > 1 {
+      return refused
+    }
+
+    if not rows.has(from) or (to.has('/') and not rows.has(to.cut('/').0)) { return refused }
+  }
+
+  var tried = copy self, added: Rows = Map()
+  for (from, to) in pairs {
+    if from == to { continue }
+    _ = tried.remove(who, from)
+    if not from.has('/') { tried.workspaces[who].moved_albums.extend([from, to]) }
+    added[to] = rows[from]
+    for key, row in rows {
+      added["{to}/{key.strip_prefix("{from}/") else continue}"] = row
+    }
+  }
+
+  for key, row in added {
+    if tried.add(who, key, row) == refused { return refused }
+  }
+
+  self = tried
+  done
+}
+
 fn Model.commit(edit self, who: Str) -> Int {
   mine = @workspaces.swap_remove(who) else panic("every step begins its session")
   var next = copy @rows
@@ -131,8 +171,19 @@ fn Model.commit(edit self, who: Str) -> Int {
   }
 
   if next.any((key, _) => not next.has(key.cut('/').0)) { return conflict }
+  moved_albums = mine.moved_albums.intersection(mine.written)
+  for (rows, moved) in [(@rows, moved_albums), (mine.rows, mine.moved_by_others)] {
+    for key, _ in rows {
+      album = key.cut('/').0
+      if moved.has(album) and mine.snapshot.has(album) and not mine.snapshot.has(key) {
+        return conflict
+      }
+    }
+  }
+
   changed = mine.written.keys().filter(key => next.get(key)?.contents != @rows.get(key)?.contents)
-  if changed.any(key => next.get(key)?.contents is some(staged) and @spoiled.has(staged)) {
+  (was_current, is_current) = (versions_in(@rows), versions_in(next))
+  if is_current.difference(was_current).any(staged => @spoiled.has(staged)) {
     @workspaces[who] = mine
     return tampering
   }
@@ -140,22 +191,41 @@ fn Model.commit(edit self, who: Str) -> Int {
   earlier = replace(edit @rows, next)
   @commits += 1
   for key in mine.written { @last_written[key] = @commits }
+  for key, row in @rows { @last_key[row.contents else continue] = key }
+  for _, edit other in @workspaces { other.moved_by_others.add_all(moved_albums) }
+
+  // A moved picture leaves its old name, which first makes good any damage in the vault.
+  for key in changed {
+    version = earlier.get(key)?.contents else continue
+    if not is_current.has(version) or @shown.get(key) != version { continue }
+    @shown.swap_remove(key)
+    if @spoiled.has(version) { @restore(version) }
+  }
+
   for key in changed { @publish(key, earlier.get(key)?.contents) }
   done
 }
 
+fn versions_in(rows: Rows) -> Set<Text> { Set.of(rows.filter_map((_, row) => row.contents)) }
+
 // Gives a name in pictures/ its committed version. That destroys no outside file, and no last copy
-// of a version that someone sees.
+// of a version that someone sees. If that version is lost, the name keeps the one before it.
 fn Model.publish(edit self, key: Str, replaced: Text?) {
-  if @shown.swap_remove(key) is some(there) {
+  if @shown.get(key) is some(there) {
     if replaced != there {
       @set_aside(there)
+      @shown.swap_remove(key)
     } else if @needed().has(there) and @spoiled.has(there) {
       @restore(there)
     }
   }
 
-  if @rows.get(key)?.contents is some(contents) { @shown[key] = contents }
+  contents = @rows.get(key)?.contents else {
+    @shown.swap_remove(key)
+    return
+  }
+
+  if @spoiled.has(contents) { @reports += 1 } else { @shown[key] = contents }
 }
 
 fn Model.set_aside(edit self, contents: Text) {
@@ -168,11 +238,14 @@ fn Model.restore(edit self, version: Text) {
   @reports += 1
 }
 
-// Each version that someone can see, with its record's key.
+// Each version that someone can see, with its record's key in the last commit that had it.
 fn Model.needed(self) -> Map<Text, Text> {
   var needed = Map<Text, Text>()
   for rows in [@rows] + @workspaces.values().flat_map(mine => [mine.snapshot, mine.rows]) {
-    for key, row in rows { needed[row.contents else continue] = key }
+    for key, row in rows {
+      version = row.contents else continue
+      needed[version] = @last_key.get(version) else key
+    }
   }
 
   needed
@@ -213,12 +286,20 @@ fn Model.step(edit self, who: Str, action: Action, fresh: Text) -> (Text, Int) {
       ("replace {who} {it.album} card/new --as {it.file}", @change(who, it.key(), none, fresh))
     :caption(it) => ("set {who} {it.key()} note {fresh}", @change(who, it.key(), fresh, none))
     :remove(it) => ("remove {who} {it.key()}", @remove(who, it.key()))
+    :move(from, to, onward) => @move_step(who, from.key(), to.key(), onward?.key())
+    :move_album(from, to, onward) => @move_step(who, from.key, to.key, onward?.key)
     :commit => ("commit {who}", @commit(who))
     :abort => {
       @workspaces.swap_remove(who)
       ("abort {who}", done)
     }
   }
+}
+
+fn Model.move_step(edit self, who: Str, from: Text, to: Text, onward: Text?) -> (Text, Int) {
+  var pairs: List<(Text, Text)> = [(from, to)]
+  if onward is some(last) { pairs.push((to, last)) }
+  ("move {who} {pairs.map(pair => "{pair.0} {pair.1}").join(" ")}", @move(who, pairs))
 }
 
 fn Picture.key(self) -> Text { "{@album}/{@file}" }
@@ -366,12 +447,21 @@ test "the program agrees with a model in which every session has its own copy" (
 
 fn pick<T: Copy>(edit rng: Rng, choices: [T]) -> T { rng.choice(choices) else panic("no choice") }
 
+// Makes a plain move, a swap or a shift.
+fn onward<T: Copy>(edit rng: Rng, first: T, choices: [T]) -> T? {
+  match rng.below(4) {
+    0..=1 => none
+    2 => first
+    else => pick(edit rng, choices)
+  }
+}
+
 // Most steps add or change something, so that a long run doesn't spend its time on an empty store.
 // Cy seldom ends a session, and so holds a snapshot across many commits.
 fn random_step(edit rng: Rng, cast: Cast) -> Step {
   who = pick(edit rng, [Who.ann, :ann, :bob, :bob, :cy])
   (album, it) = (pick(edit rng, cast.albums), pick(edit rng, cast.pictures))
-  action: Action = match rng.below(20) {
+  action: Action = match rng.below(30) {
     0..=1 => :create(album)
     2 => :retitle(album)
     3 => :remove_album(album)
@@ -380,7 +470,9 @@ fn random_step(edit rng: Rng, cast: Cast) -> Step {
     14..=15 => :caption(it)
     16..=17 => :remove(it)
     18 => :commit
-    else => :abort
+    19 => :abort
+    20..=25 => :move(it, pick(edit rng, cast.pictures), onward(edit rng, it, cast.pictures))
+    else => :move_album(album, pick(edit rng, cast.albums), onward(edit rng, album, cast.albums))
   }
 
   Step { who, action, then_commits: who is not :cy and rng.chance(0.5) }
