@@ -122,11 +122,20 @@ fn place(
   edit findings: List<Finding>,
 ) {
   path = path_of(address)
-  top.make_folders(path_of(address.owner()), durable: false)
+  make_durable_folder(top, path_of(address.owner()))
   if make_way(top, path, publication, verified, edit findings) {
     top.rename(draft, path, durable: false)
   } else {
     top.rename_new(draft, path, durable: false)
+  }
+}
+
+// A power cut that undid a new folder would take along any picture that had been moved into it.
+pub fn make_durable_folder(top: io.Folder, path: Str) {
+  if vault.is_folder(top, path) { return }
+  top.make_folders(path) catch failure {
+    _ = top.remove_folder_if_empty(path, durable: false) catch _ {}
+    fail failure
   }
 }
 

@@ -77,7 +77,7 @@ fn collect(
   for file in publication.replaces {
     if not demand.awaited.has(file.id) or top.exists(path_of(file.id)) { continue }
     if vault.passes_unchanged(top, path, () => verified.check(top, path, file)) {
-      top.make_folders(folder, durable: false)
+      gallery.make_durable_folder(top, folder)
       return verified.rename(top, file, path, path_of(file.id))
     }
   }
