@@ -1,8 +1,10 @@
 // The root of a store's state. Replacing the saved catalog is the one step that changes a store.
 import bytes { Bytes }
-import ./conflicts { has_new_revisions, overtakes_others, revision_seen, stays_overtaken }
+import ./conflicts {
+  has_new_revisions, has_seen_revisions, overtakes_others, revision_seen, stays_overtaken,
+}
 import ./history { Commit, History, Lifetime, OldFile, Page }
-import ./keeping { has_no_unseen_file, is_fair_write, is_free, is_used, keeps_files }
+import ./keeping { has_no_unseen_file, is_fair_move, is_fair_write, is_free, is_used, keeps_files }
 import ./names { Address, Name }
 import ./paging { are_new, keeps_pages }
 import ./problems { Refusal }
@@ -26,6 +28,11 @@ pub data Session {
 // The names that its commit would move an album from or to. One that was only used on the way isn't
 // among them.
 pub fn Session.moved_albums(self) -> List<Address> {
+  claim every address: Address {
+    result.has(address)
+      == (address.picture is none and @moved.has(address) and @changes.has(address))
+  }
+
   @moved.keys().filter(address => address.picture is none and @changes.has(address))
 }
 
@@ -83,9 +90,9 @@ pub type Catalog {
   // Whatever anyone does, a session that stays open keeps its snapshot of every album.
   claim every method { keeps_snapshots(old self, self) }
 
-  // A file that a visible record has is never on the list of deletions. `write` and `commit` keep
-  // this too, if they're given the right records, as their own claims say.
-  claim every method except [write, commit] {
+  // A file that a visible record has is never on the list of deletions. `write`, `move` and
+  // `commit` keep this too, if they're given the right records, as their own claims say.
+  claim every method except [write, move, commit] {
     every shelf: Shelf {
       if keeps_files(old self, shelf) { keeps_files(self, shelf) }
     }
@@ -95,6 +102,17 @@ pub type Catalog {
   claim every method except [finish] {
     (every deletion in old @deletions { @deletions.has(deletion) })
       and every address, _ in old @publications { @publications.has(address) }
+  }
+
+  // A commit's move of an album is remembered for as long as an older session is open.
+  claim every method {
+    every _, session in @sessions {
+      every album: Name {
+        if (old self).has_moved_since(session.snapshot, album) {
+          @has_moved_since(session.snapshot, album)
+        }
+      }
+    }
   }
 
   // No old picture stays once the last snapshot in its lifetime has gone.
@@ -108,8 +126,9 @@ pub type Catalog {
   }
 
   // Every write makes a version of its own, so once a record has been changed since a session's
-  // snapshot, nothing makes it look unchanged again. The same goes for `write` and `commit`.
-  claim every method except [write, commit] {
+  // snapshot, nothing makes it look unchanged again. The same goes for `write`, `move` and
+  // `commit`.
+  claim every method except [write, move, commit] {
     every shelf: Shelf {
       if has_new_revisions(old self, shelf) {
         has_new_revisions(self, shelf) and stays_overtaken(old self, self, shelf)
@@ -203,6 +222,18 @@ pub fn Catalog.has_moved_since(self, snapshot: Commit, album: Name) -> Bool {
 // Fails if this session has moved an album that another has since added a picture to, or the other
 // way around. A merge only notices that while no album has the name. `latest` is as for a merge.
 pub fn Catalog.check_album_moves(self, session: Session, latest: Records) {
+  spec leaves_one_behind = any address, _ in latest {
+    album = Address { album: address.album }
+    session.moved.has(album) and session.changes.has(album) and not session.changes.has(address)
+  }
+
+  spec adds_to_moved = any address, _ in session.changes {
+    @has_moved_since(session.snapshot, address.album)
+      and not session.changes.has(Address { album: address.album })
+  }
+
+  claim fails == (leaves_one_behind or adds_to_moved)
+
   moved = Set.of(session.moved_albums())
   for address, _ in latest {
     if moved.has(address.owner()) and not session.changes.has(address) {
@@ -379,6 +410,35 @@ pub fn Catalog.write(edit self, name: Name, address: Address, seen: Record?, tak
 
 // Gives records new names for one session.
 pub fn Catalog.move(edit self, name: Name, move: Move) {
+  // It's only refused if another session has reserved one of its new names.
+  claim succeeds
+    == ((old @sessions).get(name) is some(session) and every to, _ in move.origins {
+      move.before(session.changes, to) is not none or is_unreserved(old @sessions, name, to)
+    })
+
+  claim if succeeds {
+    move.leads_to((old @sessions)[name].changes, @sessions[name].changes, old @next_revision)
+  }
+
+  // It deletes no file, and changes nothing in pictures/ or for another session.
+  claim @deletions == old @deletions and identical(@publications, old @publications)
+  claim has_same_others(old self, self, name)
+
+  // It keeps the rules on files and revisions, if it's told the records that the session sees.
+  claim every shelf: Shelf {
+    if keeps_files(old self, shelf)
+        and move.is_one_to_one()
+        and is_fair_move(old self, shelf, name, move) {
+      keeps_files(self, shelf)
+    }
+  }
+
+  claim every shelf: Shelf {
+    if has_new_revisions(old self, shelf) and has_seen_revisions(old self, shelf, name, move) {
+      has_new_revisions(self, shelf) and stays_overtaken(old self, self, shelf)
+    }
+  }
+
   changes = @session(name).changes
   for to, _ in move.origins {
     if move.before(changes, to) is none { @check_unreserved(name, to) }
@@ -387,6 +447,9 @@ pub fn Catalog.move(edit self, name: Name, move: Move) {
   @sessions[name].changes = move.added_to(changes, @next_revision)
   for address in move.named { @sessions[name].moved[address] = @next_revision }
   @next_revision += 1
+  proof only_takes_free_names(old @sessions, @sessions, name)
+  proof keeping.after_move(old self, self, name, move)
+  proof conflicts.after_move(old self, self, name, move)
 }
 
 // Ends the session with a commit. `pages` has the new version of each album that it changed.
@@ -411,6 +474,13 @@ pub fn Catalog.commit(edit self, name: Name, pages: Map<Name, Page?>) {
   claim if succeeds {
     every address, change in (old @sessions)[name].changes {
       is_planned(@publications, address, change)
+    }
+  }
+
+  // Every session that's still open will learn of the albums that it has moved.
+  claim if succeeds and not pages.is_empty() {
+    every address in (old @sessions)[name].moved_albums() {
+      every _, session in @sessions { @has_moved_since(session.snapshot, address.album) }
     }
   }
 
@@ -450,8 +520,11 @@ pub fn Catalog.commit(edit self, name: Name, pages: Map<Name, Page?>) {
 
   changes = copy @session_to_end(name).changes
   unlinked = plan_publications(edit @publications, changes)
-  if not pages.is_empty() { @history.commit(pages, unlinked) }
-  for address in @sessions[name].moved_albums() { @album_moves[address.album] = @history.head }
+  if not pages.is_empty() {
+    @history.commit(pages, unlinked)
+    note_moves(edit @album_moves, @sessions[name].moved_albums(), @history.head)
+  }
+
   @next_page += pages.count((_, page) => page is not none)
   @sessions.swap_remove(name)
   prove every address: Address, file: StoredFile, since: Commit {
@@ -474,6 +547,15 @@ pub fn Catalog.commit(edit self, name: Name, pages: Map<Name, Page?>) {
   }
 
   @end(name, :committed(@history.head))
+}
+
+fn note_moves(edit album_moves: Map<Name, Commit>, albums: [Address], commit: Commit) {
+  claim every address in albums { album_moves.get(address.album) == commit }
+  claim every album: Name {
+    album_moves.get(album) == commit or album_moves.get(album) == (old album_moves).get(album)
+  }
+
+  for address in albums { album_moves[address.album] = commit }
 }
 
 // Whether the changes replace or remove this picture, and don't just give it another name.

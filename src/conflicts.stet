@@ -3,9 +3,9 @@ part proofs/conflicts
 
 import ./catalog { Catalog, has_same_others }
 import ./history { Commit, History, Page }
-import ./keeping { has_same_pages, is_after_commit }
+import ./keeping { has_same_pages, is_after_commit, is_after_move }
 import ./names { Address, Name }
-import ./records { Records, merge }
+import ./records { Move, Records, merge }
 import ./shelf { Shelf, are_merged, record_at }
 
 pub spec fn revision_at(
@@ -22,6 +22,15 @@ pub spec fn revision_seen(catalog: Catalog, shelf: Shelf, name: Name, address: A
   session = catalog.sessions.get(name) else return none
   if session.changes.get(address) is some(change) { return change.after?.revision }
   revision_at(catalog.history, shelf, session.snapshot, address)
+}
+
+// Whether a move is told the revision that its session sees at each of its names, old and new.
+pub spec fn has_seen_revisions(catalog: Catalog, shelf: Shelf, name: Name, move: Move) -> Bool {
+  every address: Address {
+    if move.touches(address) {
+      move.records.get(address)?.revision == revision_seen(catalog, shelf, name, address)
+    }
+  }
 }
 
 // Each of a snapshot's records has a revision that has been given out.

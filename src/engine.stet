@@ -145,8 +145,9 @@ fn discard(path: Path, copies: Drafts?) {
 
 // If the session has already ended, this says how, so a commit that was cut off can be repeated.
 fn commit(edit turn: Store, session: Name, verified: Verified) -> Outcome {
-  // Nothing is committed until the check for conflicts has passed and the pages are saved.
+  // Nothing is committed until the checks for conflicts have passed and the pages are saved.
   claim before Catalog.commit { records.merge returned _ and pages.write returned _ }
+  claim before Catalog.commit { Catalog.check_album_moves returned _ }
   claim before Catalog.commit(catalog, _, written) { paging.are_new(catalog, written) }
 
   // Nor until its changes have been found to make no new pair of twins.

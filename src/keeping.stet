@@ -4,7 +4,7 @@ part proofs/keeping
 import ./catalog { Catalog, Session, Transfer, has_same_others, unlinks }
 import ./history { Commit, History, Lifetime, OldFile, Page }
 import ./names { Address, Name }
-import ./records { StoredFile, is_linked }
+import ./records { Move, StoredFile, is_linked }
 import ./shelf { Shelf, are_merged, file_at, record_at }
 
 // What a file in the vault can be for.
@@ -41,16 +41,28 @@ pub spec fn has_single_uses(catalog: Catalog, shelf: Shelf) -> Bool {
   }
 }
 
+// Whether a snapshot has this file, under any name.
+pub spec fn has_file(history: History, shelf: Shelf, snapshot: Commit, file: StoredFile) -> Bool {
+  any address: Address { file_at(history, shelf, snapshot, address) == file }
+}
+
+pub spec fn has_no_doubles(history: History, shelf: Shelf, snapshot: Commit) -> Bool {
+  every one: Address, other: Address {
+    if file_at(history, shelf, snapshot, one) is some(file) {
+      one == other or file_at(history, shelf, snapshot, other)?.id != file.id
+    }
+  }
+}
+
 // Each of a snapshot's files was linked by then, and is still current or is kept for it.
 pub spec fn has_files(history: History, shelf: Shelf, snapshot: Commit) -> Bool {
   every address: Address {
     if file_at(history, shelf, snapshot, address) is some(file) {
       file.since is some(since)
         and since <= snapshot
-        and (file_at(history, shelf, history.head, address) == file
-          or any kept in history.old_files {
-            kept.file == file and kept.lifetime.since <= snapshot < kept.lifetime.until
-          })
+        and (has_file(history, shelf, history.head, file) or any kept in history.old_files {
+          kept.file == file and kept.lifetime.since <= snapshot < kept.lifetime.until
+        })
     }
   }
 }
@@ -59,33 +71,39 @@ pub spec fn has_files(history: History, shelf: Shelf, snapshot: Commit) -> Bool 
 pub spec fn has_exact_lifetimes(history: History, shelf: Shelf, snapshot: Commit) -> Bool {
   every address: Address {
     if file_at(history, shelf, history.head, address) is some(file) and file.since is some(since) {
-      snapshot < since or file_at(history, shelf, snapshot, address) == file
+      snapshot < since or has_file(history, shelf, snapshot, file)
     }
   }
     and every kept in history.old_files {
       kept.lifetime.until <= history.head
         and if kept.lifetime.since <= snapshot < kept.lifetime.until {
-          file_at(history, shelf, snapshot, kept.address) == kept.file
+          has_file(history, shelf, snapshot, kept.file)
         }
     }
 }
 
-// Each change starts from the snapshot's file, and keeps it, drops it or stages a new one.
+// Each change starts from the snapshot's file. If it ends with a committed one, a change started
+// from that, and no other ends with it.
 pub spec fn starts_from_snapshot(history: History, shelf: Shelf, session: Session) -> Bool {
   every address, change in session.changes {
     change.before?.file == file_at(history, shelf, session.snapshot, address)
-      and (change.after?.file?.since is none or change.after?.file == change.before?.file)
+      and if change.after?.file is some(file) and file.since is not none {
+        (any _, origin in session.changes { origin.before?.file == file })
+          and every at, other in session.changes { at == address or other.after?.file != file }
+      }
   }
 }
 
-// A new catalog meets this, and each change to it keeps it. The lemma below says what it's for.
+// A new catalog meets this, and each change to it keeps it. The lemmas below say what it's for.
 pub spec fn keeps_files(catalog: Catalog, shelf: Shelf) -> Bool {
   opaque
   has_single_uses(catalog, shelf)
+    and has_no_doubles(catalog.history, shelf, catalog.history.head)
     and has_files(catalog.history, shelf, catalog.history.head)
     and has_exact_lifetimes(catalog.history, shelf, catalog.history.head)
     and every _, session in catalog.sessions {
-      has_files(catalog.history, shelf, session.snapshot)
+      has_no_doubles(catalog.history, shelf, session.snapshot)
+        and has_files(catalog.history, shelf, session.snapshot)
         and has_exact_lifetimes(catalog.history, shelf, session.snapshot)
         and starts_from_snapshot(catalog.history, shelf, session)
     }
@@ -121,7 +139,13 @@ pub proof fn no_visible_file_is_deleted(
     }
   }
 
-  prove is_used(catalog, shelf, file.id, :current(address))
+  prove every at: Address {
+    if file_at(catalog.history, shelf, catalog.history.head, at) == file {
+      is_used(catalog, shelf, file.id, :current(at))
+    }
+  }
+
+  prove (any at: Address { is_used(catalog, shelf, file.id, :current(at)) })
     or (viewer is some(name) and is_used(catalog, shelf, file.id, :staged(name, address)))
     or any kept in catalog.history.old_files { is_used(catalog, shelf, file.id, :kept(kept)) }
   prove not is_used(catalog, shelf, file.id, :deleted)
@@ -129,6 +153,26 @@ pub proof fn no_visible_file_is_deleted(
     every transfer in session.transfers {
       not is_used(catalog, shelf, file.id, :copying(name, transfer.first_id))
     }
+  }
+}
+
+// Neither a session nor the last commit has one version under two names.
+pub proof fn no_picture_is_doubled(
+  catalog: Catalog,
+  shelf: Shelf,
+  viewer: Name?,
+  one: Address,
+  other: Address,
+  file: StoredFile,
+) {
+  require keeps_files(catalog, shelf)
+  require file_seen(catalog, shelf, viewer, one) == file
+  require file_seen(catalog, shelf, viewer, other) == file
+  claim one == other
+
+  prove if viewer is some(name) and file.since is none {
+    is_used(catalog, shelf, file.id, :staged(name, one))
+      and is_used(catalog, shelf, file.id, :staged(name, other))
   }
 }
 
@@ -145,7 +189,7 @@ pub proof fn every_old_file_is_seen(catalog: Catalog, shelf: Shelf) {
   require keeps_files(catalog, shelf), has_no_unseen_file(catalog)
   claim every kept in catalog.history.old_files {
     any _, session in catalog.sessions {
-      file_at(catalog.history, shelf, session.snapshot, kept.address) == kept.file
+      has_file(catalog.history, shelf, session.snapshot, kept.file)
     }
   }
 }
@@ -169,4 +213,13 @@ pub spec fn is_fair_write(
     and if after is some(file) {
       file == seen or (file.since is none and is_free(catalog, shelf, file.id))
     }
+}
+
+// Whether a move is told the file that its session sees at each of its names, old and new.
+pub spec fn is_fair_move(catalog: Catalog, shelf: Shelf, name: Name, move: Move) -> Bool {
+  every address: Address {
+    if move.touches(address) {
+      move.records.get(address)?.file == file_seen(catalog, shelf, name, address)
+    }
+  }
 }

@@ -69,14 +69,53 @@ pub data Move {
   origins: Map<Address, Address> = Map(),  // the old name for each new one
 }
 
+pub spec fn Move.touches(self, address: Address) -> Bool {
+  @records.has(address) or @origins.has(address)
+}
+
+// Each record gets exactly one new name.
+pub spec fn Move.is_one_to_one(self) -> Bool {
+  every to, from in @origins {
+    @records.has(from) and every other, its in @origins { other == to or its != from }
+  }
+    and every from, _ in @records {
+      any _, its in @origins { its == from }
+    }
+}
+
 // What the snapshot has at one of the move's names. The session sees nothing at a new one, unless
 // that's an old name too.
 pub fn Move.before(self, changes: Changes, address: Address) -> Record? {
   if changes.get(address) is some(change) { change.before } else { @records.get(address) }
 }
 
+// Each new name has its record, with the same fields and file. Each other old name has nothing, and
+// no other change is disturbed.
+pub spec fn Move.leads_to(self, was: Changes, now: Changes, revision: Int) -> Bool {
+  every address: Address {
+    before = if was.get(address) is some(earlier) { earlier.before } else { @records.get(address) }
+    if @origins.get(address) is some(from) {
+      now.get(address) is some(change)
+        and identical(change.before, before)
+        and change.after is some(record)
+        and @records.get(from) is some(moved)
+        and identical(record.fields, moved.fields)
+        and record.file == moved.file
+        and record.revision == revision
+    } else if not @records.has(address) {
+      identical(now.get(address), was.get(address))
+    } else if before is none {
+      not now.has(address)
+    } else {
+      now.get(address) is some(change) and identical(change.before, before) and change.after is none
+    }
+  }
+}
+
 // A session's changes once it has made the move, which gives each record this revision.
 pub fn Move.added_to(self, changes: Changes, revision: Int) -> Changes {
+  claim @leads_to(changes, result, revision)
+
   var moved = copy changes
   for from, _ in @records {
     before = @before(changes, from)

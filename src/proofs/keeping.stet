@@ -23,6 +23,19 @@ pub spec fn has_same_pages(was: History, now: History, snapshot: Commit) -> Bool
   every album: Name { now.page_at(album, snapshot) == was.page_at(album, snapshot) }
 }
 
+proof fn same_pages_have_same_files(was: History, now: History, shelf: Shelf, snapshot: Commit) {
+  require has_same_pages(was, now, snapshot)
+  claim every address: Address {
+    file_at(now, shelf, snapshot, address) == file_at(was, shelf, snapshot, address)
+  }
+
+  claim every file: StoredFile {
+    has_file(now, shelf, snapshot, file) == has_file(was, shelf, snapshot, file)
+  }
+
+  claim has_no_doubles(now, shelf, snapshot) == has_no_doubles(was, shelf, snapshot)
+}
+
 pub proof fn after_start_transfer(was: Catalog, now: Catalog, name: Name, transfer: Transfer) {
   require identical(now.history, was.history), now.deletions == was.deletions
   require was.sessions.has(name), now.sessions.has(name), has_same_others(was, now, name)
@@ -101,11 +114,15 @@ pub proof fn after_release(was: Catalog, now: Catalog) {
     }
 
     discarding_keeps_single_uses(was, now, shelf)
+    same_pages_have_same_files(was.history, now.history, shelf, was.history.head)
     prove has_files(now.history, shelf, now.history.head)
     prove every _, session in now.sessions { has_files(now.history, shelf, session.snapshot) }
     prove has_exact_lifetimes(now.history, shelf, now.history.head)
     prove every _, session in now.sessions {
-      has_exact_lifetimes(now.history, shelf, session.snapshot)
+      has_no_doubles(now.history, shelf, session.snapshot)
+        and has_exact_lifetimes(now.history, shelf, session.snapshot)
+    } by {
+      same_pages_have_same_files(was.history, now.history, shelf, session.snapshot)
     }
 
     prove every _, session in now.sessions { starts_from_snapshot(now.history, shelf, session) }
@@ -157,12 +174,43 @@ pub spec fn is_after_write(
       other == address or identical(session.changes.get(other), earlier.changes.get(other))
     }
     and session.changes.get(address)?.after?.file == after
-    and if session.changes.get(address) is some(change) { change.before?.file == before }
+    and session.changes.get(address)?.before?.file == before
     and every id: Int {
       if now.deletions.has(:file(id)) {
         was.deletions.has(:file(id)) or (dropped?.id == id and after?.id != id)
       }
     }
+}
+
+// No change ends with a committed file that its session sees under another name.
+proof fn is_seen_once(catalog: Catalog, shelf: Shelf, name: Name, address: Address) {
+  require catalog.sessions.has(name)
+  require starts_from_snapshot(catalog.history, shelf, catalog.sessions[name])
+  require has_no_doubles(catalog.history, shelf, catalog.sessions[name].snapshot)
+  claim if file_seen(catalog, shelf, name, address) is some(file) and file.since is not none {
+    every at, other in catalog.sessions[name].changes { at == address or other.after?.file != file }
+  }
+}
+
+proof fn write_starts_from_snapshot(
+  was: Catalog,
+  now: Catalog,
+  shelf: Shelf,
+  name: Name,
+  address: Address,
+  seen: StoredFile?,
+  after: StoredFile?,
+) {
+  require is_after_write(was, now, name, address, seen, after)
+  require seen == file_seen(was, shelf, name, address), after?.since is none or after == seen
+  require starts_from_snapshot(was.history, shelf, was.sessions[name])
+  require has_no_doubles(was.history, shelf, was.sessions[name].snapshot)
+  claim starts_from_snapshot(now.history, shelf, now.sessions[name])
+
+  is_seen_once(was, shelf, name, address)
+  prove every at, change in was.sessions[name].changes {
+    now.sessions[name].changes.get(at)?.before?.file == change.before?.file
+  }
 }
 
 pub proof fn after_write(
@@ -192,8 +240,97 @@ pub proof fn after_write(
     }
 
     prove has_single_uses(now, shelf)
-    prove starts_from_snapshot(now.history, shelf, now.sessions[name])
+    write_starts_from_snapshot(was, now, shelf, name, address, seen, after)
     prove keeps_files(now, shelf)
+  }
+}
+
+// `now` is `was` once a session has made this move.
+pub spec fn is_after_move(was: Catalog, now: Catalog, name: Name, move: Move) -> Bool {
+  (some(earlier), some(session)) =
+    (was.sessions.get(name), now.sessions.get(name)) else return false
+  identical(now.history, was.history)
+    and now.deletions == was.deletions
+    and now.next_file == was.next_file
+    and now.next_revision > was.next_revision
+    and has_same_others(was, now, name)
+    and session.snapshot == earlier.snapshot
+    and identical(session.transfers, earlier.transfers)
+    and move.leads_to(earlier.changes, session.changes, was.next_revision)
+}
+
+proof fn move_keeps_single_uses(was: Catalog, now: Catalog, shelf: Shelf, name: Name, move: Move) {
+  require is_after_move(was, now, name, move), is_fair_move(was, shelf, name, move)
+  require move.is_one_to_one(), has_single_uses(was, shelf)
+  require has_files(was.history, shelf, was.sessions[name].snapshot)
+  claim has_single_uses(now, shelf)
+
+  // The only new use is that of a staged file under its new name, and it has left its old one.
+  prove every id: Int, use: Use {
+    if is_used(now, shelf, id, use) {
+      if use is :staged(holder, to) and holder == name and move.touches(to) {
+        move.origins.get(to) is some(from) and is_used(was, shelf, id, :staged(name, from))
+      } else {
+        is_used(was, shelf, id, use)
+      }
+    }
+  }
+}
+
+proof fn move_starts_from_snapshot(
+  was: Catalog,
+  now: Catalog,
+  shelf: Shelf,
+  name: Name,
+  move: Move,
+) {
+  require is_after_move(was, now, name, move), is_fair_move(was, shelf, name, move)
+  require move.is_one_to_one(), starts_from_snapshot(was.history, shelf, was.sessions[name])
+  require has_no_doubles(was.history, shelf, was.sessions[name].snapshot)
+  claim starts_from_snapshot(now.history, shelf, now.sessions[name])
+
+  spec earlier = was.sessions[name].changes
+  spec changes = now.sessions[name].changes
+  prove every at, change in earlier { changes.get(at)?.before?.file == change.before?.file }
+  prove every from, record in move.records {
+    earlier.has(from) or changes.get(from)?.before?.file == record.file
+  }
+
+  // Each file comes from where the session saw it, and no two come from the same name.
+  prove every at, change in changes {
+    if change.after?.file is some(file) {
+      file_seen(was, shelf, name, move.origins.get(at) else at) == file
+        and (move.origins.has(at) or not move.records.has(at))
+    }
+  }
+
+  prove every one: Address, other: Address {
+    if file_seen(was, shelf, name, one) is some(file) and file.since is not none {
+      one == other or file_seen(was, shelf, name, other) != file
+    }
+  } by {
+    is_seen_once(was, shelf, name, one)
+    is_seen_once(was, shelf, name, other)
+  }
+
+  prove every at, change in changes {
+    if change.after?.file is some(file) and file.since is not none {
+      any _, origin in changes { origin.before?.file == file }
+    }
+  } by {
+    cases earlier.has(move.origins.get(at) else at)
+  }
+}
+
+pub proof fn after_move(was: Catalog, now: Catalog, name: Name, move: Move) {
+  require is_after_move(was, now, name, move)
+  claim every shelf: Shelf {
+    if keeps_files(was, shelf) and move.is_one_to_one() and is_fair_move(was, shelf, name, move) {
+      keeps_files(now, shelf)
+    }
+  } by {
+    move_keeps_single_uses(was, now, shelf, name, move)
+    move_starts_from_snapshot(was, now, shelf, name, move)
   }
 }
 
@@ -249,7 +386,67 @@ proof fn commit_links_records(
   }
 }
 
-proof fn commit_keeps_single_uses(
+// A file that a commit leaves at a name was there before, was staged there, or was moved there.
+proof fn committed_file_has_origin(
+  was: Catalog,
+  now: Catalog,
+  shelf: Shelf,
+  name: Name,
+  pages: Map<Name, Page?>,
+  address: Address,
+) {
+  require is_after_commit(was, now, name, pages),
+    are_merged(was.history, shelf, was.sessions[name].changes, pages)
+  require keeps_files(was, shelf)
+  claim if file_at(now.history, shelf, now.history.head, address) is some(file) {
+    if was.sessions[name].changes.get(address) is some(change) {
+      is_used(was, shelf, file.id, :staged(name, address))
+        or (change.after?.file == file
+          and file.since is not none
+          and any from, _ in was.sessions[name].changes {
+            file_at(was.history, shelf, was.history.head, from) == file
+              and is_used(was, shelf, file.id, :current(from))
+          })
+    } else {
+      is_used(was, shelf, file.id, :current(address))
+    }
+  }
+
+  commit_links_records(was, now, shelf, name, pages)
+  prove starts_from_snapshot(was.history, shelf, was.sessions[name])
+}
+
+// A current file stays so, under some name, unless the commit replaces or removes it.
+proof fn commit_loses_no_file(
+  was: Catalog,
+  now: Catalog,
+  shelf: Shelf,
+  name: Name,
+  pages: Map<Name, Page?>,
+  address: Address,
+  file: StoredFile,
+) {
+  require is_after_commit(was, now, name, pages),
+    are_merged(was.history, shelf, was.sessions[name].changes, pages)
+  require keeps_files(was, shelf), file_at(was.history, shelf, was.history.head, address) == file
+  claim has_file(now.history, shelf, now.history.head, file)
+    or unlinks(was.sessions[name].changes, address, file)
+
+  commit_links_records(was, now, shelf, name, pages)
+  prove is_used(was, shelf, file.id, :current(address)) and file.since is not none
+  prove was.sessions[name].changes.has(address)
+    or file_at(now.history, shelf, now.history.head, address) == file
+  prove every to, change in was.sessions[name].changes {
+    if change.after?.file?.id == file.id {
+      file_at(now.history, shelf, now.history.head, to) == file
+    }
+  } by {
+    prove file_at(now.history, shelf, now.history.head, to)?.id == file.id
+    committed_file_has_origin(was, now, shelf, name, pages, to)
+  }
+}
+
+proof fn commit_makes_no_doubles(
   was: Catalog,
   now: Catalog,
   shelf: Shelf,
@@ -259,19 +456,43 @@ proof fn commit_keeps_single_uses(
   require is_after_commit(was, now, name, pages),
     are_merged(was.history, shelf, was.sessions[name].changes, pages)
   require keeps_files(was, shelf)
+  claim has_no_doubles(now.history, shelf, now.history.head)
+
+  prove starts_from_snapshot(was.history, shelf, was.sessions[name])
+  prove every one: Address, other: Address {
+    if file_at(now.history, shelf, now.history.head, one) is some(file) {
+      one == other or file_at(now.history, shelf, now.history.head, other)?.id != file.id
+    }
+  } by {
+    committed_file_has_origin(was, now, shelf, name, pages, one)
+    committed_file_has_origin(was, now, shelf, name, pages, other)
+  }
+}
+
+proof fn commit_keeps_single_uses(
+  was: Catalog,
+  now: Catalog,
+  shelf: Shelf,
+  name: Name,
+  pages: Map<Name, Page?>,
+) {
+  require is_after_commit(was, now, name, pages),
+    are_merged(was.history, shelf, was.sessions[name].changes, pages)
+  require keeps_files(was, shelf), has_no_doubles(now.history, shelf, now.history.head)
   claim has_single_uses(now, shelf)
 
   // A staged file becomes current, and the file that it replaces becomes an old one.
   prove every id: Int, address: Address {
     if is_used(now, shelf, id, :current(address)) {
-      is_used(was, shelf, id, :current(address)) or is_used(was, shelf, id, :staged(name, address))
+      is_used(was, shelf, id, :staged(name, address))
+        or any from: Address { is_used(was, shelf, id, :current(from)) }
     }
   }
 
   prove every id: Int, kept: OldFile {
     if is_used(now, shelf, id, :kept(kept)) and not is_used(was, shelf, id, :kept(kept)) {
       is_used(was, shelf, id, :current(kept.address))
-        and not is_used(now, shelf, id, :current(kept.address))
+        and (every address: Address { not is_used(now, shelf, id, :current(address)) })
         and file_at(was.history, shelf, was.history.head, kept.address) == kept.file
         and kept.file.since == kept.lifetime.since
         and kept.lifetime.until == now.history.head
@@ -281,9 +502,7 @@ proof fn commit_keeps_single_uses(
   prove every id: Int, use: Use {
     if is_used(now, shelf, id, use) and not is_used(was, shelf, id, use) {
       match use {
-        :current(address) => is_used(was, shelf, id, :staged(name, address))
-          and not is_used(now, shelf, id, :staged(name, address))
-        :kept(_) => true
+        :current(_) | :kept(_) => true
         else => false
       }
     }
@@ -308,16 +527,14 @@ proof fn commit_keeps_snapshot(
   prove has_same_pages(was.history, now.history, snapshot)
   prove every address: Address, file: StoredFile, since: Commit {
     if file_at(was.history, shelf, was.history.head, address) == file and file.since == since {
-      file_at(now.history, shelf, now.history.head, address) == file
-        or now.history.old_files.has(OldFile {
-          address,
-          file,
-          lifetime: Lifetime { since, until: now.history.head },
-        })
+      has_file(now.history, shelf, now.history.head, file) or now.history.old_files.has(OldFile {
+        address,
+        file,
+        lifetime: Lifetime { since, until: now.history.head },
+      })
     }
   } by {
-    prove is_used(was, shelf, file.id, :current(address))
-    prove not is_used(was, shelf, file.id, :staged(name, address))
+    commit_loses_no_file(was, now, shelf, name, pages, address, file)
   }
 }
 
@@ -349,15 +566,18 @@ pub proof fn after_commit(was: Catalog, now: Catalog, name: Name, pages: Map<Nam
       keeps_files(now, shelf)
     }
   } by {
+    commit_makes_no_doubles(was, now, shelf, name, pages)
     commit_keeps_single_uses(was, now, shelf, name, pages)
     prove has_files(now.history, shelf, now.history.head)
     prove has_exact_lifetimes(now.history, shelf, now.history.head)
     prove every other, session in now.sessions {
-      has_files(now.history, shelf, session.snapshot)
+      has_no_doubles(now.history, shelf, session.snapshot)
+        and has_files(now.history, shelf, session.snapshot)
         and has_exact_lifetimes(now.history, shelf, session.snapshot)
         and starts_from_snapshot(now.history, shelf, session)
     } by {
       prove was.sessions.has(other) and identical(was.sessions[other], session)
+      same_pages_have_same_files(was.history, now.history, shelf, session.snapshot)
       commit_keeps_snapshot(was, now, shelf, name, pages, session.snapshot)
       commit_keeps_lifetimes(was, now, shelf, name, pages, session.snapshot)
     }
