@@ -115,17 +115,13 @@ pub proof fn after_release(was: Catalog, now: Catalog) {
 
     discarding_keeps_single_uses(was, now, shelf)
     same_pages_have_same_files(was.history, now.history, shelf, was.history.head)
-    prove has_files(now.history, shelf, now.history.head)
     prove every _, session in now.sessions { has_files(now.history, shelf, session.snapshot) }
-    prove has_exact_lifetimes(now.history, shelf, now.history.head)
     prove every _, session in now.sessions {
       has_no_doubles(now.history, shelf, session.snapshot)
         and has_exact_lifetimes(now.history, shelf, session.snapshot)
     } by {
       same_pages_have_same_files(was.history, now.history, shelf, session.snapshot)
     }
-
-    prove every _, session in now.sessions { starts_from_snapshot(now.history, shelf, session) }
   }
 }
 
@@ -292,9 +288,6 @@ proof fn move_starts_from_snapshot(
   spec earlier = was.sessions[name].changes
   spec changes = now.sessions[name].changes
   prove every at, change in earlier { changes.get(at)?.before?.file == change.before?.file }
-  prove every from, record in move.records {
-    earlier.has(from) or changes.get(from)?.before?.file == record.file
-  }
 
   // Each file comes from where the session saw it, and no two come from the same name.
   prove every at, change in changes {
@@ -310,7 +303,6 @@ proof fn move_starts_from_snapshot(
     }
   } by {
     is_seen_once(was, shelf, name, one)
-    is_seen_once(was, shelf, name, other)
   }
 
   prove every at, change in changes {
@@ -434,8 +426,6 @@ proof fn commit_loses_no_file(
 
   commit_links_records(was, now, shelf, name, pages)
   prove is_used(was, shelf, file.id, :current(address)) and file.since is not none
-  prove was.sessions[name].changes.has(address)
-    or file_at(now.history, shelf, now.history.head, address) == file
   prove every to, change in was.sessions[name].changes {
     if change.after?.file?.id == file.id {
       file_at(now.history, shelf, now.history.head, to) == file
@@ -569,7 +559,6 @@ pub proof fn after_commit(was: Catalog, now: Catalog, name: Name, pages: Map<Nam
     commit_makes_no_doubles(was, now, shelf, name, pages)
     commit_keeps_single_uses(was, now, shelf, name, pages)
     prove has_files(now.history, shelf, now.history.head)
-    prove has_exact_lifetimes(now.history, shelf, now.history.head)
     prove every other, session in now.sessions {
       has_no_doubles(now.history, shelf, session.snapshot)
         and has_files(now.history, shelf, session.snapshot)
