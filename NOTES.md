@@ -22,8 +22,8 @@ None.
    to Z.
 10. However sessions overlap or crash, a move never loses a picture, doubles it, parts it from its
     fields or costs it its last good copy. Nor does it let a picture land in the wrong album.
-11. A moved version is in vault/ once. `move` reads no picture, and a commit copies none that's only
-    moved, unless one of its two files has been changed or removed.
+11. A moved version is in vault/ once. `move` reads no picture, and a commit that isn't cut off
+    copies none that's only moved, unless one of its two files has been changed or removed.
 
 ## Other rules
 - An incoming file is copied, and is never moved or changed, whatever happens to the transaction.
@@ -45,6 +45,7 @@ None.
   its pictures, during the copy.
 - If a moved picture can't be taken from its old name in pictures/, its new name stays pending too.
   Outside files stay in a moved album's old folder, unless the disk has one folder for both names.
+- A file that's edited or put in .moving/ goes to found/, with the usual warning.
 - A conflict aborts the session. A commit that's refused for a damaged staged file leaves it open.
 - A new name is refused at once if another session has reserved or committed it, or if an outside
   file has it in pictures/. An outside file that arrives later is moved to found/ by the commit.

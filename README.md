@@ -1,8 +1,8 @@
 # photos
 
-A storage engine that keeps album records and their picture files together. Attaching, replacing
-and removing a picture are part of a transaction, each session reads a fixed snapshot, and an old
-picture is kept for just as long as a session can see it.
+A storage engine that keeps album records and their picture files together. Attaching, replacing,
+moving and removing a picture are part of a transaction, each session reads a fixed snapshot, and an
+old picture is kept for just as long as a session can see it.
 
 Build it with `stet build`, which writes tmp/main, and put that on your PATH as `photos`.
 
@@ -45,6 +45,7 @@ Each is `photos STORE COMMAND`, and any number may run at once. A RECORD is `ALB
 | `replace SESSION ALBUM FILE... [--as NAME]` | The same, for pictures that are there. They keep their fields |
 | `set SESSION RECORD FIELD VALUE`, `unset SESSION RECORD FIELD` | Changes a field |
 | `remove SESSION RECORD` | Removes a picture, or an album with its pictures |
+| `move SESSION FROM TO [FROM TO]...` | Gives pictures, or albums with their pictures, new names, all or none. They keep their bytes and fields |
 | `commit SESSION`, `abort SESSION` | Ends a session. If either is cut off, run it again |
 | `list`, `show RECORD`, `get ALBUM/PICTURE -o FILE` | Reads the albums' names, records as lines of JSON, or a picture. They read the last commit, or with `-s SESSION` what that session sees |
 | `export SESSION ALBUM -o FOLDER` | Makes a new folder with an album's pictures and records, whole or not at all |
@@ -54,15 +55,40 @@ Each is `photos STORE COMMAND`, and any number may run at once. A RECORD is `ALB
 The exit code is 0 for success, 1 for a refusal, 2 for a wrong command line, 3 for a conflict, 4 for
 tampering, and 5 if a file couldn't be read or written.
 
-Names are kept and looked up exactly as given. But `create` and `attach` refuse a new name that
-differs only in the case of A to Z from another album's, or from another picture's in its album. A
-session may remove `x.jpg` and attach `X.JPG` in its place, and likewise an album. Other letters
+Names are kept and looked up exactly as given. But `create`, `attach` and `move` refuse a new name
+that differs only in the case of A to Z from another album's, or from another picture's in its album.
+`X.JPG` may take the place of an `x.jpg` that's moved or removed, and likewise an album. Other letters
 aren't compared, so `é.jpg` and `É.jpg` are both accepted. A disk that ignores case has room for just
 one of those in pictures/. That clash is reported as tampering, though sessions read both rightly.
 
 **Run `recover` once on a store from a build that used hard links,** with or without `--quick`. Until
 then, an edit in place in pictures/ still destroys that picture. It copies each one, and prints
 `finished: updated pictures/ALBUM/NAME`. That takes about 3 s for each GB, with the store locked.
+
+**Don't save into pictures/ while a commit is changing that name.** What you save there is normally
+kept, in found/ if it's in the way. But a save in the moment between the engine's last look at a name
+and its replacing or removing it is lost, as is a later write by a program that has the old file open.
+
+Stores from builds without `move` open as they are. Once this build has written to one, those builds
+take its catalog for damaged, so upgrade every machine that uses it.
+
+### Renumbering
+```sh
+photos studio begin ann
+photos studio move ann $(for n in $(seq 1500); do echo smyth/$n.jpg smyth/$((n + 1)).jpg; done)
+photos studio move ann smyth/2.jpg smyth/3.jpg smyth/3.jpg smyth/2.jpg    # a swap
+photos studio move ann smyth smith
+photos studio commit ann
+```
+The pairs of one command happen at once, and are all pictures or all albums. No record is
+overwritten: a new name has to be one that `attach` or `create` would take once the FROMs were gone.
+A move conflicts with another session's change to the same record, and an album's also with a
+picture that's added to it. Older sessions go on reading the old names.
+
+For 1,500 pictures of 2 MB, `move` took 0.01 s, since it reads none of them. The commit took 4.4 s,
+of which others waited 0.1 s. It checks both copies of each picture and renames the one in pictures/,
+so it only needs room for the records. It copies a moved picture only if one of those two has been
+changed or removed. The wait grows with the number of pictures, and was 15 s for an album of 200,000.
 
 ## How it works
 | In the store | What it holds |
@@ -73,15 +99,16 @@ then, an edit in place in pictures/ still destroys that picture. It copies each 
 | `vault/N` | One version of one picture, whether it's staged, current or old. Sessions read these |
 | `pictures/ALBUM/NAME` | The last commit's pictures, for other programs to read. They're read-only copies, so no edit to one reaches a session |
 | `.drafts-N/` | The copies that a running commit has made for pictures/ |
+| `.moving/N` | A moved picture's copy, between its old name in pictures/ and its new one |
 | `found/` | Outside files that were in the engine's way |
 
 A copy into the vault goes on the pending list before it starts, and a commit puts its renames and
 deletions there. Every command that writes works through that list, so a store carries on after a
 crash without `recover`. The store isn't locked while pictures are copied in or out. A commit copies
-each new picture for pictures/, and checks the digests of all that it adds, replaces or removes,
-before it takes the lock. Under the lock it only reads a file that has been changed, and retries a
-copy that failed. A repair, or a rename that's left to a later command, reads and copies under the
-lock, each time it's tried.
+each new picture for pictures/, and checks the digests of all that it adds, replaces, moves or
+removes, before it takes the lock. Under the lock it only reads a file that has been changed, and
+retries a copy that failed. A repair, or a rename that's left to a later command, reads and copies
+under the lock, each time it's tried.
 
 ### Space and time
 Each current picture takes its space twice, in vault/ and in pictures/. A version that's staged, or
@@ -93,6 +120,7 @@ pictures before it frees any that they replace.
 | A commit that adds them | 1.7 s | under 0.1 s |
 | A commit that replaces them | 3.2 s | 0.2 s |
 | A commit that removes them | 1.5 s | 0.2 s |
+| A commit that moves them | 1.5 s | under 0.1 s |
 
 A full `recover` reads both copies, which took 1.3 s for each GB. `--quick` reads neither.
 
@@ -109,36 +137,44 @@ These are proved of the rules, as they work on values in memory:
 - No change to the catalog leaves a name reserved for two sessions. The catalog grants and holds any
   name that no other session has reserved. Refusing a name that's committed, or that an outside file
   has, is only tested.
+- A move gives each new name its record's fields and file, leaves nothing at the other old names, and
+  deletes no file. Working out those names from the pairs, and refusing bad pairs, is only tested.
+- A commit's check of moved albums fails exactly when its session has moved an album without one of
+  the records now in it, or has changed only pictures under a name that a later commit has moved an
+  album from or to. The catalog remembers such a commit while any older session is open. That `move`
+  notes its albums' names for this is only tested.
 - An abort lists its staged files for deletion. It changes no committed album or other session, and
   schedules no change to pictures/. A commit schedules one for each name whose file it changes.
 - The catalog keeps a deletion, or a name that's to be updated, on its list until it's told that this
   is done. That it's only told so afterward is only tested.
 - A commit's check of names passes exactly when its changes make no new pair that differs only in the
-  case of A to Z, among the committed names that it's given. The check for `create` and `attach`
-  likewise finds just such pairs. Gathering the names to compare is only tested.
+  case of A to Z, among the committed names that it's given. The check for `create`, `attach` and
+  `move` likewise finds just such pairs. Gathering the names to compare is only tested.
 
 These are proved too, of a new catalog and each change to it, whatever the pages hold:
-- A picture that a session or the last commit sees is never on the list of deletions, or among the
-  files that canceling a copy would delete (src/keeping.stet).
-- A replaced or removed picture is kept only while an open session's snapshot has it, and is then
-  listed for deletion.
-- Every write makes a new version. Once a commit has changed a record that's in another session's
-  snapshot, that session's merge fails if it changes the record too, whatever is committed in
-  between (src/conflicts.stet).
+- A picture that a session or the last commit sees, under any name, is never on the list of
+  deletions, or among the files that canceling a copy would delete (src/keeping.stet).
+- Neither a session nor the last commit has one version under two names.
+- A replaced or removed picture is kept only while an open session's snapshot has it, under any name,
+  and is then listed for deletion.
+- Every write or move makes a new version of its record. Once a commit has changed a record that's in
+  another session's snapshot, that session's merge fails if it changes the record too, whatever is
+  committed in between (src/conflicts.stet).
 
-Those three suppose that a command hands the catalog the right things: the record that its session
-sees, a newly copied file for a new picture, and pages that hold the merged records. The commit
-command is proved to pass the merge of its session's changes to be saved. The rest of that is only
-tested, including that the right records are read from pages and written to them. No proof covers a
-catalog that was put back from a backup, beside files that are newer.
+Those four suppose that a command hands the catalog the right things: the records that its session
+sees, a newly copied file for a new picture, one new name for each moved record, and pages that hold
+the merged records. The commit command is proved to pass the merge of its session's changes to be
+saved. The rest of that is only tested, including that the right records are read from pages and
+written to them. No proof covers a catalog that was put back from a backup, beside files that are
+newer.
 
-These are proved about the order of calls. A commit is only recorded after its merge and its check of
-names have succeeded, and its pages are saved. A command only takes up a changed catalog once it's
-saved, and the step that works through the deletions removes only the files that are listed. A
-pending rename or removal of a picture in pictures/ comes after the attempt to rescue old versions
-from that name, and only deletes or overwrites it after the check that this name has a committed
-version has passed. A copy is only put there after the check of that version's file in the vault has
-passed. That rescue and those checks are themselves only tested.
+These are proved about the order of calls. A commit is only recorded after its merge and its checks of
+names and moved albums have succeeded, and its pages are saved. A command only takes up a changed
+catalog once it's saved, and the step that works through the deletions removes only the files that
+are listed. A pending rename or removal of a picture in pictures/ comes after the attempt to rescue
+versions from that name, and only deletes or overwrites it after the check that this name has a
+committed version has passed. A copy is only put there after the check of that version's file in the
+vault has passed. That rescue, those checks and the clearing of .moving/ are only tested.
 
 These are checked as the program runs. Each picture that `get` or `export` hands out or that's copied
 between vault/ and pictures/, each page and the catalog are compared with a SHA-256 digest. The
@@ -151,6 +187,7 @@ build's store. The tests:
 - run random sessions of up to 120 steps against a plain model, with and without an outsider who
   deletes, saves over and edits files in vault/ and pictures/;
 - do so with names that differ in case, on disks that do and don't ignore it;
+- swap, shift and respell pictures and albums with no room for a copy, or with a damaged vault;
 - fill the disk under a commit, and make every picture unreadable once it has the lock;
 - put a link, a file or a folder in the wrong place, at each kind of name that a store uses;
 - try a kill, a power cut and disk errors at the file operations of init, attach, commit, abort,
