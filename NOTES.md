@@ -1,7 +1,11 @@
 # Notes
 
 ## Open questions about the spec
-None.
+- Should `--skip-conflicts` split a moved album? The ticket doesn't mention moves. If I move smyth to
+  smith and another session changes smyth's fields, or changes or adds a picture there, the whole
+  move is skipped, along with what I've done to the pictures that it would have taken along. The other
+  choice is to commit what can be as smith, and leave the rest as smyth. That would save more work,
+  but would leave one wedding in two albums, with its move both committed and skipped (rule 13).
 
 ## Rules that must always hold
 1. A picture that I open, under whatever name, has exactly the bytes that were committed with the
@@ -24,6 +28,9 @@ None.
     fields or costs it its last good copy. Nor does it let a picture land in the wrong album.
 11. A moved version is in vault/ once. `move` reads no picture, and a commit that isn't cut off
     copies none that's only moved, unless one of its two files has been changed or removed.
+12. My commit never overwrites a change that someone else committed first.
+13. When my session commits, each of my changes is either committed or listed as skipped, and never
+    both.
 
 ## Other rules
 - An incoming file is copied, and is never moved or changed, whatever happens to the transaction.
@@ -46,7 +53,19 @@ None.
 - If a moved picture can't be taken from its old name in pictures/, its new name stays pending too.
   Outside files stay in a moved album's old folder, unless the disk has one folder for both names.
 - A file that's edited or put in .moving/ goes to found/, with the usual warning.
-- A conflict aborts the session. A commit that's refused for a damaged staged file leaves it open.
+- Without `--skip-conflicts`, a conflict aborts the session. A commit that's refused for a damaged
+  staged file leaves it open, with all of its changes. A skipped file's damage doesn't stop a commit.
+- A record that both sessions removed is listed as skipped. That doesn't keep its album from being
+  removed or moved.
+- A move is skipped under both of its names, and both are listed, even if the picture was replaced
+  too. So one clash skips a whole swap or shift, since each name is waiting for the next (rule 10).
+- A picture that I added to an album that another session has moved is skipped, whatever has that
+  name now. So is one that I put under either name of an album whose move is skipped (rule 10).
+- A new spelling is skipped if the old one stays, and an album's takes its pictures along (rule 9).
+- An album that I removed and made again counts as one whose fields I changed.
+- If a build without `--skip-conflicts` made one of a session's moves, the session's moves of albums
+  are skipped together. So are the pictures that it has added, replaced or removed under any name
+  that its moves used. That build didn't note which came from where.
 - A new name is refused at once if another session has reserved or committed it, or if an outside
   file has it in pictures/. An outside file that arrives later is moved to found/ by the commit.
 - A name that a session removes and puts back isn't a new one, so that works for either name of an
