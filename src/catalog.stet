@@ -51,9 +51,14 @@ pub fn Session.reserved_names(self) -> List<Address> {
   names
 }
 
+pub fn Session.leave_out(edit self, skipped: Set<Address>) {
+  @changes.retain((address, _) => not skipped.has(address))
+}
+
 pub type Outcome = committed(Commit) | conflicted(Address) | aborted
 
-data Ending { session: Name, outcome: Outcome }
+// `skipped` has the changes that a commit left out.
+pub data Ending { session: Name, outcome: Outcome, skipped: List<Address> = [] }
 
 // A file that nobody needs any more, by its number.
 pub type Deletion = page(Int) | file(Int)
@@ -251,8 +256,8 @@ pub fn Catalog.check_album_moves(self, session: Session, latest: Records) {
 }
 
 // How the last session of this name ended. None if it's open, or isn't remembered.
-pub fn Catalog.outcome(self, name: Name) -> Outcome? {
-  @endings.first_where(ending => ending.session == name)?.outcome
+pub fn Catalog.ending(self, name: Name) -> Ending? {
+  @endings.first_where(ending => ending.session == name)
 }
 
 pub fn Catalog.begin(edit self, name: Name) {
@@ -452,8 +457,19 @@ pub fn Catalog.move(edit self, name: Name, move: Move) {
   proof conflicts.after_move(old self, self, name, move)
 }
 
-// Ends the session with a commit. `pages` has the new version of each album that it changed.
-pub fn Catalog.commit(edit self, name: Name, pages: Map<Name, Page?>) {
+// Discards some of a session's changes. Its commit has to be saved in the same step.
+pub fn Catalog.skip(edit self, name: Name, skipped: Set<Address>) {
+  staged = @session(name).changes.filter_map((address, change) => {
+    if skipped.has(address) { change.staged_file() } else { none }
+  })
+
+  for file in staged { @deletions.push(:file(file.id)) }
+  @sessions[name].leave_out(skipped)
+}
+
+// Ends the session with a commit. `pages` has the new version of each album that it changed, and
+// `skipped` is remembered for a commit that's repeated.
+pub fn Catalog.commit(edit self, name: Name, pages: Map<Name, Page?>, skipped: [Address] = []) {
   // It ends that session and no other, and is only refused while files are being copied.
   claim succeeds == ((old @sessions).get(name) is some(session) and session.transfers.is_empty())
   claim if succeeds { not @sessions.has(name) }
@@ -546,7 +562,7 @@ pub fn Catalog.commit(edit self, name: Name, pages: Map<Name, Page?>) {
     paging.after_commit(old self, self, pages)
   }
 
-  @end(name, :committed(@history.head))
+  @end(name, :committed(@history.head), skipped)
 }
 
 fn note_moves(edit album_moves: Map<Name, Commit>, albums: [Address], commit: Commit) {
@@ -635,7 +651,7 @@ pub fn Catalog.abort(edit self, name: Name, conflict: Address? = none) {
 }
 
 // Notes how a session ended, once it has been removed, and lets go of what only it saw.
-fn Catalog.end(edit self, name: Name, take outcome: Outcome) {
+fn Catalog.end(edit self, name: Name, take outcome: Outcome, skipped: [Address] = []) {
   // An old picture is kept if an open session's snapshot has it, and is otherwise to be deleted.
   claim every kept in old @history.old_files {
     is_seen = any _, session in @sessions {
@@ -654,7 +670,7 @@ fn Catalog.end(edit self, name: Name, take outcome: Outcome) {
     }
   }
 
-  @endings.push(Ending { session: name, outcome })
+  @endings.push(Ending { session: name, outcome, skipped })
   if @endings.size > endings_kept { _ = @endings.remove(0) }
 
   snapshots = @sessions.map((_, session) => session.snapshot)
@@ -687,5 +703,5 @@ test "the last thousand endings are remembered" {
     catalog.abort("s{number}")
   }
 
-  expect catalog.outcome("s0") is none and catalog.outcome("s1") == :aborted
+  expect catalog.ending("s0") is none and catalog.ending("s1")?.outcome == :aborted
 }

@@ -5,7 +5,8 @@ import printf
 import system
 import ./catalog { Catalog }
 import ./findings { Finding }
-import ./names { Name }
+import ./history { Commit }
+import ./names { Address, Name }
 import ./records { Records }
 
 // Prints one line on standard error.
@@ -20,6 +21,12 @@ pub fn status(catalog: Catalog) -> Text {
   pending = catalog.publications.size + catalog.deletions.size
   if pending > 0 { text.add("pending actions: {pending}\n") }
   text
+}
+
+pub fn commit(number: Commit, skipped: [Address]) -> Text {
+  var names = skipped.map(address => (system.raw_name_bytes("{address}"), "skipped {address}\n"))
+  names.sort()
+  names.map(name => name.1).join("") + "committed {number}\n"
 }
 
 // An outside file's name can have any character in it.

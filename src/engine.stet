@@ -1,6 +1,6 @@
 // The commands that change a store.
 import io
-import ./catalog { Catalog, Outcome }
+import ./catalog { Catalog, Ending }
 import ./display
 import ./drafts { Drafts }
 import ./findings { Finding }
@@ -13,6 +13,7 @@ import ./paging
 import ./pending
 import ./problems { Damage, Refusal }
 import ./records { Changes, Record, StoredFile }
+import ./skipping
 import ./spelling
 import ./store { Store }
 import ./vault { Verified }
@@ -66,16 +67,18 @@ pub fn remove(edit turn: Store, session: Name, address: Address) {
   turn.change(catalog => for at, record in removed { catalog.write(session, at, record, none) })
 }
 
+pub type OnConflict = abort | skip
+
 // Reads and copies the session's pictures with the store unlocked, and then commits it.
-pub fn prepare_and_commit(path: Path, session: Name) -> Outcome {
+pub fn prepare_and_commit(path: Path, session: Name, on_conflict: OnConflict) -> Ending {
   (changes, copies) = start_commit(path, session)
-  outcome = finish_commit(path, session, changes, copies) catch failure {
+  ending = finish_commit(path, session, on_conflict, changes, copies) catch failure {
     discard(path, copies)
     fail failure
   }
 
   discard(path, copies)
-  outcome
+  ending
 }
 
 // Returns the session's changes to files, and a folder for copies if they give any name a file.
@@ -91,9 +94,15 @@ fn start_commit(path: Path, name: Name) -> (Changes, Drafts?) {
   (changes, drafts.open(turn))
 }
 
-fn finish_commit(path: Path, session: Name, changes: Changes, copies: Drafts?) -> Outcome {
+fn finish_commit(
+  path: Path,
+  session: Name,
+  on_conflict: OnConflict,
+  changes: Changes,
+  copies: Drafts?,
+) -> Ending {
   verified = prepare(path, changes, copies)
-  take_turn(path, verified, turn => commit(edit turn, session, verified))
+  take_turn(path, verified, turn => commit(edit turn, session, on_conflict, verified))
 }
 
 // Whatever fails here is tried again in the commit's turn, which reports an error that lasts.
@@ -144,7 +153,7 @@ fn discard(path: Path, copies: Drafts?) {
 }
 
 // If the session has already ended, this says how, so a commit that was cut off can be repeated.
-fn commit(edit turn: Store, session: Name, verified: Verified) -> Outcome {
+fn commit(edit turn: Store, session: Name, on_conflict: OnConflict, verified: Verified) -> Ending {
   // Nothing is committed until the checks for conflicts have passed and the pages are saved.
   claim before Catalog.commit { records.merge returned _ and pages.write returned _ }
   claim before Catalog.commit { Catalog.check_album_moves returned _ }
@@ -178,17 +187,23 @@ fn commit(edit turn: Store, session: Name, verified: Verified) -> Outcome {
     }
   }
 
-  if turn.catalog.outcome(session) is some(outcome) { return outcome }
+  if turn.catalog.ending(session) is some(ending) { return ending }
 
-  changes = copy turn.catalog.session_to_end(session).changes
-  albums = Set.of(changes.map((address, _) => address.album))
-  latest = pages.view_all(turn, none, albums)
+  var rest = copy turn.catalog.session_to_end(session)
+  latest = pages.view_all(turn, none, records.albums_in(rest.changes))
+  skipped = match on_conflict {
+    :abort => Set<Address>()
+    :skip => skipping.find(turn.catalog, rest, latest)
+  }
+
+  rest.leave_out(skipped)
+  changes = rest.changes
   var merged = {
-    turn.catalog.check_album_moves(turn.catalog.sessions[session], latest)
+    turn.catalog.check_album_moves(rest, latest)
     records.merge(latest, changes)
   } catch conflict {
     turn.change(catalog => catalog.abort(session, conflict.address))
-    return :conflicted(conflict.address)
+    return Ending { session, outcome: :conflicted(conflict.address) }
   }
 
   // An older build may have let this session add a name that's now refused.
@@ -203,13 +218,17 @@ fn commit(edit turn: Store, session: Name, verified: Verified) -> Outcome {
   }
 
   records.link_staged_files(edit merged, turn.catalog.history.head + 1)
-  written = pages.write(turn, albums.keys(), merged)
-  turn.change(catalog => catalog.commit(session, written))
-  :committed(turn.catalog.history.head)
+  written = pages.write(turn, records.albums_in(changes).keys(), merged)
+  turn.change(catalog => {
+    catalog.skip(session, skipped)
+    catalog.commit(session, written, skipped.keys())
+  })
+
+  Ending { session, outcome: :committed(turn.catalog.history.head), skipped: skipped.keys() }
 }
 
 pub fn abort(edit turn: Store, session: Name) {
-  match turn.catalog.outcome(session) {
+  match turn.catalog.ending(session)?.outcome {
     some(:committed(_)) => fail Refusal.already_committed(session)
     some(:conflicted(_) | :aborted) => {}
     none => turn.change(catalog => catalog.abort(session))

@@ -27,7 +27,7 @@ type Command =
   | unset(session: Name, record: Address, field: Name)  // remove a record's field
   | remove(session: Name, record: Address)  // remove a picture, or an album and its pictures
   | move(session: Name, names: Moves)  // rename pictures or albums, as FROM TO [FROM TO]...
-  | commit(session: Name)  // end a session, and make its changes
+  | commit(session: Name, Committing)  // end a session, and make its changes
   | abort(session: Name)  // end a session, and discard its changes
   | list(Viewer)  // print the names of the albums
   | show(record: Address, Viewer)  // print a picture's record, or all of an album's, as JSON
@@ -48,6 +48,10 @@ fn are_pairs(names: [Address]) -> Bool {
 
 data Naming {
   name: Name?,  // the picture's name, in place of its file's
+}
+
+data Committing {
+  skip_conflicts: Bool,  // leave out and list the changes that clash, and commit the rest
 }
 
 data Download {
@@ -105,7 +109,7 @@ fn run(path: Path, command: Command) -> Exit {
       pairs = names.chunks(2).map(pair => Pair { from: pair[0], to: pair[1] })
       take_turn(path, turn => moving.move(edit turn, session, pairs))
     }
-    :commit(session) => return commit(path, session)
+    :commit(session, options) => return commit(path, session, options)
     :abort(session) => take_turn(path, turn => engine.abort(edit turn, session))
     :list(viewer) => {
       albums = store.open_to_read(path).catalog.albums(viewer.session)
@@ -156,10 +160,12 @@ fn incoming(file: cli.File, name: Name?) -> Incoming {
   Incoming { picture, source: file.path() }
 }
 
-fn commit(path: Path, session: Name) -> Exit {
-  match engine.prepare_and_commit(path, session) {
+fn commit(path: Path, session: Name, options: Committing) -> Exit {
+  ending =
+    engine.prepare_and_commit(path, session, if options.skip_conflicts { :skip } else { :abort })
+  match ending.outcome {
     :committed(number) => {
-      announce("committed {number}\n")
+      announce(system.raw_name_bytes(display.commit(number, ending.skipped)))
       :done
     }
     :conflicted(address) => complain(
@@ -182,10 +188,10 @@ fn recover(path: Path, options: Recovery) -> Exit {
 fn print(text: [u8]) { io.with_stdout(add => add(text)) }
 
 // Tells of work that's done, which the exit code has to show even if the output is lost.
-fn announce(text: Str) {
+fn announce(text: [u8]) {
   io.write_stdout(text) catch e {
     display.complain(e.unquoted())
-    for line in text.lines() { display.complain(line) }
+    for line in system.decode_file_name(text).lines() { display.complain(line) }
   }
 }
 

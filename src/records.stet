@@ -36,6 +36,10 @@ pub fn removes(changes: Changes, address: Address) -> Bool {
   changes.get(address) is some(change) and change.after is none
 }
 
+pub fn albums_in(changes: Changes) -> Set<Name> {
+  Set.of(changes.map((address, _) => address.album))
+}
+
 // The ids of the files that the changed records are left with, under whatever names.
 pub fn linked_ids(changes: Changes) -> Set<Int> {
   Set.of(changes.filter_map((_, change) => change.after?.file?.id))

@@ -1,0 +1,52 @@
+// Which of a session's changes `commit --skip-conflicts` leaves out.
+import ./catalog { Catalog, Session }
+import ./names { Address }
+import ./records { Changes, Records }
+
+// The change at `dependent` can only be committed along with a change at `needed`.
+data Need { dependent: Address, needed: Address }
+
+// Returns the changes that clash with another session's, and those that can't do without them.
+// `latest` is as for a merge.
+pub fn find(catalog: Catalog, session: Session, latest: Records) -> Set<Address> {
+  // Half of a move can't be skipped, so for now a session that has made one conflicts as a whole.
+  if not session.moved.is_empty() { return Set() }
+
+  changes = session.changes
+  clashes = changes.keys().filter(address => latest.get(address) != changes[address].before)
+  spread(clashes, changes, album_needs(catalog, session, latest))
+}
+
+// Adds to the clashes each change that needs a skipped one, or one that the session hasn't made.
+fn spread(clashes: [Address], changes: Changes, needs: [Need]) -> Set<Address> {
+  var waiting = copy clashes, dependents = Map<Address, List<Address>>()
+  for need in needs {
+    dependents.get_or_insert(need.needed, []).push(need.dependent)
+    if not changes.has(need.needed) { waiting.push(need.dependent) }
+  }
+
+  var skipped = Set<Address>()
+  while waiting.pop() is some(address) {
+    if skipped.add(address) and dependents.get(address) is some(next) { waiting.extend(next) }
+  }
+
+  skipped
+}
+
+// No picture is left without its album, or in another that has taken the name.
+fn album_needs(catalog: Catalog, session: Session, latest: Records) -> List<Need> {
+  var needs = List<Need>()
+  for address, _ in session.changes {
+    if not latest.has(address.owner()) or catalog.has_moved_since(session.snapshot, address.album) {
+      needs.push(Need { dependent: address, needed: address.owner() })
+    }
+  }
+
+  for address, _ in latest {
+    if records.removes(session.changes, address.owner()) {
+      needs.push(Need { dependent: address.owner(), needed: address })
+    }
+  }
+
+  needs
+}

@@ -1,0 +1,151 @@
+import server/scenarios { write_file }
+import ./studio {
+  all_ok, failure, files_in, gallery, ok, photos, picture, save_over, with_album, with_empty_store,
+}
+
+with scenarios
+
+test "a retouch of two pictures commits the one that nobody has rated meanwhile" {
+  with_empty_store(() => {
+    write_file("1.jpg", "vows")
+    write_file("2.jpg", "rings")
+    all_ok(["begin ann", "create ann smyth", "attach ann smyth 1.jpg 2.jpg"])
+    all_ok(["move ann smyth/1.jpg smyth/2.jpg smyth/2.jpg smyth/3.jpg", "move ann smyth smith"])
+    expect ok("commit ann --skip-conflicts") == "committed 1\n"
+    for name in ["ann", "bob"] { expect ok("begin {name}") == "began at commit 1\n" }
+
+    write_file("2.jpg", "vows, retouched")
+    write_file("3.jpg", "rings, retouched")
+    all_ok(["replace ann smith 2.jpg 3.jpg", "set bob smith/2.jpg stars 5"])
+    expect ok("commit bob") == "committed 2\n"
+    expect ok("commit ann --skip-conflicts") == "skipped smith/2.jpg\ncommitted 3\n"
+    expect ok("show smith")
+      == [
+        `{"record":"smith","fields":{}}` + "\n",
+        `{"record":"smith/2.jpg","fields":{"stars":"5"},"size":4,"sha256":`
+          + `"0c8859f537ec2f258c19bb3318122e0e6fdc1f5ea5a91dbd4f8eabd9395f23fe"}`
+          + "\n",
+        `{"record":"smith/3.jpg","fields":{},"size":16,"sha256":`
+          + `"f520852b1fac7fb52f6d8341f78c448ea0be978fb496f4ec2135aa3e306710b4"}`
+          + "\n",
+      ].join("")
+
+    expect gallery() == ["smith/2.jpg: vows", "smith/3.jpg: rings, retouched"]
+    expect files_in("studio/vault") == ["1", "4"]
+  })
+}
+
+// Ann and Bob begin together, and run their commands, which have commas between them. Bob commits.
+fn overlap(anns: Str, bobs: Str) {
+  all_ok(["begin ann", "begin bob"])
+  for command in "{anns}, {bobs}, commit bob".split(',') { ok(command) }
+}
+
+// Commits the rest of Ann's session, which has to leave no file over. Returns the skipped names.
+fn skipped_names() -> Text {
+  printed = ok("commit ann --skip-conflicts")
+  expect files_in("studio/vault").size == gallery().size and ok("recover") == ""
+  printed.lines().filter_map(line => line.strip_prefix("skipped ")).join(" ")
+}
+
+test "a skipped record stays as the other session left it, and skipping all makes no commit" {
+  with_album(() => {
+    overlap(
+      each("set ann smith/a.jpg note A", "replace ann smith card/a.jpg", "remove ann smith/a.jpg"),
+      each("set bob smith/a.jpg stars 5", "replace bob smith card/a.jpg", "remove bob smith/a.jpg"),
+    )
+
+    before = (ok("show smith"), gallery())
+    expect skipped_names() == "smith/a.jpg" and ok("status") == "last commit: 2\n"
+    expect ok("commit ann") == "skipped smith/a.jpg\ncommitted 2\n"
+    expect (ok("show smith"), gallery()) == before
+  })
+}
+
+test "a clash on an album's fields doesn't hold back its pictures" {
+  with_album(() => {
+    overlap(
+      "set ann smith note A, remove ann smith/a.jpg, attach ann smith card/ann.jpg",
+      "set bob smith title B",
+    )
+
+    expect skipped_names() == "smith"
+    expect ok("show smith").lines()[0] == `{"record":"smith","fields":{"title":"B"}}`
+    expect gallery() == ["smith/ann.jpg: Ann's a", "smith/b.jpg: first b"]
+  })
+}
+
+test "a picture that was added to an album that has gone or been moved is skipped" {
+  with_album(() => {
+    (more, names) =
+      each(("status", "smith/ann.jpg"), ("set ann smith note A", "smith smith/ann.jpg"))
+    overlap(
+      "attach ann smith card/ann.jpg, create ann young, {more}",
+      each("remove bob smith", "move bob smith jones", "move bob smith jones, create bob smith"),
+    )
+
+    before = gallery()
+    expect skipped_names() == names and gallery() == before and ok("list").ends_with("young\n")
+  })
+}
+
+test "a removed album stays, with only the pictures that another session changed or added" {
+  with_album(() => {
+    (bobs, names, albums, left) = each(
+      ("set bob smith title B", "smith", "smith\n", ""),
+      ("set bob smith/a.jpg stars 5", "smith smith/a.jpg", "smith\n", "smith/a.jpg: first a"),
+      ("attach bob smith card/bob.jpg", "smith", "smith\n", "smith/bob.jpg: Bob's a"),
+      ("remove bob smith/a.jpg", "smith/a.jpg", "", ""),
+      ("remove bob smith", "smith smith/a.jpg smith/b.jpg", "", ""),
+    )
+
+    overlap("remove ann smith", bobs)
+    expect skipped_names() == names and ok("list") == albums and gallery().join(", ") == left
+  })
+}
+
+test "the list is in the order of whole names' bytes, and is printed again whatever has happened" {
+  with_album(() => {
+    all_ok(["begin s", "create s smith-2", "create s é", "create s Young", "commit s"])
+    names: List<Text> = ["é", "smith/b.jpg", "smith-2", "smith", "Young"]
+    overlap(
+      names.map(name => "set ann {name} note A").join(",") + ", create ann jones",
+      names.map(name => "set bob {name} note B").join(","),
+    )
+
+    printed = names.reversed().map(name => "skipped {name}\n").join("") + "committed 4\n"
+    expect ok("commit ann --skip-conflicts") == printed
+    all_ok(["begin bob", "remove bob smith", "commit bob"])
+    expect ok("commit ann") == printed and ok("commit ann --skip-conflicts") == printed
+    expect photos("abort ann") == failure(1, "session ann has already committed")
+    ok("begin ann")
+    expect ok("commit ann --skip-conflicts") == "committed 5\n"
+  })
+}
+
+test "the option doesn't bring back a session that has been aborted" {
+  with_album(() => {
+    overlap("remove ann smith", "set bob smith title B")
+    _ = photos(each("commit ann", "abort ann"))
+    refusal = photos("commit ann")
+    expect refusal.exit_code != 0 and photos("commit ann --skip-conflicts") == refusal
+    expect gallery().size == 2
+  })
+}
+
+test "a damaged staged file only stops the commit if it isn't skipped, and nothing is skipped then" {
+  with_album(() => {
+    overlap(
+      "replace ann smith card/ann.jpg --as a.jpg, attach ann smith card/ann.jpg",
+      "set bob smith/a.jpg stars 5",
+    )
+
+    save_over("studio/vault/4", "spoiled")
+    expect photos("commit ann --skip-conflicts")
+      == failure(4, "vault/4 was changed outside the engine")
+    expect picture("smith/a.jpg -s ann") == "Ann's a"
+    save_over("studio/vault/3", "spoiled")
+    ok("replace ann smith card/ann.jpg")
+    expect skipped_names() == "smith/a.jpg" and picture("smith/ann.jpg") == "Ann's a"
+  })
+}
