@@ -2,6 +2,7 @@
 import ./catalog { Catalog, Session }
 import ./names { Address }
 import ./records { Changes, Records }
+import ./spelling
 
 // The change at `dependent` can only be committed along with a change at `needed`.
 data Need { dependent: Address, needed: Address }
@@ -14,7 +15,7 @@ pub fn find(catalog: Catalog, session: Session, latest: Records) -> Set<Address>
 
   changes = session.changes
   clashes = changes.keys().filter(address => latest.get(address) != changes[address].before)
-  spread(clashes, changes, album_needs(catalog, session, latest))
+  spread(clashes, changes, album_needs(catalog, session, latest) + spelling_needs(changes, latest))
 }
 
 // Adds to the clashes each change that needs a skipped one, or one that the session hasn't made.
@@ -49,4 +50,11 @@ fn album_needs(catalog: Catalog, session: Session, latest: Records) -> List<Need
   }
 
   needs
+}
+
+// A new spelling can't appear beside the one that it was to replace.
+fn spelling_needs(changes: Changes, latest: Records) -> List<Need> {
+  added = changes.keys().filter(address => changes[address].before is none)
+  removed = changes.keys().filter(address => changes[address].after is none and latest.has(address))
+  spelling.twins(added, removed).map(((new, replaced)) => Need { dependent: new, needed: replaced })
 }

@@ -1,4 +1,4 @@
-import server/scenarios { write_file }
+import server/scenarios { main_host, write_file }
 import ./studio {
   all_ok, failure, files_in, gallery, ok, photos, picture, save_over, with_album, with_empty_store,
 }
@@ -147,5 +147,27 @@ test "a damaged staged file only stops the commit if it isn't skipped, and nothi
     save_over("studio/vault/3", "spoiled")
     ok("replace ann smith card/ann.jpg")
     expect skipped_names() == "smith/a.jpg" and picture("smith/ann.jpg") == "Ann's a"
+  })
+}
+
+test "a new spelling is skipped if the old one stays, and only then" {
+  with_album(() => {
+    main_host().edit_disk(disk => disk.ignores_case = each(true, false))
+    respell = "remove ann smith/a.jpg, attach ann smith card/ann.jpg --as A.JPG"
+    remake = "remove ann smith, create ann SMITH, attach ann SMITH card/ann.jpg"
+    (anns, bobs, names, left) = each(
+      (
+        respell,
+        "set bob smith/a.jpg stars 5",
+        "smith/A.JPG smith/a.jpg",
+        "smith/a.jpg smith/b.jpg",
+      ),
+      (respell, "remove bob smith/a.jpg", "smith/a.jpg", "smith/A.JPG smith/b.jpg"),
+      (remake, "attach bob smith card/bob.jpg", "SMITH SMITH/ann.jpg smith", "smith/bob.jpg"),
+      (remake, "remove bob smith", "smith smith/a.jpg smith/b.jpg", "SMITH/ann.jpg"),
+    )
+
+    overlap(anns, bobs)
+    expect skipped_names() == names and files_in("studio/pictures").join(" ") == left
   })
 }

@@ -46,6 +46,19 @@ pub fn check_no_twins(added: [Address], others: [Address]) {
   }
 }
 
+// Pairs each of `added` with each of its twins in `others`.
+pub fn twins(added: [Address], others: [Address]) -> List<(Address, Address)> {
+  spellings = added.group_by(address => fold(address))
+  var pairs = List<(Address, Address)>()
+  for other in others {
+    for address in spellings.get(fold(other)) else continue {
+      if address != other { pairs.push((address, other)) }
+    }
+  }
+
+  pairs
+}
+
 spec fn is_left(committed: Set<Address>, changes: Changes, address: Address) -> Bool {
   if changes.get(address) is some(change) {
     change.after is not none
