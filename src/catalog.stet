@@ -8,7 +8,7 @@ import ./keeping { has_no_unseen_file, is_fair_move, is_fair_write, is_free, is_
 import ./names { Address, Name }
 import ./paging { are_new, keeps_pages }
 import ./problems { Refusal }
-import ./records { Change, Changes, Conflict, Move, Record, Records, StoredFile }
+import ./records { Change, Changes, Conflict, Move, Origins, Record, Records, StoredFile }
 import ./shelf { Shelf, are_merged }
 
 // How many finished sessions are remembered, so that a script that was cut off can ask again.
@@ -23,6 +23,7 @@ pub data Session {
   changes: Changes = Map(),
   transfers: List<Transfer> = [],
   moved: Map<Address, Int> = Map(),  // each FROM and TO of its moves, with the last one's revision
+  origins: Origins? = none,  // none until its first move, and for good if an older build made that
 }
 
 // The names that its commit would move an album from or to. One that was only used on the way isn't
@@ -391,6 +392,10 @@ pub fn Catalog.write(edit self, name: Name, address: Address, seen: Record?, tak
   is_new_name = before is none
   if is_new_name { @check_unreserved(name, address) }
 
+  if after is none and edit @sessions[name].origins is some(origins) {
+    origins.swap_remove(address)
+  }
+
   edit changes = @sessions[name].changes
   if changes.get(address)?.staged_file() is some(file) and after?.file?.id != file.id {
     @deletions.push(:file(file.id))
@@ -449,6 +454,8 @@ pub fn Catalog.move(edit self, name: Name, move: Move) {
     if move.before(changes, to) is none { @check_unreserved(name, to) }
   }
 
+  if @sessions[name].moved.is_empty() { @sessions[name].origins = Map() }
+  if edit @sessions[name].origins is some(origins) { origins = move.traced(changes, origins) }
   @sessions[name].changes = move.added_to(changes, @next_revision)
   for address in move.named { @sessions[name].moved[address] = @next_revision }
   @next_revision += 1

@@ -140,6 +140,24 @@ pub fn Move.added_to(self, changes: Changes, revision: Int) -> Changes {
   moved
 }
 
+// The name in a session's snapshot of each record that it has moved, by the record's name now.
+pub type Origins = Map<Address, Address>
+
+// A session's origins once it has made the move. `changes` are those from before it.
+pub fn Move.traced(self, changes: Changes, earlier: Origins) -> Origins {
+  vacated = Set.of(earlier.values())
+  var traced = earlier.filter((address, _) => not @records.has(address))
+  for to, from in @origins {
+    if earlier.get(from) is some(origin) {
+      traced[to] = origin
+    } else if @before(changes, from) is not none and not vacated.has(from) {
+      traced[to] = from
+    }
+  }
+
+  traced
+}
+
 // Another session committed first, and changed this record.
 pub data Conflict { address: Address }
 

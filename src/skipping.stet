@@ -10,12 +10,14 @@ data Need { dependent: Address, needed: Address }
 // Returns the changes that clash with another session's, and those that can't do without them.
 // `latest` is as for a merge.
 pub fn find(catalog: Catalog, session: Session, latest: Records) -> Set<Address> {
-  // Half of a move can't be skipped, so for now a session that has made one conflicts as a whole.
-  if not session.moved.is_empty() { return Set() }
+  // For now, a session conflicts as a whole if an older build made one of its moves.
+  if session.origins is none and not session.moved.is_empty() { return Set() }
 
   changes = session.changes
   clashes = changes.keys().filter(address => latest.get(address) != changes[address].before)
-  spread(clashes, changes, album_needs(catalog, session, latest) + spelling_needs(changes, latest))
+  needs =
+    album_needs(catalog, session, latest) + move_needs(session) + spelling_needs(changes, latest)
+  spread(clashes, changes, needs)
 }
 
 // Adds to the clashes each change that needs a skipped one, or one that the session hasn't made.
@@ -36,20 +38,31 @@ fn spread(clashes: [Address], changes: Changes, needs: [Need]) -> Set<Address> {
 
 // No picture is left without its album, or in another that has taken the name.
 fn album_needs(catalog: Catalog, session: Session, latest: Records) -> List<Need> {
+  moved = Set.of(session.moved_albums())
   var needs = List<Need>()
-  for address, _ in session.changes {
-    if not latest.has(address.owner()) or catalog.has_moved_since(session.snapshot, address.album) {
+  for address, change in session.changes {
+    if not latest.has(address.owner())
+        or catalog.has_moved_since(session.snapshot, address.album)
+        or (moved.has(address.owner()) and change.after is not none) {
       needs.push(Need { dependent: address, needed: address.owner() })
     }
   }
 
   for address, _ in latest {
-    if records.removes(session.changes, address.owner()) {
+    if records.removes(session.changes, address.owner()) or moved.has(address.owner()) {
       needs.push(Need { dependent: address.owner(), needed: address })
     }
   }
 
   needs
+}
+
+// Half of a move would lose its record, or double it.
+fn move_needs(session: Session) -> List<Need> {
+  origins = session.origins else return []
+  origins.map((to, from) => (to, from)).flat_map(((to, from)) => {
+    [Need { dependent: to, needed: from }, Need { dependent: from, needed: to }]
+  })
 }
 
 // A new spelling can't appear beside the one that it was to replace.

@@ -171,3 +171,118 @@ test "a new spelling is skipped if the old one stays, and only then" {
     expect skipped_names() == names and files_in("studio/pictures").join(" ") == left
   })
 }
+
+// Commit 2 adds the album jones, with c.jpg.
+fn with_two_albums(scene: fn()) {
+  with_album(() => {
+    write_file("card/c.jpg", "first c")
+    all_ok(["begin s", "create s jones", "attach s jones card/c.jpg", "commit s"])
+    scene()
+  })
+}
+
+test "a picture's move is skipped under both names, whatever else was done to it" {
+  with_album(() => {
+    overlap(
+      each(
+        "move ann smith/a.jpg smith/x",
+        "move ann smith/a.jpg smith/y, move ann smith/y smith/x, set ann smith/x note A",
+        "replace ann smith card/ann.jpg --as a.jpg, move ann smith/a.jpg smith/x",
+        "move ann smith/a.jpg smith/x, replace ann smith card/ann.jpg --as x",
+      ) + ", move ann smith/b.jpg smith/z, replace ann smith card/ann.jpg --as z",
+      each("set bob smith/a.jpg stars 5", "remove bob smith/a.jpg", "move bob smith/a.jpg smith/m"),
+    )
+
+    others = gallery().filter(file => file != "smith/b.jpg: first b")
+    expect skipped_names() == "smith/a.jpg smith/x" and gallery() == others + ["smith/z: Ann's a"]
+  })
+}
+
+test "a picture stays in its old album if it can't go to its new one" {
+  with_two_albums(() => {
+    overlap(
+      "move ann smith/a.jpg jones/a.jpg, remove ann smith",
+      each("remove bob jones", "move bob jones young, create bob jones"),
+    )
+
+    expect skipped_names() == "jones/a.jpg smith smith/a.jpg"
+    expect gallery().filter(file => file.starts_with("smith/")) == ["smith/a.jpg: first a"]
+  })
+}
+
+test "one clash skips a whole swap or shift" {
+  with_two_albums(() => {
+    (anns, names) = each(
+      ("move ann smith/a.jpg smith/b.jpg smith/b.jpg smith/a.jpg", "smith/a.jpg smith/b.jpg"),
+      ("move ann smith/a.jpg smith/b.jpg smith/b.jpg smith/x", "smith/a.jpg smith/b.jpg smith/x"),
+      ("remove ann smith/b.jpg, move ann smith/a.jpg smith/b.jpg", "smith/a.jpg smith/b.jpg"),
+    )
+
+    overlap("{anns}, remove ann jones", "set bob smith/{each("a", "b")}.jpg stars 5")
+    expect skipped_names() == names
+    expect gallery() == ["smith/a.jpg: first a", "smith/b.jpg: first b"]
+  })
+}
+
+test "a skipped move doesn't hold back a picture that has only passed through one of its names" {
+  with_album(() => {
+    overlap(
+      "move ann smith/a.jpg smith/x, " + each(
+        "attach ann smith card/ann.jpg --as a.jpg, move ann smith/a.jpg smith/y",
+        "move ann smith/x smith/y, remove ann smith/y, attach ann smith card/ann.jpg --as y",
+      ),
+      "set bob smith/a.jpg stars 5",
+    )
+
+    expect not skipped_names().contains("smith/y")
+    expect gallery() == ["smith/a.jpg: first a", "smith/b.jpg: first b", "smith/y: Ann's a"]
+  })
+}
+
+test "an album is moved whole or not at all, and what was meant for it goes into no other" {
+  with_two_albums(() => {
+    (anns, names) = each(
+      (
+        "move ann smith young, attach ann young card/ann.jpg",
+        "young young/a.jpg young/ann.jpg young/b.jpg",
+      ),
+      ("move ann smith young, create ann smith", "young young/a.jpg young/b.jpg"),
+      ("move ann smith jones jones smith", "jones jones/a.jpg jones/b.jpg jones/c.jpg smith/c.jpg"),
+      ("move ann smith SMITH", "SMITH SMITH/a.jpg SMITH/b.jpg"),
+    )
+
+    overlap(
+      "{anns}, create ann spare",
+      each(
+        "set bob smith title B",
+        "set bob smith/a.jpg stars 5",
+        "attach bob smith card/bob.jpg",
+        "move bob smith other",
+      ),
+    )
+
+    (albums, files) = (ok("list"), gallery())
+    all_names = "{names} smith smith/a.jpg smith/b.jpg".words().list().sorted().join(" ")
+    expect skipped_names() == all_names and gallery() == files and ok("list") == albums + "spare\n"
+  })
+}
+
+test "an album's move goes ahead without a picture that another session has taken out of it" {
+  with_two_albums(() => {
+    overlap(
+      "move ann smith young",
+      each("remove bob smith/a.jpg", "move bob smith/a.jpg jones/a.jpg"),
+    )
+    expect skipped_names() == "smith/a.jpg young/a.jpg" and ok("list") == "jones\nyoung\n"
+    expect gallery().filter(file => not file.starts_with("jones/")) == ["young/b.jpg: first b"]
+  })
+}
+
+test "a move that was skipped doesn't conflict with a third session" {
+  with_album(() => {
+    all_ok(["begin cy", "attach cy smith card/bob.jpg"])
+    overlap("move ann smith young, create ann spare", "set bob smith title B")
+    all_ok(["commit ann --skip-conflicts", "commit cy"])
+    expect picture("smith/bob.jpg") == "Bob's a"
+  })
+}
