@@ -10,9 +10,6 @@ data Need { dependent: Address, needed: Address }
 // Returns the changes that clash with another session's, and those that can't do without them.
 // `latest` is as for a merge.
 pub fn find(catalog: Catalog, session: Session, latest: Records) -> Set<Address> {
-  // For now, a session conflicts as a whole if an older build made one of its moves.
-  if session.origins is none and not session.moved.is_empty() { return Set() }
-
   changes = session.changes
   clashes = changes.keys().filter(address => latest.get(address) != changes[address].before)
   needs =
@@ -59,10 +56,41 @@ fn album_needs(catalog: Catalog, session: Session, latest: Records) -> List<Need
 
 // Half of a move would lose its record, or double it.
 fn move_needs(session: Session) -> List<Need> {
-  origins = session.origins else return []
-  origins.map((to, from) => (to, from)).flat_map(((to, from)) => {
+  noted = session.origins?.map((to, from) => (to, from)) else possible_moves(session)
+  (moved_files(session.changes) + noted).flat_map(((to, from)) => {
     [Need { dependent: to, needed: from }, Need { dependent: from, needed: to }]
   })
+}
+
+// The new name and the old one of each committed file that the changes leave in place or move.
+fn moved_files(changes: Changes) -> List<(Address, Address)> {
+  var old_names = Map<Int, Address>()
+  for address, change in changes { old_names[change.before?.file?.id else continue] = address }
+  var pairs = List<(Address, Address)>()
+  for address, change in changes {
+    id = change.after?.file?.id else continue
+    pairs.push((address, old_names.get(id) else continue))
+  }
+
+  pairs
+}
+
+// An older build didn't note where a record came from. Where no file shows that either, any album
+// may have come from any other that the session's moves named, and likewise any picture.
+fn possible_moves(session: Session) -> List<(Address, Address)> {
+  linked = records.linked_ids(session.changes)
+  var first_of_kind = Map<Bool, Address>(), pairs = List<(Address, Address)>()
+  for address, change in session.changes {
+    is_album = address.picture is none
+    is_traced = not is_album
+      and change.staged_file() is none
+      and (change.before?.file is not some(file) or linked.has(file.id))
+    if not is_traced and (session.moved.has(address) or session.moved.has(address.owner())) {
+      pairs.push((address, first_of_kind.get_or_insert(is_album, address)))
+    }
+  }
+
+  pairs
 }
 
 // A new spelling can't appear beside the one that it was to replace.

@@ -1,4 +1,5 @@
 import server/scenarios { main_host, write_file }
+import ./catalog
 import ./studio {
   all_ok, failure, files_in, gallery, ok, photos, picture, save_over, with_album, with_empty_store,
 }
@@ -284,5 +285,38 @@ test "a move that was skipped doesn't conflict with a third session" {
     overlap("move ann smith young, create ann spare", "set bob smith title B")
     all_ok(["commit ann --skip-conflicts", "commit cy"])
     expect picture("smith/bob.jpg") == "Bob's a"
+  })
+}
+
+test "an older build's moves of pictures are told apart by their files, or else skipped together" {
+  with_two_albums(() => {
+    (replaced, names) = each(
+      ("z", "smith/a.jpg smith/x"),
+      ("x", "smith/a.jpg smith/x"),
+      ("x z", "smith/a.jpg smith/b.jpg smith/x smith/z"),
+    )
+
+    overlap(
+      "move ann smith/a.jpg smith/x smith/b.jpg smith/z, replace ann jones card/c.jpg",
+      "set bob smith/a.jpg stars 5",
+    )
+
+    for name in replaced.words() { ok("replace ann smith card/ann.jpg --as {name}") }
+    catalog.forget_origins("ann")
+    expect skipped_names() == names and gallery().size == 3
+    expect picture("smith/a.jpg") == "first a"
+  })
+}
+
+test "an older build's moves of albums are skipped together, with those that follow them" {
+  with_two_albums(() => {
+    overlap("move ann smith young, create ann spare", "set bob smith title B")
+    catalog.forget_origins("ann")
+    ok("move ann jones other")
+    before = gallery()
+    expect skipped_names()
+      == "jones jones/c.jpg other other/c.jpg smith smith/a.jpg smith/b.jpg "
+        + "young young/a.jpg young/b.jpg"
+    expect gallery() == before and ok("list") == "jones\nsmith\nspare\n"
   })
 }
