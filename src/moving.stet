@@ -60,5 +60,5 @@ fn check_new_names(turn: Store, session: Name, take seen: Records, planned: Move
 
   changes = emptied.session(session).changes
   new_pictures = targets.filter(to => to.picture is not none and not changes.has(to))
-  naming.check_no_outside_files(turn.folder, emptied, session, new_pictures)
+  naming.check_no_outside_files(turn, emptied, session, new_pictures)
 }

@@ -1,12 +1,13 @@
 // Whether a session may give these names to new records.
 import file_trees
-import io
 import ./catalog { Catalog }
 import ./gallery
 import ./names { Address, Name }
+import ./pages
 import ./problems { Refusal }
 import ./records { Records }
 import ./spelling { Spellings }
+import ./store { Store }
 import ./vault
 
 // Fails unless the session may add records at these addresses. `seen` and `latest` have the records
@@ -51,21 +52,25 @@ pub fn albums_of(catalog: Catalog, viewer: Name?) -> List<Address> {
 }
 
 // A file that's on its way out isn't an outside one, under any spelling that the disk finds it by.
+// Nor is a committed picture whose album has been respelled since the session began.
 pub fn check_no_outside_files(
-  top: io.Folder,
+  turn: Store,
   catalog: Catalog,
   session: Name,
   new_pictures: [Address],
 ) {
   taken = new_pictures.filter(address => {
-    vault.look(top, gallery.path_of(address)) is not none and not catalog.publications.has(address)
+    vault.look(turn.folder, gallery.path_of(address)) is not none
+      and not catalog.publications.has(address)
   })
 
   if taken.is_empty() { return }
   removed = catalog.session(session).changes.filter((_, change) => change.after is none).keys()
-  leaving = Spellings.of(removed + catalog.publications.keys())
+  respelled = spelling.twins(taken.map(address => address.owner()), albums_of(catalog, none))
+  committed = pages.view_all(turn, none, Set.of(respelled.map(((_, twin)) => twin.album))).keys()
+  ours = Spellings.of(removed + catalog.publications.keys() + committed)
   for address in taken {
-    if gallery.aliases(top, address, leaving).is_empty() {
+    if gallery.aliases(turn.folder, address, ours).is_empty() {
       fail Refusal.outside_file(gallery.path_of(address))
     }
   }

@@ -230,3 +230,14 @@ test "an outside file at a new spelling is still in the way" {
       == failure(1, "an outside file is at pictures/smith/A.JPG; move it away first")
   })
 }
+
+test "a picture whose album another session has respelled isn't taken for an outside file" {
+  with_album(() => {
+    main_host().edit_disk(disk => disk.ignores_case = each(true, false))
+    all_ok(["begin cy", "begin ann", "attach ann smith card/ann.jpg"])
+    all_ok(["move ann smith SMITH", "commit ann"])
+    ok(each("attach cy smith card/bob.jpg --as ann.jpg", "move cy smith/b.jpg smith/ANN.JPG"))
+    expect photos("commit cy").exit_code == 3
+    expect contents_of("studio/pictures/SMITH/ann.jpg") == "Ann's a"
+  })
+}

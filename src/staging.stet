@@ -45,7 +45,7 @@ fn start(edit turn: Store, request: Request) -> Started {
   changes = turn.catalog.session(request.session).changes
   new_names =
     request.addresses().filter(address => not seen.has(address) and not changes.has(address))
-  naming.check_no_outside_files(turn.folder, turn.catalog, request.session, new_names)
+  naming.check_no_outside_files(turn, turn.catalog, request.session, new_names)
 
   count = request.files.size
   first_id = first_free_id(turn, count)
