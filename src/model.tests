@@ -47,10 +47,10 @@ type Action =
   | remove(Picture)
   | move(Picture, Picture, onward: Picture?)  // The second may move on in the same command.
   | move_album(Album, Album, onward: Album?)
-  | commit
+  | commit(skips: Bool)
   | abort
 
-data Step { who: Who, action: Action, then_commits: Bool }
+data Step { who: Who, action: Action, then_commits: Bool, then_skips: Bool }
 
 type Meddling = delete | save_over | edit_in_place | edit_keeping_time
 
@@ -72,17 +72,20 @@ data Workspace {
   written: Set<Text> = Set(),
   moved_albums: Set<Text> = Set(),     // the names that it has moved an album from or to
   moved_by_others: Set<Text> = Set(),  // the same, of the commits since it began
+  came_from: Map<Text, Text> = Map(),  // the snapshot's key for each row that it has moved
 }
 
 data Model {
   rows: Rows,
   commits: Int = 0,
   last_written: Map<Text, Int> = Map(),
-  last_key: Map<Text, Text> = Map(),  // where each version was last committed
+  last_key: Map<Text, Text>,  // where each version was last committed
   workspaces: Map<Text, Workspace> = Map(),
   shown: Map<Text, Text>,             // the contents of each file in pictures/
   spoiled: Map<Text, Text?> = Map(),  // what the vault has in place of a version, if anything
   found: List<Text> = [],             // the contents of each file in found/
+  last_number: Int = 1,               // of the last commit that changed anything
+  printed: Text = "",                 // what this command prints
   reports: Int = 0,                   // how many lines about tampering this command prints
 }
 
@@ -96,6 +99,7 @@ fn Model.write(edit self, who: Str, key: Str, take row: Row?) -> ignorable Int {
   mine.written.add(key)
   if row is some(value) { mine.rows[key] = value } else { mine.rows.swap_remove(key) }
   if not mine.rows.has(key) and not mine.snapshot.has(key) { mine.written.swap_remove(key) }
+  if not mine.rows.has(key) { mine.came_from.swap_remove(key) }
   done
 }
 
@@ -142,47 +146,106 @@ fn Model.move(edit self, who: Str, pairs: [(Text, Text)]) -> Int {
     if not rows.has(from) or (to.has('/') and not rows.has(to.cut('/').0)) { return refused }
   }
 
-  var tried = copy self, added: Rows = Map()
+  var tried = copy self, sources = Map<Text, Text>()
   for (from, to) in pairs {
     if from == to { continue }
     _ = tried.remove(who, from)
     if not from.has('/') { tried.workspaces[who].moved_albums.extend([from, to]) }
-    added[to] = rows[from]
-    for key, row in rows {
-      added["{to}/{key.strip_prefix("{from}/") else continue}"] = row
+    sources[to] = from
+    for key, _ in rows {
+      sources["{to}/{key.strip_prefix("{from}/") else continue}"] = key
     }
   }
 
-  for key, row in added {
-    if tried.add(who, key, row) == refused { return refused }
+  for key, source in sources {
+    if tried.add(who, key, rows[source]) == refused { return refused }
+    tried.workspaces[who].came_from[key] = @workspaces[who].first_key(source) else continue
   }
 
   self = tried
   done
 }
 
-fn Model.commit(edit self, who: Str) -> Int {
-  mine = @workspaces.swap_remove(who) else panic("every step begins its session")
+// The key that a row had in the snapshot. One that has taken a removed row's key counts as that
+// row.
+fn Workspace.first_key(self, key: Text) -> Text? {
+  if @came_from.has(key) { return @came_from[key] }
+  if @snapshot.has(key) and not @came_from.values().has(key) { key } else { none }
+}
+
+fn Model.clashes(self, mine: Workspace, key: Text) -> Bool {
+  (@last_written.get(key) else 0) > mine.began and (mine.snapshot.has(key) or @rows.has(key))
+}
+
+// The rows that committing just these of a session's changes would leave.
+fn Model.rows_after(self, mine: Workspace, kept: Set<Text>) -> Rows {
   var next = copy @rows
-  for key in mine.written {
-    is_newer = (@last_written.get(key) else 0) > mine.began
-    if is_newer and (mine.snapshot.has(key) or @rows.has(key)) { return conflict }
+  for key in kept {
     if mine.rows.get(key) is some(row) { next[key] = row } else { next.swap_remove(key) }
   }
 
-  if next.any((key, _) => not next.has(key.cut('/').0)) { return conflict }
+  next
+}
+
+fn Model.conflicts(self, mine: Workspace) -> Bool {
+  next = @rows_after(mine, mine.written)
+  if mine.written.any(key => @clashes(mine, key)) { return true }
+  if next.any((key, _) => not next.has(key.cut('/').0)) { return true }
   moved_albums = mine.moved_albums.intersection(mine.written)
   for (rows, moved) in [(@rows, moved_albums), (mine.rows, mine.moved_by_others)] {
     for key, _ in rows {
       album = key.cut('/').0
       if moved.has(album) and mine.snapshot.has(album) and not mine.snapshot.has(key) {
-        return conflict
+        return true
       }
     }
   }
 
-  changed = mine.written.keys().filter(key => next.get(key)?.contents != @rows.get(key)?.contents)
+  false
+}
+
+// Whether a change can't be committed with just those in `kept`.
+fn Model.must_skip(self, mine: Workspace, kept: Set<Text>, key: Text) -> Bool {
+  (next, skipped) = (@rows_after(mine, kept), mine.written.difference(kept))
+  if @clashes(mine, key) { return true }
+  if mine.came_from.any(
+    (to, from) => [to, from].has(key) and not (kept.has(to) and kept.has(from))
+  ) {
+    return true
+  }
+
+  if next.has(key) and next.any((other, _) => are_alike(key, other) and other != key) {
+    return not @rows.has(key)
+  }
+
+  if not key.has('/') {
+    leaves_one = @rows.any((other, _) => other.starts_with("{key}/") and not kept.has(other))
+    return leaves_one and (not mine.rows.has(key) or mine.moved_albums.has(key))
+  }
+
+  album = Text(key.cut('/').0)
+  is_another_album = (mine.moved_by_others.has(album) and not kept.has(album))
+    or (mine.moved_albums.has(album) and skipped.has(album))
+  next.has(key) and (not next.has(album) or is_another_album)
+}
+
+fn Model.commit(edit self, who: Str, skips: Bool) -> Int {
+  mine = @workspaces.swap_remove(who) else panic("every step begins its session")
+  var kept = copy mine.written
+  if @conflicts(mine) {
+    if not skips { return conflict }
+    while kept.keys().first_where(key => @must_skip(mine, kept, key)) is some(key) {
+      kept.swap_remove(key)
+    }
+  }
+
+  next = @rows_after(mine, kept)
+  changed = kept.keys().filter(key => next.get(key)?.contents != @rows.get(key)?.contents)
   (was_current, is_current) = (versions_in(@rows), versions_in(next))
+
+  // Whatever is skipped, no picture that the session has kept is lost or doubled.
+  expect was_current.intersection(versions_in(mine.rows)).all(version => is_current.has(version))
+  expect is_current.size == next.count((key, _) => key.has('/'))
   if is_current.difference(was_current).any(staged => @spoiled.has(staged)) {
     @workspaces[who] = mine
     return tampering
@@ -190,9 +253,14 @@ fn Model.commit(edit self, who: Str) -> Int {
 
   earlier = replace(edit @rows, next)
   @commits += 1
-  for key in mine.written { @last_written[key] = @commits }
+  if not kept.is_empty() { @last_number += 1 }
+  for key in mine.written.difference(kept).keys().sorted() { @printed += "skipped {key}\n" }
+  @printed += "committed {@last_number}\n"
+  for key in kept { @last_written[key] = @commits }
   for key, row in @rows { @last_key[row.contents else continue] = key }
-  for _, edit other in @workspaces { other.moved_by_others.add_all(moved_albums) }
+  for _, edit other in @workspaces {
+    other.moved_by_others.add_all(mine.moved_albums.intersection(kept))
+  }
 
   // A moved picture leaves its old name, which first makes good any damage in the vault.
   for key in changed {
@@ -288,7 +356,8 @@ fn Model.step(edit self, who: Str, action: Action, fresh: Text) -> (Text, Int) {
     :remove(it) => ("remove {who} {it.key()}", @remove(who, it.key()))
     :move(from, to, onward) => @move_step(who, from.key(), to.key(), onward?.key())
     :move_album(from, to, onward) => @move_step(who, from.key, to.key, onward?.key)
-    :commit => ("commit {who}", @commit(who))
+    :commit(skips) =>
+      ("commit {who}{if skips { " --skip-conflicts" } else { "" }}", @commit(who, skips))
     :abort => {
       @workspaces.swap_remove(who)
       ("abort {who}", done)
@@ -344,10 +413,10 @@ fn Model.play(edit self, who: Str, action: Action, fresh: Text) {
   }
 
   write_file("card/new", fresh)
-  @reports = 0
+  (@reports, @printed) = (0, "")
   (command, exit_code) = @step(who, action, fresh)
   outcome = photos(command)
-  expect (command, outcome.exit_code) == (command, exit_code)
+  expect (command, outcome.exit_code, outcome.stdout) == (command, exit_code, @printed)
   expect outcome.stderr.lines().size == if exit_code == done { @reports } else { 1 }
   @expect_files()
 }
@@ -406,6 +475,7 @@ fn expect_agreement(events: [Event], ignores_case: Bool = false) {
         ("smith/a.jpg", Row { contents: "first a" }),
         ("smith/b.jpg", Row { contents: "first b" }),
       ]),
+      last_key: Map.of_pairs([("first a", "smith/a.jpg"), ("first b", "smith/b.jpg")]),
       shown: Map.of_pairs([("smith/a.jpg", "first a"), ("smith/b.jpg", "first b")]),
     }
 
@@ -416,7 +486,7 @@ fn expect_agreement(events: [Event], ignores_case: Bool = false) {
         :step(step) => {
           model.play(step.who.name, step.action, fresh)
           if step.then_commits and model.workspaces.has(step.who.name) {
-            model.play(step.who.name, :commit, "")
+            model.play(step.who.name, :commit(step.then_skips), "")
           }
         }
         :in_vault(viewer, it, how) => model.meddle_in_vault(viewer.name, it.key(), how, fresh)
@@ -469,13 +539,18 @@ fn random_step(edit rng: Rng, cast: Cast) -> Step {
     9..=13 => :replace(it)
     14..=15 => :caption(it)
     16..=17 => :remove(it)
-    18 => :commit
+    18 => :commit(rng.chance(0.5))
     19 => :abort
     20..=25 => :move(it, pick(edit rng, cast.pictures), onward(edit rng, it, cast.pictures))
     else => :move_album(album, pick(edit rng, cast.albums), onward(edit rng, album, cast.albums))
   }
 
-  Step { who, action, then_commits: who is not :cy and rng.chance(0.5) }
+  Step {
+    who,
+    action,
+    then_commits: who is not :cy and rng.chance(0.5),
+    then_skips: rng.chance(0.5),
+  }
 }
 
 test "the program agrees with that model over a long run" (seed: u64) {
@@ -493,6 +568,22 @@ test "the program agrees with that model on names that differ in case, on either
   var rng = random.new(seed), steps = List<Step>()
   for _ in 0..120 { steps.push(random_step(edit rng, alike)) }
   expect_agreement(steps.map(step => Event.step(step)), ignores_case)
+}
+
+test "the program agrees with that model when long sessions skip their conflicts" (
+  seed: u64,
+  has_twins: Bool,
+) {
+  set_time_limit(120s)
+  var rng = random.new(seed), steps = List<Step>()
+  for index in 0..120 {
+    var step = random_step(edit rng, if has_twins { alike } else { distinct })
+    step.who = if index % 3 == 0 { :bob } else { :ann }
+    (step.then_commits, step.then_skips) = (step.who is :bob or index % 12 == 11, true)
+    steps.push(step)
+  }
+
+  expect_agreement(steps.map(step => Event.step(step)))
 }
 
 test "the program agrees with that model while an outsider changes its files" (seed: u64) {
