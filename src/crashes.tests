@@ -58,6 +58,26 @@ test "whatever fails in a commit, repeating it commits once" {
   })
 }
 
+test "whatever fails in a commit that skips, repeating it lists the same and commits the rest" {
+  set_time_limit(120s)
+  with_anns_changes(() => {
+    all_ok(["begin bob", "set bob smith/a.jpg stars 5", "commit bob"])
+    outcome = simulate(() => photos("commit ann --skip-conflicts"))
+    if each(false, true) { power_loss() }
+
+    // Nothing is skipped until the rest is committed.
+    is_committed = ok("list") == "jones\nsmith\n"
+    expect is_committed or outcome.exit_code != 0
+    if not is_committed { expect picture("smith/a.jpg -s ann") == "Ann's a" }
+
+    expect ok("commit ann --skip-conflicts") == "skipped smith/a.jpg\ncommitted 3\n"
+    power_loss()
+    expect gallery() == ["jones/bob.jpg: Bob's a", "smith/a.jpg: first a"]
+    expect files_in("studio/vault") == ["1", "4"]
+    ok("recover")
+  })
+}
+
 test "whatever fails in an attach, all of its files are staged or none, and nothing is left over" {
   set_time_limit(120s)
   with_album(() => {
@@ -152,6 +172,8 @@ fn reads() -> List<Text> {
 table Racer   | command: Str {
   commit_ann  | "studio commit ann"
   commit_bob  | "studio commit bob"
+  skip_ann    | "studio commit ann --skip-conflicts"
+  skip_bob    | "studio commit bob --skip-conflicts"
   abort_ann   | "studio abort ann"
   attach_ann  | "studio attach ann smith card/a.jpg --as c.jpg"
   attach_bob  | "studio attach bob smith card/b.jpg --as c.jpg"
@@ -182,6 +204,34 @@ test "when three retouchers replace a picture at once, just one of them commits"
     winner = names[codes.find(0) else panic("one has committed")]
     expect picture("smith/a.jpg") == read_file("card/{winner}.jpg")
     expect ok("recover") == "" and files_in("studio/vault").size == 2
+  })
+}
+
+test "when three retouchers skip conflicts at once, each change is either committed or listed" {
+  set_time_limit(120s)
+  with_album(() => {
+    names = ["ann", "bob", "b"]
+    for name in names {
+      all_ok(["begin {name}", "replace {name} smith card/{name}.jpg --as a.jpg"])
+      ok("attach {name} smith card/{name}.jpg --as by-{name}")
+    }
+
+    printed = simulate(only: [], () => tasks.map_index(3, index => {
+      ok("commit {names[index]} --skip-conflicts")
+    }))
+
+    expect printed.sorted() == [
+      "committed 2\n",
+      "skipped smith/a.jpg\ncommitted 3\n",
+      "skipped smith/a.jpg\ncommitted 4\n",
+    ]
+    winner = names[printed.find("committed 2\n") else panic("one was first")]
+    expect picture("smith/a.jpg") == read_file("card/{winner}.jpg")
+    for name in names {
+      expect picture("smith/by-{name}") == read_file("card/{name}.jpg")
+    }
+
+    expect ok("recover") == "" and files_in("studio/vault").size == 5
   })
 }
 
