@@ -4,7 +4,9 @@ import ./conflicts {
   has_new_revisions, has_seen_revisions, overtakes_others, revision_seen, stays_overtaken,
 }
 import ./history { Commit, History, Lifetime, OldFile, Page }
-import ./keeping { has_no_unseen_file, is_fair_move, is_fair_write, is_free, is_used, keeps_files }
+import ./keeping {
+  has_no_unseen_file, is_fair_move, is_fair_skip, is_fair_write, is_free, is_used, keeps_files,
+}
 import ./names { Address, Name }
 import ./paging { are_new, keeps_pages }
 import ./problems { Refusal }
@@ -53,6 +55,9 @@ pub fn Session.reserved_names(self) -> List<Address> {
 }
 
 pub fn Session.leave_out(edit self, skipped: Set<Address>) {
+  claim records.is_rest(@changes, old @changes, skipped)
+  claim identical(self, Session { ..old self, changes: @changes })
+
   @changes.retain((address, _) => not skipped.has(address))
 }
 
@@ -96,9 +101,9 @@ pub type Catalog {
   // Whatever anyone does, a session that stays open keeps its snapshot of every album.
   claim every method { keeps_snapshots(old self, self) }
 
-  // A file that a visible record has is never on the list of deletions. `write`, `move` and
-  // `commit` keep this too, if they're given the right records, as their own claims say.
-  claim every method except [write, move, commit] {
+  // A file that a visible record has is never on the list of deletions. `write`, `move`, `skip`
+  // and `commit` keep this too, if they're given the right records, as their own claims say.
+  claim every method except [write, move, skip, commit] {
     every shelf: Shelf {
       if keeps_files(old self, shelf) { keeps_files(self, shelf) }
     }
@@ -459,6 +464,12 @@ pub fn Catalog.move(edit self, name: Name, move: Move) {
   @sessions[name].changes = move.added_to(changes, @next_revision)
   for address in move.named { @sessions[name].moved[address] = @next_revision }
   @next_revision += 1
+  prove every address: Address {
+    if @sessions[name].reserves(address) and not (old @sessions)[name].reserves(address) {
+      move.origins.has(address) and move.before(changes, address) is none
+    }
+  }
+
   proof only_takes_free_names(old @sessions, @sessions, name)
   proof keeping.after_move(old self, self, name, move)
   proof conflicts.after_move(old self, self, name, move)
@@ -466,12 +477,40 @@ pub fn Catalog.move(edit self, name: Name, move: Move) {
 
 // Discards some of a session's changes. Its commit has to be saved in the same step.
 pub fn Catalog.skip(edit self, name: Name, skipped: Set<Address>) {
+  claim succeeds == (old @sessions).has(name)
+  claim if succeeds {
+    records.is_rest(@sessions[name].changes, (old @sessions)[name].changes, skipped)
+  }
+
+  // It changes no committed album, no name in pictures/ and no other session.
+  claim identical(@history, old @history) and identical(@publications, old @publications)
+  claim has_same_others(old self, self, name)
+
+  // Each staged file that's skipped is to be deleted, and no file that a visible record has.
+  claim if succeeds {
+    every address, change in (old @sessions)[name].changes {
+      if skipped.has(address) and change.staged_file() is some(file) {
+        @deletions.has(:file(file.id))
+      }
+    }
+  }
+
+  claim every shelf: Shelf {
+    if succeeds and keeps_files(old self, shelf) {
+      if is_fair_skip((old @sessions)[name].changes, skipped) { keeps_files(self, shelf) }
+    }
+  }
+
   staged = @session(name).changes.filter_map((address, change) => {
     if skipped.has(address) { change.staged_file() } else { none }
   })
 
   for file in staged { @deletions.push(:file(file.id)) }
   @sessions[name].leave_out(skipped)
+  proof only_takes_free_names(old @sessions, @sessions, name)
+  proof keeping.after_skip(old self, self, name, skipped)
+  proof conflicts.after_skip(old self, self, name, skipped)
+  proof paging.after_no_commit(old self, self)
 }
 
 // Ends the session with a commit. `pages` has the new version of each album that it changed, and

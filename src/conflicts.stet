@@ -3,7 +3,7 @@ part proofs/conflicts
 
 import ./catalog { Catalog, has_same_others }
 import ./history { Commit, History, Page }
-import ./keeping { has_same_pages, is_after_commit, is_after_move }
+import ./keeping { has_same_pages, is_after_commit, is_after_move, is_after_skip }
 import ./names { Address, Name }
 import ./records { Move, Records, merge }
 import ./shelf { Shelf, are_merged, record_at }

@@ -6,13 +6,14 @@ import ./drafts { Drafts }
 import ./findings { Finding }
 import ./gallery
 import ./history { Commit }
+import ./keeping { is_fair_skip }
 import ./names { Address, Name }
 import ./naming
 import ./pages
 import ./paging
 import ./pending
 import ./problems { Damage, Refusal }
-import ./records { Changes, Record, StoredFile }
+import ./records { Changes, Record, StoredFile, are_same }
 import ./skipping
 import ./spelling
 import ./store { Store }
@@ -154,15 +155,17 @@ fn discard(path: Path, copies: Drafts?) {
 
 // If the session has already ended, this says how, so a commit that was cut off can be repeated.
 fn commit(edit turn: Store, session: Name, on_conflict: OnConflict, verified: Verified) -> Ending {
+  spec is_open = (old turn).catalog.ending(session) is none
+
   // Nothing is committed until the checks for conflicts have passed and the pages are saved.
   claim before Catalog.commit { records.merge returned _ and pages.write returned _ }
   claim before Catalog.commit { Catalog.check_album_moves returned _ }
   claim before Catalog.commit(catalog, _, written) { paging.are_new(catalog, written) }
 
   // Nor until its changes have been found to make no new pair of twins.
-  claim before Catalog.commit(catalog, _, _) {
+  claim before Catalog.commit(catalog, _, _, _) {
     any spelling.check_no_new_twins(_, checked) returned _ {
-      catalog.sessions.get(session) is some(open) and identical(checked, open.changes)
+      catalog.sessions.get(session) is some(open) and are_same(checked, open.changes)
     }
   }
 
@@ -171,20 +174,45 @@ fn commit(edit turn: Store, session: Name, on_conflict: OnConflict, verified: Ve
     name == session and any pages.write returned saved { identical(saved, written) }
   }
 
-  // What it saves is the merge of this session's changes, with each staged file linked by this
+  // What it saves is the merge of the changes that it commits, with each staged file linked by this
   // commit.
-  claim before pages.write(store, _, saved) {
-    any records.merge(committed, merged_changes) returned _ {
-      store.catalog.sessions.get(session) is some(open)
-        and identical(merged_changes, open.changes)
-        and every address: Address {
-          records.is_linked(
-            records.changed(committed, merged_changes, address),
-            saved.get(address),
-            store.catalog.history.head + 1,
-          )
-        }
+  claim before Catalog.commit(catalog, _, _, _) {
+    any pages.write(_, _, saved) returned _ {
+      any records.merge(committed, merged_changes) returned _ {
+        catalog.sessions.get(session) is some(open)
+          and are_same(merged_changes, open.changes)
+          and every address: Address {
+            records.is_linked(
+              records.changed(committed, merged_changes, address),
+              saved.get(address),
+              catalog.history.head + 1,
+            )
+          }
+      }
     }
+  }
+
+  // Each of the session's changes is either committed or listed as skipped, and never both.
+  claim before Catalog.commit(catalog, _, _, listed) {
+    (old turn).catalog.sessions.get(session) is some(whole)
+      and catalog.sessions.get(session) is some(open)
+      and (on_conflict is :skip or listed.is_empty())
+      and every address: Address {
+        if listed.has(address) {
+          not open.changes.has(address)
+        } else {
+          identical(open.changes.get(address), whole.changes.get(address))
+        }
+      }
+  }
+
+  claim if succeeds and is_open and result.outcome is :committed(_) {
+    any Catalog.commit(_, _, _, listed) returned _ { listed == result.skipped }
+  }
+
+  // It never skips a moved file under just one of its names.
+  claim before Catalog.skip(catalog, name, left_out) {
+    catalog.sessions.get(name) is some(open) and is_fair_skip(open.changes, left_out)
   }
 
   if turn.catalog.ending(session) is some(ending) { return ending }

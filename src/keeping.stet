@@ -4,7 +4,7 @@ part proofs/keeping
 import ./catalog { Catalog, Session, Transfer, has_same_others, unlinks }
 import ./history { Commit, History, Lifetime, OldFile, Page }
 import ./names { Address, Name }
-import ./records { Move, StoredFile, is_linked }
+import ./records { Changes, Move, StoredFile, is_linked }
 import ./shelf { Shelf, are_merged, file_at, record_at }
 
 // What a file in the vault can be for.
@@ -213,6 +213,18 @@ pub spec fn is_fair_write(
     and if after is some(file) {
       file == seen or (file.since is none and is_free(catalog, shelf, file.id))
     }
+}
+
+// Whether the changes give `to` the file that `from` had.
+pub spec fn passes_file(changes: Changes, to: Address, from: Address) -> Bool {
+  changes.get(to)?.after?.file is some(file) and changes.get(from)?.before?.file?.id == file.id
+}
+
+// Whether each file that goes from one name to another is skipped under both, or under neither.
+pub spec fn is_fair_skip(changes: Changes, skipped: Set<Address>) -> Bool {
+  every to: Address, from: Address {
+    if passes_file(changes, to, from) { skipped.has(to) == skipped.has(from) }
+  }
 }
 
 // Whether a move is told the file that its session sees at each of its names, old and new.

@@ -36,6 +36,22 @@ pub fn removes(changes: Changes, address: Address) -> Bool {
   changes.get(address) is some(change) and change.after is none
 }
 
+// Whether they're the same changes, in whatever order.
+pub spec fn are_same(one: Changes, other: Changes) -> Bool {
+  every address: Address { identical(one.get(address), other.get(address)) }
+}
+
+// Whether `rest` has each of the changes that isn't skipped, and nothing else.
+pub spec fn is_rest(rest: Changes, changes: Changes, skipped: Set<Address>) -> Bool {
+  every address: Address {
+    if skipped.has(address) {
+      not rest.has(address)
+    } else {
+      identical(rest.get(address), changes.get(address))
+    }
+  }
+}
+
 pub fn albums_in(changes: Changes) -> Set<Name> {
   Set.of(changes.map((address, _) => address.album))
 }

@@ -1,5 +1,6 @@
 // Which of a session's changes `commit --skip-conflicts` leaves out.
 import ./catalog { Catalog, Session }
+import ./keeping { is_fair_skip, passes_file }
 import ./names { Address }
 import ./records { Changes, Records }
 import ./spelling
@@ -10,6 +11,13 @@ data Need { dependent: Address, needed: Address }
 // Returns the changes that clash with another session's, and those that can't do without them.
 // `latest` is as for a merge.
 pub fn find(catalog: Catalog, session: Session, latest: Records) -> Set<Address> {
+  claim every address, change in session.changes {
+    result.has(address) or latest.get(address) == change.before
+  }
+
+  // No picture is lost or doubled by half of a move.
+  claim is_fair_skip(session.changes, result)
+
   changes = session.changes
   clashes = changes.keys().filter(address => latest.get(address) != changes[address].before)
   needs =
@@ -19,14 +27,33 @@ pub fn find(catalog: Catalog, session: Session, latest: Records) -> Set<Address>
 
 // Adds to the clashes each change that needs a skipped one, or one that the session hasn't made.
 fn spread(clashes: [Address], changes: Changes, needs: [Need]) -> Set<Address> {
+  claim every address in clashes { result.has(address) }
+  claim every need in needs {
+    result.has(need.dependent) or (changes.has(need.needed) and not result.has(need.needed))
+  }
+
   var waiting = copy clashes, dependents = Map<Address, List<Address>>()
-  for need in needs {
+  for at, need in needs {
+    invariant every address in clashes { waiting.has(address) }
+    invariant every done in needs[..at] {
+      dependents.get(done.needed) is some(next)
+        and next.has(done.dependent)
+        and (changes.has(done.needed) or waiting.has(done.dependent))
+    }
+
     dependents.get_or_insert(need.needed, []).push(need.dependent)
     if not changes.has(need.needed) { waiting.push(need.dependent) }
   }
 
   var skipped = Set<Address>()
   while waiting.pop() is some(address) {
+    invariant every clash in clashes { skipped.has(clash) or waiting.has(clash) }
+    invariant every need in needs {
+      skipped.has(need.dependent)
+        or waiting.has(need.dependent)
+        or (changes.has(need.needed) and not skipped.has(need.needed))
+    }
+
     if skipped.add(address) and dependents.get(address) is some(next) { waiting.extend(next) }
   }
 
@@ -56,6 +83,13 @@ fn album_needs(catalog: Catalog, session: Session, latest: Records) -> List<Need
 
 // Half of a move would lose its record, or double it.
 fn move_needs(session: Session) -> List<Need> {
+  claim every to: Address, from: Address {
+    if passes_file(session.changes, to, from) {
+      result.has(Need { dependent: to, needed: from })
+        and result.has(Need { dependent: from, needed: to })
+    }
+  }
+
   noted = session.origins?.map((to, from) => (to, from)) else possible_moves(session)
   (moved_files(session.changes) + noted).flat_map(((to, from)) => {
     [Need { dependent: to, needed: from }, Need { dependent: from, needed: to }]
@@ -64,12 +98,31 @@ fn move_needs(session: Session) -> List<Need> {
 
 // The new name and the old one of each committed file that the changes leave in place or move.
 fn moved_files(changes: Changes) -> List<(Address, Address)> {
-  var old_names = Map<Int, Address>()
-  for address, change in changes { old_names[change.before?.file?.id else continue] = address }
+  claim every to: Address, from: Address {
+    if passes_file(changes, to, from) { result.has((to, from)) }
+  }
+
+  var old_names = Map<Int, List<Address>>()
+  for address, change in changes {
+    invariant every from, done in changes {
+      if not _rest.has(from) and done.before?.file is some(file) {
+        old_names.get(file.id) is some(names) and names.has(from)
+      }
+    }
+
+    file = change.before?.file else continue
+    old_names.get_or_insert(file.id, []).push(address)
+  }
+
   var pairs = List<(Address, Address)>()
   for address, change in changes {
-    id = change.after?.file?.id else continue
-    pairs.push((address, old_names.get(id) else continue))
+    invariant every to: Address, from: Address {
+      if not _rest.has(to) and passes_file(changes, to, from) { pairs.has((to, from)) }
+    }
+
+    file = change.after?.file else continue
+    names = old_names.get(file.id) else continue
+    pairs.append(names.map(old_name => (address, old_name)))
   }
 
   pairs

@@ -75,6 +75,21 @@ pub proof fn after_move(was: Catalog, now: Catalog, name: Name, move: Move) {
   }
 }
 
+pub proof fn after_skip(was: Catalog, now: Catalog, name: Name, skipped: Set<Address>) {
+  require is_after_skip(was, now, name, skipped)
+  claim every shelf: Shelf {
+    if has_new_revisions(was, shelf) {
+      has_new_revisions(now, shelf) and stays_overtaken(was, now, shelf)
+    }
+  } by {
+    prove every other, session in now.sessions {
+      every at, change in session.changes {
+        if change.after is some(record) { is_new(now, shelf, other, at, record.revision) }
+      }
+    }
+  }
+}
+
 // What `is_after_commit` and `are_merged` come to, for revisions.
 spec fn commits_revisions(was: Catalog, now: Catalog, shelf: Shelf, name: Name) -> Bool {
   first = was.sessions.get(name) else return false

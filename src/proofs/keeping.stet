@@ -80,6 +80,46 @@ pub proof fn after_abort(was: Catalog, now: Catalog, name: Name) {
   }
 }
 
+// `now` is `was` once a session has skipped these changes.
+pub spec fn is_after_skip(was: Catalog, now: Catalog, name: Name, skipped: Set<Address>) -> Bool {
+  (some(earlier), some(session)) =
+    (was.sessions.get(name), now.sessions.get(name)) else return false
+  identical(now.history, was.history)
+    and now.next_file == was.next_file
+    and now.next_revision == was.next_revision
+    and has_same_others(was, now, name)
+    and session.snapshot == earlier.snapshot
+    and identical(session.transfers, earlier.transfers)
+    and records.is_rest(session.changes, earlier.changes, skipped)
+}
+
+pub proof fn after_skip(was: Catalog, now: Catalog, name: Name, skipped: Set<Address>) {
+  require is_after_skip(was, now, name, skipped)
+  require every id: Int {
+    if now.deletions.has(:file(id)) and not was.deletions.has(:file(id)) {
+      any address, change in was.sessions[name].changes {
+        skipped.has(address) and change.staged_file()?.id == id
+      }
+    }
+  }
+
+  claim every shelf: Shelf {
+    if keeps_files(was, shelf) and is_fair_skip(was.sessions[name].changes, skipped) {
+      keeps_files(now, shelf)
+    }
+  } by {
+    prove every address, change in was.sessions[name].changes {
+      if skipped.has(address) and change.staged_file() is some(file) {
+        is_used(was, shelf, file.id, :staged(name, address))
+          and not is_used(now, shelf, file.id, :staged(name, address))
+      }
+    }
+
+    discarding_keeps_single_uses(was, now, shelf)
+    prove starts_from_snapshot(now.history, shelf, now.sessions[name])
+  }
+}
+
 pub proof fn after_release(was: Catalog, now: Catalog) {
   require identical(now.sessions, was.sessions), now.next_file == was.next_file
   require now.history.head == was.history.head,
