@@ -46,7 +46,7 @@ Each is `photos STORE COMMAND`, and any number may run at once. A RECORD is `ALB
 | `set SESSION RECORD FIELD VALUE`, `unset SESSION RECORD FIELD` | Changes a field |
 | `remove SESSION RECORD` | Removes a picture, or an album with its pictures |
 | `move SESSION FROM TO [FROM TO]...` | Gives pictures, or albums with their pictures, new names, all or none. They keep their bytes and fields |
-| `commit SESSION`, `abort SESSION` | Ends a session. If either is cut off, run it again |
+| `commit SESSION [--skip-conflicts]`, `abort SESSION` | Ends a session. If either is cut off, run it again. A conflict aborts the session, unless it's [skipped](#skipping-conflicts) |
 | `list`, `show RECORD`, `get ALBUM/PICTURE -o FILE` | Reads the albums' names, records as lines of JSON, or a picture. They read the last commit, or with `-s SESSION` what that session sees |
 | `export SESSION ALBUM -o FOLDER` | Makes a new folder with an album's pictures and records, whole or not at all |
 | `status` | Shows the last commit, the open sessions and how many actions are pending |
@@ -69,8 +69,37 @@ then, an edit in place in pictures/ still destroys that picture. It copies each 
 kept, in found/ if it's in the way. But a save in the moment between the engine's last look at a name
 and its replacing or removing it is lost, as is a later write by a program that has the old file open.
 
-Stores from builds without `move` open as they are. Once this build has written to one, those builds
-take its catalog for damaged, so upgrade every machine that uses it.
+Stores from builds without `move` or `--skip-conflicts` open as they are, and their open sessions can
+use both. Once this build has written to one, those builds take its catalog for damaged, so upgrade
+every machine that uses it.
+
+### Skipping conflicts
+```sh
+photos studio begin ann
+photos studio begin bob
+photos studio replace ann smith retouched/*.jpg
+photos studio set bob smith/2.jpg stars 5
+photos studio commit bob                   # committed 2
+photos studio commit ann --skip-conflicts  # skipped smith/2.jpg
+                                           # committed 3
+```
+This leaves out your change to each record that another session has changed or removed first, and
+commits the rest in one transaction. It lists what it skipped, sorted by the names' bytes, and exits
+with 0. If it skips everything, the number is the last commit's. Repeating the commit, with or without
+the option, prints the same lines. The option can't bring back a session that has been aborted.
+
+- A skipped record stays as the other session left it. No fields are merged, and your staged copy is
+  deleted.
+- A clash on an album's fields doesn't hold back changes to its pictures.
+- A picture that you added to an album that's now gone is skipped.
+- An album that you removed stays if another session has changed its fields, or changed or added
+  pictures in it. It keeps only those pictures.
+- A move is skipped under both of its names, so one clash skips a whole swap or shift. An album is
+  moved whole or not at all. NOTES.md has the details.
+
+It needs the same room as an ordinary commit, since it makes its copies before it knows what to skip.
+Moving an album of 200,000 took 17 s with the option or without. Skipping that whole move took 6 s,
+and its list added 3.6 MB to the catalog, which stays for as long as the commit can be repeated.
 
 ### Renumbering
 ```sh
@@ -143,6 +172,12 @@ These are proved of the rules, as they work on values in memory:
   the records now in it, or has changed only pictures under a name that a later commit has moved an
   album from or to. The catalog remembers such a commit while any older session is open. That `move`
   notes its albums' names for this is only tested.
+- A commit records each of its session's changes that it doesn't list as skipped, and none that it
+  does. Without `--skip-conflicts` it lists none. With it, it skips each change to a record that isn't
+  as its session saw it, and skips a moved file under both of its names or under neither. Each skipped
+  staged file is listed for deletion. The rest is only tested: what else is skipped, for albums,
+  spellings and pictures that were both moved and replaced; that no more is; that what's left never
+  conflicts; and printing the list, and remembering it.
 - An abort lists its staged files for deletion. It changes no committed album or other session, and
   schedules no change to pictures/. A commit schedules one for each name whose file it changes.
 - The catalog keeps a deletion, or a name that's to be updated, on its list until it's told that this
@@ -163,7 +198,7 @@ These are proved too, of a new catalog and each change to it, whatever the pages
 
 Those four suppose that a command hands the catalog the right things: the records that its session
 sees, a newly copied file for a new picture, one new name for each moved record, and pages that hold
-the merged records. The commit command is proved to pass the merge of its session's changes to be
+the merged records. The commit command is proved to pass the merge of the changes that it commits to be
 saved. The rest of that is only tested, including that the right records are read from pages and
 written to them. No proof covers a catalog that was put back from a backup, beside files that are
 newer.
@@ -184,8 +219,8 @@ They also reject a build that calls the library's functions for making hard link
 Everything else is only tested, including crash safety, finding and repairing tampering, that an
 edit in pictures/ or found/ reaches no session, and recovery with an older catalog or of an older
 build's store. The tests:
-- run random sessions of up to 120 steps against a plain model, with and without an outsider who
-  deletes, saves over and edits files in vault/ and pictures/;
+- run random sessions of up to 120 steps, which may skip their conflicts, against a plain model, with
+  and without an outsider who deletes, saves over and edits files in vault/ and pictures/;
 - do so with names that differ in case, on disks that do and don't ignore it;
 - swap, shift and respell pictures and albums with no room for a copy, or with a damaged vault;
 - fill the disk under a commit, and make every picture unreadable once it has the lock;
