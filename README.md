@@ -158,58 +158,77 @@ A command reads only the catalog and the albums that it's about. With 200,000 pi
 200,000 staged in one session, a command took 0.2 s and the commit 10 s.
 
 ## What's proved, and what's tested
-These are proved of the rules, as they work on values in memory:
+The proofs are about the catalog and the records in memory, and about the order of a command's steps.
+They share these gaps:
+- It's only tested that a command gives the rules the right things: the records that its session
+  sees, a newly copied file for a new picture, one new name for each moved record, and the names and
+  records that a check compares.
+- It's only tested that the right records are read from pages and written to them.
+- No proof covers a catalog that was put back from a backup, beside files that are newer.
+
+Each rule below is proved, apart from those gaps and any that it names.
+
+**Commits and aborts**
 - A commit's merge succeeds exactly when each record that it changes is as its session saw it, and
   no picture is left without its album. It then makes those changes and no others.
-- No change to the catalog alters which page an open session reads for any album. A page that a
-  snapshot reads is never listed for deletion, and a later commit never gives its number to another.
-- No change to the catalog leaves a name reserved for two sessions. The catalog grants and holds any
-  name that no other session has reserved. Refusing a name that's committed, or that an outside file
-  has, is only tested.
+- The first commit wins. Once it has changed a record that's in another session's snapshot, that
+  session's merge fails if it changes the record too, whatever is committed in between.
+- A commit is only recorded after its merge and its checks of names and moved albums have passed, and
+  its pages are saved. Each merged record is passed on to be saved, with the right picture. That it
+  still has its fields is only tested.
+- A commit schedules an update of pictures/ for each name whose file it changes.
+- An abort lists its staged files for deletion. It changes no committed album or other session, and
+  schedules no change to pictures/.
+
+These rules know a session only by its name. A commit that's still running when the name is begun
+again can commit the new session, which is a bug (see REVIEWS.md).
+
+**Skipping conflicts**
+- When a session commits, each of its changes is either committed or listed as skipped, and never
+  both. Without `--skip-conflicts`, none is skipped.
+- With it, each change to a record that isn't as the session saw it is skipped.
+- A committed picture that's moved and not replaced is skipped under both of its names or neither.
+- Each staged file that's skipped is listed for deletion.
+
+The rest is only tested: that the option commits the other changes and doesn't abort, what else it
+skips for albums, spellings and moves, that it skips no more, and printing and remembering the list.
+
+**Snapshots and deletions**
+- No change to the catalog alters which page an open session reads for any album. That page is never
+  listed for deletion, and a later commit never gives its number to another.
+- A picture that a session or the last commit sees, under any name, is never listed for deletion. Nor
+  is it among the files that canceling a copy would delete.
+- A committed picture that's been replaced or removed is kept only while an open session's snapshot
+  has it, and is then listed for deletion. Deleting one that a session stages and then replaces or
+  removes is only tested.
+- A pending action stays on the list until it's marked as done. That it really is done by then is
+  only tested.
+- A command only goes on from a changed catalog once that's saved. The step that carries out the
+  deletions removes only the files that are listed.
+
+**Names and moves**
+- No name is reserved for two sessions. The catalog grants and holds any name that no other session
+  has reserved. Refusing a name that's committed, or that an outside file has, is only tested.
+- A commit's check of names fails exactly when it would make a new pair that differs only in the case
+  of A to Z. The check for `create`, `attach` and `move` likewise finds just such pairs.
 - A move gives each new name its record's fields and file, leaves nothing at the other old names, and
   deletes no file. Working out those names from the pairs, and refusing bad pairs, is only tested.
-- A commit's check of moved albums fails exactly when its session has moved an album without one of
-  the records now in it, or has changed only pictures under a name that a later commit has moved an
-  album from or to. The catalog remembers such a commit while any older session is open. That `move`
-  notes its albums' names for this is only tested.
-- A commit records each of its session's changes that it doesn't list as skipped, and none that it
-  does. Without `--skip-conflicts` it lists none. With it, it skips each change to a record that isn't
-  as its session saw it, and skips a moved file under both of its names or under neither. Each skipped
-  staged file is listed for deletion. The rest is only tested: what else is skipped, for albums,
-  spellings and pictures that were both moved and replaced; that no more is; that what's left never
-  conflicts; and printing the list, and remembering it.
-- An abort lists its staged files for deletion. It changes no committed album or other session, and
-  schedules no change to pictures/. A commit schedules one for each name whose file it changes.
-- The catalog keeps a deletion, or a name that's to be updated, on its list until it's told that this
-  is done. That it's only told so afterward is only tested.
-- A commit's check of names passes exactly when its changes make no new pair that differs only in the
-  case of A to Z, among the committed names that it's given. The check for `create`, `attach` and
-  `move` likewise finds just such pairs. Gathering the names to compare is only tested.
+- Neither a session nor the last commit has one version of a picture under two names.
+- A commit's check of moved albums fails in just two cases. Either its session has moved an album
+  without a record that's now in it, or it has changed only pictures under a name that a later commit
+  has moved an album from or to. Such a commit is remembered while any older session is open. That
+  `move` notes its albums' names for this is only tested.
 
-These are proved too, of a new catalog and each change to it, whatever the pages hold:
-- A picture that a session or the last commit sees, under any name, is never on the list of
-  deletions, or among the files that canceling a copy would delete (src/keeping.stet).
-- Neither a session nor the last commit has one version under two names.
-- A replaced or removed picture is kept only while an open session's snapshot has it, under any name,
-  and is then listed for deletion.
-- Every write or move makes a new version of its record. Once a commit has changed a record that's in
-  another session's snapshot, that session's merge fails if it changes the record too, whatever is
-  committed in between (src/conflicts.stet).
+**Files in pictures/**
+- Before a pending action changes a name, it tries to restore from that file any old version that's
+  damaged in the vault.
+- It only deletes or overwrites the file after a check that this is a committed version has passed.
+- It only puts a copy there after a check of that version's file in the vault has passed.
 
-Those four suppose that a command hands the catalog the right things: the records that its session
-sees, a newly copied file for a new picture, one new name for each moved record, and pages that hold
-the merged records. The commit command is proved to pass the merge of the changes that it commits to be
-saved. The rest of that is only tested, including that the right records are read from pages and
-written to them. No proof covers a catalog that was put back from a backup, beside files that are
-newer.
+Only the order of those steps is proved. The restoring, the checks and the clearing of .moving/ are
+only tested.
 
-These are proved about the order of calls. A commit is only recorded after its merge and its checks of
-names and moved albums have succeeded, and its pages are saved. A command only takes up a changed
-catalog once it's saved, and the step that works through the deletions removes only the files that
-are listed. A pending rename or removal of a picture in pictures/ comes after the attempt to rescue
-versions from that name, and only deletes or overwrites it after the check that this name has a
-committed version has passed. A copy is only put there after the check of that version's file in the
-vault has passed. That rescue, those checks and the clearing of .moving/ are only tested.
+**Not proved**
 
 These are checked as the program runs. Each picture that `get` or `export` hands out or that's copied
 between vault/ and pictures/, each page and the catalog are compared with a SHA-256 digest. The
