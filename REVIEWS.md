@@ -67,3 +67,90 @@ commits first, and in 1 to 5 Ann then commits with `--skip-conflicts`.
 
 I didn't try a real power cut, a disk that ignores case, a user without root's rights, or a store from
 an older build.
+
+## 2027-01-08, of 42e6340
+The code is the same as in the review above, so its bug is still there. I looked where it didn't.
+
+### Bug 1: a few busy readers hold off a commit for as long as they go on
+```sh
+mkdir card; for n in $(seq 3000); do echo $n > card/$n.jpg; done
+photos st init
+photos st begin s; photos st create s smith; photos st attach s smith card/*; photos st commit s
+photos st begin ann; photos st create ann jones
+for n in $(seq 8); do
+  timeout 180 sh -c 'while photos st show smith/1.jpg > /dev/null; do :; done' &
+done
+sleep 1; time photos st commit ann
+```
+**The right answer.** The commit ends within seconds. Each read takes milliseconds, and the commit is
+about another album. README.md says that any number of commands may run at once, and in SPEC.md
+retouchers work while others read.
+
+**What it did,** on 4 cores. It took 179 s, and only got through when the readers stopped. Alone it
+takes 0.003 s, and beside 4 readers 0.3 s. It also waited to the end beside 12 such readers of an album
+of 1,500, and beside 8 loops of `get` on one of 30,000. A `set` was held off in the same way.
+
+### Bug 2: putting the newer catalog back deletes a commit's records, and `recover` exits with 0
+```sh
+add() { photos st begin s; photos st create s $1; photos st set s $1 paid yes; photos st commit s; }
+photos st init
+add smith; cp st/catalog monday
+add jones; cp st/catalog tuesday
+cp monday st/catalog; photos st recover     # goes on from the older backup, and says so
+add brown; cp st/catalog wednesday          # committed 2
+cp tuesday st/catalog; photos st recover    # the newer backup has turned up
+```
+**The right answer.** The last `recover` reports that this catalog lacks a commit, keeps brown's page
+and exits with 4. NOTES.md says that the newer catalog can still be put back, that a catalog is noticed
+"if it lacks a commit that has been marked", and that the later commits' pages are kept.
+
+**What it did.** It printed `canceled: the unfinished file records/3`, and exited with 0. That was the
+only copy of brown's records. With wednesday's catalog back, `show brown` exits with 4, saying that
+`records/3 was removed outside the engine`. If the commit in between sets a field of smith instead, the
+last `recover` exits with 4, but still deletes smith's one remaining page, so the album can't be read.
+
+### Bug 3: one folder that can't be listed stops `recover` from checking or restoring any picture
+Commit smith/1.jpg, and then a picture in jones. Run `rm st/vault/1; chmod 0 st/pictures/jones`, and
+then `recover` without root's rights. As root, put `setpriv --bounding-set=-all --inh-caps=-all` first.
+
+**The right answer.** It reports that jones wasn't checked, and reports and restores vault/1, whose copy
+in pictures/smith is intact. README.md says that it "checks every file, and restores what it can".
+
+**What it did.** It printed only `st/pictures/jones: access is denied`, and exited with 5, on each run.
+vault/1 was neither reported nor restored, so `get smith/1.jpg` still exited with 4. A disk error in
+listing that folder stops it too, and so does an unreadable folder in found/.
+
+### For the owner to decide
+I saw each of these, too.
+
+1. **`recover` can delete the store's last good copy of a picture.** Kill a commit just after it's
+   recorded, and remove vault/. The new picture is intact in .drafts-1, but `recover` deletes that
+   folder, and then reports the picture as lost. It restores the older ones.
+2. **A copy that can't be read isn't restored from the other.** With a read error on vault/1, as from a
+   bad sector, `recover` says `not checked` and exits with 5, though pictures/ has the right bytes.
+3. **A tool that links duplicate files takes away rule 1.** After `hardlink st`, an edit in place in
+   pictures/ destroys the committed picture, unless `recover` has run in between. README.md warns of
+   this only for an older build's store. Other commands use such a store with no warning.
+4. **A `move` that exits with 5 may have happened,** if its last sync failed. The message doesn't say
+   so, and a script that retries a swap would swap it back.
+5. **On a full disk, a session can't be aborted to make room,** even by `recover --abort-sessions`.
+6. **`set ann smith note -h` prints the help, sets nothing and exits with 0.** So does `attach` with a
+   file named `-h`. A script has to put `--` first, which README.md doesn't mention.
+7. **A private original becomes readable by all.** With the usual umask, a file of mode 600 is 444 in
+   the vault.
+
+### What else I tried, and found sound
+- 3,000 random stores made by four real older builds (b6287da, a915f4d, f8c7130 and 7b41e5c), with open
+  sessions, pending actions and pictures with equal bytes, and then used by this one. About 14,500
+  commands were killed on the way. Every session saw the same records after the upgrade, nothing was
+  called tampering, and vault/ and pictures/ ended with just the right files and no hard link.
+- 30,000 commands racing for 90 s: swaps whose commits were killed and repeated, replacing, exports and
+  two loops of `recover`. Each export had the right pictures, and nothing was called tampering.
+- 3,000 albums under 1,000 open sessions. Adding them all, moving them all and removing them all each
+  took under 3 s to commit.
+- Without root's rights: commits, repairs, a read-only store and a read-only album folder.
+- Outputs that are pipes, folders or 255 bytes long, two exports or two `get`s to one name, one that's
+  interrupted and repeated, closed standard streams, and names that look like options or escapes.
+
+I didn't try a real power cut, a disk that ignores case, a network disk, or two users of one store.
+The disk errors and the full disk were injected with strace.
