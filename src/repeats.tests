@@ -1,6 +1,7 @@
 // A command that's still running when its session ends, and the name is begun again.
+import sim
 import server/scenarios { HostProcess, main_host, start_command }
-import ./studio { all_ok, contents_of, ok, picture, with_album }
+import ./studio { all_ok, contents_of, delete, ok, photos, picture, with_album }
 
 with scenarios
 
@@ -29,5 +30,58 @@ test "a repeated commit that's still copying doesn't commit the next session of 
     expect_refusal(repeat)
     ok("abort ann")
     expect picture("smith/a.jpg") == "first a"
+  })
+}
+
+// `before` is run first, and `ending` while the command is paused.
+table Straggler | before: Str  | command: Str                       | ending: Str {
+  commit        | "status"     | "commit ann"                       | "commit ann"
+  skip          | "status"     | "commit ann --skip-conflicts"      | "abort ann"
+  late_repeat   | "commit ann" | "commit ann"                       | "status"
+  unknown_name  | "status"     | "commit bob"                       | "status"
+  abort         | "status"     | "abort ann"                        | "commit ann"
+  attach        | "status"     | "attach ann smith card/bob.jpg"    | "abort ann"
+  move          | "status"     | "move ann smith/a.jpg smith/c.jpg" | "abort ann"
+}
+
+test "wherever a command is paused after its first read, it leaves a later session alone" {
+  set_time_limit(120s)
+  with_album(() => {
+    (straggler, operation) = (each(Straggler.all), each(1..=160))
+    name = straggler.command.words().get(1) else panic("each has a session")
+    all_ok(["begin ann", "attach ann smith card/ann.jpg", straggler.before])
+    main_host().set_disk_fault(:stalled("studio/catalog"))
+    process = start_command("studio {straggler.command}")
+    expect process.wait_for_exit(10s) is none
+
+    (_, later) = sim.pause_at_file_operation(
+      operation,
+      1s,
+      () => {
+        main_host().set_disk_fault(:ok)
+        process.wait_for_exit(20s)
+      },
+      _ => {
+        // A session can only end during a copy if that has lost its file.
+        if straggler is :attach { delete("studio/vault/4") }
+        if photos(straggler.ending).stderr.contains("still copying") { return none }
+        all_ok(["begin {name}", "remove {name} smith/b.jpg"])
+        some(ok("show smith -s {name}"))
+      },
+    )
+
+    if operation == 160 { expect later is none }  // So the pauses reached the command's end.
+    some(some(seen)) = later else return
+    expect ok("show smith -s {name}") == seen
+    ok("abort {name}")
+    expect picture("smith/b.jpg") == "first b"
+  })
+}
+
+test "a repeated commit doesn't answer with how a later session of its name ended" {
+  with_album(() => {
+    repeat = overtaken_repeat()
+    all_ok(["begin ann", "create ann jones", each("commit ann", "abort ann")])
+    expect_refusal(repeat)
   })
 }
