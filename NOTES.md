@@ -31,6 +31,7 @@
 12. My commit never overwrites a change that someone else committed first.
 13. When my session commits, each of my changes is either committed or listed as skipped, and never
     both.
+14. Once it has read the store, a command never ends or changes a later session of the same name.
 
 ## Other rules
 - An incoming file is copied, and is never moved or changed, whatever happens to the transaction.

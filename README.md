@@ -55,6 +55,11 @@ Each is `photos STORE COMMAND`, and any number may run at once. A RECORD is `ALB
 The exit code is 0 for success, 1 for a refusal, 2 for a wrong command line, 3 for a conflict, 4 for
 tampering, and 5 if a file couldn't be read or written.
 
+**A command acts on the session that has the name when it first reads the store.** If the name is
+begun again while a commit runs, that commit changes nothing and exits with 1. But one that starts
+later, or is still waiting for its first turn, can't be told from a commit of the new session. So
+before you begin a name again, wait for every command that you've started for it, or use a new name.
+
 Names are kept and looked up exactly as given. But `create`, `attach` and `move` refuse a new name
 that differs only in the case of A to Z from another album's, or from another picture's in its album.
 `X.JPG` may take the place of an `x.jpg` that's moved or removed, and likewise an album. Other letters
@@ -179,9 +184,8 @@ Each rule below is proved, apart from those gaps and any that it names.
 - A commit schedules an update of pictures/ for each name whose file it changes.
 - An abort lists its staged files for deletion. It changes no committed album or other session, and
   schedules no change to pictures/.
-
-These rules know a session only by its name. A commit that's still running when the name is begun
-again can commit the new session, which is a bug (see REVIEWS.md).
+- A commit is refused, and changes nothing, if the open session of that name has another id than the
+  one that it's given. That it's given the id that it first read is only tested, and ids are random.
 
 **Skipping conflicts**
 - When a session commits, each of its changes is either committed or listed as skipped, and never
@@ -246,4 +250,5 @@ build's store. The tests:
 - put a link, a file or a folder in the wrong place, at each kind of name that a store uses;
 - try a kill, a power cut and disk errors at the file operations of init, attach, commit, abort,
   export and recover;
+- pause a command at each of its file operations, and begin its session's name again;
 - race commands against each other, and kill real processes at random.

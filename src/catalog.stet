@@ -19,6 +19,10 @@ const endings_kept = 1000
 // Files that a command is copying into the vault, as the `count` ids from `first_id` on.
 pub data Transfer { first_id: Int, count: Int, new_names: Set<Address> }
 
+// Tells apart the sessions that have had one name. It's random, since a counter would go back with
+// a catalog that's restored. An older build's sessions have 0.
+pub type SessionId = Int
+
 // One transaction, which may span many commands.
 pub data Session {
   snapshot: Commit,
@@ -26,6 +30,7 @@ pub data Session {
   transfers: List<Transfer> = [],
   moved: Map<Address, Int> = Map(),  // each FROM and TO of its moves, with the last one's revision
   origins: Origins? = none,  // none until its first move, and for good if an older build made that
+  id: SessionId = 0,
 }
 
 // The names that its commit would move an album from or to. One that was only used on the way isn't
@@ -64,7 +69,7 @@ pub fn Session.leave_out(edit self, skipped: Set<Address>) {
 pub type Outcome = committed(Commit) | conflicted(Address) | aborted
 
 // `skipped` has the changes that a commit left out.
-pub data Ending { session: Name, outcome: Outcome, skipped: List<Address> = [] }
+pub data Ending { session: Name, outcome: Outcome, skipped: List<Address> = [], id: SessionId = 0 }
 
 // A file that nobody needs any more, by its number.
 pub type Deletion = page(Int) | file(Int)
@@ -266,17 +271,29 @@ pub fn Catalog.ending(self, name: Name) -> Ending? {
   @endings.first_where(ending => ending.session == name)
 }
 
-pub fn Catalog.begin(edit self, name: Name) {
+// The session that has this name, or else the last that's remembered to have had it.
+pub fn Catalog.id_of(self, name: Name) -> SessionId? {
+  @sessions.get(name)?.id else @ending(name)?.id
+}
+
+// A command that has let go of the lock calls this when it's back, with what `id_of` first said.
+pub fn Catalog.check_not_begun_again(self, name: Name, first: SessionId?) {
+  if @id_of(name) is some(id) and first != id { fail Refusal.begun_again(name) }
+}
+
+pub fn Catalog.begin(edit self, name: Name, id: SessionId) {
   claim succeeds == not (old @sessions).has(name)
   claim if succeeds {
-    @sessions[name].snapshot == @history.head and @sessions[name].changes.is_empty()
+    @sessions[name].snapshot == @history.head
+      and @sessions[name].changes.is_empty()
+      and @sessions[name].id == id
   }
 
   claim has_same_others(old self, self, name)
 
   if @sessions.has(name) { fail Refusal.session_is_open(name) }
   @endings.retain(ending => ending.session != name)
-  @sessions[name] = Session { snapshot: @history.head }
+  @sessions[name] = Session { snapshot: @history.head, id }
 }
 
 // Fails if a session other than `name` has reserved the address.
@@ -588,6 +605,7 @@ pub fn Catalog.commit(edit self, name: Name, pages: Map<Name, Page?>, skipped: [
   }
 
   @next_page += pages.count((_, page) => page is not none)
+  id = @sessions[name].id
   @sessions.swap_remove(name)
   prove every address: Address, file: StoredFile, since: Commit {
     if not pages.is_empty() and file.since == since and unlinks(changes, address, file) {
@@ -608,7 +626,7 @@ pub fn Catalog.commit(edit self, name: Name, pages: Map<Name, Page?>, skipped: [
     paging.after_commit(old self, self, pages)
   }
 
-  @end(name, :committed(@history.head), skipped)
+  @end(Ending { session: name, outcome: :committed(@history.head), skipped, id })
 }
 
 fn note_moves(edit album_moves: Map<Name, Commit>, albums: [Address], commit: Commit) {
@@ -689,15 +707,17 @@ pub fn Catalog.abort(edit self, name: Name, conflict: Address? = none) {
 
   staged = @session_to_end(name).changes.filter_map((_, change) => change.staged_file())
   for file in staged { @deletions.push(:file(file.id)) }
+  id = @sessions[name].id
   @sessions.swap_remove(name)
   proof keeping.after_abort(old self, self, name)
   proof paging.after_no_commit(old self, self)
   proof conflicts.after_no_write(old self, self)
-  @end(name, if conflict is some(address) { :conflicted(address) } else { :aborted })
+  outcome: Outcome = if conflict is some(address) { :conflicted(address) } else { :aborted }
+  @end(Ending { session: name, outcome, id })
 }
 
 // Notes how a session ended, once it has been removed, and lets go of what only it saw.
-fn Catalog.end(edit self, name: Name, take outcome: Outcome, skipped: [Address] = []) {
+fn Catalog.end(edit self, take ending: Ending) {
   // An old picture is kept if an open session's snapshot has it, and is otherwise to be deleted.
   claim every kept in old @history.old_files {
     is_seen = any _, session in @sessions {
@@ -716,7 +736,7 @@ fn Catalog.end(edit self, name: Name, take outcome: Outcome, skipped: [Address] 
     }
   }
 
-  @endings.push(Ending { session: name, outcome, skipped })
+  @endings.push(ending)
   if @endings.size > endings_kept { _ = @endings.remove(0) }
 
   snapshots = @sessions.map((_, session) => session.snapshot)
@@ -745,7 +765,7 @@ pub fn Catalog.finish(edit self, published: Set<Address>, deleted: Set<Deletion>
 test "the last thousand endings are remembered" {
   var catalog = Catalog.new()
   for number in 0..=1000 {
-    catalog.begin("s{number}")
+    catalog.begin("s{number}", number)
     catalog.abort("s{number}")
   }
 

@@ -1,6 +1,7 @@
 // The commands that change a store.
+import clock
 import io
-import ./catalog { Catalog, Ending }
+import ./catalog { Catalog, Ending, SessionId }
 import ./display
 import ./drafts { Drafts }
 import ./findings { Finding }
@@ -43,7 +44,8 @@ fn warn(findings: [Finding]) {
 
 // Returns the session's snapshot.
 pub fn begin(edit turn: Store, session: Name) -> Commit {
-  turn.change(catalog => catalog.begin(session))
+  id = 1 + clock.random_id(Int.max_value())
+  turn.change(catalog => catalog.begin(session, id))
   turn.catalog.history.head
 }
 
@@ -72,8 +74,8 @@ pub type OnConflict = abort | skip
 
 // Reads and copies the session's pictures with the store unlocked, and then commits it.
 pub fn prepare_and_commit(path: Path, session: Name, on_conflict: OnConflict) -> Ending {
-  (changes, copies) = start_commit(path, session)
-  ending = finish_commit(path, session, on_conflict, changes, copies) catch failure {
+  (id, changes, copies) = start_commit(path, session)
+  ending = finish_commit(path, session, id, on_conflict, changes, copies) catch failure {
     discard(path, copies)
     fail failure
   }
@@ -82,28 +84,31 @@ pub fn prepare_and_commit(path: Path, session: Name, on_conflict: OnConflict) ->
   ending
 }
 
-// Returns the session's changes to files, and a folder for copies if they give any name a file.
-fn start_commit(path: Path, name: Name) -> (Changes, Drafts?) {
+// Returns which session has the name, its changes to files, and a folder for copies if they give
+// any name a file.
+fn start_commit(path: Path, name: Name) -> (SessionId?, Changes, Drafts?) {
   turn = store.open_to_write(path)
-  session = turn.catalog.sessions.get(name) else return (Map(), none)
+  id = turn.catalog.id_of(name)
+  session = turn.catalog.sessions.get(name) else return (id, Map(), none)
   changes = session.changes.filter((_, change) => change.before?.file != change.after?.file)
-  if changes.all((_, change) => change.after is none) { return (changes, none) }
+  if changes.all((_, change) => change.after is none) { return (id, changes, none) }
 
   // An earlier try's copies may be taking the room. The commit's turn reports any that stay.
   var findings = List<Finding>()
   drafts.sweep(turn, edit findings)
-  (changes, drafts.open(turn))
+  (id, changes, drafts.open(turn))
 }
 
 fn finish_commit(
   path: Path,
   session: Name,
+  id: SessionId?,
   on_conflict: OnConflict,
   changes: Changes,
   copies: Drafts?,
 ) -> Ending {
   verified = prepare(path, changes, copies)
-  take_turn(path, verified, turn => commit(edit turn, session, on_conflict, verified))
+  take_turn(path, verified, turn => commit(edit turn, session, id, on_conflict, verified))
 }
 
 // Whatever fails here is tried again in the commit's turn, which reports an error that lasts.
@@ -154,8 +159,20 @@ fn discard(path: Path, copies: Drafts?) {
 }
 
 // If the session has already ended, this says how, so a commit that was cut off can be repeated.
-fn commit(edit turn: Store, session: Name, on_conflict: OnConflict, verified: Verified) -> Ending {
+// `id` is the session that had the name when the command first read the store.
+fn commit(
+  edit turn: Store,
+  session: Name,
+  id: SessionId?,
+  on_conflict: OnConflict,
+  verified: Verified,
+) -> Ending {
   spec is_open = (old turn).catalog.ending(session) is none
+
+  // If a later session has the name, nothing is changed.
+  claim if (old turn).catalog.sessions.get(session) is some(open) and id != open.id {
+    fails and Store.change never called
+  }
 
   // Nothing is committed until the checks for conflicts have passed and the pages are saved.
   claim before Catalog.commit { records.merge returned _ and pages.write returned _ }
@@ -215,6 +232,7 @@ fn commit(edit turn: Store, session: Name, on_conflict: OnConflict, verified: Ve
     catalog.sessions.get(name) is some(open) and is_fair_skip(open.changes, left_out)
   }
 
+  turn.catalog.check_not_begun_again(session, id)
   if turn.catalog.ending(session) is some(ending) { return ending }
 
   var rest = copy turn.catalog.session_to_end(session)

@@ -11,6 +11,7 @@ pub type Refusal =
   | no_session(Name)
   | still_copying(Name)
   | already_committed(Name)
+  | begun_again(Name)
   | no_record(Address)
   | record_exists(Address)
   | taken_since_snapshot(Address)
@@ -37,6 +38,7 @@ pub Refusal is Shown {
       :no_session(name) => "no session named {name} is open"
       :still_copying(name) => "another command is still copying files for session {name}"
       :already_committed(name) => "session {name} has already committed"
+      :begun_again(name) => "another session named {name} was begun while this command ran"
       :no_record(address) => "there's no record {address}"
       :record_exists(address) => "{address} already exists"
       :taken_since_snapshot(address) => "another session has added {address} since this one began"

@@ -1,7 +1,7 @@
 // Brings outside files into a session. The store is unlocked during the copy, so that large
 // pictures hold nobody up.
 import io
-import ./catalog { Transfer }
+import ./catalog { SessionId, Transfer }
 import ./display
 import ./engine { take_turn }
 import ./names { Address, Name }
@@ -25,6 +25,7 @@ fn Request.addresses(self) -> List<Address> {
 // A transfer that's on the catalog's list. The lock on its first file shows other commands that
 // it's alive, and whichever finds that file unlocked cancels it.
 type Started {
+  session_id: SessionId?,
   first_id: Int,
   first_file: io.File,
   revision: Int,  // the first that a change during the copy can have
@@ -55,7 +56,8 @@ fn start(edit turn: Store, request: Request) -> Started {
   turn.change(catalog => catalog.start_transfer(request.session, transfer))
   first_file = vault.create(turn.folder, first_id)
   first_file.lock()
-  Started { first_id, first_file, revision: turn.catalog.next_revision }
+  session_id = turn.catalog.id_of(request.session)
+  Started { session_id, first_id, first_file, revision: turn.catalog.next_revision }
 }
 
 fn copy_and_finish(path: Path, request: Request, take started: Started) {
@@ -75,7 +77,8 @@ fn copy_and_finish(path: Path, request: Request, take started: Started) {
 }
 
 fn finish(edit turn: Store, request: Request, started: Started, files: [StoredFile]) {
-  // Another command may have changed this session during the copy.
+  // Another command may have changed this session during the copy, or even ended it.
+  turn.catalog.check_not_begun_again(request.session, started.session_id)
   seen = check(turn, request)
 
   // After a move, a name may mean another album or picture than these files were meant for.
