@@ -192,3 +192,32 @@ test "whatever fails in a recovery that isn't killed, no tampering is mended wit
     }
   })
 }
+
+// Commits a new album with a picture, and returns a backup of the catalog.
+fn add_album(album: Str) -> List<u8> {
+  all_ok(["begin s", "create s {album}", "attach s {album} card/ann.jpg", "commit s"])
+  back_up("catalog")
+}
+
+// Puts back a catalog that lacks a commit. Only `recover` may go on from it.
+fn go_back(catalog: [u8]) {
+  restore("catalog", catalog)
+  for command in ["list", "begin s"] { expect photos(command).exit_code == 4 }
+  report = photos("recover")
+  expect report.exit_code == 4 and report.stdout.contains("catalog is older than the store")
+}
+
+test "putting Tuesday's catalog back doesn't cost what was committed on Wednesday from Monday's" {
+  with_album(() => {
+    (monday, tuesday) = (back_up("catalog"), add_album("jones"))
+    go_back(monday)
+    (wednesday, brown) = (add_album("brown"), ok("show brown"))
+
+    go_back(tuesday)
+    expect ok("list") == "jones\nsmith\n"
+    if each(false, true) { _ = add_album("young") }
+
+    go_back(wednesday)
+    expect ok("show brown") == brown and picture("brown/ann.jpg") == "Ann's a"
+  })
+}
