@@ -11,7 +11,7 @@
 1. A picture that I open, under whatever name, has exactly the bytes that were committed with the
    record I see, whatever anyone does to the files in pictures/ or found/.
 2. What my session sees doesn't change while others commit. A file is kept for as long as any
-   session can see it under any name, and no longer.
+   session can see it under any name, and no longer, unless rule 15 keeps it.
 3. An aborted transaction leaves no trace, and my original files are never touched.
 4. When two of us replace the same picture, only the first to commit succeeds.
 5. A name that I've been given for a new picture isn't given to anyone else.
@@ -32,6 +32,7 @@
 13. When my session commits, each of my changes is either committed or listed as skipped, and never
     both.
 14. Once it has read the store, a command never ends or changes a later session of the same name.
+15. Putting a catalog back never costs me the pages or pictures of a marked commit that it lacks.
 
 ## Other rules
 - An incoming file is copied, and is never moved or changed, whatever happens to the transaction.
@@ -106,14 +107,15 @@
 - A damaged page makes its album unusable, and a damaged catalog the whole store, until that file is
   restored from a backup. With an older catalog, restore the files in records/ and vault/ that
   `recover` then reports as removed, too.
-- `recover` reports a catalog that's older than the rest of the store, and goes on from it. It keeps
-  the later commits' pages and pictures, so a newer catalog can still be put back, but it doesn't
-  rebuild their records. Until it has run, the other commands that read the catalog exit with 4.
+- `recover` doesn't rebuild the records of the commits that an older catalog lacks. Nor does it go on
+  from that catalog until it can read every page in records/, since any may be one of theirs.
+- A catalog that was itself made by going back lacks a commit, so it counts as older whenever it's put
+  back in place of another, even if it has the last commit.
 - A file that an older catalog has as staged or being copied may be a later commit's. `recover` keeps
   a copy of it in found/, to be moved back to vault/ if the newer catalog turns up. It doesn't go
   on until there's room for those copies.
-- An older catalog is noticed if it lacks a commit that has been marked. A commit marks itself before
-  it exits, or if it's cut off or warns, the next command that writes does. A catalog that only lacks
-  the work of open sessions isn't reported, though the files that they staged are.
+- A commit marks itself before it exits, or if it's cut off or warns, the next command that writes
+  does. A catalog that only lacks the work of open sessions isn't reported, though the files that
+  they staged are.
 - `get` replaces a file at `--out`, but refuses a link that leads to nothing. Neither it nor
   `export` writes inside the store.

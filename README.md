@@ -78,6 +78,23 @@ Stores from builds without `move` or `--skip-conflicts` open as they are, and th
 use both. Once this build has written to one, those builds take its catalog for damaged, so upgrade
 every machine that uses it.
 
+### Putting a catalog back
+A catalog that lacks any commit that the store has marked counts as older, however often you've gone
+back. Other commands exit with 4 until `recover` has run, which reports it and exits with 4 too. The
+missing commits' pages stay in records/, and their pictures in vault/, even if you go on to remove
+them. So you can put their catalog back later, and recover. Until then `recover` lists those files as
+not the engine's, and you may delete them if you've given those commits up.
+
+The next commit is numbered after the highest that the store has had, so numbers may jump. A catalog
+that has every commit can be put back with no recovery. Later commits still delete the files that they
+replace in albums that the missing commits didn't change, so restore those along with the catalog.
+
+**If a store went back under an older build, copy records/ and vault/ before you put back a catalog
+from before that.** That build forgot the commits that it left, and used their numbers again. Such a
+catalog passes for the latest if its last commit's number is higher than the store's, or is the same
+and this build has yet to write to the store. Pages that it lacks can then be deleted or overwritten.
+Nor are the forgotten commits' pictures spared, until the store next goes back.
+
 ### Skipping conflicts
 ```sh
 photos studio begin ann
@@ -128,7 +145,7 @@ changed or removed. The wait grows with the number of pictures, and was 15 s for
 | In the store | What it holds |
 |-|-|
 | `catalog` | The sessions and their changes, each album's page, what's kept for snapshots, and the list of pending actions. Replacing this file is what commits |
-| `last-commit-N` | Nothing. Its name shows if the catalog has been replaced by an older one |
+| `last-commit-N` | The mark of the last commit, with digests that show if the catalog has been replaced by an older one |
 | `records/N` | A page, which is one version of one album's records |
 | `vault/N` | One version of one picture, whether it's staged, current or old. Sessions read these |
 | `pictures/ALBUM/NAME` | The last commit's pictures, for other programs to read. They're read-only copies, so no edit to one reaches a session |
@@ -208,7 +225,8 @@ skips for albums, spellings and moves, that it skips no more, and printing and r
 - A pending action stays on the list until it's marked as done. That it really is done by then is
   only tested.
 - A command only goes on from a changed catalog once that's saved. The step that carries out the
-  deletions removes only the files that are listed.
+  deletions removes only the files that are listed, and none that's spared for a missing commit.
+  Finding those is only tested.
 
 **Names and moves**
 - No name is reserved for two sessions. The catalog grants and holds any name that no other session
@@ -247,6 +265,7 @@ build's store. The tests:
 - do so with names that differ in case, on disks that do and don't ignore it;
 - swap, shift and respell pictures and albums with no room for a copy, or with a damaged vault;
 - fill the disk under a commit, and make every picture unreadable once it has the lock;
+- put back any earlier catalog, again and again, in random runs of commits;
 - put a link, a file or a folder in the wrong place, at each kind of name that a store uses;
 - try a kill, a power cut and disk errors at the file operations of init, attach, commit, abort,
   export and recover;

@@ -104,10 +104,11 @@ test "an older catalog is usable again once the files that it names are restored
   })
 }
 
-test "a store that has no marker yet gets one from the next command that writes" {
+test "a store with no marker, or an older build's, gets one from the next command that writes" {
   with_album(() => {
-    delete("studio/last-commit-1")
-    expect ok("recover") == "" and contents_of("studio/last-commit-1") == ""
+    marker = back_up("last-commit-1")
+    if each(false, true) { restore("last-commit-1", "") } else { delete("studio/last-commit-1") }
+    expect ok("recover") == "" and back_up("last-commit-1") == marker
   })
 }
 
@@ -219,5 +220,87 @@ test "putting Tuesday's catalog back doesn't cost what was committed on Wednesda
 
     go_back(wednesday)
     expect ok("show brown") == brown and picture("brown/ann.jpg") == "Ann's a"
+  })
+}
+
+test "commit numbers jump after going back, and until then the newer catalog needs no recovery" {
+  with_album(() => {
+    (monday, tuesday) = (back_up("catalog"), add_album("jones"))
+    if each(false, true) { restore("last-commit-2", "") }  // as an older build left it
+    for _ in 0..2 { go_back(monday) }
+    recovered = back_up("catalog")
+
+    restore("catalog", tuesday)
+    expect ok("list") == "jones\nsmith\n" and ok("recover") == ""
+    go_back(recovered)
+    expect ok("begin s") == "began at commit 1\n"
+    ok("create s brown")
+    expect ok("commit s") == "committed 3\n"
+  })
+}
+
+test "a catalog that has the last commit but lacks an earlier one says so" {
+  with_album(() => {
+    (monday, tuesday) = (back_up("catalog"), add_album("jones"))
+    go_back(monday)
+    wednesday = add_album("brown")
+    go_back(tuesday)
+    restore("catalog", wednesday)
+    expect photos("list").stderr
+      .contains("ends at commit 3, but lacks others that the store has had")
+    expect photos("recover").stdout.contains("went on from its commit 3, without some others")
+  })
+}
+
+test "a commit that was cut off before its mark isn't taken for a later one with its number" {
+  with_album(() => {
+    (monday, marker) = (back_up("catalog"), back_up("last-commit-1"))
+    unmarked = add_album("jones")
+    delete("studio/last-commit-2")
+    restore("last-commit-1", marker)
+    restore("catalog", monday)
+    all_ok(["begin s", "create s brown", "create s young"])
+    expect ok("commit s") == "committed 2\n"
+    marked = back_up("catalog")
+
+    go_back(unmarked)
+    restore("catalog", marked)
+    all_ok(["show brown", "show young"])
+  })
+}
+
+test "a picture that's removed after going back stays in the vault if a missing commit has it" {
+  with_album(() => {
+    ok("begin reader")
+    monday = back_up("catalog")
+    all_ok(["begin s", "move s smith/a.jpg smith/c.jpg", "commit s"])
+    tuesday = back_up("catalog")
+    go_back(monday)
+    all_ok(["abort reader", "begin s", "remove s smith", "commit s"])
+    expect ok("status") == "last commit: 3\n"
+
+    go_back(tuesday)
+    expect picture("smith/c.jpg") == "first a" and picture("smith/b.jpg") == "first b"
+  })
+}
+
+test "a missing commit's page is kept even if the catalog had the same records under its number" {
+  with_album(() => {
+    all_ok(["begin s", "set s smith title Vows"])
+    files = ["records/1", "vault/1", "vault/2"].map(path => (path, back_up(path)))
+    monday = back_up("catalog")
+    ok("commit s")
+    tuesday = back_up("catalog")
+    all_ok(["begin s", "remove s smith", "commit s"])
+
+    for (path, file) in files { restore(path, file) }
+    go_back(monday)
+    ok("commit s")
+    page = back_up("records/2")
+    go_back(tuesday)
+    ok("begin s")
+    _ = photos("remove s smith")
+    ok("commit s")
+    expect back_up("records/2") == page
   })
 }

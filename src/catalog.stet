@@ -95,6 +95,9 @@ pub type Catalog {
 
   // The last commit that moved an album from or to each name, while an older session is open.
   album_moves: Map<Name, Commit> = Map(),
+
+  // Files that stay even once they're listed for deletion, for the commits that this catalog lacks.
+  pub readonly spared: Set<Deletion> = Set(),
 }
   claim every _, session in @sessions { session.snapshot <= @history.head }
 
@@ -748,8 +751,32 @@ fn Catalog.end(edit self, take ending: Ending) {
   proof conflicts.after_no_write(old self, self)
 }
 
-// Keeps later commits from using this page's number, or any below it.
-pub fn Catalog.pass_over_page(edit self, id: Size) { @next_page = max(@next_page, id + 1) }
+// Goes on without some of the store's commits, the last of which was `reached`. Later commits use
+// none of their numbers, and none of the `foreign` files is overwritten or deleted.
+pub fn Catalog.go_back_from(edit self, reached: Commit, foreign: Set<Deletion>) {
+  claim @history.next_commit() > reached
+  claim every id: Int {
+    if foreign.has(:page(id)) {
+      id < @next_page and (id >= old @next_page or @spared.has(:page(id)))
+    }
+  }
+
+  claim every id: Int {
+    if foreign.has(:file(id)) and id < @next_file { @spared.has(:file(id)) }
+  }
+
+  // It can only come to list a file whose number it has given out.
+  @spared = foreign.filter(file => match file {
+    :page(id) => id < @next_page
+    :file(id) => id < @next_file
+  })
+
+  for file in foreign {
+    if file is :page(id) { @next_page = max(@next_page, id + 1) }
+  }
+
+  @history.go_back_from(reached)
+}
 
 // Takes the actions that are done off the list.
 pub fn Catalog.finish(edit self, published: Set<Address>, deleted: Set<Deletion>) {
@@ -760,6 +787,7 @@ pub fn Catalog.finish(edit self, published: Set<Address>, deleted: Set<Deletion>
 
   @publications.retain((address, _) => not published.has(address))
   @deletions.retain(deletion => not deleted.has(deletion))
+  @spared.retain(file => not deleted.has(file))
 }
 
 test "the last thousand endings are remembered" {

@@ -202,7 +202,7 @@ fn commit(
             records.is_linked(
               records.changed(committed, merged_changes, address),
               saved.get(address),
-              catalog.history.head + 1,
+              catalog.history.next_commit(),
             )
           }
       }
@@ -263,7 +263,7 @@ fn commit(
     }
   }
 
-  records.link_staged_files(edit merged, turn.catalog.history.head + 1)
+  records.link_staged_files(edit merged, turn.catalog.history.next_commit())
   written = pages.write(turn, records.albums_in(changes).keys(), merged)
   turn.change(catalog => {
     catalog.skip(session, skipped)

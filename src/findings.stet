@@ -56,6 +56,7 @@ pub Finding is Shown {
       :in_found(path) => "tampering: {path} was set aside earlier; move or delete it"
       :stray(path) => "tampering: {path} isn't the engine's; left it there"
       :damaged(damage) => "tampering: {damage}"
+      :went_back(head, reached) if head == reached => "tampering: catalog is older than the store; went on from its commit {head}, without some others"
       :went_back(head, reached) =>
         "tampering: catalog is older than the store; went back from commit {reached} to {head}"
       :copied_aside(path, destination) =>

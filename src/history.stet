@@ -3,7 +3,8 @@ import bytes { Bytes }
 import ./names { Address, Name }
 import ./records { StoredFile }
 
-// Commits are numbered from 1. A snapshot is named by the last commit that it includes.
+// Commits are numbered from 1, with a gap where the store has gone back to an older catalog. A
+// snapshot is named by the last commit that it includes.
 pub type Commit = Int where it >= 0
 
 pub type Digest = [u8; 32]
@@ -28,6 +29,7 @@ pub type History {
   pub readonly albums: Map<Name, CurrentPage> = Map(),
   pub readonly old_pages: List<OldPage> = [],
   pub readonly old_files: List<OldFile> = [],
+  pub readonly went_back_from: Commit = 0,  // the store's last commit when this last went back
 }
   claim every _, current in @albums { current.since <= @head }
   claim every kept in @old_pages { kept.lifetime.until <= @head }
@@ -35,6 +37,16 @@ pub type History {
 pub History is Bytes
 
 pub fn History.new() -> History { History {} }
+
+pub fn History.has_gone_back(self) -> Bool { @went_back_from > 0 }
+
+// The highest number that a commit is known to have had, whether or not it's in this history.
+pub fn History.reached(self) -> Commit { max(@head, @went_back_from) }
+
+pub fn History.next_commit(self) -> Commit { @reached() + 1 }
+
+// Keeps later commits from using this number, or any below it.
+pub fn History.go_back_from(edit self, commit: Commit) { @went_back_from = commit }
 
 // Returns none if the snapshot has no such album.
 pub fn History.page_at(self, album: Name, snapshot: Commit) -> Page? {
@@ -63,7 +75,7 @@ pub spec fn History.is_retired(self, kept: OldPage, pages: Map<Name, Page?>) -> 
     and @albums.get(kept.album) is some(current)
     and current.page == kept.page
     and kept.lifetime.since == current.since
-    and kept.lifetime.until == @head + 1
+    and kept.lifetime.until == @next_commit()
 }
 
 // Adds a commit that gives each of these albums a new page, or with none removes it.
@@ -77,7 +89,7 @@ pub fn History.commit(edit self, pages: Map<Name, Page?>, unlinked: [(Address, S
   }
 
   // The new snapshot has the new pages, and every other album as it was.
-  claim @head == old @head + 1
+  claim @head == (old self).next_commit() and @went_back_from == old @went_back_from
   claim every album: Name {
     @page_at(album, @head)
       == if pages.has(album) { pages[album] } else { (old self).page_at(album, old @head) }
@@ -97,7 +109,7 @@ pub fn History.commit(edit self, pages: Map<Name, Page?>, unlinked: [(Address, S
     (old @old_pages).has(kept) or (old self).is_retired(kept, pages)
   }
 
-  @head += 1
+  @head = @next_commit()
   for (address, file) in unlinked {
     since = file.since else panic("only a committed file can be unlinked")
     @old_files.push(OldFile { address, file, lifetime: Lifetime { since, until: @head } })

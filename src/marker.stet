@@ -1,24 +1,75 @@
-// An empty file, last-commit-N, which is the only way to tell that the catalog has been replaced by
-// an older one. It follows the catalog, so a crash can leave it behind, but never ahead. The number
-// is in its name so that a backup which is copied over the store doesn't overwrite it.
+// A file, last-commit-N, which is the only way to tell that the catalog has been replaced by an
+// older one. It follows the catalog, so a crash can leave it behind, but never ahead. N never goes
+// down, and is in the name so that a backup which is copied over the store doesn't overwrite it.
+import codec
 import io
-import ./history { Commit }
+import sha256 { Sha256 }
+import ./findings { Finding }
+import ./gallery
+import ./history { Commit, History }
+import ./vault
 
 const prefix: Str = "last-commit-"
+
+// Catalogs with different commits can reach the same number, so the file has the stamps of two.
+// An older build's marker has none.
+pub data Marker {
+  commit: Commit,
+  first: Text? = none,   // of the catalog that this commit saved
+  in_use: Text? = none,  // another, if the store has gone back since
+}
+
+// The same for two histories just if they have the same pages, and have gone back alike.
+fn stamp(history: History) -> Text {
+  var hash = Sha256.new()
+  hash.add("{history.head} {history.went_back_from}")
+  for _, current in history.albums {
+    hash.add(u64(current.page.id).be_bytes())
+    hash.add(current.page.digest)
+  }
+
+  codec.hex(hash.digest())
+}
+
+// Whether this history has every marked commit, or else is the one that the store has gone on from.
+pub fn Marker.accepts(self, history: History) -> Bool {
+  if history.reached() != @commit { return history.reached() > @commit }
+  its = stamp(history)
+  @in_use is none or @in_use == its or (not history.has_gone_back() and (@first else its) == its)
+}
+
+// The marker that takes this one's place when the store goes on from this history.
+pub fn Marker.following(self, history: History) -> Marker {
+  if history.reached() == 0 { return self }
+  in_use = stamp(history)
+  is_first = history.reached() > @commit or not history.has_gone_back()
+  Marker { commit: history.reached(), first: if is_first { in_use } else { @first }, in_use }
+}
 
 fn commit_in(name: Str) -> Commit? { Commit.of(try (try name.strip_prefix(prefix)).to_int()) }
 
 // The highest commit that's marked, or 0 if there's none.
-pub fn read(top: io.Folder) -> Commit {
-  top.list_names().filter_map(name => commit_in(name)).max() else 0
+pub fn read(top: io.Folder) -> Marker {
+  commit = top.list_names().filter_map(name => commit_in(name)).max()
+    else return Marker { commit: 0 }
+  path = "{prefix}{commit}"
+  if not vault.is_file(top, path) { return Marker { commit } }
+
+  // An older build renames the file, and so leaves the stamps of another commit in it.
+  text = top.read(path).utf8_lossy()
+  match text.words().list() {
+    [number, in_use] if number.to_int() == commit => Marker { commit, in_use }
+    [number, in_use, first] if number.to_int() == commit => Marker { commit, first, in_use }
+    else => Marker { commit }
+  }
 }
 
-// Leaves just the marker of this commit.
-pub fn write(top: io.Folder, commit: Commit) {
-  wanted = "{prefix}{commit}"
-  markers = top.list_names().filter(name => commit_in(name) is not none)
-  if markers.is_empty() { return top.save(wanted, "") }
-  for name in markers {
-    if name != wanted { top.rename(name, wanted) }
+// Leaves just this marker.
+pub fn write(top: io.Folder, marker: Marker, edit findings: List<Finding>) {
+  wanted = "{prefix}{marker.commit}"
+  if not vault.is_file(top, wanted) { gallery.discard(top, wanted, edit findings) }
+  top.save(wanted, "{marker.commit} {marker.in_use else ""} {marker.first else ""}\n")
+  for name in top.list_names() {
+    if name != wanted and commit_in(name) is not none { gallery.discard(top, name, edit findings) }
   }
 }

@@ -11,16 +11,29 @@ import ./vault
 
 pub const folder: Str = "records"
 
-data Contents { records: Records }
+// `commit` keeps a page from being taken for another catalog's that has its number and its records.
+data Contents { records: Records, commit: Commit = 0 }
 
 Contents is Bytes { is_saved = true }
 
 pub fn path_of(id: Int) -> Text { "{folder}/{id}" }
 
-// The highest number that a file in the folder has, whether or not the catalog knows of it.
-pub fn highest_id(turn: Store) -> Size? {
-  if not vault.is_folder(turn.folder, folder) { return none }
-  turn.folder.list_names(folder).filter_map(name => Size.of(try name.to_int())).max()
+// The numbers of the files in the folder that aren't this catalog's pages, each with the ids of the
+// pictures on it. Another catalog may have given a page of its own the same number as one of these.
+pub fn foreign(turn: Store) -> Map<Int, List<Int>> {
+  history = turn.catalog.history
+  own = Set.of(history.albums.map((_, it) => it.page) + history.old_pages.map(kept => kept.page))
+  var found = Map<Int, List<Int>>()
+  if not vault.is_folder(turn.folder, folder) { return found }
+  for name in turn.folder.list_names(folder) {
+    id = Size.of(name.to_int() else continue) else continue
+    file = if vault.is_file(turn.folder, path_of(id)) { turn.folder.read(path_of(id)) } else { [] }
+    if own.has(Page { id, digest: sha256.sha256(file) }) { continue }
+    on_page = bytes.try_decode<Contents>(file)?.records else Map()
+    found[id] = on_page.filter_map((_, record) => record.file?.id)
+  }
+
+  found
 }
 
 pub fn read(turn: Store, page: Page) -> Records {
@@ -44,9 +57,10 @@ pub fn write(turn: Store, albums: [Name], records: Records) -> Map<Name, Page?> 
 
   claim if succeeds { are_new(turn.catalog, result) }
 
+  empty = Contents { records: Map(), commit: turn.catalog.history.next_commit() }
   var by_album = Map<Name, Contents>()
   for address, record in records {
-    by_album.get_or_insert(address.album, Contents { records: Map() }).records[address] = record
+    by_album.get_or_insert(address.album, empty).records[address] = record
   }
 
   turn.folder.make_folders(folder)

@@ -16,7 +16,7 @@ import ./vault { Verified }
 pub fn settle(edit turn: Store, take verified: Verified = Verified()) -> List<Finding> {
   var findings = List<Finding>()
   drafts.sweep(turn, edit findings)
-  turn.mark_last_commit() catch e { findings.push(:stuck(e)) }
+  turn.mark_last_commit(edit findings) catch e { findings.push(:stuck(e)) }
   canceled = cancel_dead_transfers(turn, edit findings)
   delayed = transit.gather(turn, edit verified, edit findings)
   ready = remove_old_spellings(edit turn, delayed, verified, edit findings)
@@ -166,16 +166,20 @@ pub fn path_of(deletion: Deletion) -> Text {
   }
 }
 
-// Returns the deletions that are done.
+// Returns the deletions that are done, and those whose files are to stay.
 fn delete_all(turn: Store, edit findings: List<Finding>) -> Set<Deletion> {
   claim before gallery.discard(_, path, _) {
-    any listed in turn.catalog.deletions { path == path_of(listed) }
+    any listed in turn.catalog.deletions {
+      path == path_of(listed) and not turn.catalog.spared.has(listed)
+    }
   }
 
   claim never uses files except [gallery.discard, io.Folder.sync_all]
 
+  spared = Set.of(turn.catalog.deletions.filter(deletion => turn.catalog.spared.has(deletion)))
   var deleted = Set<Deletion>()
   for deletion in turn.catalog.deletions {
+    if spared.has(deletion) { continue }
     gallery.discard(turn.folder, path_of(deletion), edit findings) catch e {
       findings.push(:stuck(e))
       continue
@@ -184,12 +188,12 @@ fn delete_all(turn: Store, edit findings: List<Finding>) -> Set<Deletion> {
     deleted.add(deletion)
   }
 
-  if deleted.is_empty() { return deleted }
+  if deleted.is_empty() { return spared }
   turn.folder.sync_all([pages.folder, vault.folder]) catch e {
     findings.push(:stuck(e))
-    return Set()
+    return spared
   }
 
   for deletion in deleted { findings.push(:deleted(path_of(deletion))) }
-  deleted
+  deleted.union(spared)
 }

@@ -79,6 +79,9 @@ pub Damage is Shown {
     match self {
       :missing(path) => "{path} was removed outside the engine"
       :changed(path) => "{path} was changed outside the engine"
+      :older_catalog(head, reached) if head == reached =>
+        "catalog ends at commit {head}, but lacks others that the store has had; "
+          + "restore a newer one, or run recover to go on from this one"
       :older_catalog(head, reached) =>
         "catalog ends at commit {head}, but the store had reached commit {reached}; "
           + "restore a newer one, or run recover to go on from this one"

@@ -1,7 +1,7 @@
 // The recover command: finishes or cancels what's pending, and looks for tampering.
 import file_trees
 import io
-import ./catalog { Catalog, Publication }
+import ./catalog { Catalog, Deletion, Publication }
 import ./findings { Finding }
 import ./gallery
 import ./inventory { Version }
@@ -79,10 +79,9 @@ fn make_way_for_folders(turn: Store, edit findings: List<Finding>) {
 }
 
 // The pages of the later commits are the only copy of their records, and look just like those of a
-// commit that never happened. Passing over them keeps them from being discarded or overwritten.
+// commit that never happened. The catalog has to pass over them, and spare the pictures on them.
 fn adopt_older_catalog(edit turn: Store, edit findings: List<Finding>) {
-  findings.push(:went_back(turn.catalog.history.head, turn.marked))
-  if pages.highest_id(turn) is some(id) { turn.change(catalog => catalog.pass_over_page(id)) }
+  findings.push(:went_back(turn.catalog.history.head, turn.marked.commit))
 
   // Those commits may have linked files that this catalog would delete as uncommitted.
   for id in uncommitted_ids(turn.catalog) {
@@ -91,7 +90,15 @@ fn adopt_older_catalog(edit turn: Store, edit findings: List<Finding>) {
     findings.push(:copied_aside(path, gallery.copy_aside(turn.folder, path)))
   }
 
-  turn.mark_last_commit()
+  var foreign = Set<Deletion>()
+  for page, pictures in pages.foreign(turn) {
+    foreign.add(:page(page))
+    for id in pictures { foreign.add(:file(id)) }
+  }
+
+  reached = turn.marked.commit
+  turn.change(catalog => catalog.go_back_from(reached, foreign))
+  turn.mark_last_commit(edit findings)
 }
 
 // The files that are staged, or are being copied.

@@ -49,7 +49,7 @@ pub spec fn are_merged(
       if pages.has(address.album) {
         latest = record_at(history, shelf, history.head, address)
         merged = if changes.get(address) is some(change) { change.after } else { latest }
-        is_linked(merged, record_on(shelf, pages[address.album], address), history.head + 1)
+        is_linked(merged, record_on(shelf, pages[address.album], address), history.next_commit())
       }
     }
 }
@@ -66,7 +66,7 @@ pub proof fn commit_saves_merged_pages(
 ) {
   require merge(latest, changes) returns _
   require every address: Address {
-    is_linked(changed(latest, changes, address), saved.get(address), history.head + 1)
+    is_linked(changed(latest, changes, address), saved.get(address), history.next_commit())
   }
 
   require every address, _ in changes { pages.has(address.album) }

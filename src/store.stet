@@ -3,8 +3,8 @@ import bytes
 import file_trees
 import io
 import ./catalog { Catalog }
-import ./history { Commit }
-import ./marker
+import ./findings { Finding }
+import ./marker { Marker }
 import ./pages
 import ./problems { Damage, Refusal }
 import ./seal
@@ -16,7 +16,7 @@ const catalog_path: Str = "catalog"
 pub type Store {
   pub readonly folder: io.Folder,
   pub readonly catalog: Catalog,
-  pub readonly marked: Commit,
+  pub readonly marked: Marker,
   lock: io.Lock,
 }
 
@@ -60,22 +60,23 @@ fn load(take folder: io.Folder, take lock: io.Lock) -> Store {
 }
 
 // Whether the catalog lacks commits that the store has had, as when it's restored from a backup.
-pub fn Store.has_older_catalog(self) -> Bool { @catalog.history.head < @marked }
+pub fn Store.has_older_catalog(self) -> Bool { not @marked.accepts(@catalog.history) }
 
 // Such a catalog would hide those commits, and the next one would overwrite their pages.
 fn refuse_older_catalog(take turn: Store) -> Store {
   if turn.has_older_catalog() {
-    fail Damage.older_catalog(turn.catalog.history.head, turn.marked)
+    fail Damage.older_catalog(turn.catalog.history.head, turn.marked.commit)
   }
 
   turn
 }
 
 // Makes the marker agree with the catalog.
-pub fn Store.mark_last_commit(edit self) {
-  if @marked == @catalog.history.head { return }
-  marker.write(@folder, @catalog.history.head)
-  @marked = @catalog.history.head
+pub fn Store.mark_last_commit(edit self, edit findings: List<Finding>) {
+  next = @marked.following(@catalog.history)
+  if next == @marked { return }
+  marker.write(@folder, next, edit findings)
+  @marked = next
 }
 
 // Changes the catalog, durably. `@catalog` is only ever one that's on the disk, so it's safe to act
@@ -95,7 +96,8 @@ pub fn Store.change<E>(edit self, make_change: fn(edit Catalog) fails E) {
 fn read_catalog(folder: io.Folder) -> Catalog {
   file = folder.read(catalog_path) catch e {
     damage = problems.damage_shown(catalog_path, e) else fail e
-    if marker.read(folder) > 0 or (folder.exists(pages.folder) and folder.exists(vault.folder)) {
+    if marker.read(folder).commit > 0
+        or (folder.exists(pages.folder) and folder.exists(vault.folder)) {
       fail damage
     }
 

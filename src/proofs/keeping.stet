@@ -379,7 +379,7 @@ pub spec fn is_after_commit(
     and has_same_others(was, now, name)
     and now.next_file == was.next_file
     and now.deletions == was.deletions
-    and now.history.head == head + 1
+    and now.history.head == was.history.next_commit()
     and every snapshot: Commit {
       if snapshot <= head { has_same_pages(was.history, now.history, snapshot) }
     }
