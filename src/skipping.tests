@@ -320,3 +320,36 @@ test "an older build's moves of albums are skipped together, with those that fol
     expect gallery() == before and ok("list") == "jones\nsmith\nspare\n"
   })
 }
+
+test "a picture that was removed from a moved album stays if the move is skipped" {
+  with_empty_store(() => {
+    write_file("2.jpg", "vows")
+    write_file("3.jpg", "rings, retouched")
+    all_ok(["begin s", "create s smith", "attach s smith 2.jpg 3.jpg"])
+    all_ok(["set s smith/2.jpg stars 5", "commit s"])
+    for title in ["a", "b"] { all_ok(["begin s", "set s smith title {title}", "commit s"]) }
+
+    overlap("move ann smith jones, remove ann jones/2.jpg", "set bob smith title 'The Smiths'")
+    expect ok("commit ann --skip-conflicts") == """
+      skipped jones
+      skipped jones/3.jpg
+      skipped smith
+      skipped smith/2.jpg
+      skipped smith/3.jpg
+      committed 4
+
+      """
+    expect ok("show smith")
+      == [
+        `{"record":"smith","fields":{"title":"The Smiths"}}` + "\n",
+        `{"record":"smith/2.jpg","fields":{"stars":"5"},"size":4,"sha256":`
+          + `"0c8859f537ec2f258c19bb3318122e0e6fdc1f5ea5a91dbd4f8eabd9395f23fe"}`
+          + "\n",
+        `{"record":"smith/3.jpg","fields":{},"size":16,"sha256":`
+          + `"f520852b1fac7fb52f6d8341f78c448ea0be978fb496f4ec2135aa3e306710b4"}`
+          + "\n",
+      ].join("")
+
+    expect gallery() == ["smith/2.jpg: vows", "smith/3.jpg: rings, retouched"]
+  })
+}
