@@ -70,9 +70,10 @@ data Workspace {
   snapshot: Rows,
   rows: Rows,
   written: Set<Text> = Set(),
-  moved_albums: Set<Text> = Set(),     // the names that it has moved an album from or to
-  moved_by_others: Set<Text> = Set(),  // the same, of the commits since it began
-  came_from: Map<Text, Text> = Map(),  // the snapshot's key for each row that it has moved
+  moved_albums: Set<Text> = Set(),          // the names that it has moved an album from or to
+  moved_by_others: Set<Text> = Set(),       // the same, of the commits since it began
+  came_from: Map<Text, Text> = Map(),       // the snapshot's key for each row that it has moved
+  names_had: Map<Text, Set<Text>> = Map(),  // all that each moved album has had, by its last
 }
 
 data Model {
@@ -151,6 +152,7 @@ fn Model.move(edit self, who: Str, pairs: [(Text, Text)]) -> Int {
     if from == to { continue }
     _ = tried.remove(who, from)
     if not from.has('/') { tried.workspaces[who].moved_albums.extend([from, to]) }
+    tried.workspaces[who].names_had.swap_remove(from)
     sources[to] = from
     for key, _ in rows {
       sources["{to}/{key.strip_prefix("{from}/") else continue}"] = key
@@ -159,6 +161,11 @@ fn Model.move(edit self, who: Str, pairs: [(Text, Text)]) -> Int {
 
   for key, source in sources {
     if tried.add(who, key, rows[source]) == refused { return refused }
+    if not key.has('/') {
+      earlier = @workspaces[who].names_had.get(source)?.keys() else []
+      tried.workspaces[who].names_had.get_or_insert(key, Set()).extend(earlier + [source, key])
+    }
+
     tried.workspaces[who].came_from[key] = @workspaces[who].first_key(source) else continue
   }
 
@@ -214,6 +221,16 @@ fn Model.must_skip(self, mine: Workspace, kept: Set<Text>, key: Text) -> Bool {
     return true
   }
 
+  // A skipped move of an album takes along all that's under its names, or was removed to free one.
+  for _, names in mine.names_had {
+    albums = mine.written.filter(album => {
+      is_removed = @rows.has(album) and not mine.rows.has(album)
+      names.any(name => name == album or (is_removed and are_alike(name, album)))
+    })
+
+    if albums.has(key.cut('/').0) and albums.any(album => skipped.has(album)) { return true }
+  }
+
   if next.has(key) and next.any((other, _) => are_alike(key, other) and other != key) {
     return not @rows.has(key)
   }
@@ -224,8 +241,7 @@ fn Model.must_skip(self, mine: Workspace, kept: Set<Text>, key: Text) -> Bool {
   }
 
   album = Text(key.cut('/').0)
-  is_another_album = (mine.moved_by_others.has(album) and not kept.has(album))
-    or (mine.moved_albums.has(album) and skipped.has(album))
+  is_another_album = mine.moved_by_others.has(album) and not kept.has(album)
   next.has(key) and (not next.has(album) or is_another_album)
 }
 

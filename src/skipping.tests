@@ -353,3 +353,40 @@ test "a picture that was removed from a moved album stays if the move is skipped
     expect gallery() == ["smith/2.jpg: vows", "smith/3.jpg: rings, retouched"]
   })
 }
+
+// What Ann may do before or after she moves smith to young, where the album is at `it`.
+fn side_work(it: Str) -> List<Text> {
+  [
+    "status",
+    "remove ann {it}/b.jpg",
+    "move ann {it}/b.jpg jones/b.jpg",
+    "move ann jones/c.jpg {it}/c.jpg",
+    "replace ann {it} card/ann.jpg --as a.jpg",
+    "attach ann {it} card/ann.jpg",
+    "remove ann {it}",
+    "create ann {it}",
+    "remove ann {it}, create ann {it}",
+    "move ann {it} other",
+  ]
+}
+
+test "when an album's move is skipped, the commit changes nothing under either name" {
+  set_time_limit(120s)
+  with_two_albums(() => {
+    taken = each("spare", "young", "YOUNG")
+    all_ok(["begin s", "create s {taken}", "attach s {taken} card/b.jpg", "commit s"])
+    all_ok(["begin ann", "begin bob", "remove ann {taken}"])
+    work = each(side_work("smith") + side_work("young"))
+    move = "move ann smith young"
+    for command in each("{work}, {move}", "{move}, {work}").split(',') {
+      if photos(command).exit_code != 0 { return }
+    }
+
+    all_ok([each("set bob smith title B", "set bob smith/a.jpg stars 5"), "commit bob"])
+    names = ["smith", "young", "YOUNG", "jones"]
+    before = names.map(name => photos("show {name}"))
+    expect ok("commit ann --skip-conflicts").contains("skipped smith\n")
+    expect names.map(name => photos("show {name}")) == before
+    expect photos("show spare").exit_code == 1 and ok("recover") == ""
+  })
+}
