@@ -1,11 +1,7 @@
 # Notes
 
 ## Open questions about the spec
-- Should `--skip-conflicts` split a moved album? The ticket doesn't mention moves. If I move smyth to
-  smith and another session changes smyth's fields, or changes or adds a picture there, the whole
-  move is skipped, along with what I've done to the pictures that it would have taken along. The other
-  choice is to commit what can be as smith, and leave the rest as smyth. That would save more work,
-  but would leave one wedding in two albums, with its move both committed and skipped (rule 13).
+None.
 
 ## Rules that must always hold
 1. A picture that I open, under whatever name, has exactly the bytes that were committed with the
@@ -33,6 +29,7 @@
     both.
 14. Once it has read the store, a command never ends or changes a later session of the same name.
 15. Putting a catalog back never costs me the pages or pictures of a marked commit that it lacks.
+16. When an album's move is skipped, my commit changes nothing under either name.
 
 ## Other rules
 - An incoming file is copied, and is never moved or changed, whatever happens to the transaction.
@@ -62,12 +59,16 @@
 - A move is skipped under both of its names, and both are listed, even if the picture was replaced
   too. So one clash skips a whole swap or shift, since each name is waiting for the next (rule 10).
 - A picture that I added to an album that another session has moved is skipped, whatever has that
-  name now. So is one that I put under either name of an album whose move is skipped (rule 10).
+  name now (rule 10).
+- Rule 16 covers each name that I gave the album on the way, even if I then removed it, and an album
+  that I removed or moved to free one of those names in another spelling. Another of my moves that
+  changes what's under one of those names is skipped too, but not one that only passes through.
 - A new spelling is skipped if the old one stays, and an album's takes its pictures along (rule 9).
 - An album that I removed and made again counts as one whose fields I changed.
 - If a build without `--skip-conflicts` made one of a session's moves, the session's moves of albums
   are skipped together. So are the pictures that it has added, replaced or removed under any name
-  that its moves used. That build didn't note which came from where.
+  that its moves used. That build didn't note which came from where. The next one only noted an
+  album's first name and its last, so the changes under its moves' other names are skipped together.
 - A new name is refused at once if another session has reserved or committed it, or if an outside
   file has it in pictures/. An outside file that arrives later is moved to found/ by the commit.
 - A name that a session removes and puts back isn't a new one, so that works for either name of an

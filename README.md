@@ -112,12 +112,17 @@ the option, prints the same lines. The option can't bring back a session that ha
 
 - A skipped record stays as the other session left it. No fields are merged, and your staged copy is
   deleted.
-- A clash on an album's fields doesn't hold back changes to its pictures.
+- A clash on an album's fields doesn't hold back changes to its pictures, unless you've moved it.
 - A picture that you added to an album that's now gone is skipped.
 - An album that you removed stays if another session has changed its fields, or changed or added
   pictures in it. It keeps only those pictures.
-- A move is skipped under both of its names, so one clash skips a whole swap or shift. An album is
-  moved whole or not at all. NOTES.md has the details.
+- A move is skipped under both of its names, so one clash skips a whole swap or shift.
+- An album is moved whole or not at all. If its move is skipped, so are all your changes under its old
+  name and its new one, made before the move or after. That includes removing pictures, moving them
+  out, and removing an album to free the new name. NOTES.md has the details.
+
+**Commit an album's move on its own.** If you replace 500 of its pictures in the same session, one
+picture that somebody else has rated skips the move and all 500 replacements.
 
 It needs the same room as an ordinary commit, since it makes its copies before it knows what to skip.
 Moving an album of 200,000 took 17 s with the option or without. Skipping that whole move took 6 s,
@@ -209,6 +214,9 @@ Each rule below is proved, apart from those gaps and any that it names.
   both. Without `--skip-conflicts`, none is skipped.
 - With it, each change to a record that isn't as the session saw it is skipped.
 - A committed picture that's moved and not replaced is skipped under both of its names or neither.
+- If the change to a moved album's own record is skipped under one of its names, so is every change
+  under any of its names whose album record the session changes. That `move` notes those names, and
+  this rule for an older build's moves, are only tested.
 - Each staged file that's skipped is listed for deletion.
 
 The rest is only tested: that the option commits the other changes and doesn't abort, what else it

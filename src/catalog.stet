@@ -10,7 +10,7 @@ import ./keeping {
 import ./names { Address, Name }
 import ./paging { are_new, keeps_pages }
 import ./problems { Refusal }
-import ./records { Change, Changes, Conflict, Move, Origins, Record, Records, StoredFile }
+import ./records { Change, Changes, Conflict, Move, Origins, Record, Records, StoredFile, Trails }
 import ./shelf { Shelf, are_merged }
 
 // How many finished sessions are remembered, so that a script that was cut off can ask again.
@@ -30,6 +30,7 @@ pub data Session {
   transfers: List<Transfer> = [],
   moved: Map<Address, Int> = Map(),  // each FROM and TO of its moves, with the last one's revision
   origins: Origins? = none,  // none until its first move, and for good if an older build made that
+  trails: Trails? = none,  // likewise
   id: SessionId = 0,
 }
 
@@ -479,7 +480,12 @@ pub fn Catalog.move(edit self, name: Name, move: Move) {
     if move.before(changes, to) is none { @check_unreserved(name, to) }
   }
 
-  if @sessions[name].moved.is_empty() { @sessions[name].origins = Map() }
+  if @sessions[name].moved.is_empty() {
+    @sessions[name].origins = Map()
+    @sessions[name].trails = Map()
+  }
+
+  if edit @sessions[name].trails is some(trails) { trails = move.extended(trails) }
   if edit @sessions[name].origins is some(origins) { origins = move.traced(changes, origins) }
   @sessions[name].changes = move.added_to(changes, @next_revision)
   for address in move.named { @sessions[name].moved[address] = @next_revision }

@@ -174,6 +174,23 @@ pub fn Move.traced(self, changes: Changes, earlier: Origins) -> Origins {
   traced
 }
 
+// Every name that each moved album has had in a session, by its last. The album may have been
+// removed since, and one that then takes its name counts as the same.
+pub type Trails = Map<Address, Set<Address>>
+
+// A session's trails once it has made the move.
+pub fn Move.extended(self, earlier: Trails) -> Trails {
+  var trails = earlier.filter((address, _) => not @records.has(address))
+  for to, from in @origins {
+    if to.picture is not none { continue }
+    edit trail = trails.get_or_insert(to, Set())
+    trail.extend([from, to])
+    if earlier.get(from) is some(names) { trail.add_all(names) }
+  }
+
+  trails
+}
+
 // Another session committed first, and changed this record.
 pub data Conflict { address: Address }
 

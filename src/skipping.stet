@@ -3,7 +3,7 @@ import ./catalog { Catalog, Session }
 import ./keeping { is_fair_skip, passes_file }
 import ./names { Address }
 import ./records { Changes, Records }
-import ./spelling
+import ./spelling { Spellings }
 
 // The change at `dependent` can only be committed along with a change at `needed`.
 data Need { dependent: Address, needed: Address }
@@ -18,11 +18,41 @@ pub fn find(catalog: Catalog, session: Session, latest: Records) -> Set<Address>
   // No picture is lost or doubled by half of a move.
   claim is_fair_skip(session.changes, result)
 
+  // If the record of an album that was to be moved is skipped, under any of the album's names, then
+  // so is every change under all of them.
+  claim if session.trails is some(trails) {
+    every _, names in trails {
+      every album in names {
+        every address, _ in session.changes {
+          if session.changes.has(album)
+              and result.has(album)
+              and names.has(address.owner())
+              and session.changes.has(address.owner()) {
+            result.has(address)
+          }
+        }
+      }
+    }
+  }
+
   changes = session.changes
   clashes = changes.keys().filter(address => latest.get(address) != changes[address].before)
-  needs =
-    album_needs(catalog, session, latest) + move_needs(session) + spelling_needs(changes, latest)
-  spread(clashes, changes, needs)
+  groups = moved_together(session, latest)
+  moves = move_needs(session)
+  others = album_needs(catalog, session, latest)
+    + spelling_needs(changes, latest)
+    + group_needs(groups)
+    + picture_needs(groups, changes)
+  skipped = spread(clashes, changes, moves + others)
+  prove every albums in groups {
+    every album in albums {
+      skipped.has(album) == skipped.has(albums[0]) and every address, _ in changes {
+        if address.owner() == album and skipped.has(album) { skipped.has(address) }
+      }
+    }
+  }
+
+  skipped
 }
 
 // Adds to the clashes each change that needs a skipped one, or one that the session hasn't made.
@@ -64,10 +94,8 @@ fn spread(clashes: [Address], changes: Changes, needs: [Need]) -> Set<Address> {
 fn album_needs(catalog: Catalog, session: Session, latest: Records) -> List<Need> {
   moved = Set.of(session.moved_albums())
   var needs = List<Need>()
-  for address, change in session.changes {
-    if not latest.has(address.owner())
-        or catalog.has_moved_since(session.snapshot, address.album)
-        or (moved.has(address.owner()) and change.after is not none) {
+  for address, _ in session.changes {
+    if not latest.has(address.owner()) or catalog.has_moved_since(session.snapshot, address.album) {
       needs.push(Need { dependent: address, needed: address.owner() })
     }
   }
@@ -81,6 +109,68 @@ fn album_needs(catalog: Catalog, session: Session, latest: Records) -> List<Need
   needs
 }
 
+// For each moved album, the albums that the session changes under the names that it has had, or has
+// removed to free one of those in another spelling.
+fn moved_together(session: Session, latest: Records) -> List<List<Address>> {
+  claim if session.trails is some(trails) {
+    every _, names in trails {
+      any albums in result {
+        every name in names { albums.has(name) or not session.changes.has(name) }
+      }
+    }
+  }
+
+  changes = session.changes
+  freed = Spellings.of(changes.keys().filter(address => {
+    address.picture is none and records.removes(changes, address) and latest.has(address)
+  }))
+
+  (session.trails?.values() else possible_trails(session)).map(trail => {
+    names = trail.keys()
+    (names + names.flat_map(name => freed.others(name))).filter(name => changes.has(name))
+  })
+}
+
+// Each of these groups is all or nothing.
+fn group_needs(groups: [List<Address>]) -> List<Need> {
+  claim every albums in groups {
+    every album in albums {
+      result.has(Need { dependent: album, needed: albums[0] })
+        and result.has(Need { dependent: albums[0], needed: album })
+    }
+  }
+
+  groups.flat_map(albums => albums.flat_map(album => both_ways(album, albums[0])))
+}
+
+// Nothing in one of these albums is changed unless the album's own record is.
+fn picture_needs(groups: [List<Address>], changes: Changes) -> List<Need> {
+  claim every albums in groups {
+    every address, _ in changes {
+      if albums.has(address.owner()) {
+        result.has(Need { dependent: address, needed: address.owner() })
+      }
+    }
+  }
+
+  whole = Set.of(groups.flat_map(albums => albums))
+  inside = changes.keys().filter(address => whole.has(address.owner()))
+  inside.map(address => Need { dependent: address, needed: address.owner() })
+}
+
+fn both_ways(one: Address, other: Address) -> List<Need> {
+  [Need { dependent: one, needed: other }, Need { dependent: other, needed: one }]
+}
+
+// An older build noted at most an album's first name and its last. Any other name that the
+// session's moves used may have been the same album's.
+fn possible_trails(session: Session) -> List<Set<Address>> {
+  origins = (session.origins else Map()).filter((to, _) => to.picture is none)
+  traced = Set.of(origins.keys() + origins.values())
+  others = session.moved.keys().filter(name => name.picture is none and not traced.has(name))
+  origins.map((to, from) => Set.of([to, from])) + [Set.of(others)]
+}
+
 // Half of a move would lose its record, or double it.
 fn move_needs(session: Session) -> List<Need> {
   claim every to: Address, from: Address {
@@ -91,9 +181,7 @@ fn move_needs(session: Session) -> List<Need> {
   }
 
   noted = session.origins?.map((to, from) => (to, from)) else possible_moves(session)
-  (moved_files(session.changes) + noted).flat_map(((to, from)) => {
-    [Need { dependent: to, needed: from }, Need { dependent: from, needed: to }]
-  })
+  (moved_files(session.changes) + noted).flat_map(((to, from)) => both_ways(to, from))
 }
 
 // The new name and the old one of each committed file that the changes leave in place or move.
@@ -128,22 +216,21 @@ fn moved_files(changes: Changes) -> List<(Address, Address)> {
   pairs
 }
 
-// An older build didn't note where a record came from. Where no file shows that either, any album
-// may have come from any other that the session's moves named, and likewise any picture.
+// An older build didn't note where a picture came from. Where no file shows that either, it may
+// have come from any other that the session's moves named.
 fn possible_moves(session: Session) -> List<(Address, Address)> {
   linked = records.linked_ids(session.changes)
-  var first_of_kind = Map<Bool, Address>(), pairs = List<(Address, Address)>()
-  for address, change in session.changes {
-    is_album = address.picture is none
-    is_traced = not is_album
-      and change.staged_file() is none
-      and (change.before?.file is not some(file) or linked.has(file.id))
-    if not is_traced and (session.moved.has(address) or session.moved.has(address.owner())) {
-      pairs.push((address, first_of_kind.get_or_insert(is_album, address)))
-    }
-  }
+  untraced = session.changes
+    .filter((address, change) => {
+      is_traced = change.staged_file() is none
+        and (change.before?.file is not some(file) or linked.has(file.id))
+      address.picture is not none
+        and not is_traced
+        and (session.moved.has(address) or session.moved.has(address.owner()))
+    })
+    .keys()
 
-  pairs
+  untraced.map(address => (address, untraced[0]))
 }
 
 // A new spelling can't appear beside the one that it was to replace.

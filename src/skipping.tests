@@ -390,3 +390,30 @@ test "when an album's move is skipped, the commit changes nothing under either n
     expect photos("show spare").exit_code == 1 and ok("recover") == ""
   })
 }
+
+test "a skipped move of an album doesn't hold back another that has only passed through its names" {
+  with_two_albums(() => {
+    overlap(
+      "move ann smith tmp, move ann tmp young, move ann jones tmp, move ann tmp other",
+      "set bob smith title B",
+    )
+
+    if each(false, true) { catalog.forget_trails("ann") }
+    expect skipped_names() == "smith smith/a.jpg smith/b.jpg young young/a.jpg young/b.jpg"
+    expect ok("list") == "other\nsmith\n"
+  })
+}
+
+test "an older build's skipped move of an album takes along the changes under both names too" {
+  with_two_albums(() => {
+    overlap(
+      "remove ann jones, move ann smith jones, remove ann {each("jones", "jones/b.jpg")}",
+      "set bob smith title B",
+    )
+
+    if each(false, true) { catalog.forget_origins("ann") } else { catalog.forget_trails("ann") }
+    before = gallery()
+    expect skipped_names().contains("jones/c.jpg smith smith/a.jpg smith/b.jpg")
+    expect gallery() == before
+  })
+}
