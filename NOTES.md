@@ -35,6 +35,8 @@ None.
 - An incoming file is copied, and is never moved or changed, whatever happens to the transaction.
 - A session outlives a crash. One that's forgotten keeps its snapshot's files and its reserved names
   until someone aborts it.
+- Reads that keep arriving don't hold off a command that writes, nor do writes shut out a reader. That
+  needs .turns/, which any command that writes makes if it can. Commands go on without it.
 - An abort has to save the catalog first, so it needs a little free space.
 - Conflicts are by record. Setting a picture's caption conflicts with replacing it, but changes to
   different pictures of an album don't conflict.

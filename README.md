@@ -156,6 +156,7 @@ changed or removed. The wait grows with the number of pictures, and was 15 s for
 | `pictures/ALBUM/NAME` | The last commit's pictures, for other programs to read. They're read-only copies, so no edit to one reaches a session |
 | `.drafts-N/` | The copies that a running commit has made for pictures/ |
 | `.moving/N` | A moved picture's copy, between its old name in pictures/ and its new one |
+| `.turns/` | Nothing but an empty folder. Commands lock the two to take turns |
 | `found/` | Outside files that were in the engine's way |
 
 A copy into the vault goes on the pending list before it starts, and a commit puts its renames and
@@ -165,6 +166,11 @@ each new picture for pictures/, and checks the digests of all that it adds, repl
 removes, before it takes the lock. Under the lock it only reads a file that has been changed, and
 retries a copy that failed. A repair, or a rename that's left to a later command, reads and copies
 under the lock, each time it's tried.
+
+Readers share the store's lock, and take turns with writers. A writer waits for the readers who are
+in, and those who arrive meanwhile go before the next writer. Writers aren't served in order. Beside
+eight loops of `show` on an album of 3,000, a small commit took 0.03 s. A reader writes nothing in the
+store, so it can read one that it can't write.
 
 ### Space and time
 Each current picture takes its space twice, in vault/ and in pictures/. A version that's staged, or
@@ -278,4 +284,5 @@ build's store. The tests:
 - try a kill, a power cut and disk errors at the file operations of init, attach, commit, abort,
   export and recover;
 - pause a command at each of its file operations, and begin its session's name again;
+- run each command beside a stream of reads or of writes;
 - race commands against each other, and kill real processes at random.

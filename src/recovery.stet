@@ -11,6 +11,7 @@ import ./pending
 import ./problems { Damage, Refusal }
 import ./records { StoredFile }
 import ./store { Store }
+import ./turns
 import ./vault { Verified }
 
 // `:quick` passes over a picture that still has its size and modification time.
@@ -69,7 +70,7 @@ fn tidy_up(path: Path, aborts_sessions: Bool, edit findings: List<Finding>) -> L
 }
 
 fn make_way_for_folders(turn: Store, edit findings: List<Finding>) {
-  var paths: List<Text> = [vault.folder, pages.folder, gallery.folder]
+  var paths: List<Text> = [vault.folder, pages.folder, gallery.folder, turns.gate, turns.queue]
   for album, _ in turn.catalog.history.albums { paths.push(gallery.path_of(Address { album })) }
   for path in paths {
     gallery.make_way_for_folder(turn.folder, path, edit findings) catch e {

@@ -297,6 +297,8 @@ table Place   | path: Str              | is_folder: Bool | is_vital: Bool {
   empty_album | "pictures/jones"       | true            | false
   picture     | "pictures/smith/a.jpg" | false           | false
   transit     | ".moving"              | true            | false
+  gate        | ".turns"               | true            | false
+  queue       | ".turns/writers"       | true            | false
   found       | "found"                | true            | false
 }
 

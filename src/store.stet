@@ -8,6 +8,7 @@ import ./marker { Marker }
 import ./pages
 import ./problems { Damage, Refusal }
 import ./seal
+import ./turns
 import ./vault
 
 const catalog_path: Str = "catalog"
@@ -17,19 +18,27 @@ pub type Store {
   pub readonly folder: io.Folder,
   pub readonly catalog: Catalog,
   pub readonly marked: Marker,
-  lock: io.Lock,
+  lock: turns.Lock,
 }
 
 // Makes an empty store, unless the folder is one already.
 pub fn create(path: Path) {
   folder = io.Folder.open_or_create(path)
-  _lock = folder.lock()
+  _lock = lock_to_write(folder)
   if folder.exists(catalog_path) { return folder.sync() }
-  if not folder.list_names().all(name => file_trees.is_unfinished(name)) {
+  if not folder.list_names().all(name => name == turns.gate or file_trees.is_unfinished(name)) {
     fail Refusal.folder_not_empty
   }
 
   write_catalog(folder, Catalog.new())
+  turns.make_folders(folder)
+}
+
+// An older build's store has no folders for taking turns, and a reader may not be able to make
+// them.
+fn lock_to_write(folder: io.Folder) -> turns.Lock {
+  if folder.exists(catalog_path) { turns.make_folders(folder) }
+  turns.lock_to_write(folder)
 }
 
 pub fn open_to_read(path: Path) -> Store {
@@ -37,7 +46,7 @@ pub fn open_to_read(path: Path) -> Store {
     fail Refusal.not_a_store
   }
 
-  lock = folder.lock(shared: true)
+  lock = turns.lock_to_read(folder)
   refuse_older_catalog(load(folder, lock))
 }
 
@@ -49,11 +58,11 @@ pub fn open_to_recover(path: Path) -> Store {
     fail Refusal.not_a_store
   }
 
-  lock = folder.lock()
+  lock = lock_to_write(folder)
   load(folder, lock)
 }
 
-fn load(take folder: io.Folder, take lock: io.Lock) -> Store {
+fn load(take folder: io.Folder, take lock: turns.Lock) -> Store {
   marked = marker.read(folder)
   catalog = read_catalog(folder)
   Store { folder, catalog, marked, lock }

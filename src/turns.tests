@@ -1,7 +1,7 @@
 // Commands that keep arriving mustn't keep another from its turn at the store.
 import tasks
 import server/scenarios { main_host, start_command, wait }
-import ./studio { all_ok, chmod, ok, with_album }
+import ./studio { all_ok, chmod, delete, ok, with_album }
 
 with scenarios
 
@@ -26,6 +26,7 @@ test "reads that keep arriving hold off no command that writes" {
   set_time_limit(120s)
   with_album(() => {
     all_ok(["begin ann", "create ann jones", "set ann smith title Vows"])
+    if each(false, true) { delete("studio/.turns") }  // as in an older build's store
     expect_turn(
       each(
         "init",
@@ -71,6 +72,7 @@ test "readers run side by side" {
 
 test "a store that can't be written can be read" {
   with_album(() => {
+    if each(false, true) { delete("studio/.turns") }
     chmod("studio", 0o555)
     all_ok(["list", "status", "show smith", "get smith/a.jpg -o got"])
   })
