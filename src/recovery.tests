@@ -1,8 +1,8 @@
 import sim
 import server/scenarios { CommandResult, main_host, start_command, write_file }
 import ./studio {
-  all_ok, contents_of, delete, edit_in_place, edit_keeping_time, files_in, is_read_only, make_link,
-  move_behind_link, ok, photos, picture, save_over, with_album,
+  all_ok, chmod, contents_of, delete, edit_in_place, edit_keeping_time, files_in, is_read_only,
+  make_link, move_behind_link, ok, photos, picture, save_over, with_album,
 }
 
 with scenarios
@@ -317,5 +317,28 @@ test "the wrong kind of thing at any of a store's names is reported, kept and go
     all_ok(["begin s", "replace s smith card/bob.jpg --as b.jpg", "commit s"])
     expect picture("smith/a.jpg") == "first a" and contents_of(cover) == "first a"
     expect contents_of("studio/pictures/smith/b.jpg") == "Bob's a"
+  })
+}
+
+// Commit 2 adds the album jones, with ann.jpg in the vault as 3.
+fn with_two_albums(scene: fn()) {
+  with_album(() => {
+    all_ok(["begin s", "create s jones", "attach s jones card/ann.jpg", "commit s"])
+    scene()
+  })
+}
+
+test "an album's folder that can't be listed doesn't keep another's picture from being restored" {
+  with_two_albums(() => {
+    delete("studio/vault/1")
+    chmod("studio/pictures/jones", 0)
+    unchecked = "not checked: studio/pictures/jones: access is denied\n"
+    expect photos("recover") == CommandResult {
+      exit_code: 4,
+      stdout: unchecked + "tampering: vault/1 was changed or removed; restored it\n",
+    }
+
+    expect picture("smith/a.jpg") == "first a"
+    expect photos("recover") == CommandResult { exit_code: 5, stdout: unchecked }
   })
 }
