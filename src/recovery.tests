@@ -342,3 +342,63 @@ test "an album's folder that can't be listed doesn't keep another's picture from
     expect photos("recover") == CommandResult { exit_code: 5, stdout: unchecked }
   })
 }
+
+test "whichever folders can't be listed, each gets a line, and all else is checked and restored" {
+  with_two_albums(() => {
+    for path in ["found/1/pictures/x", "found/2/vault/y", "found/3/z", "pictures/smith/stray"] {
+      write_file("studio/{path}", "mine")
+    }
+
+    delete("studio/vault/1")
+    save_over("studio/pictures/smith/b.jpg", "outside")
+    has_bad_page = each(false, true)
+    if has_bad_page { edit_in_place("studio/records/2", "x") }
+    barred = each(
+      "pictures/jones",
+      "found/1",
+      "found/1/pictures",
+      "found/2/vault",
+      "found/1 found/2/vault pictures/jones",
+    )
+      .words()
+      .list()
+
+    mode = each(0, 0o100, 0o300, none)
+    for folder in barred {
+      if mode is some(bits) {
+        chmod("studio/{folder}", u16(bits))
+      } else {
+        main_host().edit_disk(disk => disk.denied.push("studio/{folder}"))
+      }
+    }
+
+    report = photos(each("recover", "recover --quick"))
+    expect report.stdout.lines().filter(line => not line.starts_with("tampering: ")).join("\n")
+      == barred.map(folder => "not checked: studio/{folder}: access is denied").join("\n")
+    expect report.exit_code == 4 and report.stdout.contains("found/3/z was set aside earlier")
+    expect report.stdout.contains("pictures/smith/stray isn't the engine's") == not has_bad_page
+    expect picture("smith/a.jpg") == "first a"
+    expect contents_of("studio/pictures/smith/b.jpg") == "first b"
+  })
+}
+
+test "pictures/ or found/ may be what can't be listed, and that alone isn't tampering" {
+  with_two_albums(() => {
+    write_file("studio/found/x", "mine")
+    folder = each("pictures", "found")
+    if folder == "pictures" { delete("studio/found") }
+    chmod("studio/{folder}", 0)
+    expect photos("recover")
+      == CommandResult { exit_code: 5, stdout: "not checked: studio/{folder}: access is denied\n" }
+  })
+}
+
+test "damage in the vault is reported even if the other copy's folder can't be read" {
+  with_two_albums(() => {
+    delete("studio/vault/3")
+    chmod("studio/pictures/jones", 0)
+    report = photos("recover")
+    expect report.exit_code == 4
+    expect report.stdout.contains("vault/3 was changed or removed; couldn't restore it")
+  })
+}
