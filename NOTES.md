@@ -99,7 +99,9 @@ None.
 - If an old version that a session sees has been changed in the vault, the commit that replaces or
   removes it first restores it from pictures/, and warns. So does one that moves a damaged picture.
 - `recover` reports each file in found/ until someone moves or deletes it. It leaves alone any file
-  that it doesn't know and that isn't in the way.
+  that it doesn't know and that isn't in the way, and doesn't look inside such a folder in pictures/.
+- A folder's `not checked:` line stands for the files in it too. If found/ itself can't be read, a
+  repair that has to put an outside file there is reported, and waits.
 - `recover` doesn't report a past repair again, whether a commit made it or a recovery that was then
   killed. A version that nobody needs is deleted from the vault unread, even if it was saved over.
 - `recover` replaces an intact file in the vault with a copy if it has any hard link, even one outside

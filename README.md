@@ -53,7 +53,8 @@ Each is `photos STORE COMMAND`, and any number may run at once. A RECORD is `ALB
 | `recover [--quick] [--abort-sessions]` | Finishes or cancels what's pending, checks every file, and restores what it can. `--quick` trusts a picture's size and modification time |
 
 The exit code is 0 for success, 1 for a refusal, 2 for a wrong command line, 3 for a conflict, 4 for
-tampering, and 5 if a file couldn't be read or written.
+tampering, and 5 if a file couldn't be read or written. `recover` prints a `not checked:` line for each
+folder that it can't list, and goes on. It then exits with 4 if it found tampering, and otherwise 5.
 
 **A command acts on the session that has the name when it first reads the store.** If the name is
 begun again while a commit runs, that commit changes nothing and exits with 1. But one that starts
@@ -280,6 +281,7 @@ build's store. The tests:
 - swap, shift and respell pictures and albums with no room for a copy, or with a damaged vault;
 - fill the disk under a commit, and make every picture unreadable once it has the lock;
 - put back any earlier catalog, again and again, in random runs of commits;
+- make folders in pictures/ and found/ unreadable;
 - put a link, a file or a folder in the wrong place, at each kind of name that a store uses;
 - try a kill, a power cut and disk errors at the file operations of init, attach, commit, abort,
   export and recover;

@@ -14,6 +14,7 @@ pub type Finding =
   | aborted(session: Text)
   | stuck(io.Error)  // An action failed, and is still pending.
   | unchecked(io.Error)
+  | unlisted(io.Error)  // A folder couldn't be listed.
   | restored(path: Text)
   | unrestored(path: Text, io.Error)
   | set_aside(path: Text, destination: Text)
@@ -29,7 +30,7 @@ pub type Severity = routine | unfinished | tampering
 pub fn Finding.severity(self) -> Severity {
   match self {
     :published(_) | :deleted(_) | :canceled(_) | :discarded(_) | :aborted(_) => :routine
-    :stuck(_) | :unchecked(_) => :unfinished
+    :stuck(_) | :unchecked(_) | :unlisted(_) => :unfinished
     :restored(_) | :set_aside(_, _) | :lost(_, _) | :in_found(_) | :stray(_) | :damaged(_) =>
       :tampering
     :unrestored(_, _) | :went_back(_, _) | :copied_aside(_, _) => :tampering
@@ -45,7 +46,7 @@ pub Finding is Shown {
       :discarded(path) => "canceled: the unfinished file {path}"
       :aborted(session) => "canceled: session {session}"
       :stuck(error) => "still pending: {error.unquoted()}"
-      :unchecked(error) => "not checked: {error.unquoted()}"
+      :unchecked(error) | :unlisted(error) => "not checked: {error.unquoted()}"
       :restored(path) => "tampering: {path} was changed or removed; restored it"
       :unrestored(path, error) =>
         "tampering: {path} was changed or removed; couldn't restore it: {error.unquoted()}"

@@ -261,21 +261,27 @@ pub fn copy_aside(top: io.Folder, path: Str) -> Text {
 // Returns found/N/PATH, for the lowest N at which that's free, and makes its folder.
 fn make_room_in_found(top: io.Folder, path: Str) -> Text {
   var number = 1
-  while is_blocked(top, "{found_folder}/{number}", path) { number += 1 }
+  while is_blocked(top, number, path) { number += 1 }
 
   destination = "{found_folder}/{number}/{path}"
   top.make_folders(destination.cut_last('/').0)
   destination
 }
 
-// Whether `path` is taken below `base`, or something that isn't a folder is on the way to it.
-fn is_blocked(top: io.Folder, base: Str, path: Str) -> Bool {
-  var at = Text(base)
-  for name in path.split('/') {
-    stat = top.stat(at) else return false
-    if stat.kind is not :folder { return true }
-    at.add("/{name}")
-  }
+// Whether `path` is taken below found/N, or something on the way to it isn't a folder that opens.
+fn is_blocked(top: io.Folder, number: Int, path: Str) -> Bool {
+  var at = "{found_folder}/{number}"
+  {
+    for name in path.split('/') {
+      if not top.exists(at) { return false }
+      _ = top.subfolder(at)
+      at.add("/{name}")
+    }
 
-  top.exists(at)
+    top.exists(at)
+  } catch e {
+    // If found/ itself is at fault, no other number would do better.
+    if not top.list_names(found_folder).has("{number}") { fail e }
+    true
+  }
 }

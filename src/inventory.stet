@@ -52,15 +52,21 @@ fn Inventory.read_page(edit self, turn: Store, page: Page) -> Records {
   }
 }
 
-// The paths in the engine's folders that it didn't make. With an unread page, there's no telling.
-pub fn Inventory.strays(self, turn: Store) -> List<Text> {
-  if not @unread_pages.is_empty() { return [] }
-
+// Reports the engine's folders that can't be listed, and the paths in the others that it didn't
+// make.
+pub fn Inventory.find_strays(self, turn: Store, edit findings: List<Finding>) {
   known = @known_paths(turn)
   var strays = List<Text>(), folders: List<Text> = [vault.folder, pages.folder, gallery.folder]
   while folders.pop() is some(folder) {
-    if not vault.is_folder(turn.folder, folder) { continue }
-    for name in turn.folder.list_names(folder) {
+    names = {
+      if not vault.is_folder(turn.folder, folder) { continue }
+      turn.folder.list_names(folder)
+    } catch e {
+      findings.push(:unlisted(e))
+      continue
+    }
+
+    for name in names {
       path = "{folder}/{name}"
       if not known.has(path) {
         strays.push(path)
@@ -70,7 +76,9 @@ pub fn Inventory.strays(self, turn: Store) -> List<Text> {
     }
   }
 
-  strays.sorted()
+  // With an unread page, there's no telling.
+  if not @unread_pages.is_empty() { return }
+  for stray in strays.sorted() { findings.push(:stray(stray)) }
 }
 
 fn Inventory.known_paths(self, turn: Store) -> Set<Text> {

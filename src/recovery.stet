@@ -29,7 +29,14 @@ pub fn recover(path: Path, aborts_sessions: Bool, scrutiny: Scrutiny) -> List<Fi
     }
   }
 
-  findings
+  // One line for a folder that can't be listed says as much as one for each picture in it.
+  unlisted = Set.of(findings.filter_map(it => if it is :unlisted(e) { Text(e.path) } else { none }))
+  findings.filter(it => not (it is :unchecked(e) and is_within(e.path, unlisted)))
+}
+
+fn is_within(path: Str, folders: Set<Text>) -> Bool {
+  (parent, name) = path.cut_last('/')
+  folders.has(path) or (name is not none and is_within(parent, folders))
 }
 
 fn check_and_mend(
@@ -52,7 +59,7 @@ fn check_and_mend(
 // Returns the versions that the store should have.
 fn tidy_up(path: Path, aborts_sessions: Bool, edit findings: List<Finding>) -> List<Version> {
   var turn = store.open_to_recover(path)
-  findings.append(earlier_finds(turn.folder))
+  report_finds(turn.folder, gallery.found_folder, edit findings)
   make_way_for_folders(turn, edit findings)
   if turn.has_older_catalog() { adopt_older_catalog(edit turn, edit findings) }
   findings.append(pending.settle(edit turn))
@@ -61,7 +68,7 @@ fn tidy_up(path: Path, aborts_sessions: Bool, edit findings: List<Finding>) -> L
 
   stock = inventory.take_stock(turn)
   findings.extend(stock.unread_pages)
-  for stray in stock.strays(turn) { findings.push(:stray(stray)) }
+  stock.find_strays(turn, edit findings)
 
   // An earlier recovery may have died between a repair and its sync.
   albums = Set.of(stock.versions.map(version => version.address.owner()))
@@ -116,12 +123,21 @@ fn uncommitted_ids(catalog: Catalog) -> List<Int> {
 }
 
 // found/ is the lasting report of what was set aside, even if the command that did it then died.
-fn earlier_finds(top: io.Folder) -> List<Finding> {
-  stat = top.stat(gallery.found_folder) else return []
-  if stat.kind is not :folder { return [:stray(gallery.found_folder)] }
-  entries = top.walk(gallery.found_folder, _ => true)
-  files = entries.filter(entry => entry.stat.kind is not :folder)
-  files.map(entry => Finding.in_found("{gallery.found_folder}/{entry.name}"))
+fn report_finds(top: io.Folder, path: Str, edit findings: List<Finding>) {
+  names = {
+    stat = top.stat(path) else return
+    if stat.kind is not :folder {
+      return findings.push(
+        if path == gallery.found_folder { :stray(path) } else { :in_found(path) }
+      )
+    }
+
+    top.list_names(path)
+  } catch e {
+    return findings.push(:unlisted(e))
+  }
+
+  for name in names.sorted() { report_finds(top, "{path}/{name}", edit findings) }
 }
 
 // Leaves a session that a living command is copying files for.
@@ -204,12 +220,16 @@ fn examine(top: io.Folder, version: Version, edit findings: List<Finding>) {
     }
 
     findings.push(:restored(gallery.path_of(address)))
-  } else if vault.has_bytes_of(top, gallery.path_of(address), file) {
-    gallery.copy_back(top, gallery.path_of(address), file, edit findings) catch e {
+  } else {
+    {
+      if vault.has_bytes_of(top, gallery.path_of(address), file) {
+        gallery.copy_back(top, gallery.path_of(address), file, edit findings)
+      } else {
+        findings.push(:lost(address, file.id))
+      }
+    } catch e {
       findings.push(:unrestored(vault.path_of(file.id), e))
     }
-  } else {
-    findings.push(:lost(address, file.id))
   }
 }
 
