@@ -67,6 +67,17 @@ pub fn Session.leave_out(edit self, skipped: Set<Address>) {
   @changes.retain((address, _) => not skipped.has(address))
 }
 
+fn Session.move(edit self, move: Move, revision: Int) {
+  claim move.leads_to(old @changes, @changes, revision)
+  claim @snapshot == old @snapshot and identical(@transfers, old @transfers)
+
+  if @moved.is_empty() { (@origins, @trails) = (Map(), Map()) }
+  if edit @origins is some(origins) { origins = move.traced(@changes, origins) }
+  if edit @trails is some(trails) { trails = move.extended(trails) }
+  @changes = move.added_to(@changes, revision)
+  for address in move.named { @moved[address] = revision }
+}
+
 pub type Outcome = committed(Commit) | conflicted(Address) | aborted
 
 // `skipped` has the changes that a commit left out.
@@ -480,19 +491,11 @@ pub fn Catalog.move(edit self, name: Name, move: Move) {
     if move.before(changes, to) is none { @check_unreserved(name, to) }
   }
 
-  if @sessions[name].moved.is_empty() {
-    @sessions[name].origins = Map()
-    @sessions[name].trails = Map()
-  }
-
-  if edit @sessions[name].trails is some(trails) { trails = move.extended(trails) }
-  if edit @sessions[name].origins is some(origins) { origins = move.traced(changes, origins) }
-  @sessions[name].changes = move.added_to(changes, @next_revision)
-  for address in move.named { @sessions[name].moved[address] = @next_revision }
+  @sessions[name].move(move, @next_revision)
   @next_revision += 1
   prove every address: Address {
     if @sessions[name].reserves(address) and not (old @sessions)[name].reserves(address) {
-      move.origins.has(address) and move.before(changes, address) is none
+      move.origins.has(address) and move.before((old @sessions)[name].changes, address) is none
     }
   }
 
@@ -777,11 +780,12 @@ pub fn Catalog.go_back_from(edit self, reached: Commit, foreign: Set<Deletion>) 
     :file(id) => id < @next_file
   })
 
-  for file in foreign {
-    if file is :page(id) { @next_page = max(@next_page, id + 1) }
-  }
-
+  pages = foreign.filter_map(file => if file is :page(id) { id } else { none })
+  if pages.max() is some(last) { @next_page = max(@next_page, last + 1) }
   @history.go_back_from(reached)
+  proof keeping.after_release(old self, self)
+  proof paging.after_no_commit(old self, self)
+  proof conflicts.after_no_write(old self, self)
 }
 
 // Takes the actions that are done off the list.
