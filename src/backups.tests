@@ -304,3 +304,12 @@ test "a missing commit's page is kept even if the catalog had the same records u
     expect back_up("records/2") == page
   })
 }
+
+test "whatever an outsider has named like a later marker, commits go on after a recovery" {
+  with_album(() => {
+    restore(each("last-commit-9", "last-commit-9/mine", "last-commit-{Int.max_value()}"), "mine")
+    _ = photos("recover")
+    _ = add_album("jones")
+    expect ok("list") == "jones\nsmith\n"
+  })
+}

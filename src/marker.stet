@@ -46,7 +46,8 @@ pub fn Marker.following(self, history: History) -> Marker {
   Marker { commit: history.reached(), first: if is_first { in_use } else { @first }, in_use }
 }
 
-fn commit_in(name: Str) -> Commit? { Commit.of(try (try name.strip_prefix(prefix)).to_int()) }
+// No store reaches a number beyond a Size, and one that did would leave none for the next commit.
+fn commit_in(name: Str) -> Size? { Size.of(try (try name.strip_prefix(prefix)).to_int()) }
 
 // The highest commit that's marked, or 0 if there's none.
 pub fn read(top: io.Folder) -> Marker {
