@@ -75,16 +75,17 @@ then, an edit in place in pictures/ still destroys that picture. It copies each 
 kept, in found/ if it's in the way. But a save in the moment between the engine's last look at a name
 and its replacing or removing it is lost, as is a later write by a program that has the old file open.
 
-Stores from builds without `move` or `--skip-conflicts` open as they are, and their open sessions can
-use both. Once this build has written to one, those builds take its catalog for damaged, so upgrade
-every machine that uses it.
+Stores from older builds open as they are, and their open sessions can use `move` and
+`--skip-conflicts`. Once this build has written to one, every older build takes its catalog for
+damaged, so upgrade each machine that uses it.
 
 ### Putting a catalog back
 A catalog that lacks any commit that the store has marked counts as older, however often you've gone
 back. Other commands exit with 4 until `recover` has run, which reports it and exits with 4 too. The
 missing commits' pages stay in records/, and their pictures in vault/, even if you go on to remove
-them. So you can put their catalog back later, and recover. Until then `recover` lists those files as
-not the engine's, and you may delete them if you've given those commits up.
+them. (One that the older catalog has as being copied goes to found/.) So you can put their catalog
+back later, and recover. Until then `recover` lists those files as not the engine's, and you may
+delete them if you've given those commits up.
 
 The next commit is numbered after the highest that the store has had, so numbers may jump. A catalog
 that has every commit can be put back with no recovery. Later commits still delete the files that they
@@ -157,7 +158,7 @@ changed or removed. The wait grows with the number of pictures, and was 15 s for
 | `pictures/ALBUM/NAME` | The last commit's pictures, for other programs to read. They're read-only copies, so no edit to one reaches a session |
 | `.drafts-N/` | The copies that a running commit has made for pictures/ |
 | `.moving/N` | A moved picture's copy, between its old name in pictures/ and its new one |
-| `.turns/` | Nothing but an empty folder. Commands lock the two to take turns |
+| `.turns/` | Just an empty folder, `writers`. Commands lock these two folders to take turns |
 | `found/` | Outside files that were in the engine's way |
 
 A copy into the vault goes on the pending list before it starts, and a commit puts its renames and
@@ -213,17 +214,18 @@ Each rule below is proved, apart from those gaps and any that it names.
 - A commit schedules an update of pictures/ for each name whose file it changes.
 - An abort lists its staged files for deletion. It changes no committed album or other session, and
   schedules no change to pictures/.
-- A commit is refused, and changes nothing, if the open session of that name has another id than the
-  one that it's given. That it's given the id that it first read is only tested, and ids are random.
+- A commit is refused, and changes nothing, if the open session of its name isn't the one whose id it
+  was given. That this is the id that it first read, and that no two sessions draw the same random id,
+  is only tested. So is the same rule for `attach` and `replace`.
 
 **Skipping conflicts**
 - When a session commits, each of its changes is either committed or listed as skipped, and never
   both. Without `--skip-conflicts`, none is skipped.
 - With it, each change to a record that isn't as the session saw it is skipped.
 - A committed picture that's moved and not replaced is skipped under both of its names or neither.
-- If the change to a moved album's own record is skipped under one of its names, so is every change
-  under any of its names whose album record the session changes. That `move` notes those names, and
-  this rule for an older build's moves, are only tested.
+- If a moved album's own record is skipped under one of its names, so is each change under every name
+  where the session adds, changes or removes an album for that move. That `move` notes those names is
+  only tested, as is this rule for an older build's moves, and for another spelling of a name.
 - Each staged file that's skipped is listed for deletion.
 
 The rest is only tested: that the option commits the other changes and doesn't abort, what else it
@@ -235,8 +237,8 @@ skips for albums, spellings and moves, that it skips no more, and printing and r
 - A picture that a session or the last commit sees, under any name, is never listed for deletion. Nor
   is it among the files that canceling a copy would delete.
 - A committed picture that's been replaced or removed is kept only while an open session's snapshot
-  has it, and is then listed for deletion. Deleting one that a session stages and then replaces or
-  removes is only tested.
+  has it, and is then listed for deletion, though one that's spared stays on the disk. Deleting one
+  that a session stages and then replaces or removes is only tested.
 - A pending action stays on the list until it's marked as done. That it really is done by then is
   only tested.
 - A command only goes on from a changed catalog once that's saved. The step that carries out the
