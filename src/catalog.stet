@@ -784,7 +784,6 @@ pub fn Catalog.go_back_from(edit self, reached: Commit, foreign: Set<Deletion>) 
   if pages.max() is some(last) { @next_page = max(@next_page, last + 1) }
   @history.go_back_from(reached)
   proof keeping.after_release(old self, self)
-  proof paging.after_no_commit(old self, self)
   proof conflicts.after_no_write(old self, self)
 }
 
