@@ -1,8 +1,5 @@
 # Notes
 
-## Open questions about the spec
-None.
-
 ## Rules that must always hold
 1. A picture that I open, under whatever name, has exactly the bytes that were committed with the
    record I see, whatever anyone does to the files in pictures/ or found/.
@@ -32,95 +29,114 @@ None.
 16. When an album's move is skipped, my commit changes nothing under either name.
 
 ## Other rules
-- An incoming file is copied, and is never moved or changed, whatever happens to the transaction.
+
+### Sessions and commits
 - A session outlives a crash. One that's forgotten keeps its snapshot's files and its reserved names
   until someone aborts it.
-- Reads that keep arriving don't hold off a command that writes, nor do writes shut out a reader. That
-  needs .turns/, which any command that writes makes if it can. Commands go on without it.
-- An abort has to save the catalog first, so it needs a little free space.
-- Conflicts are by record. Setting a picture's caption conflicts with replacing it, but changes to
-  different pictures of an album don't conflict.
-- Removing an album conflicts with adding a picture to it. If the album has been made again by the
-  time of the second commit, the picture goes into the new one.
-- A move counts as removing FROM and adding TO, even if a later command moves the record back. Only
-  a pair with the same name twice is no change.
-- Moving an album conflicts with adding a picture under its old name, whatever has that name by the
-  second commit. The same goes for its new name, if a removed album had that. A picture that was
-  added and has gone again by the time the move commits doesn't stop it.
-- Moving an album makes a new name for each of its pictures. So it's refused if an outside file has
-  one of those, or if the album has an older pair that differs only in case.
-- `attach` or `replace` exits with 1 and stages nothing if its own session moves its album, or one of
-  its pictures, during the copy.
-- If a moved picture can't be taken from its old name in pictures/, its new name stays pending too.
-  Outside files stay in a moved album's old folder, unless the disk has one folder for both names.
-- A file that's edited or put in .moving/ goes to found/, with the usual warning.
-- Without `--skip-conflicts`, a conflict aborts the session. A commit that's refused for a damaged
-  staged file leaves it open, with all of its changes. A skipped file's damage doesn't stop a commit.
-- A record that both sessions removed is listed as skipped. That doesn't keep its album from being
-  removed or moved.
-- A move is skipped under both of its names, and both are listed, even if the picture was replaced
-  too. So one clash skips a whole swap or shift, since each name is waiting for the next (rule 10).
-- A picture that I added to an album that another session has moved is skipped, whatever has that
-  name now (rule 10).
-- Rule 16 covers each name that I gave the album on the way, even if I then removed it, and an album
-  that I removed or moved to free one of those names in another spelling. Another of my moves that
-  changes what's under one of those names is skipped too, but not one that only passes through.
-- A new spelling is skipped if the old one stays, and an album's takes its pictures along (rule 9).
-- An album that I removed and made again counts as one whose fields I changed.
-- If a build without `--skip-conflicts` made one of a session's moves, the session's moves of albums
-  are skipped together. So are the pictures that it has added, replaced or removed under any name
-  that its moves used. That build didn't note which came from where. The next one only noted an
-  album's first name and its last, so the changes under its moves' other names are skipped together.
-- A new name is refused at once if another session has reserved or committed it, or if an outside
-  file has it in pictures/. An outside file that arrives later is moved to found/ by the commit.
-- A name that a session removes and puts back isn't a new one, so that works for either name of an
-  older pair that differs only in case. It's refused if the session has added another spelling.
-- If an older build let a session add such a name, its commit exits with 1 when it would make the
-  pair. The session stays open, so that one of the names can be removed.
-- A new spelling only appears in pictures/ once the old one has been removed. On a disk that ignores
-  case, an album's folder takes the new spelling along with any outside files that are in it.
+- A session can't end while a command is copying files for it, even by `recover --abort-sessions`.
+- An abort has to save the catalog first. So on a full disk, no session can be aborted to make room.
+- A repeated commit or abort gets the same answer for the last 1,000 sessions that ended, until the
+  name is begun again.
+- A commit leaves its session open, with all of its changes, if a staged file that it doesn't skip is
+  damaged. So does one whose copies leave no room to save it, which frees them and exits with 5.
+- A commit exits with 0 once it's durable. If a deletion or an update of pictures/ then fails, it
+  warns, frees any failed copy and leaves the action pending. Sessions read the right bytes meanwhile.
+- If `begin`, `commit` or `recover` can't print, it uses standard error, and keeps its exit code.
+
+### Names
 - A name is 1 to 255 bytes, has no slash or ASCII control character, and isn't `.` or `..`. A new
   picture can't be named like an unfinished save, such as `.partial-tree-of-album`.
 - A name or a value needn't be UTF-8. `list` and `status` print names as they were given. JSON has
   each byte B that isn't UTF-8 as the character U+10FE00 + B.
-- A session can't end while a command is copying files for it, and `recover --abort-sessions` leaves
-  such a session open.
-- A repeated commit or abort is answered as before for the last 1,000 sessions that ended, until the
-  name is begun again.
-- A commit exits with 0 once it's durable. If a deletion or an update of pictures/ fails, as when
-  there's no room for the copy, it warns, and the action stays pending. The failed copy's space is
-  given back, and sessions read the right bytes meanwhile.
-- A commit makes its copies first. If they leave no room to save the commit itself, it gives their
-  space back, exits with 5 and leaves the session open. If it's killed, the next command that writes
-  removes them, with whatever else is in their folder, .drafts-N.
-- If `begin`, `commit` or `recover` can't print, it uses standard error, and keeps its exit code.
+- A new name is refused at once if another session has reserved or committed it, or if an outside
+  file has it in pictures/. An outside file that arrives later is moved to found/ by the commit.
+- A name that a session removes and puts back isn't a new one, so that works for either name of an
+  older pair that differs only in case. It's refused if the session has added another spelling.
+
+### Moves
+- A move counts as removing FROM and adding TO, even if a later command moves the record back. Only
+  a pair with the same name twice is no change.
+- Moving an album makes a new name for each of its pictures. So it's refused if an outside file has
+  one of those, or if the album has an older pair that differs only in case.
+- `attach` or `replace` exits with 1 and stages nothing if its own session moves its album, or one of
+  its pictures, during the copy.
+- A `move` that exits with 5 has still happened if only its last sync failed, and doesn't say so.
+  Repeating a swap then undoes it.
+
+### Conflicts
+- Conflicts are by record. Setting a picture's caption conflicts with replacing it, but changes to
+  different pictures of an album don't conflict.
+- Removing an album conflicts with adding or moving a picture into it. But if the album has been made
+  again by the second commit, the picture goes into the new one, with no warning.
+- An album that I removed and made again counts as one whose fields I changed. If that's skipped, my
+  new pictures go under the other session's fields.
+- Moving an album conflicts with adding a picture under its old name, whatever has that name by the
+  second commit, and under its new name if a removed album had that (rule 10). A picture that was
+  added and has gone again by the time the move commits doesn't stop it.
+
+### Skipping conflicts
+- A picture that I added to an album that another session has moved is skipped.
+- A move is skipped and listed under both of its names even if the picture was replaced too.
+- Attaching a copy of a picture and removing the original isn't a move. If the copy is skipped, the
+  removal is still committed, and the store keeps neither.
+- A record that both sessions removed is listed as skipped. Its album can still be removed or moved,
+  unless I gave the record's name to another picture. So it can stop a swap of albums.
+- Rule 16 covers each name that I gave the album on the way, even if I then removed it, and an album
+  that I removed or moved to free one of those names in another spelling. Another of my moves that
+  changes what's under one of those names is skipped too, but not one that only passes through.
+- A new spelling is skipped if the old one stays, and an album's takes its pictures along (rule 9).
+
+### Files in the store
+- A picture's copies don't take the original's permissions. With the usual umask, anyone can read them.
+- A new spelling only appears in pictures/ once the old one has been removed, and a moved picture only
+  once it has left its old name.
+- Outside files stay in a moved album's old folder. But if the disk has one folder for both spellings,
+  that takes the new one, along with them.
 - If a picture is changed in the vault while its rename is pending, it's reported and isn't put in
   pictures/, which keeps the version before it.
 - If an old version that a session sees has been changed in the vault, the commit that replaces or
   removes it first restores it from pictures/, and warns. So does one that moves a damaged picture.
+- A file that's edited or put in .moving/ goes to found/, with the usual warning.
+- Any command that writes deletes each .drafts-N folder that no running commit holds, with all that's
+  in it and no warning. That goes for a user's own folder too, and for a picture's last good copy.
+- No symbolic link in a store is followed. `recover` moves one that's in place of a folder to found/,
+  as it does a folder or a link that's where the engine has to write or delete a file.
+- `get` replaces a file at `--out`, but refuses a link that leads to nothing. Neither it nor `export`
+  writes inside the store.
+
+### Recovery
 - `recover` reports each file in found/ until someone moves or deletes it. It leaves alone any file
   that it doesn't know and that isn't in the way, and doesn't look inside such a folder in pictures/.
-- A folder's `not checked:` line stands for the files in it too. If found/ itself can't be read, a
-  repair that has to put an outside file there is reported, and waits.
+- If found/ itself is a link or a file, or can't be read, a repair that has to put an outside file
+  there is reported, and waits until someone mends that.
+- A copy that can't be read is `not checked:`, and isn't restored from the other. A folder's line
+  stands for the files in it too.
 - `recover` doesn't report a past repair again, whether a commit made it or a recovery that was then
   killed. A version that nobody needs is deleted from the vault unread, even if it was saved over.
 - `recover` replaces an intact file in the vault with a copy if it has any hard link, even one outside
   the store. It only prints a line if the link was the picture's name in pictures/. With no room for
   the copy it exits with 5, and the next run tries again.
-- No symbolic link in a store is followed. `recover` moves one that's in place of a folder to found/,
-  as it does a folder or a link that's where the engine has to write or delete a file.
-- A damaged page makes its album unusable, and a damaged catalog the whole store, until that file is
-  restored from a backup. With an older catalog, restore the files in records/ and vault/ that
-  `recover` then reports as removed, too.
-- `recover` doesn't rebuild the records of the commits that an older catalog lacks. Nor does it go on
-  from that catalog until it can read every page in records/, since any may be one of theirs.
+- The catalog, each page and each picture that only a snapshot sees have one copy, which `recover`
+  checks but can't restore. A damaged page makes its album unusable, and a damaged catalog the whole
+  store, until that file is restored from a backup.
+
+### Older catalogs
+- A commit marks itself before it exits, or if it's cut off or warns, the next command that writes does.
+- A catalog that only lacks the work of open sessions isn't reported, though the files that they
+  staged are. They go on as it has them: later changes are lost, and an aborted one is open again.
 - A catalog that was itself made by going back lacks a commit, so it counts as older whenever it's put
   back in place of another, even if it has the last commit.
-- A file that an older catalog has as staged or being copied may be a later commit's. `recover` keeps
-  a copy of it in found/, to be moved back to vault/ if the newer catalog turns up. It doesn't go
-  on until there's room for those copies.
-- A commit marks itself before it exits, or if it's cut off or warns, the next command that writes
-  does. A catalog that only lacks the work of open sessions isn't reported, though the files that
-  they staged are.
-- `get` replaces a file at `--out`, but refuses a link that leads to nothing. Neither it nor
-  `export` writes inside the store.
+- `recover` doesn't rebuild the missing commits' records. Files in records/ and vault/ that it reports
+  as removed have to be restored from the backup too.
+- It doesn't go on from an older catalog until it can read every page in records/, and has copied to
+  found/ each file that the catalog has as staged or being copied. Any of those may be a later
+  commit's, and such a copy is to be moved back to vault/ if the newer catalog turns up.
+
+### Sessions from older builds
+- If a build without `--skip-conflicts` made one of a session's moves, the session's moves of albums
+  are skipped together. So are the pictures that it has added, replaced or removed under any name
+  that its moves used.
+- The first build with that option only noted an album's first name and its last, so the changes
+  under its moves' other names are skipped together.
+- If an older build let a session add a name that differs only in case from another, its commit exits
+  with 1 when it would make the pair. The session stays open, so that one of them can be removed.

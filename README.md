@@ -34,7 +34,8 @@ photos studio recover
 
 ## Commands
 Each is `photos STORE COMMAND`, and any number may run at once. A RECORD is `ALBUM` or
-`ALBUM/PICTURE`. Both kinds have text fields, and a picture's has a file.
+`ALBUM/PICTURE`. Both kinds have text fields, and a picture's has a file. Put `--` before a name or a
+value that could be taken for an option. Without it, `-h` just prints the help and exits with 0.
 
 | Command | What it does |
 |-|-|
@@ -69,7 +70,8 @@ one of those in pictures/. That clash is reported as tampering, though sessions 
 
 **Run `recover` once on a store from a build that used hard links,** with or without `--quick`. Until
 then, an edit in place in pictures/ still destroys that picture. It copies each one, and prints
-`finished: updated pictures/ALBUM/NAME`. That takes about 3 s for each GB, with the store locked.
+`finished: updated pictures/ALBUM/NAME`. That takes about 3 s for each GB, with the store locked. The
+same goes for a store in which a tool has linked duplicate files.
 
 **Don't save into pictures/ while a commit is changing that name.** What you save there is normally
 kept, in found/ if it's in the way. But a save in the moment between the engine's last look at a name
@@ -109,8 +111,9 @@ photos studio commit ann --skip-conflicts  # skipped smith/2.jpg
 ```
 This leaves out your change to each record that another session has changed or removed first, and
 commits the rest in one transaction. It lists what it skipped, sorted by the names' bytes, and exits
-with 0. If it skips everything, the number is the last commit's. Repeating the commit, with or without
-the option, prints the same lines. The option can't bring back a session that has been aborted.
+with 0. If it skips everything, the number is the last commit's. Once the commit is recorded, repeating
+it prints the same lines. But if it was killed before that, a repeat without the option aborts the
+session on a conflict, and the option can't bring that back.
 
 - A skipped record stays as the other session left it. No fields are merged, and your staged copy is
   deleted.
