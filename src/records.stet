@@ -247,15 +247,3 @@ pub fn link_staged_files(edit records: Records, commit: Commit) {
     if edit record.file is some(file) and file.since is none { file.since = commit }
   }
 }
-
-// Two sessions saw the same record, and both changed it. They don't both commit.
-pub fn only_first_commits(latest: Records, first: Changes, second: Changes, at: Address) -> Bool {
-  require first.has(at), second.has(at)
-  proved require identical(first[at].before, second[at].before)
-  require first[at].after != first[at].before
-  claim result
-
-  after_first = merge(latest, first) catch Conflict(_) { return true }
-  _ = merge(after_first, second) catch Conflict(_) { return true }
-  false
-}

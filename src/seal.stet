@@ -1,4 +1,5 @@
-// The frame around each file of records: a header, a SHA-256 digest, and then the contents.
+// The frame around the catalog's file: a header, a SHA-256 digest, and then the contents. A page
+// needs none, since the catalog has its digest.
 import sha256
 
 const header: Str = "photos store 1\n"

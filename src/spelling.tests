@@ -121,7 +121,7 @@ test "sessions that an older build let add twins don't commit a new pair" {
 fn commit_unchecked(session: Name, album: Name) {
   edit_store(turn => {
     var merged = pages.view(turn, session, album)
-    records.link_staged_files(edit merged, turn.catalog.history.head + 1)
+    records.link_staged_files(edit merged, turn.catalog.history.next_commit())
     written = pages.write(turn, [album], merged)
     turn.change(catalog => catalog.commit(session, written))
   })
