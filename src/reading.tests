@@ -4,6 +4,7 @@ import server/scenarios { main_host, read_file, start_command, write_file }
 import ./names { Name }
 import ./studio {
   all_ok, contents_of, delete, edit_in_place, failure, files_in, make_link, ok, photos, with_album,
+  with_empty_store,
 }
 
 with scenarios
@@ -45,6 +46,28 @@ test "an export has its snapshot's pictures, whenever a commit comes during it" 
     expect contents_of("album/pictures/a.jpg") == "first a"
     expect contents_of("album/pictures/b.jpg") == "first b"
     expect contents_of("album/records.jsonl") == records
+  })
+}
+
+test "a session exports an album that another has removed, though its own change then conflicts" {
+  with_empty_store(() => {
+    write_file("2.jpg", "vows")
+    write_file("3.jpg", "rings, retouched")
+    all_ok(["begin s", "create s smith", "attach s smith 2.jpg 3.jpg", "commit s"])
+    for title in ["a", "b", "c"] { all_ok(["begin s", "set s smith title {title}", "commit s"]) }
+
+    for name in ["ann", "bob"] { expect ok("begin {name}") == "began at commit 4\n" }
+    expect ok("unset ann smith title") == "" and ok("remove bob smith") == ""
+    expect ok("commit bob") == "committed 5\n"
+    expect ok("export ann smith -o album") == ""
+    expect photos("commit ann")
+      == failure(3, "another session changed smith and committed first; this session is aborted")
+    expect ok("status") == "last commit: 5\n"
+
+    expect files_in("album/pictures") == ["2.jpg", "3.jpg"]
+    expect contents_of("album/pictures/2.jpg") == "vows"
+    expect contents_of("album/pictures/3.jpg") == "rings, retouched"
+    expect files_in("studio/vault") == [] and files_in("studio/pictures") == []
   })
 }
 
