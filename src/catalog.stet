@@ -10,73 +10,12 @@ import ./keeping {
 import ./names { Address, Name }
 import ./paging { are_new, keeps_pages }
 import ./problems { Refusal }
-import ./records { Change, Changes, Conflict, Move, Origins, Record, Records, StoredFile, Trails }
+import ./records { Change, Changes, Conflict, Move, Record, Records, StoredFile }
+import ./sessions { Session, SessionId, Transfer }
 import ./shelf { Shelf, are_merged }
 
 // How many finished sessions are remembered, so that a script that was cut off can ask again.
 const endings_kept = 1000
-
-// Files that a command is copying into the vault, as the `count` ids from `first_id` on.
-pub data Transfer { first_id: Int, count: Int, new_names: Set<Address> }
-
-// Tells apart the sessions that have had one name. It's random, since a counter would go back with
-// a catalog that's restored. An older build's sessions have 0.
-pub type SessionId = Int
-
-// One transaction, which may span many commands.
-pub data Session {
-  snapshot: Commit,
-  changes: Changes = Map(),
-  transfers: List<Transfer> = [],
-  moved: Map<Address, Int> = Map(),  // each FROM and TO of its moves, with the last one's revision
-  origins: Origins? = none,  // none until its first move, and for good if an older build made that
-  trails: Trails? = none,  // likewise
-  id: SessionId = 0,
-}
-
-// The names that its commit would move an album from or to. One that was only used on the way isn't
-// among them.
-pub fn Session.moved_albums(self) -> List<Address> {
-  claim every address: Address {
-    result.has(address)
-      == (address.picture is none and @moved.has(address) and @changes.has(address))
-  }
-
-  @moved.keys().filter(address => address.picture is none and @changes.has(address))
-}
-
-// A session holds the name of each record that it adds, until it ends or removes that record.
-pub fn Session.reserves(self, address: Address) -> Bool {
-  (@changes.get(address) is some(change) and change.before is none)
-    or @transfers.any(transfer => transfer.new_names.has(address))
-}
-
-pub fn Session.reserved_names(self) -> List<Address> {
-  var names = @transfers.flat_map(transfer => transfer.new_names.keys())
-  for address, change in @changes {
-    if change.before is none { names.push(address) }
-  }
-
-  names
-}
-
-pub fn Session.leave_out(edit self, skipped: Set<Address>) {
-  claim records.is_rest(@changes, old @changes, skipped)
-  claim identical(self, Session { ..old self, changes: @changes })
-
-  @changes.retain((address, _) => not skipped.has(address))
-}
-
-fn Session.move(edit self, move: Move, revision: Int) {
-  claim move.leads_to(old @changes, @changes, revision)
-  claim @snapshot == old @snapshot and identical(@transfers, old @transfers)
-
-  if @moved.is_empty() { (@origins, @trails) = (Map(), Map()) }
-  if edit @origins is some(origins) { origins = move.traced(@changes, origins) }
-  if edit @trails is some(trails) { trails = move.extended(trails) }
-  @changes = move.added_to(@changes, revision)
-  for address in move.named { @moved[address] = revision }
-}
 
 pub type Outcome = committed(Commit) | conflicted(Address) | aborted
 
@@ -308,7 +247,7 @@ pub fn Catalog.begin(edit self, name: Name, id: SessionId) {
 
   if @sessions.has(name) { fail Refusal.session_is_open(name) }
   @endings.retain(ending => ending.session != name)
-  @sessions[name] = Session { snapshot: @history.head, id }
+  @sessions[name] = Session(@history.head, id)
 }
 
 // Fails if a session other than `name` has reserved the address.
@@ -428,10 +367,7 @@ pub fn Catalog.write(edit self, name: Name, address: Address, seen: Record?, tak
   before = if @session(name).changes.get(address) is some(earlier) { earlier.before } else { seen }
   is_new_name = before is none
   if is_new_name { @check_unreserved(name, address) }
-
-  if after is none and edit @sessions[name].origins is some(origins) {
-    origins.swap_remove(address)
-  }
+  if after is none { @sessions[name].note_removal(address) }
 
   edit changes = @sessions[name].changes
   if changes.get(address)?.staged_file() is some(file) and after?.file?.id != file.id {
@@ -459,7 +395,7 @@ pub fn Catalog.write(edit self, name: Name, address: Address, seen: Record?, tak
 pub fn Catalog.move(edit self, name: Name, move: Move) {
   // It's only refused if another session has reserved one of its new names.
   claim succeeds
-    == ((old @sessions).get(name) is some(session) and every to, _ in move.origins {
+    == ((old @sessions).get(name) is some(session) and every to, _ in move.old_names {
       move.before(session.changes, to) is not none or is_unreserved(old @sessions, name, to)
     })
 
@@ -487,7 +423,7 @@ pub fn Catalog.move(edit self, name: Name, move: Move) {
   }
 
   changes = @session(name).changes
-  for to, _ in move.origins {
+  for to, _ in move.old_names {
     if move.before(changes, to) is none { @check_unreserved(name, to) }
   }
 
@@ -495,7 +431,7 @@ pub fn Catalog.move(edit self, name: Name, move: Move) {
   @next_revision += 1
   prove every address: Address {
     if @sessions[name].reserves(address) and not (old @sessions)[name].reserves(address) {
-      move.origins.has(address) and move.before((old @sessions)[name].changes, address) is none
+      move.old_names.has(address) and move.before((old @sessions)[name].changes, address) is none
     }
   }
 

@@ -1,15 +1,9 @@
 import server/scenarios { main_host }
 import ./store
 
-// Leaves a session as a build without `--skip-conflicts` would have saved it.
-pub fn forget_origins(name: Name) {
-  forget_trails(name)
-  edit_catalog(catalog => catalog.sessions[name].origins = none)
-}
-
-// The same, for the first build with it.
-pub fn forget_trails(name: Name) {
-  edit_catalog(catalog => catalog.sessions[name].trails = none)
+// Leaves a session as that build would have saved it.
+pub fn downgrade_session(name: Name, build: sessions.OlderBuild) {
+  edit_catalog(catalog => sessions.downgrade(edit catalog.sessions[name], build))
 }
 
 fn edit_catalog(change: fn(edit Catalog)) {

@@ -1,7 +1,7 @@
 // The commands that change a store.
 import clock
 import io
-import ./catalog { Catalog, Ending, SessionId }
+import ./catalog { Catalog, Ending }
 import ./display
 import ./drafts { Drafts }
 import ./findings { Finding }
@@ -15,6 +15,7 @@ import ./paging
 import ./pending
 import ./problems { Damage, Refusal }
 import ./records { Changes, Record, StoredFile, are_same }
+import ./sessions { SessionId }
 import ./skipping
 import ./spelling
 import ./store { Store }

@@ -1,10 +1,11 @@
 // The rule that keeps a picture's file for as long as a record that someone sees has it.
 part proofs/keeping
 
-import ./catalog { Catalog, Session, Transfer, has_same_others, unlinks }
+import ./catalog { Catalog, has_same_others, unlinks }
 import ./history { Commit, History, Lifetime, OldFile, Page }
 import ./names { Address, Name }
 import ./records { Changes, Move, StoredFile, is_linked }
+import ./sessions { Session, Transfer }
 import ./shelf { Shelf, are_merged, file_at, record_at }
 
 // What a file in the vault can be for.

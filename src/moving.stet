@@ -16,7 +16,7 @@ pub fn move(edit turn: Store, session: Name, pairs: [Pair]) {
   check_pairs(seen, pairs)
 
   planned = plan(seen, pairs.filter(pair => pair.from != pair.to))
-  if planned.origins.is_empty() { return }
+  if planned.old_names.is_empty() { return }
   check_new_names(turn, session, seen, planned)
   turn.change(catalog => catalog.move(session, planned))
 }
@@ -39,7 +39,7 @@ fn plan(seen: Records, pairs: [Pair]) -> Move {
   var planned = Move { named: pairs.flat_map(pair => [pair.from, pair.to]) }
   for from, record in seen {
     target = targets.get(from) else targets.get(from.owner()) else continue
-    planned.origins[Address { ..target, picture: target.picture else from.picture }] = from
+    planned.old_names[Address { ..target, picture: target.picture else from.picture }] = from
     planned.records[from] = record
   }
 
@@ -54,7 +54,7 @@ fn check_new_names(turn: Store, session: Name, take seen: Records, planned: Move
     seen.swap_remove(from)
   }
 
-  targets = planned.origins.keys()
+  targets = planned.old_names.keys()
   latest = pages.view_all(turn, none, Set.of(targets.map(to => to.album)))
   naming.check_free(emptied, session, seen, latest, targets)
 

@@ -1,12 +1,13 @@
 // Carries out the catalog's list of pending actions. Each can be repeated, and leaves the list only
 // once its effect is durable, so a crash at any point just leaves work for the next command.
 import io
-import ./catalog { Deletion, Publication, Transfer }
+import ./catalog { Deletion, Publication }
 import ./drafts
 import ./findings { Finding }
 import ./gallery
 import ./names { Address, Name }
 import ./pages
+import ./sessions { Transfer }
 import ./spelling { Spellings }
 import ./store { Store }
 import ./transit

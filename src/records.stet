@@ -86,20 +86,20 @@ pub fn apply(take records: Records, changes: Changes) -> Records {
 pub data Move {
   named: List<Address>,  // each FROM and TO, without the pictures that an album takes along
   records: Records = Map(),  // as the session sees them, by their old names
-  origins: Map<Address, Address> = Map(),  // the old name for each new one
+  old_names: Map<Address, Address> = Map(),  // by the new ones
 }
 
 pub spec fn Move.touches(self, address: Address) -> Bool {
-  @records.has(address) or @origins.has(address)
+  @records.has(address) or @old_names.has(address)
 }
 
 // Each record gets exactly one new name.
 pub spec fn Move.is_one_to_one(self) -> Bool {
-  every to, from in @origins {
-    @records.has(from) and every other, its in @origins { other == to or its != from }
+  every to, from in @old_names {
+    @records.has(from) and every other, its in @old_names { other == to or its != from }
   }
     and every from, _ in @records {
-      any _, its in @origins { its == from }
+      any _, its in @old_names { its == from }
     }
 }
 
@@ -114,7 +114,7 @@ pub fn Move.before(self, changes: Changes, address: Address) -> Record? {
 pub spec fn Move.leads_to(self, was: Changes, now: Changes, revision: Int) -> Bool {
   every address: Address {
     before = if was.get(address) is some(earlier) { earlier.before } else { @records.get(address) }
-    if @origins.get(address) is some(from) {
+    if @old_names.get(address) is some(from) {
       now.get(address) is some(change)
         and identical(change.before, before)
         and change.after is some(record)
@@ -146,7 +146,7 @@ pub fn Move.added_to(self, changes: Changes, revision: Int) -> Changes {
     }
   }
 
-  for to, from in @origins {
+  for to, from in @old_names {
     moved[to] = Change {
       before: @before(changes, to),
       after: Record { ..@records[from], revision },
@@ -154,41 +154,6 @@ pub fn Move.added_to(self, changes: Changes, revision: Int) -> Changes {
   }
 
   moved
-}
-
-// The name in a session's snapshot of each record that it has moved, by the record's name now.
-pub type Origins = Map<Address, Address>
-
-// A session's origins once it has made the move. `changes` are those from before it.
-pub fn Move.traced(self, changes: Changes, earlier: Origins) -> Origins {
-  vacated = Set.of(earlier.values())
-  var traced = earlier.filter((address, _) => not @records.has(address))
-  for to, from in @origins {
-    if earlier.get(from) is some(origin) {
-      traced[to] = origin
-    } else if @before(changes, from) is not none and not vacated.has(from) {
-      traced[to] = from
-    }
-  }
-
-  traced
-}
-
-// Every name that each moved album has had in a session, by its last. The album may have been
-// removed since, and one that then takes its name counts as the same.
-pub type Trails = Map<Address, Set<Address>>
-
-// A session's trails once it has made the move.
-pub fn Move.extended(self, earlier: Trails) -> Trails {
-  var trails = earlier.filter((address, _) => not @records.has(address))
-  for to, from in @origins {
-    if to.picture is not none { continue }
-    edit trail = trails.get_or_insert(to, Set())
-    trail.extend([from, to])
-    if earlier.get(from) is some(names) { trail.add_all(names) }
-  }
-
-  trails
 }
 
 // Another session committed first, and changed this record.

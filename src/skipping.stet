@@ -1,8 +1,9 @@
 // Which of a session's changes `commit --skip-conflicts` leaves out.
-import ./catalog { Catalog, Session }
+import ./catalog { Catalog }
 import ./keeping { is_fair_skip, passes_file }
 import ./names { Address }
 import ./records { Changes, Records }
+import ./sessions { Session }
 import ./spelling { Spellings }
 
 // The change at `dependent` can only be committed along with a change at `needed`.
@@ -125,7 +126,7 @@ fn moved_together(session: Session, latest: Records) -> List<List<Address>> {
     address.picture is none and records.removes(changes, address) and latest.has(address)
   }))
 
-  (session.trails?.values() else possible_trails(session)).map(trail => {
+  session.album_trails().map(trail => {
     names = trail.keys()
     (names + names.flat_map(name => freed.others(name))).filter(name => changes.has(name))
   })
@@ -162,15 +163,6 @@ fn both_ways(one: Address, other: Address) -> List<Need> {
   [Need { dependent: one, needed: other }, Need { dependent: other, needed: one }]
 }
 
-// An older build noted at most an album's first name and its last. Any other name that the
-// session's moves used may have been the same album's.
-fn possible_trails(session: Session) -> List<Set<Address>> {
-  origins = (session.origins else Map()).filter((to, _) => to.picture is none)
-  traced = Set.of(origins.keys() + origins.values())
-  others = session.moved.keys().filter(name => name.picture is none and not traced.has(name))
-  origins.map((to, from) => Set.of([to, from])) + [Set.of(others)]
-}
-
 // Half of a move would lose its record, or double it.
 fn move_needs(session: Session) -> List<Need> {
   claim every to: Address, from: Address {
@@ -180,8 +172,8 @@ fn move_needs(session: Session) -> List<Need> {
     }
   }
 
-  noted = session.origins?.map((to, from) => (to, from)) else possible_moves(session)
-  (moved_files(session.changes) + noted).flat_map(((to, from)) => both_ways(to, from))
+  moves = moved_files(session.changes) + session.moved_records()
+  moves.flat_map(((to, from)) => both_ways(to, from))
 }
 
 // The new name and the old one of each committed file that the changes leave in place or move.
@@ -214,23 +206,6 @@ fn moved_files(changes: Changes) -> List<(Address, Address)> {
   }
 
   pairs
-}
-
-// An older build didn't note where a picture came from. Where no file shows that either, it may
-// have come from any other that the session's moves named.
-fn possible_moves(session: Session) -> List<(Address, Address)> {
-  linked = records.linked_ids(session.changes)
-  untraced = session.changes
-    .filter((address, change) => {
-      is_traced = change.staged_file() is none
-        and (change.before?.file is not some(file) or linked.has(file.id))
-      address.picture is not none
-        and not is_traced
-        and (session.moved.has(address) or session.moved.has(address.owner()))
-    })
-    .keys()
-
-  untraced.map(address => (address, untraced[0]))
 }
 
 // A new spelling can't appear beside the one that it was to replace.

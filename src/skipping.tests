@@ -302,7 +302,7 @@ test "an older build's moves of pictures are told apart by their files, or else 
     )
 
     for name in replaced.words() { ok("replace ann smith card/ann.jpg --as {name}") }
-    catalog.forget_origins("ann")
+    catalog.downgrade_session("ann", :without_origins)
     expect skipped_names() == names and gallery().size == 3
     expect picture("smith/a.jpg") == "first a"
   })
@@ -311,13 +311,22 @@ test "an older build's moves of pictures are told apart by their files, or else 
 test "an older build's moves of albums are skipped together, with those that follow them" {
   with_two_albums(() => {
     overlap("move ann smith young, create ann spare", "set bob smith title B")
-    catalog.forget_origins("ann")
+    catalog.downgrade_session("ann", :without_origins)
     ok("move ann jones other")
     before = gallery()
     expect skipped_names()
       == "jones jones/c.jpg other other/c.jpg smith smith/a.jpg smith/b.jpg "
         + "young young/a.jpg young/b.jpg"
     expect gallery() == before and ok("list") == "jones\nsmith\nspare\n"
+  })
+}
+
+test "an older build's session needs no guesses if this build makes all of its moves" {
+  with_two_albums(() => {
+    overlap("create ann spare", "set bob smith title B")
+    catalog.downgrade_session("ann", :without_origins)
+    all_ok(["move ann smith young", "move ann jones other"])
+    expect skipped_names() == "smith smith/a.jpg smith/b.jpg young young/a.jpg young/b.jpg"
   })
 }
 
@@ -398,7 +407,7 @@ test "a skipped move of an album doesn't hold back another that has only passed 
       "set bob smith title B",
     )
 
-    if each(false, true) { catalog.forget_trails("ann") }
+    if each(false, true) { catalog.downgrade_session("ann", :without_trails) }
     expect skipped_names() == "smith smith/a.jpg smith/b.jpg young young/a.jpg young/b.jpg"
     expect ok("list") == "other\nsmith\n"
   })
@@ -411,7 +420,7 @@ test "an older build's skipped move of an album takes along the changes under bo
       "set bob smith title B",
     )
 
-    if each(false, true) { catalog.forget_origins("ann") } else { catalog.forget_trails("ann") }
+    catalog.downgrade_session("ann", each(:without_origins, :without_trails))
     before = gallery()
     expect skipped_names().contains("jones/c.jpg smith smith/a.jpg smith/b.jpg")
     expect gallery() == before

@@ -1,7 +1,6 @@
 // Brings outside files into a session. The store is unlocked during the copy, so that large
 // pictures hold nobody up.
 import io
-import ./catalog { SessionId, Transfer }
 import ./display
 import ./engine { take_turn }
 import ./names { Address, Name }
@@ -9,6 +8,7 @@ import ./naming
 import ./pages
 import ./problems { Damage, Refusal }
 import ./records { Record, Records, StoredFile }
+import ./sessions { SessionId, Transfer }
 import ./store { Store }
 import ./vault
 

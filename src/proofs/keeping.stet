@@ -305,7 +305,7 @@ proof fn move_keeps_single_uses(was: Catalog, now: Catalog, shelf: Shelf, name: 
   prove every id: Int, use: Use {
     if is_used(now, shelf, id, use) {
       if use is :staged(holder, to) and holder == name and move.touches(to) {
-        move.origins.get(to) is some(from) and is_used(was, shelf, id, :staged(name, from))
+        move.old_names.get(to) is some(from) and is_used(was, shelf, id, :staged(name, from))
       } else {
         is_used(was, shelf, id, use)
       }
@@ -332,8 +332,8 @@ proof fn move_starts_from_snapshot(
   // Each file comes from where the session saw it, and no two come from the same name.
   prove every at, change in changes {
     if change.after?.file is some(file) {
-      file_seen(was, shelf, name, move.origins.get(at) else at) == file
-        and (move.origins.has(at) or not move.records.has(at))
+      file_seen(was, shelf, name, move.old_names.get(at) else at) == file
+        and (move.old_names.has(at) or not move.records.has(at))
     }
   }
 
@@ -350,7 +350,7 @@ proof fn move_starts_from_snapshot(
       any _, origin in changes { origin.before?.file == file }
     }
   } by {
-    cases earlier.has(move.origins.get(at) else at)
+    cases earlier.has(move.old_names.get(at) else at)
   }
 }
 
