@@ -3,20 +3,17 @@
 import io
 import ./catalog { Publication }
 import ./findings { Finding }
+import ./found
 import ./history { History }
 import ./names { Address, Name }
 import ./records { StoredFile }
+import ./repairs
+import ./scratch
 import ./spelling { Spellings }
 import ./transit
 import ./vault { Verified }
 
 pub const folder: Str = "pictures"
-
-// Where files go that someone else has put in the engine's way.
-pub const found_folder: Str = "found"
-
-// The holder of the store's lock makes a copy here, and then renames it into place.
-pub const draft_path: Str = "vault/link"
 
 pub fn path_of(address: Address) -> Text { "{folder}/{address}" }
 
@@ -37,7 +34,7 @@ pub fn publish(
 ) -> Bool {
   // The name is only removed or overwritten once it's been found to have a committed version.
   claim before io.Folder.remove(_, removed, _) {
-    removed == draft_path or is_ours(path: removed) returned true
+    removed == scratch.path or is_ours(path: removed) returned true
   }
 
   claim before io.Folder.rename(to: replaced) { is_ours(path: replaced) returned true }
@@ -48,7 +45,7 @@ pub fn publish(
   }
 
   album_path = path_of(address.owner())
-  for above in [folder, album_path[..]] { make_way_for_folder(top, above, edit findings) }
+  for above in [folder, album_path[..]] { found.make_way_for_folder(top, above, edit findings) }
 
   path = path_of(address)
   file = publication.file else {
@@ -63,19 +60,19 @@ pub fn publish(
   // If an earlier run was cut off, the name may have its copy already, and that may be the last
   // good one.
   if vault.is_intact(top, file, verified) {
-    if verified.copy_of(top, file) is some(draft) {
-      place(top, draft, address, publication, verified, edit findings)
+    if verified.copy_of(top, file) is some(ready) {
+      place(top, ready, address, publication, verified, edit findings)
     } else if not is_placed(top, path, file, verified) {
       // A copy may take a while, so it comes before the name is checked.
-      with_copy(top, file, vault.path_of(file.id), () => {
-        place(top, draft_path, address, publication, verified, edit findings)
+      scratch.with_copy(top, file, vault.path_of(file.id), () => {
+        place(top, scratch.path, address, publication, verified, edit findings)
       })
     }
   } else if verified.copy_of(top, file) is not none {
     // It has only just been damaged. If it's a moved one, the next try restores it from that copy.
     fail top.error(vault.path_of(file.id), :changed)
   } else if vault.has_bytes_of(top, path, file) {
-    copy_back(top, path, file, edit findings)
+    repairs.copy_back(top, path, file, edit findings)
   } else {
     _ = make_way(top, path, publication, verified, edit findings)
     findings.push(:lost(address, file.id))
@@ -94,7 +91,7 @@ fn make_way(
   edit findings: List<Finding>,
 ) -> Bool {
   if is_ours(top, path, publication, verified) { return true }
-  if top.exists(path) { set_aside(top, path, edit findings) }
+  if top.exists(path) { found.set_aside(top, path, edit findings) }
   false
 }
 
@@ -113,9 +110,10 @@ fn is_placed(top: io.Folder, path: Str, file: StoredFile, verified: Verified) ->
     and vault.has_bytes_of(top, path, file, verified)
 }
 
+// Renames the copy at `from` to the address's name.
 fn place(
   top: io.Folder,
-  draft: Str,
+  from: Str,
   address: Address,
   publication: Publication,
   verified: Verified,
@@ -124,9 +122,9 @@ fn place(
   path = path_of(address)
   make_durable_folder(top, path_of(address.owner()))
   if make_way(top, path, publication, verified, edit findings) {
-    top.rename(draft, path, durable: false)
+    top.rename(from, path, durable: false)
   } else {
-    top.rename_new(draft, path, durable: false)
+    top.rename_new(from, path, durable: false)
   }
 }
 
@@ -139,62 +137,9 @@ pub fn make_durable_folder(top: io.Folder, path: Str) {
   }
 }
 
-// Makes a durable copy at `draft_path` of the version at `from`, for `put_in_place` to rename.
-fn with_copy(top: io.Folder, file: StoredFile, from: Str, put_in_place: fn() fails io.Error) {
-  with_draft(top, () => {
-    vault.duplicate(top, file, from, draft_path)
-    top.sync(draft_path)
-    put_in_place()
-  })
-}
-
-// Frees `draft_path` for `work`, and gives its space back if that fails.
-fn with_draft(top: io.Folder, work: fn() fails io.Error) {
-  top.remove(draft_path, durable: false)
-  work() catch failure {
-    top.remove(draft_path, durable: false)
-    fail failure
-  }
-}
-
-// If someone has changed a version's file in the vault, its name in pictures/ may have the last
-// good copy. This restores the vault from that, for each of `needed` that may be there.
-pub fn rescue(
-  top: io.Folder,
-  address: Address,
-  publication: Publication,
-  needed: Set<Int>,
-  verified: Verified,
-  edit findings: List<Finding>,
-) {
-  path = path_of(address)
-  for file in publication.versions() {
-    if not needed.has(file.id) { continue }
-    if not vault.is_intact(top, file, verified) and vault.has_bytes_of(top, path, file, verified) {
-      copy_back(top, path, file, edit findings)
-    }
-  }
-}
-
-// Restores a version's file in the vault from the copy at `from`, which has to have its bytes.
-pub fn copy_back(top: io.Folder, from: Str, file: StoredFile, edit findings: List<Finding>) {
-  stored = vault.path_of(file.id)
-  if top.exists(stored) { set_aside(top, stored, edit findings) }
-  top.make_folders(vault.folder)
-  with_copy(top, file, from, () => top.rename_new(draft_path, stored))
-  findings.push(:restored(stored))
-}
-
-// Older builds put hard links to the vault in pictures/ and found/. This gives the vault a new file
-// for the version, which cuts off every such link, wherever someone has moved it since.
-pub fn unshare(top: io.Folder, file: StoredFile) {
-  stored = vault.path_of(file.id)
-  with_copy(top, file, stored, () => top.rename(draft_path, stored))
-}
-
 // Makes what `publish` did at these addresses durable, and clears up after one that was cut off.
 pub fn sync(top: io.Folder, addresses: Set<Address>) {
-  if top.exists(draft_path) { top.remove(draft_path, durable: false) }
+  scratch.clear(top)
   albums = Set.of(addresses.map(address => path_of(address.owner())))
   paths = albums.keys() + [folder, "", vault.folder, transit.folder]
   folders = paths.filter(path => vault.is_folder(top, path))
@@ -216,72 +161,5 @@ pub fn respell_folders(top: io.Folder, updated: [Address], history: History) {
     for album in aliases(top, listed, spellings) {
       top.rename(path_of(listed), path_of(album), durable: false)
     }
-  }
-}
-
-pub fn make_way_for_folder(top: io.Folder, path: Str, edit findings: List<Finding>) {
-  if top.stat(path) is some(stat) and stat.kind is not :folder {
-    set_aside(top, path, edit findings)
-  }
-}
-
-// Removes one of the engine's files, which is durable once its folder is synced. It makes only
-// regular ones, so anything else is set aside. Returns whether it removed a file.
-pub fn discard(top: io.Folder, path: Str, edit findings: List<Finding>) -> ignorable Bool {
-  claim before io.Folder.remove(_, removed, _) { removed == path }
-
-  stat = vault.look(top, path) else return false
-  if stat.kind is not :file {
-    set_aside(top, path, edit findings)
-    return false
-  }
-
-  top.remove(path, durable: false)
-  true
-}
-
-// Moves what's at `path` to found/.
-pub fn set_aside(top: io.Folder, path: Str, edit findings: List<Finding>) {
-  destination = make_room_in_found(top, path)
-  top.rename_new(path, destination)
-  findings.push(:set_aside(path, destination))
-}
-
-// Copies a file in the vault to found/, and returns the copy's path.
-pub fn copy_aside(top: io.Folder, path: Str) -> Text {
-  destination = make_room_in_found(top, path)
-  with_draft(top, () => {
-    top.copy_file(path, draft_path)
-    top.rename_new(draft_path, destination)
-  })
-
-  destination
-}
-
-// Returns found/N/PATH, for the lowest N at which that's free, and makes its folder.
-fn make_room_in_found(top: io.Folder, path: Str) -> Text {
-  var number = 1
-  while is_blocked(top, number, path) { number += 1 }
-
-  destination = "{found_folder}/{number}/{path}"
-  top.make_folders(destination.cut_last('/').0)
-  destination
-}
-
-// Whether `path` is taken below found/N, or something on the way to it isn't a folder that opens.
-fn is_blocked(top: io.Folder, number: Int, path: Str) -> Bool {
-  var at = "{found_folder}/{number}"
-  {
-    for name in path.split('/') {
-      if not top.exists(at) { return false }
-      _ = top.subfolder(at)
-      at.add("/{name}")
-    }
-
-    top.exists(at)
-  } catch e {
-    // If found/ itself is at fault, no other number would do better.
-    if not top.list_names(found_folder).has("{number}") { fail e }
-    true
   }
 }

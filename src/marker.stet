@@ -5,7 +5,7 @@ import codec
 import io
 import sha256 { Sha256 }
 import ./findings { Finding }
-import ./gallery
+import ./found
 import ./history { Commit, History }
 import ./vault
 
@@ -68,9 +68,11 @@ pub fn read(top: io.Folder) -> Marker {
 // Leaves just this marker.
 pub fn write(top: io.Folder, marker: Marker, edit findings: List<Finding>) {
   wanted = "{prefix}{marker.commit}"
-  if not vault.is_file(top, wanted) { gallery.discard(top, wanted, edit findings) }
+  if not vault.is_file(top, wanted) { found.remove_or_set_aside(top, wanted, edit findings) }
   top.save(wanted, "{marker.commit} {marker.in_use else ""} {marker.first else ""}\n")
   for name in top.list_names() {
-    if name != wanted and commit_in(name) is not none { gallery.discard(top, name, edit findings) }
+    if name != wanted and commit_in(name) is not none {
+      found.remove_or_set_aside(top, name, edit findings)
+    }
   }
 }

@@ -4,9 +4,11 @@ import io
 import ./catalog { Deletion, Publication }
 import ./drafts
 import ./findings { Finding }
+import ./found
 import ./gallery
 import ./names { Address, Name }
 import ./pages
+import ./repairs
 import ./sessions { Transfer }
 import ./spelling { Spellings }
 import ./store { Store }
@@ -58,7 +60,7 @@ fn cancel_dead_transfers(turn: Store, edit findings: List<Finding>) -> List<(Nam
 fn cancel_if_dead(top: io.Folder, transfer: Transfer, edit findings: List<Finding>) -> Bool {
   if vault.is_locked(top, transfer.first_id) { return false }
   for index in 0..transfer.count {
-    gallery.discard(top, vault.path_of(transfer.first_id + index), edit findings)
+    found.remove_or_set_aside(top, vault.path_of(transfer.first_id + index), edit findings)
   }
 
   top.sync(vault.folder)
@@ -118,7 +120,7 @@ fn publish_all(
   spellings: Spellings = Spellings.of([]),
 ) -> Set<Address> {
   // A name in pictures/ isn't changed until the old versions behind it have had their rescue.
-  claim before gallery.publish(address: changed) { gallery.rescue(address: changed) returned _ }
+  claim before gallery.publish(address: changed) { repairs.rescue(address: changed) returned _ }
 
   if addresses.is_empty() { return Set() }
   kept = turn.catalog.history.old_file_ids()
@@ -136,7 +138,7 @@ fn publish_all(
     is_updated = {
       publication = publication_at(turn, address, spellings)
       if publication.versions().any(file => delayed.has(file.id)) { continue }
-      gallery.rescue(turn.folder, address, publication, kept, verified, edit findings)
+      repairs.rescue(turn.folder, address, publication, kept, verified, edit findings)
       gallery.publish(turn.folder, address, publication, verified, edit findings)
     } catch e {
       findings.push(:stuck(e))
@@ -169,19 +171,19 @@ pub fn path_of(deletion: Deletion) -> Text {
 
 // Returns the deletions that are done, and those whose files are to stay.
 fn delete_all(turn: Store, edit findings: List<Finding>) -> Set<Deletion> {
-  claim before gallery.discard(_, path, _) {
+  claim before found.remove_or_set_aside(_, path, _) {
     any listed in turn.catalog.deletions {
       path == path_of(listed) and not turn.catalog.spared.has(listed)
     }
   }
 
-  claim never uses files except [gallery.discard, io.Folder.sync_all]
+  claim never uses files except [found.remove_or_set_aside, io.Folder.sync_all]
 
   spared = Set.of(turn.catalog.deletions.filter(deletion => turn.catalog.spared.has(deletion)))
   var deleted = Set<Deletion>()
   for deletion in turn.catalog.deletions {
     if spared.has(deletion) { continue }
-    gallery.discard(turn.folder, path_of(deletion), edit findings) catch e {
+    found.remove_or_set_aside(turn.folder, path_of(deletion), edit findings) catch e {
       findings.push(:stuck(e))
       continue
     }

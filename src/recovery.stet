@@ -3,6 +3,7 @@ import file_trees
 import io
 import ./catalog { Catalog, Deletion, Publication }
 import ./findings { Finding }
+import ./found
 import ./gallery
 import ./inventory { Version }
 import ./names { Address }
@@ -10,6 +11,8 @@ import ./pages
 import ./pending
 import ./problems { Damage, Refusal }
 import ./records { StoredFile }
+import ./repairs
+import ./scratch
 import ./store { Store }
 import ./turns
 import ./vault { Verified }
@@ -59,12 +62,12 @@ fn check_and_mend(
 // Returns the versions that the store should have.
 fn tidy_up(path: Path, aborts_sessions: Bool, edit findings: List<Finding>) -> List<Version> {
   var turn = store.open_to_recover(path)
-  report_finds(turn.folder, gallery.found_folder, edit findings)
+  found.report(turn.folder, edit findings)
   make_way_for_folders(turn, edit findings)
   if turn.has_older_catalog() { adopt_older_catalog(edit turn, edit findings) }
   findings.append(pending.settle(edit turn))
   if aborts_sessions { abort_sessions(edit turn, edit findings) }
-  remove_drafts(turn, edit findings) catch e { findings.push(:stuck(e)) }
+  remove_leftovers(turn, edit findings) catch e { findings.push(:stuck(e)) }
 
   stock = inventory.take_stock(turn)
   findings.extend(stock.unread_pages)
@@ -80,7 +83,7 @@ fn make_way_for_folders(turn: Store, edit findings: List<Finding>) {
   var paths: List<Text> = [vault.folder, pages.folder, gallery.folder, turns.gate, turns.queue]
   for album, _ in turn.catalog.history.albums { paths.push(gallery.path_of(Address { album })) }
   for path in paths {
-    gallery.make_way_for_folder(turn.folder, path, edit findings) catch e {
+    found.make_way_for_folder(turn.folder, path, edit findings) catch e {
       findings.push(:unchecked(e))
     }
   }
@@ -95,7 +98,7 @@ fn adopt_older_catalog(edit turn: Store, edit findings: List<Finding>) {
   for id in uncommitted_ids(turn.catalog) {
     path = vault.path_of(id)
     if not vault.is_file(turn.folder, path) { continue }
-    findings.push(:copied_aside(path, gallery.copy_aside(turn.folder, path)))
+    findings.push(:copied_aside(path, found.copy_aside(turn.folder, path)))
   }
 
   var foreign = Set<Deletion>()
@@ -122,24 +125,6 @@ fn uncommitted_ids(catalog: Catalog) -> List<Int> {
   ids
 }
 
-// found/ is the lasting report of what was set aside, even if the command that did it then died.
-fn report_finds(top: io.Folder, path: Str, edit findings: List<Finding>) {
-  names = {
-    stat = top.stat(path) else return
-    if stat.kind is not :folder {
-      return findings.push(
-        if path == gallery.found_folder { :stray(path) } else { :in_found(path) }
-      )
-    }
-
-    top.list_names(path)
-  } catch e {
-    return findings.push(:unlisted(e))
-  }
-
-  for name in names.sorted() { report_finds(top, "{path}/{name}", edit findings) }
-}
-
 // Leaves a session that a living command is copying files for.
 fn abort_sessions(edit turn: Store, edit findings: List<Finding>) {
   idle = turn.catalog.sessions.filter((_, session) => session.transfers.is_empty()).keys().sorted()
@@ -150,25 +135,25 @@ fn abort_sessions(edit turn: Store, edit findings: List<Finding>) {
 }
 
 // Removes what a command was writing when it died, and the catalog never came to refer to.
-fn remove_drafts(turn: Store, edit findings: List<Finding>) {
-  var drafts = List<Text>()
-  if vault.look(turn.folder, gallery.draft_path) is not none { drafts.push(gallery.draft_path) }
+fn remove_leftovers(turn: Store, edit findings: List<Finding>) {
+  var leftovers = List<Text>()
+  if vault.look(turn.folder, scratch.path) is not none { leftovers.push(scratch.path) }
   folders: List<Text> = ["", pages.folder, vault.folder]
   for folder in folders {
     if not vault.is_folder(turn.folder, folder) { continue }
     for name in turn.folder.list_names(folder) {
-      if file_trees.is_unfinished(name) { drafts.push("{folder}/{name}".trim_prefix("/")) }
+      if file_trees.is_unfinished(name) { leftovers.push("{folder}/{name}".trim_prefix("/")) }
     }
   }
 
   // A commit writes its pages in order. The last goes first, so that a crash here leaves no gap.
   var end = turn.catalog.next_page
   while vault.look(turn.folder, pages.path_of(end)) is not none { end += 1 }
-  for id in reverse turn.catalog.next_page..end { drafts.push(pages.path_of(id)) }
+  for id in reverse turn.catalog.next_page..end { leftovers.push(pages.path_of(id)) }
 
-  for draft in drafts {
-    if not gallery.discard(turn.folder, draft, edit findings) { continue }
-    findings.push(:discarded(draft))
+  for path in leftovers {
+    if not found.remove_or_set_aside(turn.folder, path, edit findings) { continue }
+    findings.push(:discarded(path))
     turn.folder.sync_all(folders)
   }
 }
@@ -223,7 +208,7 @@ fn examine(top: io.Folder, version: Version, edit findings: List<Finding>) {
   } else {
     {
       if vault.has_bytes_of(top, gallery.path_of(address), file) {
-        gallery.copy_back(top, gallery.path_of(address), file, edit findings)
+        repairs.copy_back(top, gallery.path_of(address), file, edit findings)
       } else {
         findings.push(:lost(address, file.id))
       }
@@ -238,7 +223,7 @@ fn protect(top: io.Folder, version: Version, edit findings: List<Finding>) {
   (stored, shown) = (vault.path_of(version.file.id), gallery.path_of(version.address))
   if not vault.has_other_name(top, stored) { return }
   is_shown = version.is_published and vault.is_same_file(top, stored, shown)
-  gallery.unshare(top, version.file)
+  repairs.unshare(top, version.file)
   if is_shown {
     findings.push(:published(version.address))
     vault.make_read_only(top, shown)

@@ -284,14 +284,14 @@ test "a folder where the next page goes is set aside, so that commits can go on"
 // Each kind of name that a store uses. Without one that's vital, the album smith can't be used.
 table Place   | path: Str              | is_folder: Bool | is_vital: Bool {
   catalog     | "catalog"              | false           | true
-  draft       | ".partial-tree-of-x"   | false           | false
+  unfinished  | ".partial-tree-of-x"   | false           | false
   records     | "records"              | true            | true
   page        | "records/1"            | false           | true
   next_page   | "records/3"            | false           | false
   vault       | "vault"                | true            | false
   current     | "vault/1"              | false           | false
   staged      | "vault/3"              | false           | false
-  draft_link  | "vault/link"           | false           | false
+  scratch     | "vault/link"           | false           | false
   pictures    | "pictures"             | true            | false
   album       | "pictures/smith"       | true            | false
   empty_album | "pictures/jones"       | true            | false

@@ -4,9 +4,11 @@
 import io
 import ./catalog { Publication }
 import ./findings { Finding }
+import ./found
 import ./gallery
 import ./names { Address }
 import ./records { StoredFile }
+import ./repairs
 import ./store { Store }
 import ./vault { Verified }
 
@@ -68,10 +70,10 @@ fn collect(
   edit verified: Verified,
   edit findings: List<Finding>,
 ) {
-  claim before Verified.rename { gallery.rescue(address: address) returned _ }
+  claim before Verified.rename { repairs.rescue(address: address) returned _ }
 
   for file in publication.versions() { verified.check(top, vault.path_of(file.id), file) }
-  gallery.rescue(top, address, publication, demand.needed, verified, edit findings)
+  repairs.rescue(top, address, publication, demand.needed, verified, edit findings)
 
   path = gallery.path_of(address)
   for file in publication.replaces {
@@ -90,14 +92,14 @@ fn resume_all(
   edit verified: Verified,
   edit findings: List<Finding>,
 ) -> Set<Int> {
-  gallery.make_way_for_folder(turn.folder, folder, edit findings)
+  found.make_way_for_folder(turn.folder, folder, edit findings)
   if not turn.folder.exists(folder) { return Set() }
 
   versions = Map.of(pending_versions(turn), file => (path_of(file.id), file))
   var stuck = Set<Int>()
   for name in turn.folder.list_names(folder) {
     file = versions.get("{folder}/{name}") else {
-      gallery.set_aside(turn.folder, "{folder}/{name}", edit findings)
+      found.set_aside(turn.folder, "{folder}/{name}", edit findings)
       continue
     }
 
@@ -119,11 +121,11 @@ fn resume(
 ) {
   path = path_of(file.id)
   if not vault.passes_unchanged(top, path, () => verified.check(top, path, file)) {
-    return gallery.set_aside(top, path, edit findings)
+    return found.set_aside(top, path, edit findings)
   }
 
   if demand.needed.has(file.id) and not verified.check(top, vault.path_of(file.id), file) {
-    gallery.copy_back(top, path, file, edit findings)
+    repairs.copy_back(top, path, file, edit findings)
   }
 
   // On some disks, a rename that's cut off leaves both names, and another would then do nothing.
