@@ -13,6 +13,7 @@ import ./naming
 import ./pages
 import ./paging
 import ./pending
+import ./preparation { Preparation }
 import ./problems { Damage, Refusal }
 import ./records { Changes, Record, StoredFile, are_same }
 import ./sessions { SessionId }
@@ -25,7 +26,7 @@ import ./vault { Verified }
 // `work` has left.
 pub fn take_turn<T: Owned, E>(
   path: Path,
-  verified: Verified = Verified(),
+  prepared: Preparation = Preparation(),
   work: fn(edit Store) -> T fails E,
 ) -> T {
   var turn = store.open_to_write(path)
@@ -33,7 +34,7 @@ pub fn take_turn<T: Owned, E>(
   // An action that's stuck is tried again below, and is reported then.
   warn(pending.settle(edit turn).filter(finding => finding.severity() is :tampering))
   answer = work(edit turn)
-  warn(pending.settle(edit turn, verified))
+  warn(pending.settle(edit turn, prepared))
   answer
 }
 
@@ -108,38 +109,41 @@ fn finish_commit(
   changes: Changes,
   copies: Drafts?,
 ) -> Ending {
-  verified = prepare(path, changes, copies)
-  take_turn(path, verified, turn => commit(edit turn, session, id, on_conflict, verified))
+  prepared = prepare(path, changes, copies)
+  take_turn(path, prepared, turn => commit(edit turn, session, id, on_conflict, prepared.verified))
 }
 
 // Whatever fails here is tried again in the commit's turn, which reports an error that lasts.
-fn prepare(path: Path, changes: Changes, copies: Drafts?) -> Verified {
+fn prepare(path: Path, changes: Changes, copies: Drafts?) -> Preparation {
   top = io.Folder.open_to_edit(path)
-  var verified = Verified()
+  var prepared = Preparation()
   if copies is some(folder) {
     staged = changes.filter_map((_, change) => change.staged_file())
-    verified.add_copies(top, staged, folder.path) catch io.Error(_) {}
+    prepared.make_copies(top, staged, folder.path) catch io.Error(_) {}
   }
 
   linked = records.linked_ids(changes)
   var missed = Map<Address, StoredFile>()
   for address, change in changes {
     if change.after?.file is some(file) {
-      _ = verified.check(top, vault.path_of(file.id), file) catch io.Error(_) {}
+      _ = prepared.verified.check(top, vault.path_of(file.id), file) catch io.Error(_) {}
     }
 
     file = change.before?.file else continue
-    _ = verified.check(top, vault.path_of(file.id), file) catch io.Error(_) {}
-    is_shown = verified.check(top, gallery.path_of(address), file) catch io.Error(_) { continue }
+    _ = prepared.verified.check(top, vault.path_of(file.id), file) catch io.Error(_) {}
+    is_shown = prepared.verified.check(top, gallery.path_of(address), file) catch io.Error(_) {
+      continue
+    }
+
     if linked.has(file.id) and not is_shown { missed[address] = file }
   }
 
   // A moved picture only needs a new copy if an outsider has spoiled the one at its old name.
   if copies is some(folder) and not missed.is_empty() {
-    verified.add_copies(top, still_published(path, missed), folder.path) catch _ {}
+    prepared.make_copies(top, still_published(path, missed), folder.path) catch _ {}
   }
 
-  verified
+  prepared
 }
 
 // Those of the files that pictures/ should have at these names. Another commit may have taken one

@@ -6,6 +6,7 @@ import ./findings { Finding }
 import ./found
 import ./history { History }
 import ./names { Address, Name }
+import ./preparation { Preparation }
 import ./records { StoredFile }
 import ./repairs
 import ./scratch
@@ -29,7 +30,7 @@ pub fn publish(
   top: io.Folder,
   address: Address,
   publication: Publication,
-  verified: Verified,
+  prepared: Preparation,
   edit findings: List<Finding>,
 ) -> Bool {
   // The name is only removed or overwritten once it's been found to have a committed version.
@@ -48,6 +49,7 @@ pub fn publish(
   for above in [folder, album_path[..]] { found.make_way_for_folder(top, above, edit findings) }
 
   path = path_of(address)
+  verified = prepared.verified
   file = publication.file else {
     if make_way(top, path, publication, verified, edit findings) {
       top.remove(path, durable: false)
@@ -60,7 +62,7 @@ pub fn publish(
   // If an earlier run was cut off, the name may have its copy already, and that may be the last
   // good one.
   if vault.is_intact(top, file, verified) {
-    if verified.copy_of(top, file) is some(ready) {
+    if prepared.copy_of(top, file) is some(ready) {
       place(top, ready, address, publication, verified, edit findings)
     } else if not is_placed(top, path, file, verified) {
       // A copy may take a while, so it comes before the name is checked.
@@ -68,7 +70,7 @@ pub fn publish(
         place(top, scratch.path, address, publication, verified, edit findings)
       })
     }
-  } else if verified.copy_of(top, file) is not none {
+  } else if prepared.copy_of(top, file) is not none {
     // It has only just been damaged. If it's a moved one, the next try restores it from that copy.
     fail top.error(vault.path_of(file.id), :changed)
   } else if vault.has_bytes_of(top, path, file) {

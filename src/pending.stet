@@ -8,22 +8,23 @@ import ./found
 import ./gallery
 import ./names { Address, Name }
 import ./pages
+import ./preparation { Preparation }
 import ./repairs
 import ./sessions { Transfer }
 import ./spelling { Spellings }
 import ./store { Store }
 import ./transit
-import ./vault { Verified }
+import ./vault
 
 // Does every action that it can. One that fails stays on the list, and doesn't hold up the others.
-pub fn settle(edit turn: Store, take verified: Verified = Verified()) -> List<Finding> {
+pub fn settle(edit turn: Store, take prepared: Preparation = Preparation()) -> List<Finding> {
   var findings = List<Finding>()
   drafts.sweep(turn, edit findings)
   turn.mark_last_commit(edit findings) catch e { findings.push(:stuck(e)) }
   canceled = cancel_dead_transfers(turn, edit findings)
-  delayed = transit.gather(turn, edit verified, edit findings)
-  ready = remove_old_spellings(edit turn, delayed, verified, edit findings)
-  published = publish_all(turn, moved_first(turn, ready), delayed, verified, edit findings)
+  delayed = transit.gather(turn, edit prepared, edit findings)
+  ready = remove_old_spellings(edit turn, delayed, prepared, edit findings)
+  published = publish_all(turn, moved_first(turn, ready), delayed, prepared, edit findings)
   deleted = delete_all(turn, edit findings)
   if canceled.is_empty() and published.is_empty() and deleted.is_empty() { return findings }
   turn.change(catalog => {
@@ -72,7 +73,7 @@ fn cancel_if_dead(top: io.Folder, transfer: Transfer, edit findings: List<Findin
 fn remove_old_spellings(
   edit turn: Store,
   delayed: Set<Int>,
-  verified: Verified,
+  prepared: Preparation,
   edit findings: List<Finding>,
 ) -> List<Address> {
   listed = turn.catalog.publications.keys()
@@ -82,7 +83,7 @@ fn remove_old_spellings(
   })
 
   if removals.is_empty() { return listed }
-  removed = publish_all(turn, removals, delayed, verified, edit findings, spellings)
+  removed = publish_all(turn, removals, delayed, prepared, edit findings, spellings)
   if not removed.is_empty() {
     turn.change(catalog => catalog.finish(removed, Set())) catch e { findings.push(:stuck(e)) }
   }
@@ -115,7 +116,7 @@ fn publish_all(
   turn: Store,
   addresses: [Address],
   delayed: Set<Int>,
-  verified: Verified,
+  prepared: Preparation,
   edit findings: List<Finding>,
   spellings: Spellings = Spellings.of([]),
 ) -> Set<Address> {
@@ -138,8 +139,8 @@ fn publish_all(
     is_updated = {
       publication = publication_at(turn, address, spellings)
       if publication.versions().any(file => delayed.has(file.id)) { continue }
-      repairs.rescue(turn.folder, address, publication, kept, verified, edit findings)
-      gallery.publish(turn.folder, address, publication, verified, edit findings)
+      repairs.rescue(turn.folder, address, publication, kept, prepared.verified, edit findings)
+      gallery.publish(turn.folder, address, publication, prepared, edit findings)
     } catch e {
       findings.push(:stuck(e))
       continue

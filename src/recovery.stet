@@ -9,13 +9,14 @@ import ./inventory { Version }
 import ./names { Address }
 import ./pages
 import ./pending
+import ./preparation { Preparation }
 import ./problems { Damage, Refusal }
 import ./records { StoredFile }
 import ./repairs
 import ./scratch
 import ./store { Store }
 import ./turns
-import ./vault { Verified }
+import ./vault
 
 // `:quick` passes over a picture that still has its size and modification time.
 pub type Scrutiny = quick | full
@@ -195,7 +196,7 @@ fn examine(top: io.Folder, version: Version, edit findings: List<Finding>) {
     }
 
     {
-      if not gallery.publish(top, address, Publication { file }, Verified(), edit findings) {
+      if not gallery.publish(top, address, Publication { file }, Preparation(), edit findings) {
         return
       }
 

@@ -7,10 +7,11 @@ import ./findings { Finding }
 import ./found
 import ./gallery
 import ./names { Address }
+import ./preparation { Preparation }
 import ./records { StoredFile }
 import ./repairs
 import ./store { Store }
-import ./vault { Verified }
+import ./vault
 
 pub const folder: Str = ".moving"
 
@@ -22,10 +23,10 @@ data Demand {
   needed: Set<Int>,            // those, and the ones that are kept for snapshots
 }
 
-// Brings each moved picture here, and offers it in `verified` as the copy for its new name. Returns
+// Brings each moved picture here, and offers it in `prepared` as the copy for its new name. Returns
 // the versions that it couldn't deal with. Their names mustn't be updated yet, since that could
 // delete a last good copy, or give it up for lost.
-pub fn gather(turn: Store, edit verified: Verified, edit findings: List<Finding>) -> Set<Int> {
+pub fn gather(turn: Store, edit prepared: Preparation, edit findings: List<Finding>) -> Set<Int> {
   publications = turn.catalog.publications
   var awaited = Map<Int, Address>()
   for address, publication in publications { awaited[publication.file?.id else continue] = address }
@@ -37,10 +38,10 @@ pub fn gather(turn: Store, edit verified: Verified, edit findings: List<Finding>
       needed: Set.of(awaited.keys()).union(turn.catalog.history.old_file_ids()),
     }
 
-    var stuck = resume_all(turn, demand, edit verified, edit findings)
+    var stuck = resume_all(turn, demand, edit prepared, edit findings)
     var emptied = Set<Address>()
     for address, publication in sources {
-      collect(turn.folder, address, publication, demand, edit verified, edit findings) catch e {
+      collect(turn.folder, address, publication, demand, edit prepared, edit findings) catch e {
         findings.push(:stuck(e))
         stuck.extend(publication.replaces.map(file => file.id))
         continue
@@ -67,20 +68,20 @@ fn collect(
   address: Address,
   publication: Publication,
   demand: Demand,
-  edit verified: Verified,
+  edit prepared: Preparation,
   edit findings: List<Finding>,
 ) {
-  claim before Verified.rename { repairs.rescue(address: address) returned _ }
+  claim before Preparation.move_copy { repairs.rescue(address: address) returned _ }
 
-  for file in publication.versions() { verified.check(top, vault.path_of(file.id), file) }
-  repairs.rescue(top, address, publication, demand.needed, verified, edit findings)
+  for file in publication.versions() { prepared.verified.check(top, vault.path_of(file.id), file) }
+  repairs.rescue(top, address, publication, demand.needed, prepared.verified, edit findings)
 
   path = gallery.path_of(address)
   for file in publication.replaces {
     if not demand.awaited.has(file.id) or top.exists(path_of(file.id)) { continue }
-    if vault.passes_unchanged(top, path, () => verified.check(top, path, file)) {
+    if vault.passes_unchanged(top, path, () => prepared.verified.check(top, path, file)) {
       gallery.make_durable_folder(top, folder)
-      return verified.rename(top, file, path, path_of(file.id))
+      return prepared.move_copy(top, file, path, path_of(file.id))
     }
   }
 }
@@ -89,7 +90,7 @@ fn collect(
 fn resume_all(
   turn: Store,
   demand: Demand,
-  edit verified: Verified,
+  edit prepared: Preparation,
   edit findings: List<Finding>,
 ) -> Set<Int> {
   found.make_way_for_folder(turn.folder, folder, edit findings)
@@ -103,7 +104,7 @@ fn resume_all(
       continue
     }
 
-    resume(turn.folder, file, demand, edit verified, edit findings) catch e {
+    resume(turn.folder, file, demand, edit prepared, edit findings) catch e {
       findings.push(:stuck(e))
       stuck.add(file.id)
     }
@@ -116,22 +117,22 @@ fn resume(
   top: io.Folder,
   file: StoredFile,
   demand: Demand,
-  edit verified: Verified,
+  edit prepared: Preparation,
   edit findings: List<Finding>,
 ) {
   path = path_of(file.id)
-  if not vault.passes_unchanged(top, path, () => verified.check(top, path, file)) {
+  if not vault.passes_unchanged(top, path, () => prepared.verified.check(top, path, file)) {
     return found.set_aside(top, path, edit findings)
   }
 
-  if demand.needed.has(file.id) and not verified.check(top, vault.path_of(file.id), file) {
+  if demand.needed.has(file.id) and not prepared.verified.check(top, vault.path_of(file.id), file) {
     repairs.copy_back(top, path, file, edit findings)
   }
 
   // On some disks, a rename that's cut off leaves both names, and another would then do nothing.
   if demand.awaited.get(file.id) is some(address)
       and not vault.is_same_file(top, path, gallery.path_of(address)) {
-    return verified.offer_copy(file, path)
+    return prepared.offer_copy(file, path)
   }
 
   // No name needs it. An earlier command may have died between a rescue and its sync.

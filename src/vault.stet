@@ -73,10 +73,10 @@ pub fn duplicate(top: io.Folder, file: StoredFile, from: Str, to: Str) {
 }
 
 // A file at one moment. Unlike its modification time, `changed` can't be put back after an edit.
-data Stamp { device: Int, inode: Int, size: Int, modified: FileTime, changed: FileTime }
+pub type Stamp { device: Int, inode: Int, size: Int, modified: FileTime, changed: FileTime }
 
 // Returns none unless a regular file is at `path`.
-fn stamp_of(top: io.Folder, path: Str) -> Stamp? {
+pub fn stamp_of(top: io.Folder, path: Str) -> Stamp? {
   it = try (file_details.metadata_in(top, path) catch io.Error { reason: :link, .. } { none })
   if it.kind is not :file { return none }
   Stamp {
@@ -95,11 +95,10 @@ pub fn passes_unchanged(top: io.Folder, path: Str, check: fn() -> Bool fails io.
 }
 
 // Whether each file that this command has read had a version's bytes, by that version's id. They
-// needn't be read again while their stamps are the same. `copies` has the paths of the durable
-// copies that are ready to be renamed into pictures/.
-pub type Verified { verdicts: Map<(Int, Stamp), Bool>, copies: Map<Int, Text> }
+// needn't be read again while their stamps are the same.
+pub type Verified { verdicts: Map<(Int, Stamp), Bool> }
 
-pub fn Verified.new() -> Verified { Verified { verdicts: Map(), copies: Map() } }
+pub fn Verified.new() -> Verified { Verified { verdicts: Map() } }
 
 // Like `has_bytes_of`, and remembers the answer.
 pub fn Verified.check(edit self, top: io.Folder, path: Str, file: StoredFile) -> ignorable Bool {
@@ -110,46 +109,15 @@ pub fn Verified.check(edit self, top: io.Folder, path: Str, file: StoredFile) ->
   verdict
 }
 
-pub fn Verified.offer_copy(edit self, file: StoredFile, path: Str) { @copies[file.id] = path }
+// Notes that the file with this stamp has the version's bytes, as copying it has just shown.
+pub fn Verified.note_intact(edit self, file: StoredFile, stamp: Stamp) {
+  @verdicts[(file.id, stamp)] = true
+}
 
-// Renames a copy of the version to a free name, and offers it. A rename changes the stamp, which
-// mustn't cost another read.
-pub fn Verified.rename(edit self, top: io.Folder, file: StoredFile, from: Str, to: Str) {
-  earlier = stamp_of(top, from)
-  top.rename_new(from, to, durable: false)
-  @offer_copy(file, to)
-  (some(before), some(after)) = (earlier, stamp_of(top, to)) else return
+// A rename changes a file's stamp, which mustn't cost another read unless more has changed.
+pub fn Verified.note_rename(edit self, file: StoredFile, before: Stamp, after: Stamp) {
   if (Stamp { ..before, changed: after.changed }) != after { return }
   @verdicts[(file.id, after)] = @verdicts.get((file.id, before)) else return
-}
-
-// Copies each of these versions that it can from the vault to the folder `into`.
-pub fn Verified.add_copies(edit self, top: io.Folder, files: [StoredFile], into: Str) {
-  var copies = Map<Int, Text>()
-  for file in files {
-    path = "{into}/{file.id}"
-    @add_copy(top, file, path) catch io.Error(_) {
-      top.remove(path, durable: false)
-      continue
-    }
-
-    copies[file.id] = path
-  }
-
-  top.sync_all(copies.values())
-  for id, path in copies { @copies[id] = path }
-}
-
-fn Verified.add_copy(edit self, top: io.Folder, file: StoredFile, path: Str) {
-  original = stamp_of(top, path_of(file.id))
-  duplicate(top, file, path_of(file.id), path)
-  for stamp in [original, stamp_of(top, path)] { @verdicts[(file.id, stamp else continue)] = true }
-}
-
-// The path of the copy that's ready for pictures/, if that still has the version's bytes.
-pub fn Verified.copy_of(self, top: io.Folder, file: StoredFile) -> Text? {
-  path = try @copies.get(file.id)
-  if has_bytes_of(top, path, file, self) { path } else { none }
 }
 
 pub fn is_intact(top: io.Folder, file: StoredFile, verified: Verified = Verified()) -> Bool {
