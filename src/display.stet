@@ -12,6 +12,13 @@ import ./records { Records }
 // Prints one line on standard error.
 pub fn complain(message: Str) { Log.line("photos: {system.unquoted_line(message)}") }
 
+// Complains of each finding that isn't routine.
+pub fn warn(findings: [Finding]) {
+  for finding in findings {
+    if finding.severity() is not :routine { complain("{finding}") }
+  }
+}
+
 pub fn status(catalog: Catalog) -> Text {
   var text = "last commit: {catalog.history.head}\n"
   for name in catalog.sessions.keys().sorted() {

@@ -3,6 +3,7 @@ import cli
 import error
 import io
 import system
+import ./committing
 import ./display
 import ./engine { take_turn }
 import ./moving { Pair }
@@ -161,8 +162,7 @@ fn incoming(file: cli.File, name: Name?) -> Incoming {
 }
 
 fn commit(path: Path, session: Name, options: Committing) -> Exit {
-  ending =
-    engine.prepare_and_commit(path, session, if options.skip_conflicts { :skip } else { :abort })
+  ending = committing.commit(path, session, if options.skip_conflicts { :skip } else { :abort })
   match ending.outcome {
     :committed(number) => {
       announce(system.raw_name_bytes(display.commit(number, ending.skipped)))

@@ -54,8 +54,8 @@ pub spec fn are_merged(
     }
 }
 
-// `engine.commit` is proved to merge and link its records like this. So its pages are merged ones,
-// provided that it reads and saves the records of each album that has a change.
+// `committing.merge_and_record` is proved to merge and link its records like this. So its pages are
+// merged ones, provided that it reads and saves the records of each album that has a change.
 pub proof fn commit_saves_merged_pages(
   history: History,
   shelf: Shelf,
