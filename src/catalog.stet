@@ -22,8 +22,8 @@ pub type Outcome = committed(Commit) | conflicted(Address) | aborted
 // `skipped` has the changes that a commit left out.
 pub data Ending { session: Name, outcome: Outcome, skipped: List<Address> = [], id: SessionId = 0 }
 
-// A file that nobody needs any more, by its number.
-pub type Deletion = page(Int) | file(Int)
+// A page in records/, or a picture's file in vault/.
+pub type NumberedFile = page(Int) | file(Int)
 
 // A name in pictures/ that has to be given this file, or with none be removed. `replaces` has each
 // version that may still be there, since several commits can pass before that's done.
@@ -38,7 +38,7 @@ pub type Catalog {
   pub readonly history: History = History.new(),
   pub readonly sessions: Map<Name, Session> = Map(),
   pub readonly publications: Map<Address, Publication> = Map(),
-  pub readonly deletions: List<Deletion> = [],
+  pub readonly deletions: List<NumberedFile> = [],  // the files that nobody needs any more
   pub readonly next_page: Int = 1,
   pub readonly next_file: Int = 1,
   pub readonly next_revision: Int = 1,
@@ -47,8 +47,8 @@ pub type Catalog {
   // The last commit that moved an album from or to each name, while an older session is open.
   album_moves: Map<Name, Commit> = Map(),
 
-  // Files that stay even once they're listed for deletion, for the commits that this catalog lacks.
-  pub readonly spared: Set<Deletion> = Set(),
+  // Missing commits' files, which stay even once they're listed for deletion (backups.stet).
+  pub readonly spared: Set<NumberedFile> = Set(),
 }
   claim every _, session in @sessions { session.snapshot <= @history.head }
 
@@ -697,26 +697,26 @@ fn Catalog.end(edit self, take ending: Ending) {
 }
 
 // Goes on without some of the store's commits, the last of which was `reached`. Later commits use
-// none of their numbers, and none of the `foreign` files is overwritten or deleted.
-pub fn Catalog.go_back_from(edit self, reached: Commit, foreign: Set<Deletion>) {
+// none of their numbers, and no file in `to_keep` is overwritten or deleted.
+pub fn Catalog.go_back_from(edit self, reached: Commit, to_keep: Set<NumberedFile>) {
   claim @history.next_commit() > reached
   claim every id: Int {
-    if foreign.has(:page(id)) {
+    if to_keep.has(:page(id)) {
       id < @next_page and (id >= old @next_page or @spared.has(:page(id)))
     }
   }
 
   claim every id: Int {
-    if foreign.has(:file(id)) and id < @next_file { @spared.has(:file(id)) }
+    if to_keep.has(:file(id)) and id < @next_file { @spared.has(:file(id)) }
   }
 
   // It can only come to list a file whose number it has given out.
-  @spared = foreign.filter(file => match file {
+  @spared = to_keep.filter(file => match file {
     :page(id) => id < @next_page
     :file(id) => id < @next_file
   })
 
-  pages = foreign.filter_map(file => if file is :page(id) { id } else { none })
+  pages = to_keep.filter_map(file => if file is :page(id) { id } else { none })
   if pages.max() is some(last) { @next_page = max(@next_page, last + 1) }
   @history.go_back_from(reached)
   proof keeping.after_release(old self, self)
@@ -724,7 +724,7 @@ pub fn Catalog.go_back_from(edit self, reached: Commit, foreign: Set<Deletion>) 
 }
 
 // Takes the actions that are done off the list.
-pub fn Catalog.finish(edit self, published: Set<Address>, deleted: Set<Deletion>) {
+pub fn Catalog.finish(edit self, published: Set<Address>, deleted: Set<NumberedFile>) {
   claim every deletion in old @deletions { @deletions.has(deletion) == not deleted.has(deletion) }
   claim every address, _ in old @publications {
     @publications.has(address) == not published.has(address)

@@ -12,11 +12,12 @@ import ./vault
 const prefix: Str = "last-commit-"
 
 // Catalogs with different commits can reach the same number, so the file has the stamps of two.
-// An older build's marker has none.
+// They differ only if the store has gone back since this commit. An older build's marker has
+// neither, and going back from one of those gives it just `in_use`.
 pub data Marker {
   commit: Commit,
-  first: Text? = none,   // of the catalog that this commit saved
-  in_use: Text? = none,  // another, if the store has gone back since
+  committed: Text? = none,  // of the catalog that this commit saved
+  in_use: Text? = none,     // of the catalog that the store has gone on from
 }
 
 // The same for two histories just if they have the same pages, and have gone back alike.
@@ -33,17 +34,36 @@ fn stamp(history: History) -> Text {
 
 // Whether this history has every marked commit, or else is the one that the store has gone on from.
 pub fn Marker.accepts(self, history: History) -> Bool {
-  if history.reached() != @commit { return history.reached() > @commit }
+  if history.reached() < @commit { return false }
+
+  // Its last commit has yet to be marked.
+  if history.reached() > @commit { return true }
+
+  // Where there's no stamp to compare, the number has to do.
+  in_use = @in_use else return true
   its = stamp(history)
-  @in_use is none or @in_use == its or (not history.has_gone_back() and (@first else its) == its)
+  if its == in_use { return true }
+
+  // So another catalog has been put in its place. One that has ever gone back lacks a commit. Any
+  // other has them all, unless its last was never marked, and that number was then used again.
+  if history.has_gone_back() { return false }
+  committed = @committed else return true
+  its == committed
 }
 
 // The marker that takes this one's place when the store goes on from this history.
 pub fn Marker.following(self, history: History) -> Marker {
+  // A store has no marker until its first commit.
   if history.reached() == 0 { return self }
+
+  // Going back makes no commit, so it leaves the stamp by which the newer catalog is known.
+  is_new_commit = history.reached() > @commit
   in_use = stamp(history)
-  is_first = history.reached() > @commit or not history.has_gone_back()
-  Marker { commit: history.reached(), first: if is_first { in_use } else { @first }, in_use }
+  if history.has_gone_back() and not is_new_commit {
+    return Marker { commit: history.reached(), committed: @committed, in_use }
+  }
+
+  Marker { commit: history.reached(), committed: in_use, in_use }
 }
 
 // No store reaches a number beyond a Size, and one that did would leave none for the next commit.
@@ -60,7 +80,7 @@ pub fn read(top: io.Folder) -> Marker {
   text = top.read(path).utf8_lossy()
   match text.words().list() {
     [number, in_use] if number.to_int() == commit => Marker { commit, in_use }
-    [number, in_use, first] if number.to_int() == commit => Marker { commit, first, in_use }
+    [number, in_use, committed] if number.to_int() == commit => Marker { commit, committed, in_use }
     else => Marker { commit }
   }
 }
@@ -69,7 +89,7 @@ pub fn read(top: io.Folder) -> Marker {
 pub fn write(top: io.Folder, marker: Marker, edit findings: List<Finding>) {
   wanted = "{prefix}{marker.commit}"
   if not vault.is_file(top, wanted) { found.remove_or_set_aside(top, wanted, edit findings) }
-  top.save(wanted, "{marker.commit} {marker.in_use else ""} {marker.first else ""}\n")
+  top.save(wanted, "{marker.commit} {marker.in_use else ""} {marker.committed else ""}\n")
   for name in top.list_names() {
     if name != wanted and commit_in(name) is not none {
       found.remove_or_set_aside(top, name, edit findings)

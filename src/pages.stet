@@ -7,7 +7,6 @@ import ./paging { are_new }
 import ./problems { Damage, Refusal }
 import ./records { Record, Records }
 import ./store { Store }
-import ./vault
 
 pub const folder: Str = "records"
 
@@ -18,22 +17,10 @@ Contents is Bytes { is_saved = true }
 
 pub fn path_of(id: Int) -> Text { "{folder}/{id}" }
 
-// The numbers of the files in the folder that aren't this catalog's pages, each with the ids of the
-// pictures on it. Another catalog may have given a page of its own the same number as one of these.
-pub fn foreign(turn: Store) -> Map<Int, List<Int>> {
-  history = turn.catalog.history
-  own = Set.of(history.albums.map((_, it) => it.page) + history.old_pages.map(kept => kept.page))
-  var found = Map<Int, List<Int>>()
-  if not vault.is_folder(turn.folder, folder) { return found }
-  for name in turn.folder.list_names(folder) {
-    id = Size.of(name.to_int() else continue) else continue
-    file = if vault.is_file(turn.folder, path_of(id)) { turn.folder.read(path_of(id)) } else { [] }
-    if own.has(Page { id, digest: sha256.sha256(file) }) { continue }
-    on_page = bytes.try_decode<Contents>(file)?.records else Map()
-    found[id] = on_page.filter_map((_, record) => record.file?.id)
-  }
-
-  found
+// Returns none unless these are a page's bytes.
+pub fn decode(file: [u8]) -> Records? {
+  contents = try bytes.try_decode<Contents>(file)
+  contents.records
 }
 
 pub fn read(turn: Store, page: Page) -> Records {
@@ -44,8 +31,7 @@ pub fn read(turn: Store, page: Page) -> Records {
   }
 
   if sha256.sha256(file) != page.digest { fail Damage.changed(path) }
-  contents = bytes.try_decode<Contents>(file) else fail Damage.changed(path)
-  contents.records
+  decode(file) else fail Damage.changed(path)
 }
 
 // Saves a new page for each of these albums that has records. Nothing refers to the pages until the

@@ -1,7 +1,7 @@
 // Carries out the catalog's list of pending actions. Each can be repeated, and leaves the list only
 // once its effect is durable, so a crash at any point just leaves work for the next command.
 import io
-import ./catalog { Deletion, Publication }
+import ./catalog { NumberedFile, Publication }
 import ./drafts
 import ./findings { Finding }
 import ./found
@@ -163,15 +163,15 @@ fn publish_all(
   published
 }
 
-pub fn path_of(deletion: Deletion) -> Text {
-  match deletion {
+pub fn path_of(file: NumberedFile) -> Text {
+  match file {
     :page(id) => pages.path_of(id)
     :file(id) => vault.path_of(id)
   }
 }
 
 // Returns the deletions that are done, and those whose files are to stay.
-fn delete_all(turn: Store, edit findings: List<Finding>) -> Set<Deletion> {
+fn delete_all(turn: Store, edit findings: List<Finding>) -> Set<NumberedFile> {
   claim before found.remove_or_set_aside(_, path, _) {
     any listed in turn.catalog.deletions {
       path == path_of(listed) and not turn.catalog.spared.has(listed)
@@ -181,7 +181,7 @@ fn delete_all(turn: Store, edit findings: List<Finding>) -> Set<Deletion> {
   claim never uses files except [found.remove_or_set_aside, io.Folder.sync_all]
 
   spared = Set.of(turn.catalog.deletions.filter(deletion => turn.catalog.spared.has(deletion)))
-  var deleted = Set<Deletion>()
+  var deleted = Set<NumberedFile>()
   for deletion in turn.catalog.deletions {
     if spared.has(deletion) { continue }
     found.remove_or_set_aside(turn.folder, path_of(deletion), edit findings) catch e {

@@ -1,7 +1,8 @@
 // The recover command: finishes or cancels what's pending, and looks for tampering.
 import file_trees
 import io
-import ./catalog { Catalog, Deletion, Publication }
+import ./backups
+import ./catalog { Publication }
 import ./findings { Finding }
 import ./found
 import ./gallery
@@ -65,7 +66,7 @@ fn tidy_up(path: Path, aborts_sessions: Bool, edit findings: List<Finding>) -> L
   var turn = store.open_to_recover(path)
   found.report(turn.folder, edit findings)
   make_way_for_folders(turn, edit findings)
-  if turn.has_older_catalog() { adopt_older_catalog(edit turn, edit findings) }
+  if turn.has_older_catalog() { backups.adopt_older_catalog(edit turn, edit findings) }
   findings.append(pending.settle(edit turn))
   if aborts_sessions { abort_sessions(edit turn, edit findings) }
   remove_leftovers(turn, edit findings) catch e { findings.push(:stuck(e)) }
@@ -88,42 +89,6 @@ fn make_way_for_folders(turn: Store, edit findings: List<Finding>) {
       findings.push(:unchecked(e))
     }
   }
-}
-
-// The pages of the later commits are the only copy of their records, and look just like those of a
-// commit that never happened. The catalog has to pass over them, and spare the pictures on them.
-fn adopt_older_catalog(edit turn: Store, edit findings: List<Finding>) {
-  findings.push(:went_back(turn.catalog.history.head, turn.marked.commit))
-
-  // Those commits may have linked files that this catalog would delete as uncommitted.
-  for id in uncommitted_ids(turn.catalog) {
-    path = vault.path_of(id)
-    if not vault.is_file(turn.folder, path) { continue }
-    findings.push(:copied_aside(path, found.copy_aside(turn.folder, path)))
-  }
-
-  var foreign = Set<Deletion>()
-  for page, pictures in pages.foreign(turn) {
-    foreign.add(:page(page))
-    for id in pictures { foreign.add(:file(id)) }
-  }
-
-  reached = turn.marked.commit
-  turn.change(catalog => catalog.go_back_from(reached, foreign))
-  turn.mark_last_commit(edit findings)
-}
-
-// The files that are staged, or are being copied.
-fn uncommitted_ids(catalog: Catalog) -> List<Int> {
-  var ids = List<Int>()
-  for _, session in catalog.sessions {
-    ids.append(session.changes.filter_map((_, change) => change.staged_file()?.id))
-    for transfer in session.transfers {
-      for index in 0..transfer.count { ids.push(transfer.first_id + index) }
-    }
-  }
-
-  ids
 }
 
 // Leaves a session that a living command is copying files for.
