@@ -1,8 +1,9 @@
 // A catalog that has been restored from a backup, and so is older than the rest of the store.
-import server/scenarios {
-  CommandResult, main_host, power_loss, read_file_bytes, start_command, write_file,
+import server/scenarios { CommandResult, power_loss, read_file_bytes, write_file }
+import ./studio {
+  all_ok, contents_of, delete, end_stall, failure, files_in, ok, photos, picture, start_stalled,
+  with_album,
 }
-import ./studio { all_ok, contents_of, delete, failure, files_in, ok, photos, picture, with_album }
 
 with scenarios
 
@@ -115,11 +116,9 @@ test "a store with no marker, or an older build's, gets one from the next comman
 test "a catalog that was backed up during a copy doesn't cost the picture that was then committed" {
   with_album(() => {
     ok("begin ann")
-    main_host().set_disk_fault(:stalled("card"))
-    copier = start_command("studio attach ann smith card/ann.jpg")
-    expect copier.wait_for_exit(10s) is none
+    copier = start_stalled("attach ann smith card/ann.jpg", at: "card")
     older = back_up("catalog")
-    main_host().set_disk_fault(:ok)
+    end_stall()
     expect copier.wait_for_exit(10s) == 0
     ok("commit ann")
     newer = back_up("catalog")
@@ -151,11 +150,9 @@ test "whenever the catalog was backed up, going on from it destroys no later com
   set_time_limit(120s)
   with_album(() => {
     ok("begin ann")
-    main_host().set_disk_fault(:stalled("card"))
-    copier = start_command("studio replace ann smith card/ann.jpg --as a.jpg")
-    expect copier.wait_for_exit(10s) is none
+    copier = start_stalled("replace ann smith card/ann.jpg --as a.jpg", at: "card")
     var backups: List<List<u8>> = [back_up("catalog")]
-    main_host().set_disk_fault(:ok)
+    end_stall()
     expect copier.wait_for_exit(10s) == 0
     for command in [
       "attach ann smith card/bob.jpg",

@@ -1,9 +1,9 @@
 // A commit's work on its pictures, which mustn't hold up other commands.
 import unix { SignalKind }
-import server/scenarios { main_host, start_command, write_file }
+import server/scenarios { main_host, write_file }
 import ./studio {
-  all_ok, chmod, contents_of, delete, edit_in_place, edit_keeping_time, files_in, gallery, ok,
-  photos, picture, save_over, with_album,
+  all_ok, chmod, contents_of, cover, delete, edit_keeping_time, end_stall, files_in, gallery, ok,
+  photos, picture, save_over, start_stalled, with_album,
 }
 
 with scenarios
@@ -17,11 +17,9 @@ fn commit_with_pictures_barred(page: Int) -> Text {
   }
 
   // It first reads this page once it has the lock. From then on, no picture can be opened.
-  main_host().set_disk_fault(:stalled("studio/records/{page}"))
-  committer = start_command("studio commit ann")
-  expect committer.wait_for_exit(10s) is none
+  committer = start_stalled("commit ann", at: "studio/records/{page}")
   main_host().edit_disk(disk => disk.ignores_modes = false)
-  main_host().set_disk_fault(:ok)
+  end_stall()
   expect committer.wait_for_exit(10s) == 0
   main_host().edit_disk(disk => disk.ignores_modes = true)
   committer.stderr()
@@ -54,28 +52,22 @@ test "a commit doesn't copy an album for having been moved by another commit fir
   with_album(() => {
     all_ok(["begin s", "create s spare", "commit s", "begin ann", "move ann smith jones"])
     all_ok(["remove ann spare", "begin bob", "move bob smith young", "commit bob"])
-    main_host().set_disk_fault(:stalled("studio/records/2"))
-    committer = start_command("studio commit ann")
-    expect committer.wait_for_exit(10s) is none
+    committer = start_stalled("commit ann", at: "studio/records/2")
     expect has_drafts() and files_in("studio/.drafts-1") == []
-    main_host().set_disk_fault(:ok)
+    end_stall()
     expect committer.wait_for_exit(10s) == 3
   })
 }
-
-const cover: Str = "studio/pictures/smith/a.jpg"
 
 // Stops Ann's commit between two of its copies, runs `meanwhile`, and sends the commit the signal
 // that this returns. Returns its exit code.
 fn commit_with_pause(meanwhile: fn() -> SignalKind) -> Int? {
   all_ok(["begin ann", "replace ann smith card/ann.jpg --as a.jpg"])
   ok("attach ann smith card/ann.jpg card/bob.jpg")
-  main_host().set_disk_fault(:stalled("studio/vault/5"))
-  committer = start_command("studio commit ann")
-  expect committer.wait_for_exit(10s) is none
+  committer = start_stalled("commit ann", at: "studio/vault/5")
   expect contents_of("studio/.drafts-1/3") == "Ann's a"
   committer.signal(:stop)
-  main_host().set_disk_fault(:ok)
+  end_stall()
   committer.signal(meanwhile())
   committer.wait_for_exit(10s)
 }
@@ -125,16 +117,14 @@ test "a commit keeps what's saved over a picture after it has read that" {
   with_album(() => {
     ok("begin ann")
     ok(each("replace ann smith card/ann.jpg --as a.jpg", "remove ann smith/a.jpg"))
-    main_host().set_disk_fault(:stalled("studio/records/1"))
-    committer = start_command("studio commit ann")
-    expect committer.wait_for_exit(10s) is none
+    committer = start_stalled("commit ann", at: "studio/records/1")
     if each(false, true) {
       save_over(cover, "first A")
     } else {
       edit_keeping_time(cover, "first A")
     }
 
-    main_host().set_disk_fault(:ok)
+    end_stall()
     expect committer.wait_for_exit(10s) == 0
     expect contents_of("studio/found/1/pictures/smith/a.jpg") == "first A"
   })

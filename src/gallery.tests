@@ -1,13 +1,11 @@
 import sim
 import server/scenarios { main_host, read_file_bytes, write_file }
 import ./studio {
-  all_ok, contents_of, delete, edit_all_outside_vault, edit_in_place, edit_keeping_time, failure,
-  files_in, ok, photos, picture, save_over, with_album,
+  all_ok, contents_of, cover, delete, edit_all_outside_vault, edit_in_place, edit_keeping_time,
+  failure, files_in, ok, photos, picture, save_over, with_album,
 }
 
 with scenarios
-
-const cover: Str = "studio/pictures/smith/a.jpg"
 
 test "pictures/ has the last commit's files, with or without hard links" {
   with_album(() => {

@@ -1,6 +1,7 @@
-import server/scenarios { main_host, start_command, write_file }
+import server/scenarios { write_file }
 import ./studio {
-  all_ok, chmod, failure, files_in, gallery, ok, photos, picture, with_album, with_empty_store,
+  all_ok, chmod, end_stall, failure, files_in, gallery, ok, photos, picture, start_stalled,
+  with_album, with_empty_store, with_two_albums,
 }
 
 with scenarios
@@ -142,17 +143,9 @@ test "a move conflicts with any other change to its record, unless it's to the s
   })
 }
 
-// The album jones is committed too, with c.jpg, and Ann and Bob have begun.
-fn with_two_albums(scene: fn()) {
-  with_album(() => {
-    all_ok(["begin s", "create s jones", "attach s jones card/ann.jpg --as c.jpg", "commit s"])
-    all_ok(["begin ann", "begin bob"])
-    scene()
-  })
-}
-
 test "moving an album conflicts with adding to it, whatever has its name by then" {
   with_two_albums(() => {
+    all_ok(["begin ann", "begin bob"])
     commands = each(
       "move ann smith young",
       "move ann smith young, create ann smith",
@@ -170,6 +163,7 @@ test "moving an album conflicts with adding to it, whatever has its name by then
 
 test "a picture doesn't go into an album that a later commit has made under a moved one's name" {
   with_two_albums(() => {
+    all_ok(["begin ann", "begin bob"])
     (command, exit_code) = each(("move ann smith young", 3), ("remove ann smith", 0))
     all_ok([command, "commit ann", "begin s", "create s smith", "commit s"])
     all_ok(["begin s", "attach s smith card/ann.jpg", "commit s", "attach bob smith card/bob.jpg"])
@@ -179,6 +173,7 @@ test "a picture doesn't go into an album that a later commit has made under a mo
 
 test "a move doesn't conflict with adding to an album that it leaves in place" {
   with_two_albums(() => {
+    all_ok(["begin ann", "begin bob"])
     all_ok(["move ann jones/c.jpg jones/d.jpg", "move ann smith spare", "move ann spare young"])
     all_ok(["create bob spare", "attach bob spare card/bob.jpg", "attach bob jones card/bob.jpg"])
     ok("move ann jones jones")
@@ -188,6 +183,7 @@ test "a move doesn't conflict with adding to an album that it leaves in place" {
 
 test "an older session can make an album under a name that moves have since used and left" {
   with_two_albums(() => {
+    all_ok(["begin ann", "begin bob"])
     all_ok(["move ann smith spare", "commit ann", "begin s", "move s spare young", "commit s"])
     all_ok(["create bob spare", "attach bob spare card/bob.jpg", "commit bob"])
   })
@@ -195,6 +191,7 @@ test "an older session can make an album under a name that moves have since used
 
 test "a file that's being copied doesn't go to another record that has taken its target's name" {
   with_two_albums(() => {
+    all_ok(["begin ann", "begin bob"])
     (attach, retouch) =
       ("attach ann smith card/ann.jpg", "replace ann smith card/ann.jpg --as a.jpg")
     (command, names, moved) = each<(Str, Str, Str?)>(
@@ -204,11 +201,9 @@ test "a file that's being copied doesn't go to another record that has taken its
     )
 
     ok("move ann {names}")
-    main_host().set_disk_fault(:stalled("card"))
-    copier = start_command("studio {command}")
-    expect copier.wait_for_exit(10s) is none
+    copier = start_stalled(command, at: "card")
     ok("move ann {names}")
-    main_host().set_disk_fault(:ok)
+    end_stall()
     expect copier.wait_for_exit(10s) == if moved is none { 0 } else { 1 }
     if moved is some(name) {
       expect copier.stderr() == "photos: this session moved {name} during the copy\n"

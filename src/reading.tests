@@ -1,10 +1,10 @@
 import shlex
 import sim
-import server/scenarios { main_host, read_file, start_command, write_file }
+import server/scenarios { read_file, write_file }
 import ./names { Name }
 import ./studio {
-  all_ok, contents_of, delete, edit_in_place, failure, files_in, make_link, ok, photos, with_album,
-  with_empty_store,
+  all_ok, contents_of, delete, edit_in_place, end_stall, failure, files_in, make_link, ok, photos,
+  start_stalled, with_album, with_empty_store,
 }
 
 with scenarios
@@ -74,11 +74,9 @@ test "a session exports an album that another has removed, though its own change
 test "an export whose session is aborted under it doesn't report tampering" {
   with_album(() => {
     all_ok(["begin reader", "begin ann", "remove ann smith", "commit ann"])
-    main_host().set_disk_fault(:stalled("studio/vault/1"))
-    exporter = start_command("studio export reader smith -o album")
-    expect exporter.wait_for_exit(10s) is none
+    exporter = start_stalled("export reader smith -o album", at: "studio/vault/1")
     ok("abort reader")
-    main_host().set_disk_fault(:ok)
+    end_stall()
     expect exporter.wait_for_exit(10s) == 1
     expect exporter.stderr() == "photos: no session named reader is open\n"
   })
@@ -103,11 +101,9 @@ test "an export leaves nothing if a picture is damaged, and overwrites nothing" 
 test "an export whose session replaces a staged picture under it doesn't report tampering" {
   with_album(() => {
     all_ok(["begin ann", "attach ann smith card/ann.jpg"])
-    main_host().set_disk_fault(:stalled("studio/vault/1"))
-    exporter = start_command("studio export ann smith -o album")
-    expect exporter.wait_for_exit(10s) is none
+    exporter = start_stalled("export ann smith -o album", at: "studio/vault/1")
     ok("replace ann smith card/bob.jpg --as ann.jpg")
-    main_host().set_disk_fault(:ok)
+    end_stall()
     expect exporter.wait_for_exit(10s) == 1
     expect exporter.stderr() == "photos: this session changed smith/ann.jpg during the export\n"
     expect files_in("album") == []

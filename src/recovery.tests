@@ -1,8 +1,9 @@
 import sim
-import server/scenarios { CommandResult, main_host, start_command, write_file }
+import server/scenarios { CommandResult, main_host, write_file }
 import ./studio {
-  all_ok, chmod, contents_of, delete, edit_in_place, edit_keeping_time, files_in, is_read_only,
-  make_link, move_behind_link, ok, photos, picture, save_over, with_album,
+  all_ok, chmod, contents_of, cover, delete, edit_in_place, edit_keeping_time, end_stall, files_in,
+  is_read_only, make_link, move_behind_link, ok, photos, picture, save_over, start_stalled,
+  with_album, with_two_albums,
 }
 
 with scenarios
@@ -78,8 +79,6 @@ test "a damaged page is reported, and other albums still work" {
     all_ok(["begin s", "create s jones", "commit s"])
   })
 }
-
-const cover: Str = "studio/pictures/smith/a.jpg"
 
 test "pictures that were deleted outside are reported and put back" {
   with_album(() => {
@@ -198,14 +197,12 @@ test "a commit during a recovery isn't taken for tampering" {
 test "recovery leaves a living copy and its session alone, and cancels one that has died" {
   with_album(() => {
     ok("begin ann")
-    main_host().set_disk_fault(:stalled("card"))
-    copier = start_command("studio attach ann smith card/ann.jpg card/bob.jpg")
-    expect copier.wait_for_exit(10s) is none
+    copier = start_stalled("attach ann smith card/ann.jpg card/bob.jpg", at: "card")
     expect ok("recover --abort-sessions") == ""
 
     is_killed = each(false, true)
     if is_killed { copier.signal(:kill) }
-    main_host().set_disk_fault(:ok)
+    end_stall()
     expect copier.wait_for_exit(10s) == if is_killed { 137 } else { 0 }
     expect ok("recover")
       == if is_killed { "canceled: an interrupted copy for session ann\n" } else { "" }
@@ -317,14 +314,6 @@ test "the wrong kind of thing at any of a store's names is reported, kept and go
     all_ok(["begin s", "replace s smith card/bob.jpg --as b.jpg", "commit s"])
     expect picture("smith/a.jpg") == "first a" and contents_of(cover) == "first a"
     expect contents_of("studio/pictures/smith/b.jpg") == "Bob's a"
-  })
-}
-
-// Commit 2 adds the album jones, with ann.jpg in the vault as 3.
-fn with_two_albums(scene: fn()) {
-  with_album(() => {
-    all_ok(["begin s", "create s jones", "attach s jones card/ann.jpg", "commit s"])
-    scene()
   })
 }
 

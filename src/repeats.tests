@@ -1,18 +1,19 @@
 // A command that's still running when its session ends, and the name is begun again.
 import sim
-import server/scenarios { HostProcess, main_host, start_command }
-import ./studio { all_ok, contents_of, delete, ok, photos, picture, with_album }
+import server/scenarios { HostProcess }
+import ./studio {
+  all_ok, contents_of, delete, end_stall, ok, photos, picture, start_stalled, with_album,
+}
 
 with scenarios
 
 // Returns a commit of Ann's session that has been stopped as it copies, while another committed.
 fn overtaken_repeat() -> HostProcess {
   all_ok(["begin ann", "attach ann smith card/ann.jpg card/bob.jpg"])
-  main_host().set_disk_fault(:stalled("studio/vault/4"))
-  repeat = start_command("studio commit ann")
-  expect repeat.wait_for_exit(10s) is none and contents_of("studio/.drafts-1/3") == "Ann's a"
+  repeat = start_stalled("commit ann", at: "studio/vault/4")
+  expect contents_of("studio/.drafts-1/3") == "Ann's a"
   repeat.signal(:stop)
-  main_host().set_disk_fault(:ok)
+  end_stall()
   expect ok("commit ann") == "committed 2\n"
   repeat
 }
@@ -50,15 +51,13 @@ test "wherever a command is paused after its first read, it leaves a later sessi
     (straggler, operation) = (each(Straggler.all), each(1..=160))
     name = straggler.command.words().get(1) else panic("each has a session")
     all_ok(["begin ann", "attach ann smith card/ann.jpg", straggler.before])
-    main_host().set_disk_fault(:stalled("studio/catalog"))
-    process = start_command("studio {straggler.command}")
-    expect process.wait_for_exit(10s) is none
+    process = start_stalled(straggler.command, at: "studio/catalog")
 
     (_, later) = sim.pause_at_file_operation(
       operation,
       1s,
       () => {
-        main_host().set_disk_fault(:ok)
+        end_stall()
         process.wait_for_exit(20s)
       },
       _ => {

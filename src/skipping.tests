@@ -2,6 +2,7 @@ import server/scenarios { main_host, write_file }
 import ./catalog
 import ./studio {
   all_ok, failure, files_in, gallery, ok, photos, picture, save_over, with_album, with_empty_store,
+  with_two_albums,
 }
 
 with scenarios
@@ -170,15 +171,6 @@ test "a new spelling is skipped if the old one stays, and only then" {
 
     overlap(anns, bobs)
     expect skipped_names() == names and files_in("studio/pictures").join(" ") == left
-  })
-}
-
-// Commit 2 adds the album jones, with c.jpg.
-fn with_two_albums(scene: fn()) {
-  with_album(() => {
-    write_file("card/c.jpg", "first c")
-    all_ok(["begin s", "create s jones", "attach s jones card/c.jpg", "commit s"])
-    scene()
   })
 }
 

@@ -1,12 +1,9 @@
-import io
-import server/scenarios { CommandResult, main_host, power_loss, start_command, write_file }
+import server/scenarios { CommandResult, main_host, power_loss, write_file }
 import ./names { Name }
 import ./pages
-import ./problems { Damage }
-import ./store { Store }
 import ./studio {
-  all_ok, chmod, contents_of, edit_in_place, failure, files_in, ok, photos, picture, with_album,
-  with_empty_store,
+  all_ok, chmod, contents_of, edit_in_place, edit_store, end_stall, failure, files_in, ok, photos,
+  picture, start_stalled, with_album, with_empty_store,
 }
 
 with scenarios
@@ -46,12 +43,10 @@ test "a twin of a name that's being copied is refused" {
   with_album(() => {
     all_ok(["begin ann", "begin bob"])
     write_file("ANN.JPG", "another")
-    main_host().set_disk_fault(:stalled("card"))
-    copier = start_command("studio attach ann smith card/ann.jpg")
-    expect copier.wait_for_exit(10s) is none
+    copier = start_stalled("attach ann smith card/ann.jpg", at: "card")
     expect photos("attach {each("ann", "bob")} smith ANN.JPG")
       == clash("smith/ANN.JPG", "smith/ann.jpg")
-    main_host().set_disk_fault(:ok)
+    end_stall()
     expect copier.wait_for_exit(10s) == 0
   })
 }
@@ -72,17 +67,6 @@ test "names are looked up exactly, and other letters and other albums aren't com
       == failure(1, "there's no record smith/A.JPG")
     ok("commit ann")
     expect photos("show SMITH") == failure(1, "there's no record SMITH")
-  })
-}
-
-fn edit_store(work: fn(edit Store) fails io.Error | Damage | Refusal) {
-  main_host().run_function(() => {
-    {
-      var turn = store.open_to_write("studio")
-      work(edit turn)
-    } catch _ {
-      panic("couldn't edit the store")
-    }
   })
 }
 

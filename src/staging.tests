@@ -1,7 +1,7 @@
-import server/scenarios { main_host, read_file, start_command, write_file }
+import server/scenarios { main_host, read_file, write_file }
 import ./studio {
-  all_ok, delete, edit_in_place, edit_keeping_time, failure, files_in, ok, photos, picture,
-  with_album,
+  all_ok, delete, edit_in_place, edit_keeping_time, end_stall, failure, files_in, ok, photos,
+  picture, start_stalled, with_album,
 }
 
 with scenarios
@@ -116,9 +116,7 @@ test "a copy that fills the disk gives the space back" {
 test "during a copy, other sessions carry on, its name is reserved, and its session can't end" {
   with_album(() => {
     all_ok(["begin ann", "begin bob"])
-    main_host().set_disk_fault(:stalled("card"))
-    copier = start_command("studio attach ann smith card/ann.jpg")
-    expect copier.wait_for_exit(10s) is none
+    copier = start_stalled("attach ann smith card/ann.jpg", at: "card")
 
     write_file("ann.jpg", "another")
     expect photos("attach bob smith ann.jpg")
@@ -129,7 +127,7 @@ test "during a copy, other sessions carry on, its name is reserved, and its sess
 
     is_killed = each(false, true)
     if is_killed { copier.signal(:kill) }
-    main_host().set_disk_fault(:ok)
+    end_stall()
     expect copier.wait_for_exit(10s) == if is_killed { 137 } else { 0 }
     ok("commit ann")
     expect files_in("studio/vault").join(" ") == if is_killed { "2 4" } else { "2 3 4" }
@@ -150,16 +148,14 @@ test "a staged file that was tampered with isn't committed, and can be staged ag
 test "a copy whose first file is deleted while it reads the second stages nothing" {
   with_album(() => {
     ok("begin ann")
-    main_host().set_disk_fault(:stalled("card/bob.jpg"))
-    copier = start_command("studio attach ann smith card/ann.jpg card/bob.jpg")
-    expect copier.wait_for_exit(10s) is none
+    copier = start_stalled("attach ann smith card/ann.jpg card/bob.jpg", at: "card/bob.jpg")
     delete("studio/vault/3")
 
     // Another command would cancel the copy and delete the second file too. The simulated disk then
     // fails that file's sync, before the copier has found out why.
     is_canceled = each(false, true)
     if is_canceled { ok("begin bob") }
-    main_host().set_disk_fault(:ok)
+    end_stall()
     expect copier.wait_for_exit(10s) == if is_canceled { 5 } else { 4 }
 
     ok("commit ann")
@@ -180,14 +176,12 @@ test "a staged file that was edited and kept its size and time doesn't replace a
 test "a commit reads its pictures with the store unlocked, and notices an edit to one it has read" {
   with_album(() => {
     all_ok(["begin ann", "attach ann smith card/ann.jpg card/bob.jpg"])
-    main_host().set_disk_fault(:stalled("studio/vault/4"))
-    committer = start_command("studio commit ann")
-    expect committer.wait_for_exit(10s) is none
+    committer = start_stalled("commit ann", at: "studio/vault/4")
     all_ok(["begin bob", "set bob smith title Vows", "commit bob"])
 
     is_edited = each(false, true)
     if is_edited { edit_keeping_time("studio/vault/3", "Ann's A") }
-    main_host().set_disk_fault(:ok)
+    end_stall()
     expect committer.wait_for_exit(10s) == if is_edited { 4 } else { 0 }
   })
 }

@@ -2,8 +2,15 @@
 import file_details
 import io
 import system { any_path }
-import server/scenarios { CommandResult, main_host, read_file, run_command, wait }
+import server/scenarios {
+  CommandResult, HostProcess, main_host, read_file, run_command, start_command, wait, write_file,
+}
 import ./main
+import ./problems { Damage, Refusal }
+import ./store { Store }
+
+// The first picture that `with_album` publishes.
+pub const cover: Str = "studio/pictures/smith/a.jpg"
 
 // Runs a scene on a machine that has a few pictures on a card, and no store yet.
 pub fn with_machine(scene: fn()) {
@@ -31,6 +38,15 @@ pub fn with_album(scene: fn()) {
   })
 }
 
+// Commit 2 adds the album jones, with c.jpg in the vault as 3.
+pub fn with_two_albums(scene: fn()) {
+  with_album(() => {
+    write_file("card/c.jpg", "first c")
+    all_ok(["begin s", "create s jones", "attach s jones card/c.jpg", "commit s"])
+    scene()
+  })
+}
+
 pub fn photos(command: Str) -> CommandResult { run_command("studio {command}") }
 
 // Runs a command that has to succeed with no warning, and returns what it printed.
@@ -53,6 +69,29 @@ pub fn all_ok(commands: [Str]) {
 pub fn picture(arguments: Str) -> Text? {
   ok("get {arguments} -o got")
   read_file("got")
+}
+
+// Starts a command, which has to be left waiting for a file at or below the path `at`. So is any
+// other that uses one, until `end_stall`.
+pub fn start_stalled(command: Str, at: Str) -> HostProcess {
+  main_host().set_disk_fault(:stalled(at))
+  process = start_command("studio {command}")
+  expect (command, process.wait_for_exit(10s)) == (command, none)
+  process
+}
+
+pub fn end_stall() { main_host().set_disk_fault(:ok) }
+
+// Changes the store without a command's checks, as an older build may have.
+pub fn edit_store(work: fn(edit Store) fails io.Error | Damage | Refusal) {
+  main_host().run_function(() => {
+    {
+      var turn = store.open_to_write("studio")
+      work(edit turn)
+    } catch _ {
+      panic("couldn't edit the store")
+    }
+  })
 }
 
 // The helpers below go through the file system, as another program would. A scene's own

@@ -1,7 +1,7 @@
 // Commands that keep arriving mustn't keep another from its turn at the store.
 import tasks
-import server/scenarios { main_host, start_command, wait }
-import ./studio { all_ok, chmod, delete, ok, with_album }
+import server/scenarios { main_host, wait }
+import ./studio { all_ok, chmod, delete, end_stall, ok, start_stalled, with_album }
 
 with scenarios
 
@@ -61,11 +61,9 @@ test "writes that keep arriving shut out no command that reads" {
 test "readers run side by side" {
   with_album(() => {
     all_ok(["begin s", "create s jones", "commit s"])
-    main_host().set_disk_fault(:stalled("studio/records/1"))
-    reader = start_command("studio show smith")
-    expect reader.wait_for_exit(10s) is none
+    reader = start_stalled("show smith", at: "studio/records/1")
     ok("show jones")
-    main_host().set_disk_fault(:ok)
+    end_stall()
     expect reader.wait_for_exit(10s) == 0
   })
 }

@@ -1,13 +1,12 @@
 // Stores from older builds, which put hard links to the vault in pictures/ and found/.
 import server/scenarios { CommandResult, main_host, power_loss }
 import ./studio {
-  all_ok, chmod, contents_of, edit_all_outside_vault, edit_keeping_time, files_in, is_read_only,
-  make_hard_link, ok, photos, picture, with_album,
+  all_ok, chmod, contents_of, cover, edit_all_outside_vault, edit_keeping_time, files_in,
+  is_read_only, make_hard_link, ok, photos, picture, with_album,
 }
 
 with scenarios
 
-const cover: Str = "studio/pictures/smith/a.jpg"
 const updated_a: Str = "finished: updated pictures/smith/a.jpg\n"
 const updated_b: Str = "finished: updated pictures/smith/b.jpg\n"
 
