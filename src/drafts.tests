@@ -78,14 +78,14 @@ fn has_drafts() -> Bool {
 
 test "others go on while a commit copies, and however it ends, it leaves no copy behind" {
   with_album(() => {
-    (commands, exit_code, shown) = each(
-      ("recover", 0, "Ann's a"),
-      ("abort ann", 1, "first a"),
-      ("begin bob, replace bob smith card/bob.jpg --as a.jpg, commit bob", 3, "Bob's a"),
+    (commands, exit_code, shown) = each<(List<Text>, Int, Str)>(
+      (["recover"], 0, "Ann's a"),
+      (["abort ann"], 1, "first a"),
+      (["begin bob", "replace bob smith card/bob.jpg --as a.jpg", "commit bob"], 3, "Bob's a"),
     )
 
     expect commit_with_pause(() => {
-      for command in commands.split(',') { ok(command) }
+      all_ok(commands)
       :cont
     }) == exit_code
 

@@ -146,15 +146,15 @@ test "a move conflicts with any other change to its record, unless it's to the s
 test "moving an album conflicts with adding to it, whatever has its name by then" {
   with_two_albums(() => {
     all_ok(["begin ann", "begin bob"])
-    commands = each(
-      "move ann smith young",
-      "move ann smith young, create ann smith",
-      "move ann smith young, move ann young smith",
-      "move ann smith jones jones smith",
-      "remove ann smith, move ann jones smith",
+    commands = each<List<Text>>(
+      ["move ann smith young"],
+      ["move ann smith young", "create ann smith"],
+      ["move ann smith young", "move ann young smith"],
+      ["move ann smith jones jones smith"],
+      ["remove ann smith", "move ann jones smith"],
     )
 
-    for command in commands.split(',') { ok(command) }
+    all_ok(commands)
     all_ok(["create bob spare", "attach bob spare card/bob.jpg"])
     ok(each("attach bob smith card/bob.jpg", "move bob spare/bob.jpg smith/bob.jpg"))
     expect commit_both() == 3 and ok("recover") == ""

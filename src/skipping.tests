@@ -37,10 +37,9 @@ test "a retouch of two pictures commits the one that nobody has rated meanwhile"
   })
 }
 
-// Ann and Bob begin together, and run their commands, which have commas between them. Bob commits.
-fn overlap(anns: Str, bobs: Str) {
-  all_ok(["begin ann", "begin bob"])
-  for command in "{anns}, {bobs}, commit bob".split(',') { ok(command) }
+// Ann and Bob begin together, and run their commands. Bob commits.
+fn overlap(anns: [Text], bobs: [Text]) {
+  all_ok(["begin ann", "begin bob"] + anns + bobs + ["commit bob"])
 }
 
 // Commits the rest of Ann's session, which has to leave no file over. Returns the skipped names.
@@ -52,10 +51,11 @@ fn skipped_names() -> Text {
 
 test "a skipped record stays as the other session left it, and skipping all makes no commit" {
   with_album(() => {
-    overlap(
-      each("set ann smith/a.jpg note A", "replace ann smith card/a.jpg", "remove ann smith/a.jpg"),
-      each("set bob smith/a.jpg stars 5", "replace bob smith card/a.jpg", "remove bob smith/a.jpg"),
-    )
+    anns =
+      each("set ann smith/a.jpg note A", "replace ann smith card/a.jpg", "remove ann smith/a.jpg")
+    bobs =
+      each("set bob smith/a.jpg stars 5", "replace bob smith card/a.jpg", "remove bob smith/a.jpg")
+    overlap([anns], [bobs])
 
     before = (ok("show smith"), gallery())
     expect skipped_names() == "smith/a.jpg" and ok("status") == "last commit: 2\n"
@@ -67,8 +67,8 @@ test "a skipped record stays as the other session left it, and skipping all make
 test "a clash on an album's fields doesn't hold back its pictures" {
   with_album(() => {
     overlap(
-      "set ann smith note A, remove ann smith/a.jpg, attach ann smith card/ann.jpg",
-      "set bob smith title B",
+      ["set ann smith note A", "remove ann smith/a.jpg", "attach ann smith card/ann.jpg"],
+      ["set bob smith title B"],
     )
 
     expect skipped_names() == "smith"
@@ -82,8 +82,12 @@ test "a picture that was added to an album that has gone or been moved is skippe
     (more, names) =
       each(("status", "smith/ann.jpg"), ("set ann smith note A", "smith smith/ann.jpg"))
     overlap(
-      "attach ann smith card/ann.jpg, create ann young, {more}",
-      each("remove bob smith", "move bob smith jones", "move bob smith jones, create bob smith"),
+      ["attach ann smith card/ann.jpg", "create ann young", more],
+      each<List<Text>>(
+        ["remove bob smith"],
+        ["move bob smith jones"],
+        ["move bob smith jones", "create bob smith"],
+      ),
     )
 
     before = gallery()
@@ -101,7 +105,7 @@ test "a removed album stays, with only the pictures that another session changed
       ("remove bob smith", "smith smith/a.jpg smith/b.jpg", "", ""),
     )
 
-    overlap("remove ann smith", bobs)
+    overlap(["remove ann smith"], [bobs])
     expect skipped_names() == names and ok("list") == albums and gallery().join(", ") == left
   })
 }
@@ -111,8 +115,8 @@ test "the list is in the order of whole names' bytes, and is printed again whate
     all_ok(["begin s", "create s smith-2", "create s é", "create s Young", "commit s"])
     names: List<Text> = ["é", "smith/b.jpg", "smith-2", "smith", "Young"]
     overlap(
-      names.map(name => "set ann {name} note A").join(",") + ", create ann jones",
-      names.map(name => "set bob {name} note B").join(","),
+      names.map(name => "set ann {name} note A") + ["create ann jones"],
+      names.map(name => "set bob {name} note B"),
     )
 
     printed = names.reversed().map(name => "skipped {name}\n").join("") + "committed 4\n"
@@ -127,7 +131,7 @@ test "the list is in the order of whole names' bytes, and is printed again whate
 
 test "the option doesn't bring back a session that has been aborted" {
   with_album(() => {
-    overlap("remove ann smith", "set bob smith title B")
+    overlap(["remove ann smith"], ["set bob smith title B"])
     _ = photos(each("commit ann", "abort ann"))
     refusal = photos("commit ann")
     expect refusal.exit_code != 0 and photos("commit ann --skip-conflicts") == refusal
@@ -138,8 +142,8 @@ test "the option doesn't bring back a session that has been aborted" {
 test "a damaged staged file only stops the commit if it isn't skipped, and nothing is skipped then" {
   with_album(() => {
     overlap(
-      "replace ann smith card/ann.jpg --as a.jpg, attach ann smith card/ann.jpg",
-      "set bob smith/a.jpg stars 5",
+      ["replace ann smith card/ann.jpg --as a.jpg", "attach ann smith card/ann.jpg"],
+      ["set bob smith/a.jpg stars 5"],
     )
 
     save_over("studio/vault/4", "spoiled")
@@ -155,8 +159,8 @@ test "a damaged staged file only stops the commit if it isn't skipped, and nothi
 test "a new spelling is skipped if the old one stays, and only then" {
   with_album(() => {
     main_host().edit_disk(disk => disk.ignores_case = each(true, false))
-    respell = "remove ann smith/a.jpg, attach ann smith card/ann.jpg --as A.JPG"
-    remake = "remove ann smith, create ann SMITH, attach ann SMITH card/ann.jpg"
+    respell: List<Text> = ["remove ann smith/a.jpg", "attach ann smith card/ann.jpg --as A.JPG"]
+    remake: List<Text> = ["remove ann smith", "create ann SMITH", "attach ann SMITH card/ann.jpg"]
     (anns, bobs, names, left) = each(
       (
         respell,
@@ -169,22 +173,25 @@ test "a new spelling is skipped if the old one stays, and only then" {
       (remake, "remove bob smith", "smith smith/a.jpg smith/b.jpg", "SMITH/ann.jpg"),
     )
 
-    overlap(anns, bobs)
+    overlap(anns, [bobs])
     expect skipped_names() == names and files_in("studio/pictures").join(" ") == left
   })
 }
 
 test "a picture's move is skipped under both names, whatever else was done to it" {
   with_album(() => {
-    overlap(
-      each(
-        "move ann smith/a.jpg smith/x",
-        "move ann smith/a.jpg smith/y, move ann smith/y smith/x, set ann smith/x note A",
-        "replace ann smith card/ann.jpg --as a.jpg, move ann smith/a.jpg smith/x",
-        "move ann smith/a.jpg smith/x, replace ann smith card/ann.jpg --as x",
-      ) + ", move ann smith/b.jpg smith/z, replace ann smith card/ann.jpg --as z",
-      each("set bob smith/a.jpg stars 5", "remove bob smith/a.jpg", "move bob smith/a.jpg smith/m"),
+    anns = each<List<Text>>(
+      ["move ann smith/a.jpg smith/x"],
+      ["move ann smith/a.jpg smith/y", "move ann smith/y smith/x", "set ann smith/x note A"],
+      ["replace ann smith card/ann.jpg --as a.jpg", "move ann smith/a.jpg smith/x"],
+      ["move ann smith/a.jpg smith/x", "replace ann smith card/ann.jpg --as x"],
     )
+
+    bobs =
+      each("set bob smith/a.jpg stars 5", "remove bob smith/a.jpg", "move bob smith/a.jpg smith/m")
+    overlap(anns + ["move ann smith/b.jpg smith/z", "replace ann smith card/ann.jpg --as z"], [
+      bobs,
+    ])
 
     others = gallery().filter(file => file != "smith/b.jpg: first b")
     expect skipped_names() == "smith/a.jpg smith/x" and gallery() == others + ["smith/z: Ann's a"]
@@ -194,8 +201,8 @@ test "a picture's move is skipped under both names, whatever else was done to it
 test "a picture stays in its old album if it can't go to its new one" {
   with_two_albums(() => {
     overlap(
-      "move ann smith/a.jpg jones/a.jpg, remove ann smith",
-      each("remove bob jones", "move bob jones young, create bob jones"),
+      ["move ann smith/a.jpg jones/a.jpg", "remove ann smith"],
+      each<List<Text>>(["remove bob jones"], ["move bob jones young", "create bob jones"]),
     )
 
     expect skipped_names() == "jones/a.jpg smith smith/a.jpg"
@@ -205,13 +212,13 @@ test "a picture stays in its old album if it can't go to its new one" {
 
 test "one clash skips a whole swap or shift" {
   with_two_albums(() => {
-    (anns, names) = each(
-      ("move ann smith/a.jpg smith/b.jpg smith/b.jpg smith/a.jpg", "smith/a.jpg smith/b.jpg"),
-      ("move ann smith/a.jpg smith/b.jpg smith/b.jpg smith/x", "smith/a.jpg smith/b.jpg smith/x"),
-      ("remove ann smith/b.jpg, move ann smith/a.jpg smith/b.jpg", "smith/a.jpg smith/b.jpg"),
+    (anns, names) = each<(List<Text>, Str)>(
+      (["move ann smith/a.jpg smith/b.jpg smith/b.jpg smith/a.jpg"], "smith/a.jpg smith/b.jpg"),
+      (["move ann smith/a.jpg smith/b.jpg smith/b.jpg smith/x"], "smith/a.jpg smith/b.jpg smith/x"),
+      (["remove ann smith/b.jpg", "move ann smith/a.jpg smith/b.jpg"], "smith/a.jpg smith/b.jpg"),
     )
 
-    overlap("{anns}, remove ann jones", "set bob smith/{each("a", "b")}.jpg stars 5")
+    overlap(anns + ["remove ann jones"], ["set bob smith/{each("a", "b")}.jpg stars 5"])
     expect skipped_names() == names
     expect gallery() == ["smith/a.jpg: first a", "smith/b.jpg: first b"]
   })
@@ -220,11 +227,11 @@ test "one clash skips a whole swap or shift" {
 test "a skipped move doesn't hold back a picture that has only passed through one of its names" {
   with_album(() => {
     overlap(
-      "move ann smith/a.jpg smith/x, " + each(
-        "attach ann smith card/ann.jpg --as a.jpg, move ann smith/a.jpg smith/y",
-        "move ann smith/x smith/y, remove ann smith/y, attach ann smith card/ann.jpg --as y",
+      ["move ann smith/a.jpg smith/x"] + each<List<Text>>(
+        ["attach ann smith card/ann.jpg --as a.jpg", "move ann smith/a.jpg smith/y"],
+        ["move ann smith/x smith/y", "remove ann smith/y", "attach ann smith card/ann.jpg --as y"],
       ),
-      "set bob smith/a.jpg stars 5",
+      ["set bob smith/a.jpg stars 5"],
     )
 
     expect not skipped_names().contains("smith/y")
@@ -234,25 +241,27 @@ test "a skipped move doesn't hold back a picture that has only passed through on
 
 test "an album is moved whole or not at all, and what was meant for it goes into no other" {
   with_two_albums(() => {
-    (anns, names) = each(
+    (anns, names) = each<(List<Text>, Str)>(
       (
-        "move ann smith young, attach ann young card/ann.jpg",
+        ["move ann smith young", "attach ann young card/ann.jpg"],
         "young young/a.jpg young/ann.jpg young/b.jpg",
       ),
-      ("move ann smith young, create ann smith", "young young/a.jpg young/b.jpg"),
-      ("move ann smith jones jones smith", "jones jones/a.jpg jones/b.jpg jones/c.jpg smith/c.jpg"),
-      ("move ann smith SMITH", "SMITH SMITH/a.jpg SMITH/b.jpg"),
+      (["move ann smith young", "create ann smith"], "young young/a.jpg young/b.jpg"),
+      (
+        ["move ann smith jones jones smith"],
+        "jones jones/a.jpg jones/b.jpg jones/c.jpg smith/c.jpg",
+      ),
+      (["move ann smith SMITH"], "SMITH SMITH/a.jpg SMITH/b.jpg"),
     )
 
-    overlap(
-      "{anns}, create ann spare",
+    overlap(anns + ["create ann spare"], [
       each(
         "set bob smith title B",
         "set bob smith/a.jpg stars 5",
         "attach bob smith card/bob.jpg",
         "move bob smith other",
       ),
-    )
+    ])
 
     (albums, files) = (ok("list"), gallery())
     all_names = "{names} smith smith/a.jpg smith/b.jpg".words().list().sorted().join(" ")
@@ -263,8 +272,8 @@ test "an album is moved whole or not at all, and what was meant for it goes into
 test "an album's move goes ahead without a picture that another session has taken out of it" {
   with_two_albums(() => {
     overlap(
-      "move ann smith young",
-      each("remove bob smith/a.jpg", "move bob smith/a.jpg jones/a.jpg"),
+      ["move ann smith young"],
+      [each("remove bob smith/a.jpg", "move bob smith/a.jpg jones/a.jpg")],
     )
     expect skipped_names() == "smith/a.jpg young/a.jpg" and ok("list") == "jones\nyoung\n"
     expect gallery().filter(file => not file.starts_with("jones/")) == ["young/b.jpg: first b"]
@@ -274,7 +283,7 @@ test "an album's move goes ahead without a picture that another session has take
 test "a move that was skipped doesn't conflict with a third session" {
   with_album(() => {
     all_ok(["begin cy", "attach cy smith card/bob.jpg"])
-    overlap("move ann smith young, create ann spare", "set bob smith title B")
+    overlap(["move ann smith young", "create ann spare"], ["set bob smith title B"])
     all_ok(["commit ann --skip-conflicts", "commit cy"])
     expect picture("smith/bob.jpg") == "Bob's a"
   })
@@ -289,8 +298,8 @@ test "an older build's moves of pictures are told apart by their files, or else 
     )
 
     overlap(
-      "move ann smith/a.jpg smith/x smith/b.jpg smith/z, replace ann jones card/c.jpg",
-      "set bob smith/a.jpg stars 5",
+      ["move ann smith/a.jpg smith/x smith/b.jpg smith/z", "replace ann jones card/c.jpg"],
+      ["set bob smith/a.jpg stars 5"],
     )
 
     for name in replaced.words() { ok("replace ann smith card/ann.jpg --as {name}") }
@@ -302,7 +311,7 @@ test "an older build's moves of pictures are told apart by their files, or else 
 
 test "an older build's moves of albums are skipped together, with those that follow them" {
   with_two_albums(() => {
-    overlap("move ann smith young, create ann spare", "set bob smith title B")
+    overlap(["move ann smith young", "create ann spare"], ["set bob smith title B"])
     catalog.downgrade_session("ann", :without_origins)
     ok("move ann jones other")
     before = gallery()
@@ -315,7 +324,7 @@ test "an older build's moves of albums are skipped together, with those that fol
 
 test "an older build's session needs no guesses if this build makes all of its moves" {
   with_two_albums(() => {
-    overlap("create ann spare", "set bob smith title B")
+    overlap(["create ann spare"], ["set bob smith title B"])
     catalog.downgrade_session("ann", :without_origins)
     all_ok(["move ann smith young", "move ann jones other"])
     expect skipped_names() == "smith smith/a.jpg smith/b.jpg young young/a.jpg young/b.jpg"
@@ -330,7 +339,10 @@ test "a picture that was removed from a moved album stays if the move is skipped
     all_ok(["set s smith/2.jpg stars 5", "commit s"])
     for title in ["a", "b"] { all_ok(["begin s", "set s smith title {title}", "commit s"]) }
 
-    overlap("move ann smith jones, remove ann jones/2.jpg", "set bob smith title 'The Smiths'")
+    overlap(
+      ["move ann smith jones", "remove ann jones/2.jpg"],
+      ["set bob smith title 'The Smiths'"],
+    )
     expect ok("commit ann --skip-conflicts") == """
       skipped jones
       skipped jones/3.jpg
@@ -356,18 +368,18 @@ test "a picture that was removed from a moved album stays if the move is skipped
 }
 
 // What Ann may do before or after she moves smith to young, where the album is at `it`.
-fn side_work(it: Str) -> List<Text> {
+fn side_work(it: Str) -> List<List<Text>> {
   [
-    "status",
-    "remove ann {it}/b.jpg",
-    "move ann {it}/b.jpg jones/b.jpg",
-    "move ann jones/c.jpg {it}/c.jpg",
-    "replace ann {it} card/ann.jpg --as a.jpg",
-    "attach ann {it} card/ann.jpg",
-    "remove ann {it}",
-    "create ann {it}",
-    "remove ann {it}, create ann {it}",
-    "move ann {it} other",
+    ["status"],
+    ["remove ann {it}/b.jpg"],
+    ["move ann {it}/b.jpg jones/b.jpg"],
+    ["move ann jones/c.jpg {it}/c.jpg"],
+    ["replace ann {it} card/ann.jpg --as a.jpg"],
+    ["attach ann {it} card/ann.jpg"],
+    ["remove ann {it}"],
+    ["create ann {it}"],
+    ["remove ann {it}", "create ann {it}"],
+    ["move ann {it} other"],
   ]
 }
 
@@ -378,8 +390,8 @@ test "when an album's move is skipped, the commit changes nothing under either n
     all_ok(["begin s", "create s {taken}", "attach s {taken} card/b.jpg", "commit s"])
     all_ok(["begin ann", "begin bob", "remove ann {taken}"])
     work = each(side_work("smith") + side_work("young"))
-    move = "move ann smith young"
-    for command in each("{work}, {move}", "{move}, {work}").split(',') {
+    move: List<Text> = ["move ann smith young"]
+    for command in each(work + move, move + work) {
       if photos(command).exit_code != 0 { return }
     }
 
@@ -395,8 +407,8 @@ test "when an album's move is skipped, the commit changes nothing under either n
 test "a skipped move of an album doesn't hold back another that has only passed through its names" {
   with_two_albums(() => {
     overlap(
-      "move ann smith tmp, move ann tmp young, move ann jones tmp, move ann tmp other",
-      "set bob smith title B",
+      ["move ann smith tmp", "move ann tmp young", "move ann jones tmp", "move ann tmp other"],
+      ["set bob smith title B"],
     )
 
     if each(false, true) { catalog.downgrade_session("ann", :without_trails) }
@@ -408,8 +420,8 @@ test "a skipped move of an album doesn't hold back another that has only passed 
 test "an older build's skipped move of an album takes along the changes under both names too" {
   with_two_albums(() => {
     overlap(
-      "remove ann jones, move ann smith jones, remove ann {each("jones", "jones/b.jpg")}",
-      "set bob smith title B",
+      ["remove ann jones", "move ann smith jones", "remove ann {each("jones", "jones/b.jpg")}"],
+      ["set bob smith title B"],
     )
 
     catalog.downgrade_session("ann", each(:without_origins, :without_trails))
